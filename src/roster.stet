@@ -1,0 +1,61 @@
+// Who may dial in. A caller's name and role come from its token, so a machine can't take a new name
+// to get out of quarantine, or use another's to get it blamed.
+import error
+import net
+import server/auth_throttle
+import server/config
+
+pub type Name = Text where is_name(it)
+
+fn is_name(text: Str) -> Bool {
+  1 <= text.size <= 63
+    and text.bytes.all(c => c is 'a'..='z' | 'A'..='Z' | '0'..='9' | '-' | '_' | '.')
+}
+
+// `number` is how the roster's file writes the role.
+pub table Role | number: Int | word: Str {
+  machine      | 1           | "machine"
+  worker       | 2           | "worker"
+  test_worker  | 3           | "test-worker"
+  operator     | 4           | "operator"
+}
+
+pub data Caller { name: Name, role: Role }
+
+pub type Roster { tokens: config.Tokens, callers: Map<Text, Caller> }
+
+pub fn load(file: Path) -> Roster {
+  tokens = config.tokens_from_file(file)
+  var callers = Map<Text, Caller>()
+  for role in Role.all {
+    for text in tokens.names_with(role.number) {
+      name = Name.of(text) else fail invalid("{text} isn't 1 to 63 letters, digits, - _ or .")
+      if callers.get(name) is some(other) and other.role != role {
+        fail invalid("{name} has two roles")
+      }
+
+      callers[name] = Caller { name, role }
+    }
+  }
+
+  for name in tokens.names() {
+    if not callers.has(name) { fail invalid("{name} needs a role from 1 to 4") }
+  }
+
+  Roster { tokens, callers }
+}
+
+// Makes the program exit as it does for a bad option.
+pub fn invalid(reason: LogLine) -> error.Error { config.exit_error(2, "in the roster, {reason}") }
+
+// Returns the names in order, so that the order of the file's lines doesn't matter.
+pub fn Roster.names(self, role: Role) -> List<Name> {
+  @callers.values().filter(caller => caller.role == role).map(caller => caller.name).sorted()
+}
+
+pub fn Roster.sign_in(self, socket: net.Conn, token: Str) -> Caller? {
+  match auth_throttle.verify_token_text(socket, token, @tokens) {
+    :valid(name) => @callers.get(name) else panic("every token's owner has a role")
+    :invalid | :try_later => none
+  }
+}

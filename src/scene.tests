@@ -1,0 +1,25 @@
+// Helpers for tests that run the real main on a simulated network, disk and clock. Each connection
+// is named after its caller.
+import server/scenarios { write_bytes }
+
+pub fn token_of(name: Str) -> Text { "{name}-0123456789abcdef" }
+
+// Lists the machines m1, m2 and so on, the workers w1, w2 and so on, the test worker lab and the
+// operator olga.
+pub fn roster_of(machines: Size, workers: Size) -> Text {
+  var text = "lab 3 {token_of("lab")}\nolga 4 {token_of("olga")}\n"
+  for i in 1..=machines { text.add("m{i} 1 {token_of("m{i}")}\n") }
+  for i in 1..=workers { text.add("w{i} 2 {token_of("w{i}")}\n") }
+  text
+}
+
+// Sends a line, and returns the lines that arrive right away.
+pub fn say(connection: Str, line: Str) -> Text { exchange(connection, "{line}\n") }
+
+fn exchange(connection: Str, text: Str) -> Text {
+  write_bytes(connection, text, 20ms).bytes().utf8_lossy().trim_suffix("\n")
+}
+
+pub fn dial(name: Str) {
+  expect say(name, "HELLO {token_of(name)}").starts_with("OK ")
+}
