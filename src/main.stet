@@ -3,28 +3,54 @@ import net
 import system
 import tasks
 import server/listener
-import ./roster
+import ./plan { Plan }
+import ./roster { Roster }
 import ./talk
 
 // Relays each machine's messages to its own handful of workers.
 data Options is cli.Cli {
   listen: net.Address,  // where machines, workers and operators connect
   roster: cli.File,     // who may connect: a name, a role and a token on each line
+  handful: Size = 3,    // how many workers each machine gets
+  overlap: Size = 1,    // how many workers two machines may share without a warning
 }
+  where handful >= 2, "--handful has to be at least 2, since quarantine takes two failed workers",
+    overlap < handful, "--overlap has to be less than --handful"
 
 // The exit code is 2 for a bad option or roster, and 1 for any other failure.
 fn main() {
   system.private_file_modes()  // so that this machine's other users can't read what it saves
   options = cli.read<Options>("relay")
   callers = roster.load(options.roster.path())
+  current_plan = make_plan(callers, options)
   address = options.listen
   has_listened = listener.serve(
     address.host,
     address.port,
     talk.options,
     port => Console.line("listening on {address.line_with_port(port)}"),
-    connection => talk.handle_connection(edit connection, callers),
+    connection => talk.handle_connection(edit connection, callers, current_plan),
     talk.send_goodbye,
   )
   if not has_listened { tasks.quit(1) }
+}
+
+fn make_plan(callers: Roster, options: Options) -> Plan {
+  workers = callers.names(:worker)
+  if workers.size < options.handful {
+    fail roster.invalid("there are {workers.size} workers, and a handful takes {options.handful}")
+  }
+
+  limits = plan.Limits { handful_size: options.handful, overlap_limit: options.overlap }
+  dealt = plan.deal(callers.names(:machine), workers, limits)
+  log_warnings(dealt)
+  dealt
+}
+
+fn log_warnings(dealt: Plan) {
+  if dealt.warnings.is_empty() { return }
+  Log.line("warning: {dealt.warnings.size} handfuls overlap another beyond the limit")
+  for machine, other in dealt.warnings {
+    Log.line("warning: the handful of {machine} overlaps that of {other} beyond the limit")
+  }
 }

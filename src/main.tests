@@ -1,6 +1,6 @@
 // These tests run the real main on a simulated network, disk and clock.
-import server/scenarios { run_command, write_bytes, write_file }
-import ./scene { roster_of, say, token_of }
+import server/scenarios { checkpoint, run_command, start, write_bytes, write_file }
+import ./scene { ask, dial, field, handful_of, roster_of, say, token_of }
 
 with scenarios
 
@@ -41,5 +41,72 @@ test "the relay doesn't start with a bad roster" {
     run = run_command(arguments.join(" "))
     expect run.exit_code == 2
     expect run.stderr.contains(reason)
+  })
+}
+
+test "the relay doesn't start with limits that it can't keep" {
+  (option, reason) = each(
+    ("--handful 4", "there are 3 workers, and a handful takes 4"),
+    ("--handful 1 --overlap 0", "--handful has to be at least 2"),
+    ("--overlap 3", "--overlap has to be less than --handful"),
+  )
+  scenarios.run(main, autostart: false, files: [("roster", roster_of(1, 3))], () => {
+    run = run_command("{arguments.join(" ")} {option}")
+    expect run.exit_code == 2
+    expect run.stderr.contains(reason)
+  })
+}
+
+// ## Handfuls
+
+test "an operator sees everyone who is exposed to a machine, with the most exposed first" {
+  with_relay(12, 7, () => {
+    dial("olga")
+    expect ask("MACHINES").size == 12
+    handful = handful_of("m1")
+    listed = ask("EXPOSED m1")
+
+    var expected = List<Text>()
+    for i in 2..=12 {
+      shared = handful_of("m{i}").filter(worker => handful.has(worker))
+      if shared.size > 0 {
+        expected.push("m{i} shares={shared.join(",")} keeps={3 - shared.size}")
+      }
+    }
+
+    expect listed.sorted() == expected.sorted()
+    expect listed.map(line => field(line, "keeps")).is_sorted()
+  })
+}
+
+test "handfuls that fit raise no warning" {
+  with_relay(12, 12, () => {
+    dial("olga")
+    expect ask("WARNINGS").is_empty()
+  })
+}
+
+test "an overlap beyond the limit is logged at every start, and listed" {
+  with_relay(2, 3, () => {
+    since = checkpoint()
+    start([])
+    expect since.was_logged("warning: the handful of m1 overlaps that of m2 beyond the limit")
+    dial("olga")
+    expect ask("WARNINGS") == ["m1 overlaps=m2 shares=w1,w2,w3", "m2 overlaps=m1 shares=w1,w2,w3"]
+  })
+}
+
+test "an operator's mistake is refused, and the connection stays open" {
+  with_relay(1, 3, () => {
+    dial("olga")
+    for command in ["", "EXPOSED", "WARNINGS now", "DANCE"] {
+      expect say("olga", command) == "ERR bad-command"
+    }
+
+    for name in ["m9", "w1", "m,1"] {
+      expect say("olga", "EXPOSED {name}") == "ERR unknown-machine"
+    }
+
+    expect ask("EXPOSED m1").is_empty()
   })
 }

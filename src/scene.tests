@@ -23,3 +23,23 @@ fn exchange(connection: Str, text: Str) -> Text {
 pub fn dial(name: Str) {
   expect say(name, "HELLO {token_of(name)}").starts_with("OK ")
 }
+
+// Sends a command as olga, and returns the lines of the listing.
+pub fn ask(command: Str) -> List<Text> {
+  lines = say("olga", command).lines().map(line => Text(line))
+  expect lines[0] == "OK {lines.size - 1}"
+  copy lines[1..]
+}
+
+// Returns the value of `key=value` in a line of a listing.
+pub fn field(line: Str, key: Str) -> Text {
+  for word in line.words() {
+    if word.strip_prefix("{key}=") is some(value) { return value }
+  }
+
+  panic("the line has no such field")
+}
+
+pub fn handful_of(machine: Str) -> List<Text> {
+  field(ask("MACHINE {machine}")[0], "handful").split(',').map(name => Text(name))
+}

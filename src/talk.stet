@@ -1,6 +1,8 @@
 // The start and the end of every connection: who is calling, and why the relay hung up.
 import net
 import server/listener
+import ./operators
+import ./plan { Plan }
 import ./roster { Roster }
 
 const max_hello_size = 1_024
@@ -12,12 +14,13 @@ pub const options: listener.Options = listener.Options {
   files_per_connection: 0,
 }
 
-pub fn handle_connection(edit connection: listener.Connection, roster: Roster) {
+pub fn handle_connection(edit connection: listener.Connection, roster: Roster, plan: Plan) {
   connection.mark_idle()
   hello = connection.read_line(max_hello_size).utf8_lossy()
   token = hello.strip_prefix("HELLO ") else return connection.send("ERR bad-command\n")
   caller = roster.sign_in(connection.socket, token) else return connection.send("ERR denied\n")
   connection.send("OK {caller.role.word} {caller.name}\n")
+  if caller.role is :operator { operators.serve(edit connection, plan) }
 }
 
 pub fn send_goodbye(socket: net.Conn, reason: listener.EndReason) {

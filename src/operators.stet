@@ -1,0 +1,61 @@
+// An operator's connection. Each reply is `ERR reason`, or `OK n` followed by n lines.
+import server/listener
+import ./plan { Plan }
+import ./roster { Name }
+
+const max_line_size = 1_024
+
+table Refusal     | word: Str {
+  bad_command     | "bad-command"
+  unknown_machine | "unknown-machine"
+}
+
+pub fn serve(edit connection: listener.Connection, plan: Plan) {
+  connection.idle_timeout = 1h
+  loop {
+    connection.mark_idle()
+    line = connection.read_line(max_line_size).utf8_lossy()
+    reply = listing(run(line, plan)) catch refusal { "ERR {refusal.word}\n" }
+    connection.send(reply)
+  }
+}
+
+fn listing(lines: [Text]) -> Text {
+  var reply = "OK {lines.size}\n"
+  for line in lines { reply.add("{line}\n") }
+  reply
+}
+
+fn run(line: Str, plan: Plan) -> List<Text> {
+  match line.words().list() {
+    ["MACHINES"] => plan.handfuls.keys().map(machine => describe_machine(plan, machine))
+    ["MACHINE", name] => [describe_machine(plan, find_machine(plan, name))]
+    ["EXPOSED", name] => list_exposed(plan, find_machine(plan, name))
+    ["WARNINGS"] => plan.warnings.keys().sorted().map(machine => describe_warning(plan, machine))
+    else => fail Refusal.bad_command
+  }
+}
+
+fn find_machine(plan: Plan, text: Str) -> Name {
+  if Name.of(text) is some(name) and plan.handfuls.has(name) { return name }
+  fail Refusal.unknown_machine
+}
+
+fn describe_machine(plan: Plan, machine: Name) -> Text {
+  "{machine} handful={plan.handfuls[machine].join(",")}"
+}
+
+// The most exposed come first. `keeps` is how many workers are out of the machine's reach.
+fn list_exposed(plan: Plan, machine: Name) -> List<Text> {
+  exposed = plan.exposed_to(machine).entry_list().sorted_by(entry => -entry.value.size)
+  exposed.map(entry => {
+    keeps = plan.handfuls[entry.key].size - entry.value.size
+    "{entry.key} shares={entry.value.join(",")} keeps={keeps}"
+  })
+}
+
+fn describe_warning(plan: Plan, machine: Name) -> Text {
+  other = plan.warnings[machine]
+  shared = plan.handfuls[machine].filter(worker => plan.handfuls[other].has(worker))
+  "{machine} overlaps={other} shares={shared.join(",")}"
+}
