@@ -20,13 +20,18 @@ pub fn Dealer.new(worker_count: Size, handful_size: Size, overlap_limit: Size) -
 }
 
 // Records a handful, so that later ones avoid it.
-pub fn Dealer.add(edit self, handful: [Size]) {
+fn Dealer.add(edit self, handful: [Size]) {
   for worker in handful { @users[worker].push(@handfuls.size) }
   @handfuls.push(copy handful)
 }
 
 // Returns a handful that begins with the workers in `kept`, and records it.
 pub fn Dealer.deal(edit self, kept: [Size]) -> List<Size> {
+  if kept.size == @handful_size {
+    @add(kept)
+    return copy kept
+  }
+
   var best = @attempt(kept, none)
   for _ in 1..max_attempts {
     if best.overlap <= @overlap_limit { break }

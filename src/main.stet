@@ -3,27 +3,38 @@ import net
 import system
 import tasks
 import server/listener
+import server/saved_state
 import ./plan { Plan }
 import ./roster { Roster }
+import ./saved { database }
 import ./talk
 
 // Relays each machine's messages to its own handful of workers.
 data Options is cli.Cli {
   listen: net.Address,  // where machines, workers and operators connect
   roster: cli.File,     // who may connect: a name, a role and a token on each line
+  data: cli.File?,      // the folder for what outlasts a restart (data by default)
+  redeal: Bool,         // choose new handfuls for the machines that have a warning
   handful: Size = 3,    // how many workers each machine gets
   overlap: Size = 1,    // how many workers two machines may share without a warning
 }
   where handful >= 2, "--handful has to be at least 2, since quarantine takes two failed workers",
     overlap < handful, "--overlap has to be less than --handful"
 
-// The exit code is 2 for a bad option or roster, and 1 for any other failure.
+// The exit code is 2 for a bad option or roster, 3 if the data is in use, 4 if it's damaged, and 1
+// for any other failure.
 fn main() {
   system.private_file_modes()  // so that this machine's other users can't read what it saves
   options = cli.read<Options>("relay")
   callers = roster.load(options.roster.path())
-  current_plan = make_plan(callers, options)
-  address = options.listen
+  folder: Path = options.data?.path() else "data"
+  with saved_state.Store = database.open_in(folder) {
+    current_plan = make_plan(callers, options)
+    database.upkeep().run(() => run_listener(options.listen, callers, current_plan))
+  }
+}
+
+fn run_listener(address: net.Address, callers: Roster, current_plan: Plan) {
   has_listened = listener.serve(
     address.host,
     address.port,
@@ -42,7 +53,15 @@ fn make_plan(callers: Roster, options: Options) -> Plan {
   }
 
   limits = plan.Limits { handful_size: options.handful, overlap_limit: options.overlap }
-  dealt = plan.deal(callers.names(:machine), workers, limits)
+  machines = callers.names(:machine)
+  var dealt = plan.deal(machines, workers, limits, saved.handfuls())
+  if options.redeal {
+    var uncrowded = copy dealt.handfuls
+    uncrowded.retain((machine, _) => not dealt.warnings.has(machine))
+    dealt = plan.deal(machines, workers, limits, uncrowded)
+  }
+
+  saved.replace_handfuls(dealt.handfuls)
   log_warnings(dealt)
   dealt
 }

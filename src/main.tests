@@ -1,5 +1,7 @@
 // These tests run the real main on a simulated network, disk and clock.
-import server/scenarios { checkpoint, run_command, start, write_bytes, write_file }
+import server/scenarios {
+  checkpoint, close, power_loss, run_command, start, write_bytes, write_file,
+}
 import ./scene { ask, dial, field, handful_of, roster_of, say, token_of }
 
 with scenarios
@@ -109,4 +111,37 @@ test "an operator's mistake is refused, and the connection stays open" {
 
     expect ask("EXPOSED m1").is_empty()
   })
+}
+
+// ## Restarts
+
+test "handfuls outlast a power failure, though the roster has grown" {
+  with_relay(5, 7, () => {
+    dial("olga")
+    before = ask("MACHINES")
+    write_file("roster", roster_of(9, 20))
+    power_loss()
+    restart()
+    expect ask("MACHINES").size == 9
+    expect ask("MACHINES")[..5] == before
+  })
+}
+
+test "a warning stays when workers are added, until the handfuls are dealt again" {
+  with_relay(3, 3, () => {
+    dial("olga")
+    write_file("roster", roster_of(3, 9))
+    restart()
+    expect ask("WARNINGS").size == 3
+
+    restart(arguments.map(argument => Text(argument)) + ["--redeal"])
+    expect ask("WARNINGS").is_empty()
+  })
+}
+
+// Starts the relay again, and reconnects the operator.
+fn restart(new_arguments: [Text] = []) {
+  close("olga")
+  start(new_arguments)
+  dial("olga")
 }

@@ -26,14 +26,27 @@ spec fn overlap(handful: [Name], other: [Name]) -> Int {
   handful.count(worker => other.has(worker))
 }
 
-pub fn deal(machines: [Name], workers: [Name], limits: Limits) -> Plan {
-  var dealer = Dealer(workers.size, limits.handful_size, limits.overlap_limit)
-  var handfuls = Map<Name, List<Name>>()
+// Gives every machine a handful, and keeps as much of its `earlier` one as it can.
+pub fn deal(
+  machines: [Name],
+  workers: [Name],
+  limits: Limits,
+  earlier: Map<Name, List<Name>> = Map(),
+) -> Plan {
+  var kept = Map<Name, List<Size>>()
   for machine in machines {
-    handfuls[machine] = dealer.deal([]).map(i => workers[i]).sorted()
+    remaining = (earlier.get(machine) else []).filter_map(worker => workers.find(worker))
+    kept[machine] = remaining.first_items(limits.handful_size).map(i => Size(i))
   }
 
-  Plan(handfuls, limits.overlap_limit)
+  // The handfuls with the least left to choose go first, so that the others can avoid them.
+  var dealer = Dealer(workers.size, limits.handful_size, limits.overlap_limit)
+  var dealt = Map<Name, List<Name>>()
+  for machine in machines.sorted_by(machine => -kept[machine].size) {
+    dealt[machine] = dealer.deal(kept[machine]).map(i => workers[i]).sorted()
+  }
+
+  Plan(Map.of(machines, machine => (machine, dealt[machine])), limits.overlap_limit)
 }
 
 pub fn Plan.new(take handfuls: Map<Name, List<Name>>, overlap_limit: Size) -> Plan {
