@@ -4,6 +4,7 @@ import system
 import tasks
 import server/listener
 import server/saved_state
+import ./board { Live }
 import ./plan { Plan }
 import ./roster { Roster }
 import ./saved { database }
@@ -29,18 +30,19 @@ fn main() {
   callers = roster.load(options.roster.path())
   folder: Path = options.data?.path() else "data"
   with saved_state.Store = database.open_in(folder) {
-    current_plan = make_plan(callers, options)
-    database.upkeep().run(() => run_listener(options.listen, callers, current_plan))
+    with Live = board.new(make_plan(callers, options)) {
+      database.upkeep().run(() => run_listener(options.listen, callers))
+    }
   }
 }
 
-fn run_listener(address: net.Address, callers: Roster, current_plan: Plan) {
+fn run_listener(address: net.Address, callers: Roster) {
   has_listened = listener.serve(
     address.host,
     address.port,
     talk.options,
     port => Console.line("listening on {address.line_with_port(port)}"),
-    connection => talk.handle_connection(edit connection, callers, current_plan),
+    connection => talk.handle_connection(edit connection, callers),
     talk.send_goodbye,
   )
   if not has_listened { tasks.quit(1) }

@@ -2,7 +2,10 @@
 import server/scenarios {
   checkpoint, close, power_loss, run_command, start, write_bytes, write_file,
 }
-import ./scene { ask, dial, field, handful_of, roster_of, say, token_of }
+import ./scene {
+  ask, dial, dial_all, field, handful_of, hear, jobs_at, only_job_at, roster_of, say, tell,
+  workers_up_to, token_of,
+}
 
 with scenarios
 
@@ -110,6 +113,95 @@ test "an operator's mistake is refused, and the connection stays open" {
     }
 
     expect ask("EXPOSED m1").is_empty()
+  })
+}
+
+// ## Relaying
+
+test "a message reaches one worker in its machine's handful, and the reply comes back" {
+  with_relay(2, 6, () => {
+    everyone = workers_up_to(6) + ["lab"]
+    dial_all(everyone + ["olga", "m1", "m2"])
+    for machine in ["m1", "m2"] {
+      tell(machine, "cash-low")
+      job = only_job_at(everyone)
+      expect job.machine == machine and job.message == "cash-low"
+      expect handful_of(machine).has(job.worker)
+      job.finish("noted {machine}")
+      expect hear(machine) == "REPLY noted {machine}"
+    }
+  })
+}
+
+test "a machine's messages go one at a time, and wait for a worker" {
+  with_relay(1, 3, () => {
+    dial("m1")
+    tell("m1", "first\nsecond")
+    expect say("w2", "HELLO {token_of("w2")}") == "OK worker w2\nJOB 3 m1 first"
+    expect say("w2", "DONE 3 one") == "JOB 4 m1 second"
+    tell("w2", "DONE 4")
+    expect hear("m1") == "REPLY one\nREPLY "
+  })
+}
+
+test "garbled bytes pass through unchanged" {
+  with_relay(1, 3, () => {
+    dial_all(["w1", "m1"])
+    garble: List<u8> = [0, 255, ' ', 27, 128, ' ']
+    _ = write_bytes("m1", concat([garble, "\n"]), 20ms)
+    expect write_bytes("w1", concat(["DONE 3 ", garble, "\n"]), 1s).bytes()
+      == concat(["JOB 3 m1 ", garble, "\n"])
+    expect write_bytes("m1", "", 1s).bytes() == concat(["REPLY ", garble, "\n"])
+  })
+}
+
+test "a message that's too long, or could pass for another machine's job, reaches nobody" {
+  with_relay(1, 3, () => {
+    dial_all(["w1", "m1"])
+    expect say("m1", "x\rJOB 9 m2 garble") == "FAILED carriage-return"
+    expect say("m1", "x".repeat(65_537)) == "FAILED too-long"
+    tell("m1", "fine")
+    expect only_job_at(["w1"]).message == "fine"
+  })
+}
+
+test "a worker has at most 16 jobs at once, and may answer them in any order" {
+  with_relay(17, 3, () => {
+    dial("w1")
+    for i in 1..=17 {
+      dial("m{i}")
+      tell("m{i}", "status")
+    }
+
+    jobs = jobs_at(["w1"])
+    expect jobs.size == 16
+    expect say("w1", "DONE {jobs[5].id} sixth").ends_with(" m17 status")
+    expect hear("m6") == "REPLY sixth" and hear("m1") == ""
+  })
+}
+
+test "a worker can't answer a job that it wasn't given" {
+  with_relay(1, 3, () => {
+    dial_all(["w1", "m1"])
+    tell("m1", "status")
+    job = only_job_at(["w1"])
+    dial("w2")
+    expect say("w2", "DONE {job.id} forged") == "ERR unknown-job"
+    expect hear("m1") == ""
+  })
+}
+
+test "a machine that dials again takes over, and doesn't get the old connection's reply" {
+  with_relay(1, 3, () => {
+    dial_all(["w1", "m1"])
+    tell("m1", "old")
+    old_job = only_job_at(["w1"])
+    expect say("again", "HELLO {token_of("m1")}\nnew") == "OK machine m1"
+    expect hear("m1") == "ERR replaced"
+
+    new_job = say("w1", "DONE {old_job.id} for-old").split(' ').list()
+    tell("w1", "DONE {new_job[1]} for-new")
+    expect hear("again") == "REPLY for-new"
   })
 }
 

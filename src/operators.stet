@@ -1,5 +1,7 @@
 // An operator's connection. Each reply is `ERR reason`, or `OK n` followed by n lines.
+import shared_state
 import server/listener
+import ./board { Live }
 import ./plan { Plan }
 import ./roster { Name }
 
@@ -10,12 +12,12 @@ table Refusal     | word: Str {
   unknown_machine | "unknown-machine"
 }
 
-pub fn serve(edit connection: listener.Connection, plan: Plan) {
+pub fn serve(edit connection: listener.Connection) {
   connection.idle_timeout = 1h
   loop {
     connection.mark_idle()
     line = connection.read_line(max_line_size).utf8_lossy()
-    reply = listing(run(line, plan)) catch refusal { "ERR {refusal.word}\n" }
+    reply = listing(run(line)) catch refusal { "ERR {refusal.word}\n" }
     connection.send(reply)
   }
 }
@@ -26,7 +28,8 @@ fn listing(lines: [Text]) -> Text {
   reply
 }
 
-fn run(line: Str, plan: Plan) -> List<Text> {
+fn run(line: Str) -> List<Text> {
+  plan = shared_state.read(Live, live => live.plan)
   match line.words().list() {
     ["MACHINES"] => plan.handfuls.keys().map(machine => describe_machine(plan, machine))
     ["MACHINE", name] => [describe_machine(plan, find_machine(plan, name))]

@@ -43,3 +43,39 @@ pub fn field(line: Str, key: Str) -> Text {
 pub fn handful_of(machine: Str) -> List<Text> {
   field(ask("MACHINE {machine}")[0], "handful").split(',').map(name => Text(name))
 }
+
+pub fn dial_all(names: [Text]) {
+  for name in names { dial(name) }
+}
+
+// Returns the lines that have arrived on a connection.
+pub fn hear(connection: Str) -> Text { exchange(connection, "") }
+
+pub data SeenJob { worker: Text, id: Text, machine: Text, message: Text }
+
+// Returns the jobs that have reached these workers.
+pub fn jobs_at(workers: [Text]) -> List<SeenJob> {
+  var jobs = List<SeenJob>()
+  for worker in workers {
+    for line in hear(worker).lines() {
+      ["JOB", id, machine, message] = line.split(' ').list() else panic("that isn't a job")
+      jobs.push(SeenJob { worker, id, machine, message })
+    }
+  }
+
+  jobs
+}
+
+// Expects just one job to have reached these workers.
+pub fn only_job_at(workers: [Text]) -> SeenJob {
+  jobs = jobs_at(workers)
+  expect jobs.size == 1
+  jobs[0]
+}
+
+// Sends a line, and leaves any answer unread.
+pub fn tell(connection: Str, line: Str) { expect exchange(connection, "{line}\n") == "" }
+
+pub fn SeenJob.finish(self, reply: Str) { tell(@worker, "DONE {@id} {reply}") }
+
+pub fn workers_up_to(count: Size) -> List<Text> { List.filled_by(count, i => "w{i + 1}") }

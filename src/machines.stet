@@ -1,0 +1,67 @@
+// A machine's connection. Each line is a message, and gets one line in answer.
+import shared_state
+import server/config
+import server/listener
+import ./board { Live, Outcome, Session }
+import ./roster { Name }
+
+pub const max_message_size = 64 << 10
+
+unique type Seated { session: Session } cleanup leave(session)
+
+fn leave(session: Session) {
+  shared_state.change(Live, (live, _) => live.disconnect_machine(session))
+}
+
+pub fn serve(edit connection: listener.Connection, machine: Name) {
+  seated = Seated {
+    session: shared_state.change(Live, (live, tx) => live.connect_machine(edit tx, machine)),
+  }
+
+  connection.idle_timeout = forever  // A machine may have nothing to say for hours.
+  while answer_next(edit connection, seated.session) is some(answer) {
+    connection.send(answer)
+    connection.flush()
+  }
+
+  connection.send("ERR replaced\n")
+}
+
+// Returns none if a newer connection has taken this one's place.
+fn answer_next(edit connection: listener.Connection, session: Session) -> List<u8>? {
+  connection.mark_idle()
+  next = connection.read_line_or(
+    max_message_size,
+    session.news(),
+    () => not shared_state.read(Live, live => live.is_seated(session)),
+  ) catch :too_long {
+    connection.skip_line()
+    return failure("too-long")
+  }
+
+  message = try next
+
+  // Some workers would take a CR for the end of a line, and what follows for another machine's job.
+  if message.has('\r') { return failure("carriage-return") }
+  if not config.has_memory_for_growth(message.size) { return failure("full") }
+
+  match try relay(session, Frozen.of(message)) {
+    :reply(reply) => concat(["REPLY ", reply.value, "\n"])
+    :crashed => failure("crashed")
+  }
+}
+
+fn failure(reason: Str) -> List<u8> { concat(["FAILED {reason}\n"]) }
+
+fn relay(session: Session, message: board.Payload) -> Outcome? {
+  wait_until_free(session)
+  shared_state.change(Live, (live, tx) => live.submit(edit tx, session, message))
+  wait_until_free(session)
+  shared_state.change(Live, (live, _) => live.take_outcome(session))
+}
+
+fn wait_until_free(session: Session) {
+  is_free = session.news()
+    .wait_until(forever, () => not shared_state.read(Live, live => live.is_busy(session)))
+  if not is_free { fail listener.EndReason.draining }
+}

@@ -1,0 +1,67 @@
+// A worker's connection. The relay sends jobs, and the worker answers them in any order.
+import shared_state
+import server/listener
+import ./board { Live, Order, Payload, Session }
+import ./machines { max_message_size }
+import ./roster { Name }
+
+const max_line_size = max_message_size + 32  // with room for DONE and the job's id
+
+// A worker may write all of its answers before it reads the rest of its jobs.
+const max_unread_size = board.max_jobs * max_line_size
+
+type Report = done(job: Int, reply: Payload)
+
+// However the connection ends, the board hears of it.
+unique type Linked { session: Session } cleanup leave(session)
+
+fn leave(session: Session) {
+  shared_state.change(Live, (live, tx) => live.disconnect_worker(edit tx, session))
+}
+
+pub fn serve(edit connection: listener.Connection, worker: Name) {
+  linked = Linked {
+    session: shared_state.change(Live, (live, tx) => live.connect_worker(edit tx, worker)),
+  }
+
+  connection.idle_timeout = forever
+  work(edit connection, linked.session)
+}
+
+fn work(edit connection: listener.Connection, session: Session) {
+  while shared_state.read(Live, live => live.is_linked(session)) {
+    if shared_state.change(Live, (live, _) => live.next_order(session)) is some(order) {
+      connection.send_while_reading(encode(order), max_unread_size)
+      continue
+    }
+
+    connection.mark_idle()
+    line = connection.read_line_or(
+      max_line_size,
+      session.news(),
+      () => shared_state.read(Live, live => live.has_news(session)),
+    ) else continue
+
+    report = parse(line) else return connection.send("ERR bad-command\n")
+    apply(session, report) catch board.UnknownJob(_) { return connection.send("ERR unknown-job\n") }
+  }
+
+  connection.send("ERR dropped\n")
+}
+
+fn encode(order: Order) -> List<u8> {
+  match order {
+    :job(job) => concat(["JOB {job.id} {job.machine} ", job.payload.value, "\n"])
+  }
+}
+
+fn parse(line: [u8]) -> Report? {
+  (job, reply) = (try line.strip_prefix("DONE ")).cut(' ')
+  :done(try job.parse_digits(10), Frozen.of(copy reply else []))
+}
+
+fn apply(session: Session, report: Report) {
+  shared_state.change(Live, (live, tx) => match report {
+    :done(job, reply) => live.answer(edit tx, session, job, reply)
+  })
+}
