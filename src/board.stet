@@ -51,7 +51,12 @@ pub type Outcome = reply(Payload) | crashed
 data Seat { session: Int, outcome: Outcome? = none }
 
 // A message that has no outcome yet.
-data Call { session: Int, payload: Payload, place: Place = :unplaced }
+data Call {
+  session: Int,
+  payload: Payload,
+  place: Place = :unplaced,
+  failed_on: List<Name> = [],  // a worker for each try so far
+}
 
 type Place = unplaced | queued(worker: Name, job: Int) | held(worker: Name)
 
@@ -105,7 +110,10 @@ fn Board.finish(edit self, edit tx: Tx, machine: Name, take outcome: Outcome) {
 fn Board.route(self, machine: Name) -> List<Name> { @plan.handfuls[machine] }
 
 fn Board.choose_worker(self, machine: Name) -> Name? {
-  @route(machine).filter(worker => @links.has(worker)).min_by(worker => @links.at(worker).load())
+  failed_on = @calls.at(machine).failed_on
+  @route(machine)
+    .filter(worker => @links.get(worker) is some(link) and not link.is_leaving)
+    .min_by(worker => (failed_on.has(worker), @links.at(worker).load()))
 }
 
 // Puts a call in line for a worker, if the machine has one that's up.
@@ -123,6 +131,22 @@ fn Board.place_unplaced(edit self, edit tx: Tx) {
   for machine in unplaced.sorted() { @place(edit tx, machine) }
 }
 
+// Finds new places for the calls that are in line for a worker.
+fn Board.empty_line(edit self, edit tx: Tx, worker: Name) {
+  queued = @calls.keys_where((_, call) => call.place is :queued(at, _) and at == worker)
+  for machine in queued.sorted() { @place(edit tx, machine) }
+}
+
+// A message gets as many tries as there are workers on its route.
+fn Board.retry(edit self, edit tx: Tx, machine: Name, failed_worker: Name) {
+  @calls.at_to_edit(machine).failed_on.push(failed_worker)
+  if @calls.at(machine).failed_on.size < @route(machine).size {
+    @place(edit tx, machine)
+  } else {
+    @finish(edit tx, machine, :crashed)
+  }
+}
+
 // ## Workers
 
 data Ticket { machine: Name, job: Int }
@@ -132,6 +156,7 @@ data Link {
   line: Queue<Ticket> = Queue(),  // not yet sent
   held: List<Ticket> = [],        // sent, and not yet answered
   has_news: Bool = false,         // Its connection should ask for the next order.
+  is_leaving: Bool = false,       // It has said goodbye, and takes no more jobs.
 }
 
 fn Link.visit_tables(edit self, edit visitor: Visitor) { @line.visit(edit visitor) }
@@ -139,7 +164,7 @@ fn Link.visit_tables(edit self, edit visitor: Visitor) { @line.visit(edit visito
 fn Link.load(self) -> Int { @line.size() + @held.size }
 
 // What to send to a worker. Only `next_order` makes a Job.
-pub type Order = job(Job)
+pub type Order = job(Job) | bye
 pub type Job { pub readonly id: Int, pub readonly machine: Name, pub readonly payload: Payload }
 
 pub data UnknownJob {}
@@ -175,6 +200,10 @@ pub fn Board.next_order(edit self, session: Session) -> Order? {
   worker = session.name
   edit link = @links.at_to_edit(worker)
   link.has_news = false
+  if link.is_leaving {
+    return if link.held.is_empty() { :bye } else { none }
+  }
+
   if link.held.size >= max_jobs { return none }
 
   ticket = try link.line.pop_front()
@@ -192,12 +221,18 @@ pub fn Board.answer(edit self, edit tx: Tx, session: Session, job: Int, take rep
   @finish(edit tx, ticket.machine, :reply(reply))
 }
 
+// The worker still has to answer the jobs that it holds. Otherwise a message that made workers exit
+// politely could go around for ever.
+pub fn Board.begin_leaving(edit self, edit tx: Tx, session: Session) {
+  if not @is_linked(session) { return }
+  @links.at_to_edit(session.name).is_leaving = true
+  @empty_line(edit tx, session.name)
+}
+
 fn Board.drop_worker(edit self, edit tx: Tx, worker: Name) {
   held = @links.at(worker).held
   @links.remove(worker)
   wake(edit tx, worker)
-  for ticket in held { @finish(edit tx, ticket.machine, :crashed) }
-
-  queued = @calls.keys_where((_, call) => call.place is :queued(at, _) and at == worker)
-  for machine in queued.sorted() { @place(edit tx, machine) }
+  for ticket in held { @retry(edit tx, ticket.machine, worker) }
+  @empty_line(edit tx, worker)
 }

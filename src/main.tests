@@ -3,7 +3,7 @@ import server/scenarios {
   checkpoint, close, power_loss, run_command, start, write_bytes, write_file,
 }
 import ./scene {
-  ask, dial, dial_all, field, handful_of, hear, jobs_at, only_job_at, roster_of, say, tell,
+  ask, dial, dial_all, dial_as, field, handful_of, hear, jobs_at, only_job_at, roster_of, say, tell,
   workers_up_to, token_of,
 }
 
@@ -202,6 +202,68 @@ test "a machine that dials again takes over, and doesn't get the old connection'
     new_job = say("w1", "DONE {old_job.id} for-old").split(' ').list()
     tell("w1", "DONE {new_job[1]} for-new")
     expect hear("again") == "REPLY for-new"
+  })
+}
+
+// ## Workers that leave
+
+test "when a worker crashes, the message goes to another in the same handful" {
+  with_relay(1, 6, () => {
+    dial_all(workers_up_to(6) + ["olga", "m1"])
+    tell("m1", "status")
+    first = only_job_at(workers_up_to(6))
+    close(first.worker)
+    dial(first.worker)
+
+    second = only_job_at(workers_up_to(6))
+    expect second.worker != first.worker and handful_of("m1").has(second.worker)
+    second.finish("noted")
+    expect hear("m1") == "REPLY noted"
+  })
+}
+
+test "a message gets as many tries as its handful has workers" {
+  with_relay(1, 3, () => {
+    dial_all(["w1", "m1"])
+    tell("m1", "garble")
+    expect only_job_at(["w1"]).message == "garble"
+    for _ in 0..2 {
+      close("w1")
+      expect say("w1", "HELLO {token_of("w1")}").ends_with(" m1 garble")
+    }
+
+    close("w1")
+    expect hear("m1") == "FAILED crashed"
+  })
+}
+
+test "a worker that talks nonsense, or dials in again, loses its jobs" {
+  with_relay(1, 3, () => {
+    dial_all(["w1", "m1"])
+    tell("m1", "status")
+    _ = only_job_at(["w1"])
+    dial("w2")
+    if each(true, false) {
+      expect say("w1", "DONE soon") == "ERR bad-command"
+    } else {
+      dial_as("again", "w1")
+      expect hear("w1") == "ERR dropped"
+    }
+
+    expect only_job_at(["w2"]).message == "status"
+  })
+}
+
+test "a worker that says goodbye finishes its jobs, and gets no more" {
+  with_relay(2, 3, () => {
+    dial_all(["w1", "m1", "m2"])
+    tell("m1", "status")
+    job = only_job_at(["w1"])
+    tell("w1", "BYE")
+    tell("m2", "status")
+    expect say("w1", "DONE {job.id} noted") == "BYE"
+    expect hear("m1") == "REPLY noted"
+    expect say("w2", "HELLO {token_of("w2")}").ends_with(" m2 status")
   })
 }
 

@@ -20,9 +20,11 @@ fn exchange(connection: Str, text: Str) -> Text {
   write_bytes(connection, text, 20ms).bytes().utf8_lossy().trim_suffix("\n")
 }
 
-pub fn dial(name: Str) {
-  expect say(name, "HELLO {token_of(name)}").starts_with("OK ")
+pub fn dial_as(connection: Str, name: Str) {
+  expect say(connection, "HELLO {token_of(name)}").starts_with("OK ")
 }
+
+pub fn dial(name: Str) { dial_as(name, name) }
 
 // Sends a command as olga, and returns the lines of the listing.
 pub fn ask(command: Str) -> List<Text> {

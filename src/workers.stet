@@ -10,7 +10,7 @@ const max_line_size = max_message_size + 32  // with room for DONE and the job's
 // A worker may write all of its answers before it reads the rest of its jobs.
 const max_unread_size = board.max_jobs * max_line_size
 
-type Report = done(job: Int, reply: Payload)
+type Report = done(job: Int, reply: Payload) | bye
 
 // However the connection ends, the board hears of it.
 unique type Linked { session: Session } cleanup leave(session)
@@ -32,6 +32,7 @@ fn work(edit connection: listener.Connection, session: Session) {
   while shared_state.read(Live, live => live.is_linked(session)) {
     if shared_state.change(Live, (live, _) => live.next_order(session)) is some(order) {
       connection.send_while_reading(encode(order), max_unread_size)
+      if order is :bye { return }
       continue
     }
 
@@ -52,10 +53,12 @@ fn work(edit connection: listener.Connection, session: Session) {
 fn encode(order: Order) -> List<u8> {
   match order {
     :job(job) => concat(["JOB {job.id} {job.machine} ", job.payload.value, "\n"])
+    :bye => copy "BYE\n".bytes
   }
 }
 
 fn parse(line: [u8]) -> Report? {
+  if line == "BYE" { return :bye }
   (job, reply) = (try line.strip_prefix("DONE ")).cut(' ')
   :done(try job.parse_digits(10), Frozen.of(copy reply else []))
 }
@@ -63,5 +66,6 @@ fn parse(line: [u8]) -> Report? {
 fn apply(session: Session, report: Report) {
   shared_state.change(Live, (live, tx) => match report {
     :done(job, reply) => live.answer(edit tx, session, job, reply)
+    :bye => live.begin_leaving(edit tx, session)
   })
 }
