@@ -48,6 +48,7 @@ fn answer_next(edit connection: listener.Connection, session: Session) -> List<u
   match try relay(session, Frozen.of(message)) {
     :reply(reply) => concat(["REPLY ", reply.value, "\n"])
     :crashed => failure("crashed")
+    :no_worker => failure("no-worker")
   }
 }
 

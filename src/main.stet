@@ -10,14 +10,18 @@ import ./roster { Roster }
 import ./saved { database }
 import ./talk
 
+type Timeout = Duration where it >= 1s, "has to be at least 1s"
+
 // Relays each machine's messages to its own handful of workers.
 data Options is cli.Cli {
-  listen: net.Address,  // where machines, workers and operators connect
-  roster: cli.File,     // who may connect: a name, a role and a token on each line
-  data: cli.File?,      // the folder for what outlasts a restart (data by default)
-  redeal: Bool,         // choose new handfuls for the machines that have a warning
-  handful: Size = 3,    // how many workers each machine gets
-  overlap: Size = 1,    // how many workers two machines may share without a warning
+  listen: net.Address,      // where machines, workers and operators connect
+  roster: cli.File,         // who may connect: a name, a role and a token on each line
+  data: cli.File?,          // the folder for what outlasts a restart (data by default)
+  redeal: Bool,             // choose new handfuls for the machines that have a warning
+  handful: Size = 3,        // how many workers each machine gets
+  overlap: Size = 1,        // how many workers two machines may share without a warning
+  timeout: Timeout = 10s,   // how long a worker may take to answer before it counts as failed
+  patience: Timeout = 30s,  // how long a message waits for a worker
 }
   where handful >= 2, "--handful has to be at least 2, since quarantine takes two failed workers",
     overlap < handful, "--overlap has to be less than --handful"
@@ -30,7 +34,8 @@ fn main() {
   callers = roster.load(options.roster.path())
   folder: Path = options.data?.path() else "data"
   with saved_state.Store = database.open_in(folder) {
-    with Live = board.new(make_plan(callers, options)) {
+    timeouts = board.Timeouts { answer: options.timeout, patience: options.patience }
+    with Live = board.new(make_plan(callers, options), timeouts) {
       database.upkeep().run(() => run_listener(options.listen, callers))
     }
   }
@@ -44,6 +49,7 @@ fn run_listener(address: net.Address, callers: Roster) {
     port => Console.line("listening on {address.line_with_port(port)}"),
     connection => talk.handle_connection(edit connection, callers),
     talk.send_goodbye,
+    background: board.keep_time,
   )
   if not has_listened { tasks.quit(1) }
 }

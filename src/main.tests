@@ -1,6 +1,7 @@
 // These tests run the real main on a simulated network, disk and clock.
+import tasks
 import server/scenarios {
-  checkpoint, close, power_loss, run_command, start, write_bytes, write_file,
+  checkpoint, close, power_loss, run_command, send_sigterm, start, wait, write_bytes, write_file,
 }
 import ./scene {
   ask, dial, dial_all, dial_as, field, handful_of, hear, jobs_at, only_job_at, roster_of, say, tell,
@@ -11,8 +12,18 @@ with scenarios
 
 const arguments: List<Str> = ["--listen", "127.0.0.1:8090", "--roster", "roster"]
 
+// The timeout is long, so that the scene's workers needn't answer pings.
 fn with_relay(machines: Size, workers: Size, scene: fn()) {
-  scenarios.run(main, settings: arguments, files: [("roster", roster_of(machines, workers))], scene)
+  with_timeout("1h", machines, workers, scene)
+}
+
+fn with_timeout(timeout: Str, machines: Size, workers: Size, scene: fn()) {
+  scenarios.run(
+    main,
+    settings: arguments + ["--timeout", timeout],
+    files: [("roster", roster_of(machines, workers))],
+    scene,
+  )
 }
 
 // ## Signing in
@@ -267,7 +278,97 @@ test "a worker that says goodbye finishes its jobs, and gets no more" {
   })
 }
 
+// ## Time
+
+test "a message fails when its handful is down, though other workers are idle" {
+  with_relay(1, 6, () => {
+    dial_all(["olga", "m1"])
+    handful = handful_of("m1")
+    outsiders = workers_up_to(6).filter(worker => not handful.has(worker)) + ["lab"]
+    dial_all(outsiders)
+    tell("m1", "status")
+    wait(29s)
+    expect hear("m1") == ""
+    wait(1s)
+    expect hear("m1") == "FAILED no-worker"
+
+    // It isn't delivered after that, either.
+    expect say(handful[0], "HELLO {token_of(handful[0])}") == "OK worker {handful[0]}"
+    expect jobs_at(outsiders).is_empty()
+  })
+}
+
+test "a worker that sits on a job is dropped, even if it answers others" {
+  with_timeout("10s", 2, 3, () => {
+    dial_all(["w1", "m1", "m2"])
+    tell("m1", "stuck")
+    _ = only_job_at(["w1"])
+    wait(8s)
+    tell("m2", "quick")
+    only_job_at(["w1"]).finish("noted")
+    wait(2s)
+    expect hear("w1") == "ERR dropped"
+    expect say("w2", "HELLO {token_of("w2")}").ends_with(" m1 stuck")
+  })
+}
+
+test "a worker that's only slow isn't dropped" {
+  with_timeout("10s", 3, 3, () => {
+    dial_all(["w1", "m1", "m2", "m3"])
+    for machine in ["m1", "m2", "m3"] { tell(machine, "status") }
+    for job in jobs_at(["w1"]) {
+      wait(8s)
+      job.finish("noted")
+      expect hear(job.machine) == "REPLY noted"
+    }
+  })
+}
+
+test "an idle worker is pinged, and gets no job until it answers" {
+  with_timeout("10s", 1, 3, () => {
+    dial_all(["w1", "m1"])
+    wait(5s)
+    expect hear("w1") == "PING"
+    tell("m1", "status")
+    expect hear("w1") == ""
+    expect say("w1", "PONG") == "JOB 3 m1 status"
+    tell("w1", "DONE 3 noted")
+
+    wait(16s)
+    expect hear("w1") == "PING\nERR dropped"
+  })
+}
+
 // ## Restarts
+
+test "a shutdown lets a worker finish the jobs that it has" {
+  with_relay(2, 3, () => {
+    dial_all(["w1", "m1", "m2"])
+    for machine in ["m1", "m2"] { tell(machine, "status") }
+    jobs = jobs_at(["w1"])
+    since = checkpoint()
+    _ = tasks.all(send_sigterm, () => {
+      for job in jobs {
+        wait(500ms)
+        job.finish("noted")
+      }
+    })
+
+    expect hear("m1") == "REPLY noted" and hear("m2") == "REPLY noted"
+    expect since.exit_codes() == [0]
+  })
+}
+
+test "a shutdown doesn't wait for a worker that isn't there" {
+  with_relay(1, 3, () => {
+    dial_all(["m1", "olga"])
+    tell("m1", "status")
+    since = checkpoint()
+    send_sigterm()
+    expect since.exit_codes() == [0]
+    expect checkpoint().at - since.at < 4_000
+  })
+}
 
 test "handfuls outlast a power failure, though the roster has grown" {
   with_relay(5, 7, () => {

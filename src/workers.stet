@@ -10,7 +10,7 @@ const max_line_size = max_message_size + 32  // with room for DONE and the job's
 // A worker may write all of its answers before it reads the rest of its jobs.
 const max_unread_size = board.max_jobs * max_line_size
 
-type Report = done(job: Int, reply: Payload) | bye
+type Report = done(job: Int, reply: Payload) | pong | bye
 
 // However the connection ends, the board hears of it.
 unique type Linked { session: Session } cleanup leave(session)
@@ -24,7 +24,7 @@ pub fn serve(edit connection: listener.Connection, worker: Name) {
     session: shared_state.change(Live, (live, tx) => live.connect_worker(edit tx, worker)),
   }
 
-  connection.idle_timeout = forever
+  connection.idle_timeout = forever  // The board times its answers.
   work(edit connection, linked.session)
 }
 
@@ -36,7 +36,8 @@ fn work(edit connection: listener.Connection, session: Session) {
       continue
     }
 
-    connection.mark_idle()
+    // A shutdown waits a little for a worker that has jobs.
+    if not shared_state.read(Live, live => live.holds_jobs(session)) { connection.mark_idle() }
     line = connection.read_line_or(
       max_line_size,
       session.news(),
@@ -53,11 +54,13 @@ fn work(edit connection: listener.Connection, session: Session) {
 fn encode(order: Order) -> List<u8> {
   match order {
     :job(job) => concat(["JOB {job.id} {job.machine} ", job.payload.value, "\n"])
+    :ping => copy "PING\n".bytes
     :bye => copy "BYE\n".bytes
   }
 }
 
 fn parse(line: [u8]) -> Report? {
+  if line == "PONG" { return :pong }
   if line == "BYE" { return :bye }
   (job, reply) = (try line.strip_prefix("DONE ")).cut(' ')
   :done(try job.parse_digits(10), Frozen.of(copy reply else []))
@@ -66,6 +69,7 @@ fn parse(line: [u8]) -> Report? {
 fn apply(session: Session, report: Report) {
   shared_state.change(Live, (live, tx) => match report {
     :done(job, reply) => live.answer(edit tx, session, job, reply)
+    :pong => live.pong(session)
     :bye => live.begin_leaving(edit tx, session)
   })
 }
