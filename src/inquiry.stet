@@ -1,0 +1,153 @@
+// Works out which machine is behind a run of worker failures. Every machine that was talking to a
+// failed worker is a suspect, until a worker answers it and survives. Handfuls overlap little, so
+// the suspects scatter, and the next failure has only the culprit in common with the first.
+import shared_state { Table, Visitor }
+import ./roster { Name }
+
+// A crash may come just after an answer. So a machine is still talking to the worker for this long.
+pub const aftermath = 1s
+
+// The workers that failed while a machine was talking to them, each with its latest failure. One
+// worker may just be flaky, so it counts once however often it fails.
+pub type Failures = Map<Name, Moment>
+
+// Only an inquiry can make one.
+pub type Quarantine { pub readonly failures: Failures }
+  // **Evidence.** Quarantine takes the failures of at least two different workers.
+  claim @failures.size >= 2
+
+pub data Verdict { machine: Name, quarantine: Quarantine }
+
+data Suspect {
+  failures: Failures,
+  latest: Int,                         // the number of its latest failure
+  answered_at: MonotonicTime? = none,  // when it was first answered after that
+}
+
+pub type Inquiry { suspects: Table<Name, Suspect> = Table(), pub readonly failure_count: Int = 0 }
+
+pub fn Inquiry.new() -> Inquiry { Inquiry {} }
+
+pub fn Inquiry.visit_tables(edit self, edit visitor: Visitor) { @suspects.visit(edit visitor) }
+
+pub fn Inquiry.failures_of(self, machine: Name) -> Failures {
+  if @suspects.get(machine) is some(suspect) { suspect.failures } else { Map() }
+}
+
+// Returns the `failure_count` as of the latest failure that's held against this machine.
+pub fn Inquiry.latest_failure(self, machine: Name) -> Int? { @suspects.get(machine)?.latest }
+
+// Whether there's enough evidence against this machine, but the pattern fitted another as well.
+pub fn Inquiry.is_tied(self, machine: Name) -> Bool { @failures_of(machine).size >= 2 }
+
+// Records that a worker failed while `talkers` were talking to it. Returns the machine to
+// quarantine, if the pattern points to just one.
+pub fn Inquiry.record_failure(
+  edit self,
+  worker: Name,
+  talkers: Set<Name>,
+  now: Moment,
+) -> Verdict? {
+  // A failure is held against a machine only if that was talking to the worker.
+  claim every machine: Name, failed: Name {
+    if @blames(machine, failed) {
+      (old self).blames(machine, failed) or (failed == worker and talkers.has(machine))
+    }
+  }
+
+  claim if result is some(verdict) {
+    talkers.has(verdict.machine) and every failed, _ in verdict.quarantine.failures {
+      failed == worker or (old self).blames(verdict.machine, failed)
+    }
+  }
+
+  // A machine is quarantined exactly when at least two workers have failed under it, and fewer have
+  // under every other machine that was there.
+  claim every machine in talkers {
+    (result?.machine == machine)
+      == ((old self).count_with(machine, worker) >= 2 and every other in talkers {
+        other == machine
+          or (old self).count_with(other, worker) < (old self).count_with(machine, worker)
+      })
+  }
+
+  @failure_count += 1
+  var counts = Map<Name, Size>()
+  for machine in talkers {
+    invariant every other: Name {
+      if talkers.has(other) and not _rest.has(other) {
+        counts.get(other) == (old self).count_with(other, worker)
+          and @suspects.get(other) is some(suspect)
+          and suspect.failures.size == counts[other]
+      } else {
+        not counts.has(other) and identical(@suspects.get(other), (old @suspects).get(other))
+      }
+    }
+
+    invariant every other: Name, failed: Name {
+      if @blames(other, failed) {
+        (old self).blames(other, failed) or (failed == worker and talkers.has(other))
+      }
+    }
+
+    var failures = @failures_of(machine)
+    failures[worker] = now
+    counts[machine] = failures.size
+    @suspects.put(machine, Suspect { failures, latest: @failure_count })
+  }
+
+  machine = try prime_suspect(counts)
+  failures = @failures_of(machine)
+  @strike_out(failures)
+  Verdict { machine, quarantine: Quarantine { failures } }
+}
+
+spec fn Inquiry.blames(self, machine: Name, worker: Name) -> Bool {
+  @suspects.get(machine) is some(suspect) and suspect.failures.has(worker)
+}
+
+// How many workers will have failed under this machine, once this one has.
+spec fn Inquiry.count_with(self, machine: Name, worker: Name) -> Int {
+  suspect = @suspects.get(machine) else return 1
+  suspect.failures.size + if suspect.failures.has(worker) { 0 } else { 1 }
+}
+
+// `counts` has how many workers have failed under each machine.
+fn prime_suspect(counts: Map<Name, Size>) -> Name? {
+  claim if result is some(machine) { counts.has(machine) }
+  claim every machine, count in counts {
+    (result == machine)
+      == (count >= 2 and every other, theirs in counts { other == machine or theirs < count })
+  }
+
+  most = try counts.values().max()
+  [leader] = counts.keys().filter(machine => counts[machine] == most) else return none
+  if most >= 2 { leader } else { none }
+}
+
+// These failures have been explained, so they no longer count against anyone.
+fn Inquiry.strike_out(edit self, explained: Failures) {
+  claim every machine: Name, worker: Name {
+    if @blames(machine, worker) { (old self).blames(machine, worker) }
+  }
+
+  for machine in @suspects.keys() {
+    invariant every other: Name, worker: Name {
+      if @blames(other, worker) { (old self).blames(other, worker) }
+    }
+
+    edit suspect = @suspects.at_to_edit(machine)
+    suspect.failures.retain((worker, _) => not explained.has(worker))
+    if suspect.failures.is_empty() { @suspects.remove(machine) }
+  }
+}
+
+pub fn Inquiry.record_answer(edit self, machine: Name, now: MonotonicTime) {
+  edit suspect = @suspects.get_to_edit(machine) else return
+  suspect.answered_at = suspect.answered_at else now
+}
+
+// Clears each suspect whose worker has answered it and survived.
+pub fn Inquiry.clear_harmless(edit self, now: MonotonicTime) {
+  @suspects.retain((_, suspect) => not (suspect.answered_at is some(at) and now - at > aftermath))
+}
