@@ -2,6 +2,7 @@
 // report what happens, and are woken when there's something for them to send.
 import shared_state { Queue, SharedState, Table, Tx, Visitor }
 import tasks
+import ./inquiry { aftermath, Inquiry, Quarantine }
 import ./plan { Plan }
 import ./roster { Name }
 
@@ -19,21 +20,28 @@ pub data Timeouts {
 
 pub type Board {
   pub readonly plan: Frozen<Plan>,
+  test_worker: Name,
   timeouts: Timeouts,
   last_id: Int = 0,
   seats: Table<Name, Seat> = Table(),  // the machines that are connected
   calls: Table<Name, Call> = Table(),  // A machine has one at a time, which keeps them in order.
   links: Table<Name, Link> = Table(),  // the workers that are connected
+  contacts: Table<Name, Contact> = Table(),  // the machines that were answered a moment ago
+  pub readonly inquiry: Inquiry = Inquiry(),
+  pub readonly quarantines: Table<Name, Quarantine> = Table(),
 }
 
 fn Board.visit_tables(edit self, edit visitor: Visitor) {
   @seats.visit(edit visitor)
   @calls.visit(edit visitor)
   @links.visit_with_rows(edit visitor, Link.visit_tables)
+  @contacts.visit(edit visitor)
+  @inquiry.visit_tables(edit visitor)
+  @quarantines.visit(edit visitor)
 }
 
-pub fn new(take plan: Plan, timeouts: Timeouts) -> SharedState<Board> {
-  shared_state.new(Board { plan: Frozen.of(plan), timeouts }, Board.visit_tables)
+pub fn new(take plan: Plan, test_worker: Name, timeouts: Timeouts) -> SharedState<Board> {
+  shared_state.new(Board { plan: Frozen.of(plan), test_worker, timeouts }, Board.visit_tables)
 }
 
 fn Board.new_id(edit self) -> Int {
@@ -62,7 +70,7 @@ data Call {
   payload: Payload,
   waiting_since: MonotonicTime,  // when this try began
   place: Place = :unplaced,
-  failed_on: List<Name> = [],  // a worker for each try so far
+  failed_tries: Size = 0,
 }
 
 type Place = unplaced | queued(worker: Name, job: Int) | held(worker: Name)
@@ -114,13 +122,18 @@ fn Board.finish(edit self, edit tx: Tx, machine: Name, take outcome: Outcome) {
 // ## Routing
 
 // The workers that may see a machine's messages.
-fn Board.route(self, machine: Name) -> List<Name> { @plan.handfuls[machine] }
+fn Board.route(self, machine: Name) -> List<Name> {
+  if @quarantines.has(machine) { [@test_worker] } else { @plan.handfuls[machine] }
+}
 
+// A machine stays with the worker that has just answered it, so that it endangers one at a time.
+// Otherwise it tries a worker that hasn't failed under it, since that's what tells suspects apart.
 fn Board.choose_worker(self, machine: Name) -> Name? {
-  failed_on = @calls.at(machine).failed_on
+  latest = @contacts.get(machine)?.worker
+  failures = @inquiry.failures_of(machine)
   @route(machine)
     .filter(worker => @links.get(worker) is some(link) and not link.is_leaving)
-    .min_by(worker => (failed_on.has(worker), @links.at(worker).load()))
+    .min_by(worker => (latest != worker, failures.has(worker), @links.at(worker).load()))
 }
 
 // Puts a call in line for a worker, if the machine has one that's up.
@@ -149,12 +162,13 @@ fn Board.empty_line(edit self, edit tx: Tx, worker: Name) {
   @place_all(edit tx, @calls.keys_where((_, call) => call.place is :queued(at, _) and at == worker))
 }
 
-// A message gets as many tries as there are workers on its route.
+// A message gets a try for each worker in its machine's handful, and one on the test worker.
 fn Board.retry(edit self, edit tx: Tx, machine: Name, failed_worker: Name) {
   edit call = @calls.at_to_edit(machine)
-  call.failed_on.push(failed_worker)
+  call.failed_tries += 1
   call.waiting_since = Clock.monotonic()
-  if @calls.at(machine).failed_on.size < @route(machine).size {
+  has_tries_left = @quarantines.has(machine) or call.failed_tries < @plan.handfuls[machine].size
+  if has_tries_left and failed_worker != @test_worker {
     @place(edit tx, machine)
   } else {
     @finish(edit tx, machine, :crashed)
@@ -164,6 +178,8 @@ fn Board.retry(edit self, edit tx: Tx, machine: Name, failed_worker: Name) {
 // ## Workers
 
 data Ticket { machine: Name, job: Int }
+
+data Contact { worker: Name, answered_at: MonotonicTime }
 
 data Link {
   session: Int,
@@ -178,6 +194,8 @@ data Link {
 fn Link.visit_tables(edit self, edit visitor: Visitor) { @line.visit(edit visitor) }
 
 fn Link.load(self) -> Int { @line.size() + @held.size }
+
+fn Link.has_left(self) -> Bool { @is_leaving and @held.is_empty() }
 
 fn Link.owes_answer(self) -> Bool { @is_pinged or not @held.is_empty() }
 
@@ -199,15 +217,21 @@ pub type Job { pub readonly id: Int, pub readonly machine: Name, pub readonly pa
 pub data UnknownJob {}
 
 pub fn Board.connect_worker(edit self, edit tx: Tx, worker: Name) -> Session {
-  if @links.has(worker) { @drop_worker(edit tx, worker) }
+  if @links.has(worker) { @fail_worker(edit tx, worker) }
   id = @new_id()
   @links.put(worker, Link { session: id, timer_start: Clock.monotonic() })
   @place_unplaced(edit tx)
   Session { name: worker, id }
 }
 
-pub fn Board.disconnect_worker(edit self, edit tx: Tx, session: Session) {
-  if @is_linked(session) { @drop_worker(edit tx, session.name) }
+// This counts as a failure, unless the worker had finished leaving or the relay is stopping.
+pub fn Board.disconnect_worker(edit self, edit tx: Tx, session: Session, is_stopping: Bool) {
+  if not @is_linked(session) { return }
+  if is_stopping or @links.at(session.name).has_left() {
+    @drop_worker(edit tx, session.name)
+  } else {
+    @fail_worker(edit tx, session.name)
+  }
 }
 
 pub fn Board.is_linked(self, session: Session) -> Bool {
@@ -228,27 +252,42 @@ fn Board.alert(edit self, edit tx: Tx, worker: Name) {
 }
 
 // Returns the next thing to send to this worker, if there's anything.
-pub fn Board.next_order(edit self, session: Session) -> Order? {
+pub fn Board.next_order(edit self, edit tx: Tx, session: Session) -> Order? {
+  // **Confinement.** A job goes only to a worker in its machine's handful, or in quarantine only to
+  // the test worker.
+  claim if result is some(:job(job)) {
+    if (old @quarantines).has(job.machine) {
+      session.name == old @test_worker
+    } else {
+      (old @plan).handfuls.get(job.machine) is some(handful) and handful.has(session.name)
+    }
+  }
+
   if not @is_linked(session) { return none }
   worker = session.name
   @links.at_to_edit(worker).has_news = false
   link = @links.at(worker)
   if link.is_leaving {
-    return if link.held.is_empty() { :bye } else { none }
+    return if link.has_left() { :bye } else { none }
   }
 
-  if link.is_pinged or link.held.size >= max_jobs { return none }
+  // The test worker has one job at a time, so that a crash there costs no other machine a message.
+  room = if worker == @test_worker { 1 } else { max_jobs }
+  if link.is_pinged or link.held.size >= room { return none }
 
   while @links.at_to_edit(worker).line.pop_front() is some(ticket) {
-    if @calls.get(ticket.machine)?.place == :queued(worker, ticket.job) {
-      return :job(@hand_over(worker, ticket))
-    }
+    if @calls.get(ticket.machine)?.place != :queued(worker, ticket.job) { continue }
+    if @route(ticket.machine).has(worker) { return :job(@hand_over(worker, ticket)) }
+
+    // The machine has gone into or out of quarantine since it joined this line.
+    @place(edit tx, ticket.machine)
   }
 
   if @is_due_a_ping(@links.at(worker)) { @links.at_to_edit(worker).ping() } else { none }
 }
 
 fn Board.hand_over(edit self, worker: Name, ticket: Ticket) -> Job {
+  @contacts.remove(ticket.machine)
   edit link = @links.at_to_edit(worker)
   link.expect_answer()
   link.held.push(ticket)
@@ -264,7 +303,10 @@ pub fn Board.answer(edit self, edit tx: Tx, session: Session, job: Int, take rep
   ticket = link.held.remove(at)
 
   // Timing each job from when it was sent would make a worker that's only busy look stuck.
-  if at == 0 { link.timer_start = Clock.monotonic() }
+  now = Clock.monotonic()
+  if at == 0 { link.timer_start = now }
+  @contacts.put(ticket.machine, Contact { worker: session.name, answered_at: now })
+  @inquiry.record_answer(ticket.machine, now)
   @finish(edit tx, ticket.machine, :reply(reply))
 }
 
@@ -283,9 +325,34 @@ pub fn Board.begin_leaving(edit self, edit tx: Tx, session: Session) {
   @empty_line(edit tx, session.name)
 }
 
+// The verdict comes before any retry, so that a culprit's message doesn't crash one more.
+fn Board.fail_worker(edit self, edit tx: Tx, worker: Name) {
+  talkers = @talkers(worker)
+  tx.log_after_commit("worker {worker} failed, while talking to {talkers.size} machines")
+  if worker != @test_worker
+      and @inquiry.record_failure(worker, talkers, Clock.now()) is some(verdict) {
+    @quarantines.put(verdict.machine, verdict.quarantine)
+    failed = verdict.quarantine.failures.keys().join(",")
+    tx.log_after_commit("quarantined {verdict.machine}, after the failures of {failed}")
+  }
+
+  @drop_worker(edit tx, worker)
+}
+
+// The machines whose jobs a worker holds, or has just answered.
+fn Board.talkers(self, worker: Name) -> Set<Name> {
+  now = Clock.monotonic()
+  just_answered = @contacts.keys_where((_, contact) => {
+    contact.worker == worker and now - contact.answered_at <= aftermath
+  })
+
+  Set.of(@links.at(worker).held.map(ticket => ticket.machine) + just_answered)
+}
+
 fn Board.drop_worker(edit self, edit tx: Tx, worker: Name) {
   held = @links.at(worker).held
   @links.remove(worker)
+  @contacts.retain((_, contact) => contact.worker != worker)
   wake(edit tx, worker)
   for ticket in held { @retry(edit tx, ticket.machine, worker) }
   @empty_line(edit tx, worker)
@@ -307,7 +374,7 @@ fn Board.tick(edit self, edit tx: Tx) {
   for worker in @links.keys().sorted() {
     link = @links.at(worker)
     if link.owes_answer() and now - link.timer_start >= @timeouts.answer {
-      @drop_worker(edit tx, worker)
+      @fail_worker(edit tx, worker)
     } else if @is_due_a_ping(link) {
       @alert(edit tx, worker)
     }
@@ -318,6 +385,9 @@ fn Board.tick(edit self, edit tx: Tx) {
   })
 
   for machine in expired { @finish(edit tx, machine, :no_worker) }
+
+  @contacts.retain((_, contact) => now - contact.answered_at <= aftermath)
+  @inquiry.clear_harmless(now)
 }
 
 // Pinging an idle worker finds out that it's gone before a message is lost on it.

@@ -35,7 +35,7 @@ fn main() {
   folder: Path = options.data?.path() else "data"
   with saved_state.Store = database.open_in(folder) {
     timeouts = board.Timeouts { answer: options.timeout, patience: options.patience }
-    with Live = board.new(make_plan(callers, options), timeouts) {
+    with Live = board.new(make_plan(callers, options), callers.test_worker, timeouts) {
       database.upkeep().run(() => run_listener(options.listen, callers))
     }
   }

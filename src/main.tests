@@ -4,8 +4,8 @@ import server/scenarios {
   checkpoint, close, power_loss, run_command, send_sigterm, start, wait, write_bytes, write_file,
 }
 import ./scene {
-  ask, dial, dial_all, dial_as, field, handful_of, hear, jobs_at, only_job_at, roster_of, say, tell,
-  workers_up_to, token_of,
+  ask, crash_one_of, status_of, dial, dial_all, dial_as, field, handful_of, hear, jobs_at,
+  only_job_at, roster_of, say, tell, workers_up_to, token_of,
 }
 
 with scenarios
@@ -51,6 +51,7 @@ test "the relay doesn't start with a bad roster" {
     ("m,2 1 {token_of("x")}", "isn't 1 to 63 letters"),
     ("x 5 {token_of("x")}", "needs a role from 1 to 4"),
     ("m1 2 {token_of("x")}", "has two roles"),
+    ("x 3 {token_of("x")}", "exactly one test worker"),
   )
   scenarios.run(main, autostart: false, () => {
     write_file("roster", "{roster_of(1, 3)}{extra_line}\n")
@@ -275,6 +276,98 @@ test "a worker that says goodbye finishes its jobs, and gets no more" {
     expect say("w1", "DONE {job.id} noted") == "BYE"
     expect hear("m1") == "REPLY noted"
     expect say("w2", "HELLO {token_of("w2")}").ends_with(" m2 status")
+  })
+}
+
+// ## Quarantine
+
+test "a machine that crashes two workers in turn is moved to the test worker" {
+  with_relay(2, 6, () => {
+    everyone = workers_up_to(6) + ["lab"]
+    dial_all(everyone + ["olga", "m1", "m2"])
+    since = checkpoint()
+    tell("m1", "garble")
+    first = crash_one_of(everyone)
+    expect status_of("m1") == "suspect"
+    expect ask("QUARANTINED").is_empty()
+
+    second = crash_one_of(everyone)
+    expect status_of("m1") == "quarantined" and since.was_logged("quarantined m1")
+    evidence =
+      field(ask("QUARANTINED")[0], "failures").split(',').map(each => Text(each.cut('@').0))
+    expect evidence == [first, second]
+
+    // The test worker gets one try at each message, and a crash there isn't passed on.
+    expect crash_one_of(everyone) == "lab"
+    expect hear("m1") == "FAILED crashed"
+    tell("m1", "status")
+    job = only_job_at(everyone)
+    expect job.worker == "lab"
+    job.finish("noted")
+    expect hear("m1") == "REPLY noted"
+
+    tell("m2", "status")
+    expect handful_of("m2").has(only_job_at(everyone).worker)
+  })
+}
+
+test "a machine in quarantine doesn't fall back on its handful when the test worker is down" {
+  with_relay(1, 3, () => {
+    dial_all(workers_up_to(3) + ["m1"])
+    tell("m1", "garble")
+    for _ in 0..2 { _ = crash_one_of(workers_up_to(3)) }
+    wait(30s)
+    expect hear("m1") == "FAILED no-worker"
+    expect jobs_at(workers_up_to(3)).is_empty()
+  })
+}
+
+test "a machine is caught even if its workers crash just after they answer, and it has hung up" {
+  with_relay(1, 3, () => {
+    dial_all(workers_up_to(3) + ["olga"])
+    for _ in 0..2 {
+      dial("m1")
+      tell("m1", "garble")
+      close("m1")
+      job = only_job_at(workers_up_to(3))
+      job.finish("noted")
+      close(job.worker)
+      dial(job.worker)
+      wait(1m)
+    }
+
+    expect status_of("m1") == "quarantined"
+  })
+}
+
+test "a machine that's unlucky twice isn't quarantined, if it was harmless in between" {
+  with_relay(1, 3, () => {
+    dial_all(workers_up_to(3) + ["olga", "m1"])
+    for _ in 0..3 {
+      tell("m1", "status")
+      _ = crash_one_of(workers_up_to(3))
+      only_job_at(workers_up_to(3)).finish("noted")
+      expect hear("m1") == "REPLY noted"
+      wait(2s)
+      expect status_of("m1") == "ok"
+    }
+  })
+}
+
+test "a worker's goodbye counts against nobody, unless it walks out on a job" {
+  with_relay(1, 3, () => {
+    dial_all(["w1", "olga", "m1"])
+    tell("m1", "status")
+    only_job_at(["w1"]).finish("noted")
+    expect say("w1", "BYE") == "BYE"
+    expect hear("m1") == "REPLY noted" and status_of("m1") == "ok"
+
+    dial("w2")
+    tell("m1", "garble")
+    _ = only_job_at(["w2"])
+    tell("w2", "BYE")
+    close("w2")
+    expect status_of("m1") == "suspect"
   })
 }
 

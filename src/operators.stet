@@ -1,7 +1,8 @@
 // An operator's connection. Each reply is `ERR reason`, or `OK n` followed by n lines.
 import shared_state
 import server/listener
-import ./board { Live }
+import ./board { Board, Live }
+import ./inquiry { Failures }
 import ./plan { Plan }
 import ./roster { Name }
 
@@ -17,7 +18,10 @@ pub fn serve(edit connection: listener.Connection) {
   loop {
     connection.mark_idle()
     line = connection.read_line(max_line_size).utf8_lossy()
-    reply = listing(run(line)) catch refusal { "ERR {refusal.word}\n" }
+    reply = listing(shared_state.read(Live, live => run(live, line))) catch refusal {
+      "ERR {refusal.word}\n"
+    }
+
     connection.send(reply)
   }
 }
@@ -28,11 +32,13 @@ fn listing(lines: [Text]) -> Text {
   reply
 }
 
-fn run(line: Str) -> List<Text> {
-  plan = shared_state.read(Live, live => live.plan)
+fn run(live: Board, line: Str) -> List<Text> {
+  plan = live.plan
   match line.words().list() {
-    ["MACHINES"] => plan.handfuls.keys().map(machine => describe_machine(plan, machine))
-    ["MACHINE", name] => [describe_machine(plan, find_machine(plan, name))]
+    ["MACHINES"] => plan.handfuls.keys().map(machine => describe_machine(live, machine))
+    ["MACHINE", name] => [describe_machine(live, find_machine(plan, name))]
+    ["QUARANTINED"] =>
+      live.quarantines.keys().sorted().map(machine => describe_quarantine(live, machine))
     ["EXPOSED", name] => list_exposed(plan, find_machine(plan, name))
     ["WARNINGS"] => plan.warnings.keys().sorted().map(machine => describe_warning(plan, machine))
     else => fail Refusal.bad_command
@@ -44,8 +50,25 @@ fn find_machine(plan: Plan, text: Str) -> Name {
   fail Refusal.unknown_machine
 }
 
-fn describe_machine(plan: Plan, machine: Name) -> Text {
-  "{machine} handful={plan.handfuls[machine].join(",")}"
+fn describe_machine(live: Board, machine: Name) -> Text {
+  failures = live.inquiry.failures_of(machine)
+  status: Text = if live.quarantines.has(machine) {
+    "quarantined"
+  } else if failures.is_empty() {
+    "ok"
+  } else {
+    "suspect failures={describe_failures(failures)}"
+  }
+
+  "{machine} handful={live.plan.handfuls[machine].join(",")} status={status}"
+}
+
+fn describe_quarantine(live: Board, machine: Name) -> Text {
+  "{machine} failures={describe_failures(live.quarantines.at(machine).failures)}"
+}
+
+fn describe_failures(failures: Failures) -> Text {
+  failures.map((worker, time) => "{worker}@{time}").join(",")
 }
 
 // The most exposed come first. `keeps` is how many workers are out of the machine's reach.

@@ -22,7 +22,11 @@ pub table Role | number: Int | word: Str {
 
 pub data Caller { name: Name, role: Role }
 
-pub type Roster { tokens: config.Tokens, callers: Map<Text, Caller> }
+pub type Roster {
+  tokens: config.Tokens,
+  callers: Map<Text, Caller>,
+  pub readonly test_worker: Name,
+}
 
 pub fn load(file: Path) -> Roster {
   tokens = config.tokens_from_file(file)
@@ -42,7 +46,9 @@ pub fn load(file: Path) -> Roster {
     if not callers.has(name) { fail invalid("{name} needs a role from 1 to 4") }
   }
 
-  Roster { tokens, callers }
+  [tester] = callers.values().filter(caller => caller.role is :test_worker)
+    else fail invalid("there has to be exactly one test worker")
+  Roster { tokens, callers, test_worker: tester.name }
 }
 
 // Makes the program exit as it does for a bad option.

@@ -1,6 +1,6 @@
 // Helpers for tests that run the real main on a simulated network, disk and clock. Each connection
 // is named after its caller.
-import server/scenarios { write_bytes }
+import server/scenarios { close, write_bytes }
 
 pub fn token_of(name: Str) -> Text { "{name}-0123456789abcdef" }
 
@@ -81,3 +81,13 @@ pub fn tell(connection: Str, line: Str) { expect exchange(connection, "{line}\n"
 pub fn SeenJob.finish(self, reply: Str) { tell(@worker, "DONE {@id} {reply}") }
 
 pub fn workers_up_to(count: Size) -> List<Text> { List.filled_by(count, i => "w{i + 1}") }
+
+pub fn status_of(machine: Str) -> Text { field(ask("MACHINE {machine}")[0], "status") }
+
+// Crashes the worker that has the only job, and starts it again. Returns its name.
+pub fn crash_one_of(workers: [Text]) -> Text {
+  worker = only_job_at(workers).worker
+  close(worker)
+  dial(worker)
+  worker
+}

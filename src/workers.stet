@@ -16,7 +16,8 @@ type Report = done(job: Int, reply: Payload) | pong | bye
 unique type Linked { session: Session } cleanup leave(session)
 
 fn leave(session: Session) {
-  shared_state.change(Live, (live, tx) => live.disconnect_worker(edit tx, session))
+  is_stopping = listener.is_stopping()
+  shared_state.change(Live, (live, tx) => live.disconnect_worker(edit tx, session, is_stopping))
 }
 
 pub fn serve(edit connection: listener.Connection, worker: Name) {
@@ -30,7 +31,7 @@ pub fn serve(edit connection: listener.Connection, worker: Name) {
 
 fn work(edit connection: listener.Connection, session: Session) {
   while shared_state.read(Live, live => live.is_linked(session)) {
-    if shared_state.change(Live, (live, _) => live.next_order(session)) is some(order) {
+    if shared_state.change(Live, (live, tx) => live.next_order(edit tx, session)) is some(order) {
       connection.send_while_reading(encode(order), max_unread_size)
       if order is :bye { return }
       continue
