@@ -133,7 +133,19 @@ fn Board.choose_worker(self, machine: Name) -> Name? {
   failures = @inquiry.failures_of(machine)
   @route(machine)
     .filter(worker => @links.get(worker) is some(link) and not link.is_leaving)
+    .filter(worker => not @has_rival_at(worker, machine))
     .min_by(worker => (latest != worker, failures.has(worker), @links.at(worker).load()))
+}
+
+// Tied suspects take turns at a worker, so that the next failure breaks the tie.
+fn Board.has_rival_at(self, worker: Name, machine: Name) -> Bool {
+  rival = @links.at(worker).on_trial else return false
+  if rival == machine or not @inquiry.is_tied(machine) or not @inquiry.is_tied(rival) {
+    return false
+  }
+
+  @contacts.get(rival)?.worker == worker
+    or (@calls.get(rival)?.place is some(:queued(at, _) | :held(at)) and at == worker)
 }
 
 // Puts a call in line for a worker, if the machine has one that's up.
@@ -142,7 +154,9 @@ fn Board.place(edit self, edit tx: Tx, machine: Name) {
   worker = @choose_worker(machine) else return
   job = @new_id()
   @calls.at_to_edit(machine).place = :queued(worker, job)
-  @links.at_to_edit(worker).line.push_back(Ticket { machine, job })
+  edit link = @links.at_to_edit(worker)
+  link.line.push_back(Ticket { machine, job })
+  if @inquiry.is_tied(machine) { link.on_trial = machine }
   @alert(edit tx, worker)
 }
 
@@ -154,7 +168,11 @@ fn Board.place_all(edit self, edit tx: Tx, machines: [Name]) {
 }
 
 fn Board.place_unplaced(edit self, edit tx: Tx) {
-  @place_all(edit tx, @calls.keys_where((_, call) => call.place is :unplaced))
+  ready = @calls.keys_where((machine, call) => {
+    call.place is :unplaced and @choose_worker(machine) is not none
+  })
+
+  @place_all(edit tx, ready)
 }
 
 // Finds new places for the calls that are in line for a worker.
@@ -183,12 +201,14 @@ data Contact { worker: Name, answered_at: MonotonicTime }
 
 data Link {
   session: Int,
-  timer_start: MonotonicTime,     // when it came to owe its oldest answer, or last owed one
-  is_pinged: Bool = false,        // It gets no jobs until it answers.
+  timer_start: MonotonicTime,  // when it came to owe its oldest answer, or last owed one
+  is_pinged: Bool = false,  // It gets no jobs until it answers.
+  checked_after: Int,  // the inquiry's `failure_count` when it dialed in, or was last pinged
+  on_trial: Name? = none,  // the last tied suspect that was sent its way
   line: Queue<Ticket> = Queue(),  // not yet sent, and perhaps given up on
-  held: List<Ticket> = [],        // sent, and not yet answered
-  has_news: Bool = false,         // Its connection should ask for the next order.
-  is_leaving: Bool = false,       // It has said goodbye, and takes no more jobs.
+  held: List<Ticket> = [],  // sent, and not yet answered
+  has_news: Bool = false,  // Its connection should ask for the next order.
+  is_leaving: Bool = false,  // It has said goodbye, and takes no more jobs.
 }
 
 fn Link.visit_tables(edit self, edit visitor: Visitor) { @line.visit(edit visitor) }
@@ -204,12 +224,6 @@ fn Link.expect_answer(edit self) {
   if not @owes_answer() { @timer_start = Clock.monotonic() }
 }
 
-fn Link.ping(edit self) -> Order {
-  @expect_answer()
-  @is_pinged = true
-  :ping
-}
-
 // What to send to a worker. Only `next_order` makes a Job.
 pub type Order = job(Job) | ping | bye
 pub type Job { pub readonly id: Int, pub readonly machine: Name, pub readonly payload: Payload }
@@ -219,7 +233,12 @@ pub data UnknownJob {}
 pub fn Board.connect_worker(edit self, edit tx: Tx, worker: Name) -> Session {
   if @links.has(worker) { @fail_worker(edit tx, worker) }
   id = @new_id()
-  @links.put(worker, Link { session: id, timer_start: Clock.monotonic() })
+  @links.put(worker, Link {
+    session: id,
+    timer_start: Clock.monotonic(),
+    checked_after: @inquiry.failure_count,
+  })
+
   @place_unplaced(edit tx)
   Session { name: worker, id }
 }
@@ -271,19 +290,41 @@ pub fn Board.next_order(edit self, edit tx: Tx, session: Session) -> Order? {
     return if link.has_left() { :bye } else { none }
   }
 
-  // The test worker has one job at a time, so that a crash there costs no other machine a message.
+  // The test worker has one job at a time, so that few messages are lost when it crashes.
   room = if worker == @test_worker { 1 } else { max_jobs }
   if link.is_pinged or link.held.size >= room { return none }
 
   while @links.at_to_edit(worker).line.pop_front() is some(ticket) {
     if @calls.get(ticket.machine)?.place != :queued(worker, ticket.job) { continue }
-    if @route(ticket.machine).has(worker) { return :job(@hand_over(worker, ticket)) }
 
-    // The machine has gone into or out of quarantine since it joined this line.
-    @place(edit tx, ticket.machine)
+    // The machine may have gone into or out of quarantine since it joined this line.
+    if not @route(ticket.machine).has(worker) {
+      @place(edit tx, ticket.machine)
+      continue
+    }
+
+    if @is_checked_for(worker, ticket.machine) { return :job(@hand_over(worker, ticket)) }
+    @links.at_to_edit(worker).line.push_front(ticket)
+    return @ping(worker)
   }
 
-  if @is_due_a_ping(@links.at(worker)) { @links.at_to_edit(worker).ping() } else { none }
+  if @is_due_a_ping(@links.at(worker)) { @ping(worker) } else { none }
+}
+
+// A suspect goes only to a worker that has shown itself alive since the suspect's last failure.
+// Otherwise an outage that took many workers at once would look like a machine crashing them in
+// turn.
+fn Board.is_checked_for(self, worker: Name, machine: Name) -> Bool {
+  failure = @inquiry.latest_failure(machine) else return true
+  @links.at(worker).checked_after >= failure
+}
+
+fn Board.ping(edit self, worker: Name) -> Order {
+  edit link = @links.at_to_edit(worker)
+  link.expect_answer()
+  link.is_pinged = true
+  link.checked_after = @inquiry.failure_count
+  :ping
 }
 
 fn Board.hand_over(edit self, worker: Name, ticket: Ticket) -> Job {
@@ -388,6 +429,7 @@ fn Board.tick(edit self, edit tx: Tx) {
 
   @contacts.retain((_, contact) => now - contact.answered_at <= aftermath)
   @inquiry.clear_harmless(now)
+  @place_unplaced(edit tx)  // A tied suspect's turn may have come.
 }
 
 // Pinging an idle worker finds out that it's gone before a message is lost on it.

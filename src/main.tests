@@ -4,8 +4,8 @@ import server/scenarios {
   checkpoint, close, power_loss, run_command, send_sigterm, start, wait, write_bytes, write_file,
 }
 import ./scene {
-  ask, crash_one_of, status_of, dial, dial_all, dial_as, field, handful_of, hear, jobs_at,
-  only_job_at, roster_of, say, tell, workers_up_to, token_of,
+  ask, crash_one_of, status_of, dial, dial_all, dial_as, dial_for_jobs, field, handful_of, hear,
+  jobs_at, only_job_at, roster_of, say, tell, workers_up_to, token_of,
 }
 
 with scenarios
@@ -368,6 +368,42 @@ test "a worker's goodbye counts against nobody, unless it walks out on a job" {
     tell("w2", "BYE")
     close("w2")
     expect status_of("m1") == "suspect"
+  })
+}
+
+test "an outage that silences every worker at once counts as one failure" {
+  with_timeout("10s", 1, 3, () => {
+    dial_all(workers_up_to(3) + ["olga", "m1"])
+    tell("m1", "status")
+    wait(1m)
+    expect hear("m1") == "FAILED no-worker"
+    expect workers_up_to(3).count(worker => hear(worker).contains("JOB")) == 1
+    expect status_of("m1") == "suspect"
+  })
+}
+
+test "two suspects with the same handful take turns, until one stands out" {
+  with_relay(2, 3, () => {
+    (culprit, bystander) = each(("m1", "m2"), ("m2", "m1"))
+    dial_all(["w1", "olga", "m1", "m2"])
+    tell(culprit, "garble")
+    tell(bystander, "status")
+    close("w1")
+    expect dial_for_jobs("w2").size == 2
+    close("w2")
+    expect status_of("m1") == "suspect" and status_of("m2") == "suspect"
+
+    jobs = dial_for_jobs("w3")
+    expect jobs.map(job => job.machine) == ["m1"]
+    if bystander == "m1" {
+      jobs[0].finish("noted")
+      expect hear("m1") == "REPLY noted"
+      wait(1s)
+      expect only_job_at(["w3"]).machine == "m2"
+    }
+
+    close("w3")
+    expect status_of(culprit) == "quarantined" and status_of(bystander) == "ok"
   })
 }
 

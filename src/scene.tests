@@ -55,16 +55,27 @@ pub fn hear(connection: Str) -> Text { exchange(connection, "") }
 
 pub data SeenJob { worker: Text, id: Text, machine: Text, message: Text }
 
-// Returns the jobs that have reached these workers.
+// Returns the jobs that have reached these workers, which answer any pings on the way.
 pub fn jobs_at(workers: [Text]) -> List<SeenJob> {
   var jobs = List<SeenJob>()
-  for worker in workers {
-    for line in hear(worker).lines() {
-      ["JOB", id, machine, message] = line.split(' ').list() else panic("that isn't a job")
-      jobs.push(SeenJob { worker, id, machine, message })
+  for worker in workers { add_jobs(edit jobs, worker, hear(worker)) }
+  jobs
+}
+
+fn add_jobs(edit jobs: List<SeenJob>, worker: Str, received: Str) {
+  for line in received.lines() {
+    match line.split(' ').list() {
+      ["JOB", id, machine, message] => jobs.push(SeenJob { worker, id, machine, message })
+      ["PING"] => add_jobs(edit jobs, worker, say(worker, "PONG"))
+      else => panic("that isn't a job or a ping")
     }
   }
+}
 
+// Dials in as a worker, and returns the jobs that were waiting for it.
+pub fn dial_for_jobs(worker: Str) -> List<SeenJob> {
+  var jobs = List<SeenJob>()
+  add_jobs(edit jobs, worker, say(worker, "HELLO {token_of(worker)}").cut('\n').1 else "")
   jobs
 }
 
