@@ -1,0 +1,206 @@
+// The board's side of a worker's connection, and what follows when a worker fails.
+part of board
+
+data Ticket { machine: Name, job: Int }
+
+data Contact { worker: Name, answered_at: MonotonicTime }
+
+data Link {
+  session: Int,
+  timer_start: MonotonicTime,  // when it came to owe its oldest answer, or last owed one
+  is_pinged: Bool = false,  // It gets no jobs until it answers.
+  checked_after: Int,  // the inquiry's `failure_count` when it dialed in, or was last pinged
+  on_trial: Name? = none,  // the last tied suspect that was sent its way
+  line: Queue<Ticket> = Queue(),  // not yet sent, and perhaps given up on
+  held: List<Ticket> = [],  // sent, and not yet answered
+  has_news: Bool = false,  // Its connection should ask for the next order.
+  is_leaving: Bool = false,  // It has said goodbye, and takes no more jobs.
+}
+
+fn Link.visit_tables(edit self, edit visitor: Visitor) { @line.visit(edit visitor) }
+
+fn Link.load(self) -> Int { @line.size() + @held.size }
+
+fn Link.has_left(self) -> Bool { @is_leaving and @held.is_empty() }
+
+fn Link.owes_answer(self) -> Bool { @is_pinged or not @held.is_empty() }
+
+// Call this before sending anything that needs an answer.
+fn Link.expect_answer(edit self) {
+  if not @owes_answer() { @timer_start = Clock.monotonic() }
+}
+
+// What to send to a worker. Only `next_order` makes a Job.
+pub type Order = job(Job) | ping | bye
+pub type Job { pub readonly id: Int, pub readonly machine: Name, pub readonly payload: Payload }
+
+pub data UnknownJob {}
+
+pub fn Board.connect_worker(edit self, edit tx: Tx, worker: Name) -> Session {
+  if @links.has(worker) { @fail_worker(edit tx, worker) }
+  id = @new_id()
+  @links.put(worker, Link {
+    session: id,
+    timer_start: Clock.monotonic(),
+    checked_after: @inquiry.failure_count,
+  })
+
+  @place_unplaced(edit tx)
+  Session { name: worker, id }
+}
+
+// This counts as a failure, unless the worker had finished leaving or the relay is stopping.
+pub fn Board.disconnect_worker(edit self, edit tx: Tx, session: Session, is_stopping: Bool) {
+  if not @is_linked(session) { return }
+  if is_stopping or @links.at(session.name).has_left() {
+    @drop_worker(edit tx, session.name)
+  } else {
+    @fail_worker(edit tx, session.name)
+  }
+}
+
+pub fn Board.is_linked(self, session: Session) -> Bool {
+  @links.get(session.name)?.session == session.id
+}
+
+pub fn Board.has_news(self, session: Session) -> Bool {
+  not @is_linked(session) or @links.at(session.name).has_news
+}
+
+pub fn Board.holds_jobs(self, session: Session) -> Bool {
+  @is_linked(session) and not @links.at(session.name).held.is_empty()
+}
+
+fn Board.alert(edit self, edit tx: Tx, worker: Name) {
+  @links.at_to_edit(worker).has_news = true
+  wake(edit tx, worker)
+}
+
+// Returns the next thing to send to this worker, if there's anything.
+pub fn Board.next_order(edit self, edit tx: Tx, session: Session) -> Order? {
+  // **Confinement.** A job goes only to a worker in its machine's handful, or in quarantine only to
+  // the test worker.
+  claim if result is some(:job(job)) {
+    if (old @quarantines).has(job.machine) {
+      session.name == old @test_worker
+    } else {
+      (old @plan).handfuls.get(job.machine) is some(handful) and handful.has(session.name)
+    }
+  }
+
+  if not @is_linked(session) { return none }
+  worker = session.name
+  @links.at_to_edit(worker).has_news = false
+  link = @links.at(worker)
+  if link.is_leaving {
+    return if link.has_left() { :bye } else { none }
+  }
+
+  // The test worker has one job at a time, so that few messages are lost when it crashes.
+  room = if worker == @test_worker { 1 } else { max_jobs }
+  if link.is_pinged or link.held.size >= room { return none }
+
+  while @links.at_to_edit(worker).line.pop_front() is some(ticket) {
+    if @calls.get(ticket.machine)?.place != :queued(worker, ticket.job) { continue }
+
+    // The machine may have gone into or out of quarantine since it joined this line.
+    if not @route(ticket.machine).has(worker) {
+      @place(edit tx, ticket.machine)
+      continue
+    }
+
+    if @is_checked_for(worker, ticket.machine) { return :job(@hand_over(worker, ticket)) }
+    @links.at_to_edit(worker).line.push_front(ticket)
+    return @ping(worker)
+  }
+
+  if @is_due_a_ping(@links.at(worker)) { @ping(worker) } else { none }
+}
+
+// A suspect goes only to a worker that has shown itself alive since the suspect's last failure.
+// Otherwise an outage that took many workers at once would look like a machine crashing them in
+// turn.
+fn Board.is_checked_for(self, worker: Name, machine: Name) -> Bool {
+  failure = @inquiry.latest_failure(machine) else return true
+  @links.at(worker).checked_after >= failure
+}
+
+fn Board.ping(edit self, worker: Name) -> Order {
+  edit link = @links.at_to_edit(worker)
+  link.expect_answer()
+  link.is_pinged = true
+  link.checked_after = @inquiry.failure_count
+  :ping
+}
+
+fn Board.hand_over(edit self, worker: Name, ticket: Ticket) -> Job {
+  @contacts.remove(ticket.machine)
+  edit link = @links.at_to_edit(worker)
+  link.expect_answer()
+  link.held.push(ticket)
+  edit call = @calls.at_to_edit(ticket.machine)
+  call.place = :held(worker)
+  Job { id: ticket.job, machine: ticket.machine, payload: call.payload }
+}
+
+pub fn Board.answer(edit self, edit tx: Tx, session: Session, job: Int, take reply: Payload) {
+  if not @is_linked(session) { return }
+  edit link = @links.at_to_edit(session.name)
+  at = link.held.find_where(ticket => ticket.job == job) else fail UnknownJob {}
+  ticket = link.held.remove(at)
+
+  // Timing each job from when it was sent would make a worker that's only busy look stuck.
+  now = Clock.monotonic()
+  if at == 0 { link.timer_start = now }
+  @contacts.put(ticket.machine, Contact { worker: session.name, answered_at: now })
+  @inquiry.record_answer(ticket.machine, now)
+  @finish(edit tx, ticket.machine, :reply(reply))
+}
+
+pub fn Board.pong(edit self, session: Session) {
+  if not @is_linked(session) { return }
+  edit link = @links.at_to_edit(session.name)
+  if link.is_pinged and link.held.is_empty() { link.timer_start = Clock.monotonic() }
+  link.is_pinged = false
+}
+
+// The worker still has to answer the jobs that it holds. Otherwise a message that made workers exit
+// politely could go around for ever.
+pub fn Board.begin_leaving(edit self, edit tx: Tx, session: Session) {
+  if not @is_linked(session) { return }
+  @links.at_to_edit(session.name).is_leaving = true
+  @empty_line(edit tx, session.name)
+}
+
+// The verdict comes before any retry, so that a culprit's message doesn't crash one more.
+fn Board.fail_worker(edit self, edit tx: Tx, worker: Name) {
+  talkers = @talkers(worker)
+  tx.log_after_commit("worker {worker} failed, while talking to {talkers.size} machines")
+  if worker != @test_worker
+      and @inquiry.record_failure(worker, talkers, Clock.now()) is some(verdict) {
+    @quarantines.put(verdict.machine, verdict.quarantine)
+    failed = verdict.quarantine.failures.keys().join(",")
+    tx.log_after_commit("quarantined {verdict.machine}, after the failures of {failed}")
+  }
+
+  @drop_worker(edit tx, worker)
+}
+
+// The machines whose jobs a worker holds, or has just answered.
+fn Board.talkers(self, worker: Name) -> Set<Name> {
+  now = Clock.monotonic()
+  just_answered = @contacts.keys_where((_, contact) => {
+    contact.worker == worker and now - contact.answered_at <= aftermath
+  })
+
+  Set.of(@links.at(worker).held.map(ticket => ticket.machine) + just_answered)
+}
+
+fn Board.drop_worker(edit self, edit tx: Tx, worker: Name) {
+  held = @links.at(worker).held
+  @links.remove(worker)
+  @contacts.retain((_, contact) => contact.worker != worker)
+  wake(edit tx, worker)
+  for ticket in held { @retry(edit tx, ticket.machine, worker) }
+  @empty_line(edit tx, worker)
+}
