@@ -1,10 +1,10 @@
 // The switchboard: who is connected, and where each message is. Nothing here waits. The connections
 // report what happens, and are woken when there's something for them to send.
-part calls, links, routing
+part calls, links, quarantine, routing
 
 import shared_state { Queue, SharedState, Table, Tx, Visitor }
 import tasks
-import ./inquiry { aftermath, Inquiry, Quarantine }
+import ./inquiry { aftermath, Inquiry, Quarantine, Verdict }
 import ./plan { Plan }
 import ./roster { Name }
 
@@ -31,6 +31,9 @@ pub type Board {
   contacts: Table<Name, Contact> = Table(),  // the machines that were answered a moment ago
   pub readonly inquiry: Inquiry = Inquiry(),
   pub readonly quarantines: Table<Name, Quarantine> = Table(),
+  pub readonly trials: Table<Name, Trial> = Table(),  // for each machine in quarantine
+  pub readonly quarantine_edits: Int = 0,
+  pub readonly saved_edits: Int = 0,  // how many of those are on disk
 }
 
 fn Board.visit_tables(edit self, edit visitor: Visitor) {
@@ -40,11 +43,25 @@ fn Board.visit_tables(edit self, edit visitor: Visitor) {
   @contacts.visit(edit visitor)
   @inquiry.visit_tables(edit visitor)
   @quarantines.visit(edit visitor)
+  @trials.visit(edit visitor)
 }
 
-pub fn new(take plan: Plan, test_worker: Name, timeouts: Timeouts) -> SharedState<Board> {
-  shared_state.new(Board { plan: Frozen.of(plan), test_worker, timeouts }, Board.visit_tables)
+pub fn Board.new(
+  take plan: Plan,
+  test_worker: Name,
+  timeouts: Timeouts,
+  quarantines: Map<Name, Quarantine>,
+) -> Board {
+  var board = Board { plan: Frozen.of(plan), test_worker, timeouts }
+  for machine, quarantine in quarantines {
+    board.quarantines.put(machine, quarantine)
+    board.trials.put(machine, Trial {})
+  }
+
+  board
 }
+
+pub fn Board.share(take self) -> SharedState<Board> { shared_state.new(self, Board.visit_tables) }
 
 fn Board.new_id(edit self) -> Int {
   @last_id += 1

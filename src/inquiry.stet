@@ -2,6 +2,7 @@
 // failed worker is a suspect, until a worker answers it and survives. Handfuls overlap little, so
 // the suspects scatter, and the next failure has only the culprit in common with the first.
 import shared_state { Table, Visitor }
+import server/store
 import ./roster { Name }
 
 // A crash may come just after an answer. So a machine is still talking to the worker for this long.
@@ -11,10 +12,12 @@ pub const aftermath = 1s
 // worker may just be flaky, so it counts once however often it fails.
 pub type Failures = Map<Name, Moment>
 
-// Only an inquiry can make one.
+// Only an inquiry can make one, or the store, which tests the claim as it reads.
 pub type Quarantine { pub readonly failures: Failures }
   // **Evidence.** Quarantine takes the failures of at least two different workers.
   claim @failures.size >= 2
+
+pub Quarantine is store.Row
 
 pub data Verdict { machine: Name, quarantine: Quarantine }
 

@@ -154,6 +154,7 @@ pub fn Board.answer(edit self, edit tx: Tx, session: Session, job: Int, take rep
   if at == 0 { link.timer_start = now }
   @contacts.put(ticket.machine, Contact { worker: session.name, answered_at: now })
   @inquiry.record_answer(ticket.machine, now)
+  if edit @trials.get_to_edit(ticket.machine) is some(trial) { trial.answers += 1 }
   @finish(edit tx, ticket.machine, :reply(reply))
 }
 
@@ -176,11 +177,12 @@ pub fn Board.begin_leaving(edit self, edit tx: Tx, session: Session) {
 fn Board.fail_worker(edit self, edit tx: Tx, worker: Name) {
   talkers = @talkers(worker)
   tx.log_after_commit("worker {worker} failed, while talking to {talkers.size} machines")
-  if worker != @test_worker
-      and @inquiry.record_failure(worker, talkers, Clock.now()) is some(verdict) {
-    @quarantines.put(verdict.machine, verdict.quarantine)
-    failed = verdict.quarantine.failures.keys().join(",")
-    tx.log_after_commit("quarantined {verdict.machine}, after the failures of {failed}")
+  if worker == @test_worker {
+    for machine in talkers {
+      if edit @trials.get_to_edit(machine) is some(trial) { trial.failures += 1 }
+    }
+  } else if @inquiry.record_failure(worker, talkers, Clock.now()) is some(verdict) {
+    @quarantine(edit tx, verdict)
   }
 
   @drop_worker(edit tx, worker)

@@ -4,7 +4,7 @@ import system
 import tasks
 import server/listener
 import server/saved_state
-import ./board { Live }
+import ./board { Board, Live }
 import ./plan { Plan }
 import ./roster { Roster }
 import ./saved { database }
@@ -35,8 +35,13 @@ fn main() {
   folder: Path = options.data?.path() else "data"
   with saved_state.Store = database.open_in(folder) {
     timeouts = board.Timeouts { answer: options.timeout, patience: options.patience }
-    with Live = board.new(make_plan(callers, options), callers.test_worker, timeouts) {
-      database.upkeep().run(() => run_listener(options.listen, callers))
+    first_board =
+      Board(make_plan(callers, options), callers.test_worker, timeouts, saved.quarantines())
+    with Live = first_board.share() {
+      database.upkeep().run(() => {
+        run_listener(options.listen, callers)
+        saved.save_quarantines()
+      })
     }
   }
 }
@@ -49,7 +54,7 @@ fn run_listener(address: net.Address, callers: Roster) {
     port => Console.line("listening on {address.line_with_port(port)}"),
     connection => talk.handle_connection(edit connection, callers),
     talk.send_goodbye,
-    background: board.keep_time,
+    background: () => { _ = tasks.all(board.keep_time, saved.follow_quarantines) },
   )
   if not has_listened { tasks.quit(1) }
 }

@@ -1,7 +1,8 @@
 // These tests run the real main on a simulated network, disk and clock.
 import tasks
 import server/scenarios {
-  checkpoint, close, power_loss, run_command, send_sigterm, start, wait, write_bytes, write_file,
+  checkpoint, close, power_loss, run_command, send_sigterm, set_disk_fault, start, wait,
+  write_bytes, write_file,
 }
 import ./scene {
   ask, crash_one_of, status_of, dial, dial_all, dial_as, dial_for_jobs, field, handful_of, hear,
@@ -306,6 +307,8 @@ test "a machine that crashes two workers in turn is moved to the test worker" {
     job.finish("noted")
     expect hear("m1") == "REPLY noted"
 
+    expect ask("QUARANTINED")[0].ends_with(" test-answers=1 test-failures=1")
+
     tell("m2", "status")
     expect handful_of("m2").has(only_job_at(everyone).worker)
   })
@@ -404,6 +407,50 @@ test "two suspects with the same handful take turns, until one stands out" {
 
     close("w3")
     expect status_of(culprit) == "quarantined" and status_of(bystander) == "ok"
+  })
+}
+
+// Has m1 crash w1 and w2, and leaves its message waiting for the test worker.
+fn quarantine_m1() {
+  dial_all(["olga", "m1"])
+  tell("m1", "garble")
+  for worker in ["w1", "w2"] {
+    expect dial_for_jobs(worker).size == 1
+    close(worker)
+  }
+
+  expect status_of("m1") == "quarantined"
+}
+
+test "a released machine goes back to its handful, and starts with a clean record" {
+  with_relay(1, 3, () => {
+    quarantine_m1()
+    dial("w3")
+    expect ask("RELEASE m1").is_empty()
+    expect say("olga", "RELEASE m1") == "ERR not-quarantined"
+    expect status_of("m1") == "ok"
+    expect dial_for_jobs("lab").is_empty()
+    expect crash_one_of(["w3"]) == "w3"
+    expect status_of("m1") == "suspect"
+  })
+}
+
+test "a message that's in line for the test worker doesn't go there after a release" {
+  with_relay(2, 3, () => {
+    quarantine_m1()
+    [first] = dial_for_jobs("lab") else panic("no job")
+    dial("m2")
+    tell("m2", "garble")
+    for worker in ["w1", "w2"] {
+      expect dial_for_jobs(worker).size == 1
+      close(worker)
+    }
+
+    expect hear("lab") == ""  // It has one job at a time.
+    dial("w3")
+    expect ask("RELEASE m2").is_empty()
+    first.finish("noted")
+    expect only_job_at(["w3", "lab"]).worker == "w3"
   })
 }
 
@@ -520,6 +567,52 @@ test "a warning stays when workers are added, until the handfuls are dealt again
 
     restart(arguments.map(argument => Text(argument)) + ["--redeal"])
     expect ask("WARNINGS").is_empty()
+  })
+}
+
+test "a quarantine outlasts a power failure, and so does a release" {
+  with_relay(1, 3, () => {
+    quarantine_m1()
+    before = ask("QUARANTINED")
+    power_loss()
+    restart()
+    expect ask("QUARANTINED") == before
+
+    close("m1")
+    dial_all(["w1", "lab", "m1"])
+    tell("m1", "garble")
+    expect only_job_at(["w1", "lab"]).worker == "lab"
+
+    expect ask("RELEASE m1").is_empty()
+    power_loss()
+    restart()
+    expect status_of("m1") == "ok"
+  })
+}
+
+test "a quarantine takes effect while the disk is full, and is saved once there's room" {
+  with_relay(1, 3, () => {
+    set_disk_fault(:full)
+    quarantine_m1()
+    expect dial_for_jobs("lab").size == 1
+    set_disk_fault(:ok)
+    if each(true, false) {
+      wait(10s)
+      power_loss()
+    }
+
+    restart()
+    expect status_of("m1") == "quarantined"
+  })
+}
+
+test "whatever fails, a release that was confirmed is kept" {
+  with_relay(1, 3, () => {
+    quarantine_m1()
+    reply = simulate(() => write_bytes("olga", "RELEASE m1\n", 10s).bytes())
+    power_loss()
+    restart()
+    expect status_of("m1") == "ok" or (status_of("m1") == "quarantined" and reply != "OK 0\n")
   })
 }
 

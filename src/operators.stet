@@ -5,22 +5,23 @@ import ./board { Board, Live }
 import ./inquiry { Failures }
 import ./plan { Plan }
 import ./roster { Name }
+import ./saved
 
 const max_line_size = 1_024
 
 table Refusal     | word: Str {
   bad_command     | "bad-command"
   unknown_machine | "unknown-machine"
+  not_quarantined | "not-quarantined"
+  not_saved       | "not-saved"
 }
 
-pub fn serve(edit connection: listener.Connection) {
+pub fn serve(edit connection: listener.Connection, operator: Name) {
   connection.idle_timeout = 1h
   loop {
     connection.mark_idle()
     line = connection.read_line(max_line_size).utf8_lossy()
-    reply = listing(shared_state.read(Live, live => run(live, line))) catch refusal {
-      "ERR {refusal.word}\n"
-    }
+    reply = listing(run(operator, line)) catch refusal { "ERR {refusal.word}\n" }
 
     connection.send(reply)
   }
@@ -32,9 +33,23 @@ fn listing(lines: [Text]) -> Text {
   reply
 }
 
-fn run(live: Board, line: Str) -> List<Text> {
+fn run(operator: Name, line: Str) -> List<Text> {
+  words = line.words().list()
+  ["RELEASE", name] = words else return shared_state.read(Live, live => query(live, words))
+  release(operator, Name.of(name) else fail Refusal.not_quarantined)
+  []
+}
+
+fn release(operator: Name, machine: Name) {
+  was_quarantined = shared_state.change(Live, (live, tx) => live.release(edit tx, machine))
+  if not was_quarantined { fail Refusal.not_quarantined }
+  Log.line("operator {operator} released {machine}")
+  if not saved.wait_until_saved(5s) { fail Refusal.not_saved }
+}
+
+fn query(live: Board, words: [Str]) -> List<Text> {
   plan = live.plan
-  match line.words().list() {
+  match words {
     ["MACHINES"] => plan.handfuls.keys().map(machine => describe_machine(live, machine))
     ["MACHINE", name] => [describe_machine(live, find_machine(plan, name))]
     ["QUARANTINED"] =>
@@ -64,7 +79,9 @@ fn describe_machine(live: Board, machine: Name) -> Text {
 }
 
 fn describe_quarantine(live: Board, machine: Name) -> Text {
-  "{machine} failures={describe_failures(live.quarantines.at(machine).failures)}"
+  failures = describe_failures(live.quarantines.at(machine).failures)
+  trial = live.trials.at(machine)
+  "{machine} failures={failures} test-answers={trial.answers} test-failures={trial.failures}"
 }
 
 fn describe_failures(failures: Failures) -> Text {

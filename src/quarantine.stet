@@ -1,0 +1,39 @@
+// Going into and out of quarantine. Both take effect at once, and are saved in the background, so
+// that a broken disk doesn't leave a culprit with its handful.
+part of board
+
+pub const quarantine_news = tasks.Notify.new()
+
+// How a machine has done on the test worker, since the relay started.
+pub data Trial { answers: Int = 0, failures: Int = 0 }
+
+fn Board.quarantine(edit self, edit tx: Tx, verdict: Verdict) {
+  @quarantines.put(verdict.machine, verdict.quarantine)
+  @trials.put(verdict.machine, Trial {})
+  @note_quarantine_edit(edit tx)
+  failed = verdict.quarantine.failures.keys().join(",")
+  tx.log_after_commit("quarantined {verdict.machine}, after the failures of {failed}")
+}
+
+// Returns false if the machine isn't in quarantine.
+pub fn Board.release(edit self, edit tx: Tx, machine: Name) -> Bool {
+  if not @quarantines.has(machine) { return false }
+  @quarantines.remove(machine)
+  @trials.remove(machine)
+  @note_quarantine_edit(edit tx)
+  true
+}
+
+fn Board.note_quarantine_edit(edit self, edit tx: Tx) {
+  @quarantine_edits += 1
+  tx.wake_all(quarantine_news)
+}
+
+pub fn Board.mark_saved(edit self, edit tx: Tx, edits: Int) {
+  @saved_edits = edits
+  tx.wake_all(quarantine_news)
+}
+
+pub fn Board.all_quarantines(self) -> Map<Name, Quarantine> {
+  Map.of(@quarantines.keys(), machine => (machine, @quarantines.at(machine)))
+}
