@@ -71,6 +71,16 @@ pub fn Board.holds_jobs(self, session: Session) -> Bool {
   @is_linked(session) and not @links.at(session.name).held.is_empty()
 }
 
+pub type WorkerState = up | leaving | down
+
+// `jobs` is how many it has been sent and hasn't answered.
+pub data WorkerStatus { state: WorkerState, jobs: Size }
+
+pub fn Board.worker_status(self, worker: Name) -> WorkerStatus {
+  link = @links.get(worker) else return WorkerStatus { state: :down, jobs: 0 }
+  WorkerStatus { state: if link.is_leaving { :leaving } else { :up }, jobs: link.held.size }
+}
+
 fn Board.alert(edit self, edit tx: Tx, worker: Name) {
   @links.at_to_edit(worker).has_news = true
   wake(edit tx, worker)

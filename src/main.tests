@@ -280,6 +280,22 @@ test "a worker that says goodbye finishes its jobs, and gets no more" {
   })
 }
 
+test "an operator sees which workers are up" {
+  with_relay(2, 3, () => {
+    dial_all(["w1", "olga", "m1"])
+    tell("m1", "status")
+    _ = only_job_at(["w1"])
+    tell("w1", "BYE")
+    dial("w2")
+    expect ask("WORKERS") == [
+      "w1 state=leaving machines=2 jobs=1",
+      "w2 state=up machines=2 jobs=0",
+      "w3 state=down machines=2 jobs=0",
+      "lab state=down machines=0 jobs=0",
+    ]
+  })
+}
+
 // ## Quarantine
 
 test "a machine that crashes two workers in turn is moved to the test worker" {

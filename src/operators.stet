@@ -4,7 +4,7 @@ import server/listener
 import ./board { Board, Live }
 import ./inquiry { Failures }
 import ./plan { Plan }
-import ./roster { Name }
+import ./roster { Name, Roster }
 import ./saved
 
 const max_line_size = 1_024
@@ -16,12 +16,12 @@ table Refusal     | word: Str {
   not_saved       | "not-saved"
 }
 
-pub fn serve(edit connection: listener.Connection, operator: Name) {
+pub fn serve(edit connection: listener.Connection, operator: Name, roster: Roster) {
   connection.idle_timeout = 1h
   loop {
     connection.mark_idle()
     line = connection.read_line(max_line_size).utf8_lossy()
-    reply = listing(run(operator, line)) catch refusal { "ERR {refusal.word}\n" }
+    reply = listing(run(operator, roster, line)) catch refusal { "ERR {refusal.word}\n" }
 
     connection.send(reply)
   }
@@ -33,9 +33,9 @@ fn listing(lines: [Text]) -> Text {
   reply
 }
 
-fn run(operator: Name, line: Str) -> List<Text> {
+fn run(operator: Name, roster: Roster, line: Str) -> List<Text> {
   words = line.words().list()
-  ["RELEASE", name] = words else return shared_state.read(Live, live => query(live, words))
+  ["RELEASE", name] = words else return shared_state.read(Live, live => query(live, roster, words))
   release(operator, Name.of(name) else fail Refusal.not_quarantined)
   []
 }
@@ -47,7 +47,7 @@ fn release(operator: Name, machine: Name) {
   if not saved.wait_until_saved(5s) { fail Refusal.not_saved }
 }
 
-fn query(live: Board, words: [Str]) -> List<Text> {
+fn query(live: Board, roster: Roster, words: [Str]) -> List<Text> {
   plan = live.plan
   match words {
     ["MACHINES"] => plan.handfuls.keys().map(machine => describe_machine(live, machine))
@@ -56,6 +56,7 @@ fn query(live: Board, words: [Str]) -> List<Text> {
       live.quarantines.keys().sorted().map(machine => describe_quarantine(live, machine))
     ["EXPOSED", name] => list_exposed(plan, find_machine(plan, name))
     ["WARNINGS"] => plan.warnings.keys().sorted().map(machine => describe_warning(plan, machine))
+    ["WORKERS"] => list_workers(live, roster)
     else => fail Refusal.bad_command
   }
 }
@@ -101,4 +102,17 @@ fn describe_warning(plan: Plan, machine: Name) -> Text {
   other = plan.warnings[machine]
   shared = plan.handfuls[machine].filter(worker => plan.handfuls[other].has(worker))
   "{machine} overlaps={other} shares={shared.join(",")}"
+}
+
+fn list_workers(live: Board, roster: Roster) -> List<Text> {
+  var users = Map<Name, Int>()
+  for _, handful in live.plan.handfuls {
+    for worker in handful { users.increment(worker) }
+  }
+
+  users[roster.test_worker] = live.quarantines.size()
+  (roster.names(:worker) + [roster.test_worker]).map(worker => {
+    status = live.worker_status(worker)
+    "{worker} state={status.state.name} machines={users.get(worker) else 0} jobs={status.jobs}"
+  })
 }

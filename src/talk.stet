@@ -26,7 +26,7 @@ pub fn handle_connection(edit connection: listener.Connection, roster: Roster) {
   match caller.role {
     :machine => machines.serve(edit connection, caller.name)
     :worker | :test_worker => workers.serve(edit connection, caller.name)
-    :operator => operators.serve(edit connection, caller.name)
+    :operator => operators.serve(edit connection, caller.name, roster)
   }
 }
 
