@@ -23,6 +23,7 @@ pub data Verdict { machine: Name, quarantine: Quarantine }
 
 data Suspect {
   failures: Failures,
+  strikes: Int,                        // how many failures it was at, counting repeats
   latest: Int,                         // the number of its latest failure
   answered_at: MonotonicTime? = none,  // when it was first answered after that
 }
@@ -64,26 +65,31 @@ pub fn Inquiry.record_failure(
     }
   }
 
-  // A machine is quarantined exactly when at least two workers have failed under it, and fewer have
-  // under every other machine that was there.
+  // A machine is quarantined exactly when two workers have failed under it, and any other talker
+  // with that much against it was at fewer failures. Repeats count in that comparison, or in a
+  // crowded pool new bystanders could keep drawing level with the culprit.
   claim every machine in talkers {
     (result?.machine == machine)
-      == ((old self).count_with(machine, worker) >= 2 and every other in talkers {
+      == ((old self).has_case_after(machine, worker) and every other in talkers {
         other == machine
-          or (old self).count_with(other, worker) < (old self).count_with(machine, worker)
+          or not (old self).has_case_after(other, worker)
+          or (old self).strikes_of(other) < (old self).strikes_of(machine)
       })
   }
 
   @failure_count += 1
-  var counts = Map<Name, Size>()
+  var accused = Map<Name, Int>()
   for machine in talkers {
     invariant every other: Name {
       if talkers.has(other) and not _rest.has(other) {
-        counts.get(other) == (old self).count_with(other, worker)
-          and @suspects.get(other) is some(suspect)
-          and suspect.failures.size == counts[other]
+        accused.has(other) == (old self).has_case_after(other, worker)
+          and if accused.has(other) {
+            accused[other] == (old self).strikes_of(other) + 1
+              and @suspects.get(other) is some(suspect)
+              and suspect.failures.size >= 2
+          }
       } else {
-        not counts.has(other) and identical(@suspects.get(other), (old @suspects).get(other))
+        not accused.has(other) and identical(@suspects.get(other), (old @suspects).get(other))
       }
     }
 
@@ -95,11 +101,12 @@ pub fn Inquiry.record_failure(
 
     var failures = @failures_of(machine)
     failures[worker] = now
-    counts[machine] = failures.size
-    @suspects.put(machine, Suspect { failures, latest: @failure_count })
+    strikes = (@suspects.get(machine)?.strikes else 0) + 1
+    if failures.size >= 2 { accused[machine] = strikes }
+    @suspects.put(machine, Suspect { failures, strikes, latest: @failure_count })
   }
 
-  machine = try prime_suspect(counts)
+  machine = try sole_leader(accused)
   failures = @failures_of(machine)
   @strike_out(failures)
   Verdict { machine, quarantine: Quarantine { failures } }
@@ -109,23 +116,23 @@ spec fn Inquiry.blames(self, machine: Name, worker: Name) -> Bool {
   @suspects.get(machine) is some(suspect) and suspect.failures.has(worker)
 }
 
-// How many workers will have failed under this machine, once this one has.
-spec fn Inquiry.count_with(self, machine: Name, worker: Name) -> Int {
-  suspect = @suspects.get(machine) else return 1
-  suspect.failures.size + if suspect.failures.has(worker) { 0 } else { 1 }
+spec fn Inquiry.strikes_of(self, machine: Name) -> Int { @suspects.get(machine)?.strikes else 0 }
+
+// Whether two different workers will have failed under this machine, once this one has.
+spec fn Inquiry.has_case_after(self, machine: Name, worker: Name) -> Bool {
+  suspect = @suspects.get(machine) else return false
+  suspect.failures.size >= if suspect.failures.has(worker) { 2 } else { 1 }
 }
 
-// `counts` has how many workers have failed under each machine.
-fn prime_suspect(counts: Map<Name, Size>) -> Name? {
-  claim if result is some(machine) { counts.has(machine) }
-  claim every machine, count in counts {
-    (result == machine)
-      == (count >= 2 and every other, theirs in counts { other == machine or theirs < count })
+fn sole_leader(strikes: Map<Name, Int>) -> Name? {
+  claim if result is some(machine) { strikes.has(machine) }
+  claim every machine, count in strikes {
+    (result == machine) == every other, theirs in strikes { other == machine or theirs < count }
   }
 
-  most = try counts.values().max()
-  [leader] = counts.keys().filter(machine => counts[machine] == most) else return none
-  if most >= 2 { leader } else { none }
+  most = try strikes.values().max()
+  [leader] = strikes.keys().filter(machine => strikes[machine] == most) else return none
+  leader
 }
 
 // These failures have been explained, so they no longer count against anyone.
@@ -141,6 +148,7 @@ fn Inquiry.strike_out(edit self, explained: Failures) {
 
     edit suspect = @suspects.at_to_edit(machine)
     suspect.failures.retain((worker, _) => not explained.has(worker))
+    suspect.strikes = suspect.failures.size  // Any of its repeats may have been explained too.
     if suspect.failures.is_empty() { @suspects.remove(machine) }
   }
 }

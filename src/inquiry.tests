@@ -36,6 +36,13 @@ test "a tie waits for a failure that breaks it" {
   expect inquiry.failures_of("a").is_empty()
 }
 
+test "a bystander doesn't draw level with a machine that has been at more failures" {
+  var inquiry = Inquiry()
+  expect inquiry.crash("w1", ["a", "bad"]) is none
+  expect inquiry.crash("w2", ["a", "b", "bad"]) is none
+  expect inquiry.crash("w1", ["b", "bad"]) == "bad"
+}
+
 test "a failure that has been explained isn't held against a bystander" {
   var inquiry = Inquiry()
   expect inquiry.crash("w1", ["a", "bad"]) is none

@@ -146,6 +146,22 @@ test "a message reaches one worker in its machine's handful, and the reply comes
   })
 }
 
+test "machines that talk at once each get their own reply, though a worker crashes meanwhile" {
+  with_relay(3, 3, () => {
+    machines: List<Text> = ["m1", "m2", "m3"]
+    dial_all(machines + ["w1", "w2"])
+    simulate(only: [], () => {
+      _ = tasks.all(
+        () => tasks.map(machines, machine => tell(machine, "from-{machine}")),
+        () => close("w1"),
+      )
+      for job in jobs_at(["w2"]) { job.finish(job.message) }
+    })
+
+    for machine in machines { expect hear(machine) == "REPLY from-{machine}" }
+  })
+}
+
 test "a machine's messages go one at a time, and wait for a worker" {
   with_relay(1, 3, () => {
     dial("m1")

@@ -1,0 +1,246 @@
+// These tests drive the board through random histories. The World plays the machines and workers,
+// and checks the rules in NOTES.md against its own record of who was sent what.
+import ./plan { deal, Limits }
+
+const machine_names: List<Name> = ["m0", "m1", "m2", "m3", "m4"]
+const worker_names: List<Name> = ["w0", "w1", "w2", "w3", "w4", "w5"]
+const all_workers: List<Name> = worker_names + ["lab"]
+
+data FakeMachine { session: Session, awaits: Text? = none }
+data FakeWorker { session: Session, jobs: List<Job> = [] }
+
+type World {
+  board: Board,
+  tx: Tx = Tx.for_test(),
+  sent: Int = 0,
+  machines: Map<Name, FakeMachine> = Map(),
+  workers: Map<Name, FakeWorker> = Map(),
+  answered: Map<(Name, Name), MonotonicTime> = Map(),  // by machine and worker
+  failed_under: Set<(Name, Name)> = Set(),             // since the machine's last release
+}
+
+// With three workers, all the handfuls are the same.
+fn World.new(worker_count: Size, limits: Limits) -> World {
+  dealt = deal(machine_names, worker_names[..worker_count], limits)
+  var world = World { board: Board(dealt, "lab", Timeouts { answer: 10s, patience: 30s }, Map()) }
+  for machine in machine_names { world.dial(machine) }
+  for worker in all_workers { world.start(worker) }
+  world
+}
+
+fn World.dial(edit self, machine: Name) {
+  @machines[machine] = FakeMachine { session: @board.connect_machine(edit @tx, machine) }
+}
+
+fn World.send(edit self, machine: Name) {
+  session = @machines[machine].session
+  if @board.is_busy(session) { return }
+  @sent += 1
+  message = "{machine}-{@sent}"
+  @machines[machine].awaits = message
+  @board.submit(edit @tx, session, Frozen.of(copy message.bytes))
+}
+
+fn World.start(edit self, worker: Name) {
+  if @workers.has(worker) { return }
+  @workers[worker] = FakeWorker { session: @board.connect_worker(edit @tx, worker) }
+}
+
+fn World.crash(edit self, worker: Name) {
+  session = @workers.get(worker)?.session else return
+  @forget(worker)
+  @board.disconnect_worker(edit @tx, session, false)
+}
+
+fn World.forget(edit self, worker: Name) {
+  for job in @workers[worker].jobs { @failed_under.add((job.machine, worker)) }
+  for (machine, by), at in @answered {
+    if by == worker and Clock.monotonic() - at <= 1s { @failed_under.add((machine, worker)) }
+  }
+
+  @workers.swap_remove(worker)
+}
+
+// A worker's reply is the message itself.
+fn World.answer(edit self, worker: Name, index: Size) {
+  edit fake = @workers.get(worker) else return
+  if index >= fake.jobs.size { return }
+  job = fake.jobs.remove(index)
+  @answered[(job.machine, worker)] = Clock.monotonic()
+  @board.answer(edit @tx, fake.session, job.id, job.payload)
+}
+
+// Sends a worker its orders, but only if its connection would have been woken.
+fn World.deliver(edit self, worker: Name, is_woken: Bool = false) {
+  session = @workers.get(worker)?.session else return
+  if not is_woken and not @board.has_news(session) { return }
+  while @board.next_order(edit @tx, session) is some(order) {
+    match order {
+      :job(job) => {
+        expect job.payload.value.starts_with("{job.machine}-")
+        expect if @board.quarantines.has(job.machine) {
+          worker == "lab"
+        } else {
+          @board.plan.handfuls[job.machine].has(worker)
+        }
+
+        expect @workers.all((_, fake) => fake.jobs.all(other => other.machine != job.machine))
+        @workers[worker].jobs.push(job)
+      }
+      :ping => @board.pong(session)
+      :bye => {
+        expect @workers[worker].jobs.is_empty()
+        @workers.swap_remove(worker)
+        @board.disconnect_worker(edit @tx, session, false)
+      }
+    }
+  }
+}
+
+fn World.wait(edit self, time: Duration) {
+  _ = tasks.sleep(time)
+  @board.tick(edit @tx)
+  for worker in @workers.keys() {
+    if not @board.is_linked(@workers[worker].session) { @forget(worker) }
+  }
+}
+
+// Collects the machines' answers, and checks the rules.
+fn World.check(edit self) {
+  for machine in machine_names {
+    edit fake = @machines[machine]
+    if @board.take_outcome(fake.session) is some(outcome) {
+      message = fake.awaits.take() else panic("an answer to no message")
+      if outcome is :reply(reply) { expect reply.value == message.bytes }
+    }
+
+    expect fake.awaits is none or @board.is_busy(fake.session)
+    if @board.quarantines.has(machine) {
+      expect worker_names.count(worker => @failed_under.has((machine, worker))) >= 2
+    }
+  }
+}
+
+type MachineIndex = Int where 0 <= it < 5
+type WorkerIndex = Int where 0 <= it < 7
+type JobIndex = Int where 0 <= it < 2
+
+table Pause | time: Duration {
+  short     | 300ms
+  long      | 1100ms
+  very_long | 11s
+}
+
+type Step =
+  | send(MachineIndex)
+  | redial(MachineIndex)
+  | release(MachineIndex)
+  | deliver(WorkerIndex)
+  | answer(WorkerIndex, JobIndex)
+  | crash(WorkerIndex)
+  | crash_busy_workers
+  | bye(WorkerIndex)
+  | start(WorkerIndex)
+  | wait(Pause)
+
+fn World.take_step(edit self, step: Step) {
+  match step {
+    :send(i) => @send(machine_names[i])
+    :redial(i) => @dial(machine_names[i])
+    :release(i) => if @board.release(edit @tx, machine_names[i]) {
+      @failed_under.retain(((machine, _)) => machine != machine_names[i])
+    }
+    :deliver(i) => @deliver(all_workers[i])
+    :answer(i, job) => {
+      @answer(all_workers[i], job)
+      @deliver(all_workers[i], is_woken: true)
+    }
+    :crash(i) => @crash(all_workers[i])
+    :crash_busy_workers => for worker in all_workers {
+      @deliver(worker)
+      if @workers.get(worker) is some(fake) and not fake.jobs.is_empty() { @crash(worker) }
+    }
+    :bye(i) => if @workers.get(all_workers[i])?.session is some(session) {
+      @board.begin_leaving(edit @tx, session)
+      @deliver(all_workers[i], is_woken: true)
+    }
+    :start(i) => @start(all_workers[i])
+    :wait(pause) => @wait(pause.time)
+  }
+
+  @check()
+}
+
+test "whatever happens, traffic is confined, quarantine has evidence, and each message gets its own answer" (
+  steps: List<Step>,
+  is_crowded: Bool,
+) {
+  var world = World(if is_crowded { 3 } else { 6 }, Limits { handful_size: 3, overlap_limit: 1 })
+  for step in steps { world.take_step(step) }
+
+  // Once the workers behave, nothing is left waiting.
+  for _ in 0..40 {
+    for i in 0..7 {
+      for step in [Step.start(i), :deliver(i), :answer(i, 0)] { world.take_step(step) }
+    }
+
+    world.take_step(:wait(:short))
+  }
+
+  expect world.machines.all((_, fake) => fake.awaits is none)
+}
+
+// How m0's messages bring a worker down.
+type Poison = crash | hang | crash_after_answering
+
+// Runs 300 ms, in which workers restart, and answer all that they can.
+fn World.run_poisoned(edit self, poison: Poison, edit doomed: Set<Name>) {
+  for worker in doomed { @crash(worker) }
+  doomed.clear()
+
+  for worker in all_workers {
+    @start(worker)
+    @deliver(worker)
+    while @workers.get(worker)?.jobs.first()?.machine is some(machine) {
+      if machine == "m0" {
+        match poison {
+          :crash => @crash(worker)
+          :hang => break
+          :crash_after_answering => { doomed.add(worker) }
+        }
+      }
+
+      @answer(worker, 0)
+      @deliver(worker, is_woken: true)
+    }
+  }
+
+  @wait(300ms)
+  @check()
+}
+
+fn expect_only_culprit_is_quarantined(rounds: [List<MachineIndex>], poison: Poison) {
+  for (worker_count, handful_size, overlap_limit) in [(2, 2, 1), (3, 3, 1), (6, 3, 1), (6, 4, 2)] {
+    var world = World(worker_count, Limits { handful_size, overlap_limit }), doomed = Set<Name>()
+
+    // After the given rounds, everyone talks as fast as it can.
+    for round in 0..rounds.size + 200 {
+      for i in rounds.get(round) else [4, 3, 0, 2, 1] { world.send(machine_names[i]) }
+      world.run_poisoned(poison, edit doomed)
+      if world.board.quarantines.has("m0") { break }
+    }
+
+    expect world.board.quarantines.keys() == ["m0"]
+  }
+}
+
+test "the machine that crashes whatever it talks to is quarantined, and nobody else is" (
+  rounds: List<List<MachineIndex>>,
+  poison: Poison,
+) {
+  expect_only_culprit_is_quarantined(rounds, poison)
+}
+
+test "a culprit is caught, though the bystanders at its two workers keep changing" {
+  expect_only_culprit_is_quarantined([[2, 1, 0, 3], [2, 0], [2, 0, 1], []], :crash_after_answering)
+}
