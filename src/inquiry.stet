@@ -29,6 +29,12 @@ data Suspect {
 }
 
 pub type Inquiry { suspects: Table<Name, Suspect> = Table(), pub readonly failure_count: Int = 0 }
+  // Nothing but a failure adds to the evidence.
+  claim every method except [record_failure, visit_tables] {
+    every machine: Name, worker: Name {
+      if @blames(machine, worker) { (old self).blames(machine, worker) }
+    }
+  }
 
 pub fn Inquiry.new() -> Inquiry { Inquiry {} }
 

@@ -10,21 +10,20 @@ import ./roster { Roster }
 import ./saved { database }
 import ./talk
 
+type HandfulSize = Size where it >= 2  // Quarantine takes two failed workers.
 type Timeout = Duration where it >= 1s, "has to be at least 1s"
 
 // Relays each machine's messages to its own handful of workers.
 data Options is cli.Cli {
-  listen: net.Address,      // where machines, workers and operators connect
-  roster: cli.File,         // who may connect: a name, a role and a token on each line
-  data: cli.File?,          // the folder for what outlasts a restart (data by default)
-  redeal: Bool,             // choose new handfuls for the machines that have a warning
-  handful: Size = 3,        // how many workers each machine gets
-  overlap: Size = 1,        // how many workers two machines may share without a warning
-  timeout: Timeout = 10s,   // how long a worker may take to answer before it counts as failed
-  patience: Timeout = 30s,  // how long a message waits for a worker
-}
-  where handful >= 2, "--handful has to be at least 2, since quarantine takes two failed workers",
-    overlap < handful, "--overlap has to be less than --handful"
+  listen: net.Address,       // where machines, workers and operators connect
+  roster: cli.File,          // who may connect: a name, a role and a token on each line
+  data: cli.File?,           // the folder for what outlasts a restart (data by default)
+  redeal: Bool,              // choose new handfuls for the machines that have a warning
+  handful: HandfulSize = 3,  // how many workers each machine gets
+  overlap: Size = 1,         // how many workers two machines may share without a warning
+  timeout: Timeout = 10s,    // how long a worker may take to answer before it counts as failed
+  patience: Timeout = 30s,   // how long a message waits for a worker
+} where overlap < handful, "--overlap has to be less than --handful"
 
 // The exit code is 2 for a bad option or roster, 3 if the data is in use, 4 if it's damaged, and 1
 // for any other failure.

@@ -65,7 +65,7 @@ test "the relay doesn't start with a bad roster" {
 test "the relay doesn't start with limits that it can't keep" {
   (option, reason) = each(
     ("--handful 4", "there are 3 workers, and a handful takes 4"),
-    ("--handful 1 --overlap 0", "--handful has to be at least 2"),
+    ("--handful 1 --overlap 0", "at least 2"),
     ("--overlap 3", "--overlap has to be less than --handful"),
   )
   scenarios.run(main, autostart: false, files: [("roster", roster_of(1, 3))], () => {
@@ -635,6 +635,27 @@ test "a quarantine takes effect while the disk is full, and is saved once there'
 
     restart()
     expect status_of("m1") == "quarantined"
+  })
+}
+
+test "an operator is told if a release can't be saved" {
+  with_relay(1, 3, () => {
+    quarantine_m1()
+    set_disk_fault(:slow(1m))
+    expect write_bytes("olga", "RELEASE m1\n", 10s).bytes() == "ERR not-saved\n"
+    set_disk_fault(:ok)
+    expect status_of("m1") == "ok"
+  })
+}
+
+test "a shutdown that cuts a worker off isn't evidence" {
+  with_relay(1, 3, () => {
+    dial_all(["w1", "w2", "olga", "m1"])
+    tell("m1", "status")
+    _ = crash_one_of(["w1", "w2"])
+    _ = only_job_at(["w1", "w2"])
+    restart()
+    expect status_of("m1") == "ok"
   })
 }
 
