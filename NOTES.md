@@ -4,12 +4,27 @@
 - **Which workers are handfuls drawn from?** From all that the roster lists, whether or not they have dialed in yet. Otherwise the machines that called while the first few workers were starting would all share those. So adding a machine or a worker takes a restart.
 - **Does a machine ever leave quarantine?** The spec doesn't say. Only an operator lets it out, since one that garbles a message now and then would pass any trial, and then crash two more workers.
 - **What if no handful fits within the overlap limit?** The machine gets one anyway, with a warning, since an unmonitored cash machine seems worse than an exposed one.
+- **Should a machine be quarantined if it may only have been unlucky?** It is, if two different workers fail under it with no harmless exchange in between, and no other machine fits as well. Two culprits at once, or workers that are killed one after another, can do that to a bystander. It's still served by the test worker, and an operator can release it.
 
 ## Rules that must always hold
 1. A machine's messages go only to the workers in its handful, even on retries. While it's in quarantine they go only to the test worker, which gets nobody else's.
 2. No two handfuls share more workers than the limit, unless operators are warned about both machines.
 3. No machine is quarantined unless at least two different workers failed while it was talking to them.
-4. A machine that crashes whatever it talks to ends up in quarantine, and the machines that talked beside it don't.
+4. A machine that crashes whatever it talks to ends up in quarantine, and its crashes alone put no other machine there.
 5. While it stays connected, a machine gets exactly one answer to each message, in order, and never another machine's.
 6. When an operator asks who is exposed to a machine, everyone who shares a worker with it is listed.
 7. A restart doesn't reshuffle the handfuls, or let anyone out of quarantine.
+
+## Other rules
+- A name is 1 to 63 letters, digits, `-`, `_` or `.`, and has one role. The relay exits with 2 if the roster breaks that, has too few workers for a handful, or hasn't exactly one test worker.
+- When a worker leaves the roster or `--handful` changes, each handful keeps as many of its workers as it can.
+- A machine that leaves the roster loses its handful, but stays in quarantine until it's released.
+- A worker that's down stays in its handfuls. If a whole handful is down, the machine's messages fail, however idle the other workers are.
+- A message is tried at most as many times as the handful has workers, and once on the test worker.
+- A machine has one message with the workers at a time. The test worker has one job at a time, and its failures are evidence against nobody.
+- A machine's newer connection replaces its older one, which gets `ERR replaced`. A message that was under way is still delivered, as it is if the machine hangs up, but its reply is dropped.
+- A worker's time to answer a job starts once it has answered all of its earlier ones, so a worker that's only slow doesn't fail.
+- A worker is pinged when it has been idle for half of `--timeout`, and before it's given a suspect's message for the first time since that suspect's last failure.
+- A worker that fails more than a second after its last answer to a machine isn't evidence against that machine.
+- A restart forgets the suspects, and the messages that were under way. At SIGTERM, workers get a few seconds to finish the jobs that they have.
+- A caller is disconnected if it takes 10 seconds to begin signing in or is silent for a minute partway through a line, and an operator after an idle hour.
