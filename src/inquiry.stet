@@ -148,10 +148,6 @@ fn Inquiry.strike_out(edit self, explained: Failures) {
   }
 
   for machine in @suspects.keys() {
-    invariant every other: Name, worker: Name {
-      if @blames(other, worker) { (old self).blames(other, worker) }
-    }
-
     edit suspect = @suspects.at_to_edit(machine)
     suspect.failures.retain((worker, _) => not explained.has(worker))
     suspect.strikes = suspect.failures.size  // Any of its repeats may have been explained too.

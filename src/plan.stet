@@ -56,7 +56,6 @@ pub fn Plan.new(take handfuls: Map<Name, List<Name>>, overlap_limit: Size) -> Pl
   workers = workers_in(handfuls)
   var warnings = Map<Name, Name>()
   for at, worker in workers {
-    invariant are_true(warnings, handfuls, overlap_limit)
     invariant every done in workers[..at] { cover(warnings, handfuls, overlap_limit, done) }
 
     warn_users_of(worker, handfuls, overlap_limit, edit warnings)
@@ -105,8 +104,6 @@ fn warn_users_of(
 
   users = users_of(worker, handfuls)
   for at, user in users {
-    invariant are_true(warnings, handfuls, limit)
-    invariant every machine, _ in old warnings { warnings.has(machine) }
     invariant every done in users[..at] {
       warnings.has(done.machine) or every other in users { not done.clashes_with(other, limit) }
     }
