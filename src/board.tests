@@ -244,3 +244,174 @@ test "the machine that crashes whatever it talks to is quarantined, and nobody e
 test "a culprit is caught, though the bystanders at its two workers keep changing" {
   expect_only_culprit_is_quarantined([[2, 1, 0, 3], [2, 0], [2, 0, 1], []], :crash_after_answering)
 }
+
+// ## A culprit among untidy workers
+
+type Tenths = Int where 0 <= it <= 10
+
+// What one of m0's messages does to its worker. One that's stuck still answers the other machines.
+type Harm = crash | stick | crash_after_answering(Tenths)
+
+// A worker is named by the machine whose job it was last sent, so that most moves do something.
+type Move =
+  | send(MachineIndex)
+  | everyone_sends
+  | answer(MachineIndex)
+  | bye(MachineIndex)
+  | start(WorkerIndex)
+  | wait(Tenths)
+
+// A history in which only m0 makes workers fail. They stay down until a move starts them.
+type Siege {
+  world: World,
+  harms: List<Harm>,  // for each of m0's jobs in turn, and then from the start again
+  harm_count: Int = 0,
+  ticks: Int = 0,
+  latest_jobs: Map<Name, (Name, Int)> = Map(),  // for each machine, the worker and the job's id
+  fuses: Map<Int, Int> = Map(),  // for a worker's session, the tick at which it crashes
+}
+
+fn Siege.harm(self) -> Harm {
+  if @harms.is_empty() { :crash } else { @harms[@harm_count % @harms.size] }
+}
+
+// Sends the workers their orders, and crashes those that are due to, until nothing more happens.
+fn Siege.settle(edit self) {
+  var is_settled = false
+  while not is_settled {
+    is_settled = true
+    for worker in all_workers {
+      @world.deliver(worker)
+      fake = @world.workers.get(worker) else continue
+      var is_doomed = @fuses.get(fake.session.id) is some(tick) and tick <= @ticks
+      for job in fake.jobs {
+        if @latest_jobs.get(job.machine) == (worker, job.id) { continue }
+        @latest_jobs[job.machine] = (worker, job.id)
+        if job.machine == "m0" {
+          @harm_count += 1
+          if @harm() is :crash { is_doomed = true }
+        }
+      }
+
+      if is_doomed {
+        @world.crash(worker)
+        is_settled = false
+      }
+    }
+  }
+
+  @check()
+}
+
+// Nobody else is in quarantine, or could get there before m0 on the evidence so far.
+fn Siege.check(edit self) {
+  @world.check()
+  inquiry = @world.board.inquiry
+  for machine in machine_names[1..] {
+    expect not @world.board.quarantines.has(machine)
+    expect inquiry.failures_of(machine).all((worker, _) => inquiry.failures_of("m0").has(worker))
+  }
+}
+
+fn Siege.answer(edit self, machine: Name) {
+  (worker, id) = @latest_jobs.get(machine) else return
+  fake = @world.workers.get(worker) else return
+  index = fake.jobs.find_where(job => job.id == id) else return
+  if machine == "m0" {
+    :crash_after_answering(delay) = @harm() else return
+    _ = @fuses.get_or_insert(fake.session.id, @ticks + delay)
+  }
+
+  @world.answer(worker, index)
+  @world.deliver(worker, is_woken: true)
+  @settle()
+}
+
+fn Siege.tick(edit self) {
+  @ticks += 1
+  @world.wait(100ms)
+  @settle()
+
+  // No worker is slow enough to time out by itself.
+  if @ticks % 40 == 0 {
+    for machine in machine_names { @answer(machine) }
+  }
+}
+
+fn Siege.make(edit self, move: Move) {
+  match move {
+    :send(i) => @world.send(machine_names[i])
+    :everyone_sends => for machine in machine_names { @world.send(machine) }
+    :answer(i) => @answer(machine_names[i])
+    :bye(i) => if @latest_jobs.get(machine_names[i]) is some((worker, _)) {
+      @world.take_step(:bye(all_workers.find(worker) else panic("that isn't a worker")))
+    }
+    :start(i) => @world.start(all_workers[i])
+    :wait(tenths) => for _ in 0..tenths { @tick() }
+  }
+
+  @settle()
+}
+
+// `spared` picks the two of m0's workers that are started again after the moves. The rest of the
+// workers that are down by then stay down.
+fn besiege(pool: Pool, harms: [Harm], moves: [Move], spared: WorkerIndex) {
+  limits = Limits { handful_size: pool.handful_size, overlap_limit: pool.overlap_limit }
+  var siege = Siege { world: World(pool.worker_count, limits), harms: copy harms }
+  for move in moves { siege.make(move) }
+
+  handful = copy siege.world.board.plan.handfuls["m0"]
+  for _ in 0..200 {
+    if siege.world.board.quarantines.has("m0") { break }
+    for i in spared..spared + 2 { siege.world.start(handful[i % handful.size]) }
+    siege.make(:everyone_sends)
+    for machine in machine_names.reversed() { siege.answer(machine) }
+    siege.make(:wait(3))
+  }
+
+  siege.make(:wait(10))  // A crash may still be on its way.
+  expect siege.world.board.quarantines.keys() == ["m0"]
+}
+
+table Pool | worker_count: Size | handful_size: Size | overlap_limit: Size {
+  pair     | 2                  | 2                  | 1
+  crowded  | 3                  | 3                  | 1
+  roomy    | 6                  | 3                  | 1
+  wide     | 6                  | 4                  | 2
+}
+
+test "the culprit alone is quarantined, though workers answer out of turn, leave, stay down or crash late" (
+  pool: Pool,
+  harms: List<Harm>,
+  moves: List<Move>,
+  spared: WorkerIndex,
+) {
+  besiege(pool, harms, moves, spared)
+}
+
+test "a culprit is blamed for a leaving worker's crash, though it has sent its next message" {
+  moves: List<Move> = [:everyone_sends, :bye(0), :answer(0), :everyone_sends, :wait(10)]
+  besiege(:roomy, [:crash_after_answering(each(1, 10))], moves, 0)
+}
+
+test "a culprit isn't cleared by a worker that left before it could crash" {
+  moves: List<Move> = [
+    :everyone_sends,
+    :answer(0),
+    :everyone_sends,
+    :answer(0),
+    :start(0),
+    :everyone_sends,
+    :bye(0),
+  ]
+  besiege(:pair, [:crash_after_answering(0)], moves, 0)
+}
+
+test "a crash is evidence up to a second after the answer, and no longer" {
+  var world = World(3, Limits { handful_size: 3, overlap_limit: 1 })
+  for step in [Step.send(0), :deliver(0), :answer(0, 0)] { world.take_step(step) }
+  (delay, expected) = each((1000ms, 1), (1001ms, 0))
+  if each(true, false) { world.wait(delay) } else { _ = tasks.sleep(delay) }
+  world.crash("w0")
+  expect world.board.inquiry.failures_of("m0").size == expected
+}

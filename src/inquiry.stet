@@ -160,6 +160,11 @@ pub fn Inquiry.record_answer(edit self, machine: Name, now: MonotonicTime) {
   suspect.answered_at = suspect.answered_at else now
 }
 
+pub fn Inquiry.forget_answer(edit self, machine: Name) {
+  edit suspect = @suspects.get_to_edit(machine) else return
+  suspect.answered_at = none
+}
+
 // Clears each suspect whose worker has answered it and survived.
 pub fn Inquiry.clear_harmless(edit self, now: MonotonicTime) {
   @suspects.retain((_, suspect) => not (suspect.answered_at is some(at) and now - at > aftermath))

@@ -53,6 +53,8 @@ pub fn Board.connect_worker(edit self, edit tx: Tx, worker: Name) -> Session {
 pub fn Board.disconnect_worker(edit self, edit tx: Tx, session: Session, is_stopping: Bool) {
   if not @is_linked(session) { return }
   if is_stopping or @links.at(session.name).has_left() {
+    // It didn't stay long enough to show that these are harmless.
+    for machine in @talkers(session.name) { @inquiry.forget_answer(machine) }
     @drop_worker(edit tx, session.name)
   } else {
     @fail_worker(edit tx, session.name)
@@ -215,4 +217,5 @@ fn Board.drop_worker(edit self, edit tx: Tx, worker: Name) {
   wake(edit tx, worker)
   for ticket in held { @retry(edit tx, ticket.machine, worker) }
   @empty_line(edit tx, worker)
+  @place_unplaced(edit tx)  // Some may have been waiting for it to go.
 }

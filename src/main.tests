@@ -6,7 +6,7 @@ import server/scenarios {
 }
 import ./scene {
   ask, crash_one_of, status_of, dial, dial_all, dial_as, dial_for_jobs, field, handful_of, hear,
-  jobs_at, only_job_at, roster_of, say, tell, workers_up_to, token_of,
+  jobs_at, only_job_at, roster_of, say, tell, workers_up_to, token_of, SeenJob,
 }
 
 with scenarios
@@ -402,6 +402,50 @@ test "a worker's goodbye counts against nobody, unless it walks out on a job" {
     _ = only_job_at(["w2"])
     tell("w2", "BYE")
     close("w2")
+    expect status_of("m1") == "suspect"
+  })
+}
+
+// Has w1 say goodbye, and answer m1 but not m2. Then m1 sends again, while w2 is idle.
+fn send_past_a_leaving_worker() -> SeenJob {
+  dial_all(["w1", "olga", "m1", "m2"])
+  for machine in ["m1", "m2"] { tell(machine, "status") }
+  [first, second] = jobs_at(["w1"]) else panic("a job is missing")
+  tell("w1", "BYE")
+  dial("w2")
+  first.finish("noted")
+  expect say("m1", "next") == "REPLY noted"
+  expect jobs_at(["w2"]).is_empty()
+  second
+}
+
+test "a machine stays with a leaving worker that has just answered it, and is blamed if it crashes" {
+  with_relay(2, 3, () => {
+    _ = send_past_a_leaving_worker()
+    close("w1")
+    expect status_of("m1") == "suspect"
+    expect jobs_at(["w2"]).size == 2
+  })
+}
+
+test "a machine moves on once its worker has left or a second has passed, however short its patience" {
+  with_relay(2, 3, () => {
+    start(arguments.map(argument => Text(argument)) + ["--patience", "1s"])
+    last_job = send_past_a_leaving_worker()
+    if each(true, false) { expect say("w1", "DONE {last_job.id} noted") == "BYE" } else { wait(1s) }
+
+    expect only_job_at(["w2"]).message == "next"
+  })
+}
+
+test "a worker that leaves right after its answer doesn't clear a suspect" {
+  with_relay(1, 3, () => {
+    dial_all(["w1", "olga", "m1"])
+    tell("m1", "garble")
+    close("w1")
+    dial_for_jobs("w2")[0].finish("noted")
+    expect say("w2", "BYE") == "BYE"
+    wait(1m)
     expect status_of("m1") == "suspect"
   })
 }

@@ -6,15 +6,22 @@ fn Board.route(self, machine: Name) -> List<Name> {
   if @quarantines.has(machine) { [@test_worker] } else { @plan.handfuls[machine] }
 }
 
-// A machine stays with the worker that has just answered it, so that it endangers one at a time.
-// Otherwise it tries a worker that hasn't failed under it, since that's what tells suspects apart.
+// A machine stays with the worker that has just answered it, even if that's leaving and it has to
+// wait. So it endangers one worker at a time, and is there to be blamed if that one crashes.
+fn Board.bond(self, machine: Name) -> Contact? {
+  contact = try @contacts.get(machine)
+  if contact.worker == @test_worker { none } else { contact }
+}
+
+// A suspect tries a worker that hasn't failed under it, since that's what tells suspects apart.
 fn Board.choose_worker(self, machine: Name) -> Name? {
-  latest = @contacts.get(machine)?.worker
+  bond = @bond(machine)
   failures = @inquiry.failures_of(machine)
   @route(machine)
+    .filter(worker => bond is none or bond?.worker == worker)
     .filter(worker => @links.get(worker) is some(link) and not link.is_leaving)
     .filter(worker => not @has_rival_at(worker, machine))
-    .min_by(worker => (latest != worker, failures.has(worker), @links.at(worker).load()))
+    .min_by(worker => (failures.has(worker), @links.at(worker).load()))
 }
 
 // Tied suspects take turns at a worker, so that the next failure breaks the tie.
@@ -31,7 +38,15 @@ fn Board.has_rival_at(self, worker: Name, machine: Name) -> Bool {
 // Puts a call in line for a worker, if the machine has one that's up.
 fn Board.place(edit self, edit tx: Tx, machine: Name) {
   @calls.at_to_edit(machine).place = :unplaced
-  worker = @choose_worker(machine) else return
+  worker = @choose_worker(machine) else {
+    // Waiting for a bond to end doesn't use up the machine's patience.
+    if @bond(machine) is some(bond) {
+      @calls.at_to_edit(machine).waiting_since = bond.answered_at + aftermath
+    }
+
+    return
+  }
+
   job = @new_id()
   @calls.at_to_edit(machine).place = :queued(worker, job)
   edit link = @links.at_to_edit(worker)
