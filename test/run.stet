@@ -1,40 +1,15 @@
 // Runs the built relay on real sockets, with a roster of 10,000 machines and 60 workers. 300 of the
 // machines talk at once, and one of them crashes every worker that it reaches.
-import exec
-import io
 import net
 import settings
 import tasks
-import server/listener { Connection }
+import ./client { ask, hear, max_message_size, say, sign_in, with_relay, write_roster }
 
 const machine_count = 10_000
 const worker_count = 60
 const talker_count = 300
 const culprit = "m7"
-const max_message_size = 65_536
-const max_line_size = max_message_size + 200
-
-fn token_of(name: Str) -> Text { "{name}-0123456789abcdef" }
-
-fn write_roster() {
-  var text = "lab 3 {token_of("lab")}\nolga 4 {token_of("olga")}\n"
-  for i in 0..machine_count { text.add("m{i} 1 {token_of("m{i}")}\n") }
-  for i in 0..worker_count { text.add("w{i} 2 {token_of("w{i}")}\n") }
-  io.save("roster", text)
-}
-
-fn hear(edit connection: Connection) -> Text { connection.read_line(max_line_size).utf8_lossy() }
-
-fn say(edit connection: Connection, line: Str) -> Text {
-  connection.send("{line}\n")
-  hear(edit connection)
-}
-
-fn sign_in(socket: net.Conn, name: Str) -> Connection {
-  var connection = listener.wrap_outgoing(socket.id(), 60s)
-  if not say(edit connection, "HELLO {token_of(name)}").starts_with("OK ") { panic("refused") }
-  connection
-}
+const options = "--handful 5 --overlap 3"
 
 // Echoes each message, and returns when one crashes it.
 fn work_until_crash(port: net.Port, name: Str) {
@@ -75,36 +50,6 @@ fn talk(port: net.Port, name: Str) {
   }
 }
 
-fn ask(port: net.Port, command: Str) -> List<Text> {
-  socket = net.connect("127.0.0.1", port)
-  var connection = sign_in(socket, "olga")
-  count = say(edit connection, command).strip_prefix("OK ")?.to_int() else panic("no listing")
-  var lines = List<Text>()
-  for _ in 0..count { lines.push(hear(edit connection)) }
-  lines
-}
-
-// Starts the relay, and stops it once `check` has returned.
-fn with_relay<E>(port: net.Port, check: fn() fails E) {
-  program = Env.get("PROGRAM") else panic("PROGRAM isn't set")
-  command = exec.any_program(program, [
-    "--listen",
-    "127.0.0.1:{port}",
-    "--roster",
-    "roster",
-    "--handful",
-    "5",
-    "--overlap",
-    "3",
-  ])
-  :started(relay) = exec.start(command, exec.Start { output: :pipe, error: :inherit })
-    else panic("the relay didn't start")
-  if Exec.stream(relay, :output)?.next() is none { panic("the relay didn't start") }
-
-  check()
-  if exec.stop(relay, :term, 10s) is not :exited(0) { panic("the relay didn't stop cleanly") }
-}
-
 fn check_listings(port: net.Port) {
   quarantined = ask(port, "QUARANTINED").map(line => Text(line.cut(' ').0))
   if quarantined != [culprit] { panic("the wrong machines are in quarantine") }
@@ -115,8 +60,8 @@ fn check_listings(port: net.Port) {
 
 fn main() {
   port = settings.port("PORT") else panic("PORT isn't set")
-  write_roster()
-  with_relay(port, () => {
+  write_roster(machine_count, worker_count)
+  with_relay(port, options, () => {
     tasks.cancel_when(
       () => {
         _ = tasks.map_index(talker_count, i => talk(port, "m{i}"))
@@ -126,5 +71,5 @@ fn main() {
     )
   })
 
-  with_relay(port, () => check_listings(port))
+  with_relay(port, options, () => check_listings(port))
 }
