@@ -28,5 +28,6 @@
 - A worker that fails more than a second after its last answer to a machine isn't evidence against that machine.
 - A machine talks to one worker at a time. So if the worker that has just answered it is leaving, its next message waits until that has left or the second is over. That wait doesn't count toward `--patience`.
 - A worker that leaves within a second of its answer doesn't clear a suspect.
+- A worker that the relay cuts off because it's out of memory or shutting down hasn't failed. Each of its jobs still loses a try.
 - A restart forgets the suspects, and the messages that were under way. At SIGTERM, workers get a few seconds to finish the jobs that they have.
 - A caller is disconnected if it takes 10 seconds to begin signing in or is silent for a minute partway through a line, and an operator after an idle hour.

@@ -49,10 +49,11 @@ pub fn Board.connect_worker(edit self, edit tx: Tx, worker: Name) -> Session {
   Session { name: worker, id }
 }
 
-// This counts as a failure, unless the worker had finished leaving or the relay is stopping.
-pub fn Board.disconnect_worker(edit self, edit tx: Tx, session: Session, is_stopping: Bool) {
+// This counts as a failure, unless the worker had finished leaving, or `is_excused` says that the
+// relay itself ended the connection.
+pub fn Board.disconnect_worker(edit self, edit tx: Tx, session: Session, is_excused: Bool) {
   if not @is_linked(session) { return }
-  if is_stopping or @links.at(session.name).has_left() {
+  if is_excused or @links.at(session.name).has_left() {
     // It didn't stay long enough to show that these are harmless.
     for machine in @talkers(session.name) { @inquiry.forget_answer(machine) }
     @drop_worker(edit tx, session.name)

@@ -12,12 +12,13 @@ const max_unread_size = board.max_jobs * max_line_size
 
 type Report = done(job: Int, reply: Payload) | pong | bye
 
-// However the connection ends, the board hears of it.
-unique type Linked { session: Session } cleanup leave(session)
+// However the connection ends, the board hears of it. If it hasn't by the time of this cleanup, the
+// relay has stopped the connection's task, as it does when it's out of memory.
+unique type Linked { session: Session } cleanup leave(session, is_cut_off: true)
 
-fn leave(session: Session) {
-  is_stopping = listener.is_stopping()
-  shared_state.change(Live, (live, tx) => live.disconnect_worker(edit tx, session, is_stopping))
+fn leave(session: Session, is_cut_off: Bool) {
+  is_excused = is_cut_off or listener.is_stopping()
+  shared_state.change(Live, (live, tx) => live.disconnect_worker(edit tx, session, is_excused))
 }
 
 pub fn serve(edit connection: listener.Connection, worker: Name) {
@@ -26,7 +27,12 @@ pub fn serve(edit connection: listener.Connection, worker: Name) {
   }
 
   connection.idle_timeout = forever  // The board times its answers.
-  work(edit connection, linked.session)
+  work(edit connection, linked.session) catch reason {
+    leave(linked.session, is_cut_off: reason is :full)
+    fail reason
+  }
+
+  leave(linked.session, is_cut_off: false)
 }
 
 fn work(edit connection: listener.Connection, session: Session) {
