@@ -5,12 +5,17 @@ import random
 const max_attempts = 12
 
 pub type Dealer {
-  handful_size: Size,
+  pub readonly handful_size: Size,
   overlap_limit: Size,
   handfuls: List<List<Size>> = [],
-  users: List<List<Size>>,  // for each worker, the indexes of the handfuls that have it
+  // for each worker, the indexes of the handfuls that have it
+  pub readonly users: List<List<Size>>,
   // The seed is fixed, so that a roster always gets the same deal.
   rng: random.Rng = random.new(0),
+}
+
+pub spec fn Dealer.is_choice(self, workers: [Size]) -> Bool {
+  workers.all_distinct(each => each) and every worker in workers { worker < @users.size }
 }
 
 pub fn Dealer.new(worker_count: Size, handful_size: Size, overlap_limit: Size) -> Dealer {
@@ -27,6 +32,10 @@ fn Dealer.add(edit self, handful: [Size]) {
 
 // Returns a handful that begins with the workers in `kept`, and records it.
 pub fn Dealer.deal(edit self, kept: [Size]) -> List<Size> {
+  proved require kept.size <= @handful_size and @is_choice(kept)
+  claim result.size == @handful_size and @is_choice(result) and kept.is_prefix_of(result)
+  claim @handful_size == old @handful_size and @users.size == old @users.size
+
   if kept.size == @handful_size {
     @add(kept)
     return copy kept
@@ -55,6 +64,11 @@ data Draft {
 }
 
 fn Dealer.attempt(edit self, kept: [Size], first: Size?) -> Draft {
+  proved require kept.size < @handful_size and @is_choice(kept)
+  proved require if first is some(worker) { worker < @users.size }
+  claim result.workers.size == @handful_size and @is_choice(result.workers)
+  claim kept.is_prefix_of(result.workers)
+
   zeros: List<Size> = List.filled(@users.size, 0)
   var draft = Draft { shared: List.filled(@handfuls.size, 0), worst: zeros, total: zeros }
   for worker in kept { @extend(edit draft, worker) }
@@ -72,6 +86,8 @@ fn Dealer.attempt(edit self, kept: [Size], first: Size?) -> Draft {
 }
 
 fn Dealer.extend(self, edit draft: Draft, worker: Size) {
+  claim draft.workers == old draft.workers + [worker]
+
   draft.workers.push(worker)
   for user in @users[worker] {
     shared = draft.shared[user] + 1

@@ -6,7 +6,7 @@ import server/listener
 import server/saved_state
 import ./board { Board, Live }
 import ./plan { Plan }
-import ./roster { Roster }
+import ./roster { Name, Roster }
 import ./saved { database }
 import ./talk
 
@@ -59,6 +59,36 @@ fn run_listener(address: net.Address, callers: Roster) {
 }
 
 fn make_plan(callers: Roster, options: Options) -> Plan {
+  // Every machine in the roster has a handful of the roster's workers, of the size that was asked.
+  claim if succeeds {
+    every machine: Name {
+      result.handfuls.has(machine) == callers.has_role(machine, :machine)
+    }
+      and result.overlap_limit == options.overlap
+      and every _, handful in result.handfuls {
+        handful.size == options.handful
+          and handful.all_distinct(each => each)
+          and every worker in handful { callers.has_role(worker, :worker) }
+      }
+  }
+
+  // Without --redeal, what was saved isn't reshuffled. What's saved next is what's used.
+  claim if succeeds and not options.redeal {
+    any saved.handfuls() returned earlier {
+      every machine, handful in result.handfuls {
+        if earlier.get(machine) is some(before) and before.size <= options.handful {
+          every worker in before {
+            if callers.has_role(worker, :worker) { handful.has(worker) }
+          }
+        }
+      }
+    }
+  }
+
+  claim if succeeds {
+    any saved.replace_handfuls(wanted) returned _ { wanted == result.handfuls }
+  }
+
   workers = callers.names(:worker)
   if workers.size < options.handful {
     fail roster.invalid("there are {workers.size} workers, and a handful takes {options.handful}")

@@ -33,20 +33,96 @@ pub fn deal(
   limits: Limits,
   earlier: Map<Name, List<Name>> = Map(),
 ) -> Plan {
+  proved require workers.all_distinct(each => each)
+  claim result.overlap_limit == limits.overlap_limit
+  claim every machine: Name { result.handfuls.has(machine) == machines.has(machine) }
+
+  // **Handfuls.** Each is the right number of different workers, from among those given.
+  claim every _, handful in result.handfuls { is_handful(handful, workers, limits.handful_size) }
+
+  // **No reshuffling.** A machine keeps all of its earlier workers that are left, unless handfuls
+  // have become smaller.
+  claim every machine, handful in result.handfuls {
+    if earlier.get(machine) is some(before) { keeps(handful, before, workers) }
+  }
+
   var kept = Map<Name, List<Size>>()
   for machine in machines {
-    remaining = (earlier.get(machine) else []).filter_map(worker => workers.find(worker))
-    kept[machine] = remaining.first_items(limits.handful_size).map(i => Size(i))
+    invariant every done, positions in kept {
+      are_kept(positions, earlier.get(done) else [], workers, limits.handful_size)
+    }
+
+    kept[machine] = positions_to_keep(earlier.get(machine) else [], workers, limits.handful_size)
   }
 
   // The handfuls with the least left to choose go first, so that the others can avoid them.
   var dealer = Dealer(workers.size, limits.handful_size, limits.overlap_limit)
   var dealt = Map<Name, List<Name>>()
   for machine in machines.sorted_by(machine => -kept[machine].size) {
-    dealt[machine] = dealer.deal(kept[machine]).map(i => workers[i]).sorted()
+    invariant dealer.handful_size == limits.handful_size and dealer.users.size == workers.size
+    invariant every done, handful in dealt {
+      is_handful(handful, workers, limits.handful_size)
+        and if earlier.get(done) is some(before) { keeps(handful, before, workers) }
+    }
+
+    dealt[machine] = names_at(dealer.deal(kept[machine]), workers)
   }
 
   Plan(Map.of(machines, machine => (machine, dealt[machine])), limits.overlap_limit)
+}
+
+pub spec fn is_handful(handful: [Name], workers: [Name], size: Int) -> Bool {
+  handful.size == size
+    and handful.all_distinct(each => each)
+    and every worker in handful { workers.has(worker) }
+}
+
+pub spec fn keeps(handful: [Name], before: [Name], workers: [Name]) -> Bool {
+  handful.size < before.size or every worker in before {
+    if workers.has(worker) { handful.has(worker) }
+  }
+}
+
+spec fn are_kept(positions: [Size], before: [Name], workers: [Name], size: Int) -> Bool {
+  positions.size <= size
+    and positions.all_distinct(each => each)
+    and every at in positions { at < workers.size }
+    and (size < before.size or every worker in before {
+      if workers.has(worker) {
+        any at in positions { workers[at] == worker }
+      }
+    })
+}
+
+// Returns where the earlier workers are in `workers`, up to `size` of them.
+fn positions_to_keep(before: [Name], workers: [Name], size: Size) -> List<Size> {
+  claim are_kept(result, before, workers, size)
+
+  var positions = List<Size>()
+  for i, worker in before {
+    invariant positions.size <= i
+      and positions.size <= size
+      and positions.all_distinct(each => each)
+    invariant every at in positions { at < workers.size }
+    invariant size < before.size or every done in before[..i] {
+      if workers.has(done) {
+        any at in positions { workers[at] == done }
+      }
+    }
+
+    at = workers.find(worker) else continue
+    if positions.size < size and not positions.has(at) { positions.push(at) }
+  }
+
+  positions
+}
+
+fn names_at(positions: [Size], workers: [Name]) -> List<Name> {
+  proved require positions.all_distinct(each => each) and workers.all_distinct(each => each)
+  claim is_handful(result, workers, positions.size)
+  claim every at in positions { result.has(workers[at]) }
+
+  positions.map(at => workers[at]).sorted()
 }
 
 pub fn Plan.new(take handfuls: Map<Name, List<Name>>, overlap_limit: Size) -> Plan {

@@ -27,6 +27,12 @@ pub type Roster {
   callers: Map<Text, Caller>,
   pub readonly test_worker: Name,
 }
+  claim every name, caller in @callers { caller.name == name }
+  claim @has_role(@test_worker, :test_worker)
+
+pub spec fn Roster.has_role(self, name: Name, role: Role) -> Bool {
+  @callers.get(name) is some(caller) and caller.role == role
+}
 
 pub fn load(file: Path) -> Roster {
   tokens = config.tokens_from_file(file)
@@ -56,6 +62,9 @@ pub fn invalid(reason: LogLine) -> error.Error { config.exit_error(2, "in the ro
 
 // Returns the names in order, so that the order of the file's lines doesn't matter.
 pub fn Roster.names(self, role: Role) -> List<Name> {
+  claim result.all_distinct(each => each)
+  claim every name: Name { result.has(name) == @has_role(name, role) }
+
   @callers.values().filter(caller => caller.role == role).map(caller => caller.name).sorted()
 }
 
