@@ -52,8 +52,19 @@ pub fn Board.new(
   timeouts: Timeouts,
   quarantines: Map<Name, Quarantine>,
 ) -> Board {
+  // A restart lets nobody out of quarantine, and puts nobody in.
+  claim every machine: Name { result.quarantines.get(machine) == quarantines.get(machine) }
+  claim identical(result.plan.value, plan) and result.test_worker == test_worker
+
   var board = Board { plan: Frozen.of(plan), test_worker, timeouts }
   for machine, quarantine in quarantines {
+    invariant every other: Name {
+      identical(
+        board.quarantines.get(other),
+        if _rest.has(other) { none } else { quarantines.get(other) },
+      )
+    }
+
     board.quarantines.put(machine, quarantine)
     board.trials.put(machine, Trial {})
   }

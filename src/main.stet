@@ -10,6 +10,12 @@ import ./roster { Name, Roster }
 import ./saved { database }
 import ./talk
 
+// The board starts with the plan that was saved, and with the quarantines that were read back.
+claim before Board.new(first_plan, _, _, quarantines) {
+  (last make_plan returned made and identical(made, first_plan))
+    and (last saved.quarantines returned read and identical(read, quarantines))
+}
+
 type HandfulSize = Size where it >= 2  // Quarantine takes two failed workers.
 type Timeout = Duration where it >= 1s, "has to be at least 1s"
 

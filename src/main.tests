@@ -1,8 +1,8 @@
 // These tests run the real main on a simulated network, disk and clock.
 import tasks
 import server/scenarios {
-  checkpoint, close, power_loss, run_command, send_sigterm, set_disk_fault, start, wait,
-  write_bytes, write_file,
+  checkpoint, close, power_loss, run_command, send_sigterm, set_disk_fault, start, stored_rows,
+  wait, write_bytes, write_file,
 }
 import ./scene {
   ask, crash_one_of, status_of, dial, dial_all, dial_as, dial_for_jobs, field, handful_of, hear,
@@ -631,6 +631,52 @@ test "handfuls outlast a power failure, though the roster has grown" {
     restart()
     expect ask("MACHINES").size == 9
     expect ask("MACHINES")[..5] == before
+  })
+}
+
+test "a restart with the same roster changes no handful, and needs no room on the disk" {
+  with_relay(12, 7, () => {
+    dial("olga")
+    before = ask("MACHINES")
+    set_disk_fault(:full, optional: true)
+    restart()
+    expect ask("MACHINES") == before
+  })
+}
+
+test "a worker that becomes the test worker leaves every handful, and the others stay" {
+  with_relay(1, 3, () => {
+    dial("olga")
+    write_file("roster", roster_of(1, 3).replace("lab 3", "lab 2").replace("w1 2", "w1 3"))
+    restart()
+    expect handful_of("m1") == ["lab", "w2", "w3"]
+  })
+}
+
+test "a machine that leaves the roster loses its handful, but not its quarantine" {
+  with_relay(1, 3, () => {
+    quarantine_m1()
+    before = ask("QUARANTINED")
+    write_file("roster", roster_of(0, 3))
+    restart()
+    expect ask("MACHINES").is_empty() and stored_rows("handfuls").is_empty()
+    expect ask("QUARANTINED") == before
+
+    write_file("roster", roster_of(1, 3))
+    restart(arguments.map(argument => Text(argument)) + ["--redeal"])
+    expect status_of("m1") == "quarantined"
+  })
+}
+
+test "whatever fails while the roster grows, the earlier handfuls and quarantines are kept" {
+  with_relay(3, 3, () => {
+    quarantine_m1()
+    before = ask("MACHINES")
+    write_file("roster", roster_of(6, 9))
+    simulate(() => start([]))
+    power_loss()
+    restart()
+    expect ask("MACHINES")[..3] == before
   })
 }
 

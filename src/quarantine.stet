@@ -35,5 +35,19 @@ pub fn Board.mark_saved(edit self, edit tx: Tx, edits: Int) {
 }
 
 pub fn Board.all_quarantines(self) -> Map<Name, Quarantine> {
-  Map.of(@quarantines.keys(), machine => (machine, @quarantines.at(machine)))
+  claim every machine: Name { identical(result.get(machine), @quarantines.get(machine)) }
+
+  var all = Map<Name, Quarantine>()
+  machines = @quarantines.keys()
+  prove every machine: Name { machines.has(machine) == @quarantines.has(machine) }
+  for i, machine in machines {
+    invariant every done in machines[..i] { all.has(done) }
+    invariant every done: Name {
+      if all.has(done) { identical(all.get(done), @quarantines.get(done)) }
+    }
+
+    all[machine] = @quarantines.at(machine)
+  }
+
+  all
 }

@@ -23,27 +23,55 @@ pub Saved is saved_state.Stored {
 
 pub const database = saved_state.Database<Saved>.new()
 
-pub fn handfuls() -> Map<Name, List<Name>> {
-  Map.of_pairs(database.state().handfuls.all().map(row => (row.key(), row.value().workers)))
+fn Saved.all_handfuls(self) -> Map<Name, List<Name>> {
+  claim every machine: Name { result.get(machine) == @handfuls.get(machine)?.workers }
+
+  var all = Map<Name, List<Name>>()
+  for machine, handful in @handfuls.all().to_map() { all[machine] = handful.workers }
+  all
 }
+
+fn Saved.set_handfuls(edit self, wanted: Map<Name, List<Name>>) {
+  claim every machine: Name { @handfuls.get(machine)?.workers == wanted.get(machine) }
+  claim identical(@quarantines, old @quarantines)
+
+  for machine in @handfuls.all().keys() {
+    if not wanted.has(machine) { @handfuls.remove(machine) }
+  }
+
+  for machine, workers in wanted {
+    if @handfuls.get(machine)?.workers != workers { @handfuls.put(machine, Handful { workers }) }
+  }
+}
+
+fn Saved.all_quarantines(self) -> Map<Name, Quarantine> {
+  claim every machine: Name { result.get(machine) == @quarantines.get(machine) }
+
+  @quarantines.all().to_map()
+}
+
+fn Saved.set_quarantines(edit self, wanted: Map<Name, Quarantine>) {
+  claim every machine: Name { @quarantines.get(machine) == wanted.get(machine) }
+  claim identical(@handfuls, old @handfuls)
+
+  for machine in @quarantines.all().keys() {
+    if not wanted.has(machine) { @quarantines.remove(machine) }
+  }
+
+  for machine, quarantine in wanted {
+    if @quarantines.get(machine) != quarantine { @quarantines.put(machine, quarantine) }
+  }
+}
+
+pub fn handfuls() -> Map<Name, List<Name>> { database.state().all_handfuls() }
 
 // Writes only what has changed, so that a restart with the same roster needs no room on the disk.
 pub fn replace_handfuls(wanted: Map<Name, List<Name>>) {
-  earlier = handfuls()
-  if earlier == wanted { return }
-
-  database.change(rules.no_caller(), (saved, _) => {
-    for machine, _ in earlier {
-      if not wanted.has(machine) { saved.handfuls.remove(machine) }
-    }
-
-    for machine, workers in wanted {
-      if earlier.get(machine) != workers { saved.handfuls.put(machine, Handful { workers }) }
-    }
-  })
+  if handfuls() == wanted { return }
+  database.change(rules.no_caller(), (saved, _) => saved.set_handfuls(wanted))
 }
 
-pub fn quarantines() -> Map<Name, Quarantine> { database.state().quarantines.all().to_map() }
+pub fn quarantines() -> Map<Name, Quarantine> { database.state().all_quarantines() }
 
 // Keeps the saved quarantines up with the board's, until the task is canceled.
 pub fn follow_quarantines() {
@@ -64,16 +92,7 @@ pub fn save_quarantines() {
   if not has_unsaved_edits() { return }
 
   (edits, wanted) = shared_state.read(Live, live => (live.quarantine_edits, live.all_quarantines()))
-  database.change(rules.no_caller(), (saved, _) => {
-    for machine in saved.quarantines.all().keys() {
-      if not wanted.has(machine) { saved.quarantines.remove(machine) }
-    }
-
-    for machine, quarantine in wanted {
-      if saved.quarantines.get(machine) != quarantine { saved.quarantines.put(machine, quarantine) }
-    }
-  })
-
+  database.change(rules.no_caller(), (saved, _) => saved.set_quarantines(wanted))
   shared_state.change(Live, (live, tx) => live.mark_saved(edit tx, edits))
 }
 
