@@ -35,6 +35,22 @@ pub type Board {
   pub readonly quarantine_edits: Int = 0,
   pub readonly saved_edits: Int = 0,  // how many of those are on disk
 }
+  // The test worker is in no handful.
+  claim every _, handful in @plan.handfuls { not handful.has(@test_worker) }
+  // Handfuls and their warnings stay as they were at startup.
+  claim every method {
+    identical(@plan, old @plan) and @test_worker == old @test_worker
+  }
+  // A message is filed under its own machine when it's submitted, and is never changed.
+  claim every method except [submit] {
+    every machine: Name {
+      if @calls.get(machine) is some(call) {
+        (old @calls).get(machine) is some(before)
+          and call.session == before.session
+          and identical(call.payload, before.payload)
+      }
+    }
+  }
 
 fn Board.visit_tables(edit self, edit visitor: Visitor) {
   @seats.visit(edit visitor)
@@ -52,6 +68,8 @@ pub fn Board.new(
   timeouts: Timeouts,
   quarantines: Map<Name, Quarantine>,
 ) -> Board {
+  proved require every _, handful in plan.handfuls { not handful.has(test_worker) }
+
   // A restart lets nobody out of quarantine, and puts nobody in.
   claim every machine: Name { result.quarantines.get(machine) == quarantines.get(machine) }
   claim identical(result.plan.value, plan) and result.test_worker == test_worker

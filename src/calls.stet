@@ -41,6 +41,17 @@ pub fn Board.is_busy(self, session: Session) -> Bool {
 
 pub fn Board.submit(edit self, edit tx: Tx, session: Session, take payload: Payload) {
   require not @is_busy(session)
+  claim if old @is_seated(session) {
+    @calls.get(session.name) is some(call)
+      and call.session == session.id
+      and identical(call.payload, payload)
+  }
+
+  claim every machine: Name {
+    if machine != session.name or not old @is_seated(session) {
+      identical(@calls.get(machine), (old @calls).get(machine))
+    }
+  }
 
   if not @is_seated(session) { return }
   @calls.put(session.name, Call { session: session.id, payload, waiting_since: Clock.monotonic() })

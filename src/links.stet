@@ -101,6 +101,16 @@ pub fn Board.next_order(edit self, edit tx: Tx, session: Session) -> Order? {
     }
   }
 
+  // The test worker gets nobody else's.
+  claim if result is some(:job(job)) and session.name == @test_worker {
+    @quarantines.has(job.machine)
+  }
+
+  // A job holds the message of the machine that it names.
+  claim if result is some(:job(job)) {
+    (old @calls).get(job.machine) is some(call) and identical(job.payload, call.payload)
+  }
+
   if not @is_linked(session) { return none }
   worker = session.name
   @links.at_to_edit(worker).has_news = false

@@ -29,6 +29,11 @@ pub fn serve(edit connection: listener.Connection, machine: Name) {
 
 // Returns none if a newer connection has taken this one's place.
 fn answer_next(edit connection: listener.Connection, session: Session) -> List<u8>? {
+  // A message is submitted under its own connection's session, and has no CR in it.
+  claim before board.Board.submit(_, _, sender, payload) {
+    sender == session and not payload.value.has('\r')
+  }
+
   connection.mark_idle()
   next = connection.read_line_or(
     max_message_size,

@@ -36,6 +36,9 @@ pub fn serve(edit connection: listener.Connection, worker: Name) {
 }
 
 fn work(edit connection: listener.Connection, session: Session) {
+  // A connection asks only for its own worker's orders.
+  claim before board.Board.next_order(_, _, asked) { asked == session }
+
   while shared_state.read(Live, live => live.is_linked(session)) {
     if shared_state.change(Live, (live, tx) => live.next_order(edit tx, session)) is some(order) {
       connection.send_while_reading(encode(order), max_unread_size)
@@ -59,6 +62,10 @@ fn work(edit connection: listener.Connection, session: Session) {
 }
 
 fn encode(order: Order) -> List<u8> {
+  claim if order is :job(job) {
+    result == "JOB {job.id} {job.machine} ".bytes + job.payload.value + "\n".bytes
+  }
+
   match order {
     :job(job) => concat(["JOB {job.id} {job.machine} ", job.payload.value, "\n"])
     :ping => copy "PING\n".bytes
