@@ -51,6 +51,50 @@ pub type Board {
       }
     }
   }
+  // A machine is only ever with a worker that was sent its message.
+  claim every method except [next_order, hand_over, visit_tables] {
+    every machine: Name, worker: Name {
+      if @is_with(machine, worker) { (old self).is_with(machine, worker) }
+    }
+  }
+  // Only a worker's failure adds evidence or a quarantine. These methods say which failure.
+  claim every method except [
+    connect_worker,
+    disconnect_worker,
+    tick,
+    time_workers,
+    fail_worker,
+    quarantine,
+  ] {
+    every machine: Name, worker: Name {
+      if @has_evidence(machine, worker) { (old self).has_evidence(machine, worker) }
+    }
+  }
+  claim every method except [
+    connect_worker,
+    disconnect_worker,
+    tick,
+    time_workers,
+    fail_worker,
+    quarantine,
+    release,
+  ] {
+    every machine: Name {
+      identical(@quarantines.get(machine), (old @quarantines).get(machine))
+    }
+  }
+  // Only a release ends a quarantine.
+  claim every method except [release] {
+    every machine: Name {
+      if (old @quarantines).has(machine) { @quarantines.has(machine) }
+    }
+  }
+
+// Whether this worker's failure is held against the machine, as a suspect or in quarantine.
+spec fn Board.has_evidence(self, machine: Name, worker: Name) -> Bool {
+  @inquiry.blames(machine, worker)
+    or (@quarantines.get(machine) is some(quarantine) and quarantine.failures.has(worker))
+}
 
 fn Board.visit_tables(edit self, edit visitor: Visitor) {
   @seats.visit(edit visitor)
@@ -116,8 +160,41 @@ pub fn keep_time() {
 }
 
 fn Board.tick(edit self, edit tx: Tx) {
+  claim @adds_only_dropped_workers(old self)
+
   now = Clock.monotonic()
+  @time_workers(edit tx, now)
+  @expire_calls(edit tx, now)
+  @expire_contacts(now)
+  @place_unplaced(edit tx)  // A tied suspect's turn may have come.
+}
+
+// Whether all the evidence that's new is of workers that are gone, against machines that were with
+// them.
+spec fn Board.adds_only_dropped_workers(self, before: Board) -> Bool {
+  every machine: Name, failed: Name {
+    if @has_evidence(machine, failed) and not before.has_evidence(machine, failed) {
+      before.is_with(machine, failed) and not @links.has(failed)
+    }
+  }
+}
+
+fn Board.time_workers(edit self, edit tx: Tx, now: MonotonicTime) {
+  claim @adds_only_dropped_workers(old self)
+
+  // Time only makes a worker fail if it has owed an answer for the whole timeout.
+  claim before Board.fail_worker(board, _, worker) {
+    board.links.get(worker) is some(link)
+      and (link.is_pinged or link.held.size > 0)
+      and now - link.timer_start >= board.timeouts.answer
+  }
+
   for worker in @links.keys().sorted() {
+    invariant @adds_only_dropped_workers(old self)
+    invariant every machine: Name, other: Name {
+      if @is_with(machine, other) { (old self).is_with(machine, other) }
+    }
+
     link = @links.at(worker)
     if link.owes_answer() and now - link.timer_start >= @timeouts.answer {
       @fail_worker(edit tx, worker)
@@ -125,16 +202,44 @@ fn Board.tick(edit self, edit tx: Tx) {
       @alert(edit tx, worker)
     }
   }
+}
+
+fn Board.expire_calls(edit self, edit tx: Tx, now: MonotonicTime) {
+  claim @has_only_moved_calls(old self)
 
   expired = @calls.keys_where((_, call) => {
     call.place is not :held(_) and now - call.waiting_since >= @timeouts.patience
   })
 
   for machine in expired { @finish(edit tx, machine, :no_worker) }
+}
 
-  @contacts.retain((_, contact) => now - contact.answered_at <= aftermath)
+fn Board.expire_contacts(edit self, now: MonotonicTime) {
+  claim identical(@links, old @links)
+
+  // An answer is remembered for the whole second.
+  claim every machine: Name {
+    identical(@contacts.get(machine), (old @contacts).get(machine))
+      or (not @contacts.has(machine)
+        and (old @contacts).get(machine) is some(contact)
+        and now - contact.answered_at > 1s)
+  }
+
+  expired = @contacts.keys_where((_, contact) => now - contact.answered_at > aftermath)
+  prove every machine in expired {
+    @contacts.get(machine) is some(contact) and now - contact.answered_at > 1s
+  }
+
+  for machine in expired {
+    invariant every other: Name {
+      identical(@contacts.get(other), (old @contacts).get(other))
+        or (not @contacts.has(other) and expired.has(other))
+    }
+
+    @contacts.remove(machine)
+  }
+
   @inquiry.clear_harmless(now)
-  @place_unplaced(edit tx)  // A tied suspect's turn may have come.
 }
 
 // Pinging an idle worker finds out that it's gone before a message is lost on it.

@@ -64,6 +64,8 @@ pub fn Board.take_outcome(edit self, session: Session) -> Outcome? {
 }
 
 fn Board.finish(edit self, edit tx: Tx, machine: Name, take outcome: Outcome) {
+  claim @has_only_moved_calls(old self)
+
   session = @calls.at(machine).session
   @calls.remove(machine)
   if edit @seats.get_to_edit(machine) is some(seat) and seat.session == session {

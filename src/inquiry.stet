@@ -30,7 +30,7 @@ data Suspect {
 
 pub type Inquiry { suspects: Table<Name, Suspect> = Table(), pub readonly failure_count: Int = 0 }
   // Nothing but a failure adds to the evidence.
-  claim every method except [record_failure, visit_tables] {
+  claim every method except [record_failure] {
     every machine: Name, worker: Name {
       if @blames(machine, worker) { (old self).blames(machine, worker) }
     }
@@ -118,7 +118,7 @@ pub fn Inquiry.record_failure(
   Verdict { machine, quarantine: Quarantine { failures } }
 }
 
-spec fn Inquiry.blames(self, machine: Name, worker: Name) -> Bool {
+pub spec fn Inquiry.blames(self, machine: Name, worker: Name) -> Bool {
   @suspects.get(machine) is some(suspect) and suspect.failures.has(worker)
 }
 

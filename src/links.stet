@@ -37,6 +37,8 @@ pub type Job { pub readonly id: Int, pub readonly machine: Name, pub readonly pa
 pub data UnknownJob {}
 
 pub fn Board.connect_worker(edit self, edit tx: Tx, worker: Name) -> Session {
+  claim @adds_only_failure_of(worker, old self)
+
   if @links.has(worker) { @fail_worker(edit tx, worker) }
   id = @new_id()
   @links.put(worker, Link {
@@ -52,10 +54,17 @@ pub fn Board.connect_worker(edit self, edit tx: Tx, worker: Name) -> Session {
 // This counts as a failure, unless the worker had finished leaving, or `is_excused` says that the
 // relay itself ended the connection.
 pub fn Board.disconnect_worker(edit self, edit tx: Tx, session: Session, is_excused: Bool) {
+  claim @adds_only_failure_of(session.name, old self)
+  claim if is_excused or not old @is_linked(session) or (old @links).at(session.name).has_left() {
+    every machine: Name, worker: Name {
+      if @has_evidence(machine, worker) { (old self).has_evidence(machine, worker) }
+    }
+  }
+
   if not @is_linked(session) { return }
   if is_excused or @links.at(session.name).has_left() {
     // It didn't stay long enough to show that these are harmless.
-    for machine in @talkers(session.name) { @inquiry.forget_answer(machine) }
+    for machine in @talkers(session.name, Clock.monotonic()) { @inquiry.forget_answer(machine) }
     @drop_worker(edit tx, session.name)
   } else {
     @fail_worker(edit tx, session.name)
@@ -85,6 +94,8 @@ pub fn Board.worker_status(self, worker: Name) -> WorkerStatus {
 }
 
 fn Board.alert(edit self, edit tx: Tx, worker: Name) {
+  claim @has_only_moved_calls(old self)
+
   @links.at_to_edit(worker).has_news = true
   wake(edit tx, worker)
 }
@@ -111,6 +122,13 @@ pub fn Board.next_order(edit self, edit tx: Tx, session: Session) -> Order? {
     (old @calls).get(job.machine) is some(call) and identical(job.payload, call.payload)
   }
 
+  // That job is the only way for a machine to come to be with a worker.
+  claim every machine: Name, worker: Name {
+    if @is_with(machine, worker) and not (old self).is_with(machine, worker) {
+      worker == session.name and result is some(:job(job)) and job.machine == machine
+    }
+  }
+
   if not @is_linked(session) { return none }
   worker = session.name
   @links.at_to_edit(worker).has_news = false
@@ -124,6 +142,8 @@ pub fn Board.next_order(edit self, edit tx: Tx, session: Session) -> Order? {
   if link.is_pinged or link.held.size >= room { return none }
 
   while @links.at_to_edit(worker).line.pop_front() is some(ticket) {
+    invariant @has_only_moved_calls(old self)
+
     if @calls.get(ticket.machine)?.place != :queued(worker, ticket.job) { continue }
 
     // The machine may have gone into or out of quarantine since it joined this line.
@@ -167,6 +187,14 @@ fn Board.hand_over(edit self, worker: Name, ticket: Ticket) -> Job {
 }
 
 pub fn Board.answer(edit self, edit tx: Tx, session: Session, job: Int, take reply: Payload) {
+  // The second is counted from this answer.
+  claim every machine: Name {
+    identical(@contacts.get(machine), (old @contacts).get(machine))
+      or any Clock.monotonic() returned now {
+        @contacts.get(machine) == Contact { worker: session.name, answered_at: now }
+      }
+  }
+
   if not @is_linked(session) { return }
   edit link = @links.at_to_edit(session.name)
   at = link.held.find_where(ticket => ticket.job == job) else fail UnknownJob {}
@@ -198,7 +226,36 @@ pub fn Board.begin_leaving(edit self, edit tx: Tx, session: Session) {
 
 // The verdict comes before any retry, so that a culprit's message doesn't crash one more.
 fn Board.fail_worker(edit self, edit tx: Tx, worker: Name) {
-  talkers = @talkers(worker)
+  claim @adds_only_failure_of(worker, old self)
+  claim every other: Name {
+    @links.has(other) == (other != worker and (old @links).has(other))
+  }
+
+  // **Witnesses.** The inquiry is told of exactly the machines that were talking to this worker.
+  claim before Inquiry.record_failure(_, failed, talkers, _) {
+    failed == worker
+      and any Clock.monotonic() returned now {
+        every machine: Name {
+          talkers.has(machine) == (old self).is_talking(machine, worker, now)
+        }
+      }
+  }
+
+  claim (Inquiry.record_failure called) == (worker != @test_worker)
+
+  // A machine enters quarantine by its own verdict, and in no other way.
+  claim every Inquiry.record_failure(_, _, _, _) returned found {
+    if found is some(verdict) {
+      identical(@quarantines.get(verdict.machine), verdict.quarantine)
+    }
+  }
+
+  claim every machine: Name {
+    identical(@quarantines.get(machine), (old @quarantines).get(machine))
+      or any Inquiry.record_failure(_, _, _, _) returned found { found?.machine == machine }
+  }
+
+  talkers = @talkers(worker, Clock.monotonic())
   tx.log_after_commit("worker {worker} failed, while talking to {talkers.size} machines")
   if worker == @test_worker {
     for machine in talkers {
@@ -211,22 +268,77 @@ fn Board.fail_worker(edit self, edit tx: Tx, worker: Name) {
   @drop_worker(edit tx, worker)
 }
 
+// Whether all the evidence that's new is this worker's, against machines that were with it.
+spec fn Board.adds_only_failure_of(self, worker: Name, before: Board) -> Bool {
+  every machine: Name, failed: Name {
+    if @has_evidence(machine, failed) and not before.has_evidence(machine, failed) {
+      failed == worker and before.is_with(machine, worker)
+    }
+  }
+}
+
+spec fn Board.holds(self, worker: Name, machine: Name) -> Bool {
+  @links.get(worker) is some(link) and any ticket in link.held { ticket.machine == machine }
+}
+
+spec fn Board.is_talking(self, machine: Name, worker: Name, now: MonotonicTime) -> Bool {
+  @holds(worker, machine)
+    or (@contacts.get(machine) is some(contact)
+      and contact.worker == worker
+      and now - contact.answered_at <= 1s)
+}
+
+// The same without the time, which only matters until the next tick.
+spec fn Board.is_with(self, machine: Name, worker: Name) -> Bool {
+  @holds(worker, machine) or @contacts.get(machine)?.worker == worker
+}
+
 // The machines whose jobs a worker holds, or has just answered.
-fn Board.talkers(self, worker: Name) -> Set<Name> {
-  now = Clock.monotonic()
+fn Board.talkers(self, worker: Name, now: MonotonicTime) -> Set<Name> {
+  claim every machine: Name { result.has(machine) == @is_talking(machine, worker, now) }
+
   just_answered = @contacts.keys_where((_, contact) => {
     contact.worker == worker and now - contact.answered_at <= aftermath
   })
 
-  Set.of(@links.at(worker).held.map(ticket => ticket.machine) + just_answered)
+  held = @links.at(worker).held.map(ticket => ticket.machine)
+  prove every machine in just_answered { @is_talking(machine, worker, now) }
+  prove every machine in held { @holds(worker, machine) }
+  prove every ticket in @links.at(worker).held { held.has(ticket.machine) }
+  prove every machine: Name {
+    if @contacts.get(machine) is some(contact)
+        and contact.worker == worker
+        and now - contact.answered_at <= 1s {
+      just_answered.has(machine)
+    }
+  }
+
+  Set.of(held + just_answered)
 }
 
 fn Board.drop_worker(edit self, edit tx: Tx, worker: Name) {
+  claim not @links.has(worker)
+  claim every other: Name {
+    other == worker or identical(@links.get(other)?.held, (old @links).get(other)?.held)
+  }
+
+  claim every machine: Name {
+    if @contacts.has(machine) {
+      identical(@contacts.get(machine), (old @contacts).get(machine))
+    }
+  }
+
   held = @links.at(worker).held
   @links.remove(worker)
   @contacts.retain((_, contact) => contact.worker != worker)
   wake(edit tx, worker)
-  for ticket in held { @retry(edit tx, ticket.machine, worker) }
+  spec dropped = self
+  for ticket in held {
+    invariant @has_only_moved_calls(dropped)
+
+    @retry(edit tx, ticket.machine, worker)
+  }
+
   @empty_line(edit tx, worker)
   @place_unplaced(edit tx)  // Some may have been waiting for it to go.
 }

@@ -5,6 +5,7 @@ import tasks
 import server/listener
 import server/saved_state
 import ./board { Board, Live }
+import ./operators
 import ./plan { Plan }
 import ./roster { Name, Roster }
 import ./saved { database }
@@ -15,6 +16,10 @@ claim before Board.new(first_plan, _, _, quarantines) {
   (last make_plan returned made and identical(made, first_plan))
     and (last saved.quarantines returned read and identical(read, quarantines))
 }
+
+// Only an operator's connection can release a machine, and only a failure can quarantine one.
+claim never uses Board.release except [operators.serve]
+claim never uses Board.quarantine except [Board.fail_worker]
 
 type HandfulSize = Size where it >= 2  // Quarantine takes two failed workers.
 type Timeout = Duration where it >= 1s, "has to be at least 1s"

@@ -17,6 +17,11 @@ fn Board.quarantine(edit self, edit tx: Tx, verdict: Verdict) {
 
 // Returns false if the machine isn't in quarantine.
 pub fn Board.release(edit self, edit tx: Tx, machine: Name) -> Bool {
+  claim result == (old @quarantines).has(machine) and not @quarantines.has(machine)
+  claim every other: Name {
+    other == machine or identical(@quarantines.get(other), (old @quarantines).get(other))
+  }
+
   if not @quarantines.has(machine) { return false }
   @quarantines.remove(machine)
   @trials.remove(machine)

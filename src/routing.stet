@@ -35,8 +35,21 @@ fn Board.has_rival_at(self, worker: Name, machine: Name) -> Bool {
     or (@calls.get(rival)?.place is some(:queued(at, _) | :held(at)) and at == worker)
 }
 
+// Whether at most messages have moved: the evidence is the same, and so is who is with which
+// worker.
+spec fn Board.has_only_moved_calls(self, before: Board) -> Bool {
+  identical(@inquiry, before.inquiry)
+    and identical(@quarantines, before.quarantines)
+    and identical(@contacts, before.contacts)
+    and every worker: Name {
+      identical(@links.get(worker)?.held, before.links.get(worker)?.held)
+    }
+}
+
 // Puts a call in line for a worker, if the machine has one that's up.
 fn Board.place(edit self, edit tx: Tx, machine: Name) {
+  claim @has_only_moved_calls(old self)
+
   @calls.at_to_edit(machine).place = :unplaced
   worker = @choose_worker(machine) else {
     // Waiting for a bond to end doesn't use up the machine's patience.
@@ -57,12 +70,16 @@ fn Board.place(edit self, edit tx: Tx, machine: Name) {
 
 // Those that have waited longest go first.
 fn Board.place_all(edit self, edit tx: Tx, machines: [Name]) {
+  claim @has_only_moved_calls(old self)
+
   for machine in machines.sorted_by(machine => (@calls.at(machine).waiting_since, machine)) {
     @place(edit tx, machine)
   }
 }
 
 fn Board.place_unplaced(edit self, edit tx: Tx) {
+  claim @has_only_moved_calls(old self)
+
   ready = @calls.keys_where((machine, call) => {
     call.place is :unplaced and @choose_worker(machine) is not none
   })
@@ -72,11 +89,15 @@ fn Board.place_unplaced(edit self, edit tx: Tx) {
 
 // Finds new places for the calls that are in line for a worker.
 fn Board.empty_line(edit self, edit tx: Tx, worker: Name) {
+  claim @has_only_moved_calls(old self)
+
   @place_all(edit tx, @calls.keys_where((_, call) => call.place is :queued(at, _) and at == worker))
 }
 
 // A message gets a try for each worker in its machine's handful, and one on the test worker.
 fn Board.retry(edit self, edit tx: Tx, machine: Name, failed_worker: Name) {
+  claim @has_only_moved_calls(old self)
+
   edit call = @calls.at_to_edit(machine)
   call.failed_tries += 1
   call.waiting_since = Clock.monotonic()
