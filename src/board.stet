@@ -51,6 +51,40 @@ pub type Board {
       }
     }
   }
+  // A worker has a ticket for a message exactly while the message is marked as held by it.
+  claim every worker: Name {
+    if @links.get(worker)?.held is some(held) {
+      held.all_distinct(ticket => ticket.machine) and every ticket in held {
+        @calls.get(ticket.machine)?.place == :held(worker, ticket.job)
+      }
+    }
+  }
+  claim every machine: Name {
+    if @calls.get(machine)?.place is some(:held(worker, job)) {
+      @links.get(worker)?.held is some(held) and held.has(Ticket { machine, job })
+    }
+  }
+  // Ids count up, so a new one isn't in use.
+  claim every machine: Name {
+    (@seats.get(machine)?.session else @last_id) <= @last_id
+      and (@calls.get(machine)?.session else @last_id) <= @last_id
+  }
+  claim every machine: Name {
+    if @calls.get(machine) is some(call) and call.place.job() is some(job) { job <= @last_id }
+  }
+  // No two messages have the same job id.
+  claim every machine: Name, other: Name {
+    if @calls.get(machine) is some(call)
+        and @calls.get(other) is some(theirs)
+        and machine != other {
+      call.place.job() is none or call.place.job() != theirs.place.job()
+    }
+  }
+  // A message never ends without an outcome for the connection that sent it, and nothing else gives
+  // a connection one. Only `answer` gives a reply.
+  claim every method except [connect_machine, disconnect_machine, take_outcome, answer, finish] {
+    @has_settled(old self, none)
+  }
   // A machine is only ever with a worker that was sent its message.
   claim every method except [next_order, hand_over, visit_tables] {
     every machine: Name, worker: Name {
@@ -208,10 +242,15 @@ fn Board.expire_calls(edit self, edit tx: Tx, now: MonotonicTime) {
   claim @has_only_moved_calls(old self)
 
   expired = @calls.keys_where((_, call) => {
-    call.place is not :held(_) and now - call.waiting_since >= @timeouts.patience
+    call.place is not :held(_, _) and now - call.waiting_since >= @timeouts.patience
   })
 
-  for machine in expired { @finish(edit tx, machine, :no_worker) }
+  prove every machine in expired { not @is_held(machine) }
+  for machine in expired {
+    invariant @has_only_moved_calls(old self)
+
+    @finish(edit tx, machine, :no_worker)
+  }
 }
 
 fn Board.expire_contacts(edit self, now: MonotonicTime) {

@@ -16,9 +16,52 @@ data Call {
   failed_tries: Size = 0,
 }
 
-type Place = unplaced | queued(worker: Name, job: Int) | held(worker: Name)
+type Place = unplaced | queued(worker: Name, job: Int) | held(worker: Name, job: Int)
+
+spec fn Board.is_held(self, machine: Name) -> Bool {
+  @calls.get(machine)?.place is some(:held(_, _))
+}
+
+spec fn Place.job(self) -> Int? {
+  match self {
+    :unplaced => none
+    :queued(_, job) | :held(_, job) => job
+  }
+}
+
+// Whether each connection is as it was, except that if its own message has ended, it has been given
+// an outcome. That's `reply` if there is one, and otherwise a failure.
+spec fn Board.has_settled(self, before: Board, reply: Payload?) -> Bool {
+  every machine: Name {
+    if before.seats.get(machine) is some(seat)
+        and before.calls.get(machine)?.session == seat.session
+        and not @calls.has(machine) {
+      @seats.get(machine) is some(after)
+        and after.session == seat.session
+        and after.outcome is some(outcome)
+        and identical(outcome.payload(), reply)
+    } else {
+      identical(@seats.get(machine), before.seats.get(machine))
+    }
+  }
+}
+
+spec fn Board.has_other_seats_of(self, before: Board, machine: Name) -> Bool {
+  every other: Name {
+    other == machine or identical(@seats.get(other), before.seats.get(other))
+  }
+}
+
+spec fn Outcome.payload(self) -> Payload? {
+  if self is :reply(reply) { reply } else { none }
+}
 
 pub fn Board.connect_machine(edit self, edit tx: Tx, machine: Name) -> Session {
+  // A new connection has no outcome, and can't be taken for the sender of an earlier message.
+  claim result.name == machine and @calls.get(machine)?.session != result.id
+  claim @seats.get(machine) == Seat { session: result.id }
+  claim @has_other_seats_of(old self, machine) and identical(@calls, old @calls)
+
   id = @new_id()
   @seats.put(machine, Seat { session: id })
   wake(edit tx, machine)
@@ -27,6 +70,14 @@ pub fn Board.connect_machine(edit self, edit tx: Tx, machine: Name) -> Session {
 
 // A message that it has already sent is still delivered.
 pub fn Board.disconnect_machine(edit self, session: Session) {
+  claim if (old @seats).get(session.name)?.session == session.id {
+    not @seats.has(session.name)
+  } else {
+    identical(@seats.get(session.name), (old @seats).get(session.name))
+  }
+
+  claim @has_other_seats_of(old self, session.name) and identical(@calls, old @calls)
+
   if @is_seated(session) { @seats.remove(session.name) }
 }
 
@@ -60,11 +111,24 @@ pub fn Board.submit(edit self, edit tx: Tx, session: Session, take payload: Payl
 
 // Returns none if a newer connection has taken this one's place.
 pub fn Board.take_outcome(edit self, session: Session) -> Outcome? {
+  // A connection gets only its own outcome, and gets it once.
+  claim if (old @seats).get(session.name) is some(seat) and seat.session == session.id {
+    identical(result, seat.outcome) and @seats.get(session.name) == Seat { session: session.id }
+  } else {
+    result is none and identical(@seats.get(session.name), (old @seats).get(session.name))
+  }
+
+  claim @has_other_seats_of(old self, session.name) and identical(@calls, old @calls)
+
   if @is_seated(session) { @seats.at_to_edit(session.name).outcome.take() } else { none }
 }
 
 fn Board.finish(edit self, edit tx: Tx, machine: Name, take outcome: Outcome) {
-  claim @has_only_moved_calls(old self)
+  proved require not @is_held(machine)
+  claim @has_only_moved_calls(old self) and @has_settled(old self, outcome.payload())
+  claim not @calls.has(machine) and every other: Name {
+    other == machine or identical(@calls.get(other), (old @calls).get(other))
+  }
 
   session = @calls.at(machine).session
   @calls.remove(machine)

@@ -95,6 +95,7 @@ pub fn Board.worker_status(self, worker: Name) -> WorkerStatus {
 
 fn Board.alert(edit self, edit tx: Tx, worker: Name) {
   claim @has_only_moved_calls(old self)
+  claim identical(@calls, old @calls) and identical(@seats, old @seats)
 
   @links.at_to_edit(worker).has_news = true
   wake(edit tx, worker)
@@ -122,6 +123,11 @@ pub fn Board.next_order(edit self, edit tx: Tx, session: Session) -> Order? {
     (old @calls).get(job.machine) is some(call) and identical(job.payload, call.payload)
   }
 
+  claim if result is some(:job(job)) {
+    not (old self).is_held(job.machine)
+      and @calls.get(job.machine)?.place == :held(session.name, job.id)
+  }
+
   // That job is the only way for a machine to come to be with a worker.
   claim every machine: Name, worker: Name {
     if @is_with(machine, worker) and not (old self).is_with(machine, worker) {
@@ -143,6 +149,10 @@ pub fn Board.next_order(edit self, edit tx: Tx, session: Session) -> Order? {
 
   while @links.at_to_edit(worker).line.pop_front() is some(ticket) {
     invariant @has_only_moved_calls(old self)
+    invariant identical(@plan, old @plan) and @test_worker == old @test_worker
+    invariant every machine: Name {
+      identical(@calls.get(machine)?.payload, (old @calls).get(machine)?.payload)
+    }
 
     if @calls.get(ticket.machine)?.place != :queued(worker, ticket.job) { continue }
 
@@ -169,6 +179,8 @@ fn Board.is_checked_for(self, worker: Name, machine: Name) -> Bool {
 }
 
 fn Board.ping(edit self, worker: Name) -> Order {
+  claim result is :ping and @has_only_moved_calls(old self)
+
   edit link = @links.at_to_edit(worker)
   link.expect_answer()
   link.is_pinged = true
@@ -177,16 +189,38 @@ fn Board.ping(edit self, worker: Name) -> Order {
 }
 
 fn Board.hand_over(edit self, worker: Name, ticket: Ticket) -> Job {
+  proved require @calls.get(ticket.machine)?.place == :queued(worker, ticket.job)
+  claim result.id == ticket.job and result.machine == ticket.machine
+  claim identical(result.payload, (old @calls).get(ticket.machine)?.payload)
+  claim @calls.get(ticket.machine)?.place == :held(worker, ticket.job)
+  claim every machine: Name, other: Name {
+    if @is_with(machine, other) and not (old self).is_with(machine, other) {
+      machine == ticket.machine and other == worker
+    }
+  }
+
   @contacts.remove(ticket.machine)
   edit link = @links.at_to_edit(worker)
   link.expect_answer()
   link.held.push(ticket)
   edit call = @calls.at_to_edit(ticket.machine)
-  call.place = :held(worker)
+  call.place = :held(worker, ticket.job)
   Job { id: ticket.job, machine: ticket.machine, payload: call.payload }
 }
 
 pub fn Board.answer(edit self, edit tx: Tx, session: Session, job: Int, take reply: Payload) {
+  // **Replies.** A reply ends just the message that this worker holds under that id, and goes to
+  // the connection that sent it.
+  claim every machine: Name {
+    if old @is_linked(session) and (old @calls).get(machine)?.place == :held(session.name, job) {
+      succeeds and not @calls.has(machine)
+    } else {
+      identical(@calls.get(machine), (old @calls).get(machine))
+    }
+  }
+
+  claim @has_settled(old self, reply)
+
   // The second is counted from this answer.
   claim every machine: Name {
     identical(@contacts.get(machine), (old @contacts).get(machine))
@@ -203,6 +237,7 @@ pub fn Board.answer(edit self, edit tx: Tx, session: Session, job: Int, take rep
   // Timing each job from when it was sent would make a worker that's only busy look stuck.
   now = Clock.monotonic()
   if at == 0 { link.timer_start = now }
+  @calls.at_to_edit(ticket.machine).place = :unplaced
   @contacts.put(ticket.machine, Contact { worker: session.name, answered_at: now })
   @inquiry.record_answer(ticket.machine, now)
   if edit @trials.get_to_edit(ticket.machine) is some(trial) { trial.answers += 1 }
@@ -328,17 +363,51 @@ fn Board.drop_worker(edit self, edit tx: Tx, worker: Name) {
     }
   }
 
-  held = @links.at(worker).held
-  @links.remove(worker)
-  @contacts.retain((_, contact) => contact.worker != worker)
+  held = @unlink(worker)
   wake(edit tx, worker)
   spec dropped = self
   for ticket in held {
-    invariant @has_only_moved_calls(dropped)
+    invariant @has_only_moved_calls(dropped) and @has_settled(old self, none)
+    invariant every machine: Name {
+      if @calls.get(machine) is some(call) { (old @calls).get(machine)?.session == call.session }
+    }
 
     @retry(edit tx, ticket.machine, worker)
   }
 
   @empty_line(edit tx, worker)
+  prove @has_settled(old self, none)
   @place_unplaced(edit tx)  // Some may have been waiting for it to go.
+}
+
+// Forgets a worker, and returns the tickets for the messages that it had.
+fn Board.unlink(edit self, worker: Name) -> List<Ticket> {
+  claim not @links.has(worker) and every ticket in result { not @is_held(ticket.machine) }
+  claim every other: Name {
+    other == worker or identical(@links.get(other), (old @links).get(other))
+  }
+
+  claim every machine: Name {
+    if @contacts.has(machine) {
+      identical(@contacts.get(machine), (old @contacts).get(machine))
+    }
+  }
+
+  held = copy @links.at(worker).held
+  for i, ticket in held {
+    invariant every machine: Name {
+      if any done in held[..i] { done.machine == machine } {
+        (old @calls).get(machine) is some(before)
+          and identical(@calls.get(machine), Call { ..before, place: :unplaced })
+      } else {
+        identical(@calls.get(machine), (old @calls).get(machine))
+      }
+    }
+
+    @calls.at_to_edit(ticket.machine).place = :unplaced
+  }
+
+  @links.remove(worker)
+  @contacts.retain((_, contact) => contact.worker != worker)
+  held
 }

@@ -3,6 +3,12 @@ part of board
 
 // The workers that may see a machine's messages.
 fn Board.route(self, machine: Name) -> List<Name> {
+  claim if @quarantines.has(machine) {
+    result == [@test_worker]
+  } else {
+    @plan.handfuls.get(machine) == result
+  }
+
   if @quarantines.has(machine) { [@test_worker] } else { @plan.handfuls[machine] }
 }
 
@@ -32,7 +38,7 @@ fn Board.has_rival_at(self, worker: Name, machine: Name) -> Bool {
   }
 
   @contacts.get(rival)?.worker == worker
-    or (@calls.get(rival)?.place is some(:queued(at, _) | :held(at)) and at == worker)
+    or (@calls.get(rival)?.place is some(:queued(at, _) | :held(at, _)) and at == worker)
 }
 
 // Whether at most messages have moved: the evidence is the same, and so is who is with which
@@ -41,13 +47,26 @@ spec fn Board.has_only_moved_calls(self, before: Board) -> Bool {
   identical(@inquiry, before.inquiry)
     and identical(@quarantines, before.quarantines)
     and identical(@contacts, before.contacts)
+    and every machine: Name { @is_held(machine) == before.is_held(machine) }
     and every worker: Name {
       identical(@links.get(worker)?.held, before.links.get(worker)?.held)
     }
 }
 
+// Whether no message has begun or ended.
+spec fn Board.has_same_calls(self, before: Board) -> Bool {
+  identical(@seats, before.seats)
+    and every machine: Name { @calls.has(machine) == before.calls.has(machine) }
+}
+
 // Puts a call in line for a worker, if the machine has one that's up.
 fn Board.place(edit self, edit tx: Tx, machine: Name) {
+  proved require not @is_held(machine)
+  claim @has_same_calls(old self)
+  claim every other: Name {
+    other == machine or identical(@calls.get(other), (old @calls).get(other))
+  }
+
   claim @has_only_moved_calls(old self)
 
   @calls.at_to_edit(machine).place = :unplaced
@@ -65,11 +84,24 @@ fn Board.place(edit self, edit tx: Tx, machine: Name) {
   edit link = @links.at_to_edit(worker)
   link.line.push_back(Ticket { machine, job })
   if @inquiry.is_tied(machine) { link.on_trial = machine }
+
+  // Only this call and this link's line have changed.
+  prove every other: Name {
+    identical(@links.get(other)?.held, (old @links).get(other)?.held)
+  }
+
+  prove @calls.get(machine)?.place == :queued(worker, job) and (old @calls).has(machine)
+  prove every other: Name {
+    other == machine or identical(@calls.get(other), (old @calls).get(other))
+  }
+
   @alert(edit tx, worker)
 }
 
 // Those that have waited longest go first.
 fn Board.place_all(edit self, edit tx: Tx, machines: [Name]) {
+  proved require every machine in machines { not @is_held(machine) }
+  claim @has_same_calls(old self)
   claim @has_only_moved_calls(old self)
 
   for machine in machines.sorted_by(machine => (@calls.at(machine).waiting_since, machine)) {
@@ -78,6 +110,7 @@ fn Board.place_all(edit self, edit tx: Tx, machines: [Name]) {
 }
 
 fn Board.place_unplaced(edit self, edit tx: Tx) {
+  claim @has_same_calls(old self)
   claim @has_only_moved_calls(old self)
 
   ready = @calls.keys_where((machine, call) => {
@@ -89,6 +122,7 @@ fn Board.place_unplaced(edit self, edit tx: Tx) {
 
 // Finds new places for the calls that are in line for a worker.
 fn Board.empty_line(edit self, edit tx: Tx, worker: Name) {
+  claim @has_same_calls(old self)
   claim @has_only_moved_calls(old self)
 
   @place_all(edit tx, @calls.keys_where((_, call) => call.place is :queued(at, _) and at == worker))
@@ -96,6 +130,7 @@ fn Board.empty_line(edit self, edit tx: Tx, worker: Name) {
 
 // A message gets a try for each worker in its machine's handful, and one on the test worker.
 fn Board.retry(edit self, edit tx: Tx, machine: Name, failed_worker: Name) {
+  proved require not @is_held(machine)
   claim @has_only_moved_calls(old self)
 
   edit call = @calls.at_to_edit(machine)
