@@ -91,6 +91,14 @@ pub type Board {
       if @is_with(machine, worker) { (old self).is_with(machine, worker) }
     }
   }
+  // It's sent to no other worker until its last one has gone, or that answer's second is over.
+  claim every machine: Name {
+    if @contacts.get(machine) is some(contact)
+        and contact.worker != @test_worker
+        and @calls.get(machine)?.place is some(:queued(worker, _) | :held(worker, _)) {
+      worker == contact.worker
+    }
+  }
   // Only a worker's failure adds evidence or a quarantine. These methods say which failure.
   claim every method except [
     connect_worker,

@@ -83,6 +83,13 @@ pub fn Inquiry.record_failure(
       })
   }
 
+  // **Bystanders.** A machine isn't quarantined while another has been at all of its failures.
+  claim every culprit in talkers {
+    every other: Name {
+      if other != culprit and (old self).overshadows(culprit, other) { result?.machine != other }
+    }
+  }
+
   @failure_count += 1
   var accused = Map<Name, Int>()
   for machine in talkers {
@@ -128,6 +135,12 @@ spec fn Inquiry.strikes_of(self, machine: Name) -> Int { @suspects.get(machine)?
 spec fn Inquiry.has_case_after(self, machine: Name, worker: Name) -> Bool {
   suspect = @suspects.get(machine) else return false
   suspect.failures.size >= if suspect.failures.has(worker) { 2 } else { 1 }
+}
+
+spec fn Inquiry.overshadows(self, culprit: Name, other: Name) -> Bool {
+  @strikes_of(culprit) >= @strikes_of(other) and every worker: Name {
+    if @blames(other, worker) { @blames(culprit, worker) }
+  }
 }
 
 fn sole_leader(strikes: Map<Name, Int>) -> Name? {

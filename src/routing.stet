@@ -21,6 +21,10 @@ fn Board.bond(self, machine: Name) -> Contact? {
 
 // A suspect tries a worker that hasn't failed under it, since that's what tells suspects apart.
 fn Board.choose_worker(self, machine: Name) -> Name? {
+  claim if result is some(worker) and @contacts.get(machine) is some(contact) {
+    contact.worker == worker or contact.worker == @test_worker
+  }
+
   bond = @bond(machine)
   failures = @inquiry.failures_of(machine)
   @route(machine)
