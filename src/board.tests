@@ -16,7 +16,8 @@ type World {
   machines: Map<Name, FakeMachine> = Map(),
   workers: Map<Name, FakeWorker> = Map(),
   answered: Map<(Name, Name), MonotonicTime> = Map(),  // by machine and worker
-  failed_under: Set<(Name, Name)> = Set(),             // since the machine's last release
+  failed_under: Set<(Name, Name)> = Set(),  // since the machine's last release
+  tries: Map<(List<u8>, Bool), Int> = Map(),  // by message, and whether it was on the test worker
 }
 
 // With three workers, all the handfuls are the same.
@@ -85,6 +86,9 @@ fn World.deliver(edit self, worker: Name, is_woken: Bool = false) {
         }
 
         expect @workers.all((_, fake) => fake.jobs.all(other => other.machine != job.machine))
+        edit tries = @tries.get_or_insert((job.payload.value, worker == "lab"), 0)
+        tries += 1
+        expect tries <= if worker == "lab" { 1 } else { @board.plan.handfuls[job.machine].size }
         @workers[worker].jobs.push(job)
       }
       :ping => @board.pong(session)

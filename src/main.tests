@@ -283,6 +283,15 @@ test "a worker that talks nonsense, or dials in again, loses its jobs" {
   })
 }
 
+test "a worker whose answer is too long has failed, and none of it reaches the machine" {
+  with_relay(1, 3, () => {
+    dial_all(["w1", "olga", "m1"])
+    tell("m1", "status")
+    expect say("w1", "DONE {only_job_at(["w1"]).id} {"x".repeat(66_000)}") == "ERR too-long"
+    expect hear("m1") == "" and status_of("m1") == "suspect"
+  })
+}
+
 test "a worker that says goodbye finishes its jobs, and gets no more" {
   with_relay(2, 3, () => {
     dial_all(["w1", "m1", "m2"])
@@ -508,6 +517,21 @@ test "a released machine goes back to its handful, and starts with a clean recor
     expect dial_for_jobs("lab").is_empty()
     expect crash_one_of(["w3"]) == "w3"
     expect status_of("m1") == "suspect"
+  })
+}
+
+test "a release doesn't give another try to a message that has used up its handful's" {
+  with_relay(1, 3, () => {
+    dial_all(["olga", "m1"])
+    tell("m1", "garble")
+    for worker in ["w1", "w1", "w2"] {
+      expect dial_for_jobs(worker).size == 1
+      close(worker)
+    }
+
+    expect ask("RELEASE m1").is_empty()
+    expect dial_for_jobs("w3").is_empty()
+    expect hear("m1") == "FAILED crashed"
   })
 }
 

@@ -26,6 +26,14 @@ pub fn Board.release(edit self, edit tx: Tx, machine: Name) -> Bool {
   @quarantines.remove(machine)
   @trials.remove(machine)
   @note_quarantine_edit(edit tx)
+
+  // A message may have had only its try on the test worker left.
+  if @calls.get(machine) is some(call)
+      and call.place is not :held(_, _)
+      and call.failed_tries >= @plan.handfuls[machine].size {
+    @finish(edit tx, machine, :crashed)
+  }
+
   true
 }
 
