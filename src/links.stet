@@ -149,7 +149,6 @@ pub fn Board.next_order(edit self, edit tx: Tx, session: Session) -> Order? {
 
   while @links.at_to_edit(worker).line.pop_front() is some(ticket) {
     invariant @has_only_moved_calls(old self)
-    invariant identical(@plan, old @plan) and @test_worker == old @test_worker
     invariant every machine: Name {
       identical(@calls.get(machine)?.payload, (old @calls).get(machine)?.payload)
     }

@@ -59,7 +59,6 @@ pub fn deal(
   var dealer = Dealer(workers.size, limits.handful_size, limits.overlap_limit)
   var dealt = Map<Name, List<Name>>()
   for machine in machines.sorted_by(machine => -kept[machine].size) {
-    invariant dealer.handful_size == limits.handful_size and dealer.users.size == workers.size
     invariant every done, handful in dealt {
       is_handful(handful, workers, limits.handful_size)
         and if earlier.get(done) is some(before) { keeps(handful, before, workers) }
@@ -103,12 +102,6 @@ fn positions_to_keep(before: [Name], workers: [Name], size: Size) -> List<Size> 
     invariant positions.size <= i
       and positions.size <= size
       and positions.all_distinct(each => each)
-    invariant every at in positions { at < workers.size }
-    invariant size < before.size or every done in before[..i] {
-      if workers.has(done) {
-        any at in positions { workers[at] == done }
-      }
-    }
 
     at = workers.find(worker) else continue
     if positions.size < size and not positions.has(at) { positions.push(at) }

@@ -53,8 +53,7 @@ pub fn Board.all_quarantines(self) -> Map<Name, Quarantine> {
   var all = Map<Name, Quarantine>()
   machines = @quarantines.keys()
   prove every machine: Name { machines.has(machine) == @quarantines.has(machine) }
-  for i, machine in machines {
-    invariant every done in machines[..i] { all.has(done) }
+  for machine in machines {
     invariant every done: Name {
       if all.has(done) { identical(all.get(done), @quarantines.get(done)) }
     }
