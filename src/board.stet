@@ -86,12 +86,14 @@ pub type Board {
     @has_settled(old self, none)
   }
   // A machine is only ever with a worker that was sent its message.
-  claim every method except [next_order, hand_over, visit_tables] {
+  claim every method except [next_order, hand_over] {
     every machine: Name, worker: Name {
       if @is_with(machine, worker) { (old self).is_with(machine, worker) }
     }
   }
-  // It's sent to no other worker until its last one has gone, or that answer's second is over.
+  // It stays with it until the worker has gone, or the second after its answer is over.
+  claim every method except [connect_worker, tick, expire_contacts] { @keeps_company(old self) }
+  // Meanwhile it's sent to no other.
   claim every machine: Name {
     if @contacts.get(machine) is some(contact)
         and contact.worker != @test_worker
@@ -232,7 +234,11 @@ fn Board.time_workers(edit self, edit tx: Tx, now: MonotonicTime) {
   }
 
   for worker in @links.keys().sorted() {
-    invariant @adds_only_dropped_workers(old self)
+    invariant @adds_only_dropped_workers(old self) and @keeps_company(old self)
+    invariant every other: Name {
+      if @links.has(other) { (old @links).has(other) }
+    }
+
     invariant every machine: Name, other: Name {
       if @is_with(machine, other) { (old self).is_with(machine, other) }
     }

@@ -327,6 +327,15 @@ spec fn Board.is_with(self, machine: Name, worker: Name) -> Bool {
   @holds(worker, machine) or @contacts.get(machine)?.worker == worker
 }
 
+// Whether each worker that's still connected is with all the machines that it was with.
+spec fn Board.keeps_company(self, before: Board) -> Bool {
+  every machine: Name, worker: Name {
+    if before.is_with(machine, worker) and worker != @test_worker and @links.has(worker) {
+      @is_with(machine, worker)
+    }
+  }
+}
+
 // The machines whose jobs a worker holds, or has just answered.
 fn Board.talkers(self, worker: Name, now: MonotonicTime) -> Set<Name> {
   claim every machine: Name { result.has(machine) == @is_talking(machine, worker, now) }
@@ -407,6 +416,16 @@ fn Board.unlink(edit self, worker: Name) -> List<Ticket> {
   }
 
   @links.remove(worker)
-  @contacts.retain((_, contact) => contact.worker != worker)
+  answered = @contacts.keys_where((_, contact) => contact.worker == worker)
+  prove every machine in answered { @contacts.get(machine)?.worker == worker }
+  for machine in answered {
+    invariant every other: Name {
+      identical(@contacts.get(other), (old @contacts).get(other))
+        or (not @contacts.has(other) and answered.has(other))
+    }
+
+    @contacts.remove(machine)
+  }
+
   held
 }
