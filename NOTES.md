@@ -5,6 +5,8 @@
 - **Does a machine ever leave quarantine?** The spec doesn't say. Only an operator lets it out, since one that garbles a message now and then would pass any trial, and then crash two more workers.
 - **What if no handful fits within the overlap limit?** The machine gets one anyway, with a warning, since an unmonitored cash machine seems worse than an exposed one.
 - **Should a machine be quarantined if it may only have been unlucky?** It is, if two different workers fail under it with no harmless exchange in between, and no other machine fits as well. Two culprits at once, or workers that are killed one after another, can do that to a bystander. It's still served by the test worker, and an operator can release it.
+- **Must a quarantine be on disk before it takes effect?** It isn't, so that a broken disk doesn't leave a culprit with its handful. Rule 7 therefore has a gap: if the relay is killed in the moment before the save, or stops while the disk is still broken, the machine is out until it crashes two more workers.
+- **Should some connection slots be kept for workers and operators?** None are, since a caller's role isn't known until it has one. If machines fill them all, a restarted worker gets `ERR full`. A machine that hangs up keeps its slot until its message ends.
 
 ## Rules that must always hold
 1. A machine's messages go only to the workers in its handful, even on retries. While it's in quarantine they go only to the test worker, which gets nobody else's.
