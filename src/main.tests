@@ -6,7 +6,8 @@ import server/scenarios {
 }
 import ./scene {
   ask, crash_one_of, status_of, dial, dial_all, dial_as, dial_for_jobs, field, handful_of, hear,
-  jobs_at, only_job_at, roster_of, say, tell, workers_up_to, token_of, SeenJob,
+  jobs_at, only_job_at, roster_of, say, tell, workers_up_to, token_of, SeenJob, dial_socket,
+  read_bytes,
 }
 
 with scenarios
@@ -598,6 +599,31 @@ test "a worker that's only slow isn't dropped" {
       expect hear(job.machine) == "REPLY noted"
     }
   })
+}
+
+// Has a worker read one job at a time, and spend `pause` on each. All the jobs are waiting when it
+// dials in, and each machine has to get its reply as soon as the worker has given it.
+fn expect_steady_worker_is_heard(timeout: Str, pause: Duration, sizes: [Size]) {
+  with_timeout(timeout, sizes.size, 3, () => {
+    for i, size in sizes {
+      dial("m{i + 1}")
+      tell("m{i + 1}", "x".repeat(size))
+    }
+
+    worker = dial_socket("w1")
+    for i, size in sizes {
+      id = sizes.size + 2 + i  // The connections have taken the earlier ids.
+      job = "JOB {id} m{i + 1} {"x".repeat(size)}\n"
+      expect read_bytes(worker, job.size) == job
+      wait(pause, jumps: 1)
+      worker.add("DONE {id} noted\n")
+      expect hear("m{i + 1}") == "REPLY noted"
+    }
+  })
+}
+
+test "a worker that's only slow isn't dropped, though its jobs don't fit in its socket" {
+  expect_steady_worker_is_heard("10s", 4s, List.filled(6, 65_536))
 }
 
 test "an idle worker is pinged, and gets no job until it answers" {

@@ -1,5 +1,6 @@
 // Helpers for tests that run the real main on a simulated network, disk and clock. Each connection
 // is named after its caller.
+import net
 import server/scenarios { close, write_bytes }
 
 pub fn token_of(name: Str) -> Text { "{name}-0123456789abcdef" }
@@ -101,4 +102,25 @@ pub fn crash_one_of(workers: [Text]) -> Text {
   close(worker)
   dial(worker)
   worker
+}
+
+// ## Callers that leave input unread
+
+// The helpers above read all that has arrived. This socket only reads when it's told to, so the
+// relay's writes to it wait once 64 KB is unread.
+pub fn dial_socket(name: Str) -> net.Conn {
+  socket = net.connect("127.0.0.1", 8090)
+  socket.add("HELLO {token_of(name)}\n")
+  expect read_bytes(socket, 3) == "OK "
+  while read_bytes(socket, 1) != "\n" {}
+  socket
+}
+
+pub fn read_bytes(socket: net.Conn, count: Size) -> Text {
+  var bytes = List<u8>()
+  while bytes.size < count {
+    expect Net.read(socket, edit bytes, count - bytes.size) is :ok(_)
+  }
+
+  bytes.utf8_lossy()
 }
