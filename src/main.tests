@@ -626,6 +626,27 @@ test "a worker that's only slow isn't dropped, though its jobs don't fit in its 
   expect_steady_worker_is_heard("10s", 4s, List.filled(6, 65_536))
 }
 
+test "a worker may leave its socket full for as long as --timeout allows" {
+  expect_steady_worker_is_heard("5m", 70s, List.filled(3, 65_536))
+}
+
+table Bulk | size: Size {
+  empty    | 0
+  small    | 100
+  medium   | 30_000
+  largest  | 65_536
+}
+
+type Bulks = List<Bulk> where it.size <= 16
+type TenthsOfTimeout = Int where 0 <= it <= 8
+
+test "a worker that answers each job in time is heard at once, whatever it has yet to read" (
+  bulks: Bulks,
+  tenths: TenthsOfTimeout,
+) {
+  expect_steady_worker_is_heard("1s", 100ms * tenths, bulks.map(bulk => bulk.size))
+}
+
 test "an idle worker is pinged, and gets no job until it answers" {
   with_timeout("10s", 1, 3, () => {
     dial_all(["w1", "m1"])
