@@ -647,6 +647,36 @@ test "a worker that answers each job in time is heard at once, whatever it has y
   expect_steady_worker_is_heard("1s", 100ms * tenths, bulks.map(bulk => bulk.size))
 }
 
+test "a worker that's dropped partway through a job isn't sent a line that could pass for it" {
+  with_timeout("10s", 1, 3, () => {
+    dial("m1")
+    tell("m1", "x".repeat(65_536))
+    worker = dial_socket("w1")
+    wait(11s)
+
+    var received = List<u8>()
+    while Net.read(worker, edit received, 1 << 20) is :ok(_) {}
+    expect "JOB 3 m1 {"x".repeat(65_536)}".starts_with(received.utf8_lossy())
+  })
+}
+
+test "a worker that answers jobs without reading them is dropped" {
+  with_relay(1, 3, () => {
+    dial_all(["olga", "m1"])
+    worker = dial_socket("w1")
+
+    // One job is stuck in the socket, and seventeen more fill the outbox.
+    for id in 3..21 {
+      tell("m1", "x".repeat(65_536))
+      worker.add("DONE {id} noted\n")
+      expect hear("m1") == "REPLY noted"
+    }
+
+    tell("m1", "status")
+    expect field(ask("WORKERS")[0], "state") == "down"
+  })
+}
+
 test "an idle worker is pinged, and gets no job until it answers" {
   with_timeout("10s", 1, 3, () => {
     dial_all(["w1", "m1"])

@@ -1,5 +1,8 @@
 // A worker's connection. The relay sends jobs, and the worker answers them in any order.
+import net
+import queue
 import shared_state
+import tasks
 import server/listener
 import ./board { Live, Order, Payload, Session }
 import ./machines { max_message_size }
@@ -7,8 +10,8 @@ import ./roster { Name }
 
 const max_line_size = max_message_size + 32  // with room for DONE and the job's id
 
-// A worker may write all of its answers before it reads the rest of its jobs.
-const max_unread_size = board.max_jobs * max_line_size
+// A worker is sent no more than its jobs and a ping before it has to answer.
+const outbox_size = board.max_jobs + 1
 
 type Report = done(job: Int, reply: Payload) | pong | bye
 
@@ -35,14 +38,33 @@ pub fn serve(edit connection: listener.Connection, worker: Name) {
   leave(linked.session, is_cut_off: false)
 }
 
+// Orders are written by a task of their own. A busy worker's socket may be full for a long time,
+// and its answers have to be heard meanwhile, or it would seem to be stuck.
 fn work(edit connection: listener.Connection, session: Session) {
+  socket = connection.socket
+  last_line = queue.Queue<Order>.new(outbox_size).with_handle(
+    outbox => tasks.cancel_when(
+      () => converse(edit connection, session, order => queue.try_put(outbox, order)),
+      () => while queue.pop(outbox) is :ok(order) { write(socket, order) },
+    )
+  )
+
+  connection.send(last_line)
+}
+
+// Posts the worker's orders and applies its reports. Returns the line to end with.
+fn converse(
+  edit connection: listener.Connection,
+  session: Session,
+  post: fn(Order) -> Bool,
+) -> List<u8> {
   // A connection asks only for its own worker's orders.
   claim before board.Board.next_order(_, _, asked) { asked == session }
 
   while shared_state.read(Live, live => live.is_linked(session)) {
     if shared_state.change(Live, (live, tx) => live.next_order(edit tx, session)) is some(order) {
-      connection.send_while_reading(encode(order), max_unread_size)
-      if order is :bye { return }
+      if order is :bye { return encode(order) }
+      if not post(order) { break }  // It has been answering what it hasn't read.
       continue
     }
 
@@ -54,11 +76,19 @@ fn work(edit connection: listener.Connection, session: Session) {
       () => shared_state.read(Live, live => live.has_news(session)),
     ) else continue
 
-    report = parse(line) else return connection.send("ERR bad-command\n")
-    apply(session, report) catch board.UnknownJob(_) { return connection.send("ERR unknown-job\n") }
+    report = parse(line) else return refusal("bad-command")
+    apply(session, report) catch board.UnknownJob(_) { return refusal("unknown-job") }
   }
 
-  connection.send("ERR dropped\n")
+  refusal("dropped")
+}
+
+fn refusal(reason: Str) -> List<u8> { concat(["ERR {reason}\n"]) }
+
+// If the write fails, the connection's read will too. If it's stuck, the board drops the worker,
+// and Net.write then lets nothing follow the half of a job that was sent.
+fn write(socket: net.Conn, order: Order) {
+  _ = tasks.idle_write_timeout(forever, () => Net.write(socket, encode(order)))
 }
 
 fn encode(order: Order) -> List<u8> {
