@@ -235,6 +235,16 @@ test "a machine that dials again takes over, and doesn't get the old connection'
   })
 }
 
+test "a machine that dials again ends its old connection, though that's partway through a long line" {
+  with_relay(1, 3, () => {
+    dial("m1")
+    expect write_bytes("m1", "x".repeat(70_000), 20ms).bytes().is_empty()
+    dial_as("again", "m1")
+    last_words = write_bytes("m1", "", 1s)
+    expect last_words.bytes() == "ERR replaced\n" and last_words.is_closed()
+  })
+}
+
 // ## Workers that leave
 
 test "when a worker crashes, the message goes to another in the same handful" {
