@@ -189,7 +189,8 @@ test "a message that's too long, or could pass for another machine's job, reache
   with_relay(1, 3, () => {
     dial_all(["w1", "m1"])
     expect say("m1", "x\rJOB 9 m2 garble") == "FAILED carriage-return"
-    expect say("m1", "x".repeat(65_537)) == "FAILED too-long"
+    size: Size = each(65_537, 131_072, 131_073, 300_000)
+    expect say("m1", "x".repeat(size)) == "FAILED too-long"
     tell("m1", "fine")
     expect only_job_at(["w1"]).message == "fine"
   })
@@ -242,6 +243,39 @@ test "a machine that dials again ends its old connection, though that's partway 
     dial_as("again", "m1")
     last_words = write_bytes("m1", "", 1s)
     expect last_words.bytes() == "ERR replaced\n" and last_words.is_closed()
+  })
+}
+
+// What a machine may have sent on a connection that it never reads.
+type Noise = message | carriage_return | start_of_line | overlong_line | line_end
+
+fn Noise.text(self) -> Text {
+  match self {
+    :message => "status\n"
+    :carriage_return => "a\rb\n"
+    :start_of_line => "sta"
+    :overlong_line => "x".repeat(70_000)
+    :line_end => "\n"
+  }
+}
+
+test "a machine that dials again ends its old connection, whatever that was doing" (
+  noises: List<Noise>,
+  is_answered: Bool,
+) {
+  with_relay(1, 3, () => {
+    dial("w1")
+    old_socket = dial_socket("m1")
+    for noise in noises.first_items(6) {
+      // The relay may have stopped reading, until its replies are read.
+      if tasks.limit_waits(100ms, () => Net.write(old_socket, noise.text())) is not :sent { break }
+      if is_answered {
+        for job in jobs_at(["w1"]) { _ = say("w1", "DONE {job.id} {"y".repeat(65_000)}") }
+      }
+    }
+
+    dial_as("again", "m1")
+    expect tasks.limit_waits(5s, () => Net.wait_for_close(old_socket)) is :closed
   })
 }
 
