@@ -1,5 +1,6 @@
 // A machine's connection. Each line is a message, and gets one line in answer.
 import shared_state
+import tasks
 import server/config
 import server/listener
 import ./board { Live, Outcome, Session }
@@ -19,12 +20,28 @@ pub fn serve(edit connection: listener.Connection, machine: Name) {
   }
 
   connection.idle_timeout = forever  // A machine may have nothing to say for hours.
-  while answer_next(edit connection, seated.session) is some(answer) {
+  session = seated.session
+  tasks.cancel_when(() => converse(edit connection, session), () => wait_until_overdue(session))
+}
+
+// A connection that has been replaced gets a moment to say so. Then it has to give up its slot,
+// whatever it's waiting for, or one machine could take them all.
+fn wait_until_overdue(session: Session) {
+  if session.news().wait_until(forever, () => is_replaced(session)) { _ = tasks.sleep(100ms) }
+}
+
+fn is_replaced(session: Session) -> Bool {
+  not shared_state.read(Live, live => live.is_seated(session))
+}
+
+fn converse(edit connection: listener.Connection, session: Session) {
+  while answer_next(edit connection, session) is some(answer) {
     connection.send(answer)
     connection.flush()
   }
 
   connection.send("ERR replaced\n")
+  connection.flush()
 }
 
 // Returns none if a newer connection has taken this one's place.
@@ -35,13 +52,8 @@ fn answer_next(edit connection: listener.Connection, session: Session) -> List<u
   }
 
   connection.mark_idle()
-  next = connection.read_line_or(
-    max_message_size,
-    session.news(),
-    () => not shared_state.read(Live, live => live.is_seated(session)),
-  ) catch :too_long {
-    connection.skip_line()
-    return failure("too-long")
+  next = read_line(edit connection, session) catch :too_long {
+    return if skip_line(edit connection, session) { failure("too-long") } else { none }
   }
 
   message = try next
@@ -54,6 +66,19 @@ fn answer_next(edit connection: listener.Connection, session: Session) -> List<u
     :reply(reply) => concat(["REPLY ", reply.value, "\n"])
     :crashed => failure("crashed")
     :no_worker => failure("no-worker")
+  }
+}
+
+fn read_line(edit connection: listener.Connection, session: Session) -> List<u8>? {
+  connection.read_line_or(max_message_size, session.news(), () => is_replaced(session))
+}
+
+// Drops a line that's too long. Returns false if the connection is replaced before the line ends.
+fn skip_line(edit connection: listener.Connection, session: Session) -> Bool {
+  loop {
+    connection.skip(max_message_size)
+    rest = read_line(edit connection, session) catch :too_long { continue }
+    return rest is not none
   }
 }
 
