@@ -62,6 +62,13 @@ fn check_slots(port: net.Port) {
   if answer_job(edit worker) != ("m0", "status") { panic("the worker got the wrong job") }
   require_line(hear(edit machine), "REPLY noted")
 
+  // The other workers and the operator can still get in, all at once.
+  for name in ["w1", "w2", "lab", "olga"] {
+    (greeting, socket) = knock(port, name)
+    if not greeting.starts_with("OK ") { panic("machines locked {name} out") }
+    sockets.insert(0, socket)
+  }
+
   // The relay takes a moment to notice that a slot is free.
   _ = sockets.pop()
   for _ in 0..1_000 {
