@@ -1,0 +1,65 @@
+import server/scenarios { close }
+import ./board { Board, Live, Timeouts }
+import ./plan { deal, Limits }
+import ./scene { roster_of, say, token_of }
+
+with scenarios
+
+const slot_count = 8
+
+// The real main has thousands of slots in a scene.
+fn small_relay() -> u8 {
+  callers = roster.load("roster") catch _ { return 2 }
+  limits = Limits { handful_size: 2, overlap_limit: 1 }
+  plan = deal(callers.names(:machine), callers.names(:worker), limits)
+  with Live = Board(plan, "lab", Timeouts { answer: 1h, patience: 1h }, Map()).share() {
+    _ = listener.serve(
+      "127.0.0.1",
+      8090,
+      listener.Options { ..options, max_connections: slot_count },
+      _ => {},
+      connection => handle_connection(edit connection, callers),
+      send_goodbye,
+    )
+  }
+
+  0
+}
+
+// Returns false if the relay is full.
+fn knock(name: Str) -> Bool {
+  greeting = say(name, "HELLO {token_of(name)}")
+  if greeting.starts_with("OK ") { return true }
+  expect greeting == "ERR full"
+  close(name)
+  false
+}
+
+type Staff = w1 | w2 | lab | olga
+type MachineNumber = Int where 1 <= it <= slot_count
+
+type Event =
+  | machines_dial
+  | machine_leaves(MachineNumber)
+  | staff_dials(Staff)
+  | staff_leaves(Staff)
+
+test "a worker or an operator gets a slot, however many machines want one" (events: List<Event>) {
+  scenarios.run(small_relay, files: [("roster", roster_of(slot_count, 2))], () => {
+    var machines_in = Set<Int>(), staff_in = Set<Staff>()
+    for event in events.first_items(12) {
+      match event {
+        :machines_dial => {
+          for i in 1..=slot_count {
+            if not machines_in.has(i) and knock("m{i}") { machines_in.add(i) }
+          }
+
+          expect machines_in.size >= slot_count - Staff.all.size  // They get all the other slots.
+        }
+        :machine_leaves(i) => if machines_in.swap_remove(i) { close("m{i}") }
+        :staff_dials(staff) => if staff_in.add(staff) { expect knock(staff.name) }
+        :staff_leaves(staff) => if staff_in.swap_remove(staff) { close(staff.name) }
+      }
+    }
+  })
+}
