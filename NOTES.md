@@ -6,7 +6,6 @@
 - **What if no handful fits within the overlap limit?** The machine gets one anyway, with a warning, since an unmonitored cash machine seems worse than an exposed one.
 - **Should a machine be quarantined if it may only have been unlucky?** It is, if two different workers fail under it with no harmless exchange in between, and no other machine fits as well. Two culprits at once, or workers that are killed one after another, can do that to a bystander. It's still served by the test worker, and an operator can release it.
 - **Must a quarantine be on disk before it takes effect?** It isn't, so that a broken disk doesn't leave a culprit with its handful. Rule 7 therefore has a gap: if the relay is killed in the moment before the save, or stops while the disk is still broken, the machine is out until it crashes two more workers.
-- **Should some connection slots be kept for workers and operators?** None are, since a caller's role isn't known until it has one. If machines fill them all, a restarted worker gets `ERR full`. A machine that hangs up keeps its slot until its message ends.
 
 ## Rules that must always hold
 1. A machine's messages go only to the workers in its handful, even on retries. While it's in quarantine they go only to the test worker, which gets nobody else's.
@@ -24,7 +23,8 @@
 - A worker that's down stays in its handfuls. If a whole handful is down, the machine's messages fail, however idle the other workers are.
 - A message is tried at most as many times as the handful has workers, and once on the test worker.
 - A machine has one message with the workers at a time. The test worker has one job at a time, and its failures are evidence against nobody.
-- A machine's newer connection replaces its older one, which gets `ERR replaced`. A message that was under way is still delivered, as it is if the machine hangs up, but its reply is dropped.
+- A machine's newer connection replaces its older one, which gets `ERR replaced`, or is reset if it isn't reading. A message that was under way is still delivered, as it is if the machine hangs up, but its reply is dropped.
+- A machine that hangs up keeps its slot until its message ends.
 - A worker's time to answer a job starts once it has answered all of its earlier ones, so a worker that's only slow doesn't fail.
 - A worker is pinged when it has been idle for half of `--timeout`, and before it's given a suspect's message for the first time since that suspect's last failure.
 - A worker that fails more than a second after its last answer to a machine isn't evidence against that machine.

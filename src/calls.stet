@@ -56,6 +56,11 @@ spec fn Outcome.payload(self) -> Payload? {
   if self is :reply(reply) { reply } else { none }
 }
 
+// A machine that's connected can always dial again, since its old connection then ends.
+pub fn Board.has_seat_for(self, machine: Name, seat_count: Int) -> Bool {
+  @seats.has(machine) or @seats.size() < seat_count
+}
+
 pub fn Board.connect_machine(edit self, edit tx: Tx, machine: Name) -> Session {
   // A new connection has no outcome, and can't be taken for the sender of an earlier message.
   claim result.name == machine and @calls.get(machine)?.session != result.id

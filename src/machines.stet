@@ -8,17 +8,26 @@ import ./roster { Name }
 
 pub const max_message_size = 64 << 10
 
-unique type Seated { session: Session } cleanup leave(session)
+pub unique type Seated { session: Session } cleanup leave(session)
 
 fn leave(session: Session) {
   shared_state.change(Live, (live, _) => live.disconnect_machine(session))
 }
 
-pub fn serve(edit connection: listener.Connection, machine: Name) {
-  seated = Seated {
-    session: shared_state.change(Live, (live, tx) => live.connect_machine(edit tx, machine)),
-  }
+// Returns none if `seat_count` other machines are connected.
+pub fn take_seat(machine: Name, seat_count: Int) -> Seated? {
+  session = shared_state.change(Live, (live, tx) => {
+    if live.has_seat_for(machine, seat_count) {
+      live.connect_machine(edit tx, machine)
+    } else {
+      none
+    }
+  })
 
+  Seated { session: try session }
+}
+
+pub fn serve(edit connection: listener.Connection, seated: Seated) {
   connection.idle_timeout = forever  // A machine may have nothing to say for hours.
   session = seated.session
   tasks.cancel_when(() => converse(edit connection, session), () => wait_until_overdue(session))

@@ -57,12 +57,13 @@ fn main() {
 }
 
 fn run_listener(address: net.Address, callers: Roster) {
+  seat_count = talk.seats_for_machines(talk.options.effective_max_connections(), callers)
   has_listened = listener.serve(
     address.host,
     address.port,
     talk.options,
     port => Console.line("listening on {address.line_with_port(port)}"),
-    connection => talk.handle_connection(edit connection, callers),
+    connection => talk.handle_connection(edit connection, callers, seat_count),
     talk.send_goodbye,
     background: () => { _ = tasks.all(board.keep_time, saved.follow_quarantines) },
   )

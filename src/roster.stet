@@ -68,6 +68,11 @@ pub fn Roster.names(self, role: Role) -> List<Name> {
   @callers.values().filter(caller => caller.role == role).map(caller => caller.name).sorted()
 }
 
+// How many callers aren't machines.
+pub fn Roster.staff_count(self) -> Int {
+  @callers.count((_, caller) => caller.role is not :machine)
+}
+
 pub fn Roster.sign_in(self, socket: net.Conn, token: Str) -> Caller? {
   match auth_throttle.verify_token_text(socket, token, @tokens) {
     :valid(name) => @callers.get(name) else panic("every token's owner has a role")

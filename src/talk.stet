@@ -3,7 +3,7 @@ import net
 import server/listener
 import ./machines
 import ./operators
-import ./roster { Roster }
+import ./roster { Caller, Roster }
 import ./workers
 
 const max_hello_size = 1_024
@@ -16,18 +16,37 @@ pub const options: listener.Options = listener.Options {
   memory_per_connection: 3 * machines.max_message_size,
 }
 
-pub fn handle_connection(edit connection: listener.Connection, roster: Roster) {
+// How many machines may be connected. The other slots are kept for workers and operators, or a
+// worker that crashed could lose its slot to a machine, and never get back in.
+pub fn seats_for_machines(slot_count: Int, roster: Roster) -> Int {
+  slot_count - min(roster.staff_count(), slot_count / 2)
+}
+
+pub fn handle_connection(edit connection: listener.Connection, roster: Roster, seat_count: Int) {
   connection.mark_idle()
   hello = connection.read_line(max_hello_size).utf8_lossy()
   token = hello.strip_prefix("HELLO ") else return connection.send("ERR bad-command\n")
   caller = roster.sign_in(connection.socket, token) else return connection.send("ERR denied\n")
+  match caller.role {
+    :machine => {
+      seated = machines.take_seat(caller.name, seat_count) else fail listener.EndReason.full
+      greet(edit connection, caller)
+      machines.serve(edit connection, seated)
+    }
+    :worker | :test_worker => {
+      greet(edit connection, caller)
+      workers.serve(edit connection, caller.name)
+    }
+    :operator => {
+      greet(edit connection, caller)
+      operators.serve(edit connection, caller.name, roster)
+    }
+  }
+}
+
+fn greet(edit connection: listener.Connection, caller: Caller) {
   connection.send("OK {caller.role.word} {caller.name}\n")
   connection.flush()
-  match caller.role {
-    :machine => machines.serve(edit connection, caller.name)
-    :worker | :test_worker => workers.serve(edit connection, caller.name)
-    :operator => operators.serve(edit connection, caller.name, roster)
-  }
 }
 
 pub fn send_goodbye(socket: net.Conn, reason: listener.EndReason) {

@@ -1,3 +1,4 @@
+import tasks
 import server/scenarios { close }
 import ./board { Board, Live, Timeouts }
 import ./plan { deal, Limits }
@@ -18,7 +19,11 @@ fn small_relay() -> u8 {
       8090,
       listener.Options { ..options, max_connections: slot_count },
       _ => {},
-      connection => handle_connection(edit connection, callers),
+      connection => handle_connection(
+        edit connection,
+        callers,
+        seats_for_machines(slot_count, callers),
+      ),
       send_goodbye,
     )
   }
@@ -61,5 +66,21 @@ test "a worker or an operator gets a slot, however many machines want one" (even
         :staff_leaves(staff) => if staff_in.swap_remove(staff) { close(staff.name) }
       }
     }
+  })
+}
+
+test "machines that sign in at once don't take a kept slot, and one that's in can dial again" {
+  scenarios.run(small_relay, files: [("roster", roster_of(slot_count, 2))], () => {
+    admitted = tasks.map_index(slot_count, i => knock("m{i + 1}"))
+    expect admitted.count(is_in => is_in) == 4
+
+    name = "m{(admitted.find(true) else panic("nobody got in")) + 1}"
+    expect say("again", "HELLO {token_of(name)}") == "OK machine {name}"
+  })
+}
+
+test "machines get half of the slots, however many workers the roster lists" {
+  scenarios.run(small_relay, files: [("roster", roster_of(slot_count, 20))], () => {
+    for i in 1..=slot_count { expect knock("m{i}") == (i <= 4) }
   })
 }

@@ -22,7 +22,7 @@ fn cramped_relay() -> u8 {
 
 fn greet(edit connection: listener.Connection) {
   match connection.read_line(100).utf8_lossy() {
-    "m1" => machines.serve(edit connection, "m1")
+    "m1" => machines.serve(edit connection, machines.take_seat("m1", 1) else panic("no seat"))
     "w1" => serve(edit connection, "w1")
     else => {
       failures = shared_state.read(Live, live => live.inquiry.failures_of("m1").size)

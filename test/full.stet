@@ -54,7 +54,9 @@ fn check_slots(port: net.Port) {
   var machine = sign_in(machine_socket, "m0")
 
   var sockets = take_slots(port)
-  if sockets.size < 80 { panic("half of the memory has room for 85 connections") }
+
+  // Half of the memory has room for 85 connections. Five are kept for others, and m0 has one.
+  if sockets.size != 79 { panic("machines got {sockets.size + 1} slots") }
 
   // Those who are in are still served.
   machine.send("status\n")
