@@ -580,6 +580,23 @@ test "a release doesn't give another try to a message that has used up its handf
   })
 }
 
+test "a released machine's message doesn't wait for the test worker to finish another's" {
+  with_relay(2, 3, () => {
+    quarantine_m1()
+    expect dial_for_jobs("lab").size == 1
+    dial("m2")
+    tell("m2", "garble")
+    for worker in ["w1", "w2"] {
+      expect dial_for_jobs(worker).size == 1
+      close(worker)
+    }
+
+    dial("w3")
+    expect ask("RELEASE m2").is_empty()
+    expect only_job_at(["w3"]).machine == "m2"
+  })
+}
+
 test "a message that's in line for the test worker doesn't go there after a release" {
   with_relay(2, 3, () => {
     quarantine_m1()
