@@ -64,6 +64,10 @@ pub type Board {
       @links.get(worker)?.held is some(held) and held.has(Ticket { machine, job })
     }
   }
+  // A message is only ever in line for a worker that its machine may use now.
+  claim every machine: Name {
+    if @calls.get(machine)?.place is some(:queued(worker, _)) { @may_use(machine, worker) }
+  }
   // Ids count up, so a new one isn't in use.
   claim every machine: Name {
     (@seats.get(machine)?.session else @last_id) <= @last_id

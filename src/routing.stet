@@ -1,6 +1,14 @@
 // Which worker each message goes to.
 part of board
 
+spec fn Board.may_use(self, machine: Name, worker: Name) -> Bool {
+  if @quarantines.has(machine) {
+    worker == @test_worker
+  } else {
+    @plan.handfuls.get(machine) is some(handful) and handful.has(worker)
+  }
+}
+
 // The workers that may see a machine's messages.
 fn Board.route(self, machine: Name) -> List<Name> {
   claim if @quarantines.has(machine) {
