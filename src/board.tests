@@ -75,7 +75,7 @@ fn World.answer(edit self, worker: Name, index: Size) {
 fn World.deliver(edit self, worker: Name, is_woken: Bool = false) {
   session = @workers.get(worker)?.session else return
   if not is_woken and not @board.has_news(session) { return }
-  while @board.next_order(edit @tx, session) is some(order) {
+  while @board.next_order(session) is some(order) {
     match order {
       :job(job) => {
         expect job.payload.value.starts_with("{job.machine}-")

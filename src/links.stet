@@ -102,7 +102,7 @@ fn Board.alert(edit self, edit tx: Tx, worker: Name) {
 }
 
 // Returns the next thing to send to this worker, if there's anything.
-pub fn Board.next_order(edit self, edit tx: Tx, session: Session) -> Order? {
+pub fn Board.next_order(edit self, session: Session) -> Order? {
   // **Confinement.** A job goes only to a worker in its machine's handful, or in quarantine only to
   // the test worker.
   claim if result is some(:job(job)) {
@@ -154,13 +154,6 @@ pub fn Board.next_order(edit self, edit tx: Tx, session: Session) -> Order? {
     }
 
     if @calls.get(ticket.machine)?.place != :queued(worker, ticket.job) { continue }
-
-    // The machine may have gone into or out of quarantine since it joined this line.
-    if not @route(ticket.machine).has(worker) {
-      @place(edit tx, ticket.machine)
-      continue
-    }
-
     if @is_checked_for(worker, ticket.machine) { return :job(@hand_over(worker, ticket)) }
     @links.at_to_edit(worker).line.push_front(ticket)
     return @ping(worker)

@@ -8,6 +8,7 @@ pub const quarantine_news = tasks.Notify.new()
 pub data Trial { answers: Int = 0, failures: Int = 0 }
 
 fn Board.quarantine(edit self, edit tx: Tx, verdict: Verdict) {
+  @leave_line(verdict.machine)  // Dropping the failed worker then finds it a new place.
   @quarantines.put(verdict.machine, verdict.quarantine)
   @trials.put(verdict.machine, Trial {})
   @note_quarantine_edit(edit tx)
@@ -23,15 +24,17 @@ pub fn Board.release(edit self, edit tx: Tx, machine: Name) -> Bool {
   }
 
   if not @quarantines.has(machine) { return false }
+  @leave_line(machine)
   @quarantines.remove(machine)
   @trials.remove(machine)
   @note_quarantine_edit(edit tx)
 
-  // A message may have had only its try on the test worker left.
-  if @calls.get(machine) is some(call)
-      and call.place is not :held(_, _)
-      and call.failed_tries >= @plan.handfuls[machine].size {
-    @finish(edit tx, machine, :crashed)
+  if @calls.get(machine) is some(call) and call.place is :unplaced {
+    if call.failed_tries < @plan.handfuls[machine].size {
+      @place(edit tx, machine)
+    } else {
+      @finish(edit tx, machine, :crashed)  // It had only its try on the test worker left.
+    }
   }
 
   true

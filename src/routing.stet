@@ -110,6 +110,16 @@ fn Board.place(edit self, edit tx: Tx, machine: Name) {
   @alert(edit tx, worker)
 }
 
+// Call this before a machine's route changes. Its ticket stays in the line, and will be skipped.
+fn Board.leave_line(edit self, machine: Name) {
+  claim @calls.get(machine)?.place is not some(:queued(_, _))
+  claim @has_same_calls(old self) and @has_only_moved_calls(old self)
+
+  if edit @calls.get_to_edit(machine) is some(call) and call.place is :queued(_, _) {
+    call.place = :unplaced
+  }
+}
+
 // Those that have waited longest go first.
 fn Board.place_all(edit self, edit tx: Tx, machines: [Name]) {
   proved require every machine in machines { not @is_held(machine) }

@@ -59,10 +59,10 @@ fn converse(
   post: fn(Order) -> Bool,
 ) -> List<u8> {
   // A connection asks only for its own worker's orders.
-  claim before board.Board.next_order(_, _, asked) { asked == session }
+  claim before board.Board.next_order(_, asked) { asked == session }
 
   while shared_state.read(Live, live => live.is_linked(session)) {
-    if shared_state.change(Live, (live, tx) => live.next_order(edit tx, session)) is some(order) {
+    if shared_state.change(Live, (live, _) => live.next_order(session)) is some(order) {
       if order is :bye { return encode(order) }
       if not post(order) { break }  // It has been answering what it hasn't read.
       continue
