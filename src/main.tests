@@ -540,6 +540,20 @@ test "two suspects with the same handful take turns, until one stands out" {
   })
 }
 
+test "machines in quarantine are exposed to each other, though their handfuls are apart" {
+  with_relay(3, 9, () => {
+    dial_all(workers_up_to(9) + ["olga", "m1", "m2"])
+    for machine in ["m1", "m2"] {
+      expect ask("EXPOSED {machine}").is_empty()
+      tell(machine, "garble")
+      for _ in 0..2 { _ = crash_one_of(workers_up_to(9)) }
+    }
+
+    expect ask("EXPOSED m1") == ["m2 shares=lab keeps=0"]
+    expect ask("EXPOSED m3").is_empty()
+  })
+}
+
 // Has m1 crash w1 and w2, and leaves its message waiting for the test worker.
 fn quarantine_m1() {
   dial_all(["olga", "m1"])
