@@ -54,7 +54,7 @@ fn query(live: Board, roster: Roster, words: [Str]) -> List<Text> {
     ["MACHINE", name] => [describe_machine(live, find_machine(plan, name))]
     ["QUARANTINED"] =>
       live.quarantines.keys().sorted().map(machine => describe_quarantine(live, machine))
-    ["EXPOSED", name] => list_exposed(plan, find_machine(plan, name))
+    ["EXPOSED", name] => list_exposed(live, find_machine(plan, name))
     ["WARNINGS"] => plan.warnings.keys().sorted().map(machine => describe_warning(plan, machine))
     ["WORKERS"] => list_workers(live, roster)
     else => fail Refusal.bad_command
@@ -90,10 +90,10 @@ fn describe_failures(failures: Failures) -> Text {
 }
 
 // The most exposed come first. `keeps` is how many workers are out of the machine's reach.
-fn list_exposed(plan: Plan, machine: Name) -> List<Text> {
-  exposed = plan.exposed_to(machine).entry_list().sorted_by(entry => -entry.value.size)
+fn list_exposed(live: Board, machine: Name) -> List<Text> {
+  exposed = live.exposed_to(machine).entry_list().sorted_by(entry => -entry.value.size)
   exposed.map(entry => {
-    keeps = plan.handfuls[entry.key].size - entry.value.size
+    keeps = live.plan.handfuls[entry.key].size - entry.value.size
     "{entry.key} shares={entry.value.join(",")} keeps={keeps}"
   })
 }

@@ -20,6 +20,24 @@ fn Board.route(self, machine: Name) -> List<Name> {
   if @quarantines.has(machine) { [@test_worker] } else { @plan.handfuls[machine] }
 }
 
+// Returns the other machines that share workers with this one, each with the workers that it
+// shares. A handful still counts while its machine is in quarantine, since it may be released.
+pub fn Board.exposed_to(self, machine: Name) -> Map<Name, List<Name>> {
+  require @plan.handfuls.has(machine)
+
+  // **Exposure.** If two machines' messages can reach the same worker, that's listed.
+  claim every other: Name, worker: Name {
+    if other != machine
+        and @plan.handfuls.has(other)
+        and @may_use(machine, worker)
+        and @may_use(other, worker) {
+      result.get(other) is some(shared) and shared.has(worker)
+    }
+  }
+
+  @plan.exposed_to(machine)
+}
+
 // A machine stays with the worker that has just answered it, even if that's leaving and it has to
 // wait. So it endangers one worker at a time, and is there to be blamed if that one crashes.
 fn Board.bond(self, machine: Name) -> Contact? {
