@@ -20,6 +20,7 @@
 - A name is 1 to 63 letters, digits, `-`, `_` or `.`, and has one role. The relay exits with 2 if the roster breaks that, has too few workers for a handful, or hasn't exactly one test worker.
 - When a worker leaves the roster or `--handful` changes, each handful keeps as many of its workers as it can.
 - A machine that leaves the roster loses its handful, but stays in quarantine until it's released.
+- `EXPOSED` still counts the handful of a machine that's in quarantine, since it may be released.
 - A worker that's down stays in its handfuls. If a whole handful is down, the machine's messages fail, however idle the other workers are.
 - A message is tried at most as many times as the handful has workers, and once on the test worker.
 - A machine has one message with the workers at a time. The test worker has one job at a time, and its failures are evidence against nobody.

@@ -566,6 +566,14 @@ fn quarantine_m1() {
   expect status_of("m1") == "quarantined"
 }
 
+test "a machine in quarantine is still shown with those that share its handful" {
+  with_relay(2, 3, () => {
+    quarantine_m1()
+    expect ask("EXPOSED m1") == ["m2 shares=w1,w2,w3 keeps=0"]
+    expect ask("EXPOSED m2") == ["m1 shares=w1,w2,w3 keeps=0"]
+  })
+}
+
 test "a released machine goes back to its handful, and starts with a clean record" {
   with_relay(1, 3, () => {
     quarantine_m1()

@@ -89,13 +89,16 @@ fn describe_failures(failures: Failures) -> Text {
   failures.map((worker, time) => "{worker}@{time}").join(",")
 }
 
-// The most exposed come first. `keeps` is how many workers are out of the machine's reach.
+// The most exposed come first.
 fn list_exposed(live: Board, machine: Name) -> List<Text> {
-  exposed = live.exposed_to(machine).entry_list().sorted_by(entry => -entry.value.size)
-  exposed.map(entry => {
-    keeps = live.plan.handfuls[entry.key].size - entry.value.size
-    "{entry.key} shares={entry.value.join(",")} keeps={keeps}"
+  lines = live.exposed_to(machine).map((other, shared) => {
+    // `keeps` is how many workers are out of the machine's reach. The test worker has no stand-in.
+    are_both_quarantined = live.quarantines.has(machine) and live.quarantines.has(other)
+    keeps = if are_both_quarantined { 0 } else { live.plan.handfuls[other].size - shared.size }
+    (keeps, "{other} shares={shared.join(",")} keeps={keeps}")
   })
+
+  lines.sorted_by(((keeps, _)) => keeps).map(((_, line)) => line)
 }
 
 fn describe_warning(plan: Plan, machine: Name) -> Text {

@@ -35,7 +35,41 @@ pub fn Board.exposed_to(self, machine: Name) -> Map<Name, List<Name>> {
     }
   }
 
-  @plan.exposed_to(machine)
+  // Apart from the test worker, the list is just what the handfuls share.
+  claim every other: Name, worker: Name {
+    (result.get(other) is some(shared) and shared.has(worker))
+      == (other != machine
+        and @plan.handfuls.get(other) is some(theirs)
+        and if worker == @test_worker {
+          @quarantines.has(machine) and @quarantines.has(other)
+        } else {
+          @plan.handfuls[machine].has(worker) and theirs.has(worker)
+        })
+  }
+
+  claim every _, shared in result { not shared.is_empty() }
+
+  by_handful = @plan.exposed_to(machine)
+  if not @quarantines.has(machine) { return by_handful }
+
+  var exposed = copy by_handful
+  for other, _ in @plan.handfuls {
+    invariant every done: Name, worker: Name {
+      (exposed.get(done) is some(shared) and shared.has(worker))
+        == ((by_handful.get(done) is some(shared) and shared.has(worker))
+          or (worker == @test_worker
+            and done != machine
+            and @quarantines.has(done)
+            and @plan.handfuls.has(done)
+            and not _rest.has(done)))
+    }
+
+    if other != machine and @quarantines.has(other) {
+      exposed.get_or_insert(other, []).push(@test_worker)
+    }
+  }
+
+  exposed
 }
 
 // A machine stays with the worker that has just answered it, even if that's leaving and it has to
