@@ -52,6 +52,7 @@ test "the relay doesn't start with a bad roster" {
   (extra_line, reason) = each(
     ("m,2 1 {token_of("x")}", "isn't 1 to 63 letters"),
     ("x 5 {token_of("x")}", "needs a role from 1 to 4"),
+    ("olga 0 {token_of("x")}", "needs a role from 1 to 4"),
     ("m1 2 {token_of("x")}", "has two roles"),
     ("x 3 {token_of("x")}", "exactly one test worker"),
   )
