@@ -64,6 +64,33 @@ test "the relay doesn't start with a bad roster" {
   })
 }
 
+table Listed | role: Int {
+  m1         | 1
+  w1         | 2
+  lab        | 3
+  olga       | 4
+}
+
+type RoleNumber = Int where 0 <= it <= 1 << 30
+
+test "a name's second token is accepted only with the same role as its first" (
+  listed: Listed,
+  role: RoleNumber,
+  is_first: Bool,
+) {
+  scenarios.run(main, autostart: false, () => {
+    line = "{listed.name}\t{role} {token_of("x")}\n"
+    others = "# role 0 comment\n#retired 0 {token_of("y")}\n{roster_of(1, 3)}"
+    write_file("roster", if is_first { line + others } else { others + line })
+    if role == listed.role {
+      start(arguments.map(argument => Text(argument)))
+      expect say("x", "HELLO {token_of("x")}").ends_with(" {listed.name}")
+    } else {
+      expect run_command(arguments.join(" ")).exit_code == 2
+    }
+  })
+}
+
 test "the relay doesn't start with limits that it can't keep" {
   (option, reason) = each(
     ("--handful 4", "there are 3 workers, and a handful takes 4"),
