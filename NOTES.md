@@ -17,7 +17,7 @@
 7. A restart doesn't reshuffle the handfuls, or let anyone out of quarantine.
 
 ## Other rules
-- A name is 1 to 63 letters, digits, `-`, `_` or `.`, and has one role. The relay exits with 2 if the roster breaks that, has too few workers for a handful, or hasn't exactly one test worker.
+- A name is 1 to 63 letters, digits, `-`, `_` or `.`, and has one role. The relay exits with 2 if the roster breaks that, has too few workers for a handful, or hasn't exactly one test worker. If the roster is a pipe, an unknown role on a name's extra line goes unnoticed, and that token gets the name's role.
 - When a worker leaves the roster or `--handful` changes, each handful keeps as many of its workers as it can.
 - A machine that leaves the roster loses its handful, but stays in quarantine until it's released.
 - `EXPOSED` still counts the handful of a machine that's in quarantine, since it may be released.

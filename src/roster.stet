@@ -1,6 +1,7 @@
 // Who may dial in. A caller's name and role come from its token, so a machine can't take a new name
 // to get out of quarantine, or use another's to get it blamed.
 import error
+import io
 import net
 import server/auth_throttle
 import server/config
@@ -48,13 +49,26 @@ pub fn load(file: Path) -> Roster {
     }
   }
 
-  for name in tokens.names() {
-    if not callers.has(name) { fail invalid("{name} needs a role from 1 to 4") }
-  }
+  roleless = tokens.names().first_where(name => not callers.has(name)) else find_stray_role(file)
+  if roleless is some(name) { fail invalid("{name} needs a role from 1 to 4") }
 
   [tester] = callers.values().filter(caller => caller.role is :test_worker)
     else fail invalid("there has to be exactly one test worker")
   Roster { tokens, callers, test_worker: tester.name }
+}
+
+// Returns a name that's listed with an unknown role. Tokens can't tell us of one that also has a
+// token with a known role, so this reads the file again, unless it's a pipe.
+fn find_stray_role(file: Path) -> Text? {
+  if io.stat(file)?.kind != :file { return none }
+  for line in io.read(file).utf8_lossy().trim_prefix("\u{feff}").lines() {
+    [name, number, _] = line.words().list() else continue
+    if not name.starts_with("#") and not Role.all.any(role => number.to_int() == role.number) {
+      return name
+    }
+  }
+
+  none
 }
 
 // Makes the program exit as it does for a bad option.
