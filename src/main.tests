@@ -615,6 +615,20 @@ test "a released machine goes back to its handful, and starts with a clean recor
   })
 }
 
+test "only an operator can release a machine" {
+  with_relay(2, 3, () => {
+    quarantine_m1()
+    dial_all(["m2", "w3"])
+    tell("m2", "RELEASE m1")
+    expect hear("w3").ends_with(" m2 RELEASE m1")
+    dial("w1")
+    expect say("w1", "RELEASE m1") == "ERR bad-command"
+    _ = dial_for_jobs("lab")
+    expect say("lab", "RELEASE m1") == "ERR bad-command"
+    expect status_of("m1") == "quarantined"
+  })
+}
+
 test "a release doesn't give another try to a message that has used up its handful's" {
   with_relay(1, 3, () => {
     dial_all(["olga", "m1"])
@@ -904,6 +918,21 @@ test "a warning stays when workers are added, until the handfuls are dealt again
   })
 }
 
+test "dealing again leaves alone the machines that have no warning" {
+  with_relay(7, 8, () => {
+    dial("olga")
+    write_file("roster", roster_of(10, 8))
+    restart()
+    warned = ask("WARNINGS").map(line => Text(line.cut(' ').0))
+    unwarned = ask("MACHINES").filter(line => not warned.has(line.cut(' ').0))
+    expect not warned.is_empty() and not unwarned.is_empty()
+
+    write_file("roster", roster_of(10, 20))
+    restart(arguments.map(argument => Text(argument)) + ["--redeal"])
+    expect Set.of(ask("MACHINES")).has_all(Set.of(unwarned))
+  })
+}
+
 test "a quarantine outlasts a power failure, and so does a release" {
   with_relay(1, 3, () => {
     quarantine_m1()
@@ -924,9 +953,9 @@ test "a quarantine outlasts a power failure, and so does a release" {
   })
 }
 
-test "a quarantine takes effect while the disk is full, and is saved once there's room" {
+test "a quarantine takes effect while the disk is full or broken, and is saved once it's mended" {
   with_relay(1, 3, () => {
-    set_disk_fault(:full)
+    set_disk_fault(each(scenarios.DiskFault.full, :error))
     quarantine_m1()
     expect dial_for_jobs("lab").size == 1
     set_disk_fault(:ok)

@@ -1,8 +1,10 @@
 import tasks
-import server/scenarios { close }
+import server/scenarios { close, write_bytes }
 import ./board { Board, Live, Timeouts }
 import ./plan { deal, Limits }
-import ./scene { roster_of, say, token_of }
+import ./scene {
+  dial_all, dial_as, dial_for_jobs, hear, only_job_at, roster_of, say, status_of, tell, token_of,
+}
 
 with scenarios
 
@@ -82,5 +84,23 @@ test "machines that sign in at once don't take a kept slot, and one that's in ca
 test "machines get half of the slots, however many workers the roster lists" {
   scenarios.run(small_relay, files: [("roster", roster_of(slot_count, 20))], () => {
     for i in 1..=slot_count { expect knock("m{i}") == (i <= 4) }
+  })
+}
+
+test "a worker that a full relay evicts partway through a line hasn't failed" {
+  scenarios.run(small_relay, files: [("roster", roster_of(1, 2))], () => {
+    dial_all(["w1", "olga", "m1"])
+    tell("m1", "status")
+    job = only_job_at(["w1"])
+    for i in 4..=slot_count { dial_as("olga{i}", "olga") }
+
+    // It's never silent for a minute, but takes longer than that over the line.
+    for piece in ["DONE ", job.id, " no", "ted"] {
+      expect write_bytes("w1", piece, 25s).bytes().is_empty()
+    }
+
+    expect dial_for_jobs("w2").map(retried => retried.message) == ["status"]
+    expect hear("w1") == "ERR full"
+    expect status_of("m1") == "ok"
   })
 }
