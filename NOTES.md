@@ -1,11 +1,14 @@
 # Notes
 
 ## Open questions
+- **Should a machine be blamed when a worker hangs just after answering it?** It isn't, unless it sends that worker another message before the timeout. The failure is dated from when the relay notices, so such a machine can go on hanging its own handful, and those who come next become suspects. A worker whose host dies without closing the socket looks the same. The alternative is to ping a worker a second after its answers, and keep those machines with it until it responds, which costs more pings.
+- **Should quarantines stop when every worker is broken?** They don't. If a bad release makes workers crash on any message, each machine that speaks is quarantined, and has to be released by name. The alternatives are to count a failure only if that worker has answered someone since it dialed in, which would miss a culprit on a quiet network, or to add a command that releases them all.
 - **Which workers are handfuls drawn from?** From all that the roster lists, whether or not they have dialed in yet. Otherwise the machines that called while the first few workers were starting would all share those. So adding a machine or a worker takes a restart.
 - **Does a machine ever leave quarantine?** The spec doesn't say. Only an operator lets it out, since one that garbles a message now and then would pass any trial, and then crash two more workers.
 - **What if no handful fits within the overlap limit?** The machine gets one anyway, with a warning, since an unmonitored cash machine seems worse than an exposed one.
 - **Should a machine be quarantined if it may only have been unlucky?** It is, if two different workers fail under it with no harmless exchange in between, and no other machine fits as well. Two culprits at once, or workers that are killed one after another, can do that to a bystander. It's still served by the test worker, and an operator can release it.
-- **Must a quarantine be on disk before it takes effect?** It isn't, so that a broken disk doesn't leave a culprit with its handful. Rule 7 therefore has a gap: if the relay is killed in the moment before the save, or stops while the disk is still broken, the machine is out until it crashes two more workers.
+- **Must a quarantine be on disk before it takes effect?** It isn't, so that a broken disk doesn't leave a culprit with its handful. Rule 7 therefore has a gap: if the relay is killed in the moment before the save, or stops while the disk is still broken (it then exits with 1), the machine is out until it crashes two more workers.
+- **May a reply have a CR in it?** It's passed on as it is, since workers are trusted, though a message with one is refused. A machine that takes a CR for the end of a line would see two answers. The alternative is to count it as the worker's failure.
 
 ## Rules that must always hold
 1. A machine's messages go only to the workers in its handful, even on retries. While it's in quarantine they go only to the test worker, which gets nobody else's.
@@ -18,14 +21,14 @@
 
 ## Other rules
 - A name is 1 to 63 letters, digits, `-`, `_` or `.`, and has one role. The relay exits with 2 if the roster breaks that, has too few workers for a handful, or hasn't exactly one test worker. If the roster is a pipe, an unknown role on a name's extra line goes unnoticed, and that token gets the name's role.
-- When a worker leaves the roster or `--handful` changes, each handful keeps as many of its workers as it can.
+- When a worker leaves the roster or `--handful` changes, each handful keeps as many of its workers as it can. One that shrinks keeps those whose names sort first, so the load is then uneven.
 - A machine that leaves the roster loses its handful, but stays in quarantine until it's released.
 - `EXPOSED` still counts the handful of a machine that's in quarantine, since it may be released.
 - A worker that's down stays in its handfuls. If a whole handful is down, the machine's messages fail, however idle the other workers are.
 - A message is tried at most as many times as the handful has workers, and once on the test worker.
 - A machine has one message with the workers at a time. The test worker has one job at a time, and its failures are evidence against nobody.
 - A machine's newer connection replaces its older one, which gets `ERR replaced`, or is reset if it isn't reading. A message that was under way is still delivered, as it is if the machine hangs up, but its reply is dropped.
-- A machine that hangs up keeps its slot until its message ends.
+- A machine that hangs up keeps its slot until its message ends. A caller's role isn't known until it signs in, so until then any caller can hold a slot that's kept for a worker.
 - A worker's time to answer a job starts once it has answered all of its earlier ones, so a worker that's only slow doesn't fail.
 - A worker is pinged when it has been idle for half of `--timeout`, and before it's given a suspect's message for the first time since that suspect's last failure.
 - A worker that fails more than a second after its last answer to a machine isn't evidence against that machine.
