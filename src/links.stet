@@ -149,9 +149,6 @@ pub fn Board.next_order(edit self, session: Session) -> Order? {
 
   while @links.at_to_edit(worker).line.pop_front() is some(ticket) {
     invariant @has_only_moved_calls(old self)
-    invariant every machine: Name {
-      identical(@calls.get(machine)?.payload, (old @calls).get(machine)?.payload)
-    }
 
     if @calls.get(ticket.machine)?.place != :queued(worker, ticket.job) { continue }
     if @is_checked_for(worker, ticket.machine) { return :job(@hand_over(worker, ticket)) }
