@@ -14,6 +14,7 @@ const slot_count = 8
 fn small_relay() -> u8 {
   callers = roster.load("roster") catch _ { return 2 }
   limits = Limits { handful_size: 2, overlap_limit: 1 }
+  if callers.names(:worker).size < limits.handful_size { return 2 }
   plan = deal(callers.names(:machine), callers.names(:worker), limits)
   with Live = Board(plan, "lab", Timeouts { answer: 1h, patience: 1h }, Map()).share() {
     _ = listener.serve(
