@@ -56,7 +56,7 @@ spec fn Outcome.payload(self) -> Payload? {
   if self is :reply(reply) { reply } else { none }
 }
 
-// A machine that's connected can always dial again, since its old connection then ends.
+// A machine that dials again keeps its seat, since its old connection then ends.
 pub fn Board.has_seat_for(self, machine: Name, seat_count: Int) -> Bool {
   @seats.has(machine) or @seats.size() < seat_count
 }

@@ -224,6 +224,15 @@ test "a message that's too long, or could pass for another machine's job, reache
   })
 }
 
+test "a machine that falls silent partway through an overlong line is disconnected" {
+  with_relay(1, 3, () => {
+    dial("m1")
+    size: Size = each(65_538, 131_072)
+    expect not write_bytes("m1", "x".repeat(size), 59s).is_closed()
+    expect write_bytes("m1", "", 2s).is_closed()
+  })
+}
+
 test "a worker has at most 16 jobs at once, and may answer them in any order" {
   with_relay(17, 3, () => {
     dial("w1")
