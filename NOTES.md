@@ -2,12 +2,6 @@
 
 ## Open questions
 - **Should a machine be blamed when a worker hangs just after answering it?** It isn't, unless it sends that worker another message before the timeout. The failure is dated from when the relay notices, so such a machine can go on hanging its own handful, and those who come next become suspects. A worker whose host dies without closing the socket looks the same. The alternative is to ping a worker a second after its answers, and keep those machines with it until it responds, which costs more pings.
-- **Should quarantines stop when every worker is broken?** They don't. If a bad release makes workers crash on any message, each machine that speaks is quarantined, and has to be released by name. The alternatives are to count a failure only if that worker has answered someone since it dialed in, which would miss a culprit on a quiet network, or to add a command that releases them all.
-- **Which workers are handfuls drawn from?** From all that the roster lists, whether or not they have dialed in yet. Otherwise the machines that called while the first few workers were starting would all share those. So adding a machine or a worker takes a restart.
-- **Does a machine ever leave quarantine?** The spec doesn't say. Only an operator lets it out, since one that garbles a message now and then would pass any trial, and then crash two more workers.
-- **What if no handful fits within the overlap limit?** The machine gets one anyway, with a warning, since an unmonitored cash machine seems worse than an exposed one.
-- **Should a machine be quarantined if it may only have been unlucky?** It is, if two different workers fail under it with no harmless exchange in between, and no other machine fits as well. Two culprits at once, or workers that are killed one after another, can do that to a bystander. It's still served by the test worker, and an operator can release it.
-- **Must a quarantine be on disk before it takes effect?** It isn't, so that a broken disk doesn't leave a culprit with its handful. Rule 7 therefore has a gap: if the relay is killed in the moment before the save, or stops while the disk is still broken (it then exits with 1), the machine is out until it crashes two more workers.
 - **May a reply have a CR in it?** It's passed on as it is, since workers are trusted, though a message with one is refused. A machine that takes a CR for the end of a line would see two answers. The alternative is to count it as the worker's failure.
 
 ## Rules that must always hold
@@ -17,11 +11,17 @@
 4. A machine that crashes whatever it talks to ends up in quarantine, and its crashes alone put no other machine there.
 5. While it stays connected, a machine gets exactly one answer to each message, in order, and never another machine's.
 6. When an operator asks who is exposed to a machine, everyone who shares a worker with it is listed.
-7. A restart doesn't reshuffle the handfuls, or let anyone out of quarantine.
+7. A restart doesn't reshuffle the handfuls, or undo a quarantine that has been saved.
 
 ## Other rules
 - A name is 1 to 63 letters, digits, `-`, `_` or `.`, and has one role. The relay exits with 2 if the roster breaks that, has too few workers for a handful, or hasn't exactly one test worker. If the roster is a pipe, an unknown role on a name's extra line goes unnoticed, and that token gets the name's role.
+- Handfuls are drawn from all the workers in the roster, whether or not they have dialed in. So adding a machine or a worker takes a restart.
+- If no handful fits within the overlap limit, the machine gets one anyway, with a warning.
 - When a worker leaves the roster or `--handful` changes, each handful keeps as many of its workers as it can. One that shrinks keeps those whose names sort first, so the load is then uneven.
+- A machine is quarantined even if it may only have been unlucky: it's enough that two different workers fail under it with no harmless exchange in between, and that no other machine fits as well. Two culprits at once, or workers that are killed one after another, can do that to a bystander. Workers that crash on any message do it to every machine that speaks.
+- A quarantine takes effect before it's saved, so that a broken disk doesn't leave a culprit with its handful.
+- Only an operator ends a quarantine, by `RELEASE` or `RELEASE-ALL`, however well the machine does on the test worker.
+- `RELEASE-ALL` releases every machine in quarantine in one step, including any that has left the roster. With none, it answers `OK 0` without waiting for an earlier release to be saved.
 - A machine that leaves the roster loses its handful, but stays in quarantine until it's released.
 - `EXPOSED` still counts the handful of a machine that's in quarantine, since it may be released.
 - A worker that's down stays in its handfuls. If a whole handful is down, the machine's messages fail, however idle the other workers are.
