@@ -126,13 +126,14 @@ pub type Board {
     fail_worker,
     quarantine,
     release,
+    release_all,
   ] {
     every machine: Name {
       identical(@quarantines.get(machine), (old @quarantines).get(machine))
     }
   }
   // Only a release ends a quarantine.
-  claim every method except [release] {
+  claim every method except [release, release_all] {
     every machine: Name {
       if (old @quarantines).has(machine) { @quarantines.has(machine) }
     }

@@ -139,6 +139,7 @@ type Step =
   | send(MachineIndex)
   | redial(MachineIndex)
   | release(MachineIndex)
+  | release_all
   | deliver(WorkerIndex)
   | answer(WorkerIndex, JobIndex)
   | crash(WorkerIndex)
@@ -153,6 +154,10 @@ fn World.take_step(edit self, step: Step) {
     :redial(i) => @dial(machine_names[i])
     :release(i) => if @board.release(edit @tx, machine_names[i]) {
       @failed_under.retain(((machine, _)) => machine != machine_names[i])
+    }
+    :release_all => {
+      released = @board.release_all(edit @tx)
+      @failed_under.retain(((machine, _)) => not released.has(machine))
     }
     :deliver(i) => @deliver(all_workers[i])
     :answer(i, job) => {

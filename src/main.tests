@@ -593,14 +593,19 @@ test "machines in quarantine are exposed to each other, though their handfuls ar
 
 // Has m1 crash w1 and w2, and leaves its message waiting for the test worker.
 fn quarantine_m1() {
-  dial_all(["olga", "m1"])
-  tell("m1", "garble")
+  dial("olga")
+  quarantine("m1")
+}
+
+fn quarantine(machine: Str) {
+  dial(machine)
+  tell(machine, "garble")
   for worker in ["w1", "w2"] {
     expect dial_for_jobs(worker).size == 1
     close(worker)
   }
 
-  expect status_of("m1") == "quarantined"
+  expect status_of(machine) == "quarantined"
 }
 
 test "a machine in quarantine is still shown with those that share its handful" {
@@ -628,12 +633,13 @@ test "only an operator can release a machine" {
   with_relay(2, 3, () => {
     quarantine_m1()
     dial_all(["m2", "w3"])
-    tell("m2", "RELEASE m1")
-    expect hear("w3").ends_with(" m2 RELEASE m1")
+    command = each("RELEASE m1", "RELEASE-ALL")
+    tell("m2", command)
+    expect hear("w3").ends_with(" m2 {command}")
     dial("w1")
-    expect say("w1", "RELEASE m1") == "ERR bad-command"
+    expect say("w1", command) == "ERR bad-command"
     _ = dial_for_jobs("lab")
-    expect say("lab", "RELEASE m1") == "ERR bad-command"
+    expect say("lab", command) == "ERR bad-command"
     expect status_of("m1") == "quarantined"
   })
 }
@@ -686,6 +692,34 @@ test "a message that's in line for the test worker doesn't go there after a rele
     expect ask("RELEASE m2").is_empty()
     first.finish("noted")
     expect only_job_at(["w3", "lab"]).worker == "w3"
+  })
+}
+
+test "releasing all sends each waiting message to its handful, and leaves a suspect as it is" {
+  with_relay(3, 3, () => {
+    quarantine_m1()
+    quarantine("m2")
+    dial_all(["w1", "m3"])
+    tell("m3", "status")
+    close("w1")
+
+    expect ask("RELEASE-ALL") == ["m1", "m2"]
+    expect dial_for_jobs("lab").is_empty()
+    expect dial_for_jobs("w3").map(job => job.machine) == ["m1", "m2", "m3"]
+    expect ["m1", "m2", "m3"].map(machine => status_of(machine)) == ["ok", "ok", "suspect"]
+  })
+}
+
+test "operators who release all at once are told of each machine just once" {
+  with_relay(2, 3, () => {
+    quarantine_m1()
+    quarantine("m2")
+    dial_as("otto", "olga")
+    replies = simulate(only: [], () => tasks.map(["olga", "otto"], operator => {
+      write_bytes(operator, "RELEASE-ALL\n", 10s).bytes().utf8_lossy()
+    }))
+
+    expect replies.sorted() == ["OK 0\n", "OK 2\nm1\nm2\n"]
   })
 }
 
@@ -962,6 +996,26 @@ test "a quarantine outlasts a power failure, and so does a release" {
   })
 }
 
+test "releasing all includes a machine that has left the roster, and outlasts a power failure" {
+  with_relay(2, 3, () => {
+    dial("olga")
+    for machine in ["m2", "m1"] { quarantine(machine) }
+    write_file("roster", roster_of(1, 3))
+    restart()
+    expect say("olga", "RELEASE-ALL m1") == "ERR bad-command"
+    expect say("olga", "RELEASE-ALL") == "OK 2\nm1\nm2"
+
+    close("m1")
+    dial_all(["w1", "lab", "m1"])
+    tell("m1", "status")
+    expect only_job_at(["w1", "lab"]).worker == "w1"
+
+    power_loss()
+    restart()
+    for command in ["QUARANTINED", "RELEASE-ALL"] { expect say("olga", command) == "OK 0" }
+  })
+}
+
 test "a quarantine takes effect while the disk is full or broken, and is saved once it's mended" {
   with_relay(1, 3, () => {
     set_disk_fault(each(scenarios.DiskFault.full, :error))
@@ -982,7 +1036,9 @@ test "an operator is told if a release can't be saved" {
   with_relay(1, 3, () => {
     quarantine_m1()
     set_disk_fault(:slow(1m))
-    expect write_bytes("olga", "RELEASE m1\n", 10s).bytes() == "ERR not-saved\n"
+    command = each("RELEASE m1", "RELEASE-ALL")
+    expect write_bytes("olga", "{command}\n", 10s).bytes() == "ERR not-saved\n"
+    expect ask("RELEASE-ALL").is_empty()
     set_disk_fault(:ok)
     expect status_of("m1") == "ok"
   })
@@ -1006,6 +1062,18 @@ test "whatever fails, a release that was confirmed is kept" {
     power_loss()
     restart()
     expect status_of("m1") == "ok" or (status_of("m1") == "quarantined" and reply != "OK 0\n")
+  })
+}
+
+test "whatever fails, releasing all is kept for every machine or for none, and for all if confirmed" {
+  with_relay(2, 3, () => {
+    quarantine_m1()
+    quarantine("m2")
+    reply = simulate(() => write_bytes("olga", "RELEASE-ALL\n", 10s).bytes())
+    power_loss()
+    restart()
+    count = ask("QUARANTINED").size
+    expect count == 0 or (count == 2 and not reply.starts_with("OK"))
   })
 }
 

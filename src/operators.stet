@@ -35,15 +35,30 @@ fn listing(lines: [Text]) -> Text {
 
 fn run(operator: Name, roster: Roster, line: Str) -> List<Text> {
   words = line.words().list()
-  ["RELEASE", name] = words else return shared_state.read(Live, live => query(live, roster, words))
-  release(operator, Name.of(name) else fail Refusal.not_quarantined)
-  []
+  match words {
+    ["RELEASE", name] => {
+      release(operator, Name.of(name) else fail Refusal.not_quarantined)
+      []
+    }
+    ["RELEASE-ALL"] => release_all(operator)
+    else => shared_state.read(Live, live => query(live, roster, words))
+  }
 }
 
 fn release(operator: Name, machine: Name) {
   was_quarantined = shared_state.change(Live, (live, tx) => live.release(edit tx, machine))
   if not was_quarantined { fail Refusal.not_quarantined }
-  Log.line("operator {operator} released {machine}")
+  confirm_release(operator, [machine])
+}
+
+fn release_all(operator: Name) -> List<Text> {
+  machines = shared_state.change(Live, (live, tx) => live.release_all(edit tx))
+  if not machines.is_empty() { confirm_release(operator, machines) }
+  machines.map(machine => Text(machine))
+}
+
+fn confirm_release(operator: Name, machines: [Name]) {
+  for machine in machines { Log.line("operator {operator} released {machine}") }
   if not saved.wait_until_saved(5s) { fail Refusal.not_saved }
 }
 

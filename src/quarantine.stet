@@ -40,6 +40,17 @@ pub fn Board.release(edit self, edit tx: Tx, machine: Name) -> Bool {
   true
 }
 
+// Returns the machines that were in quarantine, in order.
+pub fn Board.release_all(edit self, edit tx: Tx) -> List<Name> {
+  claim every machine: Name {
+    result.has(machine) == (old @quarantines).has(machine) and not @quarantines.has(machine)
+  }
+
+  machines = @quarantines.keys().sorted()
+  for machine in machines { _ = @release(edit tx, machine) }
+  machines
+}
+
 fn Board.note_quarantine_edit(edit self, edit tx: Tx) {
   @quarantine_edits += 1
   tx.wake_all(quarantine_news)
