@@ -14,7 +14,7 @@
 7. A restart doesn't reshuffle the handfuls, or undo a quarantine that has been saved.
 
 ## Other rules
-- A name is 1 to 63 letters, digits, `-`, `_` or `.`, and has one role. The relay exits with 2 if the roster breaks that, has too few workers for a handful, or hasn't exactly one test worker. If the roster is a pipe, an unknown role on a name's extra line goes unnoticed, and that token gets the name's role.
+- A name is 1 to 63 letters, digits, `-`, `_` or `.`, and has one role. The relay exits with 2 if the roster breaks that, has too few workers for a handful, or hasn't exactly one test worker.
 - Handfuls are drawn from all the workers in the roster, whether or not they have dialed in. So adding a machine or a worker takes a restart.
 - If no handful fits within the overlap limit, the machine gets one anyway, with a warning.
 - When a worker leaves the roster or `--handful` changes, each handful keeps as many of its workers as it can. One that shrinks keeps those whose names sort first, so the load is then uneven.

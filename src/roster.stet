@@ -36,6 +36,11 @@ pub spec fn Roster.has_role(self, name: Name, role: Role) -> Bool {
 }
 
 pub fn load(file: Path) -> Roster {
+  stat = io.stat(file) catch e { fail config.exit_error(2, "the roster can't be read: {e}") }
+  if stat is some(found) and found.kind is not :file {
+    fail config.exit_error(2, "the roster has to be an ordinary file, since it's read twice")
+  }
+
   tokens = config.tokens_from_file(file)
   var callers = Map<Text, Caller>()
   for role in Role.all {
@@ -58,9 +63,8 @@ pub fn load(file: Path) -> Roster {
 }
 
 // Returns a name that's listed with an unknown role. Tokens can't tell us of one that also has a
-// token with a known role, so this reads the file again, unless it's a pipe.
+// token with a known role, so this reads the file again.
 fn find_stray_role(file: Path) -> Text? {
-  if io.stat(file)?.kind != :file { return none }
   for line in io.read(file).utf8_lossy().trim_prefix("\u{feff}").lines() {
     [name, number, _] = line.words().list() else continue
     if not name.starts_with("#") and not Role.all.any(role => number.to_int() == role.number) {

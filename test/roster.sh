@@ -54,5 +54,10 @@ done
 
 cp good roster
 for way in file link redirect; do expect "$(try_way $way)" listening "a good roster by $way"; done
+for way in pipe descriptor fifo; do
+  expect "$(try_way $way)" 2 "a good roster by $way"
+  expect "$(grep -c 'has to be an ordinary file' log)" 1 "lines with the reason, by $way"
+done
 
+expect "$(try_path fifo)" 2 "a named pipe that nobody writes to"
 exit $status
