@@ -224,6 +224,21 @@ test "a message that's too long, or could pass for another machine's job, reache
   })
 }
 
+test "a reply that could pass for two answers is withheld, and nobody is blamed" {
+  with_relay(1, 3, () => {
+    dial_all(workers_up_to(3) + ["olga", "m1"])
+    for (reply, answer) in [("ok\rREPLY extra", "FAILED bad-reply"), ("fine\r", "REPLY fine")] {
+      tell("m1", "status")
+      only_job_at(workers_up_to(3)).finish(reply)
+      expect hear("m1") == answer
+      expect jobs_at(workers_up_to(3)).is_empty()
+    }
+
+    expect ask("WORKERS")[..3].all(line => field(line, "state") == "up")
+    expect status_of("m1") == "ok"
+  })
+}
+
 test "a machine that falls silent partway through an overlong line is disconnected" {
   with_relay(1, 3, () => {
     dial("m1")
