@@ -28,6 +28,9 @@ pub fn take_seat(machine: Name, seat_count: Int) -> Seated? {
 }
 
 pub fn serve(edit connection: listener.Connection, seated: Seated) {
+  // Nothing that's sent to a machine has a CR in it, which it might take for the end of a line.
+  claim before listener.Connection.send(_, sent) { not sent.has('\r') }
+
   connection.idle_timeout = forever  // A machine may have nothing to say for hours.
   session = seated.session
   tasks.cancel_when(() => converse(edit connection, session), () => wait_until_overdue(session))
