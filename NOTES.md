@@ -2,14 +2,13 @@
 
 ## Open questions
 - **Should a machine be blamed when a worker hangs just after answering it?** It isn't, unless it sends that worker another message before the timeout. The failure is dated from when the relay notices, so such a machine can go on hanging its own handful, and those who come next become suspects. A worker whose host dies without closing the socket looks the same. The alternative is to ping a worker a second after its answers, and keep those machines with it until it responds, which costs more pings.
-- **May a reply have a CR in it?** It's passed on as it is, since workers are trusted, though a message with one is refused. A machine that takes a CR for the end of a line would see two answers. The alternative is to count it as the worker's failure.
 
 ## Rules that must always hold
 1. A machine's messages go only to the workers in its handful, even on retries. While it's in quarantine they go only to the test worker, which gets nobody else's.
 2. No two handfuls share more workers than the limit, unless operators are warned about both machines.
 3. No machine is quarantined unless at least two different workers failed while it was talking to them.
 4. A machine that crashes whatever it talks to ends up in quarantine, and its crashes alone put no other machine there.
-5. While it stays connected, a machine gets exactly one answer to each message, in order, and never another machine's.
+5. While it stays connected, a machine gets exactly one answer to each message, in order, with no CR in it, and never another machine's.
 6. When an operator asks who is exposed to a machine, everyone who shares a worker with it is listed.
 7. A restart doesn't reshuffle the handfuls, or undo a quarantine that has been saved.
 
@@ -27,6 +26,7 @@
 - A worker that's down stays in its handfuls. If a whole handful is down, the machine's messages fail, however idle the other workers are.
 - A message is tried at most as many times as the handful has workers, and once on the test worker.
 - A machine has one message with the workers at a time. The test worker has one job at a time, and its failures are evidence against nobody.
+- A reply with a CR in it counts as the worker's answer in every way but one: the machine gets `FAILED bad-reply`. So it can clear a suspect, and it counts in `test-answers`.
 - A machine's newer connection replaces its older one, which gets `ERR replaced`, or is reset if it isn't reading. A message that was under way is still delivered, as it is if the machine hangs up, but its reply is dropped.
 - A machine that hangs up keeps its slot until its message ends. A caller's role isn't known until it signs in, so until then any caller can hold a slot that's kept for a worker.
 - A worker's time to answer a job starts once it has answered all of its earlier ones, so a worker that's only slow doesn't fail.

@@ -63,6 +63,8 @@ fn answer_next(edit connection: listener.Connection, session: Session) -> List<u
     sender == session and not payload.value.has('\r')
   }
 
+  claim if succeeds and result is some(answer) { not answer.has('\r') }
+
   connection.mark_idle()
   next = read_line(edit connection, session) catch :too_long {
     return if skip_line(edit connection, session) { failure("too-long") } else { none }
@@ -75,6 +77,7 @@ fn answer_next(edit connection: listener.Connection, session: Session) -> List<u
   if not config.has_memory_for_growth(message.size) { return failure("full") }
 
   match try relay(session, Frozen.of(message)) {
+    :reply(reply) if reply.value.has('\r') => failure("bad-reply")
     :reply(reply) => concat(["REPLY ", reply.value, "\n"])
     :crashed => failure("crashed")
     :no_worker => failure("no-worker")

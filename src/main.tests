@@ -239,6 +239,29 @@ test "a reply that could pass for two answers is withheld, and nobody is blamed"
   })
 }
 
+type ReplyByte = letter | space | carriage_return
+
+test "a reply is passed on exactly when it has no CR, apart from that of a closing CR LF" (
+  bytes: List<ReplyByte>,
+) {
+  with_relay(1, 3, () => {
+    dial_all(["w1", "m1"])
+    tell("m1", "status")
+    sent = bytes
+      .map(byte => match byte {
+        :letter => "x"
+        :space => " "
+        :carriage_return => "\r"
+      })
+      .join("")
+
+    only_job_at(["w1"]).finish(sent)
+    reply = sent.trim_suffix("\r")
+    expected: Text = if reply.has('\r') { "FAILED bad-reply" } else { "REPLY {reply}" }
+    expect hear("m1") == expected
+  })
+}
+
 test "a machine that falls silent partway through an overlong line is disconnected" {
   with_relay(1, 3, () => {
     dial("m1")
