@@ -7,7 +7,7 @@ import server/scenarios {
 import ./scene {
   ask, crash_one_of, status_of, dial, dial_all, dial_as, dial_for_jobs, field, handful_of, hear,
   jobs_at, only_job_at, roster_of, say, tell, workers_up_to, token_of, SeenJob, dial_socket,
-  read_bytes,
+  read_bytes, stand_by, failed_workers,
 }
 
 with scenarios
@@ -455,9 +455,7 @@ test "a machine that crashes two workers in turn is moved to the test worker" {
 
     second = crash_one_of(everyone)
     expect status_of("m1") == "quarantined" and since.was_logged("quarantined m1")
-    evidence =
-      field(ask("QUARANTINED")[0], "failures").split(',').map(each => Text(each.cut('@').0))
-    expect evidence == [first, second]
+    expect failed_workers(ask("QUARANTINED")[0]) == [first, second]
 
     // The test worker gets one try at each message, and a crash there isn't passed on.
     expect crash_one_of(everyone) == "lab"
@@ -758,6 +756,79 @@ test "operators who release all at once are told of each machine just once" {
     }))
 
     expect replies.sorted() == ["OK 0\n", "OK 2\nm1\nm2\n"]
+  })
+}
+
+// ## Workers that freeze after they answer
+
+// Has one of these workers answer the machine, and returns its name. It's dropped from the list,
+// and falls silent after `delay`. The others answer pings until 3.5 seconds after the answer.
+fn freeze_one_of(edit workers: List<Text>, machine: Str, delay: Duration = 0s) -> Text {
+  tell(machine, "freeze")
+  job = only_job_at(workers)
+  job.finish("noted")
+  until = Clock.monotonic() + 3500ms
+  expect hear(machine) == "REPLY noted"
+  stand_by(workers, delay)
+
+  workers.retain(worker => worker != job.worker)
+  if workers.is_empty() { wait(until - Clock.monotonic()) }
+  stand_by(workers, until - Clock.monotonic())
+  job.worker
+}
+
+test "a machine is caught if its workers freeze just after they answer, and the test worker's freeze is counted" {
+  with_timeout("2s", 2, 3, () => {
+    var awake = workers_up_to(3) + ["lab"]
+    dial_all(["olga", "m1"] + awake)
+    delay = each(0s, 400ms)  // Reading the reply takes another 100 ms.
+    first = freeze_one_of(edit awake, "m1", delay)
+    expect ask("WORKERS").any(line => line.starts_with("{first} state=down "))
+    expect status_of("m1") == "suspect" and failed_workers(ask("MACHINE m1")[0]) == [first]
+
+    second = freeze_one_of(edit awake, "m1", delay)
+    expect ask("QUARANTINED").map(line => failed_workers(line)) == [[first, second]]
+    expect status_of("m1") == "quarantined"
+
+    expect freeze_one_of(edit awake, "m1", delay) == "lab"
+    [line] = ask("QUARANTINED") else panic("m1 isn't alone in quarantine")
+    expect line.ends_with(" test-answers=1 test-failures=1")
+    expect failed_workers(line) == [first, second]
+  })
+}
+
+test "a worker's disconnection counts against a machine until it has been heard from after its answer" {
+  with_timeout("10s", 2, 3, () => {
+    dial_all(["w1", "olga", "m1"])
+    tell("m1", "status")
+    only_job_at(["w1"]).finish("noted")
+    is_frozen = each(true, false)
+    if is_frozen { wait(3s) } else { stand_by(["w1"], 2s) }
+
+    close("w1")
+    expect status_of("m1") == if is_frozen { "suspect" } else { "ok" }
+    if is_frozen { expect failed_workers(ask("MACHINE m1")[0]) == ["w1"] }
+  })
+}
+
+test "a bystander at a frozen worker is cleared, and the culprit alone is quarantined" {
+  with_timeout("2s", 2, 3, () => {
+    dial_all(["olga", "m1", "m2", "w1"])
+    tell("m2", "hello")
+    only_job_at(["w1"]).finish("noted")
+    var awake: List<Text> = ["w1"]
+    _ = freeze_one_of(edit awake, "m1")
+    expect status_of("m1") == "suspect" and status_of("m2") == "suspect"
+
+    awake.push("w2")
+    dial("w2")
+    expect say("m2", "hello") == "REPLY noted"
+    only_job_at(awake).finish("noted")
+    stand_by(awake, 1700ms)
+    expect status_of("m2") == "ok"
+
+    _ = freeze_one_of(edit awake, "m1")
+    expect ask("QUARANTINED").map(line => Text(line.cut(' ').0)) == ["m1"]
   })
 }
 

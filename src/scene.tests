@@ -104,6 +104,17 @@ pub fn crash_one_of(workers: [Text]) -> Text {
   worker
 }
 
+// Lets this much time pass, in which these workers answer pings and get no jobs.
+pub fn stand_by(workers: [Text], time: Duration) {
+  until = Clock.monotonic() + time
+  while Clock.monotonic() < until { expect jobs_at(workers).is_empty() }
+}
+
+// Returns the workers in the `failures` of a line of a listing.
+pub fn failed_workers(line: Str) -> List<Text> {
+  field(line, "failures").split(',').map(failure => Text(failure.cut('@').0))
+}
+
 // ## Callers that leave input unread
 
 // The helpers above read all that has arrived. This socket only reads when it's told to, so the
