@@ -7,7 +7,13 @@ const worker_names: List<Name> = ["w0", "w1", "w2", "w3", "w4", "w5"]
 const all_workers: List<Name> = worker_names + ["lab"]
 
 data FakeMachine { session: Session, awaits: Text? = none }
-data FakeWorker { session: Session, jobs: List<Job> = [] }
+
+data FakeWorker {
+  session: Session,
+  jobs: List<Job> = [],
+  answers: List<(Name, MonotonicTime)> = [],  // those that it hasn't yet shown itself to survive
+  is_frozen: Bool = false,
+}
 
 type World {
   board: Board,
@@ -15,8 +21,10 @@ type World {
   sent: Int = 0,
   machines: Map<Name, FakeMachine> = Map(),
   workers: Map<Name, FakeWorker> = Map(),
-  answered: Map<(Name, Name), MonotonicTime> = Map(),  // by machine and worker
   failed_under: Set<(Name, Name)> = Set(),  // since the machine's last release
+  blamed: Set<(Name, Name)> = Set(),  // those of them that have to be on the machine's record now
+  cleared: Set<Name> = Set(),  // A worker has survived its answer since the machine's last failure.
+  quarantine_edits: Int = 0,  // as of the last check
   tries: Map<(List<u8>, Bool), Int> = Map(),  // by message, and whether it was on the test worker
 }
 
@@ -54,21 +62,44 @@ fn World.crash(edit self, worker: Name) {
 }
 
 fn World.forget(edit self, worker: Name) {
-  for job in @workers[worker].jobs { @failed_under.add((job.machine, worker)) }
-  for (machine, by), at in @answered {
-    if by == worker and Clock.monotonic() - at <= 1s { @failed_under.add((machine, worker)) }
+  fake = @workers.swap_remove(worker) else return
+  if worker == "lab" { return }
+  for machine in fake.jobs.map(job => job.machine) + fake.answers.map(((machine, _)) => machine) {
+    @failed_under.add((machine, worker))
+    @blamed.add((machine, worker))
+    @cleared.swap_remove(machine)
   }
+}
 
-  @workers.swap_remove(worker)
+// Call this for each DONE, PONG or BYE.
+fn World.hear(edit self, worker: Name) {
+  now = Clock.monotonic()
+  survived = @workers[worker].answers.filter(((_, at)) => now - at >= 1s)
+  @workers[worker].answers.retain(answer => not survived.has(answer))
+  if worker == "lab" { return }
+  for (machine, _) in survived {
+    @blamed.retain(((other, _)) => other != machine)
+    @cleared.add(machine)
+  }
+}
+
+fn World.freeze(edit self, worker: Name) { @workers[worker].is_frozen = true }
+
+// Returns the worker's session, if it's in a state to say anything.
+fn World.voice_of(self, worker: Name) -> Session? {
+  fake = try @workers.get(worker)
+  if fake.is_frozen { none } else { fake.session }
 }
 
 // A worker's reply is the message itself.
 fn World.answer(edit self, worker: Name, index: Size) {
-  edit fake = @workers.get(worker) else return
+  session = @voice_of(worker) else return
+  edit fake = @workers[worker]
   if index >= fake.jobs.size { return }
   job = fake.jobs.remove(index)
-  @answered[(job.machine, worker)] = Clock.monotonic()
-  @board.answer(edit @tx, fake.session, job.id, job.payload)
+  fake.answers.push((job.machine, Clock.monotonic()))
+  @hear(worker)
+  @board.answer(edit @tx, session, job.id, job.payload)
 }
 
 // Sends a worker its orders, but only if its connection would have been woken.
@@ -91,7 +122,10 @@ fn World.deliver(edit self, worker: Name, is_woken: Bool = false) {
         expect tries <= if worker == "lab" { 1 } else { @board.plan.handfuls[job.machine].size }
         @workers[worker].jobs.push(job)
       }
-      :ping => @board.pong(session)
+      :ping => if not @workers[worker].is_frozen {
+        @hear(worker)
+        @board.pong(session)
+      }
       :bye => {
         expect @workers[worker].jobs.is_empty()
         @workers.swap_remove(worker)
@@ -107,10 +141,19 @@ fn World.wait(edit self, time: Duration) {
   for worker in @workers.keys() {
     if not @board.is_linked(@workers[worker].session) { @forget(worker) }
   }
+
+  for machine in @cleared { expect @board.inquiry.failures_of(machine).is_empty() }
 }
 
 // Collects the machines' answers, and checks the rules.
 fn World.check(edit self) {
+  // A verdict strikes out the failures that it explains.
+  if replace(edit @quarantine_edits, @board.quarantine_edits) != @quarantine_edits {
+    @blamed.clear()
+  }
+
+  for (machine, worker) in @blamed { expect @board.inquiry.failures_of(machine).has(worker) }
+
   for machine in machine_names {
     edit fake = @machines[machine]
     if @board.take_outcome(fake.session) is some(outcome) {
@@ -119,6 +162,10 @@ fn World.check(edit self) {
     }
 
     expect fake.awaits is none or @board.is_busy(fake.session)
+    for worker, _ in @board.inquiry.failures_of(machine) {
+      expect @failed_under.has((machine, worker))
+    }
+
     if @board.quarantines.has(machine) {
       expect worker_names.count(worker => @failed_under.has((machine, worker))) >= 2
     }
@@ -169,7 +216,8 @@ fn World.take_step(edit self, step: Step) {
       @deliver(worker)
       if @workers.get(worker) is some(fake) and not fake.jobs.is_empty() { @crash(worker) }
     }
-    :bye(i) => if @workers.get(all_workers[i])?.session is some(session) {
+    :bye(i) => if @voice_of(all_workers[i]) is some(session) {
+      @hear(all_workers[i])
       @board.begin_leaving(edit @tx, session)
       @deliver(all_workers[i], is_woken: true)
     }
@@ -200,7 +248,7 @@ test "whatever happens, traffic is confined, quarantine has evidence, and each m
 }
 
 // How m0's messages bring a worker down.
-type Poison = crash | hang | crash_after_answering
+type Poison = crash | hang | crash_after_answering | hang_after_answering
 
 // Runs 300 ms, in which workers restart, and answer all that they can.
 fn World.run_poisoned(edit self, poison: Poison, edit doomed: Set<Name>) {
@@ -210,12 +258,17 @@ fn World.run_poisoned(edit self, poison: Poison, edit doomed: Set<Name>) {
   for worker in all_workers {
     @start(worker)
     @deliver(worker)
-    while @workers.get(worker)?.jobs.first()?.machine is some(machine) {
+    while @voice_of(worker) is not none
+        and @workers[worker].jobs.first()?.machine is some(machine) {
       if machine == "m0" {
         match poison {
           :crash => @crash(worker)
           :hang => break
           :crash_after_answering => { doomed.add(worker) }
+          :hang_after_answering => {
+            @answer(worker, 0)
+            @freeze(worker)
+          }
         }
       }
 
@@ -259,7 +312,7 @@ test "a culprit is caught, though the bystanders at its two workers keep changin
 type Tenths = Int where 0 <= it <= 10
 
 // What one of m0's messages does to its worker. One that's stuck still answers the other machines.
-type Harm = crash | stick | crash_after_answering(Tenths)
+type Harm = crash | stick | crash_after_answering(Tenths) | hang_after_answering(Tenths)
 
 // A worker is named by the machine whose job it was last sent, so that most moves do something.
 type Move =
@@ -278,6 +331,7 @@ type Siege {
   ticks: Int = 0,
   latest_jobs: Map<Name, (Name, Int)> = Map(),  // for each machine, the worker and the job's id
   fuses: Map<Int, Int> = Map(),  // for a worker's session, the tick at which it crashes
+  frosts: Map<Int, Int> = Map(),  // the same for when it freezes
 }
 
 fn Siege.harm(self) -> Harm {
@@ -302,6 +356,7 @@ fn Siege.settle(edit self) {
         }
       }
 
+      if @frosts.get(fake.session.id) is some(tick) and tick <= @ticks { @world.freeze(worker) }
       if is_doomed {
         @world.crash(worker)
         is_settled = false
@@ -327,8 +382,11 @@ fn Siege.answer(edit self, machine: Name) {
   fake = @world.workers.get(worker) else return
   index = fake.jobs.find_where(job => job.id == id) else return
   if machine == "m0" {
-    :crash_after_answering(delay) = @harm() else return
-    _ = @fuses.get_or_insert(fake.session.id, @ticks + delay)
+    match @harm() {
+      :crash_after_answering(delay) => _ = @fuses.get_or_insert(fake.session.id, @ticks + delay)
+      :hang_after_answering(delay) => _ = @frosts.get_or_insert(fake.session.id, @ticks + delay)
+      :crash | :stick => return
+    }
   }
 
   @world.answer(worker, index)
@@ -389,7 +447,7 @@ table Pool | worker_count: Size | handful_size: Size | overlap_limit: Size {
   wide     | 6                  | 4                  | 2
 }
 
-test "the culprit alone is quarantined, though workers answer out of turn, leave, stay down or crash late" (
+test "the culprit alone is quarantined, though workers answer out of turn, leave, stay down, or crash or hang late" (
   pool: Pool,
   harms: List<Harm>,
   moves: List<Move>,
