@@ -1,16 +1,17 @@
 # Notes
 
 ## Open questions
-- **Should a machine be blamed when a worker hangs just after answering it?** It isn't, unless it sends that worker another message before the timeout. The failure is dated from when the relay notices, so such a machine can go on hanging its own handful, and those who come next become suspects. A worker whose host dies without closing the socket looks the same. The alternative is to ping a worker a second after its answers, and keep those machines with it until it responds, which costs more pings.
+- **Does `--patience` run while a machine waits in line for the worker that it's still talking to?** It doesn't, just as it didn't for one that's leaving. Otherwise a short patience would fail a bystander's message because one worker froze, while the rest of its handful was idle. So `FAILED no-worker` can come up to `--timeout` and two seconds later than `--patience` alone would say.
 
 ## Rules that must always hold
 1. A machine's messages go only to the workers in its handful, even on retries. While it's in quarantine they go only to the test worker, which gets nobody else's.
 2. No two handfuls share more workers than the limit, unless operators are warned about both machines.
 3. No machine is quarantined unless at least two different workers failed while it was talking to them.
-4. A machine that crashes whatever it talks to ends up in quarantine, and its crashes alone put no other machine there.
+4. A machine that crashes or hangs each worker, before the answer or within a second after it, ends up in quarantine, and that alone puts no other machine there.
 5. While it stays connected, a machine gets exactly one answer to each message, in order, with no CR in it, and never another machine's.
 6. When an operator asks who is exposed to a machine, everyone who shares a worker with it is listed.
 7. A restart doesn't reshuffle the handfuls, or undo a quarantine that has been saved.
+8. A worker that answers its jobs and pings in time never fails, however slow it is.
 
 ## Other rules
 - A name is 1 to 63 letters, digits, `-`, `_` or `.`, and has one role. The relay exits with 2 if the roster breaks that, has too few workers for a handful, or hasn't exactly one test worker.
@@ -29,11 +30,11 @@
 - A reply with a CR in it counts as the worker's answer in every way but one: the machine gets `FAILED bad-reply`. So it can clear a suspect, and it counts in `test-answers`.
 - A machine's newer connection replaces its older one, which gets `ERR replaced`, or is reset if it isn't reading. A message that was under way is still delivered, as it is if the machine hangs up, but its reply is dropped.
 - A machine that hangs up keeps its slot until its message ends. A caller's role isn't known until it signs in, so until then any caller can hold a slot that's kept for a worker.
-- A worker's time to answer a job starts once it has answered all of its earlier ones, so a worker that's only slow doesn't fail.
-- A worker is pinged when it has been idle for half of `--timeout`, and before it's given a suspect's message for the first time since that suspect's last failure.
-- A worker that fails more than a second after its last answer to a machine isn't evidence against that machine.
-- A machine talks to one worker at a time. So if the worker that has just answered it is leaving, its next message waits until that has left or the second is over. That wait doesn't count toward `--patience`.
-- A worker that leaves within a second of its answer doesn't clear a suspect.
+- A worker's time to answer a job or a ping starts once it has answered all the jobs and pings that it was sent earlier.
+- A worker is pinged when it has been idle for half of `--timeout`, and before it's given a suspect's message for the first time since that suspect's last failure. It's also pinged if it hasn't been heard from a second after an answer, even if it's busy or leaving. So if it answers pings at once, the machine's talk with it is over within 1.5 seconds.
+- A worker has one ping at a time, and gets no new job while that's the oldest thing that it has to answer.
+- A machine talks to one worker at a time. So while it's still talking to the one that last answered it, its next message goes to no other, even if that one is busy, frozen or leaving. That wait doesn't count toward `--patience`.
+- A worker that leaves without being heard from a second after its answer doesn't clear a suspect.
 - A worker that the relay cuts off because it's out of memory or shutting down hasn't failed. Each of its jobs still loses a try.
 - A restart forgets the suspects, and the messages that were under way. At SIGTERM, workers get a few seconds to finish the jobs that they have.
 - A caller is disconnected if it takes 10 seconds to begin signing in or is silent for a minute partway through a line, and an operator after an idle hour.

@@ -4,7 +4,7 @@ part calls, links, quarantine, routing
 
 import shared_state { Queue, SharedState, Table, Tx, Visitor }
 import tasks
-import ./inquiry { aftermath, Inquiry, Quarantine, Verdict }
+import ./inquiry { aftermath, Contact, Inquiry, Quarantine, Verdict }
 import ./plan { Plan }
 import ./roster { Name }
 
@@ -28,7 +28,7 @@ pub type Board {
   seats: Table<Name, Seat> = Table(),  // the machines that are connected
   calls: Table<Name, Call> = Table(),  // A machine has one at a time, which keeps them in order.
   links: Table<Name, Link> = Table(),  // the workers that are connected
-  contacts: Table<Name, Contact> = Table(),  // the machines that were answered a moment ago
+  contacts: Table<Name, Contact> = Table(),  // the answers that a worker has yet to survive
   pub readonly inquiry: Inquiry = Inquiry(),
   pub readonly quarantines: Table<Name, Quarantine> = Table(),
   pub readonly trials: Table<Name, Trial> = Table(),  // for each machine in quarantine
@@ -95,7 +95,7 @@ pub type Board {
       if @is_with(machine, worker) { (old self).is_with(machine, worker) }
     }
   }
-  // It stays with it until the worker has gone, or the second after its answer is over.
+  // It stays with it until the worker has gone, or is heard from a second after its answer.
   claim every method except [connect_worker, tick, expire_contacts] { @keeps_company(old self) }
   // Meanwhile it's sent to no other.
   claim every machine: Name {
@@ -214,7 +214,9 @@ fn Board.tick(edit self, edit tx: Tx) {
   now = Clock.monotonic()
   @time_workers(edit tx, now)
   @expire_calls(edit tx, now)
-  @expire_contacts(now)
+  @expire_contacts()
+  @clear_harmless()
+  @doubt_silent_workers(edit tx, now)
   @place_unplaced(edit tx)  // A tied suspect's turn may have come.
 }
 
@@ -234,7 +236,7 @@ fn Board.time_workers(edit self, edit tx: Tx, now: MonotonicTime) {
   // Time only makes a worker fail if it has owed an answer for the whole timeout.
   claim before Board.fail_worker(board, _, worker) {
     board.links.get(worker) is some(link)
-      and (link.is_pinged or link.held.size > 0)
+      and (link.ping is not none or link.held.size > 0)
       and now - link.timer_start >= board.timeouts.answer
   }
 
@@ -260,6 +262,13 @@ fn Board.time_workers(edit self, edit tx: Tx, now: MonotonicTime) {
 fn Board.expire_calls(edit self, edit tx: Tx, now: MonotonicTime) {
   claim @has_only_moved_calls(old self)
 
+  // Waiting for a bond to end doesn't use up the machine's patience.
+  bound = @calls.keys_where((machine, call) => {
+    call.place is not :held(_, _) and @bond(machine) is not none
+  })
+
+  for machine in bound { @calls.at_to_edit(machine).waiting_since = now }
+
   expired = @calls.keys_where((_, call) => {
     call.place is not :held(_, _) and now - call.waiting_since >= @timeouts.patience
   })
@@ -272,20 +281,20 @@ fn Board.expire_calls(edit self, edit tx: Tx, now: MonotonicTime) {
   }
 }
 
-fn Board.expire_contacts(edit self, now: MonotonicTime) {
+fn Board.expire_contacts(edit self) {
   claim identical(@links, old @links)
 
-  // An answer is remembered for the whole second.
+  // An answer is remembered until its worker has been heard from a second later.
   claim every machine: Name {
     identical(@contacts.get(machine), (old @contacts).get(machine))
       or (not @contacts.has(machine)
         and (old @contacts).get(machine) is some(contact)
-        and now - contact.answered_at > 1s)
+        and @has_outlived(contact))
   }
 
-  expired = @contacts.keys_where((_, contact) => now - contact.answered_at > aftermath)
+  expired = @contacts.keys_where((_, contact) => is_survived(contact, @links))
   prove every machine in expired {
-    @contacts.get(machine) is some(contact) and now - contact.answered_at > 1s
+    @contacts.get(machine) is some(contact) and @has_outlived(contact)
   }
 
   for machine in expired {
@@ -296,8 +305,28 @@ fn Board.expire_contacts(edit self, now: MonotonicTime) {
 
     @contacts.remove(machine)
   }
+}
 
-  @inquiry.clear_harmless(now)
+// Call this before a worker goes, too, since what was heard from it goes with it.
+fn Board.clear_harmless(edit self) {
+  @inquiry.clear_harmless(contact => is_survived(contact, @links))
+}
+
+// A worker that hasn't been heard from a second after an answer is pinged, even if it's busy.
+fn Board.doubt_silent_workers(edit self, edit tx: Tx, now: MonotonicTime) {
+  var silent = Set<Name>()
+  @contacts.each((_, contact) => if now - contact.answered_at > aftermath {
+    silent.add(contact.worker)
+  })
+
+  @inquiry.each_answer(contact => if now - contact.answered_at > aftermath {
+    silent.add(contact.worker)
+  })
+
+  for worker in silent.keys().sorted() {
+    @links.at_to_edit(worker).is_in_doubt = true
+    @alert(edit tx, worker)
+  }
 }
 
 // Pinging an idle worker finds out that it's gone before a message is lost on it.

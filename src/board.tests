@@ -474,11 +474,23 @@ test "a culprit isn't cleared by a worker that left before it could crash" {
   besiege(:pair, [:crash_after_answering(0)], moves, 0)
 }
 
-test "a crash is evidence up to a second after the answer, and no longer" {
+test "a crash is evidence until the worker has been heard from a second after the answer, however late it comes" {
   var world = World(3, Limits { handful_size: 3, overlap_limit: 1 })
-  for step in [Step.send(0), :deliver(0), :answer(0, 0)] { world.take_step(step) }
-  (delay, expected) = each((1000ms, 1), (1001ms, 0))
-  if each(true, false) { world.wait(delay) } else { _ = tasks.sleep(delay) }
+  for worker in ["w1", "w2"] { world.crash(worker) }
+  for step in [Step.send(0), :send(1), :send(2), :deliver(0), :answer(0, 0)] {
+    world.take_step(step)
+  }
+
+  (delay, is_evidence) = each((999ms, true), (1000ms, false))
+  _ = tasks.sleep(delay)
+  session = world.workers["w0"].session
+  match each("DONE", "PONG", "BYE") {
+    "DONE" => world.answer("w0", 0)
+    "PONG" => world.board.pong(session)
+    else => world.board.begin_leaving(edit world.tx, session)
+  }
+
+  if each(true, false) { world.wait(5s) }
   world.crash("w0")
-  expect world.board.inquiry.failures_of("m0").size == expected
+  expect world.board.inquiry.failures_of("m0").has("w0") == is_evidence
 }

@@ -5,8 +5,12 @@ import shared_state { Table, Visitor }
 import server/store
 import ./roster { Name }
 
-// A crash may come just after an answer. So a machine is still talking to the worker for this long.
+// A worker may crash or hang just after an answer. It has survived one only once it's heard from
+// this much later, and until then the machine is still talking to it.
 pub const aftermath = 1s
+
+// A worker's answer to a machine.
+pub data Contact { worker: Name, answered_at: MonotonicTime }
 
 // The workers that failed while a machine was talking to them, each with its latest failure. One
 // worker may just be flaky, so it counts once however often it fails.
@@ -23,9 +27,9 @@ pub data Verdict { machine: Name, quarantine: Quarantine }
 
 data Suspect {
   failures: Failures,
-  strikes: Int,                        // how many failures it was at, counting repeats
-  latest: Int,                         // the number of its latest failure
-  answered_at: MonotonicTime? = none,  // when it was first answered after that
+  strikes: Int,             // how many failures it was at, counting repeats
+  latest: Int,              // the number of its latest failure
+  answer: Contact? = none,  // its first after that
 }
 
 pub type Inquiry { suspects: Table<Name, Suspect> = Table(), pub readonly failure_count: Int = 0 }
@@ -168,17 +172,22 @@ fn Inquiry.strike_out(edit self, explained: Failures) {
   }
 }
 
-pub fn Inquiry.record_answer(edit self, machine: Name, now: MonotonicTime) {
+pub fn Inquiry.record_answer(edit self, machine: Name, contact: Contact) {
   edit suspect = @suspects.get_to_edit(machine) else return
-  suspect.answered_at = suspect.answered_at else now
+  if suspect.answer is none { suspect.answer = contact }
 }
 
 pub fn Inquiry.forget_answer(edit self, machine: Name) {
   edit suspect = @suspects.get_to_edit(machine) else return
-  suspect.answered_at = none
+  suspect.answer = none
+}
+
+// Visits the answers that would clear a suspect, if their workers survived them.
+pub fn Inquiry.each_answer(self, visit: fn(Contact)) {
+  @suspects.each((_, suspect) => if suspect.answer is some(contact) { visit(contact) })
 }
 
 // Clears each suspect whose worker has answered it and survived.
-pub fn Inquiry.clear_harmless(edit self, now: MonotonicTime) {
-  @suspects.retain((_, suspect) => not (suspect.answered_at is some(at) and now - at > aftermath))
+pub fn Inquiry.clear_harmless(edit self, is_survived: fn(Contact) -> Bool) {
+  @suspects.retain((_, suspect) => not (suspect.answer is some(contact) and is_survived(contact)))
 }

@@ -1,5 +1,7 @@
 const start = MonotonicTime.distant_past()
 
+fn answer_at(at: MonotonicTime) -> Contact { Contact { worker: "w2", answered_at: at } }
+
 // Returns the machine to quarantine.
 fn Inquiry.crash(edit self, worker: Name, talkers: [Name]) -> Name? {
   @record_failure(worker, Set.of(talkers), Moment.epoch())?.machine
@@ -54,12 +56,12 @@ test "a failure that has been explained isn't held against a bystander" {
 test "a suspect is cleared once a worker has answered it and survived" {
   var inquiry = Inquiry()
   _ = inquiry.crash("w1", ["a", "silent"])
-  inquiry.record_answer("a", start)
-  inquiry.record_answer("a", start + 900ms)
-  inquiry.clear_harmless(start + 1s)
+  inquiry.record_answer("a", answer_at(start))
+  inquiry.record_answer("a", answer_at(start + 900ms))
+  inquiry.clear_harmless(_ => false)
   expect inquiry.failures_of("a").size == 1
 
-  inquiry.clear_harmless(start + 1001ms)
+  inquiry.clear_harmless(contact => contact == answer_at(start))
   expect inquiry.failures_of("a").is_empty()
   expect inquiry.failures_of("silent").size == 1
 }
@@ -67,9 +69,9 @@ test "a suspect is cleared once a worker has answered it and survived" {
 test "an answer doesn't clear a suspect if its worker then fails" {
   var inquiry = Inquiry()
   _ = inquiry.crash("w1", ["a"])
-  inquiry.record_answer("a", start)
+  inquiry.record_answer("a", answer_at(start))
   _ = inquiry.crash("w1", ["a"])
-  inquiry.clear_harmless(start + 1h)
+  inquiry.clear_harmless(_ => true)
   expect inquiry.failures_of("a").size == 1
 }
 

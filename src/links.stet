@@ -3,18 +3,25 @@ part of board
 
 data Ticket { machine: Name, job: Int }
 
-data Contact { worker: Name, answered_at: MonotonicTime }
+// A ping takes its turn among a worker's jobs, so that it's timed as they are.
+data Ping {
+  jobs_ahead: Size,    // how many of the jobs that the worker holds were sent before it
+  failure_count: Int,  // the inquiry's, when it was sent
+}
 
 data Link {
   session: Int,
   timer_start: MonotonicTime,  // when it came to owe its oldest answer, or last owed one
-  is_pinged: Bool = false,  // It gets no jobs until it answers.
-  checked_after: Int,  // the inquiry's `failure_count` when it dialed in, or was last pinged
-  on_trial: Name? = none,  // the last tied suspect that was sent its way
+  heard_at: MonotonicTime,     // when it dialed in, or last sent DONE, PONG or BYE
+  is_in_doubt: Bool = false,   // Hearing from it now would show that it has survived an answer.
+  ping: Ping? = none,          // sent, and not yet answered
+  // the inquiry's `failure_count` when it dialed in, or at its last answered ping
+  checked_after: Int,
+  on_trial: Name? = none,         // the last tied suspect that was sent its way
   line: Queue<Ticket> = Queue(),  // not yet sent, and perhaps given up on
-  held: List<Ticket> = [],  // sent, and not yet answered
-  has_news: Bool = false,  // Its connection should ask for the next order.
-  is_leaving: Bool = false,  // It has said goodbye, and takes no more jobs.
+  held: List<Ticket> = [],        // sent, and not yet answered
+  has_news: Bool = false,         // Its connection should ask for the next order.
+  is_leaving: Bool = false,       // It has said goodbye, and takes no more jobs.
 }
 
 fn Link.visit_tables(edit self, edit visitor: Visitor) { @line.visit(edit visitor) }
@@ -23,7 +30,20 @@ fn Link.load(self) -> Int { @line.size() + @held.size }
 
 fn Link.has_left(self) -> Bool { @is_leaving and @held.is_empty() }
 
-fn Link.owes_answer(self) -> Bool { @is_pinged or not @held.is_empty() }
+fn Link.owes_answer(self) -> Bool { @ping is not none or not @held.is_empty() }
+
+fn Link.owes_ping_first(self) -> Bool { @ping?.jobs_ahead == 0 }
+
+// Call this for each DONE, PONG or BYE.
+fn Link.hear(edit self, now: MonotonicTime) {
+  @heard_at = now
+  @is_in_doubt = false
+}
+
+// Whether a worker has been heard from a second or more after this answer of its.
+fn is_survived(contact: Contact, links: Table<Name, Link>) -> Bool {
+  links.get(contact.worker) is some(link) and link.heard_at - contact.answered_at >= aftermath
+}
 
 // Call this before sending anything that needs an answer.
 fn Link.expect_answer(edit self) {
@@ -41,9 +61,11 @@ pub fn Board.connect_worker(edit self, edit tx: Tx, worker: Name) -> Session {
 
   if @links.has(worker) { @fail_worker(edit tx, worker) }
   id = @new_id()
+  now = Clock.monotonic()
   @links.put(worker, Link {
     session: id,
-    timer_start: Clock.monotonic(),
+    timer_start: now,
+    heard_at: now,
     checked_after: @inquiry.failure_count,
   })
 
@@ -63,8 +85,10 @@ pub fn Board.disconnect_worker(edit self, edit tx: Tx, session: Session, is_excu
 
   if not @is_linked(session) { return }
   if is_excused or @links.at(session.name).has_left() {
+    @clear_harmless()
+
     // It didn't stay long enough to show that these are harmless.
-    for machine in @talkers(session.name, Clock.monotonic()) { @inquiry.forget_answer(machine) }
+    for machine in @talkers(session.name) { @inquiry.forget_answer(machine) }
     @drop_worker(edit tx, session.name)
   } else {
     @fail_worker(edit tx, session.name)
@@ -139,13 +163,13 @@ pub fn Board.next_order(edit self, session: Session) -> Order? {
   worker = session.name
   @links.at_to_edit(worker).has_news = false
   link = @links.at(worker)
-  if link.is_leaving {
-    return if link.has_left() { :bye } else { none }
-  }
+  if link.has_left() { return :bye }
+  if link.is_in_doubt and link.ping is none { return @ping(worker) }
+  if link.is_leaving { return none }
 
   // The test worker has one job at a time, so that few messages are lost when it crashes.
   room = if worker == @test_worker { 1 } else { max_jobs }
-  if link.is_pinged or link.held.size >= room { return none }
+  if link.owes_ping_first() or link.held.size >= room { return none }
 
   while @links.at_to_edit(worker).line.pop_front() is some(ticket) {
     invariant @has_only_moved_calls(old self)
@@ -153,7 +177,7 @@ pub fn Board.next_order(edit self, session: Session) -> Order? {
     if @calls.get(ticket.machine)?.place != :queued(worker, ticket.job) { continue }
     if @is_checked_for(worker, ticket.machine) { return :job(@hand_over(worker, ticket)) }
     @links.at_to_edit(worker).line.push_front(ticket)
-    return @ping(worker)
+    return if @links.at(worker).ping is none { @ping(worker) } else { none }
   }
 
   if @is_due_a_ping(@links.at(worker)) { @ping(worker) } else { none }
@@ -172,8 +196,7 @@ fn Board.ping(edit self, worker: Name) -> Order {
 
   edit link = @links.at_to_edit(worker)
   link.expect_answer()
-  link.is_pinged = true
-  link.checked_after = @inquiry.failure_count
+  link.ping = Ping { jobs_ahead: link.held.size, failure_count: @inquiry.failure_count }
   :ping
 }
 
@@ -223,12 +246,17 @@ pub fn Board.answer(edit self, edit tx: Tx, session: Session, job: Int, take rep
   at = link.held.find_where(ticket => ticket.job == job) else fail UnknownJob {}
   ticket = link.held.remove(at)
 
-  // Timing each job from when it was sent would make a worker that's only busy look stuck.
   now = Clock.monotonic()
-  if at == 0 { link.timer_start = now }
+  link.hear(now)
+
+  // Timing each job from when it was sent would make a worker that's only busy look stuck.
+  if at == 0 and not link.owes_ping_first() { link.timer_start = now }
+  if edit link.ping is some(ping) and at < ping.jobs_ahead { ping.jobs_ahead -= 1 }
+
   @calls.at_to_edit(ticket.machine).place = :unplaced
-  @contacts.put(ticket.machine, Contact { worker: session.name, answered_at: now })
-  @inquiry.record_answer(ticket.machine, now)
+  contact = Contact { worker: session.name, answered_at: now }
+  @contacts.put(ticket.machine, contact)
+  @inquiry.record_answer(ticket.machine, contact)
   if edit @trials.get_to_edit(ticket.machine) is some(trial) { trial.answers += 1 }
   @finish(edit tx, ticket.machine, :reply(reply))
 }
@@ -236,15 +264,19 @@ pub fn Board.answer(edit self, edit tx: Tx, session: Session, job: Int, take rep
 pub fn Board.pong(edit self, session: Session) {
   if not @is_linked(session) { return }
   edit link = @links.at_to_edit(session.name)
-  if link.is_pinged and link.held.is_empty() { link.timer_start = Clock.monotonic() }
-  link.is_pinged = false
+  now = Clock.monotonic()
+  link.hear(now)
+  if link.owes_ping_first() { link.timer_start = now }
+  if link.ping.take() is some(ping) { link.checked_after = ping.failure_count }
 }
 
 // The worker still has to answer the jobs that it holds. Otherwise a message that made workers exit
 // politely could go around for ever.
 pub fn Board.begin_leaving(edit self, edit tx: Tx, session: Session) {
   if not @is_linked(session) { return }
-  @links.at_to_edit(session.name).is_leaving = true
+  edit link = @links.at_to_edit(session.name)
+  link.hear(Clock.monotonic())
+  link.is_leaving = true
   @empty_line(edit tx, session.name)
 }
 
@@ -257,12 +289,9 @@ fn Board.fail_worker(edit self, edit tx: Tx, worker: Name) {
 
   // **Witnesses.** The inquiry is told of exactly the machines that were talking to this worker.
   claim before Inquiry.record_failure(_, failed, talkers, _) {
-    failed == worker
-      and any Clock.monotonic() returned now {
-        every machine: Name {
-          talkers.has(machine) == (old self).is_talking(machine, worker, now)
-        }
-      }
+    failed == worker and every machine: Name {
+      talkers.has(machine) == (old self).is_talking(machine, worker)
+    }
   }
 
   claim (Inquiry.record_failure called) == (worker != @test_worker)
@@ -279,7 +308,8 @@ fn Board.fail_worker(edit self, edit tx: Tx, worker: Name) {
       or any Inquiry.record_failure(_, _, _, _) returned found { found?.machine == machine }
   }
 
-  talkers = @talkers(worker, Clock.monotonic())
+  @clear_harmless()
+  talkers = @talkers(worker)
   tx.log_after_commit("worker {worker} failed, while talking to {talkers.size} machines")
   if worker == @test_worker {
     for machine in talkers {
@@ -305,14 +335,18 @@ spec fn Board.holds(self, worker: Name, machine: Name) -> Bool {
   @links.get(worker) is some(link) and any ticket in link.held { ticket.machine == machine }
 }
 
-spec fn Board.is_talking(self, machine: Name, worker: Name, now: MonotonicTime) -> Bool {
+spec fn Board.is_talking(self, machine: Name, worker: Name) -> Bool {
   @holds(worker, machine)
     or (@contacts.get(machine) is some(contact)
       and contact.worker == worker
-      and now - contact.answered_at <= 1s)
+      and not @has_outlived(contact))
 }
 
-// The same without the time, which only matters until the next tick.
+spec fn Board.has_outlived(self, contact: Contact) -> Bool {
+  @links.get(contact.worker) is some(link) and link.heard_at - contact.answered_at >= 1s
+}
+
+// The same as talking, except that it lasts until the next tick.
 spec fn Board.is_with(self, machine: Name, worker: Name) -> Bool {
   @holds(worker, machine) or @contacts.get(machine)?.worker == worker
 }
@@ -326,22 +360,22 @@ spec fn Board.keeps_company(self, before: Board) -> Bool {
   }
 }
 
-// The machines whose jobs a worker holds, or has just answered.
-fn Board.talkers(self, worker: Name, now: MonotonicTime) -> Set<Name> {
-  claim every machine: Name { result.has(machine) == @is_talking(machine, worker, now) }
+// The machines whose jobs a worker holds, or has answered without being heard from a second later.
+fn Board.talkers(self, worker: Name) -> Set<Name> {
+  claim every machine: Name { result.has(machine) == @is_talking(machine, worker) }
 
   just_answered = @contacts.keys_where((_, contact) => {
-    contact.worker == worker and now - contact.answered_at <= aftermath
+    contact.worker == worker and not is_survived(contact, @links)
   })
 
   held = @links.at(worker).held.map(ticket => ticket.machine)
-  prove every machine in just_answered { @is_talking(machine, worker, now) }
+  prove every machine in just_answered { @is_talking(machine, worker) }
   prove every machine in held { @holds(worker, machine) }
   prove every ticket in @links.at(worker).held { held.has(ticket.machine) }
   prove every machine: Name {
     if @contacts.get(machine) is some(contact)
         and contact.worker == worker
-        and now - contact.answered_at <= 1s {
+        and not @has_outlived(contact) {
       just_answered.has(machine)
     }
   }

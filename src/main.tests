@@ -510,7 +510,7 @@ test "a machine that's unlucky twice isn't quarantined, if it was harmless in be
       _ = crash_one_of(workers_up_to(3))
       only_job_at(workers_up_to(3)).finish("noted")
       expect hear("m1") == "REPLY noted"
-      wait(2s)
+      stand_by(workers_up_to(3), 2s)
       expect status_of("m1") == "ok"
     }
   })
@@ -555,11 +555,18 @@ test "a machine stays with a leaving worker that has just answered it, and is bl
   })
 }
 
-test "a machine moves on once its worker has left or a second has passed, however short its patience" {
+test "a machine moves on once its worker has left or is heard from a second later, however short its patience" {
   with_relay(2, 3, () => {
     start(arguments.map(argument => Text(argument)) + ["--patience", "1s"])
     last_job = send_past_a_leaving_worker()
-    if each(true, false) { expect say("w1", "DONE {last_job.id} noted") == "BYE" } else { wait(1s) }
+    if each(true, false) {
+      expect say("w1", "DONE {last_job.id} noted") == "BYE"
+    } else {
+      wait(each(1s, 5s))
+      expect hear("w1") == "PING" and jobs_at(["w2"]).is_empty()
+      tell("w1", "PONG")
+      wait(100ms)
+    }
 
     expect only_job_at(["w2"]).message == "next"
   })
@@ -852,7 +859,7 @@ test "a message fails when its handful is down, though other workers are idle" {
   })
 }
 
-test "a worker that sits on a job is dropped, even if it answers others" {
+test "a worker that sits on a job is dropped, even if it answers others and its pings" {
   with_timeout("10s", 2, 3, () => {
     dial_all(["w1", "m1", "m2"])
     tell("m1", "stuck")
@@ -860,7 +867,10 @@ test "a worker that sits on a job is dropped, even if it answers others" {
     wait(8s)
     tell("m2", "quick")
     only_job_at(["w1"]).finish("noted")
-    wait(2s)
+    wait(1200ms)
+    expect hear("w1") == "PING"
+    tell("w1", "PONG")
+    wait(600ms)
     expect hear("w1") == "ERR dropped"
     expect say("w2", "HELLO {token_of("w2")}").ends_with(" m1 stuck")
   })
@@ -870,11 +880,15 @@ test "a worker that's only slow isn't dropped" {
   with_timeout("10s", 3, 3, () => {
     dial_all(["w1", "m1", "m2", "m3"])
     for machine in ["m1", "m2", "m3"] { tell(machine, "status") }
-    for job in jobs_at(["w1"]) {
+    for i, job in jobs_at(["w1"]) {
       wait(8s)
-      job.finish("noted")
+      expect say("w1", "DONE {job.id} noted") == if i == 1 { "PING" } else { "" }
       expect hear(job.machine) == "REPLY noted"
     }
+
+    // It comes to the ping after the jobs that it was sent first.
+    wait(8s)
+    tell("w1", "PONG")
   })
 }
 

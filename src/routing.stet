@@ -72,8 +72,9 @@ pub fn Board.exposed_to(self, machine: Name) -> Map<Name, List<Name>> {
   exposed
 }
 
-// A machine stays with the worker that has just answered it, even if that's leaving and it has to
-// wait. So it endangers one worker at a time, and is there to be blamed if that one crashes.
+// A machine stays with the worker that last answered it until that's known to have survived, even
+// if it has to wait. So it endangers one worker at a time, and is there to be blamed if that one
+// fails.
 fn Board.bond(self, machine: Name) -> Contact? {
   contact = try @contacts.get(machine)
   if contact.worker == @test_worker { none } else { contact }
@@ -134,15 +135,7 @@ fn Board.place(edit self, edit tx: Tx, machine: Name) {
   claim @has_only_moved_calls(old self)
 
   @calls.at_to_edit(machine).place = :unplaced
-  worker = @choose_worker(machine) else {
-    // Waiting for a bond to end doesn't use up the machine's patience.
-    if @bond(machine) is some(bond) {
-      @calls.at_to_edit(machine).waiting_since = bond.answered_at + aftermath
-    }
-
-    return
-  }
-
+  worker = @choose_worker(machine) else return
   job = @new_id()
   @calls.at_to_edit(machine).place = :queued(worker, job)
   edit link = @links.at_to_edit(worker)
