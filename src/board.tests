@@ -475,8 +475,7 @@ test "a culprit isn't cleared by a worker that left before it could crash" {
 }
 
 test "a crash is evidence until the worker has been heard from a second after the answer, however late it comes" {
-  var world = World(3, Limits { handful_size: 3, overlap_limit: 1 })
-  for worker in ["w1", "w2"] { world.crash(worker) }
+  var world = World.with_one_worker()
   for step in [Step.send(0), :send(1), :send(2), :deliver(0), :answer(0, 0)] {
     world.take_step(step)
   }
@@ -493,4 +492,94 @@ test "a crash is evidence until the worker has been heard from a second after th
   if each(true, false) { world.wait(5s) }
   world.crash("w0")
   expect world.board.inquiry.failures_of("m0").has("w0") == is_evidence
+}
+
+// ## Slow workers
+
+// Returns a world in which only w0 is up.
+fn World.with_one_worker() -> World {
+  var world = World(3, Limits { handful_size: 3, overlap_limit: 1 })
+  for worker in ["w1", "w2"] { world.crash(worker) }
+  world
+}
+
+type Seconds = Int where 0 <= it <= 9
+
+// One thing that a worker does: who sends a message as it begins, and how long it takes.
+data Chore { senders: List<MachineIndex>, seconds: Seconds }
+
+test "a worker that takes its jobs and pings in turn, and answers each in time, never fails" (
+  chores: List<Chore>,
+) {
+  var world = World.with_one_worker(), inbox = Deque<Order>()
+  session = world.workers["w0"].session
+  for chore in chores.first_items(20) {
+    for i in chore.senders { world.send(machine_names[i]) }
+    for second in 0..=chore.seconds {
+      if second > 0 { world.wait(1050ms) }
+      while world.board.next_order(session) is some(order) { inbox.push_back(order) }
+    }
+
+    match inbox.pop_front() else continue {
+      :job(job) => world.board.answer(edit world.tx, session, job.id, job.payload)
+      :ping => world.board.pong(session)
+      :bye => panic("it never said goodbye")
+    }
+
+    expect world.board.is_linked(session)
+    world.check()
+  }
+}
+
+test "a busy worker gets jobs while a ping waits its turn, and fails if it then skips the ping" {
+  var world = World.with_one_worker()
+  session = world.workers["w0"].session
+  for step in [Step.send(0), :send(1), :deliver(0), :answer(0, 0), :wait(:long)] {
+    world.take_step(step)
+  }
+
+  expect world.board.next_order(session) is some(:ping)
+  for step in [Step.send(2), :deliver(0), :answer(0, 0), :send(3)] { world.take_step(step) }
+  expect world.workers["w0"].jobs.map(job => job.machine) == ["m2"]
+
+  world.wait(9s)
+  world.answer("w0", 0)
+  expect world.board.is_linked(session)
+  world.wait(1s)
+  expect not world.board.is_linked(session)
+}
+
+type Occupation = idle | busy | leaving
+type Millisecond = Int where 0 <= it < 100
+
+test "a machine's talk with a worker that answers pings at once is over within 1.5 seconds" (
+  occupation: Occupation,
+  first_tick: Millisecond,
+) {
+  var world = World.with_one_worker()
+  world.send("m0")
+  if occupation is not :idle { world.send("m1") }
+  world.deliver("w0")
+  if occupation is :leaving { world.take_step(:bye(0)) }
+  world.answer("w0", 0)
+  for tick in 0..15 {
+    world.wait(if tick == 0 { 1ms * first_tick } else { 100ms })
+    world.deliver("w0")
+  }
+
+  expect world.board.bond("m0") is none
+  world.crash("w0")
+  expect world.board.inquiry.failures_of("m0").is_empty()
+}
+
+test "a suspect is cleared by an answer, though the same worker is slow over its next message" {
+  var world = World.with_one_worker()
+  for step in [Step.send(0), :deliver(0), :crash(0), :start(0), :deliver(0), :answer(0, 0)] {
+    world.take_step(step)
+  }
+
+  for step in [Step.send(0), :deliver(0), :wait(:long)] { world.take_step(step) }
+  expect world.board.inquiry.failures_of("m0").size == 1
+  for step in [Step.deliver(0), :wait(:short)] { world.take_step(step) }
+  expect world.board.inquiry.failures_of("m0").is_empty()
 }

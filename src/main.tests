@@ -839,6 +839,34 @@ test "a bystander at a frozen worker is cleared, and the culprit alone is quaran
   })
 }
 
+test "a message waits out its machine's frozen worker, however short its patience, and then moves on" {
+  with_relay(1, 3, () => {
+    start(arguments.map(argument => Text(argument)) + ["--timeout", "4s", "--patience", "1s"])
+    dial_all(["olga", "m1", "w1"])
+    tell("m1", "status")
+    only_job_at(["w1"]).finish("noted")
+    dial("w2")
+    stand_by(["w2"], 1200ms)
+    expect say("m1", "next") == "REPLY noted"
+    stand_by(["w2"], 3s)
+    wait(1s)
+    only_job_at(["w2"]).finish("again")
+    expect hear("m1") == "REPLY again"
+  })
+}
+
+test "a worker's last word clears a suspect, if it comes a second after the answer" {
+  with_relay(1, 3, () => {
+    dial_all(["w1", "olga", "m1"])
+    tell("m1", "status")
+    close("w1")
+    dial_for_jobs("w2")[0].finish("noted")
+    wait(2s)
+    expect say("w2", each("BYE", "PONG\nnonsense")).starts_with("PING\n")
+    expect status_of("m1") == "ok"
+  })
+}
+
 // ## Time
 
 test "a message fails when its handful is down, though other workers are idle" {
