@@ -105,6 +105,12 @@ pub type Board {
       worker == contact.worker
     }
   }
+  // A worker is heard from only when it dials in, or sends DONE, PONG or BYE.
+  claim every method except [connect_worker, answer, pong, begin_leaving] {
+    every worker: Name {
+      if @links.get(worker) is some(link) { (old @links).get(worker)?.heard_at == link.heard_at }
+    }
+  }
   // Only a worker's failure adds evidence or a quarantine. These methods say which failure.
   claim every method except [
     connect_worker,
@@ -314,6 +320,8 @@ fn Board.clear_harmless(edit self) {
 
 // A worker that hasn't been heard from a second after an answer is pinged, even if it's busy.
 fn Board.doubt_silent_workers(edit self, edit tx: Tx, now: MonotonicTime) {
+  claim @has_only_moved_calls(old self)
+
   var silent = Set<Name>()
   @contacts.each((_, contact) => if now - contact.answered_at > aftermath {
     silent.add(contact.worker)

@@ -46,8 +46,18 @@ pub fn Board.release_all(edit self, edit tx: Tx) -> List<Name> {
     result.has(machine) == (old @quarantines).has(machine) and not @quarantines.has(machine)
   }
 
-  machines = @quarantines.keys().sorted()
-  for machine in machines { _ = @release(edit tx, machine) }
+  var machines = @quarantines.keys()
+  prove every machine: Name { machines.has(machine) == @quarantines.has(machine) }
+  machines.sort()
+  for i, machine in machines {
+    invariant @keeps_company(old self)
+    invariant every other: Name {
+      @quarantines.has(other) == ((old @quarantines).has(other) and not machines[..i].has(other))
+    }
+
+    _ = @release(edit tx, machine)
+  }
+
   machines
 }
 
