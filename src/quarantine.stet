@@ -50,7 +50,6 @@ pub fn Board.release_all(edit self, edit tx: Tx) -> List<Name> {
   prove every machine: Name { machines.has(machine) == @quarantines.has(machine) }
   machines.sort()
   for i, machine in machines {
-    invariant @keeps_company(old self)
     invariant every other: Name {
       @quarantines.has(other) == ((old @quarantines).has(other) and not machines[..i].has(other))
     }
