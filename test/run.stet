@@ -71,5 +71,8 @@ fn main() {
     )
   })
 
-  with_relay(port, options, () => check_listings(port))
+  with_relay(port, options, () => {
+    check_listings(port)
+    if ask(port, "RELEASE-ALL") != [culprit] { panic("the wrong machines were released") }
+  })
 }
