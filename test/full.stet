@@ -20,7 +20,8 @@ fn require_line(line: Str, expected: Str) {
 
 // Answers a worker's next job, and returns its machine and its message.
 fn answer_job(edit worker: Connection) -> (Text, Text) {
-  line = hear(edit worker)
+  var line = hear(edit worker)
+  while line == "PING" { line = say(edit worker, "PONG") }
   ["JOB", id, machine, message] = line.words().list() else panic("that isn't a job")
   worker.send("DONE {id} noted\n")
   worker.flush()
