@@ -1,21 +1,24 @@
 # Notes
 
 ## Open questions
-- **Does `--patience` run while a machine waits in line for the worker that it's still talking to?** It doesn't, just as it didn't for one that's leaving. Otherwise a short patience would fail a bystander's message because one worker froze, while the rest of its handful was idle. So `FAILED no-worker` can come up to `--timeout` and two seconds later than `--patience` alone would say.
+- **Has a worker failed if it dials in with a new token while its withdrawn connection still holds jobs?** It has, as whenever a worker dials in again, since the relay can't tell that from a crash and a restart. So a worker should wait for `BYE` before it dials in with its new token.
 
 ## Rules that must always hold
-1. A machine's messages go only to the workers in its handful, even on retries. While it's in quarantine they go only to the test worker, which gets nobody else's.
+1. A job goes only to a worker that's in its machine's handful when it's handed out, even on a retry. While the machine is in quarantine it goes only to the test worker, which gets nobody else's.
 2. No two handfuls share more workers than the limit, unless operators are warned about both machines.
 3. No machine is quarantined unless at least two different workers failed while it was talking to them.
 4. A machine that crashes or hangs each worker, before the answer or within a second after it, ends up in quarantine, and that alone puts no other machine there.
 5. While it stays connected, a machine gets exactly one answer to each message, in order, with no CR in it, and never another machine's.
 6. When an operator asks who is exposed to a machine, everyone who shares a worker with it is listed.
-7. A restart doesn't reshuffle the handfuls, or undo a quarantine that has been saved.
+7. A restart or a reload doesn't reshuffle the handfuls unless it's asked to, or undo a quarantine that has been saved.
 8. A worker that answers its jobs and pings in time never fails, however slow it is.
+9. A reload takes effect whole or not at all, and its handfuls are saved before they're used.
+10. Once a reload is answered `OK`, a withdrawn token signs nobody in, and its connections get no new job, message or command through.
+11. A reload by itself fails no worker, and forgets no suspect, quarantine or count. A machine whose token stays keeps its connection.
 
 ## Other rules
-- A name is 1 to 63 letters, digits, `-`, `_` or `.`, and has one role. The relay exits with 2 if the roster breaks that, has too few workers for a handful, or hasn't exactly one test worker.
-- Handfuls are drawn from all the workers in the roster, whether or not they have dialed in. So adding a machine or a worker takes a restart.
+- A name is 1 to 63 letters, digits, `-`, `_` or `.`, and has one role. A roster is bad if it breaks that, has too few workers for a handful, or hasn't exactly one test worker. A start then exits with 2, and a reload is refused.
+- Handfuls are drawn from all the workers in the roster, whether or not they have dialed in.
 - If no handful fits within the overlap limit, the machine gets one anyway, with a warning.
 - When a worker leaves the roster or `--handful` changes, each handful keeps as many of its workers as it can. One that shrinks keeps those whose names sort first, so the load is then uneven.
 - A machine is quarantined even if it may only have been unlucky: it's enough that two different workers fail under it with no harmless exchange in between, and that no other machine fits as well. Two culprits at once, or workers that are killed one after another, can do that to a bystander. Workers that crash on any message do it to every machine that speaks.
@@ -33,8 +36,14 @@
 - A worker's time to answer a job or a ping starts once it has answered all the jobs and pings that it was sent earlier.
 - A worker is pinged when it has been idle for half of `--timeout`, and before it's given a suspect's message for the first time since that suspect's last failure. It's also pinged if it hasn't been heard from a second after an answer, even if it's busy or leaving. So if it answers pings at once, the machine's talk with it is over within 1.5 seconds.
 - A worker has one ping at a time, and gets no new job while that's the oldest thing that it has to answer.
-- A machine talks to one worker at a time. So while it's still talking to the one that last answered it, its next message goes to no other, even if that one is busy, frozen or leaving. That wait doesn't count toward `--patience`.
+- A machine talks to one worker at a time. So while it's still talking to the one that last answered it, its next message goes to no other, even if that one is busy, frozen or leaving. That holds even if a reload has taken that worker out of its handful.
+- The wait for a machine's last worker doesn't count toward `--patience`, so `FAILED no-worker` can come up to `--timeout` and two seconds later than that alone would say.
 - A worker that leaves without being heard from a second after its answer doesn't clear a suspect.
 - A worker that the relay cuts off because it's out of memory or shutting down hasn't failed. Each of its jobs still loses a try.
+- A message goes by the token of the connection that sent it, even if that has since hung up or been replaced.
+- Putting a withdrawn token back lets it sign in again. It doesn't bring back a message that was dropped, or stop a worker from leaving.
+- A reload compares roles only with the roster that's in effect. So a name that one reload removes may have another role in the next.
+- A reload that's waiting its turn reads the file when that comes. It's dropped if its operator's token has been withdrawn by then.
+- A reload doesn't give a waiting message more patience or more tries.
 - A restart forgets the suspects, and the messages that were under way. At SIGTERM, workers get a few seconds to finish the jobs that they have.
 - A caller is disconnected if it takes 10 seconds to begin signing in or is silent for a minute partway through a line, and an operator after an idle hour.
