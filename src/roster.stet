@@ -1,10 +1,15 @@
 // Who may dial in. A caller's name and role come from its token, so a machine can't take a new name
 // to get out of quarantine, or use another's to get it blamed.
+import arrays
+import codec
 import error
 import io
 import net
+import sha256
 import server/auth_throttle
 import server/config
+
+const max_reads = 5
 
 pub type Name = Text where is_name(it)
 
@@ -21,58 +26,74 @@ pub table Role | number: Int | word: Str {
   operator     | 4           | "operator"
 }
 
-pub data Caller { name: Name, role: Role }
+pub type TokenHash = [u8; 32]
+
+// Who a connection signed in as, and with which of that name's tokens.
+pub data Caller { name: Name, role: Role, token_hash: TokenHash }
 
 pub type Roster {
-  tokens: config.Tokens,
-  callers: Map<Text, Caller>,
+  tokens: config.Tokens,  // These check a caller's token, but can't be asked about it later.
+  owners: Map<TokenHash, Name>,
+  roles: Map<Name, Role>,
   pub readonly test_worker: Name,
+  pub readonly staff_count: Int,  // how many names aren't machines'
 }
-  claim every name, caller in @callers { caller.name == name }
   claim @has_role(@test_worker, :test_worker)
 
-pub spec fn Roster.has_role(self, name: Name, role: Role) -> Bool {
-  @callers.get(name) is some(caller) and caller.role == role
+pub spec fn Roster.has_role(self, name: Name, role: Role) -> Bool { @roles.get(name) == role }
+
+pub fn Roster.gives(self, token_hash: TokenHash, name: Name) -> Bool {
+  @owners.get(token_hash) == name
 }
 
 pub fn load(file: Path) -> Roster {
-  stat = io.stat(file) catch e { fail config.exit_error(2, "the roster can't be read: {e}") }
+  stat = io.stat(file) catch e { fail unreadable(e) }
   if stat is some(found) and found.kind is not :file {
-    fail config.exit_error(2, "the roster has to be an ordinary file, since it's read twice")
+    fail config.exit_error(2, "the roster has to be an ordinary file, since it's read repeatedly")
   }
 
-  tokens = config.tokens_from_file(file)
-  var callers = Map<Text, Caller>()
-  for role in Role.all {
-    for text in tokens.names_with(role.number) {
-      name = Name.of(text) else fail invalid("{text} isn't 1 to 63 letters, digits, - _ or .")
-      if callers.get(name) is some(other) and other.role != role {
-        fail invalid("{name} has two roles")
-      }
-
-      callers[name] = Caller { name, role }
-    }
+  // Both readings have to be of the same file, which may be replaced at any moment.
+  for _ in 0..max_reads {
+    contents = read_all(file)
+    tokens = config.tokens_from_file(file)
+    if read_all(file) == contents { return Roster(contents.utf8_lossy(), tokens) }
   }
 
-  roleless = tokens.names().first_where(name => not callers.has(name)) else find_stray_role(file)
-  if roleless is some(name) { fail invalid("{name} needs a role from 1 to 4") }
-
-  [tester] = callers.values().filter(caller => caller.role is :test_worker)
-    else fail invalid("there has to be exactly one test worker")
-  Roster { tokens, callers, test_worker: tester.name }
+  fail config.exit_error(2, "the roster keeps changing as it's read")
 }
 
-// Returns a name that's listed with an unknown role. Tokens can't tell us of one that also has a
-// token with a known role, so this reads the file again.
-fn find_stray_role(file: Path) -> Text? {
-  for line in io.read(file).utf8_lossy().trim_prefix("\u{feff}").lines() {
-    [name, number, _] = line.words().list() else continue
-    if not name.starts_with("#") and not Role.all.any(role => number.to_int() == role.number) {
-      return name
-    }
+fn read_all(file: Path) -> List<u8> {
+  io.read(file) catch e { fail unreadable(e) }
+}
+
+fn unreadable(cause: io.Error) -> error.Error {
+  config.exit_error(2, "the roster can't be read: {cause}")
+}
+
+// `tokens` have been read from the same text, which has checked the form of its lines.
+pub fn Roster.new(text: Str, take tokens: config.Tokens) -> Roster {
+  var owners = Map<TokenHash, Name>(), roles = Map<Name, Role>()
+  for line in text.lines() {
+    [word, number, token] = line.words().list() else continue
+    if word.starts_with("#") { continue }
+    name = Name.of(word) else fail invalid("{word} isn't 1 to 63 letters, digits, - _ or .")
+    role = Role.all.first_where(each => number.to_int() == each.number)
+      else fail invalid("{name} needs a role from 1 to 4")
+    if roles.get(name) is some(other) and other != role { fail invalid("{name} has two roles") }
+    roles[name] = role
+    owners[listed_hash(token) else fail invalid("{name} has a bad hash")] = name
   }
 
-  none
+  [test_worker] = roles.keys().filter(name => roles[name] is :test_worker)
+    else fail invalid("there has to be exactly one test worker")
+  staff_count = roles.count((_, role) => role is not :machine)
+  Roster { tokens, owners, roles, test_worker, staff_count }
+}
+
+// The file may list a token's hash in its place.
+fn listed_hash(token: Str) -> TokenHash? {
+  hex = token.strip_prefix("sha256:") else return sha256.sha256(token)
+  arrays.from_list(try codec.from_hex(hex))
 }
 
 // Makes the program exit as it does for a bad option.
@@ -83,17 +104,11 @@ pub fn Roster.names(self, role: Role) -> List<Name> {
   claim result.all_distinct(each => each)
   claim every name: Name { result.has(name) == @has_role(name, role) }
 
-  @callers.values().filter(caller => caller.role == role).map(caller => caller.name).sorted()
-}
-
-// How many callers aren't machines.
-pub fn Roster.staff_count(self) -> Int {
-  @callers.count((_, caller) => caller.role is not :machine)
+  @roles.keys().filter(name => @roles[name] == role).sorted()
 }
 
 pub fn Roster.sign_in(self, socket: net.Conn, token: Str) -> Caller? {
-  match auth_throttle.verify_token_text(socket, token, @tokens) {
-    :valid(name) => @callers.get(name) else panic("every token's owner has a role")
-    :invalid | :try_later => none
-  }
+  :valid(owner) = auth_throttle.verify_token_text(socket, token, @tokens) else return none
+  name = Name.of(owner) else panic("every token's owner has a role")
+  Caller { name, role: @roles[name], token_hash: sha256.sha256(token) }
 }

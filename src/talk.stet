@@ -19,7 +19,7 @@ pub const options: listener.Options = listener.Options {
 // How many machines may be connected. The other slots are kept for workers and operators, or a
 // worker that crashed could lose its slot to a machine, and never get back in.
 pub fn seats_for_machines(slot_count: Int, roster: Roster) -> Int {
-  slot_count - min(roster.staff_count(), slot_count / 2)
+  slot_count - min(roster.staff_count, slot_count / 2)
 }
 
 pub fn handle_connection(edit connection: listener.Connection, roster: Roster, seat_count: Int) {
