@@ -5,8 +5,9 @@ part calls, links, quarantine, routing
 import shared_state { Queue, SharedState, Table, Tx, Visitor }
 import tasks
 import ./inquiry { aftermath, Contact, Inquiry, Quarantine, Verdict }
+import ./lineup { Lineup }
 import ./plan { Plan }
-import ./roster { Name }
+import ./roster { Name, Roster }
 
 // The most jobs that a worker has at once. The rest wait here, out of the way of a crash.
 pub const max_jobs = 16
@@ -21,6 +22,7 @@ pub data Timeouts {
 }
 
 pub type Board {
+  pub readonly roster: Frozen<Roster>,
   pub readonly plan: Frozen<Plan>,
   test_worker: Name,
   timeouts: Timeouts,
@@ -161,19 +163,19 @@ fn Board.visit_tables(edit self, edit visitor: Visitor) {
   @trials.visit(edit visitor)
 }
 
-pub fn Board.new(
-  take plan: Plan,
-  test_worker: Name,
-  timeouts: Timeouts,
-  quarantines: Map<Name, Quarantine>,
-) -> Board {
-  proved require every _, handful in plan.handfuls { not handful.has(test_worker) }
-
+pub fn Board.new(first: Lineup, timeouts: Timeouts, quarantines: Map<Name, Quarantine>) -> Board {
   // A restart lets nobody out of quarantine, and puts nobody in.
   claim every machine: Name { result.quarantines.get(machine) == quarantines.get(machine) }
-  claim identical(result.plan.value, plan) and result.test_worker == test_worker
+  claim identical(result.plan, first.plan) and identical(result.roster, first.roster)
+  claim result.test_worker == first.roster.test_worker
 
-  var board = Board { plan: Frozen.of(plan), test_worker, timeouts }
+  var board = Board {
+    roster: first.roster,
+    plan: first.plan,
+    test_worker: first.roster.test_worker,
+    timeouts,
+  }
+
   for machine, quarantine in quarantines {
     invariant every other: Name {
       identical(

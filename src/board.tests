@@ -1,6 +1,7 @@
 // These tests drive the board through random histories. The World plays the machines and workers,
 // and checks the rules in NOTES.md against its own record of who was sent what.
-import ./plan { deal, Limits }
+import ./plan { Limits }
+import ./scene { lineup_of, token_of }
 
 const machine_names: List<Name> = ["m0", "m1", "m2", "m3", "m4"]
 const worker_names: List<Name> = ["w0", "w1", "w2", "w3", "w4", "w5"]
@@ -30,8 +31,11 @@ type World {
 
 // With three workers, all the handfuls are the same.
 fn World.new(worker_count: Size, limits: Limits) -> World {
-  dealt = deal(machine_names, worker_names[..worker_count], limits)
-  var world = World { board: Board(dealt, "lab", Timeouts { answer: 10s, patience: 30s }, Map()) }
+  var text = "lab 3 {token_of("lab")}\n"
+  for name in machine_names { text.add("{name} 1 {token_of(name)}\n") }
+  for name in worker_names[..worker_count] { text.add("{name} 2 {token_of(name)}\n") }
+  timeouts = Timeouts { answer: 10s, patience: 30s }
+  var world = World { board: Board(lineup_of(text, limits), timeouts, Map()) }
   for machine in machine_names { world.dial(machine) }
   for worker in all_workers { world.start(worker) }
   world

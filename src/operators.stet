@@ -4,7 +4,7 @@ import server/listener
 import ./board { Board, Live }
 import ./inquiry { Failures }
 import ./plan { Plan }
-import ./roster { Name, Roster }
+import ./roster { Name }
 import ./saved
 
 const max_line_size = 1_024
@@ -16,12 +16,12 @@ table Refusal     | word: Str {
   not_saved       | "not-saved"
 }
 
-pub fn serve(edit connection: listener.Connection, operator: Name, roster: Roster) {
+pub fn serve(edit connection: listener.Connection, operator: Name) {
   connection.idle_timeout = 1h
   loop {
     connection.mark_idle()
     line = connection.read_line(max_line_size).utf8_lossy()
-    reply = listing(run(operator, roster, line)) catch refusal { "ERR {refusal.word}\n" }
+    reply = listing(run(operator, line)) catch refusal { "ERR {refusal.word}\n" }
 
     connection.send(reply)
   }
@@ -33,7 +33,7 @@ fn listing(lines: [Text]) -> Text {
   reply
 }
 
-fn run(operator: Name, roster: Roster, line: Str) -> List<Text> {
+fn run(operator: Name, line: Str) -> List<Text> {
   words = line.words().list()
   match words {
     ["RELEASE", name] => {
@@ -41,7 +41,7 @@ fn run(operator: Name, roster: Roster, line: Str) -> List<Text> {
       []
     }
     ["RELEASE-ALL"] => release_all(operator)
-    else => shared_state.read(Live, live => query(live, roster, words))
+    else => shared_state.read(Live, live => query(live, words))
   }
 }
 
@@ -62,7 +62,7 @@ fn confirm_release(operator: Name, machines: [Name]) {
   if not saved.wait_until_saved(5s) { fail Refusal.not_saved }
 }
 
-fn query(live: Board, roster: Roster, words: [Str]) -> List<Text> {
+fn query(live: Board, words: [Str]) -> List<Text> {
   plan = live.plan
   match words {
     ["MACHINES"] => plan.handfuls.keys().map(machine => describe_machine(live, machine))
@@ -71,7 +71,7 @@ fn query(live: Board, roster: Roster, words: [Str]) -> List<Text> {
       live.quarantines.keys().sorted().map(machine => describe_quarantine(live, machine))
     ["EXPOSED", name] => list_exposed(live, find_machine(plan, name))
     ["WARNINGS"] => plan.warnings.keys().sorted().map(machine => describe_warning(plan, machine))
-    ["WORKERS"] => list_workers(live, roster)
+    ["WORKERS"] => list_workers(live)
     else => fail Refusal.bad_command
   }
 }
@@ -122,7 +122,8 @@ fn describe_warning(plan: Plan, machine: Name) -> Text {
   "{machine} overlaps={other} shares={shared.join(",")}"
 }
 
-fn list_workers(live: Board, roster: Roster) -> List<Text> {
+fn list_workers(live: Board) -> List<Text> {
+  roster = live.roster
   var users = Map<Name, Int>()
   for _, handful in live.plan.handfuls {
     for worker in handful { users.increment(worker) }

@@ -46,7 +46,17 @@ pub fn Roster.gives(self, token_hash: TokenHash, name: Name) -> Bool {
   @owners.get(token_hash) == name
 }
 
-pub fn load(file: Path) -> Roster {
+pub fn load(file: Path, handful_size: Size) -> Roster {
+  roster = read_roster(file)
+  worker_count = roster.roles.count((_, role) => role is :worker)
+  if worker_count < handful_size {
+    fail invalid("there are {worker_count} workers, and a handful takes {handful_size}")
+  }
+
+  roster
+}
+
+fn read_roster(file: Path) -> Roster {
   stat = io.stat(file) catch e { fail unreadable(e) }
   if stat is some(found) and found.kind is not :file {
     fail config.exit_error(2, "the roster has to be an ordinary file, since it's read repeatedly")
@@ -97,7 +107,7 @@ fn listed_hash(token: Str) -> TokenHash? {
 }
 
 // Makes the program exit as it does for a bad option.
-pub fn invalid(reason: LogLine) -> error.Error { config.exit_error(2, "in the roster, {reason}") }
+fn invalid(reason: LogLine) -> error.Error { config.exit_error(2, "in the roster, {reason}") }
 
 // Returns the names in order, so that the order of the file's lines doesn't matter.
 pub fn Roster.names(self, role: Role) -> List<Name> {

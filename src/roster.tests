@@ -33,7 +33,7 @@ test "a token is given to the name on its line and no other, however that's writ
   }
 
   io.save("roster", "{text}lab 3 0123456789abcdef-lab")
-  roster = load("roster")
+  roster = read_roster("roster")
   for i, (layout, _) in lines {
     hash = sha256.sha256("0123456789abcdef-{i}")
     expect roster.gives(hash, Name("m{i % 2}")) == (layout is not :comment)

@@ -1,7 +1,11 @@
 // Helpers for tests that run the real main on a simulated network, disk and clock. Each connection
 // is named after its caller.
 import net
+import server/config
 import server/scenarios { close, write_bytes }
+import ./lineup { Lineup }
+import ./plan { Limits }
+import ./roster { Name, Roster }
 
 pub fn token_of(name: Str) -> Text { "{name}-0123456789abcdef" }
 
@@ -12,6 +16,17 @@ pub fn roster_of(machines: Size, workers: Size) -> Text {
   for i in 1..=machines { text.add("m{i} 1 {token_of("m{i}")}\n") }
   for i in 1..=workers { text.add("w{i} 2 {token_of("w{i}")}\n") }
   text
+}
+
+// Deals for a test that makes its own board, and so signs nobody in.
+pub fn lineup_of(
+  text: Str,
+  limits: Limits,
+  earlier: Map<Name, List<Name>> = Map(),
+  redeal: Bool = false,
+) -> Lineup {
+  callers = Roster(text, config.empty_tokens()) catch _ { panic("the roster is bad") }
+  Lineup(callers, limits, earlier, redeal)
 }
 
 // Sends a line, and returns the lines that arrive right away.

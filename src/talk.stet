@@ -1,6 +1,8 @@
 // The start and the end of every connection: who is calling, and why the relay hung up.
 import net
+import shared_state
 import server/listener
+import ./board { Live }
 import ./machines
 import ./operators
 import ./roster { Caller, Roster }
@@ -18,17 +20,19 @@ pub const options: listener.Options = listener.Options {
 
 // How many machines may be connected. The other slots are kept for workers and operators, or a
 // worker that crashed could lose its slot to a machine, and never get back in.
-pub fn seats_for_machines(slot_count: Int, roster: Roster) -> Int {
+fn seats_for_machines(slot_count: Int, roster: Roster) -> Int {
   slot_count - min(roster.staff_count, slot_count / 2)
 }
 
-pub fn handle_connection(edit connection: listener.Connection, roster: Roster, seat_count: Int) {
+pub fn handle_connection(edit connection: listener.Connection, slot_count: Int) {
   connection.mark_idle()
   hello = connection.read_line(max_hello_size).utf8_lossy()
   token = hello.strip_prefix("HELLO ") else return connection.send("ERR bad-command\n")
+  roster = shared_state.read(Live, live => live.roster)
   caller = roster.sign_in(connection.socket, token) else return connection.send("ERR denied\n")
   match caller.role {
     :machine => {
+      seat_count = seats_for_machines(slot_count, roster)
       seated = machines.take_seat(caller.name, seat_count) else fail listener.EndReason.full
       greet(edit connection, caller)
       machines.serve(edit connection, seated)
@@ -39,7 +43,7 @@ pub fn handle_connection(edit connection: listener.Connection, roster: Roster, s
     }
     :operator => {
       greet(edit connection, caller)
-      operators.serve(edit connection, caller.name, roster)
+      operators.serve(edit connection, caller.name)
     }
   }
 }

@@ -1,7 +1,8 @@
 import tasks
 import server/scenarios { close, write_bytes }
 import ./board { Board, Live, Timeouts }
-import ./plan { deal, Limits }
+import ./lineup { Lineup }
+import ./plan { Limits }
 import ./scene {
   dial_all, dial_as, dial_for_jobs, hear, only_job_at, roster_of, say, status_of, tell, token_of,
 }
@@ -12,21 +13,15 @@ const slot_count = 8
 
 // The real main has thousands of slots in a scene.
 fn small_relay() -> u8 {
-  callers = roster.load("roster") catch _ { return 2 }
-  limits = Limits { handful_size: 2, overlap_limit: 1 }
-  if callers.names(:worker).size < limits.handful_size { return 2 }
-  plan = deal(callers.names(:machine), callers.names(:worker), limits)
-  with Live = Board(plan, "lab", Timeouts { answer: 1h, patience: 1h }, Map()).share() {
+  callers = roster.load("roster", 2) catch _ { return 2 }
+  first = Lineup(callers, Limits { handful_size: 2, overlap_limit: 1 }, Map(), redeal: false)
+  with Live = Board(first, Timeouts { answer: 1h, patience: 1h }, Map()).share() {
     _ = listener.serve(
       "127.0.0.1",
       8090,
       listener.Options { ..options, max_connections: slot_count },
       _ => {},
-      connection => handle_connection(
-        edit connection,
-        callers,
-        seats_for_machines(slot_count, callers),
-      ),
+      connection => handle_connection(edit connection, slot_count),
       send_goodbye,
     )
   }

@@ -2,8 +2,8 @@ import sim
 import tasks
 import server/scenarios { close, write_bytes }
 import ./board { Board, Timeouts }
-import ./plan { Plan }
-import ./scene { hear, say, tell }
+import ./plan { Limits }
+import ./scene { hear, lineup_of, roster_of, say, tell }
 import ./talk
 
 with scenarios
@@ -11,9 +11,9 @@ with scenarios
 // A scene's process has no memory limit, so this relay gives a small one to each connection. A
 // caller's first line is its name, and an operator is told how many failures are held against m1.
 fn cramped_relay() -> u8 {
-  plan = Plan(Map.of_pairs([("m1", ["w1", "w2"])]), 1)
+  first = lineup_of(roster_of(1, 2), Limits { handful_size: 2, overlap_limit: 1 })
   options = listener.Options { ..talk.options, limits: tasks.Limits { memory: 100_000 } }
-  with Live = Board(plan, "lab", Timeouts { answer: 1h, patience: 1h }, Map()).share() {
+  with Live = Board(first, Timeouts { answer: 1h, patience: 1h }, Map()).share() {
     _ = listener.serve("127.0.0.1", 8090, options, _ => {}, greet, talk.send_goodbye)
   }
 
