@@ -1,13 +1,13 @@
 // The switchboard: who is connected, and where each message is. Nothing here waits. The connections
 // report what happens, and are woken when there's something for them to send.
-part calls, links, quarantine, routing
+part calls, links, quarantine, routing, switchover
 
 import shared_state { Queue, SharedState, Table, Tx, Visitor }
 import tasks
 import ./inquiry { aftermath, Contact, Inquiry, Quarantine, Verdict }
 import ./lineup { Lineup }
 import ./plan { Plan }
-import ./roster { Name, Roster }
+import ./roster { Caller, Name, Roster, TokenHash, Withdrawn }
 
 // The most jobs that a worker has at once. The rest wait here, out of the way of a crash.
 pub const max_jobs = 16

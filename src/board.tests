@@ -1,23 +1,30 @@
 // These tests drive the board through random histories. The World plays the machines and workers,
 // and checks the rules in NOTES.md against its own record of who was sent what.
 import ./plan { Limits }
-import ./scene { lineup_of, token_of }
+import ./roster { Role }
+import ./scene { caller_with, lineup_of }
 
 const machine_names: List<Name> = ["m0", "m1", "m2", "m3", "m4"]
 const worker_names: List<Name> = ["w0", "w1", "w2", "w3", "w4", "w5"]
 const all_workers: List<Name> = worker_names + ["lab"]
 
-data FakeMachine { session: Session, awaits: Text? = none }
+data FakeMachine { session: Session, token: Text, awaits: Text? = none }
 
 data FakeWorker {
   session: Session,
+  token: Text,
   jobs: List<Job> = [],
   answers: List<(Name, MonotonicTime)> = [],  // those that it hasn't yet shown itself to survive
   is_frozen: Bool = false,
+  is_dismissed: Bool = false,
 }
 
 type World {
   board: Board,
+  limits: Limits,
+  tokens: Map<Name, Text>,  // the roster
+  handfuls: Map<Name, List<Name>>,
+  senders: Map<List<u8>, Text> = Map(),  // each message's token, until that's withdrawn
   tx: Tx = Tx.for_test(),
   sent: Int = 0,
   machines: Map<Name, FakeMachine> = Map(),
@@ -31,32 +38,108 @@ type World {
 
 // With three workers, all the handfuls are the same.
 fn World.new(worker_count: Size, limits: Limits) -> World {
-  var text = "lab 3 {token_of("lab")}\n"
-  for name in machine_names { text.add("{name} 1 {token_of(name)}\n") }
-  for name in worker_names[..worker_count] { text.add("{name} 2 {token_of(name)}\n") }
-  timeouts = Timeouts { answer: 10s, patience: 30s }
-  var world = World { board: Board(lineup_of(text, limits), timeouts, Map()) }
+  names = machine_names + worker_names[..worker_count] + ["lab"]
+  tokens = Map.of(names, name => (name, "{name}-a"))
+  first = lineup_of(roster_text(tokens), limits)
+  board = Board(first, Timeouts { answer: 10s, patience: 30s }, Map())
+  var world = World { board, limits, tokens, handfuls: first.plan.handfuls }
   for machine in machine_names { world.dial(machine) }
   for worker in all_workers { world.start(worker) }
   world
 }
 
+fn role_of(name: Name) -> Role {
+  if name == "lab" { :test_worker } else if machine_names.has(name) { :machine } else { :worker }
+}
+
+fn roster_text(tokens: Map<Name, Text>) -> Text {
+  tokens.map((name, token) => "{name} {role_of(name).number} {token}\n").join("")
+}
+
 fn World.dial(edit self, machine: Name) {
-  @machines[machine] = FakeMachine { session: @board.connect_machine(edit @tx, machine) }
+  token = @tokens.get(machine) else return
+  session = @board.connect_machine(edit @tx, caller_with(token, machine, :machine))
+  @machines[machine] = FakeMachine { session, token }
 }
 
 fn World.send(edit self, machine: Name) {
-  session = @machines[machine].session
-  if @board.is_busy(session) { return }
+  fake = @machines.get(machine) else return
+  if @board.is_busy(fake.session) { return }
   @sent += 1
   message = "{machine}-{@sent}"
+  @senders[message.bytes] = fake.token
+  @board.submit(edit @tx, fake.session, Frozen.of(copy message.bytes))
   @machines[machine].awaits = message
-  @board.submit(edit @tx, session, Frozen.of(copy message.bytes))
 }
 
 fn World.start(edit self, worker: Name) {
   if @workers.has(worker) { return }
-  @workers[worker] = FakeWorker { session: @board.connect_worker(edit @tx, worker) }
+  token = @tokens.get(worker) else return
+  session = @board.connect_worker(edit @tx, caller_with(token, worker, role_of(worker)))
+  @workers[worker] = FakeWorker { session, token }
+}
+
+// A name has two tokens in turn, so that one that was withdrawn can be put back.
+type RosterEdit =
+  | add_or_remove_machine(MachineIndex)
+  | add_or_remove_worker(WorkerIndex)
+  | change_machine_token(MachineIndex)
+  | change_worker_token(WorkerIndex)
+  | redeal
+
+fn World.add_or_remove(edit self, name: Name) {
+  if @tokens.swap_remove(name) is none { @tokens[name] = "{name}-a" }
+}
+
+fn World.change_token(edit self, name: Name) {
+  edit token = @tokens.get(name) else return
+  token = if token.ends_with("a") { "{name}-b" } else { "{name}-a" }
+}
+
+fn World.reload(edit self, change: RosterEdit) {
+  match change {
+    :add_or_remove_machine(i) => @add_or_remove(machine_names[i])
+    :add_or_remove_worker(i) => {
+      others = worker_names.count(other => other != all_workers[i] and @tokens.has(other))
+      if all_workers[i] != "lab" and others >= @limits.handful_size {
+        @add_or_remove(all_workers[i])
+      }
+    }
+    :change_machine_token(i) => @change_token(machine_names[i])
+    :change_worker_token(i) => @change_token(all_workers[i])
+    :redeal => {}
+  }
+
+  next = lineup_of(roster_text(@tokens), @limits, @handfuls, redeal: change is :redeal)
+  @handfuls = next.plan.handfuls
+  records = @records()
+  @board.switch_to(edit @tx, next)
+  expect @records() == records
+
+  listed = @tokens.values()
+  @senders.retain((_, token) => listed.has(token))
+  for _, fake in @machines {
+    expect @board.is_seated(fake.session) == listed.has(fake.token)
+  }
+
+  @machines.retain((_, fake) => listed.has(fake.token))
+  for worker in @workers.keys() {
+    edit fake = @workers[worker]
+    if not listed.has(fake.token) { fake.is_dismissed = true }
+    expect @board.is_linked(fake.session)
+  }
+
+  for machine in machine_names {
+    if not @machines.has(machine) { @dial(machine) }
+  }
+}
+
+// What the board holds against each machine.
+fn World.records(self) -> List<Text> {
+  machine_names.map(machine => {
+    trial = @board.trials.get(machine) else Trial {}
+    "{@board.inquiry.failures_of(machine)} {@board.quarantines.has(machine)} {trial}"
+  })
 }
 
 fn World.crash(edit self, worker: Name) {
@@ -114,16 +197,17 @@ fn World.deliver(edit self, worker: Name, is_woken: Bool = false) {
     match order {
       :job(job) => {
         expect job.payload.value.starts_with("{job.machine}-")
+        expect @senders.has(job.payload.value) and not @workers[worker].is_dismissed
         expect if @board.quarantines.has(job.machine) {
           worker == "lab"
         } else {
-          @board.plan.handfuls[job.machine].has(worker)
+          @handfuls[job.machine].has(worker)
         }
 
         expect @workers.all((_, fake) => fake.jobs.all(other => other.machine != job.machine))
         edit tries = @tries.get_or_insert((job.payload.value, worker == "lab"), 0)
         tries += 1
-        expect tries <= if worker == "lab" { 1 } else { @board.plan.handfuls[job.machine].size }
+        expect tries <= if worker == "lab" { 1 } else { @limits.handful_size }
         @workers[worker].jobs.push(job)
       }
       :ping => if not @workers[worker].is_frozen {
@@ -159,13 +243,15 @@ fn World.check(edit self) {
   for (machine, worker) in @blamed { expect @board.inquiry.failures_of(machine).has(worker) }
 
   for machine in machine_names {
-    edit fake = @machines[machine]
-    if @board.take_outcome(fake.session) is some(outcome) {
-      message = fake.awaits.take() else panic("an answer to no message")
-      if outcome is :reply(reply) { expect reply.value == message.bytes }
+    if edit @machines.get(machine) is some(fake) {
+      if @board.take_outcome(fake.session) is some(outcome) {
+        message = fake.awaits.take() else panic("an answer to no message")
+        if outcome is :reply(reply) { expect reply.value == message.bytes }
+      }
+
+      expect fake.awaits is none or @board.is_busy(fake.session)
     }
 
-    expect fake.awaits is none or @board.is_busy(fake.session)
     for worker, _ in @board.inquiry.failures_of(machine) {
       expect @failed_under.has((machine, worker))
     }
@@ -198,6 +284,7 @@ type Step =
   | bye(WorkerIndex)
   | start(WorkerIndex)
   | wait(Pause)
+  | reload(RosterEdit)
 
 fn World.take_step(edit self, step: Step) {
   match step {
@@ -227,6 +314,7 @@ fn World.take_step(edit self, step: Step) {
     }
     :start(i) => @start(all_workers[i])
     :wait(pause) => @wait(pause.time)
+    :reload(change) => @reload(change)
   }
 
   @check()
@@ -249,6 +337,7 @@ test "whatever happens, traffic is confined, quarantine has evidence, and each m
   }
 
   expect world.machines.all((_, fake) => fake.awaits is none)
+  expect world.workers.all((_, fake) => not fake.is_dismissed)
 }
 
 // How m0's messages bring a worker down.
@@ -326,6 +415,7 @@ type Move =
   | bye(MachineIndex)
   | start(WorkerIndex)
   | wait(Tenths)
+  | reload(RosterEdit)
 
 // A history in which only m0 makes workers fail. They stay down until a move starts them.
 type Siege {
@@ -419,6 +509,7 @@ fn Siege.make(edit self, move: Move) {
     }
     :start(i) => @world.start(all_workers[i])
     :wait(tenths) => for _ in 0..tenths { @tick() }
+    :reload(change) => @world.reload(change)
   }
 
   @settle()
@@ -431,7 +522,8 @@ fn besiege(pool: Pool, harms: [Harm], moves: [Move], spared: WorkerIndex) {
   var siege = Siege { world: World(pool.worker_count, limits), harms: copy harms }
   for move in moves { siege.make(move) }
 
-  handful = copy siege.world.board.plan.handfuls["m0"]
+  if not siege.world.tokens.has("m0") { siege.make(:reload(:add_or_remove_machine(0))) }
+  handful = copy siege.world.handfuls["m0"]
   for _ in 0..200 {
     if siege.world.board.quarantines.has("m0") { break }
     for i in spared..spared + 2 { siege.world.start(handful[i % handful.size]) }
@@ -586,4 +678,45 @@ test "a suspect is cleared by an answer, though the same worker is slow over its
   expect world.board.inquiry.failures_of("m0").size == 1
   for step in [Step.deliver(0), :wait(:short)] { world.take_step(step) }
   expect world.board.inquiry.failures_of("m0").is_empty()
+}
+
+// ## Reloads
+
+test "a withdrawn token connects nobody, though it had passed the check" {
+  var world = World(3, Limits { handful_size: 3, overlap_limit: 1 })
+  world.reload(:change_machine_token(0))
+  world.reload(:change_worker_token(0))
+  expect world.board.connect_machine(
+    edit world.tx,
+    caller_with("m0-a", "m0", :machine),
+  ) fails Withdrawn {}
+  expect world.board.connect_worker(
+    edit world.tx,
+    caller_with("w0-a", "w0", :worker),
+  ) fails Withdrawn {}
+}
+
+test "a withdrawn message isn't tried again, even if its token is put back" {
+  var world = World.with_one_worker()
+  for step in [Step.send(0), :deliver(0), :start(1)] { world.take_step(step) }
+  for _ in 0..each(1, 2) { world.reload(:add_or_remove_machine(0)) }
+
+  for step in [Step.crash(0), :deliver(1)] { world.take_step(step) }
+  expect world.board.calls.is_empty()
+  expect world.board.inquiry.failures_of("m0").keys() == ["w0"]
+}
+
+test "a dismissed worker's silence doesn't clear a suspect" {
+  var world = World.with_one_worker()
+  for step in [Step.send(0), :deliver(0), :crash(0), :start(1), :deliver(1), :answer(1, 0)] {
+    world.take_step(step)
+  }
+
+  world.freeze("w1")
+  for step in [Step.wait(:long), :reload(:change_worker_token(1)), :deliver(1), :wait(:long)] {
+    world.take_step(step)
+  }
+
+  expect not world.workers.has("w1")
+  expect world.board.inquiry.failures_of("m0").keys() == ["w0"]
 }

@@ -5,15 +5,17 @@ pub type Payload = Frozen<List<u8>>
 
 pub type Outcome = reply(Payload) | crashed | no_worker
 
-data Seat { session: Int, outcome: Outcome? = none }
+data Seat { session: Int, token_hash: TokenHash, outcome: Outcome? = none }
 
 // A message that has no outcome yet.
 data Call {
   session: Int,
+  token_hash: TokenHash,  // that of the connection that sent it
   payload: Payload,
   waiting_since: MonotonicTime,  // when this try began
   place: Place = :unplaced,
   failed_tries: Size = 0,
+  is_withdrawn: Bool = false,  // This lasts even if its token is put back.
 }
 
 type Place = unplaced | queued(worker: Name, job: Int) | held(worker: Name, job: Int)
@@ -61,16 +63,24 @@ pub fn Board.has_seat_for(self, machine: Name, seat_count: Int) -> Bool {
   @seats.has(machine) or @seats.size() < seat_count
 }
 
-pub fn Board.connect_machine(edit self, edit tx: Tx, machine: Name) -> Session {
-  // A new connection has no outcome, and can't be taken for the sender of an earlier message.
-  claim result.name == machine and @calls.get(machine)?.session != result.id
-  claim @seats.get(machine) == Seat { session: result.id }
-  claim @has_other_seats_of(old self, machine) and identical(@calls, old @calls)
+pub fn Board.connect_machine(edit self, edit tx: Tx, caller: Caller) -> Session {
+  claim fails == not @roster.admits(caller)
+  claim if fails { identical(self, old self) }
 
+  // A new connection has no outcome, and can't be taken for the sender of an earlier message.
+  claim if succeeds {
+    result.name == caller.name
+      and @calls.get(caller.name)?.session != result.id
+      and @seats.get(caller.name) == Seat { session: result.id, token_hash: caller.token_hash }
+  }
+
+  claim @has_other_seats_of(old self, caller.name) and identical(@calls, old @calls)
+
+  if not @roster.admits(caller) { fail Withdrawn {} }
   id = @new_id()
-  @seats.put(machine, Seat { session: id })
-  wake(edit tx, machine)
-  Session { name: machine, id }
+  @seats.put(caller.name, Seat { session: id, token_hash: caller.token_hash })
+  wake(edit tx, caller.name)
+  Session { name: caller.name, id }
 }
 
 // A message that it has already sent is still delivered.
@@ -110,15 +120,22 @@ pub fn Board.submit(edit self, edit tx: Tx, session: Session, take payload: Payl
   }
 
   if not @is_seated(session) { return }
-  @calls.put(session.name, Call { session: session.id, payload, waiting_since: Clock.monotonic() })
+  token_hash = @seats.at(session.name).token_hash
+  @calls.put(session.name, Call {
+    session: session.id,
+    token_hash,
+    payload,
+    waiting_since: Clock.monotonic(),
+  })
+
   @place(edit tx, session.name)
 }
 
-// Returns none if a newer connection has taken this one's place.
+// Returns none if the connection has lost its seat.
 pub fn Board.take_outcome(edit self, session: Session) -> Outcome? {
   // A connection gets only its own outcome, and gets it once.
   claim if (old @seats).get(session.name) is some(seat) and seat.session == session.id {
-    identical(result, seat.outcome) and @seats.get(session.name) == Seat { session: session.id }
+    identical(result, seat.outcome) and @seats.get(session.name) == Seat { ..seat, outcome: none }
   } else {
     result is none and identical(@seats.get(session.name), (old @seats).get(session.name))
   }

@@ -11,6 +11,7 @@ data Ping {
 
 data Link {
   session: Int,
+  token_hash: TokenHash,
   timer_start: MonotonicTime,  // when it came to owe its oldest answer, or last owed one
   heard_at: MonotonicTime,     // when it dialed in, or last sent DONE, PONG or BYE
   is_in_doubt: Bool = false,   // Hearing from it now would show that it has survived an answer.
@@ -21,7 +22,7 @@ data Link {
   line: Queue<Ticket> = Queue(),  // not yet sent, and perhaps given up on
   held: List<Ticket> = [],        // sent, and not yet answered
   has_news: Bool = false,         // Its connection should ask for the next order.
-  is_leaving: Bool = false,       // It has said goodbye, and takes no more jobs.
+  is_leaving: Bool = false,       // It has said goodbye or been dismissed, and takes no more jobs.
 }
 
 fn Link.visit_tables(edit self, edit visitor: Visitor) { @line.visit(edit visitor) }
@@ -56,14 +57,19 @@ pub type Job { pub readonly id: Int, pub readonly machine: Name, pub readonly pa
 
 pub data UnknownJob {}
 
-pub fn Board.connect_worker(edit self, edit tx: Tx, worker: Name) -> Session {
-  claim @adds_only_failure_of(worker, old self)
+pub fn Board.connect_worker(edit self, edit tx: Tx, caller: Caller) -> Session {
+  claim fails == not @roster.admits(caller)
+  claim if fails { identical(self, old self) }
+  claim @adds_only_failure_of(caller.name, old self)
 
+  if not @roster.admits(caller) { fail Withdrawn {} }
+  worker = caller.name
   if @links.has(worker) { @fail_worker(edit tx, worker) }
   id = @new_id()
   now = Clock.monotonic()
   @links.put(worker, Link {
     session: id,
+    token_hash: caller.token_hash,
     timer_start: now,
     heard_at: now,
     checked_after: @inquiry.failure_count,

@@ -4,7 +4,7 @@ import tasks
 import server/config
 import server/listener
 import ./board { Live, Outcome, Session }
-import ./roster { Name }
+import ./roster { Caller }
 
 pub const max_message_size = 64 << 10
 
@@ -15,9 +15,9 @@ fn leave(session: Session) {
 }
 
 // Returns none if `seat_count` other machines are connected.
-pub fn take_seat(machine: Name, seat_count: Int) -> Seated? {
+pub fn take_seat(machine: Caller, seat_count: Int) -> Seated? {
   session = shared_state.change(Live, (live, tx) => {
-    if live.has_seat_for(machine, seat_count) {
+    if live.has_seat_for(machine.name, seat_count) {
       live.connect_machine(edit tx, machine)
     } else {
       none

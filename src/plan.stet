@@ -1,5 +1,5 @@
-// Each machine's handful, and the warnings about them. A plan is made at startup, and never
-// changes.
+// Each machine's handful, and the warnings about them. A plan never changes, and a reload makes a
+// new one.
 import ./dealer { Dealer }
 import ./roster { Name }
 

@@ -31,6 +31,9 @@ pub type TokenHash = [u8; 32]
 // Who a connection signed in as, and with which of that name's tokens.
 pub data Caller { name: Name, role: Role, token_hash: TokenHash }
 
+// The roster no longer gives a caller's token to its name.
+pub data Withdrawn {}
+
 pub type Roster {
   tokens: config.Tokens,  // These check a caller's token, but can't be asked about it later.
   owners: Map<TokenHash, Name>,
@@ -45,6 +48,8 @@ pub spec fn Roster.has_role(self, name: Name, role: Role) -> Bool { @roles.get(n
 pub fn Roster.gives(self, token_hash: TokenHash, name: Name) -> Bool {
   @owners.get(token_hash) == name
 }
+
+pub fn Roster.admits(self, caller: Caller) -> Bool { @gives(caller.token_hash, caller.name) }
 
 pub fn load(file: Path, handful_size: Size) -> Roster {
   roster = read_roster(file)

@@ -86,6 +86,7 @@ fn Board.choose_worker(self, machine: Name) -> Name? {
     contact.worker == worker or contact.worker == @test_worker
   }
 
+  if @calls.at(machine).is_withdrawn { return none }
   bond = @bond(machine)
   failures = @inquiry.failures_of(machine)
   @route(machine)
@@ -203,7 +204,8 @@ fn Board.retry(edit self, edit tx: Tx, machine: Name, failed_worker: Name) {
   edit call = @calls.at_to_edit(machine)
   call.failed_tries += 1
   call.waiting_since = Clock.monotonic()
-  has_tries_left = @quarantines.has(machine) or call.failed_tries < @plan.handfuls[machine].size
+  has_tries_left = not call.is_withdrawn
+    and (@quarantines.has(machine) or call.failed_tries < @plan.handfuls[machine].size)
   if has_tries_left and failed_worker != @test_worker {
     @place(edit tx, machine)
   } else {

@@ -1,11 +1,12 @@
 // Helpers for tests that run the real main on a simulated network, disk and clock. Each connection
 // is named after its caller.
 import net
+import sha256
 import server/config
 import server/scenarios { close, write_bytes }
 import ./lineup { Lineup }
 import ./plan { Limits }
-import ./roster { Name, Roster }
+import ./roster { Caller, Name, Role, Roster }
 
 pub fn token_of(name: Str) -> Text { "{name}-0123456789abcdef" }
 
@@ -27,6 +28,10 @@ pub fn lineup_of(
 ) -> Lineup {
   callers = Roster(text, config.empty_tokens()) catch _ { panic("the roster is bad") }
   Lineup(callers, limits, earlier, redeal)
+}
+
+pub fn caller_with(token: Str, name: Name, role: Role) -> Caller {
+  Caller { name, role, token_hash: sha256.sha256(token) }
 }
 
 // Sends a line, and returns the lines that arrive right away.

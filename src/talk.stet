@@ -5,7 +5,7 @@ import server/listener
 import ./board { Live }
 import ./machines
 import ./operators
-import ./roster { Caller, Roster }
+import ./roster { Caller, Roster, Withdrawn }
 import ./workers
 
 const max_hello_size = 1_024
@@ -30,16 +30,21 @@ pub fn handle_connection(edit connection: listener.Connection, slot_count: Int) 
   token = hello.strip_prefix("HELLO ") else return connection.send("ERR bad-command\n")
   roster = shared_state.read(Live, live => live.roster)
   caller = roster.sign_in(connection.socket, token) else return connection.send("ERR denied\n")
+  serve(edit connection, caller, seats_for_machines(slot_count, roster)) catch Withdrawn(_) {
+    connection.send("ERR denied\n")
+  }
+}
+
+fn serve(edit connection: listener.Connection, caller: Caller, seat_count: Int) {
   match caller.role {
     :machine => {
-      seat_count = seats_for_machines(slot_count, roster)
-      seated = machines.take_seat(caller.name, seat_count) else fail listener.EndReason.full
+      seated = machines.take_seat(caller, seat_count) else fail listener.EndReason.full
       greet(edit connection, caller)
       machines.serve(edit connection, seated)
     }
     :worker | :test_worker => {
       greet(edit connection, caller)
-      workers.serve(edit connection, caller.name)
+      workers.serve(edit connection, caller)
     }
     :operator => {
       greet(edit connection, caller)

@@ -6,7 +6,7 @@ import tasks
 import server/listener
 import ./board { Live, Order, Payload, Session }
 import ./machines { max_message_size }
-import ./roster { Name }
+import ./roster { Caller }
 
 const max_line_size = max_message_size + 32  // with room for DONE and the job's id
 
@@ -24,7 +24,7 @@ fn leave(session: Session, is_cut_off: Bool) {
   shared_state.change(Live, (live, tx) => live.disconnect_worker(edit tx, session, is_excused))
 }
 
-pub fn serve(edit connection: listener.Connection, worker: Name) {
+pub fn serve(edit connection: listener.Connection, worker: Caller) {
   linked = Linked {
     session: shared_state.change(Live, (live, tx) => live.connect_worker(edit tx, worker)),
   }

@@ -3,7 +3,8 @@ import tasks
 import server/scenarios { close, write_bytes }
 import ./board { Board, Timeouts }
 import ./plan { Limits }
-import ./scene { hear, lineup_of, roster_of, say, tell }
+import ./roster { Withdrawn }
+import ./scene { caller_with, hear, lineup_of, roster_of, say, tell, token_of }
 import ./talk
 
 with scenarios
@@ -14,7 +15,14 @@ fn cramped_relay() -> u8 {
   first = lineup_of(roster_of(1, 2), Limits { handful_size: 2, overlap_limit: 1 })
   options = listener.Options { ..talk.options, limits: tasks.Limits { memory: 100_000 } }
   with Live = Board(first, Timeouts { answer: 1h, patience: 1h }, Map()).share() {
-    _ = listener.serve("127.0.0.1", 8090, options, _ => {}, greet, talk.send_goodbye)
+    _ = listener.serve(
+      "127.0.0.1",
+      8090,
+      options,
+      _ => {},
+      connection => greet(edit connection) catch Withdrawn(_) { panic("no token is withdrawn") },
+      talk.send_goodbye,
+    )
   }
 
   0
@@ -22,8 +30,11 @@ fn cramped_relay() -> u8 {
 
 fn greet(edit connection: listener.Connection) {
   match connection.read_line(100).utf8_lossy() {
-    "m1" => machines.serve(edit connection, machines.take_seat("m1", 1) else panic("no seat"))
-    "w1" => serve(edit connection, "w1")
+    "m1" => {
+      seated = machines.take_seat(caller_with(token_of("m1"), "m1", :machine), 1)
+      machines.serve(edit connection, seated else panic("no seat"))
+    }
+    "w1" => serve(edit connection, caller_with(token_of("w1"), "w1", :worker))
     else => {
       failures = shared_state.read(Live, live => live.inquiry.failures_of("m1").size)
       connection.send("{failures}\n")
