@@ -50,6 +50,26 @@ pub spec fn Lineup.keeps(self, earlier: Map<Name, List<Name>>, handful_size: Int
   }
 }
 
+// Returns a line for each name that has come or gone, or has another handful, in order.
+pub fn Lineup.changes_since(self, old_roster: Roster, old_plan: Plan) -> List<Text> {
+  before = old_roster.all_names()
+  after = @roster.all_names()
+  var lines = List<Text>()
+  for name in before.union(after).keys().sorted() {
+    if not after.has(name) {
+      lines.push("{name} removed")
+    } else if @plan.handfuls.get(name) is some(handful) {
+      if old_plan.handfuls.get(name) == handful { continue }
+      verb = if before.has(name) { "moved" } else { "added" }
+      lines.push("{name} {verb} handful={handful.join(",")}")
+    } else if not before.has(name) {
+      lines.push("{name} added")
+    }
+  }
+
+  lines
+}
+
 pub fn Lineup.log_warnings(self) {
   warnings = @plan.warnings
   if warnings.is_empty() { return }

@@ -113,6 +113,8 @@ pub fn Board.holds_jobs(self, session: Session) -> Bool {
   @is_linked(session) and not @links.at(session.name).held.is_empty()
 }
 
+pub fn Board.connected_workers(self) -> List<Name> { @links.keys() }
+
 pub type WorkerState = up | leaving | down
 
 // `jobs` is how many it has been sent and hasn't answered.

@@ -8,6 +8,7 @@ import ./board { Board, Live }
 import ./lineup { Lineup }
 import ./operators
 import ./plan
+import ./reload { Reloads }
 import ./roster { Roster }
 import ./saved { database }
 import ./talk
@@ -51,16 +52,17 @@ fn main() {
   with saved_state.Store = database.open_in(folder) {
     timeouts = board.Timeouts { answer: options.timeout, patience: options.patience }
     first_board = Board(first_lineup(callers, options), timeouts, saved.quarantines())
-    with Live = first_board.share() {
+    with Live = first_board.share(), Reloads = reload.no_requests() {
       database.upkeep().run(() => {
-        run_listener(options.listen)
+        run_listener(options)
         saved.save_quarantines()
       })
     }
   }
 }
 
-fn run_listener(address: net.Address) {
+fn run_listener(options: Options) {
+  address = options.listen
   slot_count = talk.options.effective_max_connections()
   has_listened = listener.serve(
     address.host,
@@ -69,7 +71,13 @@ fn run_listener(address: net.Address) {
     port => Console.line("listening on {address.line_with_port(port)}"),
     connection => talk.handle_connection(edit connection, slot_count),
     talk.send_goodbye,
-    background: () => { _ = tasks.all(board.keep_time, saved.follow_quarantines) },
+    background: () => {
+      _ = tasks.all(
+        board.keep_time,
+        saved.follow_quarantines,
+        () => reload.answer_requests(options.roster.path(), options.limits()),
+      )
+    },
   )
   if not has_listened { tasks.quit(1) }
 }

@@ -1,8 +1,8 @@
 // These tests run the real main on a simulated network, disk and clock.
 import tasks
 import server/scenarios {
-  checkpoint, close, power_loss, run_command, send_sigterm, set_disk_fault, start, stored_rows,
-  wait, write_bytes, write_file,
+  checkpoint, close, kill, power_loss, remove_file, run_command, send_sigterm, set_disk_fault,
+  start, stored_rows, wait, write_bytes, write_file,
 }
 import ./scene {
   ask, crash_one_of, status_of, dial, dial_all, dial_as, dial_for_jobs, field, handful_of, hear,
@@ -1225,6 +1225,182 @@ test "whatever fails, releasing all is kept for every machine or for none, and f
     restart()
     count = ask("QUARANTINED").size
     expect count == 0 or (count == 2 and not reply.starts_with("OK"))
+  })
+}
+
+// ## Reloads
+
+// Lists lab, olga and these names. Those that begin with w are workers, and the rest are machines.
+fn roster_with(names: Str) -> Text {
+  lines = names.words()
+    .map(name => "{name} {if name.starts_with("w") { 2 } else { 1 }} {token_of(name)}\n")
+  roster_of(0, 0) + lines.join("")
+}
+
+// Starts a relay with handfuls of two, and connects olga.
+fn with_pairs(names: Str, timeout: Str = "1h", scene: fn()) {
+  scenarios.run(
+    main,
+    settings: arguments + ["--handful", "2", "--overlap", "1", "--timeout", timeout],
+    files: [("roster", roster_with(names))],
+    () => {
+      dial("olga")
+      scene()
+    },
+  )
+}
+
+fn reload_with(names: Str) -> List<Text> {
+  write_file("roster", roster_with(names))
+  ask("RELOAD")
+}
+
+fn expect_denied(token: Str) {
+  expect say("stranger", "HELLO {token}") == "ERR denied"
+  close("stranger")
+}
+
+test "a reload lets new callers in, and leaves the others as they were" {
+  with_pairs("atm1 w1 w2", () => {
+    dial("atm1")
+    expect say("olga", "RELOAD") == "OK 0"
+    write_file("roster", roster_with("atm1 atm2 w1 w2 w3"))
+    for name in ["atm2", "w3"] { expect_denied(token_of(name)) }
+
+    changes = ask("RELOAD")
+    expect changes == ["atm2 added handful=w1,w3", "w3 added"]
+      or changes == ["atm2 added handful=w2,w3", "w3 added"]
+    expect handful_of("atm1") == ["w1", "w2"]
+
+    dial_all(["atm2", "w3", "w1"])
+    for machine in ["atm2", "atm1"] {
+      tell(machine, "status")
+      only_job_at(["w1", "w3"]).finish("noted")
+      expect hear(machine) == "REPLY noted"
+    }
+  })
+}
+
+test "a worker that's replaced finishes its job and leaves, and the new handful outlasts a kill" {
+  with_pairs("atm1 w1 w2", () => {
+    dial_all(["w1", "atm1"])
+    tell("atm1", "status")
+    job = only_job_at(["w1"])
+    expect reload_with("atm1 w2 w3") == ["atm1 moved handful=w2,w3", "w1 removed", "w3 added"]
+    others: List<Text> = [
+      "w2 state=down machines=1 jobs=0",
+      "w3 state=down machines=1 jobs=0",
+      "lab state=down machines=0 jobs=0",
+    ]
+
+    expect ask("WORKERS")[0] == "w1 state=leaving machines=0 jobs=1"
+    expect ask("WORKERS")[1..] == others
+    expect say("w1", "DONE {job.id} noted") == "BYE"
+    expect hear("atm1") == "REPLY noted" and status_of("atm1") == "ok"
+    expect ask("WORKERS") == others
+    expect_denied(token_of("w1"))
+
+    write_file("roster", roster_with("atm1 w1 w2 w3"))  // A gap could now be filled with w1.
+    kill()
+    restart()
+    expect handful_of("atm1") == ["w2", "w3"]
+  })
+}
+
+test "a waiting message goes to the new handful" {
+  with_pairs("atm1 w1 w2", () => {
+    dial("atm1")
+    tell("atm1", "status")
+    _ = reload_with("atm1 w2 w3")
+    [job] = dial_for_jobs("w3") else panic("no job")
+    expect job.machine == "atm1" and job.message == "status"
+    job.finish("noted")
+    wait(1m)
+    expect hear("atm1") == "REPLY noted"
+  })
+}
+
+test "a reload that's refused changes nothing, and its reason is logged" {
+  with_pairs("atm1 w1 w2", () => {
+    before = (ask("MACHINES"), ask("WORKERS"))
+    grown = roster_with("atm1 atm2 w1 w2")
+    with_w3 = roster_with("atm1 atm2 w1 w2 w3")
+    for (text, refusal, reason) in [
+      (some("{grown}olga 0 {token_of("x")}\n"), "bad-roster", `"olga" needs a role from 1 to 4`),
+      (some(roster_with("atm1 atm2 w1")), "bad-roster", "there are 1 workers"),
+      (some(grown.replace("w2 2", "w2 1")), "bad-roster", "there are 1 workers"),
+      (none, "bad-roster", "can't be read"),
+      (some(with_w3.replace("w2 2", "w2 1")), "needs-restart", `"w2" has changed its role`),
+      (some(grown.replace("lab 3", "lab2 3")), "needs-restart", "test worker has changed its name"),
+      (some(grown), "cannot-save", "got ERR cannot-save"),
+    ] {
+      set_disk_fault(:ok)
+      if text is some(contents) { write_file("roster", contents) } else { remove_file("roster") }
+      set_disk_fault(:full, optional: true)
+      since = checkpoint()
+      expect say("olga", "RELOAD") == "ERR {refusal}"
+      expect since.was_logged(reason)
+      expect_denied(token_of("atm2"))
+      expect (ask("MACHINES"), ask("WORKERS")) == before
+    }
+
+    set_disk_fault(:ok)
+    for command in ["RELOAD now", "RELOAD redeal now"] {
+      expect say("olga", command) == "ERR bad-command"
+    }
+
+    expect ask("RELOAD") == ["atm2 added handful=w1,w2"]
+  })
+}
+
+test "a reload that changes no handful works on a full disk" {
+  with_pairs("atm1 w1 w2", () => {
+    write_file("roster", roster_with("atm1 w1 w2 w3").replace(token_of("atm1"), token_of("new")))
+    set_disk_fault(:full, optional: true)
+    expect ask("RELOAD") == ["w3 added"]
+    expect_denied(token_of("atm1"))
+  })
+}
+
+test "a reload forgets no suspect, quarantine or count" {
+  with_pairs("atm1 w1 w2", () => {
+    dial_all(["w1", "lab", "atm1"])
+    tell("atm1", "garble")
+    _ = only_job_at(["w1"])
+    close("w1")
+    _ = reload_with("atm1 w2 w3")
+    expect status_of("atm1") == "suspect" and failed_workers(ask("MACHINE atm1")[0]) == ["w1"]
+
+    expect dial_for_jobs("w2").size == 1
+    close("w2")
+    expect ask("QUARANTINED").map(line => failed_workers(line)) == [["w1", "w2"]]
+    only_job_at(["lab"]).finish("noted")
+    expect hear("atm1") == "REPLY noted"
+
+    before = ask("QUARANTINED")
+    expect reload_with("w2 w3") == ["atm1 removed"]
+    expect ask("QUARANTINED") == before and field(before[0], "test-answers") == "1"
+
+    expect reload_with("atm1 w2 w3") == ["atm1 added handful=w2,w3"]
+    close("atm1")
+    dial_all(["w2", "w3", "atm1"])
+    tell("atm1", "status")
+    expect only_job_at(["w2", "w3", "lab"]).worker == "lab"
+  })
+}
+
+test "warnings outlast a reload, and are logged again, until the handfuls are dealt again" {
+  with_pairs("atm1 atm2 w1 w2", () => {
+    since = checkpoint()
+    expect reload_with("atm1 atm2 w1 w2 w3 w4") == ["w3 added", "w4 added"]
+    expect ask("WARNINGS").size == 2
+    expect since.was_logged("warning: the handful of atm1 overlaps that of atm2 beyond the limit")
+
+    changes = ask("RELOAD redeal")
+    moved = ["atm1", "atm2"].filter(machine => handful_of(machine) != ["w1", "w2"])
+    expect changes
+      == moved.map(machine => "{machine} moved handful={handful_of(machine).join(",")}")
+    expect ask("WARNINGS").is_empty()
   })
 }
 

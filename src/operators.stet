@@ -4,26 +4,32 @@ import server/listener
 import ./board { Board, Live }
 import ./inquiry { Failures }
 import ./plan { Plan }
-import ./roster { Name }
+import ./reload
+import ./roster { Caller, Name }
 import ./saved
 
 const max_line_size = 1_024
 
-table Refusal     | word: Str {
+pub table Refusal | word: Str {
   bad_command     | "bad-command"
   unknown_machine | "unknown-machine"
   not_quarantined | "not-quarantined"
   not_saved       | "not-saved"
+  bad_roster      | "bad-roster"
+  needs_restart   | "needs-restart"
+  cannot_save     | "cannot-save"
+  full            | "full"
 }
 
-pub fn serve(edit connection: listener.Connection, operator: Name) {
+pub fn serve(edit connection: listener.Connection, operator: Caller) {
   connection.idle_timeout = 1h
   loop {
     connection.mark_idle()
     line = connection.read_line(max_line_size).utf8_lossy()
-    reply = listing(run(operator, line)) catch refusal { "ERR {refusal.word}\n" }
+    reply = listing(run(operator, line)) catch Refusal(refusal) { "ERR {refusal.word}\n" }
 
     connection.send(reply)
+    connection.flush()  // The next command may be a long one.
   }
 }
 
@@ -33,15 +39,24 @@ fn listing(lines: [Text]) -> Text {
   reply
 }
 
-fn run(operator: Name, line: Str) -> List<Text> {
+fn run(operator: Caller, line: Str) -> List<Text> {
   words = line.words().list()
   match words {
     ["RELEASE", name] => {
-      release(operator, Name.of(name) else fail Refusal.not_quarantined)
+      release(operator.name, Name.of(name) else fail Refusal.not_quarantined)
       []
     }
-    ["RELEASE-ALL"] => release_all(operator)
+    ["RELEASE-ALL"] => release_all(operator.name)
+    ["RELOAD"] => ask_for_reload(operator, redeal: false)
+    ["RELOAD", "redeal"] => ask_for_reload(operator, redeal: true)
     else => shared_state.read(Live, live => query(live, words))
+  }
+}
+
+fn ask_for_reload(operator: Caller, redeal: Bool) -> List<Text> {
+  match reload.ask(operator, redeal) else fail listener.EndReason.draining {
+    :done(changes) => changes.value
+    :refused(refusal) => fail refusal
   }
 }
 
@@ -130,7 +145,11 @@ fn list_workers(live: Board) -> List<Text> {
   }
 
   users[roster.test_worker] = live.quarantines.size()
-  (roster.names(:worker) + [roster.test_worker]).map(worker => {
+
+  // One that has been removed is listed until it has gone.
+  var workers = Set.of(roster.names(:worker) + live.connected_workers())
+  workers.swap_remove(roster.test_worker)
+  (workers.keys().sorted() + [roster.test_worker]).map(worker => {
     status = live.worker_status(worker)
     "{worker} state={status.state.name} machines={users.get(worker) else 0} jobs={status.jobs}"
   })

@@ -122,6 +122,19 @@ pub fn Roster.names(self, role: Role) -> List<Name> {
   @roles.keys().filter(name => @roles[name] == role).sorted()
 }
 
+pub fn Roster.all_names(self) -> Set<Name> { Set.of(@roles.keys()) }
+
+// Returns why this roster can't take over from `current` while the relay runs.
+pub fn Roster.reason_to_restart(self, current: Roster) -> LogLine? {
+  for name, role in @roles {
+    if current.roles.get(name) is some(before) and before != role {
+      return "{name} has changed its role"
+    }
+  }
+
+  if @test_worker == current.test_worker { none } else { "the test worker has changed its name" }
+}
+
 pub fn Roster.sign_in(self, socket: net.Conn, token: Str) -> Caller? {
   :valid(owner) = auth_throttle.verify_token_text(socket, token, @tokens) else return none
   name = Name.of(owner) else panic("every token's owner has a role")

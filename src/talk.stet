@@ -48,7 +48,7 @@ fn serve(edit connection: listener.Connection, caller: Caller, seat_count: Int) 
     }
     :operator => {
       greet(edit connection, caller)
-      operators.serve(edit connection, caller.name)
+      operators.serve(edit connection, caller)
     }
   }
 }

@@ -3,6 +3,7 @@ import server/scenarios { close, write_bytes }
 import ./board { Board, Live, Timeouts }
 import ./lineup { Lineup }
 import ./plan { Limits }
+import ./reload
 import ./scene {
   dial_all, dial_as, dial_for_jobs, hear, only_job_at, roster_of, say, status_of, tell, token_of,
 }
@@ -15,7 +16,8 @@ const slot_count = 8
 fn small_relay() -> u8 {
   callers = roster.load("roster", 2) catch _ { return 2 }
   first = Lineup(callers, Limits { handful_size: 2, overlap_limit: 1 }, Map(), redeal: false)
-  with Live = Board(first, Timeouts { answer: 1h, patience: 1h }, Map()).share() {
+  with Live = Board(first, Timeouts { answer: 1h, patience: 1h }, Map()).share(),
+      reload.Reloads = reload.no_requests() {
     _ = listener.serve(
       "127.0.0.1",
       8090,
