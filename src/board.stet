@@ -7,7 +7,7 @@ import tasks
 import ./inquiry { aftermath, Contact, Inquiry, Quarantine, Verdict }
 import ./lineup { Lineup }
 import ./plan { Plan }
-import ./roster { Caller, Name, Roster, TokenHash, Withdrawn }
+import ./roster { Caller, Name, Roster, TokenHash }
 
 // The most jobs that a worker has at once. The rest wait here, out of the way of a crash.
 pub const max_jobs = 16

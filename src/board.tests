@@ -1,7 +1,7 @@
 // These tests drive the board through random histories. The World plays the machines and workers,
 // and checks the rules in NOTES.md against its own record of who was sent what.
 import ./plan { Limits }
-import ./roster { Role }
+import ./roster { Role, Withdrawn }
 import ./scene { caller_with, lineup_of }
 
 const machine_names: List<Name> = ["m0", "m1", "m2", "m3", "m4"]

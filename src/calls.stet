@@ -76,7 +76,7 @@ pub fn Board.connect_machine(edit self, edit tx: Tx, caller: Caller) -> Session 
 
   claim @has_other_seats_of(old self, caller.name) and identical(@calls, old @calls)
 
-  if not @roster.admits(caller) { fail Withdrawn {} }
+  @roster.check(caller)
   id = @new_id()
   @seats.put(caller.name, Seat { session: id, token_hash: caller.token_hash })
   wake(edit tx, caller.name)

@@ -62,7 +62,7 @@ pub fn Board.connect_worker(edit self, edit tx: Tx, caller: Caller) -> Session {
   claim if fails { identical(self, old self) }
   claim @adds_only_failure_of(caller.name, old self)
 
-  if not @roster.admits(caller) { fail Withdrawn {} }
+  @roster.check(caller)
   worker = caller.name
   if @links.has(worker) { @fail_worker(edit tx, worker) }
   id = @new_id()

@@ -8,7 +8,7 @@ import ./roster { Caller }
 
 pub const max_message_size = 64 << 10
 
-pub unique type Seated { session: Session } cleanup leave(session)
+pub unique type Seated { session: Session, caller: Caller } cleanup leave(session)
 
 fn leave(session: Session) {
   shared_state.change(Live, (live, _) => live.disconnect_machine(session))
@@ -24,7 +24,7 @@ pub fn take_seat(machine: Caller, seat_count: Int) -> Seated? {
     }
   })
 
-  Seated { session: try session }
+  Seated { session: try session, caller: machine }
 }
 
 pub fn serve(edit connection: listener.Connection, seated: Seated) {
@@ -32,31 +32,35 @@ pub fn serve(edit connection: listener.Connection, seated: Seated) {
   claim before listener.Connection.send(_, sent) { not sent.has('\r') }
 
   connection.idle_timeout = forever  // A machine may have nothing to say for hours.
-  session = seated.session
-  tasks.cancel_when(() => converse(edit connection, session), () => wait_until_overdue(session))
+  tasks.cancel_when(
+    () => converse(edit connection, seated),
+    () => wait_until_overdue(seated.session),
+  )
 }
 
-// A connection that has been replaced gets a moment to say so. Then it has to give up its slot,
-// whatever it's waiting for, or one machine could take them all.
+// A connection that has been replaced or withdrawn gets a moment to say so. Then it has to give up
+// its slot, whatever it's waiting for, or one machine could take them all.
 fn wait_until_overdue(session: Session) {
-  if session.news().wait_until(forever, () => is_replaced(session)) { _ = tasks.sleep(100ms) }
+  if session.news().wait_until(forever, () => has_lost_seat(session)) { _ = tasks.sleep(100ms) }
 }
 
-fn is_replaced(session: Session) -> Bool {
+fn has_lost_seat(session: Session) -> Bool {
   not shared_state.read(Live, live => live.is_seated(session))
 }
 
-fn converse(edit connection: listener.Connection, session: Session) {
-  while answer_next(edit connection, session) is some(answer) {
+fn converse(edit connection: listener.Connection, seated: Seated) {
+  session = seated.session
+  while not has_lost_seat(session) and answer_next(edit connection, session) is some(answer) {
     connection.send(answer)
     connection.flush()
   }
 
+  board.check_token(seated.caller)
   connection.send("ERR replaced\n")
   connection.flush()
 }
 
-// Returns none if a newer connection has taken this one's place.
+// Returns none if the connection has lost its seat.
 fn answer_next(edit connection: listener.Connection, session: Session) -> List<u8>? {
   // A message is submitted under its own connection's session, and has no CR in it.
   claim before board.Board.submit(_, _, sender, payload) {
@@ -85,10 +89,10 @@ fn answer_next(edit connection: listener.Connection, session: Session) -> List<u
 }
 
 fn read_line(edit connection: listener.Connection, session: Session) -> List<u8>? {
-  connection.read_line_or(max_message_size, session.news(), () => is_replaced(session))
+  connection.read_line_or(max_message_size, session.news(), () => has_lost_seat(session))
 }
 
-// Drops a line that's too long. Returns false if the connection is replaced before the line ends.
+// Drops a line that's too long. Returns false if the connection loses its seat first.
 fn skip_line(edit connection: listener.Connection, session: Session) -> Bool {
   loop {
     connection.skip(max_message_size)

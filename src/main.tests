@@ -1,8 +1,9 @@
 // These tests run the real main on a simulated network, disk and clock.
+import net
 import tasks
 import server/scenarios {
   checkpoint, close, kill, power_loss, remove_file, run_command, send_sigterm, set_disk_fault,
-  start, stored_rows, wait, write_bytes, write_file,
+  start, stored_rows, wait, write_bytes, write_bytes_until, write_file,
 }
 import ./scene {
   ask, crash_one_of, status_of, dial, dial_all, dial_as, dial_for_jobs, field, handful_of, hear,
@@ -334,6 +335,17 @@ fn Noise.text(self) -> Text {
   }
 }
 
+// With `is_answered`, w1 gives each message a large reply.
+fn make_noise(socket: net.Conn, noises: [Noise], is_answered: Bool) {
+  for noise in noises.first_items(6) {
+    // The relay may have stopped reading, until its replies are read.
+    if tasks.limit_waits(100ms, () => Net.write(socket, noise.text())) is not :sent { break }
+    if is_answered {
+      for job in jobs_at(["w1"]) { _ = say("w1", "DONE {job.id} {"y".repeat(65_000)}") }
+    }
+  }
+}
+
 test "a machine that dials again ends its old connection, whatever that was doing" (
   noises: List<Noise>,
   is_answered: Bool,
@@ -341,14 +353,7 @@ test "a machine that dials again ends its old connection, whatever that was doin
   with_relay(1, 3, () => {
     dial("w1")
     old_socket = dial_socket("m1")
-    for noise in noises.first_items(6) {
-      // The relay may have stopped reading, until its replies are read.
-      if tasks.limit_waits(100ms, () => Net.write(old_socket, noise.text())) is not :sent { break }
-      if is_answered {
-        for job in jobs_at(["w1"]) { _ = say("w1", "DONE {job.id} {"y".repeat(65_000)}") }
-      }
-    }
-
+    make_noise(old_socket, noises, is_answered)
     dial_as("again", "m1")
     expect tasks.limit_waits(5s, () => Net.wait_for_close(old_socket)) is :closed
   })
@@ -1401,6 +1406,173 @@ test "warnings outlast a reload, and are logged again, until the handfuls are de
     expect changes
       == moved.map(machine => "{machine} moved handful={handful_of(machine).join(",")}")
     expect ask("WARNINGS").is_empty()
+  })
+}
+
+// ## Withdrawn tokens
+
+// Writes a roster in which this name has a new token, and the others have their usual ones.
+fn change_token(name: Str, names: Str) {
+  write_file("roster", roster_with(names).replace(token_of(name), token_of("new")))
+}
+
+// Sends a line if there is one, and expects these last words and the end of the connection.
+fn expect_last_words(connection: Str, sent: Str, expected: Str) {
+  reply = write_bytes_until(connection, sent, 1s, so_far => so_far.is_closed())
+  expect reply.bytes() == expected and reply.is_closed()
+}
+
+test "a connection ends when its own token is withdrawn, and the operator who asked is answered first" {
+  with_pairs("atm1 w1 w2", () => {
+    write_file("roster", "{roster_with("atm1 w1 w2")}atm1 1 {token_of("spare")}\n")
+    restart()
+    dial_all(["w1", "atm1"])
+    expect reload_with("atm1 w1 w2").is_empty()
+    expect_denied(token_of("spare"))
+    tell("atm1", "status")
+    only_job_at(["w1"]).finish("noted")
+    expect hear("atm1") == "REPLY noted"
+
+    text = roster_with("atm1 w1 w2").replace(token_of("atm1"), token_of("new"))
+    write_file("roster", text.replace(token_of("olga"), token_of("otto")))
+    expect_last_words("olga", "RELOAD\nMACHINES\n", "OK 0\nERR denied\n")
+    expect_last_words("atm1", "", "ERR denied\n")
+    for name in ["atm1", "olga"] { expect_denied(token_of(name)) }
+
+    expect say("again", "HELLO {token_of("new")}") == "OK machine atm1"
+    dial("otto")
+    expect say("otto", "MACHINES") == "OK 1\natm1 handful=w1,w2 status=ok"
+  })
+}
+
+test "a token that goes to another name is withdrawn" {
+  with_pairs("atm1 w1 w2", () => {
+    dial("atm1")
+    write_file("roster", roster_with("atm1 w1 w2").replace("atm1 1", "atm2 1"))
+    expect ask("RELOAD") == ["atm1 removed", "atm2 added handful=w1,w2"]
+    expect_last_words("atm1", "", "ERR denied\n")
+    expect say("again", "HELLO {token_of("atm1")}") == "OK machine atm2"
+  })
+}
+
+test "a withdrawn machine's message is handed out no more, and its reply is dropped" {
+  with_pairs("atm1 w1 w2", () => {
+    is_held = each(true, false)
+    if is_held { dial("w1") }
+    dial("atm1")
+    tell("atm1", "first\nsecond")
+    held = if is_held { jobs_at(["w1"]) } else { [] }
+    change_token("atm1", "atm1 w1 w2")
+    expect ask("RELOAD").is_empty()
+    expect_last_words("atm1", "", "ERR denied\n")
+
+    dial_as("again", "new")
+    for job in held {
+      if each(true, false) { job.finish("noted") } else { close("w1") }
+    }
+
+    expect dial_for_jobs("w2").is_empty() and hear("again") == ""
+  })
+}
+
+test "a message goes by the token that it was sent with, though its machine has dialed in with another" {
+  with_pairs("atm1 w1 w2", () => {
+    write_file("roster", "{roster_with("atm1 w1 w2")}atm1 1 {token_of("new")}\n")
+    expect ask("RELOAD").is_empty()
+    dial("atm1")
+    tell("atm1", "first")
+    dial_as("again", "new")
+    tell("again", "second")
+
+    is_sender_withdrawn = each(true, false)
+    write_file("roster", roster_with("atm1 w1 w2"))
+    if is_sender_withdrawn { change_token("atm1", "atm1 w1 w2") }
+    expect ask("RELOAD").is_empty()
+    expect dial_for_jobs("w1")[0].message == if is_sender_withdrawn { "second" } else { "first" }
+    expect hear("again") == if is_sender_withdrawn { "" } else { "ERR denied" }
+  })
+}
+
+test "a withdrawn machine is disconnected within a second, whatever it was doing" (
+  noises: List<Noise>,
+  is_answered: Bool,
+) {
+  with_pairs("atm1 w1 w2", () => {
+    dial("w1")
+    socket = dial_socket("atm1")
+    make_noise(socket, noises, is_answered)
+    write_file("roster", roster_with("w1 w2"))
+    expect_reload_disconnects(socket)
+  })
+}
+
+test "a withdrawn operator is disconnected within a second, though it isn't reading" {
+  with_pairs("atm1 w1 w2", () => {
+    write_file("roster", "{roster_with("atm1 w1 w2")}otto 4 {token_of("otto")}\n")
+    expect ask("RELOAD") == ["otto added"]
+    socket = dial_socket("otto")
+    socket.add("WORKERS\n".repeat(each(0, 1, 2_000)))
+    wait(1s)
+    write_file("roster", roster_with("atm1 w1 w2"))
+    expect_reload_disconnects(socket)
+  })
+}
+
+fn expect_reload_disconnects(socket: net.Conn) {
+  deadline = Clock.monotonic() + 1s
+  _ = ask("RELOAD")
+  expect tasks.limit_waits(deadline - Clock.monotonic(), () => Net.wait_for_close(socket))
+    is :closed
+}
+
+test "a withdrawn operator isn't kept waiting for a release to be saved" {
+  with_relay(1, 3, () => {
+    quarantine_m1()
+    write_file("roster", "{roster_of(1, 3)}otto 4 {token_of("otto")}\n")
+    expect ask("RELOAD") == ["otto added"]
+    dial("otto")
+    write_file("roster", roster_of(1, 3))
+    set_disk_fault(:slow(1m))
+    tell("otto", "RELEASE m1")
+    expect ask("RELOAD") == ["otto removed"]
+    expect_last_words("otto", "", "ERR denied\n")
+    set_disk_fault(:ok)
+  })
+}
+
+test "a withdrawn worker finishes its job and gets no more, and fails only if it crashes or hangs" {
+  with_pairs("atm1 atm2 w1 w2", "10s", () => {
+    dial_all(["w1", "atm1", "atm2"])
+    tell("atm1", "status")
+    job = only_job_at(["w1"])
+    change_token("w1", "atm1 atm2 w1 w2")
+    expect ask("RELOAD").is_empty()
+    expect ask("WORKERS")[0] == "w1 state=leaving machines=2 jobs=1"
+    tell("atm2", "status")
+    expect hear("w1") == ""
+
+    ending = each("answer", "crash", "hang")
+    match ending {
+      "answer" => expect say("w1", "DONE {job.id} noted") == "BYE"
+      "crash" => close("w1")
+      else => wait(10s)
+    }
+
+    expect status_of("atm1") == if ending == "answer" { "ok" } else { "suspect" }
+    expect status_of("atm2") == "ok"
+    expect say("again", "HELLO {token_of("new")}").contains(" atm2 status")
+  })
+}
+
+test "an idle worker or test worker whose token is withdrawn is told BYE" {
+  with_pairs("atm1 w1 w2", () => {
+    worker = each("w1", "lab")
+    dial(worker)
+    since = checkpoint()
+    change_token(worker, "atm1 w1 w2")
+    expect ask("RELOAD").is_empty()
+    expect_last_words(worker, "", "BYE\n")
+    expect not since.was_logged("failed")
   })
 }
 

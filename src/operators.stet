@@ -1,11 +1,12 @@
 // An operator's connection. Each reply is `ERR reason`, or `OK n` followed by n lines.
 import shared_state
+import tasks
 import server/listener
-import ./board { Board, Live }
+import ./board { Board, Live, roster_news }
 import ./inquiry { Failures }
 import ./plan { Plan }
 import ./reload
-import ./roster { Caller, Name }
+import ./roster { Caller, Name, Withdrawn }
 import ./saved
 
 const max_line_size = 1_024
@@ -23,10 +24,36 @@ pub table Refusal | word: Str {
 
 pub fn serve(edit connection: listener.Connection, operator: Caller) {
   connection.idle_timeout = 1h
+
+  // Once its token is withdrawn, it gets a moment to take an answer that's on its way.
+  tasks.cancel_when(
+    () => converse(edit connection, operator),
+    () => if wait_until_withdrawn(operator) { _ = tasks.sleep(500ms) },
+  )
+}
+
+fn is_withdrawn(operator: Caller) -> Bool {
+  not shared_state.read(Live, live => live.roster.admits(operator))
+}
+
+fn wait_until_withdrawn(operator: Caller) -> Bool {
+  roster_news.wait_until(forever, () => is_withdrawn(operator))
+}
+
+fn converse(edit connection: listener.Connection, operator: Caller) {
   loop {
+    board.check_token(operator)
     connection.mark_idle()
-    line = connection.read_line(max_line_size).utf8_lossy()
-    reply = listing(run(operator, line)) catch Refusal(refusal) { "ERR {refusal.word}\n" }
+    line = connection.read_line_or(max_line_size, roster_news, () => is_withdrawn(operator))
+      else continue
+
+    // A withdrawal ends the command's wait for the disk, or for its turn to reload.
+    reply = tasks.cancel_when(
+      () => listing(run(operator, line.utf8_lossy())),
+      () => { _ = wait_until_withdrawn(operator) },
+    ) catch Refusal(refusal) {
+      "ERR {refusal.word}\n"
+    }
 
     connection.send(reply)
     connection.flush()  // The next command may be a long one.
@@ -43,38 +70,57 @@ fn run(operator: Caller, line: Str) -> List<Text> {
   words = line.words().list()
   match words {
     ["RELEASE", name] => {
-      release(operator.name, Name.of(name) else fail Refusal.not_quarantined)
+      release(operator, Name.of(name) else fail Refusal.not_quarantined)
       []
     }
-    ["RELEASE-ALL"] => release_all(operator.name)
+    ["RELEASE-ALL"] => release_all(operator)
     ["RELOAD"] => ask_for_reload(operator, redeal: false)
     ["RELOAD", "redeal"] => ask_for_reload(operator, redeal: true)
-    else => shared_state.read(Live, live => query(live, words))
+    else => shared_state.read(Live, live => {
+      live.roster.check(operator)
+      query(live, words)
+    })
   }
 }
 
 fn ask_for_reload(operator: Caller, redeal: Bool) -> List<Text> {
-  match reload.ask(operator, redeal) else fail listener.EndReason.draining {
+  answer = reload.ask(operator, redeal) else {
+    board.check_token(operator)
+    fail listener.EndReason.draining
+  }
+
+  match answer {
     :done(changes) => changes.value
     :refused(refusal) => fail refusal
+    :withdrawn => fail Withdrawn {}
   }
 }
 
-fn release(operator: Name, machine: Name) {
-  was_quarantined = shared_state.change(Live, (live, tx) => live.release(edit tx, machine))
+fn release(operator: Caller, machine: Name) {
+  was_quarantined = shared_state.change(Live, (live, tx) => {
+    live.roster.check(operator)
+    live.release(edit tx, machine)
+  })
+
   if not was_quarantined { fail Refusal.not_quarantined }
   confirm_release(operator, [machine])
 }
 
-fn release_all(operator: Name) -> List<Text> {
-  machines = shared_state.change(Live, (live, tx) => live.release_all(edit tx))
+fn release_all(operator: Caller) -> List<Text> {
+  machines = shared_state.change(Live, (live, tx) => {
+    live.roster.check(operator)
+    live.release_all(edit tx)
+  })
+
   if not machines.is_empty() { confirm_release(operator, machines) }
   machines.map(machine => Text(machine))
 }
 
-fn confirm_release(operator: Name, machines: [Name]) {
-  for machine in machines { Log.line("operator {operator} released {machine}") }
-  if not saved.wait_until_saved(5s) { fail Refusal.not_saved }
+fn confirm_release(operator: Caller, machines: [Name]) {
+  for machine in machines { Log.line("operator {operator.name} released {machine}") }
+  if saved.wait_until_saved(5s) { return }
+  board.check_token(operator)
+  fail Refusal.not_saved
 }
 
 fn query(live: Board, words: [Str]) -> List<Text> {

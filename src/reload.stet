@@ -7,10 +7,10 @@ import ./board { Live }
 import ./lineup { Lineup }
 import ./operators { Refusal }
 import ./plan { Limits }
-import ./roster { Caller }
+import ./roster { Caller, Withdrawn }
 import ./saved
 
-pub type Answer = done(changes: Frozen<List<Text>>) | refused(Refusal)
+pub type Answer = done(changes: Frozen<List<Text>>) | refused(Refusal) | withdrawn
 
 data Request { operator: Caller, redeal: Bool, answer: Answer? = none }
 
@@ -55,11 +55,17 @@ fn answer_to(ticket: Ticket) -> Answer? {
 // Answers requests until the task is canceled.
 pub fn answer_requests(file: Path, limits: Limits) {
   while news.wait_for_item(next_request) is :ok((id, request)) {
-    answer = Answer.done(carry_out(request, file, limits)) catch Refused { refusal, reason } {
-      Log.line("operator {request.operator.name} got ERR {refusal.word} for a reload: {reason}")
-      Answer.refused(refusal)
+    answer = Answer.done(carry_out(request, file, limits)) catch e {
+      match e {
+        Refused { refusal, reason } => {
+          Log.line("operator {request.operator.name} got ERR {refusal.word} for a reload: {reason}")
+          Answer.refused(refusal)
+        }
+        Withdrawn(_) => Answer.withdrawn
+      }
     }
 
+    // Nothing has waited since the switch, so an operator who withdrew their own token finds this.
     shared_state.change(Reloads, (requests, tx) => {
       if edit requests.by_id.get_to_edit(id) is some(waiting) { waiting.answer = answer }
       tx.wake_all(news)
@@ -79,6 +85,7 @@ data Refused { refusal: Refusal, reason: LogLine }
 data Proposal { next: Lineup, changes: Frozen<List<Text>> }
 
 fn carry_out(request: Request, file: Path, limits: Limits) -> Frozen<List<Text>> {
+  board.check_token(request.operator)  // The reload before this one may have withdrawn it.
   proposal = tasks.isolated(
     () => propose(file, limits, request.redeal)
   ) catch tasks.StopReport(why) {

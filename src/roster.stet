@@ -51,6 +51,10 @@ pub fn Roster.gives(self, token_hash: TokenHash, name: Name) -> Bool {
 
 pub fn Roster.admits(self, caller: Caller) -> Bool { @gives(caller.token_hash, caller.name) }
 
+pub fn Roster.check(self, caller: Caller) {
+  if not @admits(caller) { fail Withdrawn {} }
+}
+
 pub fn load(file: Path, handful_size: Size) -> Roster {
   roster = read_roster(file)
   worker_count = roster.roles.count((_, role) => role is :worker)

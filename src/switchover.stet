@@ -4,6 +4,9 @@ part of board
 // This is woken whenever the roster has been replaced.
 pub const roster_news = tasks.Notify.new()
 
+// Fails if the roster in effect has withdrawn the caller's token.
+pub fn check_token(caller: Caller) { shared_state.read(Live, live => live.roster.check(caller)) }
+
 pub fn Board.switch_to(edit self, edit tx: Tx, next: Lineup) {
   require next.roster.test_worker == @test_worker
 

@@ -1,6 +1,7 @@
 // The start and the end of every connection: who is calling, and why the relay hung up.
 import net
 import shared_state
+import tasks
 import server/listener
 import ./board { Live }
 import ./machines
@@ -31,8 +32,26 @@ pub fn handle_connection(edit connection: listener.Connection, slot_count: Int) 
   roster = shared_state.read(Live, live => live.roster)
   caller = roster.sign_in(connection.socket, token) else return connection.send("ERR denied\n")
   serve(edit connection, caller, seats_for_machines(slot_count, roster)) catch Withdrawn(_) {
-    connection.send("ERR denied\n")
+    dismiss(edit connection)
   }
+}
+
+// Ends a connection whose token has been withdrawn. After an ordinary end, the listener would let
+// it keep its slot for seconds.
+fn dismiss(edit connection: listener.Connection) {
+  tasks.limit_waits(200ms, () => {
+    connection.send("ERR denied\n")
+    connection.flush()
+    connection.mark_idle()
+    Net.shutdown(connection.socket)
+
+    // Closing with input unread would reset the connection, and could lose the last lines.
+    loop {
+      _ = connection.read_some(max_hello_size) catch _ { break }
+    }
+  })
+
+  fail listener.EndReason.closed
 }
 
 fn serve(edit connection: listener.Connection, caller: Caller, seat_count: Int) {
