@@ -1409,6 +1409,98 @@ test "warnings outlast a reload, and are logged again, until the handfuls are de
   })
 }
 
+test "reloads that overlap run in turn, and traffic keeps to the old handfuls until the new are saved" {
+  with_pairs("atm1 w1 w2", () => {
+    dial_as("otto", "olga")
+    dial_all(["w1", "atm1"])
+    write_file("roster", roster_with("atm1 w2 w3"))
+    set_disk_fault(:slow(5s))
+    tell("olga", "RELOAD")
+    tell("otto", "RELOAD")
+    write_file("roster", roster_with("atm1 w2 w3 w4"))
+
+    expect_denied(token_of("w3"))
+    tell("atm1", "status")
+    only_job_at(["w1"]).finish("noted")
+    expect hear("atm1") == "REPLY noted"
+
+    set_disk_fault(:ok)
+    wait(20s)
+    expect hear("olga") == "OK 3\natm1 moved handful=w2,w3\nw1 removed\nw3 added"
+    expect hear("otto") == "OK 1\nw4 added"
+  })
+}
+
+test "while operators reload and machines talk at once, each change and each reply comes once" {
+  with_pairs("atm1 atm2 w1 w2", () => {
+    dial_as("otto", "olga")
+    dial_all(["w2", "atm1", "atm2"])
+    write_file("roster", roster_with("atm1 atm2 w2 w3"))
+    (replies, _) = simulate(
+      only: [],
+      () => tasks.all(
+        () => tasks.map(["olga", "otto"], operator => {
+          write_bytes(operator, "RELOAD\n", 10s).bytes().utf8_lossy()
+        }),
+        () => tasks.map(["atm1", "atm2"], machine => tell(machine, "from-{machine}")),
+      ),
+    )
+
+    expect replies.map(reply => Text(reply.cut('\n').0)).sorted() == ["OK 0", "OK 4"]
+    for job in jobs_at(["w2"]) { job.finish(job.message) }
+    for machine in ["atm1", "atm2"] { expect hear(machine) == "REPLY from-{machine}" }
+  })
+}
+
+test "whatever fails, a reload's handfuls are all kept or none are, as its answer says" {
+  with_pairs("atm1 atm2 atm3 w1 w2", () => {
+    // The file doesn't change after this, so a restart keeps whatever was saved.
+    _ = reload_with("atm1 atm2 atm3 w1 w2 w3 w4 w5 w6")
+    before = ask("MACHINES")
+    reply = simulate(() => write_bytes("olga", "RELOAD redeal\n", 10s).bytes())
+    power_loss()
+    restart()
+    if ask("MACHINES") == before {
+      expect not reply.starts_with("OK")
+    } else {
+      expect not reply.starts_with("ERR") and ask("EXPOSED atm1") + ask("EXPOSED atm2") == []
+    }
+  })
+}
+
+test "handfuls that couldn't be saved don't turn up after a restart" {
+  with_pairs("atm1 w1 w2", () => {
+    write_file("roster", roster_with("atm1 w3 w4"))
+    set_disk_fault(each(scenarios.DiskFault.full, :error))
+    expect write_bytes("olga", "RELOAD\n", 10s).bytes() == "ERR cannot-save\n"
+    set_disk_fault(:ok)
+    expect handful_of("atm1") == ["w1", "w2"]
+
+    write_file("roster", roster_with("atm1 w1 w2 w3 w4"))
+    match each("kill", "power", "stop") {
+      "kill" => kill()
+      "power" => power_loss()
+      else => send_sigterm()
+    }
+
+    restart()
+    expect handful_of("atm1") == ["w1", "w2"]
+  })
+}
+
+test "a shutdown in the middle of reloads is a clean one" {
+  with_pairs("atm1 w1 w2", () => {
+    dial_as("otto", "olga")
+    write_file("roster", roster_with("atm1 w2 w3"))
+    set_disk_fault(:slow(3s))
+    for operator in ["olga", "otto"] { tell(operator, "RELOAD") }
+    since = checkpoint()
+    set_disk_fault(:ok)
+    send_sigterm()
+    expect since.exit_codes() == [0]
+  })
+}
+
 // ## Withdrawn tokens
 
 // Writes a roster in which this name has a new token, and the others have their usual ones.
@@ -1537,6 +1629,23 @@ test "a withdrawn operator isn't kept waiting for a release to be saved" {
     expect ask("RELOAD") == ["otto removed"]
     expect_last_words("otto", "", "ERR denied\n")
     set_disk_fault(:ok)
+  })
+}
+
+test "a reload that's waiting its turn is dropped if an earlier one withdraws its operator" {
+  with_pairs("atm1 atm2 w1 w2", () => {
+    write_file("roster", "{roster_with("atm1 atm2 w1 w2")}otto 4 {token_of("otto")}\n")
+    expect ask("RELOAD") == ["otto added"]
+    dial("otto")
+    write_file("roster", roster_with("atm1 atm2 atm3 w1 w2 w3 w4"))
+    set_disk_fault(:slow(2s))
+    tell("olga", "RELOAD")
+    tell("otto", "RELOAD redeal")
+    set_disk_fault(:ok)
+    wait(10s)
+    expect hear("olga").starts_with("OK 4\n")
+    expect_last_words("otto", "", "ERR denied\n")
+    expect ask("WARNINGS").size == 2
   })
 }
 

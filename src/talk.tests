@@ -1,11 +1,14 @@
 import tasks
-import server/scenarios { close, write_bytes }
+import server/saved_state
+import server/scenarios { close, write_bytes, write_file }
 import ./board { Board, Live, Timeouts }
 import ./lineup { Lineup }
 import ./plan { Limits }
 import ./reload
+import ./saved
 import ./scene {
-  dial_all, dial_as, dial_for_jobs, hear, only_job_at, roster_of, say, status_of, tell, token_of,
+  ask, dial, dial_all, dial_as, dial_for_jobs, hear, only_job_at, roster_of, say, status_of, tell,
+  token_of,
 }
 
 with scenarios
@@ -13,18 +16,26 @@ with scenarios
 const slot_count = 8
 
 // The real main has thousands of slots in a scene.
-fn small_relay() -> u8 {
+fn small_relay() -> u8 { relay_with(slot_count) }
+
+fn roomier_relay() -> u8 { relay_with(12) }
+
+fn relay_with(slots: Int) -> u8 {
   callers = roster.load("roster", 2) catch _ { return 2 }
-  first = Lineup(callers, Limits { handful_size: 2, overlap_limit: 1 }, Map(), redeal: false)
-  with Live = Board(first, Timeouts { answer: 1h, patience: 1h }, Map()).share(),
+  limits = Limits { handful_size: 2, overlap_limit: 1 }
+  first = Lineup(callers, limits, Map(), redeal: false)
+  store = saved.database.open_in("data") catch _ { return 1 }
+  with saved_state.Store = take store,
+      Live = Board(first, Timeouts { answer: 1h, patience: 1h }, Map()).share(),
       reload.Reloads = reload.no_requests() {
     _ = listener.serve(
       "127.0.0.1",
       8090,
-      listener.Options { ..options, max_connections: slot_count },
+      listener.Options { ..options, max_connections: slots },
       _ => {},
-      connection => handle_connection(edit connection, slot_count),
+      connection => handle_connection(edit connection, slots),
       send_goodbye,
+      background: () => reload.answer_requests("roster", limits),
     )
   }
 
@@ -82,6 +93,21 @@ test "machines that sign in at once don't take a kept slot, and one that's in ca
 test "machines get half of the slots, however many workers the roster lists" {
   scenarios.run(small_relay, files: [("roster", roster_of(slot_count, 20))], () => {
     for i in 1..=slot_count { expect knock("m{i}") == (i <= 4) }
+  })
+}
+
+test "the kept slots follow a reload, but nobody is disconnected to make room" {
+  scenarios.run(roomier_relay, files: [("roster", roster_of(12, 2))], () => {
+    dial("olga")
+    for i in 1..=7 { expect knock("m{i}") }
+    write_file("roster", roster_of(12, 4))
+    expect ask("RELOAD") == ["w3 added", "w4 added"]
+    expect not knock("m8")
+    for i in 1..=7 { expect say("m{i}", "a\rb") == "FAILED carriage-return" }
+
+    write_file("roster", roster_of(12, 2))
+    expect ask("RELOAD") == ["w3 removed", "w4 removed"]
+    expect knock("m8") and not knock("m9")
   })
 }
 
