@@ -9,10 +9,10 @@ const max_line_size = max_message_size + 200
 
 pub fn token_of(name: Str) -> Text { "{name}-0123456789abcdef" }
 
-pub fn write_roster(machine_count: Size, worker_count: Size) {
+pub fn write_roster(machine_count: Size, worker_count: Size, first_worker: Size = 0) {
   var text = "lab 3 {token_of("lab")}\nolga 4 {token_of("olga")}\n"
   for i in 0..machine_count { text.add("m{i} 1 {token_of("m{i}")}\n") }
-  for i in 0..worker_count { text.add("w{i} 2 {token_of("w{i}")}\n") }
+  for i in first_worker..first_worker + worker_count { text.add("w{i} 2 {token_of("w{i}")}\n") }
   io.save("roster", text)
 }
 
