@@ -28,7 +28,7 @@ pub fn serve(edit connection: listener.Connection, operator: Caller) {
   // Once its token is withdrawn, it gets a moment to take an answer that's on its way.
   tasks.cancel_when(
     () => converse(edit connection, operator),
-    () => if wait_until_withdrawn(operator) { _ = tasks.sleep(500ms) },
+    () => if wait_until_withdrawn(operator) { _ = tasks.sleep(400ms) },
   )
 }
 

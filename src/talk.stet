@@ -36,21 +36,15 @@ pub fn handle_connection(edit connection: listener.Connection, slot_count: Int) 
   }
 }
 
-// Ends a connection whose token has been withdrawn. After an ordinary end, the listener would let
-// it keep its slot for seconds.
+// Ends a connection whose token has been withdrawn.
 fn dismiss(edit connection: listener.Connection) {
-  tasks.limit_waits(200ms, () => {
+  tasks.limit_waits(100ms, () => {
     connection.send("ERR denied\n")
     connection.flush()
     connection.mark_idle()
-    Net.shutdown(connection.socket)
-
-    // Closing with input unread would reset the connection, and could lose the last lines.
-    loop {
-      _ = connection.read_some(max_hello_size) catch _ { break }
-    }
   })
 
+  // The listener then lingers for half a second at most. After a return, it could for eight.
   fail listener.EndReason.closed
 }
 
