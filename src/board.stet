@@ -39,9 +39,37 @@ pub type Board {
 }
   // The test worker is in no handful.
   claim every _, handful in @plan.handfuls { not handful.has(@test_worker) }
-  // Handfuls and their warnings stay as they were at startup.
-  claim every method {
-    identical(@plan, old @plan) and @test_worker == old @test_worker
+  claim every method { @test_worker == old @test_worker }
+  // Only a reload changes the roster, the handfuls and their warnings.
+  claim every method except [switch_to] {
+    identical(@plan, old @plan) and identical(@roster, old @roster)
+  }
+  // **Withdrawal.** A withdrawn token has no seat, and no worker that takes jobs. Its message is
+  // marked, and is never in line again.
+  claim every machine: Name {
+    if @seats.get(machine) is some(seat) { @roster.gives(seat.token_hash, machine) }
+  }
+  claim every worker: Name {
+    if @links.get(worker) is some(link) {
+      link.is_leaving or @roster.gives(link.token_hash, worker)
+    }
+  }
+  claim every machine: Name {
+    if @calls.get(machine) is some(call) {
+      if call.is_withdrawn {
+        call.place is not :queued(_, _)
+      } else {
+        @roster.gives(call.token_hash, machine)
+      }
+    }
+  }
+  // A message has the token of the connection that sent it.
+  claim every machine: Name {
+    if @calls.get(machine) is some(call)
+        and @seats.get(machine) is some(seat)
+        and seat.session == call.session {
+      seat.token_hash == call.token_hash
+    }
   }
   // A message is filed under its own machine when it's submitted, and is never changed.
   claim every method except [submit] {
@@ -50,6 +78,16 @@ pub type Board {
         (old @calls).get(machine) is some(before)
           and call.session == before.session
           and identical(call.payload, before.payload)
+          and call.token_hash == before.token_hash
+          and (call.is_withdrawn or not before.is_withdrawn)
+      }
+    }
+  }
+  // Only a reload withdraws a message.
+  claim every method except [submit, switch_to, withdraw_calls, withdraw_call] {
+    every machine: Name {
+      if @calls.get(machine) is some(call) {
+        (old @calls).get(machine)?.is_withdrawn == call.is_withdrawn
       }
     }
   }
@@ -88,9 +126,15 @@ pub type Board {
   }
   // A message never ends without an outcome for the connection that sent it, and nothing else gives
   // a connection one. Only `answer` gives a reply.
-  claim every method except [connect_machine, disconnect_machine, take_outcome, answer, finish] {
-    @has_settled(old self, none)
-  }
+  claim every method except [
+    connect_machine,
+    disconnect_machine,
+    take_outcome,
+    answer,
+    finish,
+    switch_to,
+    unseat_withdrawn,
+  ] { @has_settled(old self, none) }
   // A machine is only ever with a worker that was sent its message.
   claim every method except [next_order, hand_over] {
     every machine: Name, worker: Name {
@@ -105,6 +149,16 @@ pub type Board {
         and contact.worker != @test_worker
         and @calls.get(machine)?.place is some(:queued(worker, _) | :held(worker, _)) {
       worker == contact.worker
+    }
+  }
+  // A worker's connection keeps the token that it came with, and once it's leaving it stays so.
+  claim every method except [connect_worker] {
+    every worker: Name {
+      if @links.get(worker) is some(link) {
+        (old @links).get(worker) is some(before)
+          and link.token_hash == before.token_hash
+          and (link.is_leaving or not before.is_leaving)
+      }
     }
   }
   // A worker is heard from only when it dials in, or sends DONE, PONG or BYE.

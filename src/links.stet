@@ -60,6 +60,7 @@ pub data UnknownJob {}
 pub fn Board.connect_worker(edit self, edit tx: Tx, caller: Caller) -> Session {
   claim fails == not @roster.admits(caller)
   claim if fails { identical(self, old self) }
+  claim if succeeds { @links.get(caller.name)?.token_hash == caller.token_hash }
   claim @adds_only_failure_of(caller.name, old self)
 
   @roster.check(caller)
@@ -143,6 +144,17 @@ pub fn Board.next_order(edit self, session: Session) -> Order? {
     } else {
       (old @plan).handfuls.get(job.machine) is some(handful) and handful.has(session.name)
     }
+  }
+
+  // No job goes to a worker whose token is withdrawn, or holds a message that was sent with one.
+  claim if result is some(:job(job)) {
+    (old @links).get(session.name) is some(link)
+      and link.session == session.id
+      and not link.is_leaving
+      and @roster.gives(link.token_hash, session.name)
+      and (old @calls).get(job.machine) is some(call)
+      and @roster.gives(call.token_hash, job.machine)
+      and not call.is_withdrawn
   }
 
   // The test worker gets nobody else's.

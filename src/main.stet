@@ -23,6 +23,10 @@ claim before Board.new(first, _, quarantines) {
 claim never uses Board.release except [operators.serve]
 claim never uses Board.quarantine except [Board.fail_worker]
 
+// Only an operator's connection can ask for a reload, and nothing else replaces the roster.
+claim never uses reload.ask except [operators.serve]
+claim never uses Board.switch_to except [reload.carry_out]
+
 type HandfulSize = Size where it >= 2  // Quarantine takes two failed workers.
 type Timeout = Duration where it >= 1s, "has to be at least 1s"
 

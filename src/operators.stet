@@ -67,6 +67,10 @@ fn listing(lines: [Text]) -> Text {
 }
 
 fn run(operator: Caller, line: Str) -> List<Text> {
+  // An operator whose token is withdrawn releases nobody, and is shown nothing.
+  claim before Board.release_all(live, _) { live.roster.admits(operator) }
+  claim before query(live, _) { live.roster.admits(operator) }
+
   words = line.words().list()
   match words {
     ["RELEASE", name] => {
@@ -97,6 +101,8 @@ fn ask_for_reload(operator: Caller, redeal: Bool) -> List<Text> {
 }
 
 fn release(operator: Caller, machine: Name) {
+  claim before Board.release(live, _, _) { live.roster.admits(operator) }
+
   was_quarantined = shared_state.change(Live, (live, tx) => {
     live.roster.check(operator)
     live.release(edit tx, machine)

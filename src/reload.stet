@@ -85,6 +85,15 @@ data Refused { refusal: Refusal, reason: LogLine }
 data Proposal { next: Lineup, changes: Frozen<List<Text>> }
 
 fn carry_out(request: Request, file: Path, limits: Limits) -> Frozen<List<Text>> {
+  // **Whole or not at all.** The board switches exactly when the answer is OK, and only to handfuls
+  // that have been saved.
+  claim (board.Board.switch_to called) == succeeds
+  claim before board.Board.switch_to(_, _, next) {
+    any saved.replace_handfuls(wanted) returned _ { wanted == next.plan.handfuls }
+  }
+
+  claim before saved.replace_handfuls(_) { board.check_token(request.operator) returned _ }
+
   board.check_token(request.operator)  // The reload before this one may have withdrawn it.
   proposal = tasks.isolated(
     () => propose(file, limits, request.redeal)

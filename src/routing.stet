@@ -86,6 +86,10 @@ fn Board.choose_worker(self, machine: Name) -> Name? {
     contact.worker == worker or contact.worker == @test_worker
   }
 
+  claim if result is some(worker) {
+    @may_use(machine, worker) and @calls.get(machine)?.is_withdrawn == false
+  }
+
   if @calls.at(machine).is_withdrawn { return none }
   bond = @bond(machine)
   failures = @inquiry.failures_of(machine)
@@ -159,6 +163,10 @@ fn Board.place(edit self, edit tx: Tx, machine: Name) {
 // Call this before a machine's route changes. Its ticket stays in the line, and will be skipped.
 fn Board.leave_line(edit self, machine: Name) {
   claim @calls.get(machine)?.place is not some(:queued(_, _))
+  claim every other: Name {
+    other == machine or identical(@calls.get(other), (old @calls).get(other))
+  }
+
   claim @has_same_calls(old self) and @has_only_moved_calls(old self)
 
   if edit @calls.get_to_edit(machine) is some(call) and call.place is :queued(_, _) {

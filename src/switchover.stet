@@ -9,6 +9,21 @@ pub fn check_token(caller: Caller) { shared_state.read(Live, live => live.roster
 
 pub fn Board.switch_to(edit self, edit tx: Tx, next: Lineup) {
   require next.roster.test_worker == @test_worker
+  claim identical(@roster, next.roster) and identical(@plan, next.plan)
+
+  // **Nothing is forgotten,** no worker is dropped, and each keeps the jobs that it holds.
+  claim @has_only_moved_calls(old self) and identical(@trials, old @trials)
+
+  // **A machine whose token stays** keeps its seat, with any outcome, and its message.
+  claim every machine: Name {
+    if (old @seats).get(machine) is some(seat) and next.roster.gives(seat.token_hash, machine) {
+      identical(@seats.get(machine), seat)
+    } else {
+      not @seats.has(machine)
+    }
+  }
+
+  claim @keeps_calls(old self, next.roster)
 
   @unseat_withdrawn(edit tx, next.roster)
   @withdraw_calls(edit tx, next.roster)
@@ -20,39 +35,155 @@ pub fn Board.switch_to(edit self, edit tx: Tx, next: Lineup) {
   tx.wake_all(roster_news)
 }
 
+// Whether each message whose token is in this roster is still there, and hasn't been withdrawn.
+spec fn Board.keeps_calls(self, before: Board, next: Roster) -> Bool {
+  every machine: Name {
+    if before.calls.get(machine) is some(call) and next.gives(call.token_hash, machine) {
+      @calls.get(machine)?.is_withdrawn == call.is_withdrawn
+    }
+  }
+}
+
 fn Board.unseat_withdrawn(edit self, edit tx: Tx, next: Roster) {
-  for machine in @seats.keys_where((machine, seat) => not next.gives(seat.token_hash, machine)) {
+  claim every machine: Name {
+    if (old @seats).get(machine) is some(seat) and next.gives(seat.token_hash, machine) {
+      identical(@seats.get(machine), seat)
+    } else {
+      not @seats.has(machine)
+    }
+  }
+
+  withdrawn = @seats.keys_where((machine, seat) => not next.gives(seat.token_hash, machine))
+  prove every machine: Name {
+    withdrawn.has(machine)
+      == (@seats.get(machine) is some(seat) and not next.gives(seat.token_hash, machine))
+  }
+
+  for i, machine in withdrawn {
+    invariant every other: Name {
+      identical(
+        @seats.get(other),
+        if withdrawn[..i].has(other) { none } else { (old @seats).get(other) },
+      )
+    }
+
     @seats.remove(machine)
     wake(edit tx, machine)
   }
 }
 
-// A message that a worker holds stays on the board, so that a failure still counts against it.
 fn Board.withdraw_calls(edit self, edit tx: Tx, next: Roster) {
-  for machine in @calls.keys_where((machine, call) => not next.gives(call.token_hash, machine)) {
-    if @calls.at(machine).place is :held(_, _) {
-      @calls.at_to_edit(machine).is_withdrawn = true
-    } else {
-      @finish(edit tx, machine, :no_worker)  // Its connection has no seat, so nobody is told.
+  proved require every machine: Name {
+    if @seats.get(machine) is some(seat) { next.gives(seat.token_hash, machine) }
+  }
+
+  claim @has_only_moved_calls(old self) and @keeps_calls(old self, next)
+  claim every machine: Name { identical(@seats.get(machine), (old @seats).get(machine)) }
+  claim every machine: Name {
+    if @calls.get(machine) is some(call) {
+      call.is_withdrawn or next.gives(call.token_hash, machine)
     }
+  }
+
+  withdrawn = @calls.keys_where((machine, call) => not next.gives(call.token_hash, machine))
+  prove every machine: Name {
+    withdrawn.has(machine)
+      == (@calls.get(machine) is some(call) and not next.gives(call.token_hash, machine))
+  }
+
+  for i, machine in withdrawn {
+    invariant @has_only_moved_calls(old self)
+    invariant every other: Name { identical(@seats.get(other), (old @seats).get(other)) }
+    invariant every other: Name {
+      if withdrawn[..i].has(other) {
+        @calls.get(other)?.is_withdrawn != false
+      } else {
+        identical(@calls.get(other), (old @calls).get(other))
+      }
+    }
+
+    @withdraw_call(edit tx, machine)
+  }
+}
+
+// A message that a worker holds stays on the board, so that a failure still counts against it.
+fn Board.withdraw_call(edit self, edit tx: Tx, machine: Name) {
+  claim @has_only_moved_calls(old self) and @calls.get(machine)?.is_withdrawn != false
+  claim every other: Name {
+    other == machine or identical(@calls.get(other), (old @calls).get(other))
+  }
+
+  if @calls.at(machine).place is :held(_, _) {
+    @calls.at_to_edit(machine).is_withdrawn = true
+  } else {
+    @finish(edit tx, machine, :no_worker)  // Its connection has no seat, so nobody is told.
   }
 }
 
 // They leave as if they had said goodbye, except that they haven't been heard from.
 fn Board.dismiss_workers(edit self, edit tx: Tx, next: Roster) {
-  for worker in @links.keys_where((worker, link) => not next.gives(link.token_hash, worker)) {
-    @links.at_to_edit(worker).is_leaving = true
-    @alert(edit tx, worker)
+  claim @has_only_moved_calls(old self)
+  claim identical(@calls, old @calls) and identical(@seats, old @seats)
+  claim every worker: Name {
+    @links.get(worker)?.is_leaving == (old @links).get(worker)
+        .map(link => link.is_leaving or not next.gives(link.token_hash, worker))
+      and @links.get(worker)?.token_hash == (old @links).get(worker)?.token_hash
+  }
+
+  withdrawn = @links.keys_where((worker, link) => not next.gives(link.token_hash, worker))
+  prove every worker: Name {
+    withdrawn.has(worker)
+      == (@links.get(worker) is some(link) and not next.gives(link.token_hash, worker))
+  }
+
+  for i, worker in withdrawn {
+    invariant @has_only_moved_calls(old self)
+    invariant every other: Name {
+      @links.get(other)?.is_leaving
+          == (old @links).get(other).map(link => link.is_leaving or withdrawn[..i].has(other))
+        and @links.get(other)?.token_hash == (old @links).get(other)?.token_hash
+    }
+
+    edit link = @links.at_to_edit(worker)
+    link.is_leaving = true
+    link.has_news = true
+    wake(edit tx, worker)
   }
 }
 
 // A message keeps its place in line if that worker can still take it.
 fn Board.leave_stale_lines(edit self, next: Plan) {
+  claim @has_same_calls(old self) and @has_only_moved_calls(old self)
+  claim every machine: Name {
+    if @calls.get(machine)?.place is some(:queued(worker, _)) {
+      @can_still_take(worker, machine, next)
+    }
+  }
+
   stale = @calls.keys_where((machine, call) => {
-    :queued(worker, _) = call.place else return false
-    @links.at(worker).is_leaving
-      or not (@quarantines.has(machine) or next.handfuls[machine].has(worker))
+    call.place is :queued(worker, _) and not @can_still_take(worker, machine, next)
   })
 
-  for machine in stale { @leave_line(machine) }
+  prove every machine: Name {
+    if @calls.get(machine)?.place is some(:queued(worker, _)) {
+      stale.has(machine) or @can_still_take(worker, machine, next)
+    }
+  }
+
+  for i, machine in stale {
+    invariant @has_same_calls(old self) and @has_only_moved_calls(old self)
+    invariant every other: Name {
+      if @calls.get(other)?.place is some(:queued(_, _)) {
+        not stale[..i].has(other) and identical(@calls.get(other), (old @calls).get(other))
+      }
+    }
+
+    @leave_line(machine)
+  }
+}
+
+fn Board.can_still_take(self, worker: Name, machine: Name, next: Plan) -> Bool {
+  @links.get(worker)?.is_leaving == false
+    and (@quarantines.has(machine)
+      or (next.handfuls.get(machine) is some(handful) and handful.has(worker)))
 }
