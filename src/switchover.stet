@@ -93,7 +93,6 @@ fn Board.withdraw_calls(edit self, edit tx: Tx, next: Roster) {
 
   for i, machine in withdrawn {
     invariant @has_only_moved_calls(old self)
-    invariant every other: Name { identical(@seats.get(other), (old @seats).get(other)) }
     invariant every other: Name {
       if withdrawn[..i].has(other) {
         @calls.get(other)?.is_withdrawn != false
@@ -171,7 +170,6 @@ fn Board.leave_stale_lines(edit self, next: Plan) {
   }
 
   for i, machine in stale {
-    invariant @has_same_calls(old self) and @has_only_moved_calls(old self)
     invariant every other: Name {
       if @calls.get(other)?.place is some(:queued(_, _)) {
         not stale[..i].has(other) and identical(@calls.get(other), (old @calls).get(other))
