@@ -2,6 +2,7 @@
 
 ## Open questions
 - **Has a worker failed if it dials in with a new token while its withdrawn connection still holds jobs?** It has, as whenever a worker dials in again, since the relay can't tell that from a crash and a restart. So a worker should wait for `BYE` before it dials in with its new token.
+- **What should a reload answer if the relay runs out of memory while it chooses handfuls?** None of the three refusals fits, so it answers `ERR full`. Nothing changes, and the operator stays connected.
 
 ## Rules that must always hold
 1. A job goes only to a worker that's in its machine's handful when it's handed out, even on a retry. While the machine is in quarantine it goes only to the test worker, which gets nobody else's.
@@ -44,6 +45,8 @@
 - Putting a withdrawn token back lets it sign in again. It doesn't bring back a message that was dropped, or stop a worker from leaving.
 - A reload compares roles only with the roster that's in effect. So a name that one reload removes may have another role in the next.
 - A reload that's waiting its turn reads the file when that comes. It's dropped if its operator's token has been withdrawn by then.
+- A worker whose token is withdrawn is told `BYE` as soon as it holds no job, even if it owes a ping.
+- An operator who withdraws their own token has 400 ms to take the answer, beyond what the network's buffers hold. Then the connection is reset, to end it within the second.
 - A reload doesn't give a waiting message more patience or more tries.
 - A restart forgets the suspects, and the messages that were under way. At SIGTERM, workers get a few seconds to finish the jobs that they have.
 - A caller is disconnected if it takes 10 seconds to begin signing in or is silent for a minute partway through a line, and an operator after an idle hour.
