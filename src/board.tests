@@ -720,3 +720,14 @@ test "a dismissed worker's silence doesn't clear a suspect" {
   expect not world.workers.has("w1")
   expect world.board.inquiry.failures_of("m0").keys() == ["w0"]
 }
+
+test "a dismissed worker's crash is a failure until it has been told BYE, though it holds no job" {
+  var world = World.with_one_worker()
+  for step in [Step.send(0), :deliver(0), :answer(0, 0), :reload(:change_worker_token(0))] {
+    world.take_step(step)
+  }
+
+  is_told = each(true, false)
+  if is_told { world.deliver("w0") } else { world.crash("w0") }
+  expect world.board.inquiry.failures_of("m0").is_empty() == is_told
+}

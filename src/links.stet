@@ -23,13 +23,12 @@ data Link {
   held: List<Ticket> = [],        // sent, and not yet answered
   has_news: Bool = false,         // Its connection should ask for the next order.
   is_leaving: Bool = false,       // It has said goodbye or been dismissed, and takes no more jobs.
+  has_left: Bool = false,         // The relay has said goodbye too, so its going isn't a failure.
 }
 
 fn Link.visit_tables(edit self, edit visitor: Visitor) { @line.visit(edit visitor) }
 
 fn Link.load(self) -> Int { @line.size() + @held.size }
-
-fn Link.has_left(self) -> Bool { @is_leaving and @held.is_empty() }
 
 fn Link.owes_answer(self) -> Bool { @ping is not none or not @held.is_empty() }
 
@@ -84,14 +83,14 @@ pub fn Board.connect_worker(edit self, edit tx: Tx, caller: Caller) -> Session {
 // relay itself ended the connection.
 pub fn Board.disconnect_worker(edit self, edit tx: Tx, session: Session, is_excused: Bool) {
   claim @adds_only_failure_of(session.name, old self)
-  claim if is_excused or not old @is_linked(session) or (old @links).at(session.name).has_left() {
+  claim if is_excused or not old @is_linked(session) or (old @links).at(session.name).has_left {
     every machine: Name, worker: Name {
       if @has_evidence(machine, worker) { (old self).has_evidence(machine, worker) }
     }
   }
 
   if not @is_linked(session) { return }
-  if is_excused or @links.at(session.name).has_left() {
+  if is_excused or @links.at(session.name).has_left {
     @clear_harmless()
 
     // It didn't stay long enough to show that these are harmless.
@@ -157,6 +156,14 @@ pub fn Board.next_order(edit self, session: Session) -> Order? {
       and not call.is_withdrawn
   }
 
+  // A worker that's told BYE has left, and only one that's leaving and holds no job is told that.
+  claim if result is some(:bye) {
+    @links.get(session.name) is some(link)
+      and link.has_left
+      and link.is_leaving
+      and link.held.is_empty()
+  }
+
   // The test worker gets nobody else's.
   claim if result is some(:job(job)) and session.name == @test_worker {
     @quarantines.has(job.machine)
@@ -183,7 +190,11 @@ pub fn Board.next_order(edit self, session: Session) -> Order? {
   worker = session.name
   @links.at_to_edit(worker).has_news = false
   link = @links.at(worker)
-  if link.has_left() { return :bye }
+  if link.is_leaving and link.held.is_empty() {
+    @links.at_to_edit(worker).has_left = true
+    return :bye
+  }
+
   if link.is_in_doubt and link.ping is none { return @ping(worker) }
   if link.is_leaving { return none }
 
