@@ -491,6 +491,14 @@ fn Siege.answer(edit self, machine: Name) {
 fn Siege.tick(edit self) {
   @ticks += 1
   @world.wait(100ms)
+
+  // Harm that's due now comes before this tick's ping. A worker that answered that a full second
+  // after the culprit's job would have survived it.
+  for worker in @world.workers.keys() {
+    id = @world.workers[worker].session.id
+    if @fuses.get(id) == @ticks or @frosts.get(id) == @ticks { @world.freeze(worker) }
+  }
+
   @settle()
 
   // No worker is slow enough to time out by itself.
@@ -568,6 +576,25 @@ test "a culprit isn't cleared by a worker that left before it could crash" {
     :bye(0),
   ]
   besiege(:pair, [:crash_after_answering(0)], moves, 0)
+}
+
+test "a culprit is blamed for harm that comes in the same instant as a ping, a second after its answer" {
+  moves: List<Move> = [
+    :send(4),
+    :wait(1),
+    :wait(9),
+    :wait(1),
+    :wait(6),
+    :everyone_sends,
+    :wait(2),
+    :wait(8),
+    :answer(3),
+    :wait(1),
+    :answer(0),
+    :wait(2),
+    :wait(10),
+  ]
+  besiege(:crowded, [each(Harm.hang_after_answering(10), :crash_after_answering(10))], moves, 0)
 }
 
 test "a crash is evidence until the worker has been heard from a second after the answer, however late it comes" {
