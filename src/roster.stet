@@ -1,6 +1,5 @@
 // Who may dial in. A caller's name and role come from its token, so a machine can't take a new name
 // to get out of quarantine, or use another's to get it blamed.
-import arrays
 import codec
 import error
 import io
@@ -112,7 +111,11 @@ pub fn Roster.new(text: Str, take tokens: config.Tokens) -> Roster {
 // The file may list a token's hash in its place.
 fn listed_hash(token: Str) -> TokenHash? {
   hex = token.strip_prefix("sha256:") else return sha256.sha256(token)
-  arrays.from_list(try codec.from_hex(hex))
+  bytes = try codec.from_hex(hex)
+  var hash: TokenHash = [0; 32]
+  if bytes.size != hash.size { return none }
+  for i, byte in bytes { hash[i] = byte }
+  hash
 }
 
 // Makes the program exit as it does for a bad option.
