@@ -1,8 +1,8 @@
 # Notes
 
 ## Open questions
-- **Has a worker failed if it dials in with a new token while its withdrawn connection still holds jobs?** It has, as whenever a worker dials in again, since the relay can't tell that from a crash and a restart. So a worker should wait for `BYE` before it dials in with its new token.
-- **What should a reload answer if the relay runs out of memory while it chooses handfuls?** None of the three refusals fits, so it answers `ERR full`. Nothing changes, and the operator stays connected.
+- **Is a machine released if the test worker fails just after the Nth answer?** Not if that's within a second. The release waits that long, and a failure meanwhile counts in `test-failures`, and so starts the run again. Otherwise a machine whose messages crash a worker just after the answer would earn its way out every time, against rule 4.
+- **May a release take more than two seconds, if the test worker may have hung?** In one case: it has said nothing since the first second of the run. A machine that hangs each worker just after the answer looks like that, and rule 4 outranks the two seconds. The release then comes once the test worker is heard from or has left, and not at all if it fails. That can also delay a harmless machine, if all N answers came within a second, and the test worker then leaves a ping waiting behind a slow job.
 
 ## Rules that must always hold
 1. A job goes only to a worker that's in its machine's handful when it's handed out, even on a retry. While the machine is in quarantine it goes only to the test worker, which gets nobody else's.
@@ -16,6 +16,9 @@
 9. A reload takes effect whole or not at all, and its handfuls are saved before they're used.
 10. Once a reload is answered `OK`, a withdrawn token signs nobody in, and its connections get no new job, message or command through.
 11. A reload by itself fails no worker, and forgets no suspect, quarantine or count. A machine whose token stays keeps its connection.
+12. Without `--release-after`, only an operator ends a quarantine.
+13. With `--release-after N`, the relay itself releases no machine before the test worker has answered N of its messages in a row.
+14. A release costs a machine neither its connection nor an answer.
 
 ## Other rules
 - A name is 1 to 63 letters, digits, `-`, `_` or `.`, and has one role. A roster is bad if it breaks that, has too few workers for a handful, or hasn't exactly one test worker. A start then exits with 2, and a reload is refused.
@@ -24,14 +27,16 @@
 - When a worker leaves the roster or `--handful` changes, each handful keeps as many of its workers as it can. One that shrinks keeps those whose names sort first, so the load is then uneven.
 - A machine is quarantined even if it may only have been unlucky: it's enough that two different workers fail under it with no harmless exchange in between, and that no other machine fits as well. Two culprits at once, or workers that are killed one after another, can do that to a bystander. Workers that crash on any message do it to every machine that speaks.
 - A quarantine takes effect before it's saved, so that a broken disk doesn't leave a culprit with its handful.
-- Only an operator ends a quarantine, by `RELEASE` or `RELEASE-ALL`, however well the machine does on the test worker.
+- A machine's run of test answers starts at 0 when it enters quarantine, when the relay starts, and at each failure that counts in its `test-failures`, even one that another machine caused. A reload leaves it as it is, and so does a message that reaches no worker.
+- The relay releases a machine within two seconds of the run's Nth answer, apart from the open questions above, whether it has gone on sending, fallen silent, hung up or left the roster. That's like an operator's release, and takes effect even on a full disk.
+- A message that the test worker holds when its machine is released stays there, and isn't tried again if that fails.
 - `RELEASE-ALL` releases every machine in quarantine in one step, including any that has left the roster. With none, it answers `OK 0` without waiting for an earlier release to be saved.
 - A machine that leaves the roster loses its handful, but stays in quarantine until it's released.
 - `EXPOSED` still counts the handful of a machine that's in quarantine, since it may be released.
 - A worker that's down stays in its handfuls. If a whole handful is down, the machine's messages fail, however idle the other workers are.
 - A message is tried at most as many times as the handful has workers, and once on the test worker.
 - A machine has one message with the workers at a time. The test worker has one job at a time, and its failures are evidence against nobody.
-- A reply with a CR in it counts as the worker's answer in every way but one: the machine gets `FAILED bad-reply`. So it can clear a suspect, and it counts in `test-answers`.
+- A reply with a CR in it counts as the worker's answer in every way but one: the machine gets `FAILED bad-reply`. So it can clear a suspect, and it counts in `test-answers` and in the run.
 - A machine's newer connection replaces its older one, which gets `ERR replaced`, or is reset if it isn't reading. A message that was under way is still delivered, as it is if the machine hangs up, but its reply is dropped.
 - A machine that hangs up keeps its slot until its message ends. A caller's role isn't known until it signs in, so until then any caller can hold a slot that's kept for a worker.
 - A worker's time to answer a job or a ping starts once it has answered all the jobs and pings that it was sent earlier.
@@ -45,6 +50,8 @@
 - Putting a withdrawn token back lets it sign in again. It doesn't bring back a message that was dropped, or stop a worker from leaving.
 - A reload compares roles only with the roster that's in effect. So a name that one reload removes may have another role in the next.
 - A reload that's waiting its turn reads the file when that comes. It's dropped if its operator's token has been withdrawn by then.
+- A reload that runs out of memory gets `ERR full`. Nothing changes, and the operator stays connected.
+- A worker that dials in with a new token while its withdrawn connection still holds jobs has failed, as whenever a worker dials in again. So it should wait for `BYE` first.
 - A worker whose token is withdrawn is told `BYE` as soon as it holds no job, even if it owes a ping.
 - An operator who withdraws their own token has 400 ms to take the answer, beyond what the network's buffers hold. Then the connection is reset, to end it within the second.
 - A reload doesn't give a waiting message more patience or more tries.
