@@ -131,10 +131,39 @@ fn check_memory(port: net.Port) {
   if not ask(port, "MACHINES").all(line => line.ends_with("=ok")) { panic("a machine was blamed") }
 }
 
+// Asks for a roster that's far too large, in which m0 is the same and w0 has been replaced.
+fn check_reload(port: net.Port) {
+  operator_socket = net.connect("127.0.0.1", port)
+  var operator = sign_in(operator_socket, "olga")
+  worker_socket = net.connect("127.0.0.1", port)
+  var worker = sign_in(worker_socket, "w0")
+  machine_socket = net.connect("127.0.0.1", port)
+  var machine = sign_in(machine_socket, "m0")
+  machine.send("status\n")
+  machine.flush()
+
+  write_roster(100_000, 3, first_worker: 1)
+  require_line(say(edit operator, "RELOAD"), "ERR full")
+
+  // Nothing has changed, and all three are still connected.
+  require_line(say(edit operator, "MACHINE m0"), "OK 1")
+  require_line(hear(edit operator), "m0 handful=w0,w1,w2 status=ok")
+  require_line(say(edit operator, "MACHINE m{machine_count}"), "ERR unknown-machine")
+  require_line(knock(port, "w3").0, "ERR denied")
+  if answer_job(edit worker) != ("m0", "status") { panic("the worker got the wrong job") }
+  require_line(hear(edit machine), "REPLY noted")
+
+  // There's room again for a roster that fits.
+  write_roster(machine_count, 4)
+  require_line(say(edit operator, "RELOAD"), "OK 1")
+  require_line(hear(edit operator), "w3 added")
+}
+
 fn main() {
   port = settings.port("PORT") else panic("PORT isn't set")
   write_roster(machine_count, 3)
   memory: List<exec.EnvVar> = [exec.EnvVar { name: "STET_MEMORY", value: "32M" }]
   with_relay(port, options, memory, () => check_slots(port))
   with_relay(port, options, memory, () => check_memory(port))
+  with_relay(port, options, memory, () => check_reload(port))
 }
