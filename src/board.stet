@@ -26,6 +26,7 @@ pub type Board {
   pub readonly plan: Frozen<Plan>,
   test_worker: Name,
   timeouts: Timeouts,
+  release_after: RunLength?,  // Without it, only an operator ends a quarantine.
   last_id: Int = 0,
   seats: Table<Name, Seat> = Table(),  // the machines that are connected
   calls: Table<Name, Call> = Table(),  // A machine has one at a time, which keeps them in order.
@@ -217,7 +218,12 @@ fn Board.visit_tables(edit self, edit visitor: Visitor) {
   @trials.visit(edit visitor)
 }
 
-pub fn Board.new(first: Lineup, timeouts: Timeouts, quarantines: Map<Name, Quarantine>) -> Board {
+pub fn Board.new(
+  first: Lineup,
+  timeouts: Timeouts,
+  quarantines: Map<Name, Quarantine>,
+  release_after: RunLength? = none,
+) -> Board {
   // A restart lets nobody out of quarantine, and puts nobody in.
   claim every machine: Name { result.quarantines.get(machine) == quarantines.get(machine) }
   claim identical(result.plan, first.plan) and identical(result.roster, first.roster)
@@ -228,6 +234,7 @@ pub fn Board.new(first: Lineup, timeouts: Timeouts, quarantines: Map<Name, Quara
     plan: first.plan,
     test_worker: first.roster.test_worker,
     timeouts,
+    release_after,
   }
 
   for machine, quarantine in quarantines {
@@ -278,6 +285,7 @@ fn Board.tick(edit self, edit tx: Tx) {
   @expire_calls(edit tx, now)
   @expire_contacts()
   @clear_harmless()
+  @release_earned(edit tx, now)
   @doubt_silent_workers(edit tx, now)
   @place_unplaced(edit tx)  // A tied suspect's turn may have come.
 }

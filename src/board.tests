@@ -135,10 +135,10 @@ fn World.reload(edit self, change: RosterEdit) {
 }
 
 // What the board holds against each machine.
-fn World.records(self) -> List<Text> {
+fn World.records(self) -> List<(Text, Trial)> {
   machine_names.map(machine => {
     trial = @board.trials.get(machine) else Trial {}
-    "{@board.inquiry.failures_of(machine)} {@board.quarantines.has(machine)} {trial}"
+    ("{@board.inquiry.failures_of(machine)} {@board.quarantines.has(machine)}", trial)
   })
 }
 

@@ -288,7 +288,10 @@ pub fn Board.answer(edit self, edit tx: Tx, session: Session, job: Int, take rep
   contact = Contact { worker: session.name, answered_at: now }
   @contacts.put(ticket.machine, contact)
   @inquiry.record_answer(ticket.machine, contact)
-  if edit @trials.get_to_edit(ticket.machine) is some(trial) { trial.answers += 1 }
+  if edit @trials.get_to_edit(ticket.machine) is some(trial) {
+    trial.count_answer(now, @release_after)
+  }
+
   @finish(edit tx, ticket.machine, :reply(reply))
 }
 
@@ -344,7 +347,7 @@ fn Board.fail_worker(edit self, edit tx: Tx, worker: Name) {
   tx.log_after_commit("worker {worker} failed, while talking to {talkers.size} machines")
   if worker == @test_worker {
     for machine in talkers {
-      if edit @trials.get_to_edit(machine) is some(trial) { trial.failures += 1 }
+      if edit @trials.get_to_edit(machine) is some(trial) { trial.count_failure() }
     }
   } else if @inquiry.record_failure(worker, talkers, Clock.now()) is some(verdict) {
     @quarantine(edit tx, verdict)

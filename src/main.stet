@@ -4,7 +4,7 @@ import system
 import tasks
 import server/listener
 import server/saved_state
-import ./board { Board, Live }
+import ./board { Board, Live, RunLength }
 import ./lineup { Lineup }
 import ./operators
 import ./plan
@@ -14,13 +14,14 @@ import ./saved { database }
 import ./talk
 
 // The board starts with the plan that was saved, and with the quarantines that were read back.
-claim before Board.new(first, _, quarantines) {
+claim before Board.new(first, _, quarantines, _) {
   (last first_lineup returned made and identical(made, first))
     and (last saved.quarantines returned read and identical(read, quarantines))
 }
 
-// Only an operator's connection can release a machine, and only a failure can quarantine one.
-claim never uses Board.release except [operators.serve]
+// Only an operator's connection or a run of test answers can release a machine, and only a failure
+// can quarantine one.
+claim never uses Board.release except [operators.serve, Board.release_earned]
 claim never uses Board.quarantine except [Board.fail_worker]
 
 // Only an operator's connection can ask for a reload, and nothing else replaces the roster.
@@ -32,14 +33,15 @@ type Timeout = Duration where it >= 1s, "has to be at least 1s"
 
 // Relays each machine's messages to its own handful of workers.
 data Options is cli.Cli {
-  listen: net.Address,       // where machines, workers and operators connect
-  roster: cli.File,          // who may connect: a name, a role and a token on each line
-  data: cli.File?,           // the folder for what outlasts a restart (data by default)
-  redeal: Bool,              // choose new handfuls for the machines that have a warning
-  handful: HandfulSize = 3,  // how many workers each machine gets
-  overlap: Size = 1,         // how many workers two machines may share without a warning
-  timeout: Timeout = 10s,    // how long a worker may take to answer before it counts as failed
-  patience: Timeout = 30s,   // how long a message waits for a worker
+  listen: net.Address,        // where machines, workers and operators connect
+  roster: cli.File,           // who may connect: a name, a role and a token on each line
+  data: cli.File?,            // the folder for what outlasts a restart (data by default)
+  redeal: Bool,               // choose new handfuls for the machines that have a warning
+  handful: HandfulSize = 3,   // how many workers each machine gets
+  overlap: Size = 1,          // how many workers two machines may share without a warning
+  timeout: Timeout = 10s,     // how long a worker may take to answer before it counts as failed
+  patience: Timeout = 30s,    // how long a message waits for a worker
+  release_after: RunLength?,  // how many test answers in a row end a quarantine
 } where overlap < handful, "--overlap has to be less than --handful"
 
 fn Options.limits(self) -> plan.Limits {
@@ -55,7 +57,8 @@ fn main() {
   folder: Path = options.data?.path() else "data"
   with saved_state.Store = database.open_in(folder) {
     timeouts = board.Timeouts { answer: options.timeout, patience: options.patience }
-    first_board = Board(first_lineup(callers, options), timeouts, saved.quarantines())
+    first = first_lineup(callers, options)
+    first_board = Board(first, timeouts, saved.quarantines(), options.release_after)
     with Live = first_board.share(), Reloads = reload.no_requests() {
       database.upkeep().run(() => {
         run_listener(options)

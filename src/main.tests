@@ -1685,6 +1685,133 @@ test "an idle worker or test worker whose token is withdrawn is told BYE" {
   })
 }
 
+// ## Earning a release
+
+const pair_and_lab: List<Text> = ["w1", "w2", "lab"]
+
+// Starts a relay with handfuls of two and these options. atm1 crashes w1 and w2 with its first
+// message, and lab answers that.
+fn with_trial(options: Str = "--release-after 3", scene: fn()) {
+  scenarios.run(
+    main,
+    settings: arguments + "--handful 2 --timeout 1h {options}".words().list(),
+    files: [("roster", roster_with("atm1 w1 w2"))],
+    () => {
+      dial_all(pair_and_lab + ["olga", "atm1"])
+      crash_the_pair()
+      scene()
+    },
+  )
+}
+
+fn crash_the_pair() {
+  tell("atm1", "garble")
+  for _ in 0..2 { _ = crash_one_of(pair_and_lab) }
+  answer_at_lab()
+}
+
+fn answer_at_lab() {
+  only_job_at(["lab"]).finish("noted")
+  expect hear("atm1") == "REPLY noted"
+}
+
+fn exchange_with_lab(count: Size) {
+  for _ in 0..count {
+    tell("atm1", "status")
+    answer_at_lab()
+  }
+}
+
+fn expect_still_in_quarantine(counts: Str) {
+  stand_by(pair_and_lab, 3s)
+  [line] = ask("QUARANTINED") else panic("atm1 isn't in quarantine")
+  expect line.starts_with("atm1 ") and line.ends_with(" {counts}")
+}
+
+// Call this just after an answer. The rest of the two seconds is for the scene's own steps.
+fn expect_release(awake: [Text] = pair_and_lab) {
+  stand_by(awake, 1500ms)
+  expect say("olga", "QUARANTINED") == "OK 0"
+}
+
+test "a run of test answers releases a machine, which keeps its connection, and that's saved" {
+  with_trial(scene: () => {
+    exchange_with_lab(1)
+    expect_still_in_quarantine("test-answers=2 test-failures=0")
+
+    since = checkpoint()
+    exchange_with_lab(1)
+    expect_release()
+    expect ask("MACHINE atm1") == ["atm1 handful=w1,w2 status=ok"]
+    expect since.log_lines() == ["released atm1, after 3 test answers"]
+
+    tell("atm1", "status")
+    job = only_job_at(pair_and_lab)
+    expect job.worker != "lab"
+    job.finish("noted")
+    expect hear("atm1") == "REPLY noted"
+
+    if each(true, false) { power_loss() }
+    restart()
+    expect status_of("atm1") == "ok"
+  })
+}
+
+test "without --release-after, no number of test answers releases a machine" {
+  with_trial("", () => {
+    exchange_with_lab(50)
+    expect_still_in_quarantine("test-answers=51 test-failures=0")
+  })
+}
+
+test "--release-after takes only a whole number from 1 up" {
+  scenarios.run(main, autostart: false, files: [("roster", roster_of(1, 3))], () => {
+    value = each("0", "-1", "soon", "1.5", "")
+    run = run_command("{arguments.join(" ")} --release-after {value}")
+    expect run.exit_code == 2 and run.stderr.contains("--release-after")
+  })
+}
+
+test "with --release-after 1, the first test answer is enough" {
+  with_trial("--release-after 1", () => expect_release())
+}
+
+test "a failure of the test worker starts the run again" {
+  with_trial(scene: () => {
+    exchange_with_lab(1)
+    tell("atm1", "garble")
+    _ = crash_one_of(["lab"])
+    expect hear("atm1") == "FAILED crashed"
+    exchange_with_lab(2)
+    expect_still_in_quarantine("test-answers=4 test-failures=1")
+
+    exchange_with_lab(1)
+    expect_release()
+  })
+}
+
+test "a crash just after the run's last answer starts the run again too" {
+  with_trial(scene: () => {
+    stand_by(pair_and_lab, 2s)
+    exchange_with_lab(2)
+    stand_by(pair_and_lab, each(0s, 700ms))
+    close("lab")
+    dial("lab")
+    exchange_with_lab(2)
+    expect_still_in_quarantine("test-answers=5 test-failures=1")
+  })
+}
+
+test "a released machine can be quarantined again, with a new run" {
+  with_trial(scene: () => {
+    exchange_with_lab(2)
+    expect_release()
+    crash_the_pair()
+    expect_still_in_quarantine("test-answers=1 test-failures=0")
+    expect say("olga", "RELEASE atm1") == "OK 0"
+  })
+}
+
 // Starts the relay again, and reconnects the operator.
 fn restart(new_arguments: [Text] = []) {
   close("olga")

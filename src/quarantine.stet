@@ -5,7 +5,25 @@ part of board
 pub const quarantine_news = tasks.Notify.new()
 
 // How a machine has done on the test worker, since the relay started.
-pub data Trial { answers: Int = 0, failures: Int = 0 }
+pub data Trial { answers: Int = 0, failures: Int = 0, run: Run? = none }
+
+pub type RunLength = Int where it >= 1
+
+// The test worker's answers to a machine since the last failure. It stops at `release_after`, so
+// that a machine doesn't put off its release by going on sending.
+pub data Run { length: RunLength, last_at: MonotonicTime }
+
+fn Trial.count_answer(edit self, now: MonotonicTime, release_after: RunLength?) {
+  @answers += 1
+  goal = release_after else return
+  length = @run?.length else 0
+  if length < goal { @run = Run { length: length + 1, last_at: now } }
+}
+
+fn Trial.count_failure(edit self) {
+  @failures += 1
+  @run = none
+}
 
 fn Board.quarantine(edit self, edit tx: Tx, verdict: Verdict) {
   @leave_line(verdict.machine)  // Dropping the failed worker then finds it a new place.
@@ -58,6 +76,20 @@ pub fn Board.release_all(edit self, edit tx: Tx) -> List<Name> {
   }
 
   machines
+}
+
+// Releases the machines whose runs are complete. That waits a second, since the last message may
+// yet crash the test worker.
+fn Board.release_earned(edit self, edit tx: Tx, now: MonotonicTime) {
+  goal = @release_after else return
+  earned = @trials.keys_where((_, trial) => {
+    trial.run is some(run) and run.length == goal and now - run.last_at > aftermath
+  })
+
+  for machine in earned {
+    _ = @release(edit tx, machine)
+    tx.log_after_commit("released {machine}, after {goal} test answers")
+  }
 }
 
 fn Board.note_quarantine_edit(edit self, edit tx: Tx) {
