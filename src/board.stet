@@ -395,6 +395,15 @@ fn Board.doubt_silent_workers(edit self, edit tx: Tx, now: MonotonicTime) {
     silent.add(contact.worker)
   })
 
+  // A release may be waiting on an answer whose contact has given way to the machine's next job.
+  @trials.each(
+    (_, trial) => if trial.run is some(run)
+        and now - run.first_at > aftermath
+        and @may_have_hung(run) {
+      silent.add(@test_worker)
+    }
+  )
+
   for worker in silent.keys().sorted() {
     @links.at_to_edit(worker).is_in_doubt = true
     @alert(edit tx, worker)

@@ -1691,10 +1691,10 @@ const pair_and_lab: List<Text> = ["w1", "w2", "lab"]
 
 // Starts a relay with handfuls of two and these options. atm1 crashes w1 and w2 with its first
 // message, and lab answers that.
-fn with_trial(options: Str = "--release-after 3", scene: fn()) {
+fn with_trial(options: Str = "--release-after 3", timeout: Str = "1h", scene: fn()) {
   scenarios.run(
     main,
-    settings: arguments + "--handful 2 --timeout 1h {options}".words().list(),
+    settings: arguments + "--handful 2 --timeout {timeout} {options}".words().list(),
     files: [("roster", roster_with("atm1 w1 w2"))],
     () => {
       dial_all(pair_and_lab + ["olga", "atm1"])
@@ -1758,7 +1758,7 @@ test "a run of test answers releases a machine, which keeps its connection, and 
 }
 
 test "without --release-after, no number of test answers releases a machine" {
-  with_trial("", () => {
+  with_trial("", scene: () => {
     exchange_with_lab(50)
     expect_still_in_quarantine("test-answers=51 test-failures=0")
   })
@@ -1773,7 +1773,7 @@ test "--release-after takes only a whole number from 1 up" {
 }
 
 test "with --release-after 1, the first test answer is enough" {
-  with_trial("--release-after 1", () => expect_release())
+  with_trial("--release-after 1", scene: () => expect_release())
 }
 
 test "a failure of the test worker starts the run again" {
@@ -1799,6 +1799,48 @@ test "a crash just after the run's last answer starts the run again too" {
     dial("lab")
     exchange_with_lab(2)
     expect_still_in_quarantine("test-answers=5 test-failures=1")
+  })
+}
+
+test "a machine that hangs the test worker isn't released by the answers that came first" {
+  with_trial(timeout: "5s", scene: () => {
+    exchange_with_lab(2)
+    if each(true, false) { tell("atm1", "status") }
+    stand_by(["w1", "w2"], 7s)
+    expect ask("QUARANTINED")[0].ends_with(" test-answers=3 test-failures=1")
+  })
+}
+
+test "a release doesn't wait for a silent test worker, if that has survived an answer of the run" {
+  with_trial(scene: () => {
+    stand_by(pair_and_lab, 2s)
+    exchange_with_lab(2)
+    expect_release(["w1", "w2"])
+  })
+}
+
+test "a release comes in time though the test worker holds the next message, which is still answered" {
+  with_trial(scene: () => {
+    exchange_with_lab(2)
+    tell("atm1", "slow")
+    job = only_job_at(["lab"])
+    expect_release()
+    job.finish("at last")
+    expect hear("atm1") == "REPLY at last"
+  })
+}
+
+test "a release comes in time though the test worker says goodbye, whether or not it comes back" {
+  with_trial(scene: () => {
+    exchange_with_lab(2)
+    expect say("lab", "BYE") == "BYE"
+    close("lab")
+    if each(true, false) {
+      dial("lab")
+      expect_release()
+    } else {
+      expect_release(["w1", "w2"])
+    }
   })
 }
 

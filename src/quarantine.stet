@@ -11,13 +11,14 @@ pub type RunLength = Int where it >= 1
 
 // The test worker's answers to a machine since the last failure. It stops at `release_after`, so
 // that a machine doesn't put off its release by going on sending.
-pub data Run { length: RunLength, last_at: MonotonicTime }
+pub data Run { length: RunLength, first_at: MonotonicTime, last_at: MonotonicTime }
 
 fn Trial.count_answer(edit self, now: MonotonicTime, release_after: RunLength?) {
   @answers += 1
   goal = release_after else return
   length = @run?.length else 0
-  if length < goal { @run = Run { length: length + 1, last_at: now } }
+  if length == goal { return }
+  @run = Run { length: length + 1, first_at: @run?.first_at else now, last_at: now }
 }
 
 fn Trial.count_failure(edit self) {
@@ -78,12 +79,22 @@ pub fn Board.release_all(edit self, edit tx: Tx) -> List<Name> {
   machines
 }
 
+// Whether the test worker may have hung within a second of this run's first answer. A machine that
+// hangs each worker can get any number of answers before that shows. The last answer isn't held to
+// this, or a test worker that's slow over its next job would make every release late.
+fn Board.may_have_hung(self, run: Run) -> Bool {
+  @links.get(@test_worker) is some(link) and link.heard_at - run.first_at < aftermath
+}
+
 // Releases the machines whose runs are complete. That waits a second, since the last message may
 // yet crash the test worker.
 fn Board.release_earned(edit self, edit tx: Tx, now: MonotonicTime) {
   goal = @release_after else return
   earned = @trials.keys_where((_, trial) => {
-    trial.run is some(run) and run.length == goal and now - run.last_at > aftermath
+    trial.run is some(run)
+      and run.length == goal
+      and now - run.last_at > aftermath
+      and not @may_have_hung(run)
   })
 
   for machine in earned {
