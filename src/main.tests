@@ -1,6 +1,7 @@
 // These tests run the real main on a simulated network, disk and clock.
 import net
 import tasks
+import server/listener
 import server/scenarios {
   checkpoint, close, kill, power_loss, remove_file, run_command, send_sigterm, set_disk_fault,
   start, stored_rows, wait, write_bytes, write_bytes_until, write_file,
@@ -1841,6 +1842,132 @@ test "a release comes in time though the test worker says goodbye, whether or no
     } else {
       expect_release(["w1", "w2"])
     }
+  })
+}
+
+test "a bad reply counts in the run, and a reload or a message that reaches nobody leaves it alone" {
+  with_trial(scene: () => {
+    tell("atm1", "status")
+    only_job_at(["lab"]).finish("no\rted")
+    expect hear("atm1") == "FAILED bad-reply"
+    expect say("atm1", "sta\rtus") == "FAILED carriage-return"
+    expect reload_with("atm1 atm2 w1 w2") == ["atm2 added handful=w1,w2"]
+    expect_still_in_quarantine("test-answers=2 test-failures=0")
+
+    exchange_with_lab(1)
+    close("atm1")
+    expect_release()
+  })
+}
+
+test "a machine is released though it leaves the roster, before or after the run's last answer" {
+  with_trial(scene: () => {
+    exchange_with_lab(1)
+    tell("atm1", "status")
+    job = only_job_at(["lab"])
+    is_removed_first = each(true, false)
+    if is_removed_first { _ = reload_with("w1 w2") }
+    job.finish("noted")
+    if not is_removed_first { _ = reload_with("w1 w2") }
+    expect_release()
+  })
+}
+
+test "a restart starts the run again, and a release takes effect on a full disk" {
+  with_trial(scene: () => {
+    exchange_with_lab(1)
+    restart()
+    for name in pair_and_lab + ["atm1"] {
+      close(name)
+      dial(name)
+    }
+
+    exchange_with_lab(2)
+    expect_still_in_quarantine("test-answers=2 test-failures=0")
+
+    set_disk_fault(:full)
+    exchange_with_lab(1)
+    expect_release()
+
+    set_disk_fault(:ok)
+    wait(10s)
+    power_loss()
+    restart()
+    expect status_of("atm1") == "ok"
+  })
+}
+
+// Answers pings and jobs at once, until the task is canceled. A reply is the worker's name and then
+// the message.
+fn echo_as(worker: Str) {
+  socket = dial_socket(worker)
+  var connection = listener.wrap_outgoing(socket.id(), 1m)
+  {
+    loop {
+      match connection.read_line(100).utf8_lossy().words().list() {
+        ["PING"] => connection.send("PONG\n")
+        ["JOB", id, _, message] => connection.send("DONE {id} {worker} {message}\n")
+        else => panic("that isn't a job or a ping")
+      }
+    }
+  } catch _ {
+    expect tasks.is_canceled()
+  }
+}
+
+// Runs the scene while these workers answer at once.
+fn with_echoes(workers: [Text], scene: concurrent fn()) {
+  tasks.cancel_when(scene, () => { _ = tasks.map(workers, worker => echo_as(worker)) })
+}
+
+// Sends messages at this pace, and returns the worker that answered each. Every message has to get
+// its own reply before the next is due.
+fn send_steadily(machine: Str, count: Size, pace: Duration) -> List<Text> {
+  socket = dial_socket(machine)
+  var connection = listener.wrap_outgoing(socket.id(), pace), workers = List<Text>()
+  for i in 0..count {
+    if i > 0 { _ = tasks.sleep(pace) }
+    connection.send("{machine}-{i}\n")
+    reply = connection.read_line(100).utf8_lossy()
+    ["REPLY", worker, message] = reply.words().list() else panic("that isn't a reply")
+    expect message == "{machine}-{i}"
+    workers.push(worker)
+  }
+
+  workers
+}
+
+test "a machine that goes on sending is released in time and no sooner, and each message gets its reply" {
+  with_trial("--release-after 20", scene: () => {
+    for worker in pair_and_lab { expect say(worker, "BYE") == "BYE" }
+    with_echoes(pair_and_lab, () => {
+      workers = send_steadily("atm1", 100, 50ms)
+      at_lab = workers.count(worker => worker == "lab")
+      expect 19 <= at_lab <= 19 + 2_000 / 50  // Its first message was the first of the twenty.
+      expect not workers[at_lab..].has("lab")
+    })
+  })
+}
+
+test "machines that were in quarantine at a start earn their releases at once, each by its own run" {
+  with_relay(45, 20, () => {
+    dial("olga")
+    for i in 1..=45 {
+      dial("m{i}")
+      tell("m{i}", "garble")
+      for worker in handful_of("m{i}")[..2] {
+        expect dial_for_jobs(worker).size == 1
+        close(worker)
+      }
+    }
+
+    restart(arguments.map(argument => Text(argument)) + ["--release-after", "5"])
+    expect ask("QUARANTINED").size == 45
+    with_echoes(workers_up_to(20) + ["lab"], () => {
+      _ = tasks.map_index(45, i => send_steadily("m{i + 1}", if i == 6 { 4 } else { 5 }, 1s))
+      wait(2s)
+      expect ask("QUARANTINED").map(line => Text(line.cut(' ').0)) == ["m7"]
+    })
   })
 }
 
