@@ -13,6 +13,7 @@ data FakeMachine { session: Session, token: Text, awaits: Text? = none }
 data FakeWorker {
   session: Session,
   token: Text,
+  heard_at: MonotonicTime,
   jobs: List<Job> = [],
   answers: List<(Name, MonotonicTime)> = [],  // those that it hasn't yet shown itself to survive
   is_frozen: Bool = false,
@@ -22,6 +23,7 @@ data FakeWorker {
 type World {
   board: Board,
   limits: Limits,
+  release_after: RunLength?,
   tokens: Map<Name, Text>,  // the roster
   handfuls: Map<Name, List<Name>>,
   senders: Map<List<u8>, Text> = Map(),  // each message's token, until that's withdrawn
@@ -34,15 +36,16 @@ type World {
   cleared: Set<Name> = Set(),  // A worker has survived its answer since the machine's last failure.
   quarantine_edits: Int = 0,  // as of the last check
   tries: Map<(List<u8>, Bool), Int> = Map(),  // by message, and whether it was on the test worker
+  runs: Map<Name, List<MonotonicTime>> = Map(),  // when lab answered each machine in quarantine
 }
 
 // With three workers, all the handfuls are the same.
-fn World.new(worker_count: Size, limits: Limits) -> World {
+fn World.new(worker_count: Size, limits: Limits, release_after: RunLength? = none) -> World {
   names = machine_names + worker_names[..worker_count] + ["lab"]
   tokens = Map.of(names, name => (name, "{name}-a"))
   first = lineup_of(roster_text(tokens), limits)
-  board = Board(first, Timeouts { answer: 10s, patience: 30s }, Map())
-  var world = World { board, limits, tokens, handfuls: first.plan.handfuls }
+  board = Board(first, Timeouts { answer: 10s, patience: 30s }, Map(), release_after)
+  var world = World { board, limits, release_after, tokens, handfuls: first.plan.handfuls }
   for machine in machine_names { world.dial(machine) }
   for worker in all_workers { world.start(worker) }
   world
@@ -76,7 +79,7 @@ fn World.start(edit self, worker: Name) {
   if @workers.has(worker) { return }
   token = @tokens.get(worker) else return
   session = @board.connect_worker(edit @tx, caller_with(token, worker, role_of(worker)))
-  @workers[worker] = FakeWorker { session, token }
+  @workers[worker] = FakeWorker { session, token, heard_at: Clock.monotonic() }
 }
 
 // A name has two tokens in turn, so that one that was withdrawn can be put back.
@@ -150,8 +153,12 @@ fn World.crash(edit self, worker: Name) {
 
 fn World.forget(edit self, worker: Name) {
   fake = @workers.swap_remove(worker) else return
-  if worker == "lab" { return }
   for machine in fake.jobs.map(job => job.machine) + fake.answers.map(((machine, _)) => machine) {
+    if worker == "lab" {
+      @runs.swap_remove(machine)
+      continue
+    }
+
     @failed_under.add((machine, worker))
     @blamed.add((machine, worker))
     @cleared.swap_remove(machine)
@@ -161,6 +168,7 @@ fn World.forget(edit self, worker: Name) {
 // Call this for each DONE, PONG or BYE.
 fn World.hear(edit self, worker: Name) {
   now = Clock.monotonic()
+  @workers[worker].heard_at = now
   survived = @workers[worker].answers.filter(((_, at)) => now - at >= 1s)
   @workers[worker].answers.retain(answer => not survived.has(answer))
   if worker == "lab" { return }
@@ -185,6 +193,10 @@ fn World.answer(edit self, worker: Name, index: Size) {
   if index >= fake.jobs.size { return }
   job = fake.jobs.remove(index)
   fake.answers.push((job.machine, Clock.monotonic()))
+  if worker == "lab" and @board.quarantines.has(job.machine) {
+    @runs.get_or_insert(job.machine, []).push(Clock.monotonic())
+  }
+
   @hear(worker)
   @board.answer(edit @tx, session, job.id, job.payload)
 }
@@ -225,12 +237,37 @@ fn World.deliver(edit self, worker: Name, is_woken: Bool = false) {
 
 fn World.wait(edit self, time: Duration) {
   _ = tasks.sleep(time)
+  quarantined = @board.quarantines.keys()
   @board.tick(edit @tx)
   for worker in @workers.keys() {
     if not @board.is_linked(@workers[worker].session) { @forget(worker) }
   }
 
   for machine in @cleared { expect @board.inquiry.failures_of(machine).is_empty() }
+  for machine in quarantined {
+    if @board.quarantines.has(machine) {
+      expect not @is_release_overdue(machine)
+    } else {
+      expect @earned_at(machine) is not none and @board.inquiry.failures_of(machine).is_empty()
+      @note_release(machine)
+    }
+  }
+}
+
+// Returns the time of the machine's Nth answer in a row.
+fn World.earned_at(self, machine: Name) -> MonotonicTime? {
+  (try @runs.get(machine)).get((try @release_after) - 1)
+}
+
+fn World.is_release_overdue(self, machine: Name) -> Bool {
+  earned_at = @earned_at(machine) else return false
+  is_lab_silent = @workers.get("lab") is some(lab) and lab.heard_at < @runs[machine][0] + 1s
+  Clock.monotonic() - earned_at >= 1500ms and not is_lab_silent
+}
+
+fn World.note_release(edit self, machine: Name) {
+  @failed_under.retain(((other, _)) => other != machine)
+  @runs.swap_remove(machine)
 }
 
 // Collects the machines' answers, and checks the rules.
@@ -290,13 +327,8 @@ fn World.take_step(edit self, step: Step) {
   match step {
     :send(i) => @send(machine_names[i])
     :redial(i) => @dial(machine_names[i])
-    :release(i) => if @board.release(edit @tx, machine_names[i]) {
-      @failed_under.retain(((machine, _)) => machine != machine_names[i])
-    }
-    :release_all => {
-      released = @board.release_all(edit @tx)
-      @failed_under.retain(((machine, _)) => not released.has(machine))
-    }
+    :release(i) => if @board.release(edit @tx, machine_names[i]) { @note_release(machine_names[i]) }
+    :release_all => for machine in @board.release_all(edit @tx) { @note_release(machine) }
     :deliver(i) => @deliver(all_workers[i])
     :answer(i, job) => {
       @answer(all_workers[i], job)
@@ -326,18 +358,21 @@ test "whatever happens, traffic is confined, quarantine has evidence, and each m
 ) {
   var world = World(if is_crowded { 3 } else { 6 }, Limits { handful_size: 3, overlap_limit: 1 })
   for step in steps { world.take_step(step) }
+  world.wind_down()
+}
 
-  // Once the workers behave, nothing is left waiting.
+// Once the workers behave, nothing is left waiting.
+fn World.wind_down(edit self) {
   for _ in 0..40 {
     for i in 0..7 {
-      for step in [Step.start(i), :deliver(i), :answer(i, 0)] { world.take_step(step) }
+      for step in [Step.start(i), :deliver(i), :answer(i, 0)] { @take_step(step) }
     }
 
-    world.take_step(:wait(:short))
+    @take_step(:wait(:short))
   }
 
-  expect world.machines.all((_, fake) => fake.awaits is none)
-  expect world.workers.all((_, fake) => not fake.is_dismissed)
+  expect @machines.all((_, fake) => fake.awaits is none)
+  expect @workers.all((_, fake) => not fake.is_dismissed)
 }
 
 // How m0's messages bring a worker down.
@@ -705,6 +740,70 @@ test "a suspect is cleared by an answer, though the same worker is slow over its
   expect world.board.inquiry.failures_of("m0").size == 1
   for step in [Step.deliver(0), :wait(:short)] { world.take_step(step) }
   expect world.board.inquiry.failures_of("m0").is_empty()
+}
+
+// ## Earning a release
+
+type ShortRun = Int where 1 <= it <= 3
+
+const lab_index = 6
+
+// Few plain steps have to do with the test worker, so these make more of them.
+type TrialStep =
+  | exchange(MachineIndex)
+  | leave_with_lab(MachineIndex)
+  | lab_crashes
+  | lab_leaves
+  | wait(Pause)
+  | other(Step)
+
+fn TrialStep.steps(self) -> List<Step> {
+  match self {
+    :exchange(i) => [:start(lab_index), :send(i), :deliver(lab_index), :answer(lab_index, 0)]
+    :leave_with_lab(i) => [:send(i), :deliver(lab_index)]
+    :lab_crashes => [:crash(lab_index)]
+    :lab_leaves => [:bye(lab_index)]
+    :wait(pause) => [:wait(pause)]
+    :other(step) => [step]
+  }
+}
+
+test "whatever happens, the relay releases a machine after N test answers in a row, and no sooner" (
+  steps: List<TrialStep>,
+  release_after: ShortRun?,
+) {
+  var world = World(6, Limits { handful_size: 3, overlap_limit: 1 }, release_after)
+  for i in 0..4 {
+    world.send(machine_names[i])
+    while not world.board.quarantines.has(machine_names[i]) {
+      world.take_step(:crash_busy_workers)
+      for worker in all_workers { world.start(worker) }
+    }
+  }
+
+  for step in steps.flat_map(step => step.steps()) { world.take_step(step) }
+  world.wind_down()
+}
+
+test "a culprit never earns a release, however many answers it gets before each crash or hang" (
+  harms: List<Harm>,
+  release_after: ShortRun,
+  pause: Tenths,
+) {
+  world = World(3, Limits { handful_size: 3, overlap_limit: 1 }, release_after)
+  var siege = Siege { world, harms }
+  while siege.ticks < 600 {
+    for worker in all_workers { siege.world.start(worker) }
+    for _ in 0..4 {
+      siege.make(:send(0))
+      siege.make(:answer(0))
+    }
+
+    siege.make(:wait(max(pause, 1)))
+    expect siege.world.board.quarantine_edits <= 1
+  }
+
+  expect siege.world.board.quarantines.keys() == ["m0"]
 }
 
 // ## Reloads
