@@ -1,8 +1,10 @@
 // Runs the built relay on real sockets, with a roster of 10,000 machines and 60 workers. 300 of the
-// machines talk at once, and one of them crashes every worker that it reaches.
+// machines talk at once, and one of them crashes every worker that it reaches. Then all 300 are
+// quarantined, and earn their way out.
 import net
 import settings
 import tasks
+import server/listener { Connection }
 import ./client { ask, hear, max_message_size, say, sign_in, with_relay, write_roster }
 
 const machine_count = 10_000
@@ -36,12 +38,16 @@ fn run_workers(port: net.Port) {
   })
 }
 
-fn talk(port: net.Port, name: Str) {
+fn garble(edit connection: Connection) {
+  if say(edit connection, "garble") != "FAILED crashed" { panic("a garble was answered") }
+}
+
+fn talk(port: net.Port, name: Str, is_culprit: Bool) {
   socket = net.connect("127.0.0.1", port)
   var connection = sign_in(socket, name)
   for round in 0..30 {
-    if name == culprit and round >= 10 {
-      if say(edit connection, "garble") != "FAILED crashed" { panic("a garble was answered") }
+    if is_culprit and round >= 10 {
+      garble(edit connection)
       continue
     }
 
@@ -58,13 +64,26 @@ fn check_listings(port: net.Port) {
   if not ask(port, "WARNINGS").is_empty() { panic("there was room for every handful") }
 }
 
+fn check_earned_releases(port: net.Port) {
+  for i in 0..talker_count {
+    socket = net.connect("127.0.0.1", port)
+    var connection = sign_in(socket, "m{i}")
+    garble(edit connection)
+  }
+
+  if ask(port, "QUARANTINED").size != talker_count { panic("a machine wasn't quarantined") }
+  _ = tasks.map_index(talker_count, i => talk(port, "m{i}", is_culprit: false))
+  _ = tasks.sleep(2s)
+  if not ask(port, "QUARANTINED").is_empty() { panic("a machine wasn't released") }
+}
+
 fn main() {
   port = settings.port("PORT") else panic("PORT isn't set")
   write_roster(machine_count, worker_count)
   with_relay(port, options, () => {
     tasks.cancel_when(
       () => {
-        _ = tasks.map_index(talker_count, i => talk(port, "m{i}"))
+        _ = tasks.map_index(talker_count, i => talk(port, "m{i}", is_culprit: "m{i}" == culprit))
         check_listings(port)
       },
       () => run_workers(port),
@@ -74,5 +93,9 @@ fn main() {
   with_relay(port, options, () => {
     check_listings(port)
     if ask(port, "RELEASE-ALL") != [culprit] { panic("the wrong machines were released") }
+  })
+
+  with_relay(port, "{options} --release-after 10", () => {
+    tasks.cancel_when(() => check_earned_releases(port), () => run_workers(port))
   })
 }
