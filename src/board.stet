@@ -41,6 +41,7 @@ pub type Board {
   // The test worker is in no handful.
   claim every _, handful in @plan.handfuls { not handful.has(@test_worker) }
   claim every method { @test_worker == old @test_worker }
+  claim every method { @release_after == old @release_after }
   // Only a reload changes the roster, the handfuls and their warnings.
   claim every method except [switch_to] {
     identical(@plan, old @plan) and identical(@roster, old @roster)
@@ -190,17 +191,22 @@ pub type Board {
     quarantine,
     release,
     release_all,
+    release_earned,
   ] {
     every machine: Name {
       identical(@quarantines.get(machine), (old @quarantines).get(machine))
     }
   }
-  // Only a release ends a quarantine.
+  // Unless it's asked to, the board ends a quarantine only if the machine has earned that.
   claim every method except [release, release_all] {
     every machine: Name {
-      if (old @quarantines).has(machine) { @quarantines.has(machine) }
+      if (old @quarantines).has(machine) {
+        @quarantines.has(machine) or (old self).has_earned_release(machine)
+      }
     }
   }
+  // Only an answer adds to a run. A trial that's new, or has a new failure, has none.
+  claim every method except [answer] { @adds_to_no_run(old self) }
 
 // Whether this worker's failure is held against the machine, as a suspect or in quarantine.
 spec fn Board.has_evidence(self, machine: Name, worker: Name) -> Bool {
@@ -227,7 +233,8 @@ pub fn Board.new(
   // A restart lets nobody out of quarantine, and puts nobody in.
   claim every machine: Name { result.quarantines.get(machine) == quarantines.get(machine) }
   claim identical(result.plan, first.plan) and identical(result.roster, first.roster)
-  claim result.test_worker == first.roster.test_worker
+  claim result.test_worker == first.roster.test_worker and result.release_after == release_after
+  claim every machine: Name { result.run_length(machine) == 0 }
 
   var board = Board {
     roster: first.roster,

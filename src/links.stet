@@ -264,6 +264,15 @@ pub fn Board.answer(edit self, edit tx: Tx, session: Session, job: Int, take rep
 
   claim @has_settled(old self, reply)
 
+  // It adds at most one to a run, and only to that of the machine whose message it ends.
+  claim every machine: Name {
+    if (old @calls).has(machine) and not @calls.has(machine) {
+      @run_length(machine) <= (old self).run_length(machine) + 1
+    } else {
+      identical(@trials.get(machine), (old @trials).get(machine))
+    }
+  }
+
   // The second is counted from this answer.
   claim every machine: Name {
     identical(@contacts.get(machine), (old @contacts).get(machine))
@@ -342,11 +351,26 @@ fn Board.fail_worker(edit self, edit tx: Tx, worker: Name) {
       or any Inquiry.record_failure(_, _, _, _) returned found { found?.machine == machine }
   }
 
+  // The test worker's failure ends the run of each machine that was talking to it.
+  claim every machine: Name {
+    if worker == @test_worker and (old self).is_talking(machine, worker) {
+      @run_length(machine) == 0
+    }
+  }
+
   @clear_harmless()
   talkers = @talkers(worker)
   tx.log_after_commit("worker {worker} failed, while talking to {talkers.size} machines")
   if worker == @test_worker {
     for machine in talkers {
+      invariant every other: Name {
+        if talkers.has(other) and not _rest.has(other) {
+          @run_length(other) == 0
+        } else {
+          identical(@trials.get(other), (old @trials).get(other))
+        }
+      }
+
       if edit @trials.get_to_edit(machine) is some(trial) { trial.count_failure() }
     }
   } else if @inquiry.record_failure(worker, talkers, Clock.now()) is some(verdict) {

@@ -26,7 +26,24 @@ fn Trial.count_failure(edit self) {
   @run = none
 }
 
+spec fn Board.run_length(self, machine: Name) -> Int {
+  if @trials.get(machine) is some(trial) and trial.run is some(run) { run.length } else { 0 }
+}
+
+spec fn Board.has_earned_release(self, machine: Name) -> Bool {
+  @release_after is some(goal) and @run_length(machine) >= goal
+}
+
+// Whether each trial is as it was, or else has no run.
+spec fn Board.adds_to_no_run(self, before: Board) -> Bool {
+  every machine: Name {
+    @run_length(machine) == 0 or identical(@trials.get(machine), before.trials.get(machine))
+  }
+}
+
 fn Board.quarantine(edit self, edit tx: Tx, verdict: Verdict) {
+  claim @run_length(verdict.machine) == 0
+
   @leave_line(verdict.machine)  // Dropping the failed worker then finds it a new place.
   @quarantines.put(verdict.machine, verdict.quarantine)
   @trials.put(verdict.machine, Trial {})
@@ -40,6 +57,10 @@ pub fn Board.release(edit self, edit tx: Tx, machine: Name) -> Bool {
   claim result == (old @quarantines).has(machine) and not @quarantines.has(machine)
   claim every other: Name {
     other == machine or identical(@quarantines.get(other), (old @quarantines).get(other))
+  }
+
+  claim every other: Name {
+    other == machine or identical(@trials.get(other), (old @trials).get(other))
   }
 
   if not @quarantines.has(machine) { return false }
@@ -86,9 +107,25 @@ fn Board.may_have_hung(self, run: Run) -> Bool {
   @links.get(@test_worker) is some(link) and link.heard_at - run.first_at < aftermath
 }
 
+spec fn Board.is_due_release(self, machine: Name, now: MonotonicTime) -> Bool {
+  @trials.get(machine) is some(trial)
+    and trial.run is some(run)
+    and @release_after == run.length
+    and now - run.last_at > 1s
+    and if @links.get(@test_worker) is some(link) { link.heard_at - run.first_at >= 1s }
+}
+
 // Releases the machines whose runs are complete. That waits a second, since the last message may
 // yet crash the test worker.
 fn Board.release_earned(edit self, edit tx: Tx, now: MonotonicTime) {
+  claim every machine: Name {
+    if (old self).is_due_release(machine, now) {
+      not @quarantines.has(machine)
+    } else {
+      identical(@quarantines.get(machine), (old @quarantines).get(machine))
+    }
+  }
+
   goal = @release_after else return
   earned = @trials.keys_where((_, trial) => {
     trial.run is some(run)
@@ -97,7 +134,18 @@ fn Board.release_earned(edit self, edit tx: Tx, now: MonotonicTime) {
       and not @may_have_hung(run)
   })
 
-  for machine in earned {
+  prove every machine in earned { @is_due_release(machine, now) }
+  prove every machine: Name { earned.has(machine) == @is_due_release(machine, now) }
+  for i, machine in earned {
+    invariant every other: Name {
+      identical(
+        @quarantines.get(other),
+        if earned[..i].has(other) { none } else { (old @quarantines).get(other) },
+      )
+    }
+
+    invariant @has_settled(old self, none) and @adds_to_no_run(old self)
+
     _ = @release(edit tx, machine)
     tx.log_after_commit("released {machine}, after {goal} test answers")
   }
