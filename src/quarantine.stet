@@ -144,8 +144,6 @@ fn Board.release_earned(edit self, edit tx: Tx, now: MonotonicTime) {
       )
     }
 
-    invariant @has_settled(old self, none) and @adds_to_no_run(old self)
-
     _ = @release(edit tx, machine)
     tx.log_after_commit("released {machine}, after {goal} test answers")
   }

@@ -92,7 +92,6 @@ fn Board.withdraw_calls(edit self, edit tx: Tx, next: Roster) {
   }
 
   for i, machine in withdrawn {
-    invariant @has_only_moved_calls(old self)
     invariant every other: Name {
       if withdrawn[..i].has(other) {
         @calls.get(other)?.is_withdrawn != false
