@@ -27,8 +27,8 @@
 - When a worker leaves the roster or `--handful` changes, each handful keeps as many of its workers as it can. One that shrinks keeps those whose names sort first, so the load is then uneven.
 - A machine is quarantined even if it may only have been unlucky: it's enough that two different workers fail under it with no harmless exchange in between, and that no other machine fits as well. Two culprits at once, or workers that are killed one after another, can do that to a bystander. Workers that crash on any message do it to every machine that speaks.
 - A quarantine takes effect before it's saved, so that a broken disk doesn't leave a culprit with its handful.
-- A machine's run of test answers starts at 0 when it enters quarantine, when the relay starts, and at each failure that counts in its `test-failures`, even one that another machine caused. A reload leaves it as it is, and so does a message that reaches no worker.
-- The relay releases a machine within two seconds of the run's Nth answer, apart from the open questions above, whether it has gone on sending, fallen silent, hung up or left the roster. That's like an operator's release, and takes effect even on a full disk.
+- A failure of the test worker starts the run again for every machine that was talking to it, even if another machine caused it.
+- If the test worker leaves with `BYE`, runs stay as they are, and a release that was waiting to hear from it goes ahead.
 - A message that the test worker holds when its machine is released stays there, and isn't tried again if that fails.
 - `RELEASE-ALL` releases every machine in quarantine in one step, including any that has left the roster. With none, it answers `OK 0` without waiting for an earlier release to be saved.
 - A machine that leaves the roster loses its handful, but stays in quarantine until it's released.
