@@ -36,3 +36,48 @@ README.md or NOTES.md allows each of these, but each can hurt a user. The first 
 - Empty, binary and overlong messages, the edge at 65,536 bytes, a half-closed connection, a job of 70 s with `--timeout 120s`, and a relay that's paused for longer than `--timeout`.
 - 24 odd rosters, tokens with stray characters, withdrawn tokens, 400 strangers that stall partway through `HELLO`, and a second relay on the same data.
 - Rosters of up to 50,000 machines. 10,000 with 100 workers and `--handful 4 --overlap 2` start in a second. The slowest start or reload, of a crowded roster, took 20 s.
+
+## 2027-01-09, a second look at the same code (f8be845)
+This looked where the review above didn't, again on the built relay over real sockets. Its bug and gaps are still open. In the three bugs below no message is harmful, and no roster has a warning unless that's said.
+
+### Bug 1: if machines dial in before the workers, messages fail while most workers sit idle
+That order is to be expected after a restart of the relay.
+
+**Input.** The roster is README.md's large one: 10,000 machines and 100 workers, with `--handful 4 --overlap 2`. Each worker takes its jobs in turn, at 100 ms each. Every machine sends one message. Half a second later the workers dial in, 10 ms apart, and stay up.
+
+**The right answer** is 10,000 replies. When the workers dialed in first, that took 10.6 s, a third of `--patience`. `no-worker` means that no worker that the machine may use took the message in time, but these machines had workers that were up and were never offered it.
+
+**What it did.** 413 machines got `FAILED no-worker`. After 25 seconds, `WORKERS` showed 86 workers up with `jobs=0`. Some workers did over 300 jobs, and more than ten did none. When only the 400 machines that have w1 sent a message, 90 failed while the other 99 workers were idle. With the workers first, those 400 took half a second.
+
+One slow worker does the same, whatever the order. With 120 machines and 3 workers, which is crowded, w1 took 2 s a job and the others answered at once. Of 120 messages sent together, 7 failed.
+
+### Bug 2: a pause of the busy relay fails healthy workers, and two pauses quarantine healthy machines
+It takes heavy traffic, and a pause that's longer than `--timeout`, as when the relay's host is suspended.
+
+**Input.** There are 600 machines and 100 workers. Workers answer jobs and pings at once, and dial in again if they're dropped. Each machine sends its next message as soon as it has a reply. The relay gets `SIGSTOP`, and `SIGCONT` 11 seconds later. After half a second that's done again.
+
+**The right answer** is that no worker fails, by rule 8, since each answered everything as soon as it arrived. So nobody is quarantined, and every message gets its reply.
+
+**What it did.** Over eight such pairs of pauses, workers got `ERR dropped` 719 times and were logged as failed, up to 70 of them after one pause. 63 machines ended in quarantine, and 11 messages got `FAILED crashed`. The same traffic without pauses gave 3.5 million replies and no failure.
+
+With 45 machines and 20 workers, 2 of 20 single pauses failed workers, once all 20. With 50 or 200 ms between a machine's messages and `--timeout 2s`, none of 90 pauses did, which may be why the review above found this sound.
+
+### Bug 3: with `--timeout` longer than `--patience`, one frozen worker fails a message that two idle ones could take
+**Input.** Start with `--timeout 120s`, the machine atm1, and w1, w2 and w3. atm1 gets a reply from w1. Two seconds later w1 freezes, with its connection open. After 61 more seconds, so that w1 owes a ping, atm1 sends a message.
+
+**The right answer** is a `REPLY` from w2 or w3. Both are in the handful and idle, and atm1's talk with w1 ended a minute ago. Getting past one bad worker is what a handful is for, and nothing says that `--timeout` has to be the shorter of the two.
+
+**What it did.** The message reached no worker, and got `FAILED no-worker` after 30 s. `WORKERS` showed all three with `state=up` and `jobs=0`. `--patience 3s` with the default `--timeout` does the same. With both defaults, the reply came after 8 s.
+
+### For the owner to decide
+1. **A machine that hangs up without waiting for its answer loses messages, and nothing is logged.** NOTES.md promises delivery only for the one that's under way. atm1 dialed in, sent a message and hung up, ten times, 0.1 s apart, with workers that take 0.5 s. Three of the ten reached a worker. When it sent ten on one connection and hung up, two did. Should a message that the relay has received be delivered, or should README.md say to wait for each answer?
+2. **Machines that keep talking never move to a worker that comes up later.** That follows from talking to one worker at a time. 30 machines each sent a message half a second after the last reply, to workers that take 100 ms. w2 and w3 dialed in a second after the traffic began. In the next minute they got no job, w1 got about 600, and replies took up to 3 s.
+3. **A good roster can be refused as `ERR bad-roster` when the relay is out of files.** With `ulimit -n 200`, every machine's slot taken and 300 silent strangers, 2 of 30 reloads were. The log gave the true reason. With `ulimit -n 1024`, none was.
+
+### Tried, and found sound
+- A data folder reached through a link. One that's deleted or replaced while in use gives `ERR not-saved`, and the relay exits with 1. A journal that's missing or cut short stops the start with 4, except that a small cut after `kill -9` is taken for a torn write: that's logged, and the last quarantines and releases are undone.
+- `RELOAD` of a pipe, a folder, a loop of links, `/dev/zero`, a missing file and a link to a good one.
+- Ten workers replaced one by one, with 30, 45 and 10,000 machines. No warning appeared, and the load stayed even.
+- Three reloads that each replaced 49,800 of 50,000 machines, under traffic and with `--timeout 1s`. No worker failed, and no reply took over 0.1 s.
+- SIGTERM with 60 messages under way, all of which got their replies. 57,000 messages of 65,000 bytes with `STET_MEMORY=64M`, with no growth in memory.
+- The smallest `--timeout`, times of 292 years, `--overlap 0`, a handful of every worker, and `--release-after 9223372036854775807`.
