@@ -1,8 +1,7 @@
 # Notes
 
 ## Open questions
-- **Is a machine released if the test worker fails just after the Nth answer?** Not if that's within a second. The release waits that long, and a failure meanwhile counts in `test-failures`, and so starts the run again. Otherwise a machine whose messages crash a worker just after the answer would earn its way out every time, against rule 4.
-- **May a release take more than two seconds, if the test worker may have hung?** In one case: it has said nothing since the first second of the run. A machine that hangs each worker just after the answer looks like that, and rule 4 outranks the two seconds. The release then comes once the test worker is heard from or has left, and not at all if it fails. That can also delay a harmless machine, if all N answers came within a second, and the test worker then leaves a ping waiting behind a slow job.
+None.
 
 ## Rules that must always hold
 1. A job goes only to a worker that's in its machine's handful when it's handed out, even on a retry. While the machine is in quarantine it goes only to the test worker, which gets nobody else's.
@@ -28,6 +27,8 @@
 - A machine is quarantined even if it may only have been unlucky: it's enough that two different workers fail under it with no harmless exchange in between, and that no other machine fits as well. Two culprits at once, or workers that are killed one after another, can do that to a bystander. Workers that crash on any message do it to every machine that speaks.
 - A quarantine takes effect before it's saved, so that a broken disk doesn't leave a culprit with its handful.
 - A failure of the test worker starts the run again for every machine that was talking to it, even if another machine caused it.
+- A release waits a second after the Nth answer. If the test worker fails meanwhile, that counts in `test-failures` and starts the run again, or a machine whose messages crash a worker just after the answer would earn its way out, against rule 4.
+- If the test worker has said nothing since the first second of a run, it may have hung. The release then comes once it's heard from or has left, even if that takes more than two seconds, and not at all if it fails. That can delay a harmless machine too.
 - If the test worker leaves with `BYE`, runs stay as they are, and a release that was waiting to hear from it goes ahead.
 - A message that the test worker holds when its machine is released stays there, and isn't tried again if that fails.
 - `RELEASE-ALL` releases every machine in quarantine in one step, including any that has left the roster. With none, it answers `OK 0` without waiting for an earlier release to be saved.
