@@ -6,13 +6,16 @@ import server/scenarios {
   checkpoint, close, kill, power_loss, remove_file, run_command, send_sigterm, set_disk_fault,
   start, stored_rows, wait, write_bytes, write_bytes_until, write_file,
 }
+import ./crowd {
+  Echo, echoes, expect_replies, machines_up_to, no_deliveries, Reached, with_workers,
+}
 import ./scene {
   ask, crash_one_of, status_of, dial, dial_all, dial_as, dial_for_jobs, field, handful_of, hear,
   jobs_at, only_job_at, roster_of, say, tell, workers_up_to, token_of, SeenJob, dial_socket,
   read_bytes, stand_by, failed_workers,
 }
 
-with scenarios
+with scenarios, Reached = no_deliveries()
 
 const arguments: List<Str> = ["--listen", "127.0.0.1:8090", "--roster", "roster"]
 
@@ -22,9 +25,13 @@ fn with_relay(machines: Size, workers: Size, scene: fn()) {
 }
 
 fn with_timeout(timeout: Str, machines: Size, workers: Size, scene: fn()) {
+  with_options("--timeout {timeout}", machines, workers, scene)
+}
+
+fn with_options(options: Str, machines: Size, workers: Size, scene: fn()) {
   scenarios.run(
     main,
-    settings: arguments + ["--timeout", timeout],
+    settings: arguments + options.words().list(),
     files: [("roster", roster_of(machines, workers))],
     scene,
   )
@@ -1017,6 +1024,34 @@ test "an idle worker is pinged, and gets no job until it answers" {
   })
 }
 
+// ## Waiting for a worker
+
+test "messages that were waiting for the workers don't all stay with the first to dial in" {
+  with_options("--handful 4 --overlap 2 --patience 5s", 120, 8, () => {
+    workers = List.filled_by(8, i => {
+      Echo { name: "w{i + 1}", job_time: 100ms, dials_after: 500ms + 10ms * i }
+    })
+
+    with_workers(workers, () => expect_replies(machines_up_to(120), 3s))
+    dial("olga")
+    for machine in machines_up_to(120) {
+      [worker] = Reached.workers_of(machine) else panic("it didn't reach exactly one worker")
+      expect handful_of(machine).has(worker)
+    }
+  })
+}
+
+test "messages don't wait for a slow worker while the others are idle" {
+  with_options("", 120, 3, () => {
+    with_workers([Echo { name: "w1", job_time: 2s }] + echoes(["w2", "w3"]), () => {
+      wait(100ms)
+      expect_replies(machines_up_to(120), 33s)  // The 16 jobs that w1 holds stay there.
+    })
+
+    for machine in machines_up_to(120) { expect Reached.workers_of(machine).size == 1 }
+  })
+}
+
 // ## Restarts
 
 test "a shutdown lets a worker finish the jobs that it has" {
@@ -1897,29 +1932,6 @@ test "a restart starts the run again, and a release takes effect on a full disk"
   })
 }
 
-// Answers pings and jobs at once, until the task is canceled. A reply is the worker's name and then
-// the message.
-fn echo_as(worker: Str) {
-  socket = dial_socket(worker)
-  var connection = listener.wrap_outgoing(socket.id(), 1m)
-  {
-    loop {
-      match connection.read_line(100).utf8_lossy().words().list() {
-        ["PING"] => connection.send("PONG\n")
-        ["JOB", id, _, message] => connection.send("DONE {id} {worker} {message}\n")
-        else => panic("that isn't a job or a ping")
-      }
-    }
-  } catch _ {
-    expect tasks.is_canceled()
-  }
-}
-
-// Runs the scene while these workers answer at once.
-fn with_echoes(workers: [Text], scene: concurrent fn()) {
-  tasks.cancel_when(scene, () => { _ = tasks.map(workers, worker => echo_as(worker)) })
-}
-
 // Sends messages at this pace, and returns the worker that answered each. Every message has to get
 // its own reply before the next is due.
 fn send_steadily(machine: Str, count: Size, pace: Duration) -> List<Text> {
@@ -1940,7 +1952,7 @@ fn send_steadily(machine: Str, count: Size, pace: Duration) -> List<Text> {
 test "a machine that goes on sending is released in time and no sooner, and each message gets its reply" {
   with_trial("--release-after 20", scene: () => {
     for worker in pair_and_lab { expect say(worker, "BYE") == "BYE" }
-    with_echoes(pair_and_lab, () => {
+    with_workers(echoes(pair_and_lab), () => {
       workers = send_steadily("atm1", 100, 50ms)
       at_lab = workers.count(worker => worker == "lab")
       expect 19 <= at_lab <= 19 + 2_000 / 50  // Its first message was the first of the twenty.
@@ -1963,7 +1975,7 @@ test "machines that were in quarantine at a start earn their releases at once, e
 
     restart(arguments.map(argument => Text(argument)) + ["--release-after", "5"])
     expect ask("QUARANTINED").size == 45
-    with_echoes(workers_up_to(20) + ["lab"], () => {
+    with_workers(echoes(workers_up_to(20) + ["lab"]), () => {
       _ = tasks.map_index(45, i => send_steadily("m{i + 1}", if i == 6 { 4 } else { 5 }, 1s))
       wait(2s)
       expect ask("QUARANTINED").map(line => Text(line.cut(' ').0)) == ["m7"]

@@ -1,0 +1,87 @@
+// Runs the built relay with 10,000 machines and 100 workers, which take 100 ms a job. The machines
+// send their messages before any worker has dialed in, as after a restart.
+import net
+import settings
+import tasks
+import server/listener
+import ./client { ask, hear, sign_in, with_relay, write_roster }
+
+const machine_count = 10_000
+const worker_count = 100
+const options = "--handful 4 --overlap 2"
+
+type Count { total: Int = 0 }
+
+shared port Jobs = Count { add, get }
+
+fn Count.add(edit self) { @total += 1 }
+
+fn Count.get(self) -> Int { @total }
+
+// A worker's reply is its own name.
+fn work(port: net.Port, name: Str) {
+  socket = net.connect("127.0.0.1", port)
+  var connection = sign_in(socket, name)
+  loop {
+    match hear(edit connection).words().list() {
+      ["PING"] => connection.send("PONG\n")
+      ["JOB", id, _, _] => {
+        Jobs.add()
+        _ = tasks.sleep(100ms)
+        connection.send("DONE {id} {name}\n")
+      }
+      else => panic("a worker got a line that it didn't expect")
+    }
+
+    connection.flush()
+  }
+}
+
+fn run_workers(port: net.Port) {
+  _ = tasks.map_index(worker_count, i => {
+    _ = tasks.sleep(500ms + 10ms * i)
+    work(port, "w{i}") catch _ { if not tasks.is_canceled() { panic("a worker was cut off") } }
+  })
+}
+
+// Has every machine whose handful `is_sender` picks send one message.
+fn check_backlog(port: net.Port, limit: Duration, is_sender: fn([Text]) -> Bool) {
+  var senders = List<(Text, List<Text>)>()
+  for line in ask(port, "MACHINES") {
+    [machine, workers, _] = line.words().list() else panic("that isn't a machine")
+    handful = workers.trim_prefix("handful=").split(',').map(worker => Text(worker))
+    if is_sender(handful) { senders.push((machine, handful)) }
+  }
+
+  var sockets = List<net.Conn>()
+  for (machine, _) in senders {
+    socket = net.connect("127.0.0.1", port)
+    _ = sign_in(socket, machine)
+    sockets.push(socket)
+  }
+
+  started_at = Clock.monotonic()
+  for socket in sockets { socket.add("status\n") }
+  with Jobs = Count {} {
+    tasks.cancel_when(
+      () => for i, (_, handful) in senders {
+        var connection = listener.wrap_outgoing(sockets[i].id(), 60s)
+        answer = hear(edit connection)
+        if not handful.any(worker => answer == "REPLY {worker}") { panic("a machine got {answer}") }
+      },
+      () => run_workers(port),
+    )
+
+    if Jobs.get() != senders.size { panic("a message reached two workers") }
+  }
+
+  time = Clock.monotonic() - started_at
+  if time > limit { panic("{senders.size} replies took {time}") }
+}
+
+fn main() {
+  port = settings.port("PORT") else panic("PORT isn't set")
+  write_roster(machine_count, worker_count)
+  with_relay(port, options, () => check_backlog(port, 10s, handful => handful.has("w0")))
+  with_relay(port, options, () => check_backlog(port, 20s, _ => true))
+}
