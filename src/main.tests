@@ -1052,6 +1052,28 @@ test "messages don't wait for a slow worker while the others are idle" {
   })
 }
 
+test "a message doesn't wait for a frozen worker while the others are idle" {
+  (options, pause, timeout) = each(("--patience 3s", 6s, 10s), ("--timeout 120s", 61s, 120s))
+  with_options(options, 1, 3, () => {
+    dial_all(workers_up_to(3) + ["olga", "m1"])
+    tell("m1", "status")
+    first = only_job_at(workers_up_to(3))
+    first.finish("noted")
+    expect hear("m1") == "REPLY noted"
+    stand_by(workers_up_to(3), 2s)
+
+    awake = workers_up_to(3).filter(worker => worker != first.worker)
+    stand_by(awake, pause)
+    tell("m1", "next")
+    wait(500ms)
+    only_job_at(awake).finish("again")
+    expect hear("m1") == "REPLY again"
+
+    stand_by(awake, timeout)
+    expect hear(first.worker) == "PING\nERR dropped" and status_of("m1") == "ok"
+  })
+}
+
 // ## Restarts
 
 test "a shutdown lets a worker finish the jobs that it has" {
