@@ -339,6 +339,13 @@ fn Board.time_workers(edit self, edit tx: Tx, now: MonotonicTime) {
 fn Board.expire_calls(edit self, edit tx: Tx, now: MonotonicTime) {
   claim @has_only_moved_calls(old self)
 
+  // **Patience.** No message is given up on while a worker that it may use is idle.
+  claim every machine: Name, worker: Name {
+    if (old @calls).has(machine) and not @calls.has(machine) and @may_use(machine, worker) {
+      not @is_idle(worker)
+    }
+  }
+
   // Waiting for a bond to end doesn't use up the machine's patience.
   bound = @calls.keys_where((machine, call) => {
     call.place is not :held(_, _) and @bond(machine) is not none
@@ -356,6 +363,10 @@ fn Board.expire_calls(edit self, edit tx: Tx, now: MonotonicTime) {
 
     @finish(edit tx, machine, :no_worker)
   }
+}
+
+spec fn Board.is_idle(self, worker: Name) -> Bool {
+  @links.get(worker) is some(link) and not link.is_leaving and link.held.is_empty() and link.ping is none
 }
 
 fn Board.expire_contacts(edit self) {

@@ -29,6 +29,8 @@ pub fn with_workers(workers: [Echo], scene: concurrent fn()) {
     _ = tasks.map(workers, worker => if tasks.sleep(worker.dials_after) is :woke {
       worker.work() catch _ { expect tasks.is_canceled() }
     })
+
+    _ = tasks.sleep(forever)  // There may be no workers.
   })
 }
 

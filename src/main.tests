@@ -1074,6 +1074,40 @@ test "a message doesn't wait for a frozen worker while the others are idle" {
   })
 }
 
+type Habit = prompt | late | slow | frozen | absent
+type CrowdSize = Int where 1 <= it <= 60
+
+test "a machine that has one good worker gets its reply, whatever its others are doing" (
+  habits: [Habit; 5],
+  crowd_size: CrowdSize,
+) {
+  with_options("--timeout 20s --patience 2s", crowd_size, 5, () => {
+    var workers = List<Echo>(), good = Set<Text>()
+    for i, name in workers_up_to(5) {
+      match habits[i] {
+        :prompt => workers.push(Echo { name })
+        :late => workers.push(Echo { name, dials_after: 12s })
+        :slow => workers.push(Echo { name, job_time: 500ms })
+        :frozen => dial(name)
+        :absent => {}
+      }
+
+      if habits[i] is :prompt | :late { good.add(name) }
+    }
+
+    dial("olga")
+    senders = machines_up_to(crowd_size)
+      .filter(machine => { handful_of(machine).any(worker => good.has(worker)) })
+
+    with_workers(workers, () => {
+      wait(11s)  // The frozen ones now owe a ping, and so are given no job.
+      expect_replies(senders, 9s)
+    })
+
+    for machine in senders { expect Reached.workers_of(machine).size == 1 }
+  })
+}
+
 // ## Restarts
 
 test "a shutdown lets a worker finish the jobs that it has" {
