@@ -1,7 +1,7 @@
 # Notes
 
 ## Open questions
-None.
+- **How long should a suspect wait for a worker that hasn't failed under it, while the one that has is idle?** It waits half of `--patience`. Rule 15 says that it has to go back in the end, but a culprit is only caught at a second worker. So if all of a culprit's other workers stay frozen or busy for that long, it crashes the same one again, and stays a suspect until one of them takes its message.
 
 ## Rules that must always hold
 1. A job goes only to a worker that's in its machine's handful when it's handed out, even on a retry. While the machine is in quarantine it goes only to the test worker, which gets nobody else's.
@@ -18,6 +18,7 @@ None.
 12. Without `--release-after`, only an operator ends a quarantine.
 13. With `--release-after N`, the relay itself releases no machine before the test worker has answered N of its messages in a row.
 14. A release costs a machine neither its connection nor an answer.
+15. A message doesn't get `FAILED no-worker` while a worker that it may use has stood idle for a second, answering any pings.
 
 ## Other rules
 - A name is 1 to 63 letters, digits, `-`, `_` or `.`, and has one role. A roster is bad if it breaks that, has too few workers for a handful, or hasn't exactly one test worker. A start then exits with 2, and a reload is refused.
@@ -35,6 +36,9 @@ None.
 - A machine that leaves the roster loses its handful, but stays in quarantine until it's released.
 - `EXPOSED` still counts the handful of a machine that's in quarantine, since it may be released.
 - A worker that's down stays in its handfuls. If a whole handful is down, the machine's messages fail, however idle the other workers are.
+- A message gets in line for the least busy worker that it may use. While it's kept waiting, it joins another one's line every 100 ms, and goes to the first that has room. Waiting costs it no try, and a job that a worker holds stays there.
+- A suspect that's in line for a worker that hasn't failed under it waits half of `--patience` before it also tries the one that has.
+- A message fails with `no-worker` only once none of the workers that it may use has had room for a job for the whole of `--patience`.
 - A message is tried at most as many times as the handful has workers, and once on the test worker.
 - A machine has one message with the workers at a time. The test worker has one job at a time, and its failures are evidence against nobody.
 - A reply with a CR in it counts as the worker's answer in every way but one: the machine gets `FAILED bad-reply`. So it can clear a suspect, and it counts in `test-answers` and in the run.

@@ -12,6 +12,8 @@ import ./roster { Caller, Name, Roster, TokenHash }
 // The most jobs that a worker has at once. The rest wait here, out of the way of a crash.
 pub const max_jobs = 16
 
+const tick_interval = 100ms
+
 const news = tasks.Notify.new()
 
 pub shared port Live = SharedState<Board>
@@ -107,8 +109,8 @@ pub type Board {
     }
   }
   // A message is only ever in line for a worker that its machine may use now.
-  claim every machine: Name {
-    if @calls.get(machine)?.place is some(:queued(worker, _)) { @may_use(machine, worker) }
+  claim every machine: Name, worker: Name {
+    if @is_in_line(machine, worker) { @may_use(machine, worker) }
   }
   // Ids count up, so a new one isn't in use.
   claim every machine: Name {
@@ -146,10 +148,11 @@ pub type Board {
   // It stays with it until the worker has gone, or is heard from a second after its answer.
   claim every method except [connect_worker, tick, expire_contacts] { @keeps_company(old self) }
   // Meanwhile it's sent to no other.
-  claim every machine: Name {
+  claim every machine: Name, worker: Name {
     if @contacts.get(machine) is some(contact)
         and contact.worker != @test_worker
-        and @calls.get(machine)?.place is some(:queued(worker, _) | :held(worker, _)) {
+        and @calls.get(machine) is some(call)
+        and call.place.is_at(worker) {
       worker == contact.worker
     }
   }
@@ -277,7 +280,7 @@ fn wake(edit tx: Tx, name: Name) { tx.wake_all(news.derive_from_text(name)) }
 
 // Keeps the board's time until the task is canceled.
 pub fn keep_time() {
-  while tasks.sleep(100ms) is :woke {
+  while tasks.sleep(tick_interval) is :woke {
     tasks.isolated(() => shared_state.change(Live, (live, tx) => live.tick(edit tx))) catch why {
       Log.line("a tick failed: {why}")
     }
@@ -289,11 +292,13 @@ fn Board.tick(edit self, edit tx: Tx) {
 
   now = Clock.monotonic()
   @time_workers(edit tx, now)
+  @note_room(now)
   @expire_calls(edit tx, now)
   @expire_contacts()
   @clear_harmless()
   @release_earned(edit tx, now)
   @doubt_silent_workers(edit tx, now)
+  @spread_calls(edit tx, now)
   @place_unplaced(edit tx)  // A tied suspect's turn may have come.
 }
 
@@ -336,6 +341,22 @@ fn Board.time_workers(edit self, edit tx: Tx, now: MonotonicTime) {
   }
 }
 
+fn Board.note_room(edit self, now: MonotonicTime) {
+  claim @has_only_moved_calls(old self)
+
+  for worker in @links.keys_where((worker, _) => @has_room(worker)) {
+    @links.at_to_edit(worker).had_room_at = now
+  }
+}
+
+// A message that a worker has room for is only waiting on the relay's own rules.
+fn Board.is_out_of_patience(self, machine: Name, now: MonotonicTime) -> Bool {
+  now - @calls.at(machine).waiting_since >= @timeouts.patience and @route(machine).all(worker => {
+    link = @links.get(worker) else return true
+    not @has_room(worker) and now - link.had_room_at >= @timeouts.patience
+  })
+}
+
 fn Board.expire_calls(edit self, edit tx: Tx, now: MonotonicTime) {
   claim @has_only_moved_calls(old self)
 
@@ -353,8 +374,8 @@ fn Board.expire_calls(edit self, edit tx: Tx, now: MonotonicTime) {
 
   for machine in bound { @calls.at_to_edit(machine).waiting_since = now }
 
-  expired = @calls.keys_where((_, call) => {
-    call.place is not :held(_, _) and now - call.waiting_since >= @timeouts.patience
+  expired = @calls.keys_where((machine, call) => {
+    call.place is not :held(_, _) and @is_out_of_patience(machine, now)
   })
 
   prove every machine in expired { not @is_held(machine) }
@@ -366,7 +387,10 @@ fn Board.expire_calls(edit self, edit tx: Tx, now: MonotonicTime) {
 }
 
 spec fn Board.is_idle(self, worker: Name) -> Bool {
-  @links.get(worker) is some(link) and not link.is_leaving and link.held.is_empty() and link.ping is none
+  @links.get(worker) is some(link)
+    and not link.is_leaving
+    and link.held.is_empty()
+    and link.ping is none
 }
 
 fn Board.expire_contacts(edit self) {

@@ -18,13 +18,33 @@ data Call {
   is_withdrawn: Bool = false,  // This lasts even if its token is put back.
 }
 
-type Place = unplaced | queued(worker: Name, job: Int) | held(worker: Name, job: Int)
+// A message may be in several workers' lines, and goes to the first that comes to it.
+type Place = unplaced | queued(workers: List<Name>, job: Int) | held(worker: Name, job: Int)
+
+fn Place.lines(self) -> [Name] {
+  if self is :queued(workers, _) { workers } else { [] }
+}
+
+fn Place.is_at(self, worker: Name) -> Bool {
+  @lines().has(worker) or (self is :held(holder, _) and holder == worker)
+}
+
+// Returns the place that's left once the message is out of some of its lines.
+fn Place.keep_lines(self, is_kept: fn(Name) -> Bool) -> Place {
+  :queued(workers, job) = self else return self
+  kept = workers.filter(worker => is_kept(worker))
+  if kept.is_empty() { :unplaced } else { :queued(kept, job) }
+}
 
 spec fn Board.is_held(self, machine: Name) -> Bool {
   @calls.get(machine)?.place is some(:held(_, _))
 }
 
-spec fn Place.job(self) -> Int? {
+spec fn Board.is_in_line(self, machine: Name, worker: Name) -> Bool {
+  @calls.get(machine) is some(call) and call.place.lines().has(worker)
+}
+
+fn Place.job(self) -> Int? {
   match self {
     :unplaced => none
     :queued(_, job) | :held(_, job) => job

@@ -14,12 +14,13 @@ data Link {
   token_hash: TokenHash,
   timer_start: MonotonicTime,  // when it came to owe its oldest answer, or last owed one
   heard_at: MonotonicTime,     // when it dialed in, or last sent DONE, PONG or BYE
+  had_room_at: MonotonicTime,  // the last tick at which it could have been sent a job
   is_in_doubt: Bool = false,   // Hearing from it now would show that it has survived an answer.
   ping: Ping? = none,          // sent, and not yet answered
   // the inquiry's `failure_count` when it dialed in, or at its last answered ping
   checked_after: Int,
   on_trial: Name? = none,         // the last tied suspect that was sent its way
-  line: Queue<Ticket> = Queue(),  // not yet sent, and perhaps given up on
+  line: Queue<Ticket> = Queue(),  // not yet sent, and perhaps no longer waiting here
   held: List<Ticket> = [],        // sent, and not yet answered
   has_news: Bool = false,         // Its connection should ask for the next order.
   is_leaving: Bool = false,       // It has said goodbye or been dismissed, and takes no more jobs.
@@ -72,6 +73,7 @@ pub fn Board.connect_worker(edit self, edit tx: Tx, caller: Caller) -> Session {
     token_hash: caller.token_hash,
     timer_start: now,
     heard_at: now,
+    had_room_at: now,
     checked_after: @inquiry.failure_count,
   })
 
@@ -196,22 +198,34 @@ pub fn Board.next_order(edit self, session: Session) -> Order? {
   }
 
   if link.is_in_doubt and link.ping is none { return @ping(worker) }
-  if link.is_leaving { return none }
-
-  // The test worker has one job at a time, so that few messages are lost when it crashes.
-  room = if worker == @test_worker { 1 } else { max_jobs }
-  if link.owes_ping_first() or link.held.size >= room { return none }
+  if not @has_room(worker) { return none }
 
   while @links.at_to_edit(worker).line.pop_front() is some(ticket) {
     invariant @has_only_moved_calls(old self)
 
-    if @calls.get(ticket.machine)?.place != :queued(worker, ticket.job) { continue }
+    if not @is_live(worker, ticket) { continue }
     if @is_checked_for(worker, ticket.machine) { return :job(@hand_over(worker, ticket)) }
     @links.at_to_edit(worker).line.push_front(ticket)
     return if @links.at(worker).ping is none { @ping(worker) } else { none }
   }
 
   if @is_due_a_ping(@links.at(worker)) { @ping(worker) } else { none }
+}
+
+// Whether a worker could be sent a job now.
+fn Board.has_room(self, worker: Name) -> Bool {
+  link = @links.at(worker)
+
+  // The test worker has one job at a time, so that few messages are lost when it crashes.
+  room = if worker == @test_worker { 1 } else { max_jobs }
+  not link.is_leaving and not link.owes_ping_first() and link.held.size < room
+}
+
+// Whether a ticket in this worker's line is for a message that's still waiting there.
+fn Board.is_live(self, worker: Name, ticket: Ticket) -> Bool {
+  @calls.get(ticket.machine) is some(call)
+    and call.place.job() == ticket.job
+    and call.place.lines().has(worker)
 }
 
 // A suspect goes only to a worker that has shown itself alive since the suspect's last failure.
@@ -232,7 +246,7 @@ fn Board.ping(edit self, worker: Name) -> Order {
 }
 
 fn Board.hand_over(edit self, worker: Name, ticket: Ticket) -> Job {
-  proved require @calls.get(ticket.machine)?.place == :queued(worker, ticket.job)
+  proved require @is_live(worker, ticket)
   claim result.id == ticket.job and result.machine == ticket.machine
   claim identical(result.payload, (old @calls).get(ticket.machine)?.payload)
   claim @calls.get(ticket.machine)?.place == :held(worker, ticket.job)
@@ -320,7 +334,8 @@ pub fn Board.begin_leaving(edit self, edit tx: Tx, session: Session) {
   edit link = @links.at_to_edit(session.name)
   link.hear(Clock.monotonic())
   link.is_leaving = true
-  @empty_line(edit tx, session.name)
+  @empty_line(session.name)
+  @place_unplaced(edit tx)
 }
 
 // The verdict comes before any retry, so that a culprit's message doesn't crash one more.
@@ -465,7 +480,7 @@ fn Board.drop_worker(edit self, edit tx: Tx, worker: Name) {
     @retry(edit tx, ticket.machine, worker)
   }
 
-  @empty_line(edit tx, worker)
+  @empty_line(worker)
   prove @has_settled(old self, none)
   @place_unplaced(edit tx)  // Some may have been waiting for it to go.
 }

@@ -1074,6 +1074,41 @@ test "a message doesn't wait for a frozen worker while the others are idle" {
   })
 }
 
+test "a suspect waits half of its patience for a worker that hasn't failed under it, and no longer" {
+  with_options("--timeout 1h --patience 4s", 1, 3, () => {
+    dial_all(["w1", "w2", "w3", "m1"])
+    tell("m1", "status")
+    expect crash_one_of(["w1"]) == "w1"  // The other two leave their pings unanswered.
+    stand_by(["w1"], 1500ms)
+    wait(600ms)
+    only_job_at(["w1"]).finish("noted")
+    expect hear("m1") == "REPLY noted"
+  })
+}
+
+test "a message fails if all of its workers are too busy for it, and then reaches none of them" {
+  with_options("--timeout 1h --patience 3s", 33, 3, () => {
+    dial_all(["w1", "w2"] + machines_up_to(33))
+    for machine in machines_up_to(33) { tell(machine, "status") }
+    wait(2800ms)
+    expect hear("m33") == ""
+    wait(300ms)
+    expect hear("m33") == "FAILED no-worker"
+    for job in jobs_at(["w1", "w2"]) { job.finish("noted") }
+  })
+}
+
+test "a message keeps its place in one line when the worker of another leaves" {
+  with_relay(34, 3, () => {
+    dial_all(["w1", "w2"] + machines_up_to(34))
+    for machine in machines_up_to(34) { tell(machine, "status") }
+    wait(300ms)
+    first = jobs_at(["w1", "w2"])[0]
+    tell("w2", "BYE")
+    expect say("w1", "DONE {first.id} noted").ends_with(" m33 status")
+  })
+}
+
 type Habit = prompt | late | slow | frozen | absent
 type CrowdSize = Int where 1 <= it <= 60
 

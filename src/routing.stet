@@ -80,7 +80,8 @@ fn Board.bond(self, machine: Name) -> Contact? {
   if contact.worker == @test_worker { none } else { contact }
 }
 
-// A suspect tries a worker that hasn't failed under it, since that's what tells suspects apart.
+// Returns the next worker whose line a message should join. A suspect tries a worker that hasn't
+// failed under it, since that's what tells suspects apart.
 fn Board.choose_worker(self, machine: Name) -> Name? {
   claim if result is some(worker) and @contacts.get(machine) is some(contact) {
     contact.worker == worker or contact.worker == @test_worker
@@ -90,10 +91,12 @@ fn Board.choose_worker(self, machine: Name) -> Name? {
     @may_use(machine, worker) and @calls.get(machine)?.is_withdrawn == false
   }
 
-  if @calls.at(machine).is_withdrawn { return none }
+  call = @calls.at(machine)
+  if call.is_withdrawn { return none }
   bond = @bond(machine)
   failures = @inquiry.failures_of(machine)
   @route(machine)
+    .filter(worker => not call.place.lines().has(worker))
     .filter(worker => bond is none or bond?.worker == worker)
     .filter(worker => @links.get(worker) is some(link) and not link.is_leaving)
     .filter(worker => not @has_rival_at(worker, machine))
@@ -108,7 +111,7 @@ fn Board.has_rival_at(self, worker: Name, machine: Name) -> Bool {
   }
 
   @contacts.get(rival)?.worker == worker
-    or (@calls.get(rival)?.place is some(:queued(at, _) | :held(at, _)) and at == worker)
+    or (@calls.get(rival) is some(call) and call.place.is_at(worker))
 }
 
 // Whether at most messages have moved: the evidence is the same, and so is who is with which
@@ -129,7 +132,7 @@ spec fn Board.has_same_calls(self, before: Board) -> Bool {
     and every machine: Name { @calls.has(machine) == before.calls.has(machine) }
 }
 
-// Puts a call in line for a worker, if the machine has one that's up.
+// Puts a call in line for one more worker, if the machine has one that's up.
 fn Board.place(edit self, edit tx: Tx, machine: Name) {
   proved require not @is_held(machine)
   claim @has_same_calls(old self)
@@ -139,10 +142,11 @@ fn Board.place(edit self, edit tx: Tx, machine: Name) {
 
   claim @has_only_moved_calls(old self)
 
-  @calls.at_to_edit(machine).place = :unplaced
   worker = @choose_worker(machine) else return
-  job = @new_id()
-  @calls.at_to_edit(machine).place = :queued(worker, job)
+  var workers = copy @calls.at(machine).place.lines()
+  workers.push(worker)
+  job = @calls.at(machine).place.job() else @new_id()
+  @calls.at_to_edit(machine).place = :queued(workers, job)
   edit link = @links.at_to_edit(worker)
   link.line.push_back(Ticket { machine, job })
   if @inquiry.is_tied(machine) { link.on_trial = machine }
@@ -152,7 +156,7 @@ fn Board.place(edit self, edit tx: Tx, machine: Name) {
     identical(@links.get(other)?.held, (old @links).get(other)?.held)
   }
 
-  prove @calls.get(machine)?.place == :queued(worker, job) and (old @calls).has(machine)
+  prove @is_in_line(machine, worker) and (old @calls).has(machine)
   prove every other: Name {
     other == machine or identical(@calls.get(other), (old @calls).get(other))
   }
@@ -160,7 +164,7 @@ fn Board.place(edit self, edit tx: Tx, machine: Name) {
   @alert(edit tx, worker)
 }
 
-// Call this before a machine's route changes. Its ticket stays in the line, and will be skipped.
+// Call this before a machine's route changes. Its tickets stay in the lines, and will be skipped.
 fn Board.leave_line(edit self, machine: Name) {
   claim @calls.get(machine)?.place is not some(:queued(_, _))
   claim every other: Name {
@@ -196,12 +200,36 @@ fn Board.place_unplaced(edit self, edit tx: Tx) {
   @place_all(edit tx, ready)
 }
 
-// Finds new places for the calls that are in line for a worker.
-fn Board.empty_line(edit self, edit tx: Tx, worker: Name) {
+// The worker that looked best may be slow or frozen, and a better one may have come since. So a
+// message that's kept waiting joins another line at each tick.
+fn Board.spread_calls(edit self, edit tx: Tx, now: MonotonicTime) {
   claim @has_same_calls(old self)
   claim @has_only_moved_calls(old self)
 
-  @place_all(edit tx, @calls.keys_where((_, call) => call.place is :queued(at, _) and at == worker))
+  kept_waiting = @calls.keys_where((machine, call) => {
+    call.place is :queued(_, _)
+      and @choose_worker(machine) is some(worker)
+      and now - call.waiting_since >= @wait_before_spreading(machine, worker)
+  })
+
+  @place_all(edit tx, kept_waiting)
+}
+
+// A culprit that went straight back to the one worker that it has crashed would never be caught.
+fn Board.wait_before_spreading(self, machine: Name, worker: Name) -> Duration {
+  is_repeat = @inquiry.failures_of(machine).keys() == [worker]
+  if is_repeat { @timeouts.patience / 2 } else { tick_interval }
+}
+
+// Takes every call out of a worker's line. Each keeps its place in any others.
+fn Board.empty_line(edit self, worker: Name) {
+  claim @has_same_calls(old self)
+  claim @has_only_moved_calls(old self)
+
+  for machine in @calls.keys_where((_, call) => call.place.lines().has(worker)) {
+    edit call = @calls.at_to_edit(machine)
+    call.place = call.place.keep_lines(other => other != worker)
+  }
 }
 
 // A message gets a try for each worker in its machine's handful, and one on the test worker.

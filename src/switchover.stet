@@ -152,30 +152,24 @@ fn Board.dismiss_workers(edit self, edit tx: Tx, next: Roster) {
 // A message keeps its place in line if that worker can still take it.
 fn Board.leave_stale_lines(edit self, next: Plan) {
   claim @has_same_calls(old self) and @has_only_moved_calls(old self)
-  claim every machine: Name {
-    if @calls.get(machine)?.place is some(:queued(worker, _)) {
-      @can_still_take(worker, machine, next)
-    }
+  claim every machine: Name, worker: Name {
+    if @is_in_line(machine, worker) { @can_still_take(worker, machine, next) }
   }
 
-  stale = @calls.keys_where((machine, call) => {
-    call.place is :queued(worker, _) and not @can_still_take(worker, machine, next)
-  })
-
-  prove every machine: Name {
-    if @calls.get(machine)?.place is some(:queued(worker, _)) {
-      stale.has(machine) or @can_still_take(worker, machine, next)
-    }
+  queued = @calls.keys_where((_, call) => call.place is :queued(_, _))
+  prove every machine: Name, worker: Name {
+    if @is_in_line(machine, worker) { queued.has(machine) }
   }
 
-  for i, machine in stale {
-    invariant every other: Name {
-      if @calls.get(other)?.place is some(:queued(_, _)) {
-        not stale[..i].has(other) and identical(@calls.get(other), (old @calls).get(other))
+  for i, machine in queued {
+    invariant every other: Name, worker: Name {
+      if @is_in_line(other, worker) {
+        queued.has(other) and (not queued[..i].has(other) or @can_still_take(worker, other, next))
       }
     }
 
-    @leave_line(machine)
+    place = @calls.at(machine).place.keep_lines(worker => @can_still_take(worker, machine, next))
+    @calls.at_to_edit(machine).place = place
   }
 }
 

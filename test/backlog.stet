@@ -1,5 +1,6 @@
 // Runs the built relay with 10,000 machines and 100 workers, which take 100 ms a job. The machines
-// send their messages before any worker has dialed in, as after a restart.
+// send their messages before any worker has dialed in, as after a restart. It needs a
+// limit of over 10,100 open files, and 4 GB of memory.
 import net
 import settings
 import tasks
@@ -40,7 +41,9 @@ fn work(port: net.Port, name: Str) {
 fn run_workers(port: net.Port) {
   _ = tasks.map_index(worker_count, i => {
     _ = tasks.sleep(500ms + 10ms * i)
-    work(port, "w{i}") catch _ { if not tasks.is_canceled() { panic("a worker was cut off") } }
+    work(port, "w{i}") catch _ {
+      if not tasks.is_canceled() { panic("a worker was cut off") }
+    }
   })
 }
 
