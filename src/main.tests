@@ -1143,6 +1143,27 @@ test "a machine that has one good worker gets its reply, whatever its others are
   })
 }
 
+// ## Pauses
+
+fn pause_relay(time: Duration) {
+  scenarios.main_host().pause(time)
+  _ = tasks.sleep(time)
+}
+
+test "a pause of the relay fails neither its workers nor the messages that are waiting" {
+  with_options("--timeout 2s --patience 3s", 120, 3, () => {
+    with_workers(echoes(workers_up_to(3), 50ms), () => {
+      _ = tasks.all(
+        () => expect_replies(machines_up_to(120), 7s),
+        () => {
+          _ = tasks.sleep(300ms)
+          pause_relay(4s)
+        },
+      )
+    })
+  })
+}
+
 // ## Restarts
 
 test "a shutdown lets a worker finish the jobs that it has" {

@@ -40,6 +40,20 @@ pub fn ask(port: net.Port, command: Str) -> List<Text> {
   lines
 }
 
+pub fn start_relay(port: net.Port, options: Str, settings: List<exec.EnvVar> = []) -> exec.Child {
+  program = Env.get("PROGRAM") else panic("PROGRAM isn't set")
+  arguments = "--listen 127.0.0.1:{port} --roster roster {options}".words().map(word => Text(word))
+  start = exec.Start { output: :pipe, error: :inherit, settings }
+  :started(relay) =
+    exec.start(exec.any_program(program, arguments), start) else panic("the relay didn't start")
+  if Exec.stream(relay, :output)?.next() is none { panic("the relay didn't start") }
+  relay
+}
+
+pub fn stop_relay(take relay: exec.Child) {
+  if exec.stop(relay, :term, 10s) is not :exited(0) { panic("the relay didn't stop cleanly") }
+}
+
 // Starts the relay, and stops it once `check` has returned.
 pub fn with_relay<E>(
   port: net.Port,
@@ -47,13 +61,7 @@ pub fn with_relay<E>(
   settings: List<exec.EnvVar> = [],
   check: fn() fails E,
 ) {
-  program = Env.get("PROGRAM") else panic("PROGRAM isn't set")
-  arguments = "--listen 127.0.0.1:{port} --roster roster {options}".words().map(word => Text(word))
-  start = exec.Start { output: :pipe, error: :inherit, settings }
-  :started(relay) =
-    exec.start(exec.any_program(program, arguments), start) else panic("the relay didn't start")
-  if Exec.stream(relay, :output)?.next() is none { panic("the relay didn't start") }
-
+  relay = start_relay(port, options, settings)
   check()
-  if exec.stop(relay, :term, 10s) is not :exited(0) { panic("the relay didn't stop cleanly") }
+  stop_relay(relay)
 }
