@@ -1164,6 +1164,74 @@ test "a pause of the relay fails neither its workers nor the messages that are w
   })
 }
 
+type TenthsOfSecond = Int where 0 <= it <= 9
+
+table Stop  | time: Duration {
+  brief     | 300ms
+  long      | 1100ms
+  very_long | 6s
+}
+
+// The relay runs for a while, and is then paused.
+data Spell { running: TenthsOfSecond, stop: Stop }
+
+type Spells = List<Spell> where it.size <= 6
+
+test "however the relay is paused, a worker that answers in time serves every message" (
+  spells: Spells,
+  job_tenths: TenthsOfSecond,
+) {
+  with_options("--timeout 1s --patience 5s", 20, 3, () => {
+    with_workers(echoes(["w1"], 100ms * job_tenths), () => {
+      _ = tasks.all(
+        () => expect_replies(machines_up_to(20), 1m),
+        () => for spell in spells {
+          _ = tasks.sleep(100ms * spell.running + 10ms)
+          pause_relay(spell.stop.time)
+        },
+      )
+    })
+  })
+}
+
+test "however the relay is paused, a worker that has hung fails once the relay has run for --timeout" (
+  spells: Spells,
+) {
+  with_timeout("2s", 1, 3, () => {
+    dial_all(["w1", "m1"])
+    since = checkpoint()
+    tell("m1", "status")
+    var running = 0s
+    for spell in spells {
+      _ = tasks.sleep(100ms * spell.running + 10ms)
+      running += 100ms * spell.running
+      pause_relay(spell.stop.time)
+      if running < 1500ms { expect not since.was_logged("failed") }
+    }
+
+    wait(max(2s - running, 0s) + 200ms * (spells.size + 1))  // A pause may cost it a tick or two.
+    expect since.was_logged("worker w1 failed")
+  })
+}
+
+test "a pause doesn't count as time for which a worker has survived its answer" {
+  with_relay(2, 3, () => {
+    dial_all(["w1", "olga", "m1", "m2"])
+    for machine in ["m1", "m2"] { tell(machine, "status") }
+    [first, second] = jobs_at(["w1"]) else panic("a job is missing")
+    first.finish("noted")
+    _ = tasks.all(
+      () => pause_relay(each(Stop.all).time),
+      () => {
+        second.finish("noted")
+        close("w1")
+      },
+    )
+
+    expect status_of("m1") == "suspect"
+  })
+}
+
 // ## Restarts
 
 test "a shutdown lets a worker finish the jobs that it has" {
