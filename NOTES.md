@@ -11,7 +11,7 @@
 5. While it stays connected, a machine gets exactly one answer to each message, in order, with no CR in it, and never another machine's.
 6. When an operator asks who is exposed to a machine, everyone who shares a worker with it is listed.
 7. A restart or a reload doesn't reshuffle the handfuls unless it's asked to, or undo a quarantine that has been saved.
-8. A worker that answers its jobs and pings in time never fails, however slow it is.
+8. A worker that answers its jobs and pings in time never fails, however slow it is, and even if the relay is paused.
 9. A reload takes effect whole or not at all, and its handfuls are saved before they're used.
 10. Once a reload is answered `OK`, a withdrawn token signs nobody in, and its connections get no new job, message or command through.
 11. A reload by itself fails no worker, and forgets no suspect, quarantine or count. A machine whose token stays keeps its connection.
@@ -45,6 +45,7 @@
 - A machine's newer connection replaces its older one, which gets `ERR replaced`, or is reset if it isn't reading. A message that was under way is still delivered, as it is if the machine hangs up, but its reply is dropped.
 - A machine that hangs up keeps its slot until its message ends. A caller's role isn't known until it signs in, so until then any caller can hold a slot that's kept for a worker.
 - A worker's time to answer a job or a ping starts once it has answered all the jobs and pings that it was sent earlier.
+- Time in which the relay isn't running doesn't count toward `--timeout`, `--patience`, the second after an answer or a release. A pause is any stall of over 150 ms, and up to 100 ms of running time may be lost with it.
 - A worker is pinged when it has been idle for half of `--timeout`, and before it's given a suspect's message for the first time since that suspect's last failure. It's also pinged if it hasn't been heard from a second after an answer, even if it's busy or leaving. So if it answers pings at once, the machine's talk with it is over within 1.5 seconds.
 - A worker has one ping at a time, and gets no new job while that's the oldest thing that it has to answer.
 - A machine talks to one worker at a time. So while it's still talking to the one that last answered it, its next message goes to no other, even if that one is busy, frozen or leaving. That holds even if a reload has taken that worker out of its handful.
@@ -61,4 +62,4 @@
 - An operator who withdraws their own token has 400 ms to take the answer, beyond what the network's buffers hold. Then the connection is reset, to end it within the second.
 - A reload doesn't give a waiting message more patience or more tries.
 - A restart forgets the suspects, and the messages that were under way. At SIGTERM, workers get a few seconds to finish the jobs that they have.
-- A caller is disconnected if it takes 10 seconds to begin signing in or is silent for a minute partway through a line, and an operator after an idle hour.
+- A caller is disconnected if it takes 10 seconds to begin signing in or is silent for a minute partway through a line, and an operator after an idle hour. A pause of the relay counts toward these times, except for a worker that has sent more meanwhile.

@@ -8,11 +8,10 @@ import ./inquiry { aftermath, Contact, Inquiry, Quarantine, Verdict }
 import ./lineup { Lineup }
 import ./plan { Plan }
 import ./roster { Caller, Name, Roster, TokenHash }
+import ./stopwatch { Stopwatch, tick_interval }
 
 // The most jobs that a worker has at once. The rest wait here, out of the way of a crash.
 pub const max_jobs = 16
-
-const tick_interval = 100ms
 
 const news = tasks.Notify.new()
 
@@ -29,6 +28,7 @@ pub type Board {
   test_worker: Name,
   timeouts: Timeouts,
   release_after: RunLength?,  // Without it, only an operator ends a quarantine.
+  stopwatch: Stopwatch,       // Every time on the board is one of its readings.
   last_id: Int = 0,
   seats: Table<Name, Seat> = Table(),  // the machines that are connected
   calls: Table<Name, Call> = Table(),  // A machine has one at a time, which keeps them in order.
@@ -245,6 +245,7 @@ pub fn Board.new(
     test_worker: first.roster.test_worker,
     timeouts,
     release_after,
+    stopwatch: Stopwatch(),
   }
 
   for machine, quarantine in quarantines {
@@ -290,7 +291,10 @@ pub fn keep_time() {
 fn Board.tick(edit self, edit tx: Tx) {
   claim @adds_only_dropped_workers(old self)
 
-  now = Clock.monotonic()
+  // Deadlines go by the stopwatch alone, which leaves out the relay's pauses.
+  claim never uses Clock.monotonic except [Stopwatch.read]
+
+  now = @stopwatch.read()
   @time_workers(edit tx, now)
   @note_room(now)
   @expire_calls(edit tx, now)
@@ -454,5 +458,5 @@ fn Board.doubt_silent_workers(edit self, edit tx: Tx, now: MonotonicTime) {
 
 // Pinging an idle worker finds out that it's gone before a message is lost on it.
 fn Board.is_due_a_ping(self, link: Link) -> Bool {
-  not link.owes_answer() and Clock.monotonic() - link.timer_start >= @timeouts.answer / 2
+  not link.owes_answer() and @stopwatch.now - link.timer_start >= @timeouts.answer / 2
 }

@@ -29,6 +29,7 @@ type World {
   senders: Map<List<u8>, Text> = Map(),  // each message's token, until that's withdrawn
   tx: Tx = Tx.for_test(),
   sent: Int = 0,
+  paused: Duration = 0s,  // for how long in all
   machines: Map<Name, FakeMachine> = Map(),
   workers: Map<Name, FakeWorker> = Map(),
   failed_under: Set<(Name, Name)> = Set(),  // since the machine's last release
@@ -79,7 +80,7 @@ fn World.start(edit self, worker: Name) {
   if @workers.has(worker) { return }
   token = @tokens.get(worker) else return
   session = @board.connect_worker(edit @tx, caller_with(token, worker, role_of(worker)))
-  @workers[worker] = FakeWorker { session, token, heard_at: Clock.monotonic() }
+  @workers[worker] = FakeWorker { session, token, heard_at: @now() }
 }
 
 // A name has two tokens in turn, so that one that was withdrawn can be put back.
@@ -167,7 +168,7 @@ fn World.forget(edit self, worker: Name) {
 
 // Call this for each DONE, PONG or BYE.
 fn World.hear(edit self, worker: Name) {
-  now = Clock.monotonic()
+  now = @now()
   @workers[worker].heard_at = now
   survived = @workers[worker].answers.filter(((_, at)) => now - at >= 1s)
   @workers[worker].answers.retain(answer => not survived.has(answer))
@@ -189,12 +190,13 @@ fn World.voice_of(self, worker: Name) -> Session? {
 // A worker's reply is the message itself.
 fn World.answer(edit self, worker: Name, index: Size) {
   session = @voice_of(worker) else return
+  now = @now()
   edit fake = @workers[worker]
   if index >= fake.jobs.size { return }
   job = fake.jobs.remove(index)
-  fake.answers.push((job.machine, Clock.monotonic()))
+  fake.answers.push((job.machine, now))
   if worker == "lab" and @board.quarantines.has(job.machine) {
-    @runs.get_or_insert(job.machine, []).push(Clock.monotonic())
+    @runs.get_or_insert(job.machine, []).push(now)
   }
 
   @hear(worker)
@@ -235,8 +237,31 @@ fn World.deliver(edit self, worker: Name, is_woken: Bool = false) {
   }
 }
 
+// Time in which the relay is paused doesn't count.
+fn World.now(self) -> MonotonicTime { Clock.monotonic() - @paused }
+
+// Lets time pass in which the relay is running, but has no tick.
+fn World.run_for(edit self, time: Duration) {
+  until = @now() + time
+  while @now() < until {
+    _ = tasks.sleep(min(until - @now(), tick_interval))
+    _ = @board.stopwatch.read()
+  }
+}
+
+// Nothing may come of a pause that wouldn't have come without it.
+fn World.suspend(edit self) {
+  @wait(0s)
+  workers = @workers.keys()
+  calls = @board.calls.size()
+  _ = tasks.sleep(1m)
+  @paused += 1m
+  @wait(0s)
+  expect @workers.keys() == workers and @board.calls.size() == calls
+}
+
 fn World.wait(edit self, time: Duration) {
-  _ = tasks.sleep(time)
+  @run_for(time)
   quarantined = @board.quarantines.keys()
   @board.tick(edit @tx)
   for worker in @workers.keys() {
@@ -262,7 +287,7 @@ fn World.earned_at(self, machine: Name) -> MonotonicTime? {
 fn World.is_release_overdue(self, machine: Name) -> Bool {
   earned_at = @earned_at(machine) else return false
   is_lab_silent = @workers.get("lab") is some(lab) and lab.heard_at < @runs[machine][0] + 1s
-  Clock.monotonic() - earned_at >= 1500ms and not is_lab_silent
+  @now() - earned_at >= 1500ms and not is_lab_silent
 }
 
 fn World.note_release(edit self, machine: Name) {
@@ -321,6 +346,7 @@ type Step =
   | bye(WorkerIndex)
   | start(WorkerIndex)
   | wait(Pause)
+  | suspend
   | reload(RosterEdit)
 
 fn World.take_step(edit self, step: Step) {
@@ -346,6 +372,7 @@ fn World.take_step(edit self, step: Step) {
     }
     :start(i) => @start(all_workers[i])
     :wait(pause) => @wait(pause.time)
+    :suspend => @suspend()
     :reload(change) => @reload(change)
   }
 
@@ -450,6 +477,7 @@ type Move =
   | bye(MachineIndex)
   | start(WorkerIndex)
   | wait(Tenths)
+  | suspend
   | reload(RosterEdit)
 
 // A history in which only m0 makes workers fail. They stay down until a move starts them.
@@ -552,6 +580,7 @@ fn Siege.make(edit self, move: Move) {
     }
     :start(i) => @world.start(all_workers[i])
     :wait(tenths) => for _ in 0..tenths { @tick() }
+    :suspend => @world.suspend()
     :reload(change) => @world.reload(change)
   }
 
@@ -639,7 +668,7 @@ test "a crash is evidence until the worker has been heard from a second after th
   }
 
   (delay, is_evidence) = each((999ms, true), (1000ms, false))
-  _ = tasks.sleep(delay)
+  world.run_for(delay)
   session = world.workers["w0"].session
   match each("DONE", "PONG", "BYE") {
     "DONE" => world.answer("w0", 0)

@@ -141,13 +141,8 @@ pub fn Board.submit(edit self, edit tx: Tx, session: Session, take payload: Payl
 
   if not @is_seated(session) { return }
   token_hash = @seats.at(session.name).token_hash
-  @calls.put(session.name, Call {
-    session: session.id,
-    token_hash,
-    payload,
-    waiting_since: Clock.monotonic(),
-  })
-
+  waiting_since = @stopwatch.read()
+  @calls.put(session.name, Call { session: session.id, token_hash, payload, waiting_since })
   @place(edit tx, session.name)
 }
 

@@ -47,8 +47,8 @@ fn is_survived(contact: Contact, links: Table<Name, Link>) -> Bool {
 }
 
 // Call this before sending anything that needs an answer.
-fn Link.expect_answer(edit self) {
-  if not @owes_answer() { @timer_start = Clock.monotonic() }
+fn Link.expect_answer(edit self, now: MonotonicTime) {
+  if not @owes_answer() { @timer_start = now }
 }
 
 // What to send to a worker. Only `next_order` makes a Job.
@@ -67,7 +67,7 @@ pub fn Board.connect_worker(edit self, edit tx: Tx, caller: Caller) -> Session {
   worker = caller.name
   if @links.has(worker) { @fail_worker(edit tx, worker) }
   id = @new_id()
-  now = Clock.monotonic()
+  now = @stopwatch.read()
   @links.put(worker, Link {
     session: id,
     token_hash: caller.token_hash,
@@ -240,7 +240,7 @@ fn Board.ping(edit self, worker: Name) -> Order {
   claim result is :ping and @has_only_moved_calls(old self)
 
   edit link = @links.at_to_edit(worker)
-  link.expect_answer()
+  link.expect_answer(@stopwatch.read())
   link.ping = Ping { jobs_ahead: link.held.size, failure_count: @inquiry.failure_count }
   :ping
 }
@@ -258,7 +258,7 @@ fn Board.hand_over(edit self, worker: Name, ticket: Ticket) -> Job {
 
   @contacts.remove(ticket.machine)
   edit link = @links.at_to_edit(worker)
-  link.expect_answer()
+  link.expect_answer(@stopwatch.read())
   link.held.push(ticket)
   edit call = @calls.at_to_edit(ticket.machine)
   call.place = :held(worker, ticket.job)
@@ -290,7 +290,7 @@ pub fn Board.answer(edit self, edit tx: Tx, session: Session, job: Int, take rep
   // The second is counted from this answer.
   claim every machine: Name {
     identical(@contacts.get(machine), (old @contacts).get(machine))
-      or any Clock.monotonic() returned now {
+      or any Stopwatch.read(_) returned now {
         @contacts.get(machine) == Contact { worker: session.name, answered_at: now }
       }
   }
@@ -300,7 +300,7 @@ pub fn Board.answer(edit self, edit tx: Tx, session: Session, job: Int, take rep
   at = link.held.find_where(ticket => ticket.job == job) else fail UnknownJob {}
   ticket = link.held.remove(at)
 
-  now = Clock.monotonic()
+  now = @stopwatch.read()
   link.hear(now)
 
   // Timing each job from when it was sent would make a worker that's only busy look stuck.
@@ -321,7 +321,7 @@ pub fn Board.answer(edit self, edit tx: Tx, session: Session, job: Int, take rep
 pub fn Board.pong(edit self, session: Session) {
   if not @is_linked(session) { return }
   edit link = @links.at_to_edit(session.name)
-  now = Clock.monotonic()
+  now = @stopwatch.read()
   link.hear(now)
   if link.owes_ping_first() { link.timer_start = now }
   if link.ping.take() is some(ping) { link.checked_after = ping.failure_count }
@@ -332,7 +332,7 @@ pub fn Board.pong(edit self, session: Session) {
 pub fn Board.begin_leaving(edit self, edit tx: Tx, session: Session) {
   if not @is_linked(session) { return }
   edit link = @links.at_to_edit(session.name)
-  link.hear(Clock.monotonic())
+  link.hear(@stopwatch.read())
   link.is_leaving = true
   @empty_line(session.name)
   @place_unplaced(edit tx)

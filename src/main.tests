@@ -1232,6 +1232,23 @@ test "a pause doesn't count as time for which a worker has survived its answer" 
   })
 }
 
+test "a pause doesn't fail a worker that the relay had read partway through a line" {
+  with_relay(1, 3, () => {
+    dial_all(["w1", "m1"])
+    tell("m1", "status")
+    expect write_bytes("w1", "DONE {only_job_at(["w1"]).id} no", 20ms).bytes().is_empty()
+    _ = tasks.all(() => pause_relay(2m), () => write_bytes("w1", "t", 20ms))
+    wait(1s)
+    tell("w1", "ed")
+    expect hear("m1") == "REPLY noted"
+
+    // Real silence still ends the connection.
+    stand_by(["w1"], 2s)
+    expect not write_bytes("w1", "PO", 59s).is_closed()
+    expect write_bytes("w1", "", 2s).is_closed()
+  })
+}
+
 // ## Restarts
 
 test "a shutdown lets a worker finish the jobs that it has" {

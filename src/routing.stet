@@ -239,7 +239,7 @@ fn Board.retry(edit self, edit tx: Tx, machine: Name, failed_worker: Name) {
 
   edit call = @calls.at_to_edit(machine)
   call.failed_tries += 1
-  call.waiting_since = Clock.monotonic()
+  call.waiting_since = @stopwatch.read()
   has_tries_left = not call.is_withdrawn
     and (@quarantines.has(machine) or call.failed_tries < @plan.handfuls[machine].size)
   if has_tries_left and failed_worker != @test_worker {

@@ -7,6 +7,7 @@ import server/listener
 import ./board { Live, Order, Payload, Session }
 import ./machines { max_message_size }
 import ./roster { Caller }
+import ./stopwatch { tick_interval }
 
 const max_line_size = max_message_size + 32  // with room for DONE and the job's id
 
@@ -70,17 +71,27 @@ fn converse(
 
     // A shutdown waits a little for a worker that has jobs.
     if not shared_state.read(Live, live => live.holds_jobs(session)) { connection.mark_idle() }
-    line = connection.read_line_or(
-      max_line_size,
-      session.news(),
-      () => shared_state.read(Live, live => live.has_news(session)),
-    ) else continue
-
+    line = read_line(edit connection, session) else continue
     report = parse(line) else return refusal("bad-command")
     apply(session, report) catch board.UnknownJob(_) { return refusal("unknown-job") }
   }
 
   refusal("dropped")
+}
+
+// Returns none if the caller should look for orders, and then try again.
+fn read_line(edit connection: listener.Connection, session: Session) -> List<u8>? {
+  connection.read_line_or(
+    max_line_size,
+    session.news(),
+    () => shared_state.read(Live, live => live.has_news(session)),
+  ) catch :idle {
+    // The listener counts a pause of the relay as silence, though the line may have gone on.
+    size = connection.buffered_size()
+    _ = connection.wait_for(session.news(), tick_interval, () => false)
+    if connection.buffered_size() == size { fail listener.EndReason.idle }
+    none
+  }
 }
 
 fn refusal(reason: Str) -> List<u8> { concat(["ERR {reason}\n"]) }
