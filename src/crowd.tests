@@ -4,6 +4,7 @@ import server/listener
 import ./scene { dial_socket }
 
 // A worker that takes its jobs and pings in turn. Its reply is its name and then the message.
+// It crashes on `garble`, and 300 ms after it has answered `fuse`, and then dials in again.
 pub data Echo { name: Text, job_time: Duration = 0s, dials_after: Duration = 0s }
 
 pub fn echoes(names: [Text], job_time: Duration = 0s) -> List<Echo> {
@@ -27,7 +28,9 @@ pub fn Deliveries.workers_of(self, machine: Str) -> List<Text> { @workers.get(ma
 pub fn with_workers(workers: [Echo], scene: concurrent fn()) {
   tasks.cancel_when(scene, () => {
     _ = tasks.map(workers, worker => if tasks.sleep(worker.dials_after) is :woke {
-      worker.work() catch _ { expect tasks.is_canceled() }
+      while not tasks.is_canceled() {
+        worker.work() catch _ { expect tasks.is_canceled() }
+      }
     })
 
     _ = tasks.sleep(forever)  // There may be no workers.
@@ -40,6 +43,13 @@ fn Echo.work(self) {
   loop {
     match connection.read_line(100).utf8_lossy().words().list() {
       ["PING"] => connection.send("PONG\n")
+      ["JOB", _, _, "garble"] => return
+      ["JOB", id, _, "fuse"] => {
+        connection.send("DONE {id} {@name} fuse\n")
+        connection.flush()
+        _ = tasks.sleep(300ms)
+        return
+      }
       ["JOB", id, machine, message] => {
         Reached.add(machine, @name)
         if @job_time > 0s { _ = tasks.sleep(@job_time) }

@@ -7,7 +7,7 @@ import server/scenarios {
   start, stored_rows, wait, write_bytes, write_bytes_until, write_file,
 }
 import ./crowd {
-  Echo, echoes, expect_replies, machines_up_to, no_deliveries, Reached, with_workers,
+  answer_to, Echo, echoes, expect_replies, machines_up_to, no_deliveries, Reached, with_workers,
 }
 import ./scene {
   ask, crash_one_of, status_of, dial, dial_all, dial_as, dial_for_jobs, field, handful_of, hear,
@@ -1140,6 +1140,76 @@ test "a machine that has one good worker gets its reply, whatever its others are
     })
 
     for machine in senders { expect Reached.workers_of(machine).size == 1 }
+  })
+}
+
+// ## A crowd of suspects
+
+// Has w1 and then w2 answer all of these machines, and die at once.
+fn crash_two_under(machines: [Text]) {
+  for worker in ["w1", "w2"] {
+    with_workers(echoes([worker]), () => expect_replies(machines, 1s))
+    wait(10ms)
+  }
+
+  dial("olga")
+  expect ask("MACHINES").all(line => field(line, "status") == "suspect")
+}
+
+fn quarantined() -> List<Text> { ask("QUARANTINED").map(line => Text(line.cut(' ').0)) }
+
+// The culprit keeps sending its message, and each of the others sends one.
+fn expect_culprit_is_singled_out(machines: [Text], culprit: Str, message: Str) {
+  _ = tasks.all(
+    () => expect_replies(machines.filter(machine => machine != culprit), 1m),
+    () => for _ in 0..20 {
+      if quarantined().is_empty() { _ = answer_to(culprit, message) }
+    },
+  )
+
+  wait(2s)
+  expect quarantined() == [culprit]
+}
+
+test "after two crashes under a crowd, every machine soon has its reply" {
+  with_options("", 120, 3, () => {
+    crash_two_under(machines_up_to(120))
+    with_workers(echoes(workers_up_to(3)), () => {
+      expect_replies(machines_up_to(120), 15s)
+      expect quarantined().is_empty()
+    })
+  })
+}
+
+test "a culprit is singled out of a crowd of suspects, and the others get their replies" {
+  with_options("", 120, 3, () => {
+    crash_two_under(machines_up_to(120))
+    with_workers(echoes(workers_up_to(3) + ["lab"]), () => {
+      expect_culprit_is_singled_out(machines_up_to(120), "m60", "garble")
+    })
+  })
+}
+
+test "two crashes under steady traffic from a crowd cost no message" {
+  set_time_limit(120s)
+  with_options("", 600, 3, () => {
+    with_workers(workers_up_to(3).map(name => Echo { name, dials_after: 2s }), () => {
+      _ = tasks.all(
+        () => tasks.map(
+          machines_up_to(600),
+          machine => for _ in 0..6 {
+            expect_replies([machine], 15s)
+            _ = tasks.sleep(500ms)
+          },
+        ),
+        () => for worker in ["w1", "w2"] {
+          with_workers(echoes([worker]), () => { _ = tasks.sleep(800ms) })
+        },
+      )
+    })
+
+    dial("olga")
+    expect quarantined().is_empty()
   })
 }
 
