@@ -1213,6 +1213,32 @@ test "two crashes under steady traffic from a crowd cost no message" {
   })
 }
 
+type TieSize = Int where 2 <= it <= 70
+type Culprit = nobody | garble | fuse
+
+test "a tie of any size is settled soon, and costs only a real culprit its message" (
+  size: TieSize,
+  culprit: Culprit,
+  position: TieSize,
+  has_pairs: Bool,
+  are_all_back: Bool,
+) {
+  set_time_limit(120s)
+  handful = if has_pairs { 2 } else { 3 }
+  with_options("--handful {handful} --patience 1s", size, handful, () => {
+    machines = machines_up_to(size)
+    crash_two_under(machines)
+    with_workers(echoes(workers_up_to(if are_all_back { handful } else { 1 }) + ["lab"]), () => {
+      if culprit is :nobody {
+        expect_replies(machines, 15s)
+        expect quarantined().is_empty()
+      } else {
+        expect_culprit_is_singled_out(machines, machines[position % size], culprit.name)
+      }
+    })
+  })
+}
+
 // ## Pauses
 
 fn pause_relay(time: Duration) {
