@@ -26,6 +26,7 @@
 - If no handful fits within the overlap limit, the machine gets one anyway, with a warning.
 - When a worker leaves the roster or `--handful` changes, each handful keeps as many of its workers as it can. One that shrinks keeps those whose names sort first, so the load is then uneven.
 - A machine is quarantined even if it may only have been unlucky: it's enough that two different workers fail under it with no harmless exchange in between, and that no other machine fits as well. Two culprits at once, or workers that are killed one after another, can do that to a bystander. Workers that crash on any message do it to every machine that speaks.
+- Suspects who are level take turns at a worker in groups, each of up to an eighth of them, rounded up. A turn takes in suspects for a second, and lasts until they've all been cleared or have moved on. A message that's on its last try has a turn to itself. Machines that aren't in a tie go on meanwhile.
 - A quarantine takes effect before it's saved, so that a broken disk doesn't leave a culprit with its handful.
 - A failure of the test worker starts the run again for every machine that was talking to it, even if another machine caused it.
 - A release waits a second after the Nth answer. If the test worker fails meanwhile, that counts in `test-failures` and starts the run again, or a machine whose messages crash a worker just after the answer would earn its way out, against rule 4.

@@ -1,10 +1,10 @@
 // The switchboard: who is connected, and where each message is. Nothing here waits. The connections
 // report what happens, and are woken when there's something for them to send.
-part calls, links, quarantine, routing, switchover
+part calls, links, quarantine, routing, switchover, turns
 
 import shared_state { Queue, SharedState, Table, Tx, Visitor }
 import tasks
-import ./inquiry { aftermath, Contact, Inquiry, Quarantine, Verdict }
+import ./inquiry { aftermath, Contact, Inquiry, Quarantine, Tie, Verdict }
 import ./lineup { Lineup }
 import ./plan { Plan }
 import ./roster { Caller, Name, Roster, TokenHash }
@@ -152,7 +152,7 @@ pub type Board {
     if @contacts.get(machine) is some(contact)
         and contact.worker != @test_worker
         and @calls.get(machine) is some(call)
-        and call.place.is_at(worker) {
+        and call.place.workers().has(worker) {
       worker == contact.worker
     }
   }
@@ -300,6 +300,7 @@ fn Board.tick(edit self, edit tx: Tx) {
   @expire_calls(edit tx, now)
   @expire_contacts()
   @clear_harmless()
+  @end_turns()
   @release_earned(edit tx, now)
   @doubt_silent_workers(edit tx, now)
   @spread_calls(edit tx, now)

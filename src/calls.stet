@@ -25,8 +25,9 @@ fn Place.lines(self) -> [Name] {
   if self is :queued(workers, _) { workers } else { [] }
 }
 
-fn Place.is_at(self, worker: Name) -> Bool {
-  @lines().has(worker) or (self is :held(holder, _) and holder == worker)
+// The workers that it's waiting for, or the one that holds it.
+fn Place.workers(self) -> List<Name> {
+  if self is :held(worker, _) { [worker] } else { copy @lines() }
 }
 
 // Returns the place that's left once the message is out of some of its lines.

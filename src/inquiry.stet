@@ -9,6 +9,14 @@ import ./roster { Name }
 // this much later, and until then the machine is still talking to it.
 pub const aftermath = 1s
 
+// However many suspects are level, they're tried in at most this many groups. Each group takes a
+// worker over a second, and each failure leaves only its own group in the tie.
+const max_groups = 8
+
+// Suspects may be tried together only if they're level, or a failure would single out whichever
+// happened to be ahead.
+pub data Tie { strikes: Int, group_size: Int }
+
 // A worker's answer to a machine.
 pub data Contact { worker: Name, answered_at: MonotonicTime }
 
@@ -30,6 +38,7 @@ data Suspect {
   strikes: Int,             // how many failures it was at, counting repeats
   latest: Int,              // the number of its latest failure
   answer: Contact? = none,  // its first after that
+  peers: Int,               // how many were level at that failure, counting itself
 }
 
 pub type Inquiry { suspects: Table<Name, Suspect> = Table(), pub readonly failure_count: Int = 0 }
@@ -52,7 +61,19 @@ pub fn Inquiry.failures_of(self, machine: Name) -> Failures {
 pub fn Inquiry.latest_failure(self, machine: Name) -> Int? { @suspects.get(machine)?.latest }
 
 // Whether there's enough evidence against this machine, but the pattern fitted another as well.
-pub fn Inquiry.is_tied(self, machine: Name) -> Bool { @failures_of(machine).size >= 2 }
+pub fn Inquiry.is_tied(self, machine: Name) -> Bool {
+  @suspects.get(machine) is some(suspect) and suspect.failures.size >= 2
+}
+
+pub fn Inquiry.tied_suspects(self) -> List<Name> {
+  @suspects.keys_where((machine, _) => @is_tied(machine))
+}
+
+pub fn Inquiry.tie_of(self, machine: Name) -> Tie? {
+  if not @is_tied(machine) { return none }
+  suspect = @suspects.at(machine)
+  Tie { strikes: suspect.strikes, group_size: suspect.peers.ceil_div(max_groups) }
+}
 
 // Records that a worker failed while `talkers` were talking to it. Returns the machine to
 // quarantine, if the pattern points to just one.
@@ -95,6 +116,7 @@ pub fn Inquiry.record_failure(
   }
 
   @failure_count += 1
+  levels = @count_by_strikes(talkers)
   var accused = Map<Name, Int>()
   for machine in talkers {
     invariant every other: Name {
@@ -119,8 +141,9 @@ pub fn Inquiry.record_failure(
     var failures = @failures_of(machine)
     failures[worker] = now
     strikes = (@suspects.get(machine)?.strikes else 0) + 1
+    peers = levels[strikes - 1]
     if failures.size >= 2 { accused[machine] = strikes }
-    @suspects.put(machine, Suspect { failures, strikes, latest: @failure_count })
+    @suspects.put(machine, Suspect { failures, strikes, latest: @failure_count, peers })
   }
 
   machine = try sole_leader(accused)
@@ -134,6 +157,12 @@ pub spec fn Inquiry.blames(self, machine: Name, worker: Name) -> Bool {
 }
 
 spec fn Inquiry.strikes_of(self, machine: Name) -> Int { @suspects.get(machine)?.strikes else 0 }
+
+fn Inquiry.count_by_strikes(self, machines: Set<Name>) -> Map<Int, Int> {
+  var counts = Map<Int, Int>()
+  for machine in machines { counts.increment(@suspects.get(machine)?.strikes else 0) }
+  counts
+}
 
 // Whether two different workers will have failed under this machine, once this one has.
 spec fn Inquiry.has_case_after(self, machine: Name, worker: Name) -> Bool {

@@ -38,6 +38,22 @@ test "a tie waits for a failure that breaks it" {
   expect inquiry.failures_of("a").is_empty()
 }
 
+test "a tie is tried in eight groups at most, and each failure makes the groups smaller" {
+  var inquiry = Inquiry()
+  crowd = List.filled_by(120, i => Name("m{i}"))
+  for worker in ["w1", "w2"] { expect inquiry.crash(Name(worker), crowd) is none }
+  expect inquiry.tie_of("m0") == Tie { strikes: 2, group_size: 15 }
+
+  // Those who aren't level with it don't make its group any larger.
+  expect inquiry.crash("w3", crowd[..15] + List.filled_by(99, i => Name("new{i}"))) is none
+  expect inquiry.tie_of("m0") == Tie { strikes: 3, group_size: 2 }
+  expect inquiry.tie_of("m15") == Tie { strikes: 2, group_size: 15 }
+  expect inquiry.tie_of("new0") is none
+
+  expect inquiry.crash("w1", crowd[..2]) is none
+  expect inquiry.tie_of("m0") == Tie { strikes: 4, group_size: 1 }
+}
+
 test "a bystander doesn't draw level with a machine that has been at more failures" {
   var inquiry = Inquiry()
   expect inquiry.crash("w1", ["a", "bad"]) is none

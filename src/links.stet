@@ -19,7 +19,7 @@ data Link {
   ping: Ping? = none,          // sent, and not yet answered
   // the inquiry's `failure_count` when it dialed in, or at its last answered ping
   checked_after: Int,
-  on_trial: Name? = none,         // the last tied suspect that was sent its way
+  turn: Turn? = none,             // the tied suspects that have been sent its way
   line: Queue<Ticket> = Queue(),  // not yet sent, and perhaps no longer waiting here
   held: List<Ticket> = [],        // sent, and not yet answered
   has_news: Bool = false,         // Its connection should ask for the next order.

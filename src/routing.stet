@@ -95,23 +95,13 @@ fn Board.choose_worker(self, machine: Name) -> Name? {
   if call.is_withdrawn { return none }
   bond = @bond(machine)
   failures = @inquiry.failures_of(machine)
+  tie = @turn_needed(machine)
   @route(machine)
     .filter(worker => not call.place.lines().has(worker))
     .filter(worker => bond is none or bond?.worker == worker)
     .filter(worker => @links.get(worker) is some(link) and not link.is_leaving)
-    .filter(worker => not @has_rival_at(worker, machine))
+    .filter(worker => @links.at(worker).admits(tie, @stopwatch.now))
     .min_by(worker => (failures.has(worker), @links.at(worker).load()))
-}
-
-// Tied suspects take turns at a worker, so that the next failure breaks the tie.
-fn Board.has_rival_at(self, worker: Name, machine: Name) -> Bool {
-  rival = @links.at(worker).on_trial else return false
-  if rival == machine or not @inquiry.is_tied(machine) or not @inquiry.is_tied(rival) {
-    return false
-  }
-
-  @contacts.get(rival)?.worker == worker
-    or (@calls.get(rival) is some(call) and call.place.is_at(worker))
 }
 
 // Whether at most messages have moved: the evidence is the same, and so is who is with which
@@ -147,9 +137,10 @@ fn Board.place(edit self, edit tx: Tx, machine: Name) {
   workers.push(worker)
   job = @calls.at(machine).place.job() else @new_id()
   @calls.at_to_edit(machine).place = :queued(workers, job)
+  tie = @turn_needed(machine)
   edit link = @links.at_to_edit(worker)
   link.line.push_back(Ticket { machine, job })
-  if @inquiry.is_tied(machine) { link.on_trial = machine }
+  if tie is some(needed) { link.join_turn(needed, @stopwatch.now) }
 
   // Only this call and this link's line have changed.
   prove every other: Name {
