@@ -11,16 +11,19 @@ pub fn echoes(names: [Text], job_time: Duration = 0s) -> List<Echo> {
   names.map(name => Echo { name, job_time })
 }
 
-pub type Deliveries { workers: Map<Text, List<Text>> = Map() }
+pub type Deliveries { workers: Map<Text, List<Text>> = Map(), in_order: List<Text> = [] }
 
-// The workers that each machine's messages have reached.
-pub shared port Reached = Deliveries { add, workers_of }
+// The workers that each machine's messages have reached, and those messages.
+pub shared port Reached = Deliveries { add, workers_of, messages }
 
 pub fn no_deliveries() -> Deliveries { Deliveries {} }
 
-pub fn Deliveries.add(edit self, machine: Str, worker: Str) {
+pub fn Deliveries.add(edit self, machine: Str, worker: Str, message: Str) {
   @workers.get_or_insert(machine, []).push(worker)
+  @in_order.push(message)
 }
+
+pub fn Deliveries.messages(self) -> List<Text> { @in_order }
 
 pub fn Deliveries.workers_of(self, machine: Str) -> List<Text> { @workers.get(machine) else [] }
 
@@ -51,7 +54,7 @@ fn Echo.work(self) {
         return
       }
       ["JOB", id, machine, message] => {
-        Reached.add(machine, @name)
+        Reached.add(machine, @name, message)
         if @job_time > 0s { _ = tasks.sleep(@job_time) }
         connection.send("DONE {id} {@name} {message}\n")
       }

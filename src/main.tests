@@ -367,6 +367,37 @@ test "a machine that dials again ends its old connection, whatever that was doin
   })
 }
 
+// ## Machines that don't wait for answers
+
+fn drops_since(since: scenarios.Checkpoint) -> Int {
+  since.log_lines().count(line => line == "dropped messages from m1")
+}
+
+fn send_and_hang_up(text: Str) { dial_socket("m1").add(text) }
+
+test "a connection's whole messages are either delivered, or logged once as dropped" {
+  with_options("", 1, 3, () => with_workers(echoes(workers_up_to(3), 2s), () => {
+    since = checkpoint()
+    for text in ["one\n", "two\n"] {
+      send_and_hang_up(text)
+      wait(300ms)
+    }
+
+    expect answer_to("m1", "three").ends_with(" three")
+    expect Reached.messages() == ["one", "three"] and drops_since(since) == 1
+
+    send_and_hang_up(List.filled_by(10, i => "short{i}\n").join(""))
+    wait(30s)
+    expect Reached.messages()[2] == "short0"
+    drops = if Reached.messages().size == 12 { 1 } else { 2 }
+    expect drops_since(since) == drops
+
+    send_and_hang_up("whole\nhal")
+    wait(10s)
+    expect Reached.messages().last() == "whole" and drops_since(since) == drops
+  }))
+}
+
 // ## Workers that leave
 
 test "when a worker crashes, the message goes to another in the same handful" {
