@@ -398,6 +398,54 @@ test "a connection's whole messages are either delivered, or logged once as drop
   }))
 }
 
+type MessageCount = Int where 0 <= it <= 3
+
+// One connection of a machine that never reads. It writes twice, and may stop partway through a
+// line. If it doesn't hang up, the next one replaces it.
+data Visit { counts: [MessageCount; 2], has_half_line: Bool, hangs_up: Bool, pause: TenthsOfSecond }
+
+type Visits = List<Visit> where it.size <= 6
+
+test "the log has one line for each connection that sent a whole message that no worker got" (
+  visits: Visits,
+  has_worker: Bool,
+) {
+  with_options("--patience 7s", 1, 3, () => {
+    with_workers(if has_worker { echoes(["w1"], 450ms) } else { [] }, () => {
+      since = checkpoint()
+      var sent = List<List<Text>>(), open = List<net.Conn>()
+      for i, visit in visits {
+        socket = dial_socket("m1")
+        sent.push([])
+        for count in visit.counts {
+          messages = List.filled_by(count, j => "{i}-{sent[i].size + j}")
+          socket.add(messages.map(message => "{message}\n").join(""))
+          sent[i].append(messages)
+          _ = tasks.sleep(10ms)
+        }
+
+        if visit.has_half_line { socket.add("hal") }
+        if visit.hangs_up { _ = take socket } else { open.push(socket) }
+        _ = tasks.sleep(100ms * visit.pause + 10ms)
+      }
+
+      open.clear()
+      wait(1m)
+      delivered = Set.of(Reached.messages())
+      expect drops_since(since) == sent.count(messages => not delivered.has_all(Set.of(messages)))
+    })
+  })
+}
+
+test "a machine that waits for its answer has lost nothing, even if that's FAILED" {
+  with_options("--patience 1s", 1, 3, () => {
+    since = checkpoint()
+    expect answer_to("m1", "status") == "FAILED no-worker"
+    wait(1m)
+    expect drops_since(since) == 0
+  })
+}
+
 // ## Workers that leave
 
 test "when a worker crashes, the message goes to another in the same handful" {
