@@ -19,6 +19,7 @@
 13. With `--release-after N`, the relay itself releases no machine before the test worker has answered N of its messages in a row.
 14. A release costs a machine neither its connection nor an answer.
 15. A message doesn't get `FAILED no-worker` while a worker that it may use has stood idle for a second, answering any pings.
+16. If a machine's connection hangs up or is replaced, and the relay drops a whole message that it has read from it, the log says so, once for that connection.
 
 ## Other rules
 - A name is 1 to 63 letters, digits, `-`, `_` or `.`, and has one role. A roster is bad if it breaks that, has too few workers for a handful, or hasn't exactly one test worker. A start then exits with 2, and a reload is refused.
@@ -44,6 +45,7 @@
 - A machine has one message with the workers at a time. The test worker has one job at a time, and its failures are evidence against nobody.
 - A reply with a CR in it counts as the worker's answer in every way but one: the machine gets `FAILED bad-reply`. So it can clear a suspect, and it counts in `test-answers` and in the run.
 - A machine's newer connection replaces its older one, which gets `ERR replaced`, or is reset if it isn't reading. A message that was under way is still delivered, as it is if the machine hangs up, but its reply is dropped.
+- `dropped messages` is logged however the connection ended, so also at a shutdown or when its token is withdrawn. It's logged too if a message fails with `no-worker` or `full` after its machine has gone, or has closed its sending side. It isn't for half a line, a message that's refused for its size or a CR, or one that ends as `crashed`.
 - A machine that hangs up keeps its slot until its message ends. A caller's role isn't known until it signs in, so until then any caller can hold a slot that's kept for a worker.
 - A worker's time to answer a job or a ping starts once it has answered all the jobs and pings that it was sent earlier.
 - Time in which the relay isn't running doesn't count toward `--timeout`, `--patience`, the second after an answer or a release. A pause is any stall of over 150 ms, and up to 100 ms of running time may be lost with it.

@@ -33,6 +33,7 @@ pub type Board {
   seats: Table<Name, Seat> = Table(),  // the machines that are connected
   calls: Table<Name, Call> = Table(),  // A machine has one at a time, which keeps them in order.
   links: Table<Name, Link> = Table(),  // the workers that are connected
+  logged_drops: Table<Name, Int> = Table(),  // each machine's session that `log_drop` must skip
   contacts: Table<Name, Contact> = Table(),  // the answers that a worker has yet to survive
   pub readonly inquiry: Inquiry = Inquiry(),
   pub readonly quarantines: Table<Name, Quarantine> = Table(),
@@ -221,6 +222,7 @@ fn Board.visit_tables(edit self, edit visitor: Visitor) {
   @seats.visit(edit visitor)
   @calls.visit(edit visitor)
   @links.visit_with_rows(edit visitor, Link.visit_tables)
+  @logged_drops.visit(edit visitor)
   @contacts.visit(edit visitor)
   @inquiry.visit_tables(edit visitor)
   @quarantines.visit(edit visitor)
@@ -387,6 +389,8 @@ fn Board.expire_calls(edit self, edit tx: Tx, now: MonotonicTime) {
   for machine in expired {
     invariant @has_only_moved_calls(old self)
 
+    sender = Session { name: machine, id: @calls.at(machine).session }
+    if not @is_seated(sender) { @log_drop(edit tx, sender) }  // Nobody is left to be told.
     @finish(edit tx, machine, :no_worker)
   }
 }

@@ -117,6 +117,14 @@ pub fn Board.disconnect_machine(edit self, session: Session) {
   if @is_seated(session) { @seats.remove(session.name) }
 }
 
+// Logs that a connection has lost messages, unless that has been said. It can lose some as it ends,
+// and also the one that it has under way.
+pub fn Board.log_drop(edit self, edit tx: Tx, session: Session) {
+  if @logged_drops.get(session.name) == session.id { return }
+  if @calls.get(session.name)?.session == session.id { @logged_drops.put(session.name, session.id) }
+  tx.log_after_commit("dropped messages from {session.name}")
+}
+
 pub fn Board.is_seated(self, session: Session) -> Bool {
   @seats.get(session.name)?.session == session.id
 }

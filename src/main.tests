@@ -400,8 +400,9 @@ test "a connection's whole messages are either delivered, or logged once as drop
 
 type MessageCount = Int where 0 <= it <= 3
 
-// One connection of a machine that never reads. It writes twice, and may stop partway through a
-// line. If it doesn't hang up, the next one replaces it.
+// One connection of a machine that never reads. It may stop partway through a line. If it doesn't
+// hang up, it writes twice, and the next one replaces it. After a hang-up, the network's reset may
+// wipe out a second write before the relay has read it.
 data Visit { counts: [MessageCount; 2], has_half_line: Bool, hangs_up: Bool, pause: TenthsOfSecond }
 
 type Visits = List<Visit> where it.size <= 6
@@ -417,7 +418,7 @@ test "the log has one line for each connection that sent a whole message that no
       for i, visit in visits {
         socket = dial_socket("m1")
         sent.push([])
-        for count in visit.counts {
+        for count in visit.counts.first_items(if visit.hangs_up { 1 } else { 2 }) {
           messages = List.filled_by(count, j => "{i}-{sent[i].size + j}")
           socket.add(messages.map(message => "{message}\n").join(""))
           sent[i].append(messages)
@@ -429,7 +430,7 @@ test "the log has one line for each connection that sent a whole message that no
         _ = tasks.sleep(100ms * visit.pause + 10ms)
       }
 
-      open.clear()
+      send_and_hang_up("")
       wait(1m)
       delivered = Set.of(Reached.messages())
       expect drops_since(since) == sent.count(messages => not delivered.has_all(Set.of(messages)))
@@ -443,6 +444,20 @@ test "a machine that waits for its answer has lost nothing, even if that's FAILE
     expect answer_to("m1", "status") == "FAILED no-worker"
     wait(1m)
     expect drops_since(since) == 0
+  })
+}
+
+test "a connection is logged once, though it drops one message and then runs out of patience with another" {
+  with_options("--patience 1s", 1, 3, () => {
+    since = checkpoint()
+    send_and_hang_up("first\nsecond\n")
+    for text in ["third\n", ""] {
+      wait(100ms)
+      send_and_hang_up(text)
+    }
+
+    wait(1m)
+    expect drops_since(since) == 2
   })
 }
 

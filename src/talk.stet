@@ -51,9 +51,16 @@ fn dismiss(edit connection: listener.Connection) {
 fn serve(edit connection: listener.Connection, caller: Caller, seat_count: Int) {
   match caller.role {
     :machine => {
-      seated = machines.take_seat(caller, seat_count) else fail listener.EndReason.full
-      greet(edit connection, caller)
-      machines.serve(edit connection, seated)
+      var seated = machines.take_seat(caller, seat_count) else fail listener.EndReason.full
+      {
+        greet(edit connection, caller)
+        machines.serve(edit connection, edit seated)
+      } catch reason {
+        seated.log_any_drop(edit connection)
+        fail reason
+      }
+
+      seated.log_any_drop(edit connection)
     }
     :worker | :test_worker => {
       greet(edit connection, caller)

@@ -31,8 +31,9 @@ fn cramped_relay() -> u8 {
 fn greet(edit connection: listener.Connection) {
   match connection.read_line(100).utf8_lossy() {
     "m1" => {
-      seated = machines.take_seat(caller_with(token_of("m1"), "m1", :machine), 1)
-      machines.serve(edit connection, seated else panic("no seat"))
+      var seated =
+        machines.take_seat(caller_with(token_of("m1"), "m1", :machine), 1) else panic("no seat")
+      machines.serve(edit connection, edit seated)
     }
     "w1" => serve(edit connection, caller_with(token_of("w1"), "w1", :worker))
     else => {
