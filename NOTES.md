@@ -40,7 +40,7 @@
 - A worker that's down stays in its handfuls. If a whole handful is down, the machine's messages fail, however idle the other workers are.
 - A message gets in line for the least busy worker that it may use. While it's kept waiting, it joins another one's line every 100 ms, and goes to the first that has room. Waiting costs it no try, and a job that a worker holds stays there.
 - A suspect that's in line for a worker that hasn't failed under it waits half of `--patience` before it also tries the one that has.
-- A message fails with `no-worker` only once none of the workers that it may use has had room for a job for the whole of `--patience`.
+- A message fails with `no-worker` only once none of the workers that it may use has had room for a job for the whole of `--patience`. One that has owed the same answer all that time counts as having none.
 - A message is tried at most as many times as the handful has workers, and once on the test worker.
 - A machine has one message with the workers at a time. The test worker has one job at a time, and its failures are evidence against nobody.
 - A reply with a CR in it counts as the worker's answer in every way but one: the machine gets `FAILED bad-reply`. So it can clear a suspect, and it counts in `test-answers` and in the run.

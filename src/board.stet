@@ -352,7 +352,10 @@ fn Board.note_room(edit self, now: MonotonicTime) {
   claim @has_only_moved_calls(old self)
 
   for worker in @links.keys_where((worker, _) => @has_room(worker)) {
-    @links.at_to_edit(worker).had_room_at = now
+    edit link = @links.at_to_edit(worker)
+
+    // One that owes an answer may have hung, so its room counts only up to when it came to owe it.
+    link.had_room_at = if link.owes_answer() { link.timer_start } else { now }
   }
 }
 
@@ -360,7 +363,7 @@ fn Board.note_room(edit self, now: MonotonicTime) {
 fn Board.is_out_of_patience(self, machine: Name, now: MonotonicTime) -> Bool {
   now - @calls.at(machine).waiting_since >= @timeouts.patience and @route(machine).all(worker => {
     link = @links.get(worker) else return true
-    not @has_room(worker) and now - link.had_room_at >= @timeouts.patience
+    link.is_leaving or (link.owes_answer() and now - link.had_room_at >= @timeouts.patience)
   })
 }
 

@@ -5,7 +5,12 @@ import ./scene { dial_socket }
 
 // A worker that takes its jobs and pings in turn. Its reply is its name and then the message.
 // It crashes on `garble`, and 300 ms after it has answered `fuse`, and then dials in again.
-pub data Echo { name: Text, job_time: Duration = 0s, dials_after: Duration = 0s }
+pub data Echo {
+  name: Text,
+  job_time: Duration = 0s,
+  ping_time: Duration = 0s,
+  dials_after: Duration = 0s,
+}
 
 pub fn echoes(names: [Text], job_time: Duration = 0s) -> List<Echo> {
   names.map(name => Echo { name, job_time })
@@ -45,7 +50,10 @@ fn Echo.work(self) {
   var connection = listener.wrap_outgoing(socket.id(), 1h)
   loop {
     match connection.read_line(100).utf8_lossy().words().list() {
-      ["PING"] => connection.send("PONG\n")
+      ["PING"] => {
+        if @ping_time > 0s { _ = tasks.sleep(@ping_time) }
+        connection.send("PONG\n")
+      }
       ["JOB", _, _, "garble"] => return
       ["JOB", id, _, "fuse"] => {
         connection.send("DONE {id} {@name} fuse\n")

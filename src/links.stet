@@ -14,7 +14,7 @@ data Link {
   token_hash: TokenHash,
   timer_start: MonotonicTime,  // when it came to owe its oldest answer, or last owed one
   heard_at: MonotonicTime,     // when it dialed in, or last sent DONE, PONG or BYE
-  had_room_at: MonotonicTime,  // the last tick at which it could have been sent a job
+  had_room_at: MonotonicTime,  // when it was last known to be able to take a job
   is_in_doubt: Bool = false,   // Hearing from it now would show that it has survived an answer.
   ping: Ping? = none,          // sent, and not yet answered
   // the inquiry's `failure_count` when it dialed in, or at its last answered ping

@@ -1307,6 +1307,26 @@ test "two crashes under steady traffic from a crowd cost no message" {
   })
 }
 
+test "a suspect that's waiting for its turn doesn't lose patience while the worker answers a ping" {
+  with_options("--patience 1s", 6, 3, () => {
+    crash_two_under(machines_up_to(6))
+    with_workers(
+      [Echo { name: "w3", ping_time: 700ms }],
+      () => expect_replies(machines_up_to(6), 15s),
+    )
+  })
+}
+
+test "a suspect does lose patience with a worker that has hung on the turn before" {
+  with_options("--timeout 1h --patience 2s", 2, 3, () => {
+    crash_two_under(["m1", "m2"])
+    dial_all(["w3", "m1", "m2"])
+    for machine in ["m1", "m2"] { tell(machine, "status") }
+    wait(2200ms)
+    expect hear("m2") == "FAILED no-worker" and only_job_at(["w3"]).machine == "m1"
+  })
+}
+
 type TieSize = Int where 2 <= it <= 70
 type Culprit = nobody | garble | fuse
 
