@@ -152,8 +152,8 @@ pub type Board {
   claim every machine: Name, worker: Name {
     if @contacts.get(machine) is some(contact)
         and contact.worker != @test_worker
-        and @calls.get(machine) is some(call)
-        and call.place.workers().has(worker) {
+        and (@is_in_line(machine, worker)
+          or (@calls.get(machine)?.place is some(:held(holder, _)) and holder == worker)) {
       worker == contact.worker
     }
   }
@@ -361,6 +361,8 @@ fn Board.note_room(edit self, now: MonotonicTime) {
 
 // A message that a worker has room for is only waiting on the relay's own rules.
 fn Board.is_out_of_patience(self, machine: Name, now: MonotonicTime) -> Bool {
+  claim if result { @has_no_idle_worker(machine) }
+
   now - @calls.at(machine).waiting_since >= @timeouts.patience and @route(machine).all(worker => {
     link = @links.get(worker) else return true
     link.is_leaving or (link.owes_answer() and now - link.had_room_at >= @timeouts.patience)
@@ -371,10 +373,8 @@ fn Board.expire_calls(edit self, edit tx: Tx, now: MonotonicTime) {
   claim @has_only_moved_calls(old self)
 
   // **Patience.** No message is given up on while a worker that it may use is idle.
-  claim every machine: Name, worker: Name {
-    if (old @calls).has(machine) and not @calls.has(machine) and @may_use(machine, worker) {
-      not @is_idle(worker)
-    }
+  claim every machine: Name {
+    if (old @calls).has(machine) and not @calls.has(machine) { @has_no_idle_worker(machine) }
   }
 
   // Waiting for a bond to end doesn't use up the machine's patience.
@@ -389,8 +389,12 @@ fn Board.expire_calls(edit self, edit tx: Tx, now: MonotonicTime) {
   })
 
   prove every machine in expired { not @is_held(machine) }
+  prove every machine in expired { @has_no_idle_worker(machine) }
   for machine in expired {
-    invariant @has_only_moved_calls(old self)
+    invariant @has_only_moved_calls(old self) and identical(@links, old @links)
+    invariant every other: Name {
+      if (old @calls).has(other) and not @calls.has(other) { expired.has(other) }
+    }
 
     sender = Session { name: machine, id: @calls.at(machine).session }
     if not @is_seated(sender) { @log_drop(edit tx, sender) }  // Nobody is left to be told.
@@ -398,11 +402,12 @@ fn Board.expire_calls(edit self, edit tx: Tx, now: MonotonicTime) {
   }
 }
 
-spec fn Board.is_idle(self, worker: Name) -> Bool {
-  @links.get(worker) is some(link)
-    and not link.is_leaving
-    and link.held.is_empty()
-    and link.ping is none
+spec fn Board.has_no_idle_worker(self, machine: Name) -> Bool {
+  every worker: Name {
+    if @may_use(machine, worker) and @links.get(worker) is some(link) {
+      link.is_leaving or link.held.size > 0 or link.ping is not none
+    }
+  }
 }
 
 fn Board.expire_contacts(edit self) {

@@ -42,10 +42,10 @@ spec fn Board.is_held(self, machine: Name) -> Bool {
 }
 
 spec fn Board.is_in_line(self, machine: Name, worker: Name) -> Bool {
-  @calls.get(machine) is some(call) and call.place.lines().has(worker)
+  @calls.get(machine)?.place is some(:queued(workers, _)) and workers.has(worker)
 }
 
-fn Place.job(self) -> Int? {
+spec fn Place.job(self) -> Int? {
   match self {
     :unplaced => none
     :queued(_, job) | :held(_, job) => job

@@ -223,9 +223,9 @@ fn Board.has_room(self, worker: Name) -> Bool {
 
 // Whether a ticket in this worker's line is for a message that's still waiting there.
 fn Board.is_live(self, worker: Name, ticket: Ticket) -> Bool {
-  @calls.get(ticket.machine) is some(call)
-    and call.place.job() == ticket.job
-    and call.place.lines().has(worker)
+  @calls.get(ticket.machine)?.place is some(:queued(workers, job))
+    and job == ticket.job
+    and workers.has(worker)
 }
 
 // A suspect goes only to a worker that has shown itself alive since the suspect's last failure.
@@ -296,18 +296,28 @@ pub fn Board.answer(edit self, edit tx: Tx, session: Session, job: Int, take rep
   }
 
   if not @is_linked(session) { return }
+  now = @stopwatch.read()
   edit link = @links.at_to_edit(session.name)
   at = link.held.find_where(ticket => ticket.job == job) else fail UnknownJob {}
   ticket = link.held.remove(at)
-
-  now = @stopwatch.read()
   link.hear(now)
 
   // Timing each job from when it was sent would make a worker that's only busy look stuck.
   if at == 0 and not link.owes_ping_first() { link.timer_start = now }
   if edit link.ping is some(ping) and at < ping.jobs_ahead { ping.jobs_ahead -= 1 }
 
+  // The worker keeps its other tickets.
+  prove every other in (old @links).at(session.name).held {
+    other == ticket or @links.at(session.name).held.has(other)
+  }
+
   @calls.at_to_edit(ticket.machine).place = :unplaced
+  prove every machine: Name {
+    if @calls.get(machine)?.place is some(:held(worker, id)) {
+      @links.get(worker)?.held is some(held) and held.has(Ticket { machine, job: id })
+    }
+  }
+
   contact = Contact { worker: session.name, answered_at: now }
   @contacts.put(ticket.machine, contact)
   @inquiry.record_answer(ticket.machine, contact)

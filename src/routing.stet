@@ -135,7 +135,7 @@ fn Board.place(edit self, edit tx: Tx, machine: Name) {
   worker = @choose_worker(machine) else return
   var workers = copy @calls.at(machine).place.lines()
   workers.push(worker)
-  job = @calls.at(machine).place.job() else @new_id()
+  job = if @calls.at(machine).place is :queued(_, id) { id } else { @new_id() }
   @calls.at_to_edit(machine).place = :queued(workers, job)
   tie = @turn_needed(machine)
   edit link = @links.at_to_edit(worker)
