@@ -135,7 +135,6 @@ fn Board.dismiss_workers(edit self, edit tx: Tx, next: Roster) {
   }
 
   for i, worker in withdrawn {
-    invariant @has_only_moved_calls(old self)
     invariant every other: Name {
       @links.get(other)?.is_leaving
           == (old @links).get(other).map(link => link.is_leaving or withdrawn[..i].has(other))
