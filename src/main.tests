@@ -1230,7 +1230,10 @@ test "a machine that has one good worker gets its reply, whatever its others are
 
     with_workers(workers, () => {
       wait(11s)  // The frozen ones now owe a ping, and so are given no job.
-      expect_replies(senders, 9s)
+
+      // A slow worker keeps its first 16 jobs, and the two that it takes before a late one is up.
+      expect_replies(senders, 18 * 500ms + 100ms)
+      wait(2s)  // A late worker mustn't be stopped while it's signing in.
     })
 
     for machine in senders { expect Reached.workers_of(machine).size == 1 }
