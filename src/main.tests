@@ -2131,6 +2131,77 @@ test "an idle worker or test worker whose token is withdrawn is told BYE" {
   })
 }
 
+// ## Jobs at a stop
+
+// Starts a relay with the default options, and connects olga.
+fn with_atm1(scene: fn()) {
+  scenarios.run(
+    main,
+    settings: arguments,
+    files: [("roster", roster_with("atm1 w1 w2 w3"))],
+    () => {
+      dial("olga")
+      scene()
+    },
+  )
+}
+
+// Has w1 dial in, and returns the job that a message of atm1's gives it.
+fn hold_one() -> SeenJob {
+  dial_all(["w1", "atm1"])
+  tell("atm1", "one")
+  only_job_at(["w1"])
+}
+
+// Lets time pass, in which w1 has to stay connected. It answers pings, and no job.
+fn keep_working(time: Duration) {
+  until = Clock.monotonic() + time
+  var pongs = ""
+  while Clock.monotonic() < until or pongs != "" {
+    received = write_bytes("w1", pongs, 20ms)
+    expect not received.is_closed()
+    pongs = "PONG\n".repeat(received.bytes().utf8_lossy().count("PING\n"))
+  }
+}
+
+// Stops the relay, which has to exit with 0 within the limit.
+fn stop_within(limit: Duration) {
+  since = checkpoint()
+  send_sigterm()
+  expect since.exit_codes() == [0] and checkpoint().at - since.at < limit.ms()
+}
+
+test "a stop lets a worker finish its job, though the machine has dialed in again" {
+  with_atm1(() => {
+    since = checkpoint()
+    job = hold_one()
+    dial_as("again", "atm1")
+    wait(300ms)
+    _ = tasks.all(
+      () => stop_within(3s),
+      () => {
+        keep_working(2s)
+        job.finish("noted")
+      },
+    )
+
+    expect hear("again") == ""
+    expect not since.was_logged("dropped messages") and not since.was_logged("failed")
+  })
+}
+
+test "a stop doesn't wait for workers that have no job, or for a machine that has had its reply" {
+  with_atm1(() => {
+    since = checkpoint()
+    job = hold_one()
+    dial_all(["w2", "w3"])
+    job.finish("noted")
+    expect hear("atm1") == "REPLY noted"
+    stop_within(1s)
+    expect not since.was_logged("dropped messages")
+  })
+}
+
 // ## Earning a release
 
 const pair_and_lab: List<Text> = ["w1", "w2", "lab"]
