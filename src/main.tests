@@ -2202,6 +2202,66 @@ test "a stop doesn't wait for workers that have no job, or for a machine that ha
   })
 }
 
+// What has become of the connection that sent a job's message.
+type Fate = open | hung_up | replaced | withdrawn
+
+data HeldJob { fate: Fate, time: TenthsOfSecond }
+
+type HeldJobs = List<HeldJob> where it.size <= 3
+
+// What else a worker has to do with. It's pinged a second after an answer.
+type Distraction = nothing | earlier_answer | later_job | saying_bye | being_withdrawn
+
+test "a stop waits for the jobs that a worker holds, whatever else goes on, and fails no worker" (
+  held: HeldJobs,
+  distraction: Distraction,
+) {
+  with_pairs("atm0 atm1 atm2 other w1 w2", () => {
+    since = checkpoint()
+    dial_all(["w1", "other"])
+    if distraction is :earlier_answer {
+      tell("other", "status")
+      only_job_at(["w1"]).finish("noted")
+    }
+
+    for i in 0..held.size {
+      dial("atm{i}")
+      tell("atm{i}", "status")
+    }
+
+    jobs = jobs_at(["w1"])
+    var names: List<Text> = ["other", "w2"]
+    for i, job in held {
+      if job.fate is :hung_up { close("atm{i}") }
+      if job.fate is :replaced { dial_as("again{i}", "atm{i}") }
+      if job.fate is not :withdrawn { names.push("atm{i}") }
+    }
+
+    names.push(if distraction is :being_withdrawn { "w3" } else { "w1" })
+    _ = reload_with(names.join(" "))
+    if distraction is :saying_bye { _ = say("w1", "BYE") }
+    has_later_job = distraction is :later_job and not held.is_empty()
+    work_time = held.sum(job => job.time) * 90ms
+    _ = tasks.all(
+      () => stop_within(if has_later_job { 5s } else { work_time + 1500ms }),
+      () => {
+        if has_later_job { tell("other", "status") }
+        for i, job in held {
+          keep_working(job.time * 90ms + 10ms)
+          _ = say("w1", "DONE {jobs[i].id} noted")
+        }
+      },
+    )
+
+    for i, job in held {
+      if job.fate is :open { expect hear("atm{i}") == "REPLY noted" }
+      if job.fate is :replaced { expect hear("again{i}") == "" }
+    }
+
+    expect not since.was_logged("failed")
+  })
+}
+
 // ## Earning a release
 
 const pair_and_lab: List<Text> = ["w1", "w2", "lab"]
