@@ -20,6 +20,7 @@
 14. A release costs a machine neither its connection nor an answer.
 15. A message doesn't get `FAILED no-worker` while a worker that it may use has stood idle for a second, answering any pings.
 16. If a machine's connection hangs up or is replaced, and the relay drops a whole message that it has read from it, the log says so, once for that connection.
+17. A stop fails no worker, and gives each one a few seconds to finish the jobs that it holds, whatever has become of the machines that sent them.
 
 ## Other rules
 - A name is 1 to 63 letters, digits, `-`, `_` or `.`, and has one role. A roster is bad if it breaks that, has too few workers for a handful, or hasn't exactly one test worker. A start then exits with 2, and a reload is refused.
@@ -64,5 +65,6 @@
 - A worker whose token is withdrawn is told `BYE` as soon as it holds no job, even if it owes a ping.
 - An operator who withdraws their own token has 400 ms to take the answer, beyond what the network's buffers hold. Then the connection is reset, to end it within the second.
 - A reload doesn't give a waiting message more patience or more tries.
-- A restart forgets the suspects, and the messages that were under way. At SIGTERM, workers get a few seconds to finish the jobs that they have.
+- A restart forgets the suspects, and the messages that were under way.
+- At SIGTERM, workers get about 3 seconds in all. One that holds jobs may be sent more meanwhile, and still fails if its `--timeout` runs out. One that holds none isn't waited for.
 - A caller is disconnected if it takes 10 seconds to begin signing in or is silent for a minute partway through a line, and an operator after an idle hour. A pause of the relay counts toward these times, except for a worker that has sent more meanwhile.

@@ -29,6 +29,7 @@ pub type Board {
   timeouts: Timeouts,
   release_after: RunLength?,  // Without it, only an operator ends a quarantine.
   stopwatch: Stopwatch,       // Every time on the board is one of its readings.
+  is_stopping: Bool = false,
   last_id: Int = 0,
   seats: Table<Name, Seat> = Table(),  // the machines that are connected
   calls: Table<Name, Call> = Table(),  // A machine has one at a time, which keeps them in order.
@@ -278,6 +279,20 @@ pub type Session { pub readonly name: Name, id: Int }
 pub fn Session.news(self) -> tasks.Notify { news.derive_from_text(@name) }
 
 fn wake(edit tx: Tx, name: Name) { tx.wake_all(news.derive_from_text(name)) }
+
+// ## Stopping
+
+// Tells the board of a stop as soon as one is asked for.
+pub fn watch_for_stop() {
+  if Signal.wait_for_term() is :stop {
+    shared_state.change(Live, (live, tx) => live.begin_stopping(edit tx))
+  }
+}
+
+fn Board.begin_stopping(edit self, edit tx: Tx) {
+  @is_stopping = true
+  for worker in @links.keys() { @alert(edit tx, worker) }
+}
 
 // ## Time
 

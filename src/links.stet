@@ -111,8 +111,9 @@ pub fn Board.has_news(self, session: Session) -> Bool {
   not @is_linked(session) or @links.at(session.name).has_news
 }
 
-pub fn Board.holds_jobs(self, session: Session) -> Bool {
-  @is_linked(session) and not @links.at(session.name).held.is_empty()
+// Whether the relay is stopping, and has no job of this worker's to wait for.
+pub fn Board.is_done_with(self, session: Session) -> Bool {
+  @is_stopping and @is_linked(session) and @links.at(session.name).held.is_empty()
 }
 
 pub fn Board.connected_workers(self) -> List<Name> { @links.keys() }

@@ -81,6 +81,7 @@ fn run_listener(options: Options) {
     background: () => {
       _ = tasks.all(
         board.keep_time,
+        board.watch_for_stop,
         saved.follow_quarantines,
         () => reload.answer_requests(options.roster.path(), options.limits()),
       )

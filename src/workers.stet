@@ -69,8 +69,6 @@ fn converse(
       continue
     }
 
-    // A shutdown waits a little for a worker that has jobs.
-    if not shared_state.read(Live, live => live.holds_jobs(session)) { connection.mark_idle() }
     line = read_line(edit connection, session) else continue
     report = parse(line) else return refusal("bad-command")
     apply(session, report) catch board.UnknownJob(_) { return refusal("unknown-job") }
@@ -81,6 +79,13 @@ fn converse(
 
 // Returns none if the caller should look for orders, and then try again.
 fn read_line(edit connection: listener.Connection, session: Session) -> List<u8>? {
+  // A stop doesn't wait for a connection that's marked idle, and only the worker's next line takes
+  // the mark off. So it isn't marked before a stop, and while it's marked it looks for no orders.
+  if shared_state.read(Live, live => live.is_done_with(session)) {
+    connection.mark_idle()
+    return connection.read_line(max_line_size)
+  }
+
   connection.read_line_or(
     max_line_size,
     session.news(),
