@@ -369,8 +369,8 @@ test "a machine that dials again ends its old connection, whatever that was doin
 
 // ## Machines that don't wait for answers
 
-fn drops_since(since: scenarios.Checkpoint) -> Int {
-  since.log_lines().count(line => line == "dropped messages from m1")
+fn drops_since(since: scenarios.Checkpoint, machine: Str = "m1") -> Int {
+  since.log_lines().count(line => line == "dropped messages from {machine}")
 }
 
 fn send_and_hang_up(text: Str) { dial_socket("m1").add(text) }
@@ -2259,6 +2259,124 @@ test "a stop waits for the jobs that a worker holds, whatever else goes on, and 
     }
 
     expect not since.was_logged("failed")
+  })
+}
+
+// ## Messages that a stop or a withdrawal drops
+
+// Has atm1 send while no worker is up, in each of four ways, and then waits half a second.
+fn leave_waiting() {
+  way = each("stays", "hangs up", "dials again", "sends three")
+  dial("atm1")
+  tell("atm1", if way == "sends three" { "one\ntwo\nthree" } else { "one" })
+  if way == "hangs up" { close("atm1") }
+  if way == "dials again" { dial_as("again", "atm1") }
+  wait(500ms)
+}
+
+fn remove_atm1() { expect reload_with("w1 w2 w3") == ["atm1 removed"] }
+
+test "a stop logs a waiting message once, whatever has become of its connection" {
+  with_atm1(() => {
+    since = checkpoint()
+    leave_waiting()
+    stop_within(5s)
+    expect drops_since(since, "atm1") == 1
+  })
+}
+
+test "a withdrawal logs a waiting message once, whatever has become of its connection" {
+  with_atm1(() => {
+    since = checkpoint()
+    leave_waiting()
+    remove_atm1()
+    wait(800ms)
+    expect drops_since(since, "atm1") == 1
+    expect dial_for_jobs("w1").is_empty()
+    stop_within(5s)
+    expect drops_since(since, "atm1") == 1
+  })
+}
+
+test "a stop or a withdrawal logs a message that's waiting for its second try" {
+  with_atm1(() => {
+    since = checkpoint()
+    _ = hold_one()
+    close("w1")
+    wait(500ms)
+    if each(true, false) { stop_within(5s) } else { remove_atm1() }
+    expect drops_since(since, "atm1") == 1
+  })
+}
+
+test "a stop logs each of two connections that lose a message" {
+  with_atm1(() => {
+    since = checkpoint()
+    dial("atm1")
+    tell("atm1", "one")
+    wait(300ms)
+    dial_as("again", "atm1")
+    tell("again", "two")
+    wait(500ms)
+    stop_within(5s)
+    expect drops_since(since, "atm1") == 2
+  })
+}
+
+test "a stop doesn't log a message that its worker answers in time" {
+  with_atm1(() => {
+    since = checkpoint()
+    job = hold_one()
+    _ = tasks.all(
+      () => stop_within(5s),
+      () => {
+        keep_working(1500ms)
+        job.finish("noted")
+      },
+    )
+
+    expect hear("atm1") == "REPLY noted" and drops_since(since, "atm1") == 0
+  })
+}
+
+test "a stop logs a message that its worker never answers, on any try, and fails no worker" {
+  with_atm1(() => {
+    _ = hold_one()
+    for _ in 0..each(0, 2) {
+      close("w1")
+      expect dial_for_jobs("w1").size == 1
+    }
+
+    since = checkpoint()
+    stop_within(5s)
+    expect drops_since(since, "atm1") == 1 and not since.was_logged("failed")
+    expect hear("atm1") == ""
+  })
+}
+
+test "a stop logs a message that the test worker never answers" {
+  with_relay(1, 3, () => {
+    quarantine_m1()
+    tell("m1", "status")
+    expect dial_for_jobs("lab").size == 1
+    since = checkpoint()
+    stop_within(5s)
+    expect drops_since(since) == 1 and hear("m1") == ""
+  })
+}
+
+test "a withdrawn message that a worker holds is logged only if a stop finds it unanswered" {
+  with_atm1(() => {
+    since = checkpoint()
+    job = hold_one()
+    remove_atm1()
+    wait(1s)
+    expect drops_since(since, "atm1") == 0
+
+    is_answered = each(true, false)
+    if is_answered { job.finish("noted") }
+    stop_within(5s)
+    expect drops_since(since, "atm1") == if is_answered { 0 } else { 1 }
   })
 }
 

@@ -40,10 +40,15 @@ pub fn ask(port: net.Port, command: Str) -> List<Text> {
   lines
 }
 
-pub fn start_relay(port: net.Port, options: Str, settings: List<exec.EnvVar> = []) -> exec.Child {
+pub fn start_relay(
+  port: net.Port,
+  options: Str,
+  settings: List<exec.EnvVar> = [],
+  log: exec.Stdio = :inherit,
+) -> exec.Child {
   program = Env.get("PROGRAM") else panic("PROGRAM isn't set")
   arguments = "--listen 127.0.0.1:{port} --roster roster {options}".words().map(word => Text(word))
-  start = exec.Start { output: :pipe, error: :inherit, settings }
+  start = exec.Start { output: :pipe, error: log, settings }
   :started(relay) =
     exec.start(exec.any_program(program, arguments), start) else panic("the relay didn't start")
   if Exec.stream(relay, :output)?.next() is none { panic("the relay didn't start") }
