@@ -11,8 +11,8 @@ import ./crowd {
 }
 import ./scene {
   ask, crash_one_of, status_of, dial, dial_all, dial_as, dial_for_jobs, field, handful_of, hear,
-  jobs_at, only_job_at, roster_of, say, tell, workers_up_to, token_of, SeenJob, dial_socket,
-  read_bytes, stand_by, failed_workers,
+  jobs_after, jobs_at, only_job_at, roster_of, say, tell, workers_up_to, token_of, SeenJob,
+  dial_socket, read_bytes, stand_by, failed_workers,
 }
 
 with scenarios, Reached = no_deliveries()
@@ -2377,6 +2377,103 @@ test "a withdrawn message that a worker holds is logged only if a stop finds it 
     if is_answered { job.finish("noted") }
     stop_within(5s)
     expect drops_since(since, "atm1") == if is_answered { 0 } else { 1 }
+  })
+}
+
+type Atm = atm1 | atm2
+
+// A connection writes once, and never reads. w1 is the only worker.
+type Incident =
+  | call(Atm, MessageCount, hangs_up: Bool)
+  | start_worker
+  | answer_job
+  | crash_worker
+  | withdraw(Atm)
+
+type Incidents = List<Incident> where it.size <= 12
+
+// What a scene has seen of the messages, which is all that it needs to say what the log must hold.
+data Ledger {
+  connections: List<(Text, List<Text>)> = [],  // each one's machine and messages
+  open: List<net.Conn> = [],
+  is_worker_up: Bool = false,
+  held: List<SeenJob> = [],
+  on_last_try: Set<Text> = Set(),
+  settled: Set<Text> = Set(),  // answered, or ended as crashed
+}
+
+// Returns how many of a machine's connections sent a message that's neither settled nor excused.
+fn Ledger.losers(self, machine: Str, excused: [Text] = []) -> Int {
+  @connections.count(((sender, messages)) => {
+    sender == machine
+      and messages.any(message => not @settled.has(message) and not excused.has(message))
+  })
+}
+
+fn Ledger.answer_job(edit self) {
+  if @held.is_empty() { return }
+  job = @held.remove(0)
+  @settled.add(job.message)
+  @held.append(jobs_after("w1", "DONE {job.id} noted"))
+}
+
+fn Ledger.play(edit self, incident: Incident, since: scenarios.Checkpoint) {
+  match incident {
+    :call(atm, count, hangs_up) => {
+      messages = List.filled_by(count, i => "{@connections.size}-{i}")
+      @connections.push((atm.name, messages))
+      socket = dial_socket(atm.name)
+      socket.add(messages.map(message => "{message}\n").join(""))
+      if not hangs_up { @open.push(socket) }
+    }
+    :start_worker => if not replace(edit @is_worker_up, true) { @held = dial_for_jobs("w1") }
+    :answer_job => @answer_job()
+    :crash_worker => if @is_worker_up {
+      close("w1")
+      for job in replace(edit @held, []) {
+        if not @on_last_try.add(job.message) { @settled.add(job.message) }
+      }
+
+      @held = dial_for_jobs("w1")
+    }
+    :withdraw(atm) => {
+      _ = reload_with("atm1 atm2 w1 w2".replace(atm.name, ""))
+      wait(800ms)
+      kept = @held.filter(job => job.machine == atm.name).map(job => job.message)
+      @on_last_try.extend(kept)
+      expect drops_since(since, atm.name) == @losers(atm.name, kept)
+      _ = reload_with("atm1 atm2 w1 w2")
+    }
+  }
+
+  wait(20ms)
+  if @is_worker_up { @held.append(jobs_at(["w1"])) }
+}
+
+test "after a withdrawal or a stop, the log has one line for each connection that lost a message" (
+  incidents: Incidents,
+  starts_with_worker: Bool,
+  last_answers: MessageCount,
+) {
+  with_pairs("atm1 atm2 w1 w2", () => {
+    since = checkpoint()
+    var ledger = Ledger {}
+    if starts_with_worker { ledger.play(:start_worker, since) }
+    for incident in incidents { ledger.play(incident, since) }
+
+    last_jobs = ledger.held.first_items(last_answers)
+    _ = tasks.all(
+      () => stop_within(5s),
+      () => for job in last_jobs {
+        keep_working(700ms)
+        _ = say("w1", "DONE {job.id} noted")
+      },
+    )
+
+    ledger.settled.extend(last_jobs.map(job => job.message))
+    for atm in Atm.all {
+      expect drops_since(since, atm.name) == ledger.losers(atm.name)
+    }
   })
 }
 

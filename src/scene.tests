@@ -100,6 +100,13 @@ pub fn dial_for_jobs(worker: Str) -> List<SeenJob> {
   jobs
 }
 
+// Sends a line as a worker, and returns the jobs that come of it.
+pub fn jobs_after(worker: Str, line: Str) -> List<SeenJob> {
+  var jobs = List<SeenJob>()
+  add_jobs(edit jobs, worker, say(worker, line))
+  jobs
+}
+
 // Expects just one job to have reached these workers.
 pub fn only_job_at(workers: [Text]) -> SeenJob {
   jobs = jobs_at(workers)
