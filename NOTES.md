@@ -19,7 +19,7 @@
 13. With `--release-after N`, the relay itself releases no machine before the test worker has answered N of its messages in a row.
 14. A release costs a machine neither its connection nor an answer.
 15. A message doesn't get `FAILED no-worker` while a worker that it may use has stood idle for a second, answering any pings.
-16. If a machine's connection hangs up or is replaced, and the relay drops a whole message that it has read from it, the log says so, once for that connection.
+16. If a machine's connection hangs up or is replaced, and the relay drops a whole message that it has read from it, the log says so, once for that connection. So it does if a stop or a withdrawal drops a waiting message, even of a connection that's open. A connection whose messages were all answered by a worker is never logged.
 17. A stop fails no worker, and gives each one a few seconds to finish the jobs that it holds, whatever has become of the machines that sent them.
 
 ## Other rules
@@ -46,7 +46,9 @@
 - A machine has one message with the workers at a time. The test worker has one job at a time, and its failures are evidence against nobody.
 - A reply with a CR in it counts as the worker's answer in every way but one: the machine gets `FAILED bad-reply`. So it can clear a suspect, and it counts in `test-answers` and in the run.
 - A machine's newer connection replaces its older one, which gets `ERR replaced`, or is reset if it isn't reading. A message that was under way is still delivered, as it is if the machine hangs up, but its reply is dropped.
-- `dropped messages` is logged however the connection ended, so also at a shutdown or when its token is withdrawn. It's logged too if a message fails with `no-worker` or `full` after its machine has gone, or has closed its sending side. It isn't for half a line, a message that's refused for its size or a CR, or one that ends as `crashed`.
+- `dropped messages` is logged however the connection ended, and also if a message fails with `no-worker` or `full` after its machine has gone, or has closed its sending side. It isn't for half a line, a message that's refused for its size or a CR, one that ends as `crashed`, or one whose machine is still there to be told `FAILED`.
+- A stop logs every message that no worker has answered when the relay exits, even one that a worker holds, that's on its last try or whose token has been withdrawn.
+- A withdrawal logs a message that's waiting for a worker, on any try, and not one that a worker holds. If that worker then fails, the message ends as `crashed`.
 - A machine that hangs up keeps its slot until its message ends. A caller's role isn't known until it signs in, so until then any caller can hold a slot that's kept for a worker.
 - A worker's time to answer a job or a ping starts once it has answered all the jobs and pings that it was sent earlier.
 - Time in which the relay isn't running doesn't count toward `--timeout`, `--patience`, the second after an answer or a release. A pause is any stall of over 150 ms, and up to 100 ms of running time may be lost with it.
@@ -55,7 +57,7 @@
 - A machine talks to one worker at a time. So while it's still talking to the one that last answered it, its next message goes to no other, even if that one is busy, frozen or leaving. That holds even if a reload has taken that worker out of its handful.
 - The wait for a machine's last worker doesn't count toward `--patience`, so `FAILED no-worker` can come up to `--timeout` and two seconds later than that alone would say.
 - A worker that leaves without being heard from a second after its answer doesn't clear a suspect.
-- A worker that the relay cuts off because it's out of memory or shutting down hasn't failed. Each of its jobs still loses a try.
+- A worker that the relay cuts off because it's out of memory hasn't failed, and nor has one that hangs up during a stop. Each of its jobs still loses a try.
 - A message goes by the token of the connection that sent it, even if that has since hung up or been replaced.
 - Putting a withdrawn token back lets it sign in again. It doesn't bring back a message that was dropped, or stop a worker from leaving.
 - A reload compares roles only with the roster that's in effect. So a name that one reload removes may have another role in the next.

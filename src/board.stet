@@ -294,6 +294,11 @@ fn Board.begin_stopping(edit self, edit tx: Tx) {
   for worker in @links.keys() { @alert(edit tx, worker) }
 }
 
+// Call this once the connections have ended. The messages that are left end with the relay.
+pub fn Board.log_unanswered(edit self, edit tx: Tx) {
+  for machine in @calls.keys() { @log_drop(edit tx, @sender(machine)) }
+}
+
 // ## Time
 
 // Keeps the board's time until the task is canceled.
@@ -411,7 +416,7 @@ fn Board.expire_calls(edit self, edit tx: Tx, now: MonotonicTime) {
       if (old @calls).has(other) and not @calls.has(other) { expired.has(other) }
     }
 
-    sender = Session { name: machine, id: @calls.at(machine).session }
+    sender = @sender(machine)
     if not @is_seated(sender) { @log_drop(edit tx, sender) }  // Nobody is left to be told.
     @finish(edit tx, machine, :no_worker)
   }

@@ -125,6 +125,11 @@ pub fn Board.log_drop(edit self, edit tx: Tx, session: Session) {
   tx.log_after_commit("dropped messages from {session.name}")
 }
 
+// The connection that sent this machine's message.
+fn Board.sender(self, machine: Name) -> Session {
+  Session { name: machine, id: @calls.at(machine).session }
+}
+
 pub fn Board.is_seated(self, session: Session) -> Bool {
   @seats.get(session.name)?.session == session.id
 }

@@ -81,23 +81,26 @@ pub fn Board.connect_worker(edit self, edit tx: Tx, caller: Caller) -> Session {
   Session { name: worker, id }
 }
 
-// This counts as a failure, unless the worker had finished leaving, or `is_excused` says that the
-// relay itself ended the connection.
-pub fn Board.disconnect_worker(edit self, edit tx: Tx, session: Session, is_excused: Bool) {
+// This counts as a failure, unless the worker had finished leaving, the relay is stopping, or
+// `is_cut_off` says that the relay itself ended the connection.
+pub fn Board.disconnect_worker(edit self, edit tx: Tx, session: Session, is_cut_off: Bool) {
   claim @adds_only_failure_of(session.name, old self)
-  claim if is_excused or not old @is_linked(session) or (old @links).at(session.name).has_left {
+  claim if is_cut_off
+      or old @is_stopping
+      or not old @is_linked(session)
+      or (old @links).at(session.name).has_left {
     every machine: Name, worker: Name {
       if @has_evidence(machine, worker) { (old self).has_evidence(machine, worker) }
     }
   }
 
   if not @is_linked(session) { return }
-  if is_excused or @links.at(session.name).has_left {
+  if is_cut_off or @is_stopping or @links.at(session.name).has_left {
     @clear_harmless()
 
     // It didn't stay long enough to show that these are harmless.
     for machine in @talkers(session.name) { @inquiry.forget_answer(machine) }
-    @drop_worker(edit tx, session.name)
+    @drop_worker(edit tx, session.name, is_cut_by_stop: is_cut_off and @is_stopping)
   } else {
     @fail_worker(edit tx, session.name)
   }
@@ -403,7 +406,7 @@ fn Board.fail_worker(edit self, edit tx: Tx, worker: Name) {
     @quarantine(edit tx, verdict)
   }
 
-  @drop_worker(edit tx, worker)
+  @drop_worker(edit tx, worker, is_cut_by_stop: false)
 }
 
 // Whether all the evidence that's new is this worker's, against machines that were with it.
@@ -467,7 +470,7 @@ fn Board.talkers(self, worker: Name) -> Set<Name> {
   Set.of(held + just_answered)
 }
 
-fn Board.drop_worker(edit self, edit tx: Tx, worker: Name) {
+fn Board.drop_worker(edit self, edit tx: Tx, worker: Name, is_cut_by_stop: Bool) {
   claim not @links.has(worker)
   claim every other: Name {
     other == worker or identical(@links.get(other)?.held, (old @links).get(other)?.held)
@@ -488,7 +491,7 @@ fn Board.drop_worker(edit self, edit tx: Tx, worker: Name) {
       if @calls.get(machine) is some(call) { (old @calls).get(machine)?.session == call.session }
     }
 
-    @retry(edit tx, ticket.machine, worker)
+    @retry(edit tx, ticket.machine, worker, is_cut_by_stop)
   }
 
   @empty_line(worker)

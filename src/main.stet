@@ -1,5 +1,6 @@
 import cli
 import net
+import shared_state
 import system
 import tasks
 import server/listener
@@ -62,6 +63,7 @@ fn main() {
     with Live = first_board.share(), Reloads = reload.no_requests() {
       database.upkeep().run(() => {
         run_listener(options)
+        shared_state.change(Live, (live, tx) => live.log_unanswered(edit tx))
         saved.save_quarantines()
       })
     }

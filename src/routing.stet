@@ -224,7 +224,7 @@ fn Board.empty_line(edit self, worker: Name) {
 }
 
 // A message gets a try for each worker in its machine's handful, and one on the test worker.
-fn Board.retry(edit self, edit tx: Tx, machine: Name, failed_worker: Name) {
+fn Board.retry(edit self, edit tx: Tx, machine: Name, failed_worker: Name, is_cut_by_stop: Bool) {
   proved require not @is_held(machine)
   claim @has_only_moved_calls(old self)
 
@@ -236,6 +236,7 @@ fn Board.retry(edit self, edit tx: Tx, machine: Name, failed_worker: Name) {
   if has_tries_left and failed_worker != @test_worker {
     @place(edit tx, machine)
   } else {
+    if is_cut_by_stop { @log_drop(edit tx, @sender(machine)) }  // It's too late to tell anyone.
     @finish(edit tx, machine, :crashed)
   }
 }

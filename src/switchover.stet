@@ -114,6 +114,7 @@ fn Board.withdraw_call(edit self, edit tx: Tx, machine: Name) {
   if @calls.at(machine).place is :held(_, _) {
     @calls.at_to_edit(machine).is_withdrawn = true
   } else {
+    @log_drop(edit tx, @sender(machine))
     @finish(edit tx, machine, :no_worker)  // Its connection has no seat, so nobody is told.
   }
 }

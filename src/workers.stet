@@ -21,8 +21,7 @@ type Report = done(job: Int, reply: Payload) | pong | bye
 unique type Linked { session: Session } cleanup leave(session, is_cut_off: true)
 
 fn leave(session: Session, is_cut_off: Bool) {
-  is_excused = is_cut_off or listener.is_stopping()
-  shared_state.change(Live, (live, tx) => live.disconnect_worker(edit tx, session, is_excused))
+  shared_state.change(Live, (live, tx) => live.disconnect_worker(edit tx, session, is_cut_off))
 }
 
 pub fn serve(edit connection: listener.Connection, worker: Caller) {
@@ -32,7 +31,7 @@ pub fn serve(edit connection: listener.Connection, worker: Caller) {
 
   connection.idle_timeout = forever  // The board times its answers.
   work(edit connection, linked.session) catch reason {
-    leave(linked.session, is_cut_off: reason is :full)
+    leave(linked.session, is_cut_off: reason is :full or tasks.is_canceled())
     fail reason
   }
 
