@@ -2380,6 +2380,30 @@ test "a withdrawn message that a worker holds is logged only if a stop finds it 
   })
 }
 
+type Parting = stop | withdrawal | redial
+
+// The relay looks for messages that have waited too long every 100 ms, so one of these moments is
+// the very one at which it finds this one.
+test "a message that runs out of patience just as its connection ends is either answered or logged" {
+  parting = each(Parting.all)
+  offset = 1ms * each(0..100)
+  with_options("--patience 4s", 1, 3, () => {
+    since = checkpoint()
+    dial_all(["olga", "m1"])
+    tell("m1", "status")
+    _ = tasks.sleep(offset + if parting is :stop { 580ms } else { 3980ms })
+    match parting {
+      :stop => stop_within(5s)
+      :withdrawal => { _ = reload_with("w1 w2 w3") }
+      :redial => dial_as("again", "m1")
+    }
+
+    wait(1s)
+    is_told = hear("m1").starts_with("FAILED no-worker")
+    expect drops_since(since) == if is_told { 0 } else { 1 }
+  })
+}
+
 type Atm = atm1 | atm2
 
 // A connection writes once, and never reads. w1 is the only worker.
