@@ -141,6 +141,14 @@ pub type Board {
     switch_to,
     unseat_withdrawn,
   ] { @has_settled(old self, none) }
+  // A connection that has yet to hear that no worker took its message keeps its seat, or is logged.
+  claim every method {
+    every machine: Name {
+      if (old @seats).get(machine) is some(seat) and seat.outcome is some(:no_worker) {
+        @seats.get(machine)?.session == seat.session or @logged_drops.get(machine) == seat.session
+      }
+    }
+  }
   // A machine is only ever with a worker that was sent its message.
   claim every method except [next_order, hand_over] {
     every machine: Name, worker: Name {
