@@ -98,6 +98,7 @@ pub fn Board.connect_machine(edit self, edit tx: Tx, caller: Caller) -> Session 
   claim @has_other_seats_of(old self, caller.name) and identical(@calls, old @calls)
 
   @roster.check(caller)
+  @log_if_untold(edit tx, caller.name)
   id = @new_id()
   @seats.put(caller.name, Seat { session: id, token_hash: caller.token_hash })
   wake(edit tx, caller.name)
@@ -105,7 +106,7 @@ pub fn Board.connect_machine(edit self, edit tx: Tx, caller: Caller) -> Session 
 }
 
 // A message that it has already sent is still delivered.
-pub fn Board.disconnect_machine(edit self, session: Session) {
+pub fn Board.disconnect_machine(edit self, edit tx: Tx, session: Session) {
   claim if (old @seats).get(session.name)?.session == session.id {
     not @seats.has(session.name)
   } else {
@@ -114,15 +115,31 @@ pub fn Board.disconnect_machine(edit self, session: Session) {
 
   claim @has_other_seats_of(old self, session.name) and identical(@calls, old @calls)
 
-  if @is_seated(session) { @seats.remove(session.name) }
+  if not @is_seated(session) { return }
+  @log_if_untold(edit tx, session.name)
+  @seats.remove(session.name)
 }
 
 // Logs that a connection has lost messages, unless that has been said. It can lose some as it ends,
 // and also the one that it has under way.
 pub fn Board.log_drop(edit self, edit tx: Tx, session: Session) {
   if @logged_drops.get(session.name) == session.id { return }
-  if @calls.get(session.name)?.session == session.id { @logged_drops.put(session.name, session.id) }
+  if @calls.get(session.name)?.session == session.id or @untold_sender(session.name) == session {
+    @logged_drops.put(session.name, session.id)
+  }
+
   tx.log_after_commit("dropped messages from {session.name}")
+}
+
+// Call this before a machine's seat goes, since an outcome that it hasn't taken goes with it.
+fn Board.log_if_untold(edit self, edit tx: Tx, machine: Name) {
+  if @untold_sender(machine) is some(sender) { @log_drop(edit tx, sender) }
+}
+
+// The machine's connection, if it has yet to hear that no worker took its message.
+fn Board.untold_sender(self, machine: Name) -> Session? {
+  seat = try @seats.get(machine)
+  if seat.outcome is some(:no_worker) { Session { name: machine, id: seat.session } } else { none }
 }
 
 // The connection that sent this machine's message.

@@ -14,7 +14,7 @@ pub unique type Seated { session: Session, caller: Caller, unsettled: Int = 0 }
   cleanup leave(session)
 
 fn leave(session: Session) {
-  shared_state.change(Live, (live, _) => live.disconnect_machine(session))
+  shared_state.change(Live, (live, tx) => live.disconnect_machine(edit tx, session))
 }
 
 // Call this however the connection ends, since the machine may have hung up unnoticed long before.
@@ -121,9 +121,10 @@ fn skip_line(edit connection: listener.Connection, session: Session) -> Bool {
 fn failure(reason: Str) -> List<u8> { concat(["FAILED {reason}\n"]) }
 
 // Returns the answer to a good message that can't be delivered. A machine that has hung up may
-// never read that.
+// never read that. Once a stop's time is up there's no telling, so it's logged and isn't answered.
 fn Seated.give_up(edit self, edit connection: listener.Connection, reason: Str) -> List<u8> {
-  if has_hung_up(edit connection, @session) { @unsettled += 1 }
+  if has_hung_up(edit connection, @session) or tasks.is_canceled() { @unsettled += 1 }
+  if tasks.is_canceled() { fail listener.EndReason.draining }
   failure(reason)
 }
 

@@ -67,6 +67,7 @@ fn Board.unseat_withdrawn(edit self, edit tx: Tx, next: Roster) {
       )
     }
 
+    @log_if_untold(edit tx, machine)
     @seats.remove(machine)
     wake(edit tx, machine)
   }
