@@ -77,6 +77,12 @@ pub type Board {
       seat.token_hash == call.token_hash
     }
   }
+  // While a connection has an outcome to take, no other of its machine has a message here.
+  claim every machine: Name {
+    if @seats.get(machine) is some(seat) and @calls.get(machine) is some(call) {
+      seat.outcome is none or seat.session == call.session
+    }
+  }
   // A message is filed under its own machine when it's submitted, and is never changed.
   claim every method except [submit] {
     every machine: Name {
@@ -145,7 +151,7 @@ pub type Board {
   claim every method {
     every machine: Name {
       if (old @seats).get(machine) is some(seat) and seat.outcome is some(:no_worker) {
-        @seats.get(machine)?.session == seat.session or @logged_drops.get(machine) == seat.session
+        @seats.get(machine)?.session == seat.session or @is_logged(machine, seat.session)
       }
     }
   }
@@ -304,7 +310,21 @@ fn Board.begin_stopping(edit self, edit tx: Tx) {
 
 // Call this once the connections have ended. The messages that are left end with the relay.
 pub fn Board.log_unanswered(edit self, edit tx: Tx) {
-  for machine in @calls.keys() { @log_drop(edit tx, @sender(machine)) }
+  claim every machine: Name {
+    if (old @calls).get(machine) is some(call) { @is_logged(machine, call.session) }
+  }
+
+  machines = @calls.keys()
+  prove every machine: Name { machines.has(machine) == @calls.has(machine) }
+  for i, machine in machines {
+    invariant every done: Name {
+      if machines[..i].has(done) and @calls.get(done) is some(call) {
+        @is_logged(done, call.session)
+      }
+    }
+
+    @log_drop(edit tx, @sender(machine))
+  }
 }
 
 // ## Time

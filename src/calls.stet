@@ -120,9 +120,21 @@ pub fn Board.disconnect_machine(edit self, edit tx: Tx, session: Session) {
   @seats.remove(session.name)
 }
 
+spec fn Board.is_logged(self, machine: Name, session: Int) -> Bool {
+  @logged_drops.get(machine) == session
+}
+
 // Logs that a connection has lost messages, unless that has been said. It can lose some as it ends,
 // and also the one that it has under way.
 pub fn Board.log_drop(edit self, edit tx: Tx, session: Session) {
+  // A connection is marked as logged only along with its line, and gets no second one while it is.
+  claim (Tx.log_after_commit called) == not (old self).is_logged(session.name, session.id)
+  claim every machine: Name, id: Int {
+    if @is_logged(machine, id) and not (old self).is_logged(machine, id) {
+      machine == session.name and id == session.id
+    }
+  }
+
   if @logged_drops.get(session.name) == session.id { return }
   if @calls.get(session.name)?.session == session.id or @untold_sender(session.name) == session {
     @logged_drops.put(session.name, session.id)

@@ -52,6 +52,9 @@ fn Options.limits(self) -> plan.Limits {
 // The exit code is 2 for a bad option or roster, 3 if the data is in use, 4 if it's damaged, and 1
 // for any other failure.
 fn main() {
+  // Once the connections have ended, the messages that are left are logged, even if the save fails.
+  claim after run_listener(_) returned _ { Board.log_unanswered called }
+
   system.private_file_modes()  // so that this machine's other users can't read what it saves
   options = cli.read<Options>("relay")
   callers = roster.load(options.roster.path(), options.handful)

@@ -25,6 +25,9 @@ pub fn Board.switch_to(edit self, edit tx: Tx, next: Lineup) {
 
   claim @keeps_calls(old self, next.roster)
 
+  // **No message vanishes.** One that a reload drops is logged.
+  claim @has_logged_ended_calls(old self)
+
   @unseat_withdrawn(edit tx, next.roster)
   @withdraw_calls(edit tx, next.roster)
   @dismiss_workers(edit tx, next.roster)
@@ -41,6 +44,21 @@ spec fn Board.keeps_calls(self, before: Board, next: Roster) -> Bool {
     if before.calls.get(machine) is some(call) and next.gives(call.token_hash, machine) {
       @calls.get(machine)?.is_withdrawn == call.is_withdrawn
     }
+  }
+}
+
+spec fn Board.has_logged_ended_calls(self, before: Board) -> Bool {
+  every machine: Name {
+    if before.calls.get(machine) is some(call) {
+      @calls.has(machine) or @is_logged(machine, call.session)
+    }
+  }
+}
+
+spec fn Board.has_logged_only_ended_calls(self, before: Board) -> Bool {
+  every machine: Name {
+    @logged_drops.get(machine) == before.logged_drops.get(machine)
+      or (before.calls.has(machine) and not @calls.has(machine))
   }
 }
 
@@ -67,6 +85,12 @@ fn Board.unseat_withdrawn(edit self, edit tx: Tx, next: Roster) {
       )
     }
 
+    invariant every other: Name {
+      if (old @seats).get(other) is some(seat) and seat.outcome is some(:no_worker) {
+        @seats.has(other) or @is_logged(other, seat.session)
+      }
+    }
+
     @log_if_untold(edit tx, machine)
     @seats.remove(machine)
     wake(edit tx, machine)
@@ -79,6 +103,7 @@ fn Board.withdraw_calls(edit self, edit tx: Tx, next: Roster) {
   }
 
   claim @has_only_moved_calls(old self) and @keeps_calls(old self, next)
+  claim @has_logged_ended_calls(old self) and @has_logged_only_ended_calls(old self)
   claim every machine: Name { identical(@seats.get(machine), (old @seats).get(machine)) }
   claim every machine: Name {
     if @calls.get(machine) is some(call) {
@@ -101,6 +126,8 @@ fn Board.withdraw_calls(edit self, edit tx: Tx, next: Roster) {
       }
     }
 
+    invariant @has_logged_ended_calls(old self) and @has_logged_only_ended_calls(old self)
+
     @withdraw_call(edit tx, machine)
   }
 }
@@ -108,6 +135,7 @@ fn Board.withdraw_calls(edit self, edit tx: Tx, next: Roster) {
 // A message that a worker holds stays on the board, so that a failure still counts against it.
 fn Board.withdraw_call(edit self, edit tx: Tx, machine: Name) {
   claim @has_only_moved_calls(old self) and @calls.get(machine)?.is_withdrawn != false
+  claim @has_logged_ended_calls(old self) and @has_logged_only_ended_calls(old self)
   claim every other: Name {
     other == machine or identical(@calls.get(other), (old @calls).get(other))
   }
