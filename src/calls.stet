@@ -145,6 +145,14 @@ pub fn Board.log_drop(edit self, edit tx: Tx, session: Session) {
 
 // Call this before a machine's seat goes, since an outcome that it hasn't taken goes with it.
 fn Board.log_if_untold(edit self, edit tx: Tx, machine: Name) {
+  claim if @seats.get(machine) is some(seat) and seat.outcome is some(:no_worker) {
+    @is_logged(machine, seat.session)
+  }
+
+  claim every other: Name {
+    other == machine or @logged_drops.get(other) == (old @logged_drops).get(other)
+  }
+
   if @untold_sender(machine) is some(sender) { @log_drop(edit tx, sender) }
 }
 

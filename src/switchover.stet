@@ -126,8 +126,6 @@ fn Board.withdraw_calls(edit self, edit tx: Tx, next: Roster) {
       }
     }
 
-    invariant @has_logged_ended_calls(old self) and @has_logged_only_ended_calls(old self)
-
     @withdraw_call(edit tx, machine)
   }
 }
