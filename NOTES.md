@@ -1,7 +1,7 @@
 # Notes
 
 ## Open questions
-- **How long should a suspect wait for a worker that hasn't failed under it, while the one that has is idle?** It waits half of `--patience`. Rule 15 says that it has to go back in the end, but a culprit is only caught at a second worker. So if all of a culprit's other workers stay frozen or busy for that long, it crashes the same one again, and stays a suspect until one of them takes its message.
+None.
 
 ## Rules that must always hold
 1. A job goes only to a worker that's in its machine's handful when it's handed out, even on a retry. While the machine is in quarantine it goes only to the test worker, which gets nobody else's.
@@ -40,7 +40,7 @@
 - `EXPOSED` still counts the handful of a machine that's in quarantine, since it may be released.
 - A worker that's down stays in its handfuls. If a whole handful is down, the machine's messages fail, however idle the other workers are.
 - A message gets in line for the least busy worker that it may use. While it's kept waiting, it joins another one's line every 100 ms, and goes to the first that has room. Waiting costs it no try, and a job that a worker holds stays there.
-- A suspect that's in line for a worker that hasn't failed under it waits half of `--patience` before it also tries the one that has.
+- A suspect that's in line for a worker that hasn't failed under it waits half of `--patience` before it also tries the one that has. So a culprit whose other workers all stay frozen or busy that long can crash the same one again, and stays a suspect until one of them takes its message.
 - A message fails with `no-worker` only once none of the workers that it may use has had room for a job for the whole of `--patience`. One that has owed the same answer all that time counts as having none.
 - A message is tried at most as many times as the handful has workers, and once on the test worker.
 - A machine has one message with the workers at a time. The test worker has one job at a time, and its failures are evidence against nobody.
