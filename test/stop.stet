@@ -28,7 +28,7 @@ fn check_log() {
 fn check_drops(port: net.Port, is_withdrawn: Bool) {
   write_roster(machine_count, worker_count)
   relay = start_relay(port, options, log: :file("log", :truncate))
-  for i in 0..machine_count { send_and_hang_up(port, "m{i}") }
+  _ = tasks.map_index(machine_count, max_tasks: 50, i => send_and_hang_up(port, "m{i}"))
   _ = tasks.sleep(2s)
   if is_withdrawn {
     write_roster(0, worker_count)
