@@ -73,8 +73,6 @@ fn Echo.work(self) {
   }
 }
 
-pub fn machines_up_to(count: Size) -> List<Text> { List.filled_by(count, i => "m{i + 1}") }
-
 // Has a machine dial in and send one message, and returns the answer.
 pub fn answer_to(machine: Str, message: Str) -> Text {
   socket = dial_socket(machine)

@@ -6,13 +6,11 @@ import server/scenarios {
   checkpoint, close, kill, power_loss, remove_file, run_command, send_sigterm, set_disk_fault,
   start, stored_rows, wait, write_bytes, write_bytes_until, write_file,
 }
-import ./crowd {
-  answer_to, Echo, echoes, expect_replies, machines_up_to, no_deliveries, Reached, with_workers,
-}
+import ./crowd { answer_to, Echo, echoes, expect_replies, no_deliveries, Reached, with_workers }
 import ./scene {
-  ask, crash_one_of, status_of, dial, dial_all, dial_as, dial_for_jobs, field, handful_of, hear,
-  jobs_after, jobs_at, only_job_at, roster_of, say, tell, workers_up_to, token_of, SeenJob,
-  dial_socket, read_bytes, stand_by, failed_workers,
+  ask, crash_one_of, dial, dial_all, dial_as, dial_for_jobs, dial_socket, failed_workers, field,
+  handful_of, hear, jobs_after, jobs_at, machines_up_to, numbered, only_job_at, read_bytes,
+  roster_of, say, SeenJob, stand_by, status_of, tell, token_of, workers_up_to, write_roster,
 }
 
 with scenarios, Reached = no_deliveries()
@@ -32,7 +30,7 @@ fn with_options(options: Str, machines: Size, workers: Size, scene: fn()) {
   scenarios.run(
     main,
     settings: arguments + options.words().list(),
-    files: [("roster", roster_of(machines, workers))],
+    files: [("roster", roster_of(numbered(machines, workers)))],
     scene,
   )
 }
@@ -66,7 +64,7 @@ test "the relay doesn't start with a bad roster" {
     ("x 3 {token_of("x")}", "exactly one test worker"),
   )
   scenarios.run(main, autostart: false, () => {
-    write_file("roster", "{roster_of(1, 3)}{extra_line}\n")
+    write_file("roster", "{roster_of(numbered(1, 3))}{extra_line}\n")
     run = run_command(arguments.join(" "))
     expect run.exit_code == 2
     expect run.stderr.contains(reason)
@@ -89,7 +87,7 @@ test "a name's second token is accepted only with the same role as its first" (
 ) {
   scenarios.run(main, autostart: false, () => {
     line = "{listed.name}\t{role} {token_of("x")}\n"
-    others = "# role 0 comment\n#retired 0 {token_of("y")}\n{roster_of(1, 3)}"
+    others = "# role 0 comment\n#retired 0 {token_of("y")}\n{roster_of(numbered(1, 3))}"
     write_file("roster", if is_first { line + others } else { others + line })
     if role == listed.role {
       start(arguments.map(argument => Text(argument)))
@@ -106,7 +104,7 @@ test "the relay doesn't start with limits that it can't keep" {
     ("--handful 1 --overlap 0", "at least 2"),
     ("--overlap 3", "--overlap has to be less than --handful"),
   )
-  scenarios.run(main, autostart: false, files: [("roster", roster_of(1, 3))], () => {
+  scenarios.run(main, autostart: false, files: [("roster", roster_of(numbered(1, 3)))], () => {
     run = run_command("{arguments.join(" ")} {option}")
     expect run.exit_code == 2
     expect run.stderr.contains(reason)
@@ -1497,7 +1495,7 @@ test "handfuls outlast a power failure, though the roster has grown" {
   with_relay(5, 7, () => {
     dial("olga")
     before = ask("MACHINES")
-    write_file("roster", roster_of(9, 20))
+    write_roster(numbered(9, 20))
     power_loss()
     restart()
     expect ask("MACHINES").size == 9
@@ -1518,7 +1516,10 @@ test "a restart with the same roster changes no handful, and needs no room on th
 test "a worker that becomes the test worker leaves every handful, and the others stay" {
   with_relay(1, 3, () => {
     dial("olga")
-    write_file("roster", roster_of(1, 3).replace("lab 3", "lab 2").replace("w1 2", "w1 3"))
+    write_file(
+      "roster",
+      roster_of(numbered(1, 3)).replace("lab 3", "lab 2").replace("w1 2", "w1 3"),
+    )
     restart()
     expect handful_of("m1") == ["lab", "w2", "w3"]
   })
@@ -1528,12 +1529,12 @@ test "a machine that leaves the roster loses its handful, but not its quarantine
   with_relay(1, 3, () => {
     quarantine_m1()
     before = ask("QUARANTINED")
-    write_file("roster", roster_of(0, 3))
+    write_roster(numbered(0, 3))
     restart()
     expect ask("MACHINES").is_empty() and stored_rows("handfuls").is_empty()
     expect ask("QUARANTINED") == before
 
-    write_file("roster", roster_of(1, 3))
+    write_roster(numbered(1, 3))
     restart(arguments.map(argument => Text(argument)) + ["--redeal"])
     expect status_of("m1") == "quarantined"
   })
@@ -1543,7 +1544,7 @@ test "whatever fails while the roster grows, the earlier handfuls and quarantine
   with_relay(3, 3, () => {
     quarantine_m1()
     before = ask("MACHINES")
-    write_file("roster", roster_of(6, 9))
+    write_roster(numbered(6, 9))
     simulate(() => start([]))
     power_loss()
     restart()
@@ -1554,7 +1555,7 @@ test "whatever fails while the roster grows, the earlier handfuls and quarantine
 test "a warning stays when workers are added, until the handfuls are dealt again" {
   with_relay(3, 3, () => {
     dial("olga")
-    write_file("roster", roster_of(3, 9))
+    write_roster(numbered(3, 9))
     restart()
     expect ask("WARNINGS").size == 3
 
@@ -1566,13 +1567,13 @@ test "a warning stays when workers are added, until the handfuls are dealt again
 test "dealing again leaves alone the machines that have no warning" {
   with_relay(7, 8, () => {
     dial("olga")
-    write_file("roster", roster_of(10, 8))
+    write_roster(numbered(10, 8))
     restart()
     warned = ask("WARNINGS").map(line => Text(line.cut(' ').0))
     unwarned = ask("MACHINES").filter(line => not warned.has(line.cut(' ').0))
     expect not warned.is_empty() and not unwarned.is_empty()
 
-    write_file("roster", roster_of(10, 20))
+    write_roster(numbered(10, 20))
     restart(arguments.map(argument => Text(argument)) + ["--redeal"])
     expect Set.of(ask("MACHINES")).has_all(Set.of(unwarned))
   })
@@ -1602,7 +1603,7 @@ test "releasing all includes a machine that has left the roster, and outlasts a 
   with_relay(2, 3, () => {
     dial("olga")
     for machine in ["m2", "m1"] { quarantine(machine) }
-    write_file("roster", roster_of(1, 3))
+    write_roster(numbered(1, 3))
     restart()
     expect say("olga", "RELEASE-ALL m1") == "ERR bad-command"
     expect say("olga", "RELEASE-ALL") == "OK 2\nm1\nm2"
@@ -1681,19 +1682,12 @@ test "whatever fails, releasing all is kept for every machine or for none, and f
 
 // ## Reloads
 
-// Lists lab, olga and these names. Those that begin with w are workers, and the rest are machines.
-fn roster_with(names: Str) -> Text {
-  lines = names.words()
-    .map(name => "{name} {if name.starts_with("w") { 2 } else { 1 }} {token_of(name)}\n")
-  roster_of(0, 0) + lines.join("")
-}
-
 // Starts a relay with handfuls of two, and connects olga.
 fn with_pairs(names: Str, timeout: Str = "1h", scene: fn()) {
   scenarios.run(
     main,
     settings: arguments + ["--handful", "2", "--overlap", "1", "--timeout", timeout],
-    files: [("roster", roster_with(names))],
+    files: [("roster", roster_of(names))],
     () => {
       dial("olga")
       scene()
@@ -1702,7 +1696,7 @@ fn with_pairs(names: Str, timeout: Str = "1h", scene: fn()) {
 }
 
 fn reload_with(names: Str) -> List<Text> {
-  write_file("roster", roster_with(names))
+  write_roster(names)
   ask("RELOAD")
 }
 
@@ -1715,7 +1709,7 @@ test "a reload lets new callers in, and leaves the others as they were" {
   with_pairs("atm1 w1 w2", () => {
     dial("atm1")
     expect say("olga", "RELOAD") == "OK 0"
-    write_file("roster", roster_with("atm1 atm2 w1 w2 w3"))
+    write_roster("atm1 atm2 w1 w2 w3")
     for name in ["atm2", "w3"] { expect_denied(token_of(name)) }
 
     changes = ask("RELOAD")
@@ -1751,7 +1745,7 @@ test "a worker that's replaced finishes its job and leaves, and the new handful 
     expect ask("WORKERS") == others
     expect_denied(token_of("w1"))
 
-    write_file("roster", roster_with("atm1 w1 w2 w3"))  // A gap could now be filled with w1.
+    write_roster("atm1 w1 w2 w3")  // A gap could now be filled with w1.
     kill()
     restart()
     expect handful_of("atm1") == ["w2", "w3"]
@@ -1774,11 +1768,11 @@ test "a waiting message goes to the new handful" {
 test "a reload that's refused changes nothing, and its reason is logged" {
   with_pairs("atm1 w1 w2", () => {
     before = (ask("MACHINES"), ask("WORKERS"))
-    grown = roster_with("atm1 atm2 w1 w2")
-    with_w3 = roster_with("atm1 atm2 w1 w2 w3")
+    grown = roster_of("atm1 atm2 w1 w2")
+    with_w3 = roster_of("atm1 atm2 w1 w2 w3")
     for (text, refusal, reason) in [
       (some("{grown}olga 0 {token_of("x")}\n"), "bad-roster", `"olga" needs a role from 1 to 4`),
-      (some(roster_with("atm1 atm2 w1")), "bad-roster", "there are 1 workers"),
+      (some(roster_of("atm1 atm2 w1")), "bad-roster", "there are 1 workers"),
       (some(grown.replace("w2 2", "w2 1")), "bad-roster", "there are 1 workers"),
       (none, "bad-roster", "can't be read"),
       (some(with_w3.replace("w2 2", "w2 1")), "needs-restart", `"w2" has changed its role`),
@@ -1806,7 +1800,7 @@ test "a reload that's refused changes nothing, and its reason is logged" {
 
 test "a reload that changes no handful works on a full disk" {
   with_pairs("atm1 w1 w2", () => {
-    write_file("roster", roster_with("atm1 w1 w2 w3").replace(token_of("atm1"), token_of("new")))
+    write_file("roster", roster_of("atm1 w1 w2 w3").replace(token_of("atm1"), token_of("new")))
     set_disk_fault(:full, optional: true)
     expect ask("RELOAD") == ["w3 added"]
     expect_denied(token_of("atm1"))
@@ -1859,11 +1853,11 @@ test "reloads that overlap run in turn, and traffic keeps to the old handfuls un
   with_pairs("atm1 w1 w2", () => {
     dial_as("otto", "olga")
     dial_all(["w1", "atm1"])
-    write_file("roster", roster_with("atm1 w2 w3"))
+    write_roster("atm1 w2 w3")
     set_disk_fault(:slow(5s))
     tell("olga", "RELOAD")
     tell("otto", "RELOAD")
-    write_file("roster", roster_with("atm1 w2 w3 w4"))
+    write_roster("atm1 w2 w3 w4")
 
     expect_denied(token_of("w3"))
     tell("atm1", "status")
@@ -1881,7 +1875,7 @@ test "while operators reload and machines talk at once, each change and each rep
   with_pairs("atm1 atm2 w1 w2", () => {
     dial_as("otto", "olga")
     dial_all(["w2", "atm1", "atm2"])
-    write_file("roster", roster_with("atm1 atm2 w2 w3"))
+    write_roster("atm1 atm2 w2 w3")
     (replies, _) = simulate(
       only: [],
       () => tasks.all(
@@ -1916,13 +1910,13 @@ test "whatever fails, a reload's handfuls are all kept or none are, as its answe
 
 test "handfuls that couldn't be saved don't turn up after a restart" {
   with_pairs("atm1 w1 w2", () => {
-    write_file("roster", roster_with("atm1 w3 w4"))
+    write_roster("atm1 w3 w4")
     set_disk_fault(each(scenarios.DiskFault.full, :error))
     expect write_bytes("olga", "RELOAD\n", 10s).bytes() == "ERR cannot-save\n"
     set_disk_fault(:ok)
     expect handful_of("atm1") == ["w1", "w2"]
 
-    write_file("roster", roster_with("atm1 w1 w2 w3 w4"))
+    write_roster("atm1 w1 w2 w3 w4")
     match each("kill", "power", "stop") {
       "kill" => kill()
       "power" => power_loss()
@@ -1937,7 +1931,7 @@ test "handfuls that couldn't be saved don't turn up after a restart" {
 test "a shutdown in the middle of reloads is a clean one" {
   with_pairs("atm1 w1 w2", () => {
     dial_as("otto", "olga")
-    write_file("roster", roster_with("atm1 w2 w3"))
+    write_roster("atm1 w2 w3")
     set_disk_fault(:slow(3s))
     for operator in ["olga", "otto"] { tell(operator, "RELOAD") }
     since = checkpoint()
@@ -1951,7 +1945,7 @@ test "a shutdown in the middle of reloads is a clean one" {
 
 // Writes a roster in which this name has a new token, and the others have their usual ones.
 fn change_token(name: Str, names: Str) {
-  write_file("roster", roster_with(names).replace(token_of(name), token_of("new")))
+  write_file("roster", roster_of(names).replace(token_of(name), token_of("new")))
 }
 
 // Sends a line if there is one, and expects these last words and the end of the connection.
@@ -1962,7 +1956,7 @@ fn expect_last_words(connection: Str, sent: Str, expected: Str) {
 
 test "a connection ends when its own token is withdrawn, and the operator who asked is answered first" {
   with_pairs("atm1 w1 w2", () => {
-    write_file("roster", "{roster_with("atm1 w1 w2")}atm1 1 {token_of("spare")}\n")
+    write_file("roster", "{roster_of("atm1 w1 w2")}atm1 1 {token_of("spare")}\n")
     restart()
     dial_all(["w1", "atm1"])
     expect reload_with("atm1 w1 w2").is_empty()
@@ -1971,7 +1965,7 @@ test "a connection ends when its own token is withdrawn, and the operator who as
     only_job_at(["w1"]).finish("noted")
     expect hear("atm1") == "REPLY noted"
 
-    text = roster_with("atm1 w1 w2").replace(token_of("atm1"), token_of("new"))
+    text = roster_of("atm1 w1 w2").replace(token_of("atm1"), token_of("new"))
     write_file("roster", text.replace(token_of("olga"), token_of("otto")))
     expect_last_words("olga", "RELOAD\nMACHINES\n", "OK 0\nERR denied\n")
     expect_last_words("atm1", "", "ERR denied\n")
@@ -1986,7 +1980,7 @@ test "a connection ends when its own token is withdrawn, and the operator who as
 test "a token that goes to another name is withdrawn" {
   with_pairs("atm1 w1 w2", () => {
     dial("atm1")
-    write_file("roster", roster_with("atm1 w1 w2").replace("atm1 1", "atm2 1"))
+    write_file("roster", roster_of("atm1 w1 w2").replace("atm1 1", "atm2 1"))
     expect ask("RELOAD") == ["atm1 removed", "atm2 added handful=w1,w2"]
     expect_last_words("atm1", "", "ERR denied\n")
     expect say("again", "HELLO {token_of("atm1")}") == "OK machine atm2"
@@ -2015,7 +2009,7 @@ test "a withdrawn machine's message is handed out no more, and its reply is drop
 
 test "a message goes by the token that it was sent with, though its machine has dialed in with another" {
   with_pairs("atm1 w1 w2", () => {
-    write_file("roster", "{roster_with("atm1 w1 w2")}atm1 1 {token_of("new")}\n")
+    write_file("roster", "{roster_of("atm1 w1 w2")}atm1 1 {token_of("new")}\n")
     expect ask("RELOAD").is_empty()
     dial("atm1")
     tell("atm1", "first")
@@ -2023,7 +2017,7 @@ test "a message goes by the token that it was sent with, though its machine has 
     tell("again", "second")
 
     is_sender_withdrawn = each(true, false)
-    write_file("roster", roster_with("atm1 w1 w2"))
+    write_roster("atm1 w1 w2")
     if is_sender_withdrawn { change_token("atm1", "atm1 w1 w2") }
     expect ask("RELOAD").is_empty()
     expect dial_for_jobs("w1")[0].message == if is_sender_withdrawn { "second" } else { "first" }
@@ -2039,19 +2033,19 @@ test "a withdrawn machine is disconnected within a second, whatever it was doing
     dial("w1")
     socket = dial_socket("atm1")
     make_noise(socket, noises, is_answered)
-    write_file("roster", roster_with("w1 w2"))
+    write_roster("w1 w2")
     expect_reload_disconnects(socket)
   })
 }
 
 test "a withdrawn operator is disconnected within a second, though it isn't reading" {
   with_pairs("atm1 w1 w2", () => {
-    write_file("roster", "{roster_with("atm1 w1 w2")}otto 4 {token_of("otto")}\n")
+    write_file("roster", "{roster_of("atm1 w1 w2")}otto 4 {token_of("otto")}\n")
     expect ask("RELOAD") == ["otto added"]
     socket = dial_socket("otto")
     socket.add("WORKERS\n".repeat(each(0, 1, 2_000)))
     wait(1s)
-    write_file("roster", roster_with("atm1 w1 w2"))
+    write_roster("atm1 w1 w2")
     expect_reload_disconnects(socket)
   })
 }
@@ -2066,10 +2060,10 @@ fn expect_reload_disconnects(socket: net.Conn) {
 test "a withdrawn operator isn't kept waiting for a release to be saved" {
   with_relay(1, 3, () => {
     quarantine_m1()
-    write_file("roster", "{roster_of(1, 3)}otto 4 {token_of("otto")}\n")
+    write_file("roster", "{roster_of(numbered(1, 3))}otto 4 {token_of("otto")}\n")
     expect ask("RELOAD") == ["otto added"]
     dial("otto")
-    write_file("roster", roster_of(1, 3))
+    write_roster(numbered(1, 3))
     set_disk_fault(:slow(1m))
     tell("otto", "RELEASE m1")
     expect ask("RELOAD") == ["otto removed"]
@@ -2080,10 +2074,10 @@ test "a withdrawn operator isn't kept waiting for a release to be saved" {
 
 test "a reload that's waiting its turn is dropped if an earlier one withdraws its operator" {
   with_pairs("atm1 atm2 w1 w2", () => {
-    write_file("roster", "{roster_with("atm1 atm2 w1 w2")}otto 4 {token_of("otto")}\n")
+    write_file("roster", "{roster_of("atm1 atm2 w1 w2")}otto 4 {token_of("otto")}\n")
     expect ask("RELOAD") == ["otto added"]
     dial("otto")
-    write_file("roster", roster_with("atm1 atm2 atm3 w1 w2 w3 w4"))
+    write_roster("atm1 atm2 atm3 w1 w2 w3 w4")
     set_disk_fault(:slow(2s))
     tell("olga", "RELOAD")
     tell("otto", "RELOAD redeal")
@@ -2135,15 +2129,10 @@ test "an idle worker or test worker whose token is withdrawn is told BYE" {
 
 // Starts a relay with the default options, and connects olga.
 fn with_atm1(scene: fn()) {
-  scenarios.run(
-    main,
-    settings: arguments,
-    files: [("roster", roster_with("atm1 w1 w2 w3"))],
-    () => {
-      dial("olga")
-      scene()
-    },
-  )
+  scenarios.run(main, settings: arguments, files: [("roster", roster_of("atm1 w1 w2 w3"))], () => {
+    dial("olga")
+    scene()
+  })
 }
 
 // Has w1 dial in, and returns the job that a message of atm1's gives it.
@@ -2511,7 +2500,7 @@ fn with_trial(options: Str = "--release-after 3", timeout: Str = "1h", scene: fn
   scenarios.run(
     main,
     settings: arguments + "--handful 2 --timeout {timeout} {options}".words().list(),
-    files: [("roster", roster_with("atm1 w1 w2"))],
+    files: [("roster", roster_of("atm1 w1 w2"))],
     () => {
       dial_all(pair_and_lab + ["olga", "atm1"])
       crash_the_pair()
@@ -2581,7 +2570,7 @@ test "without --release-after, no number of test answers releases a machine" {
 }
 
 test "--release-after takes only a whole number from 1 up" {
-  scenarios.run(main, autostart: false, files: [("roster", roster_of(1, 3))], () => {
+  scenarios.run(main, autostart: false, files: [("roster", roster_of(numbered(1, 3)))], () => {
     value = each("0", "-1", "soon", "1.5", "")
     run = run_command("{arguments.join(" ")} --release-after {value}")
     expect run.exit_code == 2 and run.stderr.contains("--release-after")

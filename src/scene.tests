@@ -3,20 +3,33 @@
 import net
 import sha256
 import server/config
-import server/scenarios { close, write_bytes }
+import server/scenarios { close, write_bytes, write_file }
 import ./lineup { Lineup }
 import ./plan { Limits }
 import ./roster { Caller, Name, Role, Roster }
 
 pub fn token_of(name: Str) -> Text { "{name}-0123456789abcdef" }
 
-// Lists the machines m1, m2 and so on, the workers w1, w2 and so on, the test worker lab and the
-// operator olga.
-pub fn roster_of(machines: Size, workers: Size) -> Text {
+// Lists the test worker lab, the operator olga and these names. Those that begin with w are
+// workers, and the rest are machines.
+pub fn roster_of(names: Str) -> Text {
   var text = "lab 3 {token_of("lab")}\nolga 4 {token_of("olga")}\n"
-  for i in 1..=machines { text.add("m{i} 1 {token_of("m{i}")}\n") }
-  for i in 1..=workers { text.add("w{i} 2 {token_of("w{i}")}\n") }
+  for name in names.words() {
+    text.add("{name} {if name.starts_with("w") { 2 } else { 1 }} {token_of(name)}\n")
+  }
+
   text
+}
+
+pub fn write_roster(names: Str) { write_file("roster", roster_of(names)) }
+
+pub fn machines_up_to(count: Size) -> List<Text> { List.filled_by(count, i => "m{i + 1}") }
+
+pub fn workers_up_to(count: Size) -> List<Text> { List.filled_by(count, i => "w{i + 1}") }
+
+// Returns the names m1, m2 and so on, and then w1, w2 and so on.
+pub fn numbered(machines: Size, workers: Size) -> Text {
+  (machines_up_to(machines) + workers_up_to(workers)).join(" ")
 }
 
 // Deals for a test that makes its own board, and so signs nobody in.
@@ -118,8 +131,6 @@ pub fn only_job_at(workers: [Text]) -> SeenJob {
 pub fn tell(connection: Str, line: Str) { expect exchange(connection, "{line}\n") == "" }
 
 pub fn SeenJob.finish(self, reply: Str) { tell(@worker, "DONE {@id} {reply}") }
-
-pub fn workers_up_to(count: Size) -> List<Text> { List.filled_by(count, i => "w{i + 1}") }
 
 pub fn status_of(machine: Str) -> Text { field(ask("MACHINE {machine}")[0], "status") }
 

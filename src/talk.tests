@@ -7,8 +7,8 @@ import ./plan { Limits }
 import ./reload
 import ./saved
 import ./scene {
-  ask, dial, dial_all, dial_as, dial_for_jobs, hear, only_job_at, roster_of, say, status_of, tell,
-  token_of,
+  ask, dial, dial_all, dial_as, dial_for_jobs, hear, numbered, only_job_at, roster_of, say,
+  status_of, tell, token_of, write_roster,
 }
 
 with scenarios
@@ -61,7 +61,7 @@ type Event =
   | staff_leaves(Staff)
 
 test "a worker or an operator gets a slot, however many machines want one" (events: List<Event>) {
-  scenarios.run(small_relay, files: [("roster", roster_of(slot_count, 2))], () => {
+  scenarios.run(small_relay, files: [("roster", roster_of(numbered(slot_count, 2)))], () => {
     var machines_in = Set<Int>(), staff_in = Set<Staff>()
     for event in events.first_items(12) {
       match event {
@@ -81,7 +81,7 @@ test "a worker or an operator gets a slot, however many machines want one" (even
 }
 
 test "machines that sign in at once don't take a kept slot, and one that's in can dial again" {
-  scenarios.run(small_relay, files: [("roster", roster_of(slot_count, 2))], () => {
+  scenarios.run(small_relay, files: [("roster", roster_of(numbered(slot_count, 2)))], () => {
     admitted = tasks.map_index(slot_count, i => knock("m{i + 1}"))
     expect admitted.count(is_in => is_in) == 4
 
@@ -91,28 +91,28 @@ test "machines that sign in at once don't take a kept slot, and one that's in ca
 }
 
 test "machines get half of the slots, however many workers the roster lists" {
-  scenarios.run(small_relay, files: [("roster", roster_of(slot_count, 20))], () => {
+  scenarios.run(small_relay, files: [("roster", roster_of(numbered(slot_count, 20)))], () => {
     for i in 1..=slot_count { expect knock("m{i}") == (i <= 4) }
   })
 }
 
 test "the kept slots follow a reload, but nobody is disconnected to make room" {
-  scenarios.run(roomier_relay, files: [("roster", roster_of(12, 2))], () => {
+  scenarios.run(roomier_relay, files: [("roster", roster_of(numbered(12, 2)))], () => {
     dial("olga")
     for i in 1..=7 { expect knock("m{i}") }
-    write_file("roster", roster_of(12, 4))
+    write_roster(numbered(12, 4))
     expect ask("RELOAD") == ["w3 added", "w4 added"]
     expect not knock("m8")
     for i in 1..=7 { expect say("m{i}", "a\rb") == "FAILED carriage-return" }
 
-    write_file("roster", roster_of(12, 2))
+    write_roster(numbered(12, 2))
     expect ask("RELOAD") == ["w3 removed", "w4 removed"]
     expect knock("m8") and not knock("m9")
   })
 }
 
 test "a worker that a full relay evicts partway through a line hasn't failed" {
-  scenarios.run(small_relay, files: [("roster", roster_of(1, 2))], () => {
+  scenarios.run(small_relay, files: [("roster", roster_of(numbered(1, 2)))], () => {
     dial_all(["w1", "olga", "m1"])
     tell("m1", "status")
     job = only_job_at(["w1"])

@@ -4,7 +4,9 @@ import server/scenarios { close, write_bytes }
 import ./board { Board, Timeouts }
 import ./plan { Limits }
 import ./roster { Withdrawn }
-import ./scene { caller_with, hear, lineup_of, roster_of, say, tell, token_of }
+import ./scene {
+  caller_with, hear, lineup_of, numbered, roster_of, say, tell, token_of, write_roster,
+}
 import ./talk
 
 with scenarios
@@ -12,7 +14,7 @@ with scenarios
 // A scene's process has no memory limit, so this relay gives a small one to each connection. A
 // caller's first line is its name, and an operator is told how many failures are held against m1.
 fn cramped_relay() -> u8 {
-  first = lineup_of(roster_of(1, 2), Limits { handful_size: 2, overlap_limit: 1 })
+  first = lineup_of(roster_of(numbered(1, 2)), Limits { handful_size: 2, overlap_limit: 1 })
   options = listener.Options { ..talk.options, limits: tasks.Limits { memory: 100_000 } }
   with Live = Board(first, Timeouts { answer: 1h, patience: 1h }, Map()).share() {
     _ = listener.serve(
