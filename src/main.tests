@@ -15,30 +15,41 @@ import ./scene {
 
 with scenarios, Reached = no_deliveries()
 
-const arguments: List<Str> = ["--listen", "127.0.0.1:8090", "--roster", "roster"]
+const arguments = "--listen 127.0.0.1:8090 --roster roster"
 
-// The timeout is long, so that the scene's workers needn't answer pings.
-fn with_relay(machines: Size, workers: Size, scene: fn()) {
-  with_timeout("1h", machines, workers, scene)
+// Options for a scene. With a long timeout, its workers needn't answer pings.
+const long_timeout = "--timeout 1h"
+const pairs = "--handful 2 --timeout 1h"
+const defaults = ""
+
+fn arguments_with(options: Str) -> List<Text> {
+  "{arguments} {options}".words().map(word => Text(word))
 }
 
-fn with_timeout(timeout: Str, machines: Size, workers: Size, scene: fn()) {
-  with_options("--timeout {timeout}", machines, workers, scene)
-}
-
-fn with_options(options: Str, machines: Size, workers: Size, scene: fn()) {
+// Starts a relay whose roster has these names, and connects olga.
+fn with_relay(names: Str, options: Str = long_timeout, scene: fn()) {
   scenarios.run(
     main,
-    settings: arguments + options.words().list(),
-    files: [("roster", roster_of(numbered(machines, workers)))],
-    scene,
+    settings: "{arguments} {options}".words().list(),
+    files: [("roster", roster_of(names))],
+    () => {
+      dial("olga")
+      scene()
+    },
   )
+}
+
+// Starts the relay again, and reconnects olga. It keeps its options unless it's given new ones.
+fn restart(options: Str? = none) {
+  close("olga")
+  start(if options is some(given) { arguments_with(given) } else { [] })
+  dial("olga")
 }
 
 // ## Signing in
 
 test "a token decides its caller's name and role" {
-  with_relay(1, 3, () => {
+  with_relay(numbered(1, 3), () => {
     expect say("a", "HELLO {token_of("m1")}") == "OK machine m1"
     expect say("b", "HELLO {token_of("w2")}") == "OK worker w2"
     expect say("c", "HELLO {token_of("lab")}") == "OK test-worker lab"
@@ -47,7 +58,7 @@ test "a token decides its caller's name and role" {
 }
 
 test "a stranger is turned away, and what it sends next isn't read" {
-  with_relay(1, 3, () => {
+  with_relay(numbered(1, 3), () => {
     (first_line, answer) = each(("HELLO guess", "ERR denied\n"), ("WORKERS", "ERR bad-command\n"))
     reply = write_bytes("stranger", "{first_line}\nHELLO {token_of("olga")}\n", 1s)
     expect reply.bytes() == answer
@@ -65,7 +76,7 @@ test "the relay doesn't start with a bad roster" {
   )
   scenarios.run(main, autostart: false, () => {
     write_file("roster", "{roster_of(numbered(1, 3))}{extra_line}\n")
-    run = run_command(arguments.join(" "))
+    run = run_command(arguments)
     expect run.exit_code == 2
     expect run.stderr.contains(reason)
   })
@@ -90,10 +101,10 @@ test "a name's second token is accepted only with the same role as its first" (
     others = "# role 0 comment\n#retired 0 {token_of("y")}\n{roster_of(numbered(1, 3))}"
     write_file("roster", if is_first { line + others } else { others + line })
     if role == listed.role {
-      start(arguments.map(argument => Text(argument)))
+      start(arguments_with(defaults))
       expect say("x", "HELLO {token_of("x")}").ends_with(" {listed.name}")
     } else {
-      expect run_command(arguments.join(" ")).exit_code == 2
+      expect run_command(arguments).exit_code == 2
     }
   })
 }
@@ -105,7 +116,7 @@ test "the relay doesn't start with limits that it can't keep" {
     ("--overlap 3", "--overlap has to be less than --handful"),
   )
   scenarios.run(main, autostart: false, files: [("roster", roster_of(numbered(1, 3)))], () => {
-    run = run_command("{arguments.join(" ")} {option}")
+    run = run_command("{arguments} {option}")
     expect run.exit_code == 2
     expect run.stderr.contains(reason)
   })
@@ -114,8 +125,7 @@ test "the relay doesn't start with limits that it can't keep" {
 // ## Handfuls
 
 test "an operator sees everyone who is exposed to a machine, with the most exposed first" {
-  with_relay(12, 7, () => {
-    dial("olga")
+  with_relay(numbered(12, 7), () => {
     expect ask("MACHINES").size == 12
     handful = handful_of("m1")
     listed = ask("EXPOSED m1")
@@ -134,25 +144,20 @@ test "an operator sees everyone who is exposed to a machine, with the most expos
 }
 
 test "handfuls that fit raise no warning" {
-  with_relay(12, 12, () => {
-    dial("olga")
-    expect ask("WARNINGS").is_empty()
-  })
+  with_relay(numbered(12, 12), () => { expect ask("WARNINGS").is_empty() })
 }
 
 test "an overlap beyond the limit is logged at every start, and listed" {
-  with_relay(2, 3, () => {
+  with_relay(numbered(2, 3), () => {
     since = checkpoint()
-    start([])
+    restart()
     expect since.was_logged("warning: the handful of m1 overlaps that of m2 beyond the limit")
-    dial("olga")
     expect ask("WARNINGS") == ["m1 overlaps=m2 shares=w1,w2,w3", "m2 overlaps=m1 shares=w1,w2,w3"]
   })
 }
 
 test "an operator's mistake is refused, and the connection stays open" {
-  with_relay(1, 3, () => {
-    dial("olga")
+  with_relay(numbered(1, 3), () => {
     for command in ["", "EXPOSED", "WARNINGS now", "DANCE"] {
       expect say("olga", command) == "ERR bad-command"
     }
@@ -168,9 +173,9 @@ test "an operator's mistake is refused, and the connection stays open" {
 // ## Relaying
 
 test "a message reaches one worker in its machine's handful, and the reply comes back" {
-  with_relay(2, 6, () => {
+  with_relay(numbered(2, 6), () => {
     everyone = workers_up_to(6) + ["lab"]
-    dial_all(everyone + ["olga", "m1", "m2"])
+    dial_all(everyone + ["m1", "m2"])
     for machine in ["m1", "m2"] {
       tell(machine, "cash-low")
       job = only_job_at(everyone)
@@ -183,7 +188,7 @@ test "a message reaches one worker in its machine's handful, and the reply comes
 }
 
 test "machines that talk at once each get their own reply, though a worker crashes meanwhile" {
-  with_relay(3, 3, () => {
+  with_relay(numbered(3, 3), () => {
     machines: List<Text> = ["m1", "m2", "m3"]
     dial_all(machines + ["w1", "w2"])
     simulate(only: [], () => {
@@ -199,7 +204,7 @@ test "machines that talk at once each get their own reply, though a worker crash
 }
 
 test "a machine's messages go one at a time, and wait for a worker" {
-  with_relay(1, 3, () => {
+  with_relay(numbered(1, 3), () => {
     dial("m1")
     tell("m1", "first\nsecond")
     expect say("w2", "HELLO {token_of("w2")}") == "OK worker w2\nJOB 3 m1 first"
@@ -210,7 +215,7 @@ test "a machine's messages go one at a time, and wait for a worker" {
 }
 
 test "garbled bytes pass through unchanged" {
-  with_relay(1, 3, () => {
+  with_relay(numbered(1, 3), () => {
     dial_all(["w1", "m1"])
     garble: List<u8> = [0, 255, ' ', 27, 128, ' ']
     _ = write_bytes("m1", concat([garble, "\n"]), 20ms)
@@ -221,7 +226,7 @@ test "garbled bytes pass through unchanged" {
 }
 
 test "a message that's too long, or could pass for another machine's job, reaches nobody" {
-  with_relay(1, 3, () => {
+  with_relay(numbered(1, 3), () => {
     dial_all(["w1", "m1"])
     expect say("m1", "x\rJOB 9 m2 garble") == "FAILED carriage-return"
     size: Size = each(65_537, 131_072, 131_073, 300_000)
@@ -232,8 +237,8 @@ test "a message that's too long, or could pass for another machine's job, reache
 }
 
 test "a reply that could pass for two answers is withheld, and nobody is blamed" {
-  with_relay(1, 3, () => {
-    dial_all(workers_up_to(3) + ["olga", "m1"])
+  with_relay(numbered(1, 3), () => {
+    dial_all(workers_up_to(3) + ["m1"])
     for (reply, answer) in [("ok\rREPLY extra", "FAILED bad-reply"), ("fine\r", "REPLY fine")] {
       tell("m1", "status")
       only_job_at(workers_up_to(3)).finish(reply)
@@ -251,7 +256,7 @@ type ReplyByte = letter | space | carriage_return
 test "a reply is passed on exactly when it has no CR, apart from that of a closing CR LF" (
   bytes: List<ReplyByte>,
 ) {
-  with_relay(1, 3, () => {
+  with_relay(numbered(1, 3), () => {
     dial_all(["w1", "m1"])
     tell("m1", "status")
     sent = bytes
@@ -270,7 +275,7 @@ test "a reply is passed on exactly when it has no CR, apart from that of a closi
 }
 
 test "a machine that falls silent partway through an overlong line is disconnected" {
-  with_relay(1, 3, () => {
+  with_relay(numbered(1, 3), () => {
     dial("m1")
     size: Size = each(65_538, 131_072)
     expect not write_bytes("m1", "x".repeat(size), 59s).is_closed()
@@ -279,7 +284,7 @@ test "a machine that falls silent partway through an overlong line is disconnect
 }
 
 test "a worker has at most 16 jobs at once, and may answer them in any order" {
-  with_relay(17, 3, () => {
+  with_relay(numbered(17, 3), () => {
     dial("w1")
     for i in 1..=17 {
       dial("m{i}")
@@ -294,7 +299,7 @@ test "a worker has at most 16 jobs at once, and may answer them in any order" {
 }
 
 test "a worker can't answer a job that it wasn't given" {
-  with_relay(1, 3, () => {
+  with_relay(numbered(1, 3), () => {
     dial_all(["w1", "m1"])
     tell("m1", "status")
     job = only_job_at(["w1"])
@@ -305,7 +310,7 @@ test "a worker can't answer a job that it wasn't given" {
 }
 
 test "a machine that dials again takes over, and doesn't get the old connection's reply" {
-  with_relay(1, 3, () => {
+  with_relay(numbered(1, 3), () => {
     dial_all(["w1", "m1"])
     tell("m1", "old")
     old_job = only_job_at(["w1"])
@@ -319,7 +324,7 @@ test "a machine that dials again takes over, and doesn't get the old connection'
 }
 
 test "a machine that dials again ends its old connection, though that's partway through a long line" {
-  with_relay(1, 3, () => {
+  with_relay(numbered(1, 3), () => {
     dial("m1")
     expect write_bytes("m1", "x".repeat(70_000), 20ms).bytes().is_empty()
     dial_as("again", "m1")
@@ -356,7 +361,7 @@ test "a machine that dials again ends its old connection, whatever that was doin
   noises: List<Noise>,
   is_answered: Bool,
 ) {
-  with_relay(1, 3, () => {
+  with_relay(numbered(1, 3), () => {
     dial("w1")
     old_socket = dial_socket("m1")
     make_noise(old_socket, noises, is_answered)
@@ -374,7 +379,7 @@ fn drops_since(since: scenarios.Checkpoint, machine: Str = "m1") -> Int {
 fn send_and_hang_up(text: Str) { dial_socket("m1").add(text) }
 
 test "a connection's whole messages are either delivered, or logged once as dropped" {
-  with_options("", 1, 3, () => with_workers(echoes(workers_up_to(3), 2s), () => {
+  with_relay(numbered(1, 3), defaults, () => with_workers(echoes(workers_up_to(3), 2s), () => {
     since = checkpoint()
     for text in ["one\n", "two\n"] {
       send_and_hang_up(text)
@@ -409,7 +414,7 @@ test "the log has one line for each connection that sent a whole message that no
   visits: Visits,
   has_worker: Bool,
 ) {
-  with_options("--patience 7s", 1, 3, () => {
+  with_relay(numbered(1, 3), "--patience 7s", () => {
     with_workers(if has_worker { echoes(["w1"], 450ms) } else { [] }, () => {
       since = checkpoint()
       var sent = List<List<Text>>(), open = List<net.Conn>()
@@ -437,7 +442,7 @@ test "the log has one line for each connection that sent a whole message that no
 }
 
 test "a machine that waits for its answer has lost nothing, even if that's FAILED" {
-  with_options("--patience 1s", 1, 3, () => {
+  with_relay(numbered(1, 3), "--patience 1s", () => {
     since = checkpoint()
     expect answer_to("m1", "status") == "FAILED no-worker"
     wait(1m)
@@ -446,7 +451,7 @@ test "a machine that waits for its answer has lost nothing, even if that's FAILE
 }
 
 test "a connection is logged once, though it drops one message and then runs out of patience with another" {
-  with_options("--patience 1s", 1, 3, () => {
+  with_relay(numbered(1, 3), "--patience 1s", () => {
     since = checkpoint()
     send_and_hang_up("first\nsecond\n")
     for text in ["third\n", ""] {
@@ -462,8 +467,8 @@ test "a connection is logged once, though it drops one message and then runs out
 // ## Workers that leave
 
 test "when a worker crashes, the message goes to another in the same handful" {
-  with_relay(1, 6, () => {
-    dial_all(workers_up_to(6) + ["olga", "m1"])
+  with_relay(numbered(1, 6), () => {
+    dial_all(workers_up_to(6) + ["m1"])
     tell("m1", "status")
     first = only_job_at(workers_up_to(6))
     close(first.worker)
@@ -477,7 +482,7 @@ test "when a worker crashes, the message goes to another in the same handful" {
 }
 
 test "a message gets as many tries as its handful has workers" {
-  with_relay(1, 3, () => {
+  with_relay(numbered(1, 3), () => {
     dial_all(["w1", "m1"])
     tell("m1", "garble")
     expect only_job_at(["w1"]).message == "garble"
@@ -492,7 +497,7 @@ test "a message gets as many tries as its handful has workers" {
 }
 
 test "a worker that talks nonsense, or dials in again, loses its jobs" {
-  with_relay(1, 3, () => {
+  with_relay(numbered(1, 3), () => {
     dial_all(["w1", "m1"])
     tell("m1", "status")
     _ = only_job_at(["w1"])
@@ -509,8 +514,8 @@ test "a worker that talks nonsense, or dials in again, loses its jobs" {
 }
 
 test "a worker whose answer is too long has failed, and none of it reaches the machine" {
-  with_relay(1, 3, () => {
-    dial_all(["w1", "olga", "m1"])
+  with_relay(numbered(1, 3), () => {
+    dial_all(["w1", "m1"])
     tell("m1", "status")
     expect say("w1", "DONE {only_job_at(["w1"]).id} {"x".repeat(66_000)}") == "ERR too-long"
     expect hear("m1") == "" and status_of("m1") == "suspect"
@@ -518,7 +523,7 @@ test "a worker whose answer is too long has failed, and none of it reaches the m
 }
 
 test "a worker that says goodbye finishes its jobs, and gets no more" {
-  with_relay(2, 3, () => {
+  with_relay(numbered(2, 3), () => {
     dial_all(["w1", "m1", "m2"])
     tell("m1", "status")
     job = only_job_at(["w1"])
@@ -531,8 +536,8 @@ test "a worker that says goodbye finishes its jobs, and gets no more" {
 }
 
 test "an operator sees which workers are up" {
-  with_relay(2, 3, () => {
-    dial_all(["w1", "olga", "m1"])
+  with_relay(numbered(2, 3), () => {
+    dial_all(["w1", "m1"])
     tell("m1", "status")
     _ = only_job_at(["w1"])
     tell("w1", "BYE")
@@ -549,9 +554,9 @@ test "an operator sees which workers are up" {
 // ## Quarantine
 
 test "a machine that crashes two workers in turn is moved to the test worker" {
-  with_relay(2, 6, () => {
+  with_relay(numbered(2, 6), () => {
     everyone = workers_up_to(6) + ["lab"]
-    dial_all(everyone + ["olga", "m1", "m2"])
+    dial_all(everyone + ["m1", "m2"])
     since = checkpoint()
     tell("m1", "garble")
     first = crash_one_of(everyone)
@@ -579,7 +584,7 @@ test "a machine that crashes two workers in turn is moved to the test worker" {
 }
 
 test "a machine in quarantine doesn't fall back on its handful when the test worker is down" {
-  with_relay(1, 3, () => {
+  with_relay(numbered(1, 3), () => {
     dial_all(workers_up_to(3) + ["m1"])
     tell("m1", "garble")
     for _ in 0..2 { _ = crash_one_of(workers_up_to(3)) }
@@ -590,8 +595,8 @@ test "a machine in quarantine doesn't fall back on its handful when the test wor
 }
 
 test "a machine is caught even if its workers crash just after they answer, and it has hung up" {
-  with_relay(1, 3, () => {
-    dial_all(workers_up_to(3) + ["olga"])
+  with_relay(numbered(1, 3), () => {
+    dial_all(workers_up_to(3))
     for _ in 0..2 {
       dial("m1")
       tell("m1", "garble")
@@ -608,8 +613,8 @@ test "a machine is caught even if its workers crash just after they answer, and 
 }
 
 test "a machine that's unlucky twice isn't quarantined, if it was harmless in between" {
-  with_relay(1, 3, () => {
-    dial_all(workers_up_to(3) + ["olga", "m1"])
+  with_relay(numbered(1, 3), () => {
+    dial_all(workers_up_to(3) + ["m1"])
     for _ in 0..3 {
       tell("m1", "status")
       _ = crash_one_of(workers_up_to(3))
@@ -622,8 +627,8 @@ test "a machine that's unlucky twice isn't quarantined, if it was harmless in be
 }
 
 test "a worker's goodbye counts against nobody, unless it walks out on a job" {
-  with_relay(1, 3, () => {
-    dial_all(["w1", "olga", "m1"])
+  with_relay(numbered(1, 3), () => {
+    dial_all(["w1", "m1"])
     tell("m1", "status")
     only_job_at(["w1"]).finish("noted")
     expect say("w1", "BYE") == "BYE"
@@ -640,7 +645,7 @@ test "a worker's goodbye counts against nobody, unless it walks out on a job" {
 
 // Has w1 say goodbye, and answer m1 but not m2. Then m1 sends again, while w2 is idle.
 fn send_past_a_leaving_worker() -> SeenJob {
-  dial_all(["w1", "olga", "m1", "m2"])
+  dial_all(["w1", "m1", "m2"])
   for machine in ["m1", "m2"] { tell(machine, "status") }
   [first, second] = jobs_at(["w1"]) else panic("a job is missing")
   tell("w1", "BYE")
@@ -652,7 +657,7 @@ fn send_past_a_leaving_worker() -> SeenJob {
 }
 
 test "a machine stays with a leaving worker that has just answered it, and is blamed if it crashes" {
-  with_relay(2, 3, () => {
+  with_relay(numbered(2, 3), () => {
     _ = send_past_a_leaving_worker()
     close("w1")
     expect status_of("m1") == "suspect"
@@ -661,8 +666,7 @@ test "a machine stays with a leaving worker that has just answered it, and is bl
 }
 
 test "a machine moves on once its worker has left or is heard from a second later, however short its patience" {
-  with_relay(2, 3, () => {
-    start(arguments.map(argument => Text(argument)) + ["--patience", "1s"])
+  with_relay(numbered(2, 3), "--patience 1s", () => {
     last_job = send_past_a_leaving_worker()
     if each(true, false) {
       expect say("w1", "DONE {last_job.id} noted") == "BYE"
@@ -678,8 +682,8 @@ test "a machine moves on once its worker has left or is heard from a second late
 }
 
 test "a worker that leaves right after its answer doesn't clear a suspect" {
-  with_relay(1, 3, () => {
-    dial_all(["w1", "olga", "m1"])
+  with_relay(numbered(1, 3), () => {
+    dial_all(["w1", "m1"])
     tell("m1", "garble")
     close("w1")
     dial_for_jobs("w2")[0].finish("noted")
@@ -690,8 +694,8 @@ test "a worker that leaves right after its answer doesn't clear a suspect" {
 }
 
 test "an outage that silences every worker at once counts as one failure" {
-  with_timeout("10s", 1, 3, () => {
-    dial_all(workers_up_to(3) + ["olga", "m1"])
+  with_relay(numbered(1, 3), "--timeout 10s", () => {
+    dial_all(workers_up_to(3) + ["m1"])
     tell("m1", "status")
     wait(1m)
     expect hear("m1") == "FAILED no-worker"
@@ -701,9 +705,9 @@ test "an outage that silences every worker at once counts as one failure" {
 }
 
 test "two suspects with the same handful take turns, until one stands out" {
-  with_relay(2, 3, () => {
+  with_relay(numbered(2, 3), () => {
     (culprit, bystander) = each(("m1", "m2"), ("m2", "m1"))
-    dial_all(["w1", "olga", "m1", "m2"])
+    dial_all(["w1", "m1", "m2"])
     tell(culprit, "garble")
     tell(bystander, "status")
     close("w1")
@@ -726,8 +730,8 @@ test "two suspects with the same handful take turns, until one stands out" {
 }
 
 test "machines in quarantine are exposed to each other, though their handfuls are apart" {
-  with_relay(3, 9, () => {
-    dial_all(workers_up_to(9) + ["olga", "m1", "m2"])
+  with_relay(numbered(3, 9), () => {
+    dial_all(workers_up_to(9) + ["m1", "m2"])
     for machine in ["m1", "m2"] {
       expect ask("EXPOSED {machine}").is_empty()
       tell(machine, "garble")
@@ -737,12 +741,6 @@ test "machines in quarantine are exposed to each other, though their handfuls ar
     expect ask("EXPOSED m1") == ["m2 shares=lab keeps=0"]
     expect ask("EXPOSED m3").is_empty()
   })
-}
-
-// Has m1 crash w1 and w2, and leaves its message waiting for the test worker.
-fn quarantine_m1() {
-  dial("olga")
-  quarantine("m1")
 }
 
 fn quarantine(machine: Str) {
@@ -757,16 +755,16 @@ fn quarantine(machine: Str) {
 }
 
 test "a machine in quarantine is still shown with those that share its handful" {
-  with_relay(2, 3, () => {
-    quarantine_m1()
+  with_relay(numbered(2, 3), () => {
+    quarantine("m1")
     expect ask("EXPOSED m1") == ["m2 shares=w1,w2,w3 keeps=0"]
     expect ask("EXPOSED m2") == ["m1 shares=w1,w2,w3 keeps=0"]
   })
 }
 
 test "a released machine goes back to its handful, and starts with a clean record" {
-  with_relay(1, 3, () => {
-    quarantine_m1()
+  with_relay(numbered(1, 3), () => {
+    quarantine("m1")
     dial("w3")
     expect ask("RELEASE m1").is_empty()
     expect say("olga", "RELEASE m1") == "ERR not-quarantined"
@@ -778,8 +776,8 @@ test "a released machine goes back to its handful, and starts with a clean recor
 }
 
 test "only an operator can release a machine" {
-  with_relay(2, 3, () => {
-    quarantine_m1()
+  with_relay(numbered(2, 3), () => {
+    quarantine("m1")
     dial_all(["m2", "w3"])
     command = each("RELEASE m1", "RELEASE-ALL")
     tell("m2", command)
@@ -793,8 +791,8 @@ test "only an operator can release a machine" {
 }
 
 test "a release doesn't give another try to a message that has used up its handful's" {
-  with_relay(1, 3, () => {
-    dial_all(["olga", "m1"])
+  with_relay(numbered(1, 3), () => {
+    dial("m1")
     tell("m1", "garble")
     for worker in ["w1", "w1", "w2"] {
       expect dial_for_jobs(worker).size == 1
@@ -808,8 +806,8 @@ test "a release doesn't give another try to a message that has used up its handf
 }
 
 test "a released machine's message doesn't wait for the test worker to finish another's" {
-  with_relay(2, 3, () => {
-    quarantine_m1()
+  with_relay(numbered(2, 3), () => {
+    quarantine("m1")
     expect dial_for_jobs("lab").size == 1
     dial("m2")
     tell("m2", "garble")
@@ -825,8 +823,8 @@ test "a released machine's message doesn't wait for the test worker to finish an
 }
 
 test "a message that's in line for the test worker doesn't go there after a release" {
-  with_relay(2, 3, () => {
-    quarantine_m1()
+  with_relay(numbered(2, 3), () => {
+    quarantine("m1")
     [first] = dial_for_jobs("lab") else panic("no job")
     dial("m2")
     tell("m2", "garble")
@@ -844,8 +842,8 @@ test "a message that's in line for the test worker doesn't go there after a rele
 }
 
 test "releasing all sends each waiting message to its handful, and leaves a suspect as it is" {
-  with_relay(3, 3, () => {
-    quarantine_m1()
+  with_relay(numbered(3, 3), () => {
+    quarantine("m1")
     quarantine("m2")
     dial_all(["w1", "m3"])
     tell("m3", "status")
@@ -859,8 +857,8 @@ test "releasing all sends each waiting message to its handful, and leaves a susp
 }
 
 test "operators who release all at once are told of each machine just once" {
-  with_relay(2, 3, () => {
-    quarantine_m1()
+  with_relay(numbered(2, 3), () => {
+    quarantine("m1")
     quarantine("m2")
     dial_as("otto", "olga")
     replies = simulate(only: [], () => tasks.map(["olga", "otto"], operator => {
@@ -890,9 +888,9 @@ fn freeze_one_of(edit workers: List<Text>, machine: Str, delay: Duration = 0s) -
 }
 
 test "a machine is caught if its workers freeze just after they answer, and the test worker's freeze is counted" {
-  with_timeout("2s", 2, 3, () => {
+  with_relay(numbered(2, 3), "--timeout 2s", () => {
     var awake = workers_up_to(3) + ["lab"]
-    dial_all(["olga", "m1"] + awake)
+    dial_all(["m1"] + awake)
     delay = each(0s, 400ms)  // Reading the reply takes another 100 ms.
     first = freeze_one_of(edit awake, "m1", delay)
     expect ask("WORKERS").any(line => line.starts_with("{first} state=down "))
@@ -910,8 +908,8 @@ test "a machine is caught if its workers freeze just after they answer, and the 
 }
 
 test "a worker's disconnection counts against a machine until it has been heard from after its answer" {
-  with_timeout("10s", 2, 3, () => {
-    dial_all(["w1", "olga", "m1"])
+  with_relay(numbered(2, 3), "--timeout 10s", () => {
+    dial_all(["w1", "m1"])
     tell("m1", "status")
     only_job_at(["w1"]).finish("noted")
     is_frozen = each(true, false)
@@ -924,8 +922,8 @@ test "a worker's disconnection counts against a machine until it has been heard 
 }
 
 test "a bystander at a frozen worker is cleared, and the culprit alone is quarantined" {
-  with_timeout("2s", 2, 3, () => {
-    dial_all(["olga", "m1", "m2", "w1"])
+  with_relay(numbered(2, 3), "--timeout 2s", () => {
+    dial_all(["m1", "m2", "w1"])
     tell("m2", "hello")
     only_job_at(["w1"]).finish("noted")
     var awake: List<Text> = ["w1"]
@@ -945,9 +943,8 @@ test "a bystander at a frozen worker is cleared, and the culprit alone is quaran
 }
 
 test "a message waits out its machine's frozen worker, however short its patience, and then moves on" {
-  with_relay(1, 3, () => {
-    start(arguments.map(argument => Text(argument)) + ["--timeout", "4s", "--patience", "1s"])
-    dial_all(["olga", "m1", "w1"])
+  with_relay(numbered(1, 3), "--timeout 4s --patience 1s", () => {
+    dial_all(["m1", "w1"])
     tell("m1", "status")
     only_job_at(["w1"]).finish("noted")
     dial("w2")
@@ -961,8 +958,8 @@ test "a message waits out its machine's frozen worker, however short its patienc
 }
 
 test "a worker's last word clears a suspect, if it comes a second after the answer" {
-  with_relay(1, 3, () => {
-    dial_all(["w1", "olga", "m1"])
+  with_relay(numbered(1, 3), () => {
+    dial_all(["w1", "m1"])
     tell("m1", "status")
     close("w1")
     dial_for_jobs("w2")[0].finish("noted")
@@ -975,8 +972,8 @@ test "a worker's last word clears a suspect, if it comes a second after the answ
 // ## Time
 
 test "a message fails when its handful is down, though other workers are idle" {
-  with_relay(1, 6, () => {
-    dial_all(["olga", "m1"])
+  with_relay(numbered(1, 6), () => {
+    dial("m1")
     handful = handful_of("m1")
     outsiders = workers_up_to(6).filter(worker => not handful.has(worker)) + ["lab"]
     dial_all(outsiders)
@@ -993,7 +990,7 @@ test "a message fails when its handful is down, though other workers are idle" {
 }
 
 test "a worker that sits on a job is dropped, even if it answers others and its pings" {
-  with_timeout("10s", 2, 3, () => {
+  with_relay(numbered(2, 3), "--timeout 10s", () => {
     dial_all(["w1", "m1", "m2"])
     tell("m1", "stuck")
     _ = only_job_at(["w1"])
@@ -1010,7 +1007,7 @@ test "a worker that sits on a job is dropped, even if it answers others and its 
 }
 
 test "a worker that's only slow isn't dropped" {
-  with_timeout("10s", 3, 3, () => {
+  with_relay(numbered(3, 3), "--timeout 10s", () => {
     dial_all(["w1", "m1", "m2", "m3"])
     for machine in ["m1", "m2", "m3"] { tell(machine, "status") }
     for i, job in jobs_at(["w1"]) {
@@ -1028,7 +1025,7 @@ test "a worker that's only slow isn't dropped" {
 // Has a worker read one job at a time, and spend `pause` on each. All the jobs are waiting when it
 // dials in, and each machine has to get its reply as soon as the worker has given it.
 fn expect_steady_worker_is_heard(timeout: Str, pause: Duration, sizes: [Size]) {
-  with_timeout(timeout, sizes.size, 3, () => {
+  with_relay(numbered(sizes.size, 3), "--timeout {timeout}", () => {
     for i, size in sizes {
       dial("m{i + 1}")
       tell("m{i + 1}", "x".repeat(size))
@@ -1072,7 +1069,7 @@ test "a worker that answers each job in time is heard at once, whatever it has y
 }
 
 test "a worker that's dropped partway through a job isn't sent a line that could pass for it" {
-  with_timeout("10s", 1, 3, () => {
+  with_relay(numbered(1, 3), "--timeout 10s", () => {
     dial("m1")
     tell("m1", "x".repeat(65_536))
     worker = dial_socket("w1")
@@ -1085,8 +1082,8 @@ test "a worker that's dropped partway through a job isn't sent a line that could
 }
 
 test "a worker that answers jobs without reading them is dropped" {
-  with_relay(1, 3, () => {
-    dial_all(["olga", "m1"])
+  with_relay(numbered(1, 3), () => {
+    dial("m1")
     worker = dial_socket("w1")
 
     // One job is stuck in the socket, and seventeen more fill the outbox.
@@ -1102,7 +1099,7 @@ test "a worker that answers jobs without reading them is dropped" {
 }
 
 test "an idle worker is pinged, and gets no job until it answers" {
-  with_timeout("10s", 1, 3, () => {
+  with_relay(numbered(1, 3), "--timeout 10s", () => {
     dial_all(["w1", "m1"])
     wait(5s)
     expect hear("w1") == "PING"
@@ -1119,13 +1116,12 @@ test "an idle worker is pinged, and gets no job until it answers" {
 // ## Waiting for a worker
 
 test "messages that were waiting for the workers don't all stay with the first to dial in" {
-  with_options("--handful 4 --overlap 2 --patience 5s", 120, 8, () => {
+  with_relay(numbered(120, 8), "--handful 4 --overlap 2 --patience 5s", () => {
     workers = List.filled_by(8, i => {
       Echo { name: "w{i + 1}", job_time: 100ms, dials_after: 500ms + 10ms * i }
     })
 
     with_workers(workers, () => expect_replies(machines_up_to(120), 3s))
-    dial("olga")
     for machine in machines_up_to(120) {
       [worker] = Reached.workers_of(machine) else panic("it didn't reach exactly one worker")
       expect handful_of(machine).has(worker)
@@ -1134,7 +1130,7 @@ test "messages that were waiting for the workers don't all stay with the first t
 }
 
 test "messages don't wait for a slow worker while the others are idle" {
-  with_options("", 120, 3, () => {
+  with_relay(numbered(120, 3), defaults, () => {
     with_workers([Echo { name: "w1", job_time: 2s }] + echoes(["w2", "w3"]), () => {
       wait(100ms)
       expect_replies(machines_up_to(120), 33s)  // The 16 jobs that w1 holds stay there.
@@ -1146,8 +1142,8 @@ test "messages don't wait for a slow worker while the others are idle" {
 
 test "a message doesn't wait for a frozen worker while the others are idle" {
   (options, pause, timeout) = each(("--patience 3s", 6s, 10s), ("--timeout 120s", 61s, 120s))
-  with_options(options, 1, 3, () => {
-    dial_all(workers_up_to(3) + ["olga", "m1"])
+  with_relay(numbered(1, 3), options, () => {
+    dial_all(workers_up_to(3) + ["m1"])
     tell("m1", "status")
     first = only_job_at(workers_up_to(3))
     first.finish("noted")
@@ -1167,7 +1163,7 @@ test "a message doesn't wait for a frozen worker while the others are idle" {
 }
 
 test "a suspect waits half of its patience for a worker that hasn't failed under it, and no longer" {
-  with_options("--timeout 1h --patience 4s", 1, 3, () => {
+  with_relay(numbered(1, 3), "--timeout 1h --patience 4s", () => {
     dial_all(["w1", "w2", "w3", "m1"])
     tell("m1", "status")
     expect crash_one_of(["w1"]) == "w1"  // The other two leave their pings unanswered.
@@ -1179,7 +1175,7 @@ test "a suspect waits half of its patience for a worker that hasn't failed under
 }
 
 test "a message fails if all of its workers are too busy for it, and then reaches none of them" {
-  with_options("--timeout 1h --patience 3s", 33, 3, () => {
+  with_relay(numbered(33, 3), "--timeout 1h --patience 3s", () => {
     dial_all(["w1", "w2"] + machines_up_to(33))
     for machine in machines_up_to(33) { tell(machine, "status") }
     wait(2800ms)
@@ -1191,7 +1187,7 @@ test "a message fails if all of its workers are too busy for it, and then reache
 }
 
 test "a message keeps its place in one line when the worker of another leaves" {
-  with_relay(34, 3, () => {
+  with_relay(numbered(34, 3), () => {
     dial_all(["w1", "w2"] + machines_up_to(34))
     for machine in machines_up_to(34) { tell(machine, "status") }
     wait(300ms)
@@ -1208,7 +1204,7 @@ test "a machine that has one good worker gets its reply, whatever its others are
   habits: [Habit; 5],
   crowd_size: CrowdSize,
 ) {
-  with_options("--timeout 20s --patience 2s", crowd_size, 5, () => {
+  with_relay(numbered(crowd_size, 5), "--timeout 20s --patience 2s", () => {
     var workers = List<Echo>(), good = Set<Text>()
     for i, name in workers_up_to(5) {
       match habits[i] {
@@ -1222,7 +1218,6 @@ test "a machine that has one good worker gets its reply, whatever its others are
       if habits[i] is :prompt | :late { good.add(name) }
     }
 
-    dial("olga")
     senders = machines_up_to(crowd_size)
       .filter(machine => { handful_of(machine).any(worker => good.has(worker)) })
 
@@ -1247,7 +1242,6 @@ fn crash_two_under(machines: [Text]) {
     wait(10ms)
   }
 
-  dial("olga")
   expect ask("MACHINES").all(line => field(line, "status") == "suspect")
 }
 
@@ -1267,7 +1261,7 @@ fn expect_culprit_is_singled_out(machines: [Text], culprit: Str, message: Str) {
 }
 
 test "after two crashes under a crowd, every machine soon has its reply" {
-  with_options("", 120, 3, () => {
+  with_relay(numbered(120, 3), defaults, () => {
     crash_two_under(machines_up_to(120))
     with_workers(echoes(workers_up_to(3)), () => {
       expect_replies(machines_up_to(120), 15s)
@@ -1277,7 +1271,7 @@ test "after two crashes under a crowd, every machine soon has its reply" {
 }
 
 test "a culprit is singled out of a crowd of suspects, and the others get their replies" {
-  with_options("", 120, 3, () => {
+  with_relay(numbered(120, 3), defaults, () => {
     crash_two_under(machines_up_to(120))
     with_workers(echoes(workers_up_to(3) + ["lab"]), () => {
       expect_culprit_is_singled_out(machines_up_to(120), "m60", "garble")
@@ -1287,7 +1281,7 @@ test "a culprit is singled out of a crowd of suspects, and the others get their 
 
 test "two crashes under steady traffic from a crowd cost no message" {
   set_time_limit(120s)
-  with_options("", 600, 3, () => {
+  with_relay(numbered(600, 3), defaults, () => {
     with_workers(workers_up_to(3).map(name => Echo { name, dials_after: 2s }), () => {
       _ = tasks.all(
         () => tasks.map(
@@ -1303,13 +1297,12 @@ test "two crashes under steady traffic from a crowd cost no message" {
       )
     })
 
-    dial("olga")
     expect quarantined().is_empty()
   })
 }
 
 test "a suspect that's waiting for its turn doesn't lose patience while the worker answers a ping" {
-  with_options("--patience 1s", 6, 3, () => {
+  with_relay(numbered(6, 3), "--patience 1s", () => {
     crash_two_under(machines_up_to(6))
     with_workers(
       [Echo { name: "w3", ping_time: 700ms }],
@@ -1319,7 +1312,7 @@ test "a suspect that's waiting for its turn doesn't lose patience while the work
 }
 
 test "a suspect does lose patience with a worker that has hung on the turn before" {
-  with_options("--timeout 1h --patience 2s", 2, 3, () => {
+  with_relay(numbered(2, 3), "--timeout 1h --patience 2s", () => {
     crash_two_under(["m1", "m2"])
     dial_all(["w3", "m1", "m2"])
     for machine in ["m1", "m2"] { tell(machine, "status") }
@@ -1340,7 +1333,7 @@ test "a tie of any size is settled soon, and costs only a real culprit its messa
 ) {
   set_time_limit(120s)
   handful = if has_pairs { 2 } else { 3 }
-  with_options("--handful {handful} --patience 1s", size, handful, () => {
+  with_relay(numbered(size, handful), "--handful {handful} --patience 1s", () => {
     machines = machines_up_to(size)
     crash_two_under(machines)
     with_workers(echoes(workers_up_to(if are_all_back { handful } else { 1 }) + ["lab"]), () => {
@@ -1362,7 +1355,7 @@ fn pause_relay(time: Duration) {
 }
 
 test "a pause of the relay fails neither its workers nor the messages that are waiting" {
-  with_options("--timeout 2s --patience 3s", 120, 3, () => {
+  with_relay(numbered(120, 3), "--timeout 2s --patience 3s", () => {
     with_workers(echoes(workers_up_to(3), 50ms), () => {
       _ = tasks.all(
         () => expect_replies(machines_up_to(120), 7s),
@@ -1392,7 +1385,7 @@ test "however the relay is paused, a worker that answers in time serves every me
   spells: Spells,
   job_tenths: TenthsOfSecond,
 ) {
-  with_options("--timeout 1s --patience 5s", 20, 3, () => {
+  with_relay(numbered(20, 3), "--timeout 1s --patience 5s", () => {
     with_workers(echoes(["w1"], 100ms * job_tenths), () => {
       _ = tasks.all(
         () => expect_replies(machines_up_to(20), 1m),
@@ -1408,7 +1401,7 @@ test "however the relay is paused, a worker that answers in time serves every me
 test "however the relay is paused, a worker that has hung fails once the relay has run for --timeout" (
   spells: Spells,
 ) {
-  with_timeout("2s", 1, 3, () => {
+  with_relay(numbered(1, 3), "--timeout 2s", () => {
     dial_all(["w1", "m1"])
     since = checkpoint()
     tell("m1", "status")
@@ -1426,8 +1419,8 @@ test "however the relay is paused, a worker that has hung fails once the relay h
 }
 
 test "a pause doesn't count as time for which a worker has survived its answer" {
-  with_relay(2, 3, () => {
-    dial_all(["w1", "olga", "m1", "m2"])
+  with_relay(numbered(2, 3), () => {
+    dial_all(["w1", "m1", "m2"])
     for machine in ["m1", "m2"] { tell(machine, "status") }
     [first, second] = jobs_at(["w1"]) else panic("a job is missing")
     first.finish("noted")
@@ -1444,7 +1437,7 @@ test "a pause doesn't count as time for which a worker has survived its answer" 
 }
 
 test "a pause doesn't fail a worker that the relay had read partway through a line" {
-  with_relay(1, 3, () => {
+  with_relay(numbered(1, 3), () => {
     dial_all(["w1", "m1"])
     tell("m1", "status")
     expect write_bytes("w1", "DONE {only_job_at(["w1"]).id} no", 20ms).bytes().is_empty()
@@ -1463,7 +1456,7 @@ test "a pause doesn't fail a worker that the relay had read partway through a li
 // ## Restarts
 
 test "a shutdown lets a worker finish the jobs that it has" {
-  with_relay(2, 3, () => {
+  with_relay(numbered(2, 3), () => {
     dial_all(["w1", "m1", "m2"])
     for machine in ["m1", "m2"] { tell(machine, "status") }
     jobs = jobs_at(["w1"])
@@ -1481,8 +1474,8 @@ test "a shutdown lets a worker finish the jobs that it has" {
 }
 
 test "a shutdown doesn't wait for a worker that isn't there" {
-  with_relay(1, 3, () => {
-    dial_all(["m1", "olga"])
+  with_relay(numbered(1, 3), () => {
+    dial("m1")
     tell("m1", "status")
     since = checkpoint()
     send_sigterm()
@@ -1492,8 +1485,7 @@ test "a shutdown doesn't wait for a worker that isn't there" {
 }
 
 test "handfuls outlast a power failure, though the roster has grown" {
-  with_relay(5, 7, () => {
-    dial("olga")
+  with_relay(numbered(5, 7), () => {
     before = ask("MACHINES")
     write_roster(numbered(9, 20))
     power_loss()
@@ -1504,8 +1496,7 @@ test "handfuls outlast a power failure, though the roster has grown" {
 }
 
 test "a restart with the same roster changes no handful, and needs no room on the disk" {
-  with_relay(12, 7, () => {
-    dial("olga")
+  with_relay(numbered(12, 7), () => {
     before = ask("MACHINES")
     set_disk_fault(:full, optional: true)
     restart()
@@ -1514,8 +1505,7 @@ test "a restart with the same roster changes no handful, and needs no room on th
 }
 
 test "a worker that becomes the test worker leaves every handful, and the others stay" {
-  with_relay(1, 3, () => {
-    dial("olga")
+  with_relay(numbered(1, 3), () => {
     write_file(
       "roster",
       roster_of(numbered(1, 3)).replace("lab 3", "lab 2").replace("w1 2", "w1 3"),
@@ -1526,8 +1516,8 @@ test "a worker that becomes the test worker leaves every handful, and the others
 }
 
 test "a machine that leaves the roster loses its handful, but not its quarantine" {
-  with_relay(1, 3, () => {
-    quarantine_m1()
+  with_relay(numbered(1, 3), () => {
+    quarantine("m1")
     before = ask("QUARANTINED")
     write_roster(numbered(0, 3))
     restart()
@@ -1535,14 +1525,14 @@ test "a machine that leaves the roster loses its handful, but not its quarantine
     expect ask("QUARANTINED") == before
 
     write_roster(numbered(1, 3))
-    restart(arguments.map(argument => Text(argument)) + ["--redeal"])
+    restart("--redeal")
     expect status_of("m1") == "quarantined"
   })
 }
 
 test "whatever fails while the roster grows, the earlier handfuls and quarantines are kept" {
-  with_relay(3, 3, () => {
-    quarantine_m1()
+  with_relay(numbered(3, 3), () => {
+    quarantine("m1")
     before = ask("MACHINES")
     write_roster(numbered(6, 9))
     simulate(() => start([]))
@@ -1553,20 +1543,18 @@ test "whatever fails while the roster grows, the earlier handfuls and quarantine
 }
 
 test "a warning stays when workers are added, until the handfuls are dealt again" {
-  with_relay(3, 3, () => {
-    dial("olga")
+  with_relay(numbered(3, 3), () => {
     write_roster(numbered(3, 9))
     restart()
     expect ask("WARNINGS").size == 3
 
-    restart(arguments.map(argument => Text(argument)) + ["--redeal"])
+    restart("--redeal")
     expect ask("WARNINGS").is_empty()
   })
 }
 
 test "dealing again leaves alone the machines that have no warning" {
-  with_relay(7, 8, () => {
-    dial("olga")
+  with_relay(numbered(7, 8), () => {
     write_roster(numbered(10, 8))
     restart()
     warned = ask("WARNINGS").map(line => Text(line.cut(' ').0))
@@ -1574,14 +1562,14 @@ test "dealing again leaves alone the machines that have no warning" {
     expect not warned.is_empty() and not unwarned.is_empty()
 
     write_roster(numbered(10, 20))
-    restart(arguments.map(argument => Text(argument)) + ["--redeal"])
+    restart("--redeal")
     expect Set.of(ask("MACHINES")).has_all(Set.of(unwarned))
   })
 }
 
 test "a quarantine outlasts a power failure, and so does a release" {
-  with_relay(1, 3, () => {
-    quarantine_m1()
+  with_relay(numbered(1, 3), () => {
+    quarantine("m1")
     before = ask("QUARANTINED")
     power_loss()
     restart()
@@ -1600,8 +1588,7 @@ test "a quarantine outlasts a power failure, and so does a release" {
 }
 
 test "releasing all includes a machine that has left the roster, and outlasts a power failure" {
-  with_relay(2, 3, () => {
-    dial("olga")
+  with_relay(numbered(2, 3), () => {
     for machine in ["m2", "m1"] { quarantine(machine) }
     write_roster(numbered(1, 3))
     restart()
@@ -1620,9 +1607,9 @@ test "releasing all includes a machine that has left the roster, and outlasts a 
 }
 
 test "a quarantine takes effect while the disk is full or broken, and is saved once it's mended" {
-  with_relay(1, 3, () => {
+  with_relay(numbered(1, 3), () => {
     set_disk_fault(each(scenarios.DiskFault.full, :error))
-    quarantine_m1()
+    quarantine("m1")
     expect dial_for_jobs("lab").size == 1
     set_disk_fault(:ok)
     if each(true, false) {
@@ -1636,8 +1623,8 @@ test "a quarantine takes effect while the disk is full or broken, and is saved o
 }
 
 test "an operator is told if a release can't be saved" {
-  with_relay(1, 3, () => {
-    quarantine_m1()
+  with_relay(numbered(1, 3), () => {
+    quarantine("m1")
     set_disk_fault(:slow(1m))
     command = each("RELEASE m1", "RELEASE-ALL")
     expect write_bytes("olga", "{command}\n", 10s).bytes() == "ERR not-saved\n"
@@ -1648,8 +1635,8 @@ test "an operator is told if a release can't be saved" {
 }
 
 test "a shutdown that cuts a worker off isn't evidence" {
-  with_relay(1, 3, () => {
-    dial_all(["w1", "w2", "olga", "m1"])
+  with_relay(numbered(1, 3), () => {
+    dial_all(["w1", "w2", "m1"])
     tell("m1", "status")
     _ = crash_one_of(["w1", "w2"])
     _ = only_job_at(["w1", "w2"])
@@ -1659,8 +1646,8 @@ test "a shutdown that cuts a worker off isn't evidence" {
 }
 
 test "whatever fails, a release that was confirmed is kept" {
-  with_relay(1, 3, () => {
-    quarantine_m1()
+  with_relay(numbered(1, 3), () => {
+    quarantine("m1")
     reply = simulate(() => write_bytes("olga", "RELEASE m1\n", 10s).bytes())
     power_loss()
     restart()
@@ -1669,8 +1656,8 @@ test "whatever fails, a release that was confirmed is kept" {
 }
 
 test "whatever fails, releasing all is kept for every machine or for none, and for all if confirmed" {
-  with_relay(2, 3, () => {
-    quarantine_m1()
+  with_relay(numbered(2, 3), () => {
+    quarantine("m1")
     quarantine("m2")
     reply = simulate(() => write_bytes("olga", "RELEASE-ALL\n", 10s).bytes())
     power_loss()
@@ -1681,19 +1668,6 @@ test "whatever fails, releasing all is kept for every machine or for none, and f
 }
 
 // ## Reloads
-
-// Starts a relay with handfuls of two, and connects olga.
-fn with_pairs(names: Str, timeout: Str = "1h", scene: fn()) {
-  scenarios.run(
-    main,
-    settings: arguments + ["--handful", "2", "--overlap", "1", "--timeout", timeout],
-    files: [("roster", roster_of(names))],
-    () => {
-      dial("olga")
-      scene()
-    },
-  )
-}
 
 fn reload_with(names: Str) -> List<Text> {
   write_roster(names)
@@ -1706,7 +1680,7 @@ fn expect_denied(token: Str) {
 }
 
 test "a reload lets new callers in, and leaves the others as they were" {
-  with_pairs("atm1 w1 w2", () => {
+  with_relay("atm1 w1 w2", pairs, () => {
     dial("atm1")
     expect say("olga", "RELOAD") == "OK 0"
     write_roster("atm1 atm2 w1 w2 w3")
@@ -1727,7 +1701,7 @@ test "a reload lets new callers in, and leaves the others as they were" {
 }
 
 test "a worker that's replaced finishes its job and leaves, and the new handful outlasts a kill" {
-  with_pairs("atm1 w1 w2", () => {
+  with_relay("atm1 w1 w2", pairs, () => {
     dial_all(["w1", "atm1"])
     tell("atm1", "status")
     job = only_job_at(["w1"])
@@ -1753,7 +1727,7 @@ test "a worker that's replaced finishes its job and leaves, and the new handful 
 }
 
 test "a waiting message goes to the new handful" {
-  with_pairs("atm1 w1 w2", () => {
+  with_relay("atm1 w1 w2", pairs, () => {
     dial("atm1")
     tell("atm1", "status")
     _ = reload_with("atm1 w2 w3")
@@ -1766,7 +1740,7 @@ test "a waiting message goes to the new handful" {
 }
 
 test "a reload that's refused changes nothing, and its reason is logged" {
-  with_pairs("atm1 w1 w2", () => {
+  with_relay("atm1 w1 w2", pairs, () => {
     before = (ask("MACHINES"), ask("WORKERS"))
     grown = roster_of("atm1 atm2 w1 w2")
     with_w3 = roster_of("atm1 atm2 w1 w2 w3")
@@ -1799,7 +1773,7 @@ test "a reload that's refused changes nothing, and its reason is logged" {
 }
 
 test "a reload that changes no handful works on a full disk" {
-  with_pairs("atm1 w1 w2", () => {
+  with_relay("atm1 w1 w2", pairs, () => {
     write_file("roster", roster_of("atm1 w1 w2 w3").replace(token_of("atm1"), token_of("new")))
     set_disk_fault(:full, optional: true)
     expect ask("RELOAD") == ["w3 added"]
@@ -1808,7 +1782,7 @@ test "a reload that changes no handful works on a full disk" {
 }
 
 test "a reload forgets no suspect, quarantine or count" {
-  with_pairs("atm1 w1 w2", () => {
+  with_relay("atm1 w1 w2", pairs, () => {
     dial_all(["w1", "lab", "atm1"])
     tell("atm1", "garble")
     _ = only_job_at(["w1"])
@@ -1835,7 +1809,7 @@ test "a reload forgets no suspect, quarantine or count" {
 }
 
 test "warnings outlast a reload, and are logged again, until the handfuls are dealt again" {
-  with_pairs("atm1 atm2 w1 w2", () => {
+  with_relay("atm1 atm2 w1 w2", pairs, () => {
     since = checkpoint()
     expect reload_with("atm1 atm2 w1 w2 w3 w4") == ["w3 added", "w4 added"]
     expect ask("WARNINGS").size == 2
@@ -1850,7 +1824,7 @@ test "warnings outlast a reload, and are logged again, until the handfuls are de
 }
 
 test "reloads that overlap run in turn, and traffic keeps to the old handfuls until the new are saved" {
-  with_pairs("atm1 w1 w2", () => {
+  with_relay("atm1 w1 w2", pairs, () => {
     dial_as("otto", "olga")
     dial_all(["w1", "atm1"])
     write_roster("atm1 w2 w3")
@@ -1872,7 +1846,7 @@ test "reloads that overlap run in turn, and traffic keeps to the old handfuls un
 }
 
 test "while operators reload and machines talk at once, each change and each reply comes once" {
-  with_pairs("atm1 atm2 w1 w2", () => {
+  with_relay("atm1 atm2 w1 w2", pairs, () => {
     dial_as("otto", "olga")
     dial_all(["w2", "atm1", "atm2"])
     write_roster("atm1 atm2 w2 w3")
@@ -1893,7 +1867,7 @@ test "while operators reload and machines talk at once, each change and each rep
 }
 
 test "whatever fails, a reload's handfuls are all kept or none are, as its answer says" {
-  with_pairs("atm1 atm2 atm3 w1 w2", () => {
+  with_relay("atm1 atm2 atm3 w1 w2", pairs, () => {
     // The file doesn't change after this, so a restart keeps whatever was saved.
     _ = reload_with("atm1 atm2 atm3 w1 w2 w3 w4 w5 w6")
     before = ask("MACHINES")
@@ -1909,7 +1883,7 @@ test "whatever fails, a reload's handfuls are all kept or none are, as its answe
 }
 
 test "handfuls that couldn't be saved don't turn up after a restart" {
-  with_pairs("atm1 w1 w2", () => {
+  with_relay("atm1 w1 w2", pairs, () => {
     write_roster("atm1 w3 w4")
     set_disk_fault(each(scenarios.DiskFault.full, :error))
     expect write_bytes("olga", "RELOAD\n", 10s).bytes() == "ERR cannot-save\n"
@@ -1929,7 +1903,7 @@ test "handfuls that couldn't be saved don't turn up after a restart" {
 }
 
 test "a shutdown in the middle of reloads is a clean one" {
-  with_pairs("atm1 w1 w2", () => {
+  with_relay("atm1 w1 w2", pairs, () => {
     dial_as("otto", "olga")
     write_roster("atm1 w2 w3")
     set_disk_fault(:slow(3s))
@@ -1955,7 +1929,7 @@ fn expect_last_words(connection: Str, sent: Str, expected: Str) {
 }
 
 test "a connection ends when its own token is withdrawn, and the operator who asked is answered first" {
-  with_pairs("atm1 w1 w2", () => {
+  with_relay("atm1 w1 w2", pairs, () => {
     write_file("roster", "{roster_of("atm1 w1 w2")}atm1 1 {token_of("spare")}\n")
     restart()
     dial_all(["w1", "atm1"])
@@ -1978,7 +1952,7 @@ test "a connection ends when its own token is withdrawn, and the operator who as
 }
 
 test "a token that goes to another name is withdrawn" {
-  with_pairs("atm1 w1 w2", () => {
+  with_relay("atm1 w1 w2", pairs, () => {
     dial("atm1")
     write_file("roster", roster_of("atm1 w1 w2").replace("atm1 1", "atm2 1"))
     expect ask("RELOAD") == ["atm1 removed", "atm2 added handful=w1,w2"]
@@ -1988,7 +1962,7 @@ test "a token that goes to another name is withdrawn" {
 }
 
 test "a withdrawn machine's message is handed out no more, and its reply is dropped" {
-  with_pairs("atm1 w1 w2", () => {
+  with_relay("atm1 w1 w2", pairs, () => {
     is_held = each(true, false)
     if is_held { dial("w1") }
     dial("atm1")
@@ -2008,7 +1982,7 @@ test "a withdrawn machine's message is handed out no more, and its reply is drop
 }
 
 test "a message goes by the token that it was sent with, though its machine has dialed in with another" {
-  with_pairs("atm1 w1 w2", () => {
+  with_relay("atm1 w1 w2", pairs, () => {
     write_file("roster", "{roster_of("atm1 w1 w2")}atm1 1 {token_of("new")}\n")
     expect ask("RELOAD").is_empty()
     dial("atm1")
@@ -2029,7 +2003,7 @@ test "a withdrawn machine is disconnected within a second, whatever it was doing
   noises: List<Noise>,
   is_answered: Bool,
 ) {
-  with_pairs("atm1 w1 w2", () => {
+  with_relay("atm1 w1 w2", pairs, () => {
     dial("w1")
     socket = dial_socket("atm1")
     make_noise(socket, noises, is_answered)
@@ -2039,7 +2013,7 @@ test "a withdrawn machine is disconnected within a second, whatever it was doing
 }
 
 test "a withdrawn operator is disconnected within a second, though it isn't reading" {
-  with_pairs("atm1 w1 w2", () => {
+  with_relay("atm1 w1 w2", pairs, () => {
     write_file("roster", "{roster_of("atm1 w1 w2")}otto 4 {token_of("otto")}\n")
     expect ask("RELOAD") == ["otto added"]
     socket = dial_socket("otto")
@@ -2058,8 +2032,8 @@ fn expect_reload_disconnects(socket: net.Conn) {
 }
 
 test "a withdrawn operator isn't kept waiting for a release to be saved" {
-  with_relay(1, 3, () => {
-    quarantine_m1()
+  with_relay(numbered(1, 3), () => {
+    quarantine("m1")
     write_file("roster", "{roster_of(numbered(1, 3))}otto 4 {token_of("otto")}\n")
     expect ask("RELOAD") == ["otto added"]
     dial("otto")
@@ -2073,7 +2047,7 @@ test "a withdrawn operator isn't kept waiting for a release to be saved" {
 }
 
 test "a reload that's waiting its turn is dropped if an earlier one withdraws its operator" {
-  with_pairs("atm1 atm2 w1 w2", () => {
+  with_relay("atm1 atm2 w1 w2", pairs, () => {
     write_file("roster", "{roster_of("atm1 atm2 w1 w2")}otto 4 {token_of("otto")}\n")
     expect ask("RELOAD") == ["otto added"]
     dial("otto")
@@ -2090,7 +2064,7 @@ test "a reload that's waiting its turn is dropped if an earlier one withdraws it
 }
 
 test "a withdrawn worker finishes its job and gets no more, and fails only if it crashes or hangs" {
-  with_pairs("atm1 atm2 w1 w2", "10s", () => {
+  with_relay("atm1 atm2 w1 w2", "--handful 2 --timeout 10s", () => {
     dial_all(["w1", "atm1", "atm2"])
     tell("atm1", "status")
     job = only_job_at(["w1"])
@@ -2114,7 +2088,7 @@ test "a withdrawn worker finishes its job and gets no more, and fails only if it
 }
 
 test "an idle worker or test worker whose token is withdrawn is told BYE" {
-  with_pairs("atm1 w1 w2", () => {
+  with_relay("atm1 w1 w2", pairs, () => {
     worker = each("w1", "lab")
     dial(worker)
     since = checkpoint()
@@ -2126,14 +2100,6 @@ test "an idle worker or test worker whose token is withdrawn is told BYE" {
 }
 
 // ## Jobs at a stop
-
-// Starts a relay with the default options, and connects olga.
-fn with_atm1(scene: fn()) {
-  scenarios.run(main, settings: arguments, files: [("roster", roster_of("atm1 w1 w2 w3"))], () => {
-    dial("olga")
-    scene()
-  })
-}
 
 // Has w1 dial in, and returns the job that a message of atm1's gives it.
 fn hold_one() -> SeenJob {
@@ -2161,7 +2127,7 @@ fn stop_within(limit: Duration) {
 }
 
 test "a stop lets a worker finish its job, though the machine has dialed in again" {
-  with_atm1(() => {
+  with_relay("atm1 w1 w2 w3", defaults, () => {
     since = checkpoint()
     job = hold_one()
     dial_as("again", "atm1")
@@ -2180,7 +2146,7 @@ test "a stop lets a worker finish its job, though the machine has dialed in agai
 }
 
 test "a stop doesn't wait for workers that have no job, or for a machine that has had its reply" {
-  with_atm1(() => {
+  with_relay("atm1 w1 w2 w3", defaults, () => {
     since = checkpoint()
     job = hold_one()
     dial_all(["w2", "w3"])
@@ -2205,7 +2171,7 @@ test "a stop waits for the jobs that a worker holds, whatever else goes on, and 
   held: HeldJobs,
   distraction: Distraction,
 ) {
-  with_pairs("atm0 atm1 atm2 other w1 w2", () => {
+  with_relay("atm0 atm1 atm2 other w1 w2", pairs, () => {
     since = checkpoint()
     dial_all(["w1", "other"])
     if distraction is :earlier_answer {
@@ -2266,7 +2232,7 @@ fn leave_waiting() {
 fn remove_atm1() { expect reload_with("w1 w2 w3") == ["atm1 removed"] }
 
 test "a stop logs a waiting message once, whatever has become of its connection" {
-  with_atm1(() => {
+  with_relay("atm1 w1 w2 w3", defaults, () => {
     since = checkpoint()
     leave_waiting()
     stop_within(5s)
@@ -2275,7 +2241,7 @@ test "a stop logs a waiting message once, whatever has become of its connection"
 }
 
 test "a withdrawal logs a waiting message once, whatever has become of its connection" {
-  with_atm1(() => {
+  with_relay("atm1 w1 w2 w3", defaults, () => {
     since = checkpoint()
     leave_waiting()
     remove_atm1()
@@ -2288,7 +2254,7 @@ test "a withdrawal logs a waiting message once, whatever has become of its conne
 }
 
 test "a stop or a withdrawal logs a message that's waiting for its second try" {
-  with_atm1(() => {
+  with_relay("atm1 w1 w2 w3", defaults, () => {
     since = checkpoint()
     _ = hold_one()
     close("w1")
@@ -2299,7 +2265,7 @@ test "a stop or a withdrawal logs a message that's waiting for its second try" {
 }
 
 test "a stop logs each of two connections that lose a message" {
-  with_atm1(() => {
+  with_relay("atm1 w1 w2 w3", defaults, () => {
     since = checkpoint()
     dial("atm1")
     tell("atm1", "one")
@@ -2313,7 +2279,7 @@ test "a stop logs each of two connections that lose a message" {
 }
 
 test "a stop doesn't log a message that its worker answers in time" {
-  with_atm1(() => {
+  with_relay("atm1 w1 w2 w3", defaults, () => {
     since = checkpoint()
     job = hold_one()
     _ = tasks.all(
@@ -2329,7 +2295,7 @@ test "a stop doesn't log a message that its worker answers in time" {
 }
 
 test "a stop logs a message that its worker never answers, on any try, and fails no worker" {
-  with_atm1(() => {
+  with_relay("atm1 w1 w2 w3", defaults, () => {
     _ = hold_one()
     for _ in 0..each(0, 2) {
       close("w1")
@@ -2344,8 +2310,8 @@ test "a stop logs a message that its worker never answers, on any try, and fails
 }
 
 test "a stop logs a message that the test worker never answers" {
-  with_relay(1, 3, () => {
-    quarantine_m1()
+  with_relay(numbered(1, 3), () => {
+    quarantine("m1")
     tell("m1", "status")
     expect dial_for_jobs("lab").size == 1
     since = checkpoint()
@@ -2355,7 +2321,7 @@ test "a stop logs a message that the test worker never answers" {
 }
 
 test "a withdrawn message that a worker holds is logged only if a stop finds it unanswered" {
-  with_atm1(() => {
+  with_relay("atm1 w1 w2 w3", defaults, () => {
     since = checkpoint()
     job = hold_one()
     remove_atm1()
@@ -2376,9 +2342,9 @@ type Parting = stop | withdrawal | redial
 test "a message that runs out of patience just as its connection ends is either answered or logged" {
   parting = each(Parting.all)
   offset = 1ms * each(0..100)
-  with_options("--patience 4s", 1, 3, () => {
+  with_relay(numbered(1, 3), "--patience 4s", () => {
     since = checkpoint()
-    dial_all(["olga", "m1"])
+    dial("m1")
     tell("m1", "status")
     _ = tasks.sleep(offset + if parting is :stop { 580ms } else { 3980ms })
     match parting {
@@ -2468,7 +2434,7 @@ test "after a withdrawal or a stop, the log has one line for each connection tha
   starts_with_worker: Bool,
   last_answers: MessageCount,
 ) {
-  with_pairs("atm1 atm2 w1 w2", () => {
+  with_relay("atm1 atm2 w1 w2", pairs, () => {
     since = checkpoint()
     var ledger = Ledger {}
     if starts_with_worker { ledger.play(:start_worker, since) }
@@ -2494,21 +2460,14 @@ test "after a withdrawal or a stop, the log has one line for each connection tha
 
 const pair_and_lab: List<Text> = ["w1", "w2", "lab"]
 
-// Starts a relay with handfuls of two and these options. atm1 crashes w1 and w2 with its first
-// message, and lab answers that.
-fn with_trial(options: Str = "--release-after 3", timeout: Str = "1h", scene: fn()) {
-  scenarios.run(
-    main,
-    settings: arguments + "--handful 2 --timeout {timeout} {options}".words().list(),
-    files: [("roster", roster_of("atm1 w1 w2"))],
-    () => {
-      dial_all(pair_and_lab + ["olga", "atm1"])
-      crash_the_pair()
-      scene()
-    },
-  )
+const trial_options = "--handful 2 --timeout 1h --release-after 3"
+
+fn begin_trial() {
+  dial_all(pair_and_lab + ["atm1"])
+  crash_the_pair()
 }
 
+// Has atm1 crash w1 and w2 with one message, which lab then answers.
 fn crash_the_pair() {
   tell("atm1", "garble")
   for _ in 0..2 { _ = crash_one_of(pair_and_lab) }
@@ -2540,7 +2499,8 @@ fn expect_release(awake: [Text] = pair_and_lab) {
 }
 
 test "a run of test answers releases a machine, which keeps its connection, and that's saved" {
-  with_trial(scene: () => {
+  with_relay("atm1 w1 w2", trial_options, () => {
+    begin_trial()
     exchange_with_lab(1)
     expect_still_in_quarantine("test-answers=2 test-failures=0")
 
@@ -2563,7 +2523,8 @@ test "a run of test answers releases a machine, which keeps its connection, and 
 }
 
 test "without --release-after, no number of test answers releases a machine" {
-  with_trial("", scene: () => {
+  with_relay("atm1 w1 w2", pairs, () => {
+    begin_trial()
     exchange_with_lab(50)
     expect_still_in_quarantine("test-answers=51 test-failures=0")
   })
@@ -2572,17 +2533,21 @@ test "without --release-after, no number of test answers releases a machine" {
 test "--release-after takes only a whole number from 1 up" {
   scenarios.run(main, autostart: false, files: [("roster", roster_of(numbered(1, 3)))], () => {
     value = each("0", "-1", "soon", "1.5", "")
-    run = run_command("{arguments.join(" ")} --release-after {value}")
+    run = run_command("{arguments} --release-after {value}")
     expect run.exit_code == 2 and run.stderr.contains("--release-after")
   })
 }
 
 test "with --release-after 1, the first test answer is enough" {
-  with_trial("--release-after 1", scene: () => expect_release())
+  with_relay("atm1 w1 w2", "{pairs} --release-after 1", () => {
+    begin_trial()
+    expect_release()
+  })
 }
 
 test "a failure of the test worker starts the run again" {
-  with_trial(scene: () => {
+  with_relay("atm1 w1 w2", trial_options, () => {
+    begin_trial()
     exchange_with_lab(1)
     tell("atm1", "garble")
     _ = crash_one_of(["lab"])
@@ -2596,7 +2561,8 @@ test "a failure of the test worker starts the run again" {
 }
 
 test "a crash just after the run's last answer starts the run again too" {
-  with_trial(scene: () => {
+  with_relay("atm1 w1 w2", trial_options, () => {
+    begin_trial()
     stand_by(pair_and_lab, 2s)
     exchange_with_lab(2)
     stand_by(pair_and_lab, each(0s, 700ms))
@@ -2608,7 +2574,8 @@ test "a crash just after the run's last answer starts the run again too" {
 }
 
 test "a machine that hangs the test worker isn't released by the answers that came first" {
-  with_trial(timeout: "5s", scene: () => {
+  with_relay("atm1 w1 w2", "--handful 2 --timeout 5s --release-after 3", () => {
+    begin_trial()
     exchange_with_lab(2)
     if each(true, false) { tell("atm1", "status") }
     stand_by(["w1", "w2"], 7s)
@@ -2617,7 +2584,8 @@ test "a machine that hangs the test worker isn't released by the answers that ca
 }
 
 test "a release doesn't wait for a silent test worker, if that has survived an answer of the run" {
-  with_trial(scene: () => {
+  with_relay("atm1 w1 w2", trial_options, () => {
+    begin_trial()
     stand_by(pair_and_lab, 2s)
     exchange_with_lab(2)
     expect_release(["w1", "w2"])
@@ -2625,7 +2593,8 @@ test "a release doesn't wait for a silent test worker, if that has survived an a
 }
 
 test "a release comes in time though the test worker holds the next message, which is still answered" {
-  with_trial(scene: () => {
+  with_relay("atm1 w1 w2", trial_options, () => {
+    begin_trial()
     exchange_with_lab(2)
     tell("atm1", "slow")
     job = only_job_at(["lab"])
@@ -2636,7 +2605,8 @@ test "a release comes in time though the test worker holds the next message, whi
 }
 
 test "a release comes in time though the test worker says goodbye, whether or not it comes back" {
-  with_trial(scene: () => {
+  with_relay("atm1 w1 w2", trial_options, () => {
+    begin_trial()
     exchange_with_lab(2)
     expect say("lab", "BYE") == "BYE"
     close("lab")
@@ -2650,7 +2620,8 @@ test "a release comes in time though the test worker says goodbye, whether or no
 }
 
 test "a bad reply counts in the run, and a reload or a message that reaches nobody leaves it alone" {
-  with_trial(scene: () => {
+  with_relay("atm1 w1 w2", trial_options, () => {
+    begin_trial()
     tell("atm1", "status")
     only_job_at(["lab"]).finish("no\rted")
     expect hear("atm1") == "FAILED bad-reply"
@@ -2665,7 +2636,8 @@ test "a bad reply counts in the run, and a reload or a message that reaches nobo
 }
 
 test "a machine is released though it leaves the roster, before or after the run's last answer" {
-  with_trial(scene: () => {
+  with_relay("atm1 w1 w2", trial_options, () => {
+    begin_trial()
     exchange_with_lab(1)
     tell("atm1", "status")
     job = only_job_at(["lab"])
@@ -2678,7 +2650,8 @@ test "a machine is released though it leaves the roster, before or after the run
 }
 
 test "a restart starts the run again, and a release takes effect on a full disk" {
-  with_trial(scene: () => {
+  with_relay("atm1 w1 w2", trial_options, () => {
+    begin_trial()
     exchange_with_lab(1)
     restart()
     for name in pair_and_lab + ["atm1"] {
@@ -2719,7 +2692,8 @@ fn send_steadily(machine: Str, count: Size, pace: Duration) -> List<Text> {
 }
 
 test "a machine that goes on sending is released in time and no sooner, and each message gets its reply" {
-  with_trial("--release-after 20", scene: () => {
+  with_relay("atm1 w1 w2", "{pairs} --release-after 20", () => {
+    begin_trial()
     for worker in pair_and_lab { expect say(worker, "BYE") == "BYE" }
     with_workers(echoes(pair_and_lab), () => {
       workers = send_steadily("atm1", 100, 50ms)
@@ -2731,8 +2705,7 @@ test "a machine that goes on sending is released in time and no sooner, and each
 }
 
 test "machines that were in quarantine at a start earn their releases at once, each by its own run" {
-  with_relay(45, 20, () => {
-    dial("olga")
+  with_relay(numbered(45, 20), () => {
     for i in 1..=45 {
       dial("m{i}")
       tell("m{i}", "garble")
@@ -2742,7 +2715,7 @@ test "machines that were in quarantine at a start earn their releases at once, e
       }
     }
 
-    restart(arguments.map(argument => Text(argument)) + ["--release-after", "5"])
+    restart("--release-after 5")
     expect ask("QUARANTINED").size == 45
     with_workers(echoes(workers_up_to(20) + ["lab"]), () => {
       _ = tasks.map_index(45, i => send_steadily("m{i + 1}", if i == 6 { 4 } else { 5 }, 1s))
@@ -2753,18 +2726,12 @@ test "machines that were in quarantine at a start earn their releases at once, e
 }
 
 test "a released machine can be quarantined again, with a new run" {
-  with_trial(scene: () => {
+  with_relay("atm1 w1 w2", trial_options, () => {
+    begin_trial()
     exchange_with_lab(2)
     expect_release()
     crash_the_pair()
     expect_still_in_quarantine("test-answers=1 test-failures=0")
     expect say("olga", "RELEASE atm1") == "OK 0"
   })
-}
-
-// Starts the relay again, and reconnects the operator.
-fn restart(new_arguments: [Text] = []) {
-  close("olga")
-  start(new_arguments)
-  dial("olga")
 }
