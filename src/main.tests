@@ -8,9 +8,10 @@ import server/scenarios {
 }
 import ./crowd { answer_to, Echo, echoes, expect_replies, no_deliveries, Reached, with_workers }
 import ./scene {
-  ask, crash_one_of, dial, dial_all, dial_as, dial_for_jobs, dial_socket, failed_workers, field,
-  handful_of, hear, jobs_after, jobs_at, machines_up_to, numbered, only_job_at, read_bytes,
-  roster_of, say, SeenJob, stand_by, status_of, tell, token_of, workers_up_to, write_roster,
+  names_in, quarantine, quarantined, TenthsOfSecond, ask, crash_one_of, dial, dial_all, dial_as,
+  dial_for_jobs, dial_socket, failed_workers, field, handful_of, hear, jobs_after, jobs_at,
+  machines_up_to, numbered, only_job_at, read_bytes, roster_of, say, SeenJob, stand_by, status_of,
+  tell, token_of, workers_up_to, write_roster,
 }
 
 with scenarios, Reached = no_deliveries()
@@ -561,7 +562,7 @@ test "a machine that crashes two workers in turn is moved to the test worker" {
     tell("m1", "garble")
     first = crash_one_of(everyone)
     expect status_of("m1") == "suspect"
-    expect ask("QUARANTINED").is_empty()
+    expect quarantined().is_empty()
 
     second = crash_one_of(everyone)
     expect status_of("m1") == "quarantined" and since.was_logged("quarantined m1")
@@ -743,17 +744,6 @@ test "machines in quarantine are exposed to each other, though their handfuls ar
   })
 }
 
-fn quarantine(machine: Str) {
-  dial(machine)
-  tell(machine, "garble")
-  for worker in ["w1", "w2"] {
-    expect dial_for_jobs(worker).size == 1
-    close(worker)
-  }
-
-  expect status_of(machine) == "quarantined"
-}
-
 test "a machine in quarantine is still shown with those that share its handful" {
   with_relay(numbered(2, 3), () => {
     quarantine("m1")
@@ -809,13 +799,7 @@ test "a released machine's message doesn't wait for the test worker to finish an
   with_relay(numbered(2, 3), () => {
     quarantine("m1")
     expect dial_for_jobs("lab").size == 1
-    dial("m2")
-    tell("m2", "garble")
-    for worker in ["w1", "w2"] {
-      expect dial_for_jobs(worker).size == 1
-      close(worker)
-    }
-
+    quarantine("m2")
     dial("w3")
     expect ask("RELEASE m2").is_empty()
     expect only_job_at(["w3"]).machine == "m2"
@@ -826,13 +810,7 @@ test "a message that's in line for the test worker doesn't go there after a rele
   with_relay(numbered(2, 3), () => {
     quarantine("m1")
     [first] = dial_for_jobs("lab") else panic("no job")
-    dial("m2")
-    tell("m2", "garble")
-    for worker in ["w1", "w2"] {
-      expect dial_for_jobs(worker).size == 1
-      close(worker)
-    }
-
+    quarantine("m2")
     expect hear("lab") == ""  // It has one job at a time.
     dial("w3")
     expect ask("RELEASE m2").is_empty()
@@ -938,7 +916,7 @@ test "a bystander at a frozen worker is cleared, and the culprit alone is quaran
     expect status_of("m2") == "ok"
 
     _ = freeze_one_of(edit awake, "m1")
-    expect ask("QUARANTINED").map(line => Text(line.cut(' ').0)) == ["m1"]
+    expect quarantined() == ["m1"]
   })
 }
 
@@ -1245,8 +1223,6 @@ fn crash_two_under(machines: [Text]) {
   expect ask("MACHINES").all(line => field(line, "status") == "suspect")
 }
 
-fn quarantined() -> List<Text> { ask("QUARANTINED").map(line => Text(line.cut(' ').0)) }
-
 // The culprit keeps sending its message, and each of the others sends one.
 fn expect_culprit_is_singled_out(machines: [Text], culprit: Str, message: Str) {
   _ = tasks.all(
@@ -1367,8 +1343,6 @@ test "a pause of the relay fails neither its workers nor the messages that are w
     })
   })
 }
-
-type TenthsOfSecond = Int where 0 <= it <= 9
 
 table Stop  | time: Duration {
   brief     | 300ms
@@ -1557,7 +1531,7 @@ test "dealing again leaves alone the machines that have no warning" {
   with_relay(numbered(7, 8), () => {
     write_roster(numbered(10, 8))
     restart()
-    warned = ask("WARNINGS").map(line => Text(line.cut(' ').0))
+    warned = names_in(ask("WARNINGS"))
     unwarned = ask("MACHINES").filter(line => not warned.has(line.cut(' ').0))
     expect not warned.is_empty() and not unwarned.is_empty()
 
@@ -1662,7 +1636,7 @@ test "whatever fails, releasing all is kept for every machine or for none, and f
     reply = simulate(() => write_bytes("olga", "RELEASE-ALL\n", 10s).bytes())
     power_loss()
     restart()
-    count = ask("QUARANTINED").size
+    count = quarantined().size
     expect count == 0 or (count == 2 and not reply.starts_with("OK"))
   })
 }
@@ -2706,21 +2680,13 @@ test "a machine that goes on sending is released in time and no sooner, and each
 
 test "machines that were in quarantine at a start earn their releases at once, each by its own run" {
   with_relay(numbered(45, 20), () => {
-    for i in 1..=45 {
-      dial("m{i}")
-      tell("m{i}", "garble")
-      for worker in handful_of("m{i}")[..2] {
-        expect dial_for_jobs(worker).size == 1
-        close(worker)
-      }
-    }
-
+    for machine in machines_up_to(45) { quarantine(machine) }
     restart("--release-after 5")
-    expect ask("QUARANTINED").size == 45
+    expect quarantined().size == 45
     with_workers(echoes(workers_up_to(20) + ["lab"]), () => {
       _ = tasks.map_index(45, i => send_steadily("m{i + 1}", if i == 6 { 4 } else { 5 }, 1s))
       wait(2s)
-      expect ask("QUARANTINED").map(line => Text(line.cut(' ').0)) == ["m7"]
+      expect quarantined() == ["m7"]
     })
   })
 }

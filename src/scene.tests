@@ -8,6 +8,9 @@ import ./lineup { Lineup }
 import ./plan { Limits }
 import ./roster { Caller, Name, Role, Roster }
 
+// A short time, for a test to draw.
+pub type TenthsOfSecond = Int where 0 <= it <= 9
+
 pub fn token_of(name: Str) -> Text { "{name}-0123456789abcdef" }
 
 // Lists the test worker lab, the operator olga and these names. Those that begin with w are
@@ -66,6 +69,8 @@ pub fn ask(command: Str) -> List<Text> {
   expect lines[0] == "OK {lines.size - 1}"
   copy lines[1..]
 }
+
+pub fn names_in(listing: [Text]) -> List<Text> { listing.map(line => Text(line.cut(' ').0)) }
 
 // Returns the value of `key=value` in a line of a listing.
 pub fn field(line: Str, key: Str) -> Text {
@@ -141,6 +146,21 @@ pub fn crash_one_of(workers: [Text]) -> Text {
   dial(worker)
   worker
 }
+
+// Has a machine dial in and crash two of its workers, which have to be down, and are left so. Its
+// message is then waiting for the test worker.
+pub fn quarantine(machine: Str) {
+  dial(machine)
+  tell(machine, "garble")
+  for worker in handful_of(machine)[..2] {
+    expect dial_for_jobs(worker).size == 1
+    close(worker)
+  }
+
+  expect status_of(machine) == "quarantined"
+}
+
+pub fn quarantined() -> List<Text> { names_in(ask("QUARANTINED")) }
 
 // Lets this much time pass, in which these workers answer pings and get no jobs.
 pub fn stand_by(workers: [Text], time: Duration) {
