@@ -2,7 +2,7 @@
 // and checks the rules in NOTES.md against its own record of who was sent what.
 import ./plan { Limits }
 import ./roster { Role, Withdrawn }
-import ./scene { caller_with, lineup_of }
+import ./helpers/scene { caller_with, lineup_of }
 
 const machine_names: List<Name> = ["m0", "m1", "m2", "m3", "m4"]
 const worker_names: List<Name> = ["w0", "w1", "w2", "w3", "w4", "w5"]

@@ -6,46 +6,21 @@ import server/scenarios {
   checkpoint, close, kill, power_loss, remove_file, run_command, send_sigterm, set_disk_fault,
   start, stored_rows, wait, write_bytes, write_bytes_until, write_file,
 }
-import ./crowd { answer_to, Echo, echoes, expect_replies, no_deliveries, Reached, with_workers }
-import ./scene {
-  names_in, quarantine, quarantined, TenthsOfSecond, ask, crash_one_of, dial, dial_all, dial_as,
-  dial_for_jobs, dial_socket, failed_workers, field, handful_of, hear, jobs_after, jobs_at,
-  machines_up_to, numbered, only_job_at, read_bytes, roster_of, say, SeenJob, stand_by, status_of,
-  tell, token_of, workers_up_to, write_roster,
+import ./helpers/crowd {
+  answer_to, Echo, echoes, expect_replies, no_deliveries, Reached, with_workers,
+}
+import ./helpers/relay {
+  arguments, arguments_with, defaults, drops_since, pairs, reload_with, restart, stop_within,
+  with_relay,
+}
+import ./helpers/scene {
+  ask, crash_one_of, dial, dial_all, dial_as, dial_for_jobs, dial_socket, failed_workers, field,
+  handful_of, hear, hold_one, jobs_after, jobs_at, keep_working, machines_up_to, make_noise,
+  names_in, Noise, numbered, only_job_at, quarantine, quarantined, read_bytes, roster_of, say,
+  SeenJob, stand_by, status_of, tell, TenthsOfSecond, token_of, workers_up_to, write_roster,
 }
 
 with scenarios, Reached = no_deliveries()
-
-const arguments = "--listen 127.0.0.1:8090 --roster roster"
-
-// Options for a scene. With a long timeout, its workers needn't answer pings.
-const long_timeout = "--timeout 1h"
-const pairs = "--handful 2 --timeout 1h"
-const defaults = ""
-
-fn arguments_with(options: Str) -> List<Text> {
-  "{arguments} {options}".words().map(word => Text(word))
-}
-
-// Starts a relay whose roster has these names, and connects olga.
-fn with_relay(names: Str, options: Str = long_timeout, scene: fn()) {
-  scenarios.run(
-    main,
-    settings: "{arguments} {options}".words().list(),
-    files: [("roster", roster_of(names))],
-    () => {
-      dial("olga")
-      scene()
-    },
-  )
-}
-
-// Starts the relay again, and reconnects olga. It keeps its options unless it's given new ones.
-fn restart(options: Str? = none) {
-  close("olga")
-  start(if options is some(given) { arguments_with(given) } else { [] })
-  dial("olga")
-}
 
 // ## Signing in
 
@@ -334,30 +309,6 @@ test "a machine that dials again ends its old connection, though that's partway 
   })
 }
 
-// What a machine may have sent on a connection that it never reads.
-type Noise = message | carriage_return | start_of_line | overlong_line | line_end
-
-fn Noise.text(self) -> Text {
-  match self {
-    :message => "status\n"
-    :carriage_return => "a\rb\n"
-    :start_of_line => "sta"
-    :overlong_line => "x".repeat(70_000)
-    :line_end => "\n"
-  }
-}
-
-// With `is_answered`, w1 gives each message a large reply.
-fn make_noise(socket: net.Conn, noises: [Noise], is_answered: Bool) {
-  for noise in noises.first_items(6) {
-    // The relay may have stopped reading, until its replies are read.
-    if tasks.limit_waits(100ms, () => Net.write(socket, noise.text())) is not :sent { break }
-    if is_answered {
-      for job in jobs_at(["w1"]) { _ = say("w1", "DONE {job.id} {"y".repeat(65_000)}") }
-    }
-  }
-}
-
 test "a machine that dials again ends its old connection, whatever that was doing" (
   noises: List<Noise>,
   is_answered: Bool,
@@ -372,10 +323,6 @@ test "a machine that dials again ends its old connection, whatever that was doin
 }
 
 // ## Machines that don't wait for answers
-
-fn drops_since(since: scenarios.Checkpoint, machine: Str = "m1") -> Int {
-  since.log_lines().count(line => line == "dropped messages from {machine}")
-}
 
 fn send_and_hang_up(text: Str) { dial_socket("m1").add(text) }
 
@@ -1643,11 +1590,6 @@ test "whatever fails, releasing all is kept for every machine or for none, and f
 
 // ## Reloads
 
-fn reload_with(names: Str) -> List<Text> {
-  write_roster(names)
-  ask("RELOAD")
-}
-
 fn expect_denied(token: Str) {
   expect say("stranger", "HELLO {token}") == "ERR denied"
   close("stranger")
@@ -2074,31 +2016,6 @@ test "an idle worker or test worker whose token is withdrawn is told BYE" {
 }
 
 // ## Jobs at a stop
-
-// Has w1 dial in, and returns the job that a message of atm1's gives it.
-fn hold_one() -> SeenJob {
-  dial_all(["w1", "atm1"])
-  tell("atm1", "one")
-  only_job_at(["w1"])
-}
-
-// Lets time pass, in which w1 has to stay connected. It answers pings, and no job.
-fn keep_working(time: Duration) {
-  until = Clock.monotonic() + time
-  var pongs = ""
-  while Clock.monotonic() < until or pongs != "" {
-    received = write_bytes("w1", pongs, 20ms)
-    expect not received.is_closed()
-    pongs = "PONG\n".repeat(received.bytes().utf8_lossy().count("PING\n"))
-  }
-}
-
-// Stops the relay, which has to exit with 0 within the limit.
-fn stop_within(limit: Duration) {
-  since = checkpoint()
-  send_sigterm()
-  expect since.exit_codes() == [0] and checkpoint().at - since.at < limit.ms()
-}
 
 test "a stop lets a worker finish its job, though the machine has dialed in again" {
   with_relay("atm1 w1 w2 w3", defaults, () => {

@@ -6,7 +6,7 @@ import ./lineup { Lineup }
 import ./plan { Limits }
 import ./reload
 import ./saved
-import ./scene {
+import ./helpers/scene {
   ask, dial, dial_all, dial_as, dial_for_jobs, hear, numbered, only_job_at, roster_of, say,
   status_of, tell, token_of, write_roster,
 }

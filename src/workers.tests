@@ -4,7 +4,7 @@ import server/scenarios { close, write_bytes }
 import ./board { Board, Timeouts }
 import ./plan { Limits }
 import ./roster { Withdrawn }
-import ./scene {
+import ./helpers/scene {
   caller_with, hear, lineup_of, numbered, roster_of, say, tell, token_of, write_roster,
 }
 import ./talk

@@ -2,11 +2,12 @@
 // is named after its caller.
 import net
 import sha256
+import tasks
 import server/config
 import server/scenarios { close, write_bytes, write_file }
-import ./lineup { Lineup }
-import ./plan { Limits }
-import ./roster { Caller, Name, Role, Roster }
+import ../lineup { Lineup }
+import ../plan { Limits }
+import ../roster { Caller, Name, Role, Roster }
 
 // A short time, for a test to draw.
 pub type TenthsOfSecond = Int where 0 <= it <= 9
@@ -168,6 +169,24 @@ pub fn stand_by(workers: [Text], time: Duration) {
   while Clock.monotonic() < until { expect jobs_at(workers).is_empty() }
 }
 
+// Lets time pass, in which w1 has to stay connected. It answers pings, and no job.
+pub fn keep_working(time: Duration) {
+  until = Clock.monotonic() + time
+  var pongs = ""
+  while Clock.monotonic() < until or pongs != "" {
+    received = write_bytes("w1", pongs, 20ms)
+    expect not received.is_closed()
+    pongs = "PONG\n".repeat(received.bytes().utf8_lossy().count("PING\n"))
+  }
+}
+
+// Has w1 dial in, and returns the job that a message of atm1's gives it.
+pub fn hold_one() -> SeenJob {
+  dial_all(["w1", "atm1"])
+  tell("atm1", "one")
+  only_job_at(["w1"])
+}
+
 // Returns the workers in the `failures` of a line of a listing.
 pub fn failed_workers(line: Str) -> List<Text> {
   field(line, "failures").split(',').map(failure => Text(failure.cut('@').0))
@@ -192,4 +211,28 @@ pub fn read_bytes(socket: net.Conn, count: Size) -> Text {
   }
 
   bytes.utf8_lossy()
+}
+
+// What a machine may have sent on a connection that it never reads.
+pub type Noise = message | carriage_return | start_of_line | overlong_line | line_end
+
+fn Noise.text(self) -> Text {
+  match self {
+    :message => "status\n"
+    :carriage_return => "a\rb\n"
+    :start_of_line => "sta"
+    :overlong_line => "x".repeat(70_000)
+    :line_end => "\n"
+  }
+}
+
+// With `is_answered`, w1 gives each message a large reply.
+pub fn make_noise(socket: net.Conn, noises: [Noise], is_answered: Bool) {
+  for noise in noises.first_items(6) {
+    // The relay may have stopped reading, until its replies are read.
+    if tasks.limit_waits(100ms, () => Net.write(socket, noise.text())) is not :sent { break }
+    if is_answered {
+      for job in jobs_at(["w1"]) { _ = say("w1", "DONE {job.id} {"y".repeat(65_000)}") }
+    }
+  }
 }
