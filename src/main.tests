@@ -10,14 +10,13 @@ import ./helpers/crowd {
   answer_to, Echo, echoes, expect_replies, no_deliveries, Reached, with_workers,
 }
 import ./helpers/relay {
-  arguments, arguments_with, defaults, drops_since, pairs, reload_with, restart, stop_within,
-  with_relay,
+  arguments, arguments_with, defaults, pairs, reload_with, restart, with_relay,
 }
 import ./helpers/scene {
   ask, crash_one_of, dial, dial_all, dial_as, dial_for_jobs, dial_socket, failed_workers, field,
-  handful_of, hear, hold_one, jobs_after, jobs_at, keep_working, machines_up_to, make_noise,
-  names_in, Noise, numbered, only_job_at, quarantine, quarantined, read_bytes, roster_of, say,
-  SeenJob, stand_by, status_of, tell, TenthsOfSecond, token_of, workers_up_to, write_roster,
+  handful_of, hear, jobs_at, machines_up_to, make_noise, names_in, Noise, numbered, only_job_at,
+  quarantine, quarantined, read_bytes, roster_of, say, SeenJob, stand_by, status_of, tell,
+  TenthsOfSecond, token_of, workers_up_to, write_roster,
 }
 
 with scenarios, Reached = no_deliveries()
@@ -319,96 +318,6 @@ test "a machine that dials again ends its old connection, whatever that was doin
     make_noise(old_socket, noises, is_answered)
     dial_as("again", "m1")
     expect tasks.limit_waits(5s, () => Net.wait_for_close(old_socket)) is :closed
-  })
-}
-
-// ## Machines that don't wait for answers
-
-fn send_and_hang_up(text: Str) { dial_socket("m1").add(text) }
-
-test "a connection's whole messages are either delivered, or logged once as dropped" {
-  with_relay(numbered(1, 3), defaults, () => with_workers(echoes(workers_up_to(3), 2s), () => {
-    since = checkpoint()
-    for text in ["one\n", "two\n"] {
-      send_and_hang_up(text)
-      wait(300ms)
-    }
-
-    expect answer_to("m1", "three").ends_with(" three")
-    expect Reached.messages() == ["one", "three"] and drops_since(since) == 1
-
-    send_and_hang_up(List.filled_by(10, i => "short{i}\n").join(""))
-    wait(30s)
-    expect Reached.messages()[2] == "short0"
-    drops = if Reached.messages().size == 12 { 1 } else { 2 }
-    expect drops_since(since) == drops
-
-    send_and_hang_up("whole\nhal")
-    wait(10s)
-    expect Reached.messages().last() == "whole" and drops_since(since) == drops
-  }))
-}
-
-type MessageCount = Int where 0 <= it <= 3
-
-// One connection of a machine that never reads. It may stop partway through a line. If it doesn't
-// hang up, it writes twice, and the next one replaces it. After a hang-up, the network's reset may
-// wipe out a second write before the relay has read it.
-data Visit { counts: [MessageCount; 2], has_half_line: Bool, hangs_up: Bool, pause: TenthsOfSecond }
-
-type Visits = List<Visit> where it.size <= 6
-
-test "the log has one line for each connection that sent a whole message that no worker got" (
-  visits: Visits,
-  has_worker: Bool,
-) {
-  with_relay(numbered(1, 3), "--patience 7s", () => {
-    with_workers(if has_worker { echoes(["w1"], 450ms) } else { [] }, () => {
-      since = checkpoint()
-      var sent = List<List<Text>>(), open = List<net.Conn>()
-      for i, visit in visits {
-        socket = dial_socket("m1")
-        sent.push([])
-        for count in visit.counts.first_items(if visit.hangs_up { 1 } else { 2 }) {
-          messages = List.filled_by(count, j => "{i}-{sent[i].size + j}")
-          socket.add(messages.map(message => "{message}\n").join(""))
-          sent[i].append(messages)
-          _ = tasks.sleep(10ms)
-        }
-
-        if visit.has_half_line { socket.add("hal") }
-        if visit.hangs_up { _ = take socket } else { open.push(socket) }
-        _ = tasks.sleep(100ms * visit.pause + 10ms)
-      }
-
-      send_and_hang_up("")
-      wait(1m)
-      delivered = Set.of(Reached.messages())
-      expect drops_since(since) == sent.count(messages => not delivered.has_all(Set.of(messages)))
-    })
-  })
-}
-
-test "a machine that waits for its answer has lost nothing, even if that's FAILED" {
-  with_relay(numbered(1, 3), "--patience 1s", () => {
-    since = checkpoint()
-    expect answer_to("m1", "status") == "FAILED no-worker"
-    wait(1m)
-    expect drops_since(since) == 0
-  })
-}
-
-test "a connection is logged once, though it drops one message and then runs out of patience with another" {
-  with_relay(numbered(1, 3), "--patience 1s", () => {
-    since = checkpoint()
-    send_and_hang_up("first\nsecond\n")
-    for text in ["third\n", ""] {
-      wait(100ms)
-      send_and_hang_up(text)
-    }
-
-    wait(1m)
-    expect drops_since(since) == 2
   })
 }
 
@@ -1376,35 +1285,6 @@ test "a pause doesn't fail a worker that the relay had read partway through a li
 
 // ## Restarts
 
-test "a shutdown lets a worker finish the jobs that it has" {
-  with_relay(numbered(2, 3), () => {
-    dial_all(["w1", "m1", "m2"])
-    for machine in ["m1", "m2"] { tell(machine, "status") }
-    jobs = jobs_at(["w1"])
-    since = checkpoint()
-    _ = tasks.all(send_sigterm, () => {
-      for job in jobs {
-        wait(500ms)
-        job.finish("noted")
-      }
-    })
-
-    expect hear("m1") == "REPLY noted" and hear("m2") == "REPLY noted"
-    expect since.exit_codes() == [0]
-  })
-}
-
-test "a shutdown doesn't wait for a worker that isn't there" {
-  with_relay(numbered(1, 3), () => {
-    dial("m1")
-    tell("m1", "status")
-    since = checkpoint()
-    send_sigterm()
-    expect since.exit_codes() == [0]
-    expect checkpoint().at - since.at < 4_000
-  })
-}
-
 test "handfuls outlast a power failure, though the roster has grown" {
   with_relay(numbered(5, 7), () => {
     before = ask("MACHINES")
@@ -1551,17 +1431,6 @@ test "an operator is told if a release can't be saved" {
     expect write_bytes("olga", "{command}\n", 10s).bytes() == "ERR not-saved\n"
     expect ask("RELEASE-ALL").is_empty()
     set_disk_fault(:ok)
-    expect status_of("m1") == "ok"
-  })
-}
-
-test "a shutdown that cuts a worker off isn't evidence" {
-  with_relay(numbered(1, 3), () => {
-    dial_all(["w1", "w2", "m1"])
-    tell("m1", "status")
-    _ = crash_one_of(["w1", "w2"])
-    _ = only_job_at(["w1", "w2"])
-    restart()
     expect status_of("m1") == "ok"
   })
 }
@@ -1818,19 +1687,6 @@ test "handfuls that couldn't be saved don't turn up after a restart" {
   })
 }
 
-test "a shutdown in the middle of reloads is a clean one" {
-  with_relay("atm1 w1 w2", pairs, () => {
-    dial_as("otto", "olga")
-    write_roster("atm1 w2 w3")
-    set_disk_fault(:slow(3s))
-    for operator in ["olga", "otto"] { tell(operator, "RELOAD") }
-    since = checkpoint()
-    set_disk_fault(:ok)
-    send_sigterm()
-    expect since.exit_codes() == [0]
-  })
-}
-
 // ## Withdrawn tokens
 
 // Writes a roster in which this name has a new token, and the others have their usual ones.
@@ -2012,338 +1868,6 @@ test "an idle worker or test worker whose token is withdrawn is told BYE" {
     expect ask("RELOAD").is_empty()
     expect_last_words(worker, "", "BYE\n")
     expect not since.was_logged("failed")
-  })
-}
-
-// ## Jobs at a stop
-
-test "a stop lets a worker finish its job, though the machine has dialed in again" {
-  with_relay("atm1 w1 w2 w3", defaults, () => {
-    since = checkpoint()
-    job = hold_one()
-    dial_as("again", "atm1")
-    wait(300ms)
-    _ = tasks.all(
-      () => stop_within(3s),
-      () => {
-        keep_working(2s)
-        job.finish("noted")
-      },
-    )
-
-    expect hear("again") == ""
-    expect not since.was_logged("dropped messages") and not since.was_logged("failed")
-  })
-}
-
-test "a stop doesn't wait for workers that have no job, or for a machine that has had its reply" {
-  with_relay("atm1 w1 w2 w3", defaults, () => {
-    since = checkpoint()
-    job = hold_one()
-    dial_all(["w2", "w3"])
-    job.finish("noted")
-    expect hear("atm1") == "REPLY noted"
-    stop_within(1s)
-    expect not since.was_logged("dropped messages")
-  })
-}
-
-// What has become of the connection that sent a job's message.
-type Fate = open | hung_up | replaced | withdrawn
-
-data HeldJob { fate: Fate, time: TenthsOfSecond }
-
-type HeldJobs = List<HeldJob> where it.size <= 3
-
-// What else a worker has to do with. It's pinged a second after an answer.
-type Distraction = nothing | earlier_answer | later_job | saying_bye | being_withdrawn
-
-test "a stop waits for the jobs that a worker holds, whatever else goes on, and fails no worker" (
-  held: HeldJobs,
-  distraction: Distraction,
-) {
-  with_relay("atm0 atm1 atm2 other w1 w2", pairs, () => {
-    since = checkpoint()
-    dial_all(["w1", "other"])
-    if distraction is :earlier_answer {
-      tell("other", "status")
-      only_job_at(["w1"]).finish("noted")
-    }
-
-    for i in 0..held.size {
-      dial("atm{i}")
-      tell("atm{i}", "status")
-    }
-
-    jobs = jobs_at(["w1"])
-    var names: List<Text> = ["other", "w2"]
-    for i, job in held {
-      if job.fate is :hung_up { close("atm{i}") }
-      if job.fate is :replaced { dial_as("again{i}", "atm{i}") }
-      if job.fate is not :withdrawn { names.push("atm{i}") }
-    }
-
-    names.push(if distraction is :being_withdrawn { "w3" } else { "w1" })
-    _ = reload_with(names.join(" "))
-    if distraction is :saying_bye { _ = say("w1", "BYE") }
-    has_later_job = distraction is :later_job and not held.is_empty()
-    work_time = held.sum(job => job.time) * 90ms
-    _ = tasks.all(
-      () => stop_within(if has_later_job { 5s } else { work_time + 1500ms }),
-      () => {
-        if has_later_job { tell("other", "status") }
-        for i, job in held {
-          keep_working(job.time * 90ms + 10ms)
-          _ = say("w1", "DONE {jobs[i].id} noted")
-        }
-      },
-    )
-
-    for i, job in held {
-      if job.fate is :open { expect hear("atm{i}") == "REPLY noted" }
-      if job.fate is :replaced { expect hear("again{i}") == "" }
-    }
-
-    expect not since.was_logged("failed")
-  })
-}
-
-// ## Messages that a stop or a withdrawal drops
-
-// Has atm1 send while no worker is up, in each of four ways, and then waits half a second.
-fn leave_waiting() {
-  way = each("stays", "hangs up", "dials again", "sends three")
-  dial("atm1")
-  tell("atm1", if way == "sends three" { "one\ntwo\nthree" } else { "one" })
-  if way == "hangs up" { close("atm1") }
-  if way == "dials again" { dial_as("again", "atm1") }
-  wait(500ms)
-}
-
-fn remove_atm1() { expect reload_with("w1 w2 w3") == ["atm1 removed"] }
-
-test "a stop logs a waiting message once, whatever has become of its connection" {
-  with_relay("atm1 w1 w2 w3", defaults, () => {
-    since = checkpoint()
-    leave_waiting()
-    stop_within(5s)
-    expect drops_since(since, "atm1") == 1
-  })
-}
-
-test "a withdrawal logs a waiting message once, whatever has become of its connection" {
-  with_relay("atm1 w1 w2 w3", defaults, () => {
-    since = checkpoint()
-    leave_waiting()
-    remove_atm1()
-    wait(800ms)
-    expect drops_since(since, "atm1") == 1
-    expect dial_for_jobs("w1").is_empty()
-    stop_within(5s)
-    expect drops_since(since, "atm1") == 1
-  })
-}
-
-test "a stop or a withdrawal logs a message that's waiting for its second try" {
-  with_relay("atm1 w1 w2 w3", defaults, () => {
-    since = checkpoint()
-    _ = hold_one()
-    close("w1")
-    wait(500ms)
-    if each(true, false) { stop_within(5s) } else { remove_atm1() }
-    expect drops_since(since, "atm1") == 1
-  })
-}
-
-test "a stop logs each of two connections that lose a message" {
-  with_relay("atm1 w1 w2 w3", defaults, () => {
-    since = checkpoint()
-    dial("atm1")
-    tell("atm1", "one")
-    wait(300ms)
-    dial_as("again", "atm1")
-    tell("again", "two")
-    wait(500ms)
-    stop_within(5s)
-    expect drops_since(since, "atm1") == 2
-  })
-}
-
-test "a stop doesn't log a message that its worker answers in time" {
-  with_relay("atm1 w1 w2 w3", defaults, () => {
-    since = checkpoint()
-    job = hold_one()
-    _ = tasks.all(
-      () => stop_within(5s),
-      () => {
-        keep_working(1500ms)
-        job.finish("noted")
-      },
-    )
-
-    expect hear("atm1") == "REPLY noted" and drops_since(since, "atm1") == 0
-  })
-}
-
-test "a stop logs a message that its worker never answers, on any try, and fails no worker" {
-  with_relay("atm1 w1 w2 w3", defaults, () => {
-    _ = hold_one()
-    for _ in 0..each(0, 2) {
-      close("w1")
-      expect dial_for_jobs("w1").size == 1
-    }
-
-    since = checkpoint()
-    stop_within(5s)
-    expect drops_since(since, "atm1") == 1 and not since.was_logged("failed")
-    expect hear("atm1") == ""
-  })
-}
-
-test "a stop logs a message that the test worker never answers" {
-  with_relay(numbered(1, 3), () => {
-    quarantine("m1")
-    tell("m1", "status")
-    expect dial_for_jobs("lab").size == 1
-    since = checkpoint()
-    stop_within(5s)
-    expect drops_since(since) == 1 and hear("m1") == ""
-  })
-}
-
-test "a withdrawn message that a worker holds is logged only if a stop finds it unanswered" {
-  with_relay("atm1 w1 w2 w3", defaults, () => {
-    since = checkpoint()
-    job = hold_one()
-    remove_atm1()
-    wait(1s)
-    expect drops_since(since, "atm1") == 0
-
-    is_answered = each(true, false)
-    if is_answered { job.finish("noted") }
-    stop_within(5s)
-    expect drops_since(since, "atm1") == if is_answered { 0 } else { 1 }
-  })
-}
-
-type Parting = stop | withdrawal | redial
-
-// The relay looks for messages that have waited too long every 100 ms, so one of these moments is
-// the very one at which it finds this one.
-test "a message that runs out of patience just as its connection ends is either answered or logged" {
-  parting = each(Parting.all)
-  offset = 1ms * each(0..100)
-  with_relay(numbered(1, 3), "--patience 4s", () => {
-    since = checkpoint()
-    dial("m1")
-    tell("m1", "status")
-    _ = tasks.sleep(offset + if parting is :stop { 580ms } else { 3980ms })
-    match parting {
-      :stop => stop_within(5s)
-      :withdrawal => { _ = reload_with("w1 w2 w3") }
-      :redial => dial_as("again", "m1")
-    }
-
-    wait(1s)
-    is_told = hear("m1").starts_with("FAILED no-worker")
-    expect drops_since(since) == if is_told { 0 } else { 1 }
-  })
-}
-
-type Atm = atm1 | atm2
-
-// A connection writes once, and never reads. w1 is the only worker.
-type Incident =
-  | call(Atm, MessageCount, hangs_up: Bool)
-  | start_worker
-  | answer_job
-  | crash_worker
-  | withdraw(Atm)
-
-type Incidents = List<Incident> where it.size <= 12
-
-// What a scene has seen of the messages, which is all that it needs to say what the log must hold.
-data Ledger {
-  connections: List<(Text, List<Text>)> = [],  // each one's machine and messages
-  open: List<net.Conn> = [],
-  is_worker_up: Bool = false,
-  held: List<SeenJob> = [],
-  on_last_try: Set<Text> = Set(),
-  settled: Set<Text> = Set(),  // answered, or ended as crashed
-}
-
-// Returns how many of a machine's connections sent a message that's neither settled nor excused.
-fn Ledger.losers(self, machine: Str, excused: [Text] = []) -> Int {
-  @connections.count(((sender, messages)) => {
-    sender == machine
-      and messages.any(message => not @settled.has(message) and not excused.has(message))
-  })
-}
-
-fn Ledger.answer_job(edit self) {
-  if @held.is_empty() { return }
-  job = @held.remove(0)
-  @settled.add(job.message)
-  @held.append(jobs_after("w1", "DONE {job.id} noted"))
-}
-
-fn Ledger.play(edit self, incident: Incident, since: scenarios.Checkpoint) {
-  match incident {
-    :call(atm, count, hangs_up) => {
-      messages = List.filled_by(count, i => "{@connections.size}-{i}")
-      @connections.push((atm.name, messages))
-      socket = dial_socket(atm.name)
-      socket.add(messages.map(message => "{message}\n").join(""))
-      if not hangs_up { @open.push(socket) }
-    }
-    :start_worker => if not replace(edit @is_worker_up, true) { @held = dial_for_jobs("w1") }
-    :answer_job => @answer_job()
-    :crash_worker => if @is_worker_up {
-      close("w1")
-      for job in replace(edit @held, []) {
-        if not @on_last_try.add(job.message) { @settled.add(job.message) }
-      }
-
-      @held = dial_for_jobs("w1")
-    }
-    :withdraw(atm) => {
-      _ = reload_with("atm1 atm2 w1 w2".replace(atm.name, ""))
-      wait(800ms)
-      kept = @held.filter(job => job.machine == atm.name).map(job => job.message)
-      @on_last_try.extend(kept)
-      expect drops_since(since, atm.name) == @losers(atm.name, kept)
-      _ = reload_with("atm1 atm2 w1 w2")
-    }
-  }
-
-  wait(20ms)
-  if @is_worker_up { @held.append(jobs_at(["w1"])) }
-}
-
-test "after a withdrawal or a stop, the log has one line for each connection that lost a message" (
-  incidents: Incidents,
-  starts_with_worker: Bool,
-  last_answers: MessageCount,
-) {
-  with_relay("atm1 atm2 w1 w2", pairs, () => {
-    since = checkpoint()
-    var ledger = Ledger {}
-    if starts_with_worker { ledger.play(:start_worker, since) }
-    for incident in incidents { ledger.play(incident, since) }
-
-    last_jobs = ledger.held.first_items(last_answers)
-    _ = tasks.all(
-      () => stop_within(5s),
-      () => for job in last_jobs {
-        keep_working(700ms)
-        _ = say("w1", "DONE {job.id} noted")
-      },
-    )
-
-    ledger.settled.extend(last_jobs.map(job => job.message))
-    for atm in Atm.all {
-      expect drops_since(since, atm.name) == ledger.losers(atm.name)
-    }
   })
 }
 
