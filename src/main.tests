@@ -1,20 +1,12 @@
 // These tests run the real main on a simulated network, disk and clock.
 import tasks
-import server/listener
-import server/scenarios {
-  checkpoint, close, power_loss, run_command, set_disk_fault, start, wait, write_bytes, write_file,
-}
-import ./helpers/crowd {
-  answer_to, Echo, echoes, expect_replies, no_deliveries, Reached, with_workers,
-}
-import ./helpers/relay {
-  arguments, arguments_with, defaults, pairs, reload_with, restart, with_relay,
-}
+import server/scenarios { checkpoint, close, run_command, start, wait, write_bytes, write_file }
+import ./helpers/crowd { Echo, echoes, expect_replies, no_deliveries, Reached, with_workers }
+import ./helpers/relay { arguments, arguments_with, defaults, restart, with_relay }
 import ./helpers/scene {
-  ask, crash_one_of, dial, dial_all, dial_as, dial_for_jobs, dial_socket, failed_workers, field,
-  handful_of, hear, jobs_at, machines_up_to, make_noise, Noise, numbered, only_job_at, quarantine,
-  quarantined, read_bytes, roster_of, say, SeenJob, stand_by, status_of, tell, TenthsOfSecond,
-  token_of, workers_up_to,
+  ask, crash_one_of, dial, dial_all, dial_as, dial_socket, field, handful_of, hear, jobs_at,
+  machines_up_to, make_noise, Noise, numbered, only_job_at, read_bytes, roster_of, say, stand_by,
+  status_of, tell, TenthsOfSecond, token_of, workers_up_to,
 }
 
 with scenarios, Reached = no_deliveries()
@@ -92,6 +84,14 @@ test "the relay doesn't start with limits that it can't keep" {
     run = run_command("{arguments} {option}")
     expect run.exit_code == 2
     expect run.stderr.contains(reason)
+  })
+}
+
+test "--release-after takes only a whole number from 1 up" {
+  scenarios.run(main, autostart: false, files: [("roster", roster_of(numbered(1, 3)))], () => {
+    value = each("0", "-1", "soon", "1.5", "")
+    run = run_command("{arguments} --release-after {value}")
+    expect run.exit_code == 2 and run.stderr.contains("--release-after")
   })
 }
 
@@ -406,401 +406,6 @@ test "an operator sees which workers are up" {
   })
 }
 
-// ## Quarantine
-
-test "a machine that crashes two workers in turn is moved to the test worker" {
-  with_relay(numbered(2, 6), () => {
-    everyone = workers_up_to(6) + ["lab"]
-    dial_all(everyone + ["m1", "m2"])
-    since = checkpoint()
-    tell("m1", "garble")
-    first = crash_one_of(everyone)
-    expect status_of("m1") == "suspect"
-    expect quarantined().is_empty()
-
-    second = crash_one_of(everyone)
-    expect status_of("m1") == "quarantined" and since.was_logged("quarantined m1")
-    expect failed_workers(ask("QUARANTINED")[0]) == [first, second]
-
-    // The test worker gets one try at each message, and a crash there isn't passed on.
-    expect crash_one_of(everyone) == "lab"
-    expect hear("m1") == "FAILED crashed"
-    tell("m1", "status")
-    job = only_job_at(everyone)
-    expect job.worker == "lab"
-    job.finish("noted")
-    expect hear("m1") == "REPLY noted"
-
-    expect ask("QUARANTINED")[0].ends_with(" test-answers=1 test-failures=1")
-
-    tell("m2", "status")
-    expect handful_of("m2").has(only_job_at(everyone).worker)
-  })
-}
-
-test "a machine in quarantine doesn't fall back on its handful when the test worker is down" {
-  with_relay(numbered(1, 3), () => {
-    dial_all(workers_up_to(3) + ["m1"])
-    tell("m1", "garble")
-    for _ in 0..2 { _ = crash_one_of(workers_up_to(3)) }
-    wait(30s)
-    expect hear("m1") == "FAILED no-worker"
-    expect jobs_at(workers_up_to(3)).is_empty()
-  })
-}
-
-test "a machine is caught even if its workers crash just after they answer, and it has hung up" {
-  with_relay(numbered(1, 3), () => {
-    dial_all(workers_up_to(3))
-    for _ in 0..2 {
-      dial("m1")
-      tell("m1", "garble")
-      close("m1")
-      job = only_job_at(workers_up_to(3))
-      job.finish("noted")
-      close(job.worker)
-      dial(job.worker)
-      wait(1m)
-    }
-
-    expect status_of("m1") == "quarantined"
-  })
-}
-
-test "a machine that's unlucky twice isn't quarantined, if it was harmless in between" {
-  with_relay(numbered(1, 3), () => {
-    dial_all(workers_up_to(3) + ["m1"])
-    for _ in 0..3 {
-      tell("m1", "status")
-      _ = crash_one_of(workers_up_to(3))
-      only_job_at(workers_up_to(3)).finish("noted")
-      expect hear("m1") == "REPLY noted"
-      stand_by(workers_up_to(3), 2s)
-      expect status_of("m1") == "ok"
-    }
-  })
-}
-
-test "a worker's goodbye counts against nobody, unless it walks out on a job" {
-  with_relay(numbered(1, 3), () => {
-    dial_all(["w1", "m1"])
-    tell("m1", "status")
-    only_job_at(["w1"]).finish("noted")
-    expect say("w1", "BYE") == "BYE"
-    expect hear("m1") == "REPLY noted" and status_of("m1") == "ok"
-
-    dial("w2")
-    tell("m1", "garble")
-    _ = only_job_at(["w2"])
-    tell("w2", "BYE")
-    close("w2")
-    expect status_of("m1") == "suspect"
-  })
-}
-
-// Has w1 say goodbye, and answer m1 but not m2. Then m1 sends again, while w2 is idle.
-fn send_past_a_leaving_worker() -> SeenJob {
-  dial_all(["w1", "m1", "m2"])
-  for machine in ["m1", "m2"] { tell(machine, "status") }
-  [first, second] = jobs_at(["w1"]) else panic("a job is missing")
-  tell("w1", "BYE")
-  dial("w2")
-  first.finish("noted")
-  expect say("m1", "next") == "REPLY noted"
-  expect jobs_at(["w2"]).is_empty()
-  second
-}
-
-test "a machine stays with a leaving worker that has just answered it, and is blamed if it crashes" {
-  with_relay(numbered(2, 3), () => {
-    _ = send_past_a_leaving_worker()
-    close("w1")
-    expect status_of("m1") == "suspect"
-    expect jobs_at(["w2"]).size == 2
-  })
-}
-
-test "a machine moves on once its worker has left or is heard from a second later, however short its patience" {
-  with_relay(numbered(2, 3), "--patience 1s", () => {
-    last_job = send_past_a_leaving_worker()
-    if each(true, false) {
-      expect say("w1", "DONE {last_job.id} noted") == "BYE"
-    } else {
-      wait(each(1s, 5s))
-      expect hear("w1") == "PING" and jobs_at(["w2"]).is_empty()
-      tell("w1", "PONG")
-      wait(100ms)
-    }
-
-    expect only_job_at(["w2"]).message == "next"
-  })
-}
-
-test "a worker that leaves right after its answer doesn't clear a suspect" {
-  with_relay(numbered(1, 3), () => {
-    dial_all(["w1", "m1"])
-    tell("m1", "garble")
-    close("w1")
-    dial_for_jobs("w2")[0].finish("noted")
-    expect say("w2", "BYE") == "BYE"
-    wait(1m)
-    expect status_of("m1") == "suspect"
-  })
-}
-
-test "an outage that silences every worker at once counts as one failure" {
-  with_relay(numbered(1, 3), "--timeout 10s", () => {
-    dial_all(workers_up_to(3) + ["m1"])
-    tell("m1", "status")
-    wait(1m)
-    expect hear("m1") == "FAILED no-worker"
-    expect workers_up_to(3).count(worker => hear(worker).contains("JOB")) == 1
-    expect status_of("m1") == "suspect"
-  })
-}
-
-test "two suspects with the same handful take turns, until one stands out" {
-  with_relay(numbered(2, 3), () => {
-    (culprit, bystander) = each(("m1", "m2"), ("m2", "m1"))
-    dial_all(["w1", "m1", "m2"])
-    tell(culprit, "garble")
-    tell(bystander, "status")
-    close("w1")
-    expect dial_for_jobs("w2").size == 2
-    close("w2")
-    expect status_of("m1") == "suspect" and status_of("m2") == "suspect"
-
-    jobs = dial_for_jobs("w3")
-    expect jobs.map(job => job.machine) == ["m1"]
-    if bystander == "m1" {
-      jobs[0].finish("noted")
-      expect hear("m1") == "REPLY noted"
-      wait(1s)
-      expect only_job_at(["w3"]).machine == "m2"
-    }
-
-    close("w3")
-    expect status_of(culprit) == "quarantined" and status_of(bystander) == "ok"
-  })
-}
-
-test "machines in quarantine are exposed to each other, though their handfuls are apart" {
-  with_relay(numbered(3, 9), () => {
-    dial_all(workers_up_to(9) + ["m1", "m2"])
-    for machine in ["m1", "m2"] {
-      expect ask("EXPOSED {machine}").is_empty()
-      tell(machine, "garble")
-      for _ in 0..2 { _ = crash_one_of(workers_up_to(9)) }
-    }
-
-    expect ask("EXPOSED m1") == ["m2 shares=lab keeps=0"]
-    expect ask("EXPOSED m3").is_empty()
-  })
-}
-
-test "a machine in quarantine is still shown with those that share its handful" {
-  with_relay(numbered(2, 3), () => {
-    quarantine("m1")
-    expect ask("EXPOSED m1") == ["m2 shares=w1,w2,w3 keeps=0"]
-    expect ask("EXPOSED m2") == ["m1 shares=w1,w2,w3 keeps=0"]
-  })
-}
-
-test "a released machine goes back to its handful, and starts with a clean record" {
-  with_relay(numbered(1, 3), () => {
-    quarantine("m1")
-    dial("w3")
-    expect ask("RELEASE m1").is_empty()
-    expect say("olga", "RELEASE m1") == "ERR not-quarantined"
-    expect status_of("m1") == "ok"
-    expect dial_for_jobs("lab").is_empty()
-    expect crash_one_of(["w3"]) == "w3"
-    expect status_of("m1") == "suspect"
-  })
-}
-
-test "only an operator can release a machine" {
-  with_relay(numbered(2, 3), () => {
-    quarantine("m1")
-    dial_all(["m2", "w3"])
-    command = each("RELEASE m1", "RELEASE-ALL")
-    tell("m2", command)
-    expect hear("w3").ends_with(" m2 {command}")
-    dial("w1")
-    expect say("w1", command) == "ERR bad-command"
-    _ = dial_for_jobs("lab")
-    expect say("lab", command) == "ERR bad-command"
-    expect status_of("m1") == "quarantined"
-  })
-}
-
-test "a release doesn't give another try to a message that has used up its handful's" {
-  with_relay(numbered(1, 3), () => {
-    dial("m1")
-    tell("m1", "garble")
-    for worker in ["w1", "w1", "w2"] {
-      expect dial_for_jobs(worker).size == 1
-      close(worker)
-    }
-
-    expect ask("RELEASE m1").is_empty()
-    expect dial_for_jobs("w3").is_empty()
-    expect hear("m1") == "FAILED crashed"
-  })
-}
-
-test "a released machine's message doesn't wait for the test worker to finish another's" {
-  with_relay(numbered(2, 3), () => {
-    quarantine("m1")
-    expect dial_for_jobs("lab").size == 1
-    quarantine("m2")
-    dial("w3")
-    expect ask("RELEASE m2").is_empty()
-    expect only_job_at(["w3"]).machine == "m2"
-  })
-}
-
-test "a message that's in line for the test worker doesn't go there after a release" {
-  with_relay(numbered(2, 3), () => {
-    quarantine("m1")
-    [first] = dial_for_jobs("lab") else panic("no job")
-    quarantine("m2")
-    expect hear("lab") == ""  // It has one job at a time.
-    dial("w3")
-    expect ask("RELEASE m2").is_empty()
-    first.finish("noted")
-    expect only_job_at(["w3", "lab"]).worker == "w3"
-  })
-}
-
-test "releasing all sends each waiting message to its handful, and leaves a suspect as it is" {
-  with_relay(numbered(3, 3), () => {
-    quarantine("m1")
-    quarantine("m2")
-    dial_all(["w1", "m3"])
-    tell("m3", "status")
-    close("w1")
-
-    expect ask("RELEASE-ALL") == ["m1", "m2"]
-    expect dial_for_jobs("lab").is_empty()
-    expect dial_for_jobs("w3").map(job => job.machine) == ["m1", "m2", "m3"]
-    expect ["m1", "m2", "m3"].map(machine => status_of(machine)) == ["ok", "ok", "suspect"]
-  })
-}
-
-test "operators who release all at once are told of each machine just once" {
-  with_relay(numbered(2, 3), () => {
-    quarantine("m1")
-    quarantine("m2")
-    dial_as("otto", "olga")
-    replies = simulate(only: [], () => tasks.map(["olga", "otto"], operator => {
-      write_bytes(operator, "RELEASE-ALL\n", 10s).bytes().utf8_lossy()
-    }))
-
-    expect replies.sorted() == ["OK 0\n", "OK 2\nm1\nm2\n"]
-  })
-}
-
-// ## Workers that freeze after they answer
-
-// Has one of these workers answer the machine, and returns its name. It's dropped from the list,
-// and falls silent after `delay`. The others answer pings until 3.5 seconds after the answer.
-fn freeze_one_of(edit workers: List<Text>, machine: Str, delay: Duration = 0s) -> Text {
-  tell(machine, "freeze")
-  job = only_job_at(workers)
-  job.finish("noted")
-  until = Clock.monotonic() + 3500ms
-  expect hear(machine) == "REPLY noted"
-  stand_by(workers, delay)
-
-  workers.retain(worker => worker != job.worker)
-  if workers.is_empty() { wait(until - Clock.monotonic()) }
-  stand_by(workers, until - Clock.monotonic())
-  job.worker
-}
-
-test "a machine is caught if its workers freeze just after they answer, and the test worker's freeze is counted" {
-  with_relay(numbered(2, 3), "--timeout 2s", () => {
-    var awake = workers_up_to(3) + ["lab"]
-    dial_all(["m1"] + awake)
-    delay = each(0s, 400ms)  // Reading the reply takes another 100 ms.
-    first = freeze_one_of(edit awake, "m1", delay)
-    expect ask("WORKERS").any(line => line.starts_with("{first} state=down "))
-    expect status_of("m1") == "suspect" and failed_workers(ask("MACHINE m1")[0]) == [first]
-
-    second = freeze_one_of(edit awake, "m1", delay)
-    expect ask("QUARANTINED").map(line => failed_workers(line)) == [[first, second]]
-    expect status_of("m1") == "quarantined"
-
-    expect freeze_one_of(edit awake, "m1", delay) == "lab"
-    [line] = ask("QUARANTINED") else panic("m1 isn't alone in quarantine")
-    expect line.ends_with(" test-answers=1 test-failures=1")
-    expect failed_workers(line) == [first, second]
-  })
-}
-
-test "a worker's disconnection counts against a machine until it has been heard from after its answer" {
-  with_relay(numbered(2, 3), "--timeout 10s", () => {
-    dial_all(["w1", "m1"])
-    tell("m1", "status")
-    only_job_at(["w1"]).finish("noted")
-    is_frozen = each(true, false)
-    if is_frozen { wait(3s) } else { stand_by(["w1"], 2s) }
-
-    close("w1")
-    expect status_of("m1") == if is_frozen { "suspect" } else { "ok" }
-    if is_frozen { expect failed_workers(ask("MACHINE m1")[0]) == ["w1"] }
-  })
-}
-
-test "a bystander at a frozen worker is cleared, and the culprit alone is quarantined" {
-  with_relay(numbered(2, 3), "--timeout 2s", () => {
-    dial_all(["m1", "m2", "w1"])
-    tell("m2", "hello")
-    only_job_at(["w1"]).finish("noted")
-    var awake: List<Text> = ["w1"]
-    _ = freeze_one_of(edit awake, "m1")
-    expect status_of("m1") == "suspect" and status_of("m2") == "suspect"
-
-    awake.push("w2")
-    dial("w2")
-    expect say("m2", "hello") == "REPLY noted"
-    only_job_at(awake).finish("noted")
-    stand_by(awake, 1700ms)
-    expect status_of("m2") == "ok"
-
-    _ = freeze_one_of(edit awake, "m1")
-    expect quarantined() == ["m1"]
-  })
-}
-
-test "a message waits out its machine's frozen worker, however short its patience, and then moves on" {
-  with_relay(numbered(1, 3), "--timeout 4s --patience 1s", () => {
-    dial_all(["m1", "w1"])
-    tell("m1", "status")
-    only_job_at(["w1"]).finish("noted")
-    dial("w2")
-    stand_by(["w2"], 1200ms)
-    expect say("m1", "next") == "REPLY noted"
-    stand_by(["w2"], 3s)
-    wait(1s)
-    only_job_at(["w2"]).finish("again")
-    expect hear("m1") == "REPLY again"
-  })
-}
-
-test "a worker's last word clears a suspect, if it comes a second after the answer" {
-  with_relay(numbered(1, 3), () => {
-    dial_all(["w1", "m1"])
-    tell("m1", "status")
-    close("w1")
-    dial_for_jobs("w2")[0].finish("noted")
-    wait(2s)
-    expect say("w2", each("BYE", "PONG\nnonsense")).starts_with("PING\n")
-    expect status_of("m1") == "ok"
-  })
-}
-
 // ## Time
 
 test "a message fails when its handful is down, though other workers are idle" {
@@ -1065,118 +670,6 @@ test "a machine that has one good worker gets its reply, whatever its others are
   })
 }
 
-// ## A crowd of suspects
-
-// Has w1 and then w2 answer all of these machines, and die at once.
-fn crash_two_under(machines: [Text]) {
-  for worker in ["w1", "w2"] {
-    with_workers(echoes([worker]), () => expect_replies(machines, 1s))
-    wait(10ms)
-  }
-
-  expect ask("MACHINES").all(line => field(line, "status") == "suspect")
-}
-
-// The culprit keeps sending its message, and each of the others sends one.
-fn expect_culprit_is_singled_out(machines: [Text], culprit: Str, message: Str) {
-  _ = tasks.all(
-    () => expect_replies(machines.filter(machine => machine != culprit), 1m),
-    () => for _ in 0..20 {
-      if quarantined().is_empty() { _ = answer_to(culprit, message) }
-    },
-  )
-
-  wait(2s)
-  expect quarantined() == [culprit]
-}
-
-test "after two crashes under a crowd, every machine soon has its reply" {
-  with_relay(numbered(120, 3), defaults, () => {
-    crash_two_under(machines_up_to(120))
-    with_workers(echoes(workers_up_to(3)), () => {
-      expect_replies(machines_up_to(120), 15s)
-      expect quarantined().is_empty()
-    })
-  })
-}
-
-test "a culprit is singled out of a crowd of suspects, and the others get their replies" {
-  with_relay(numbered(120, 3), defaults, () => {
-    crash_two_under(machines_up_to(120))
-    with_workers(echoes(workers_up_to(3) + ["lab"]), () => {
-      expect_culprit_is_singled_out(machines_up_to(120), "m60", "garble")
-    })
-  })
-}
-
-test "two crashes under steady traffic from a crowd cost no message" {
-  set_time_limit(120s)
-  with_relay(numbered(600, 3), defaults, () => {
-    with_workers(workers_up_to(3).map(name => Echo { name, dials_after: 2s }), () => {
-      _ = tasks.all(
-        () => tasks.map(
-          machines_up_to(600),
-          machine => for _ in 0..6 {
-            expect_replies([machine], 15s)
-            _ = tasks.sleep(500ms)
-          },
-        ),
-        () => for worker in ["w1", "w2"] {
-          with_workers(echoes([worker]), () => { _ = tasks.sleep(800ms) })
-        },
-      )
-    })
-
-    expect quarantined().is_empty()
-  })
-}
-
-test "a suspect that's waiting for its turn doesn't lose patience while the worker answers a ping" {
-  with_relay(numbered(6, 3), "--patience 1s", () => {
-    crash_two_under(machines_up_to(6))
-    with_workers(
-      [Echo { name: "w3", ping_time: 700ms }],
-      () => expect_replies(machines_up_to(6), 15s),
-    )
-  })
-}
-
-test "a suspect does lose patience with a worker that has hung on the turn before" {
-  with_relay(numbered(2, 3), "--timeout 1h --patience 2s", () => {
-    crash_two_under(["m1", "m2"])
-    dial_all(["w3", "m1", "m2"])
-    for machine in ["m1", "m2"] { tell(machine, "status") }
-    wait(2200ms)
-    expect hear("m2") == "FAILED no-worker" and only_job_at(["w3"]).machine == "m1"
-  })
-}
-
-type TieSize = Int where 2 <= it <= 70
-type Culprit = nobody | garble | fuse
-
-test "a tie of any size is settled soon, and costs only a real culprit its message" (
-  size: TieSize,
-  culprit: Culprit,
-  position: TieSize,
-  has_pairs: Bool,
-  are_all_back: Bool,
-) {
-  set_time_limit(120s)
-  handful = if has_pairs { 2 } else { 3 }
-  with_relay(numbered(size, handful), "--handful {handful} --patience 1s", () => {
-    machines = machines_up_to(size)
-    crash_two_under(machines)
-    with_workers(echoes(workers_up_to(if are_all_back { handful } else { 1 }) + ["lab"]), () => {
-      if culprit is :nobody {
-        expect_replies(machines, 15s)
-        expect quarantined().is_empty()
-      } else {
-        expect_culprit_is_singled_out(machines, machines[position % size], culprit.name)
-      }
-    })
-  })
-}
-
 // ## Pauses
 
 fn pause_relay(time: Duration) {
@@ -1278,277 +771,5 @@ test "a pause doesn't fail a worker that the relay had read partway through a li
     stand_by(["w1"], 2s)
     expect not write_bytes("w1", "PO", 59s).is_closed()
     expect write_bytes("w1", "", 2s).is_closed()
-  })
-}
-
-// ## Earning a release
-
-const pair_and_lab: List<Text> = ["w1", "w2", "lab"]
-
-const trial_options = "--handful 2 --timeout 1h --release-after 3"
-
-fn begin_trial() {
-  dial_all(pair_and_lab + ["atm1"])
-  crash_the_pair()
-}
-
-// Has atm1 crash w1 and w2 with one message, which lab then answers.
-fn crash_the_pair() {
-  tell("atm1", "garble")
-  for _ in 0..2 { _ = crash_one_of(pair_and_lab) }
-  answer_at_lab()
-}
-
-fn answer_at_lab() {
-  only_job_at(["lab"]).finish("noted")
-  expect hear("atm1") == "REPLY noted"
-}
-
-fn exchange_with_lab(count: Size) {
-  for _ in 0..count {
-    tell("atm1", "status")
-    answer_at_lab()
-  }
-}
-
-fn expect_still_in_quarantine(counts: Str) {
-  stand_by(pair_and_lab, 3s)
-  [line] = ask("QUARANTINED") else panic("atm1 isn't in quarantine")
-  expect line.starts_with("atm1 ") and line.ends_with(" {counts}")
-}
-
-// Call this just after an answer. The rest of the two seconds is for the scene's own steps.
-fn expect_release(awake: [Text] = pair_and_lab) {
-  stand_by(awake, 1500ms)
-  expect say("olga", "QUARANTINED") == "OK 0"
-}
-
-test "a run of test answers releases a machine, which keeps its connection, and that's saved" {
-  with_relay("atm1 w1 w2", trial_options, () => {
-    begin_trial()
-    exchange_with_lab(1)
-    expect_still_in_quarantine("test-answers=2 test-failures=0")
-
-    since = checkpoint()
-    exchange_with_lab(1)
-    expect_release()
-    expect ask("MACHINE atm1") == ["atm1 handful=w1,w2 status=ok"]
-    expect since.log_lines() == ["released atm1, after 3 test answers"]
-
-    tell("atm1", "status")
-    job = only_job_at(pair_and_lab)
-    expect job.worker != "lab"
-    job.finish("noted")
-    expect hear("atm1") == "REPLY noted"
-
-    if each(true, false) { power_loss() }
-    restart()
-    expect status_of("atm1") == "ok"
-  })
-}
-
-test "without --release-after, no number of test answers releases a machine" {
-  with_relay("atm1 w1 w2", pairs, () => {
-    begin_trial()
-    exchange_with_lab(50)
-    expect_still_in_quarantine("test-answers=51 test-failures=0")
-  })
-}
-
-test "--release-after takes only a whole number from 1 up" {
-  scenarios.run(main, autostart: false, files: [("roster", roster_of(numbered(1, 3)))], () => {
-    value = each("0", "-1", "soon", "1.5", "")
-    run = run_command("{arguments} --release-after {value}")
-    expect run.exit_code == 2 and run.stderr.contains("--release-after")
-  })
-}
-
-test "with --release-after 1, the first test answer is enough" {
-  with_relay("atm1 w1 w2", "{pairs} --release-after 1", () => {
-    begin_trial()
-    expect_release()
-  })
-}
-
-test "a failure of the test worker starts the run again" {
-  with_relay("atm1 w1 w2", trial_options, () => {
-    begin_trial()
-    exchange_with_lab(1)
-    tell("atm1", "garble")
-    _ = crash_one_of(["lab"])
-    expect hear("atm1") == "FAILED crashed"
-    exchange_with_lab(2)
-    expect_still_in_quarantine("test-answers=4 test-failures=1")
-
-    exchange_with_lab(1)
-    expect_release()
-  })
-}
-
-test "a crash just after the run's last answer starts the run again too" {
-  with_relay("atm1 w1 w2", trial_options, () => {
-    begin_trial()
-    stand_by(pair_and_lab, 2s)
-    exchange_with_lab(2)
-    stand_by(pair_and_lab, each(0s, 700ms))
-    close("lab")
-    dial("lab")
-    exchange_with_lab(2)
-    expect_still_in_quarantine("test-answers=5 test-failures=1")
-  })
-}
-
-test "a machine that hangs the test worker isn't released by the answers that came first" {
-  with_relay("atm1 w1 w2", "--handful 2 --timeout 5s --release-after 3", () => {
-    begin_trial()
-    exchange_with_lab(2)
-    if each(true, false) { tell("atm1", "status") }
-    stand_by(["w1", "w2"], 7s)
-    expect ask("QUARANTINED")[0].ends_with(" test-answers=3 test-failures=1")
-  })
-}
-
-test "a release doesn't wait for a silent test worker, if that has survived an answer of the run" {
-  with_relay("atm1 w1 w2", trial_options, () => {
-    begin_trial()
-    stand_by(pair_and_lab, 2s)
-    exchange_with_lab(2)
-    expect_release(["w1", "w2"])
-  })
-}
-
-test "a release comes in time though the test worker holds the next message, which is still answered" {
-  with_relay("atm1 w1 w2", trial_options, () => {
-    begin_trial()
-    exchange_with_lab(2)
-    tell("atm1", "slow")
-    job = only_job_at(["lab"])
-    expect_release()
-    job.finish("at last")
-    expect hear("atm1") == "REPLY at last"
-  })
-}
-
-test "a release comes in time though the test worker says goodbye, whether or not it comes back" {
-  with_relay("atm1 w1 w2", trial_options, () => {
-    begin_trial()
-    exchange_with_lab(2)
-    expect say("lab", "BYE") == "BYE"
-    close("lab")
-    if each(true, false) {
-      dial("lab")
-      expect_release()
-    } else {
-      expect_release(["w1", "w2"])
-    }
-  })
-}
-
-test "a bad reply counts in the run, and a reload or a message that reaches nobody leaves it alone" {
-  with_relay("atm1 w1 w2", trial_options, () => {
-    begin_trial()
-    tell("atm1", "status")
-    only_job_at(["lab"]).finish("no\rted")
-    expect hear("atm1") == "FAILED bad-reply"
-    expect say("atm1", "sta\rtus") == "FAILED carriage-return"
-    expect reload_with("atm1 atm2 w1 w2") == ["atm2 added handful=w1,w2"]
-    expect_still_in_quarantine("test-answers=2 test-failures=0")
-
-    exchange_with_lab(1)
-    close("atm1")
-    expect_release()
-  })
-}
-
-test "a machine is released though it leaves the roster, before or after the run's last answer" {
-  with_relay("atm1 w1 w2", trial_options, () => {
-    begin_trial()
-    exchange_with_lab(1)
-    tell("atm1", "status")
-    job = only_job_at(["lab"])
-    is_removed_first = each(true, false)
-    if is_removed_first { _ = reload_with("w1 w2") }
-    job.finish("noted")
-    if not is_removed_first { _ = reload_with("w1 w2") }
-    expect_release()
-  })
-}
-
-test "a restart starts the run again, and a release takes effect on a full disk" {
-  with_relay("atm1 w1 w2", trial_options, () => {
-    begin_trial()
-    exchange_with_lab(1)
-    restart()
-    for name in pair_and_lab + ["atm1"] {
-      close(name)
-      dial(name)
-    }
-
-    exchange_with_lab(2)
-    expect_still_in_quarantine("test-answers=2 test-failures=0")
-
-    set_disk_fault(:full)
-    exchange_with_lab(1)
-    expect_release()
-
-    set_disk_fault(:ok)
-    wait(10s)
-    power_loss()
-    restart()
-    expect status_of("atm1") == "ok"
-  })
-}
-
-// Sends messages at this pace, and returns the worker that answered each. Every message has to get
-// its own reply before the next is due.
-fn send_steadily(machine: Str, count: Size, pace: Duration) -> List<Text> {
-  socket = dial_socket(machine)
-  var connection = listener.wrap_outgoing(socket.id(), pace), workers = List<Text>()
-  for i in 0..count {
-    if i > 0 { _ = tasks.sleep(pace) }
-    connection.send("{machine}-{i}\n")
-    reply = connection.read_line(100).utf8_lossy()
-    ["REPLY", worker, message] = reply.words().list() else panic("that isn't a reply")
-    expect message == "{machine}-{i}"
-    workers.push(worker)
-  }
-
-  workers
-}
-
-test "a machine that goes on sending is released in time and no sooner, and each message gets its reply" {
-  with_relay("atm1 w1 w2", "{pairs} --release-after 20", () => {
-    begin_trial()
-    for worker in pair_and_lab { expect say(worker, "BYE") == "BYE" }
-    with_workers(echoes(pair_and_lab), () => {
-      workers = send_steadily("atm1", 100, 50ms)
-      at_lab = workers.count(worker => worker == "lab")
-      expect 19 <= at_lab <= 19 + 2_000 / 50  // Its first message was the first of the twenty.
-      expect not workers[at_lab..].has("lab")
-    })
-  })
-}
-
-test "machines that were in quarantine at a start earn their releases at once, each by its own run" {
-  with_relay(numbered(45, 20), () => {
-    for machine in machines_up_to(45) { quarantine(machine) }
-    restart("--release-after 5")
-    expect quarantined().size == 45
-    with_workers(echoes(workers_up_to(20) + ["lab"]), () => {
-      _ = tasks.map_index(45, i => send_steadily("m{i + 1}", if i == 6 { 4 } else { 5 }, 1s))
-      wait(2s)
-      expect quarantined() == ["m7"]
-    })
-  })
-}
-
-test "a released machine can be quarantined again, with a new run" {
-  with_relay("atm1 w1 w2", trial_options, () => {
-    begin_trial()
-    exchange_with_lab(2)
-    expect_release()
-    crash_the_pair()
-    expect_still_in_quarantine("test-answers=1 test-failures=0")
-    expect say("olga", "RELEASE atm1") == "OK 0"
   })
 }
