@@ -2,7 +2,9 @@
 // signing in, and scenes/ has a file for each of the other topics.
 import server/scenarios { run_command, start, write_bytes, write_file }
 import ./helpers/relay { arguments, arguments_with, defaults, with_relay }
-import ./helpers/scene { numbered, roster_of, say, token_of }
+import ./helpers/scene {
+  dial, dial_all, expect_echo, expect_last_words, numbered, roster_of, say, token_of,
+}
 
 with scenarios
 
@@ -21,6 +23,26 @@ test "a stranger is turned away, and what it sends next isn't read" {
     reply = write_bytes("stranger", "{first_line}\nHELLO {token_of("olga")}\n", 1s)
     expect reply.bytes() == answer
     expect reply.is_closed()
+  })
+}
+
+test "a caller's or an operator's overlong line ends its connection" {
+  with_relay("atm1 w1 w2 w3", defaults, () => {
+    expect_last_words("stranger", "HELLO {"x".repeat(2_000)}\n", "ERR too-long\n")
+    expect_last_words("olga", "{"x".repeat(2_000)}\n", "ERR too-long\n")
+  })
+}
+
+test "a caller has ten seconds to sign in, and a machine may then be silent for longer" {
+  with_relay("atm1 w1 w2 w3", defaults, () => {
+    dial("atm1")
+    first = write_bytes("silent", "", 9s)
+    last = write_bytes("silent", "", 2s)
+    expect not first.is_closed() and last.is_closed()
+    expect first.bytes().is_empty() and last.bytes().is_empty()
+
+    dial("w1")
+    expect_echo()
   })
 }
 
@@ -85,5 +107,26 @@ test "--release-after takes only a whole number from 1 up" {
     value = each("0", "-1", "soon", "1.5", "")
     run = run_command("{arguments} --release-after {value}")
     expect run.exit_code == 2 and run.stderr.contains("--release-after")
+  })
+}
+
+test "--timeout and --patience have to be at least a second" {
+  scenarios.run(main, autostart: false, files: [("roster", roster_of("atm1 w1 w2 w3"))], () => {
+    for option in ["--timeout", "--patience"] {
+      run = run_command("{arguments} {option} 999ms")
+      expect run.exit_code == 2 and run.stdout == ""
+      expect run.stderr.contains(option) and run.stderr.contains("has to be at least 1s")
+    }
+
+    start(arguments_with("--timeout 1s --patience 1s"))
+    dial("atm1")
+  })
+}
+
+test "a second relay on the same data exits with 3, and the first goes on" {
+  with_relay("atm1 w1 w2 w3", defaults, () => {
+    expect run_command("--listen 127.0.0.1:8091 --roster roster").exit_code == 3
+    dial_all(["w1", "atm1"])
+    expect_echo()
   })
 }

@@ -4,7 +4,7 @@ import net
 import sha256
 import tasks
 import server/config
-import server/scenarios { close, write_bytes, write_file }
+import server/scenarios { close, write_bytes, write_bytes_until, write_file }
 import ../lineup { Lineup }
 import ../plan { Limits }
 import ../roster { Caller, Name, Role, Roster }
@@ -136,6 +136,12 @@ pub fn only_job_at(workers: [Text]) -> SeenJob {
 // Sends a line, and leaves any answer unread.
 pub fn tell(connection: Str, line: Str) { expect exchange(connection, "{line}\n") == "" }
 
+// Sends a line if there is one, and expects these last words and the end of the connection.
+pub fn expect_last_words(connection: Str, sent: Str, expected: Str) {
+  reply = write_bytes_until(connection, sent, 1s, so_far => so_far.is_closed())
+  expect reply.bytes() == expected and reply.is_closed()
+}
+
 pub fn SeenJob.finish(self, reply: Str) { tell(@worker, "DONE {@id} {reply}") }
 
 pub fn status_of(machine: Str) -> Text { field(ask("MACHINE {machine}")[0], "status") }
@@ -185,6 +191,14 @@ pub fn hold_one() -> SeenJob {
   dial_all(["w1", "atm1"])
   tell("atm1", "one")
   only_job_at(["w1"])
+}
+
+// Has atm1 send `hi`, which w1 answers with the job's own message.
+pub fn expect_echo() {
+  tell("atm1", "hi")
+  job = only_job_at(["w1"])
+  job.finish(job.message)
+  expect hear("atm1") == "REPLY hi"
 }
 
 // Returns the workers in the `failures` of a line of a listing.

@@ -1,15 +1,17 @@
 // Reading the roster again while the relay runs.
+import codec
 import net
+import sha256
 import tasks
 import server/scenarios {
   checkpoint, close, kill, power_loss, remove_file, send_sigterm, set_disk_fault, wait, write_bytes,
-  write_bytes_until, write_file,
+  write_file,
 }
-import ../helpers/relay { pairs, reload_with, restart, with_relay }
+import ../helpers/relay { defaults, pairs, reload_with, restart, with_relay }
 import ../helpers/scene {
-  ask, dial, dial_all, dial_as, dial_for_jobs, dial_socket, failed_workers, field, handful_of, hear,
-  jobs_at, make_noise, Noise, numbered, only_job_at, quarantine, roster_of, say, status_of, tell,
-  token_of, write_roster,
+  ask, dial, dial_all, dial_as, dial_for_jobs, dial_socket, expect_echo, expect_last_words,
+  failed_workers, field, handful_of, hear, jobs_at, make_noise, Noise, numbered, only_job_at,
+  quarantine, roster_of, say, stand_by, status_of, tell, token_of, write_roster,
 }
 
 with scenarios
@@ -249,12 +251,6 @@ fn change_token(name: Str, names: Str) {
   write_file("roster", roster_of(names).replace(token_of(name), token_of("new")))
 }
 
-// Sends a line if there is one, and expects these last words and the end of the connection.
-fn expect_last_words(connection: Str, sent: Str, expected: Str) {
-  reply = write_bytes_until(connection, sent, 1s, so_far => so_far.is_closed())
-  expect reply.bytes() == expected and reply.is_closed()
-}
-
 test "a connection ends when its own token is withdrawn, and the operator who asked is answered first" {
   with_relay("atm1 w1 w2", pairs, () => {
     write_file("roster", "{roster_of("atm1 w1 w2")}atm1 1 {token_of("spare")}\n")
@@ -275,6 +271,21 @@ test "a connection ends when its own token is withdrawn, and the operator who as
     expect say("again", "HELLO {token_of("new")}") == "OK machine atm1"
     dial("otto")
     expect say("otto", "MACHINES") == "OK 1\natm1 handful=w1,w2 status=ok"
+  })
+}
+
+test "a token that's replaced by its hash isn't withdrawn, and the hash signs nobody in" {
+  with_relay("atm1 w1 w2 w3", defaults, () => {
+    dial_all(["w1", "atm1"])
+    hash = "sha256:{codec.hex(sha256.sha256(token_of("atm1")))}"
+    text = roster_of("atm1 w1 w2 w3").replace(token_of("atm1"), hash)
+    write_file("roster", "# the night shift\n\n{text}")
+    expect say("olga", "RELOAD") == "OK 0"
+
+    stand_by(["w1"], 1500ms)
+    expect_echo()
+    expect_denied(hash)
+    expect say("again", "HELLO {token_of("atm1")}") == "OK machine atm1"
   })
 }
 

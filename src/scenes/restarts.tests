@@ -30,6 +30,14 @@ test "a restart with the same roster changes no handful, and needs no room on th
   })
 }
 
+test "a handful that shrinks keeps the workers whose names sort first" {
+  with_relay("atm1 w1 w2 w9 w10", "--handful 4", () => {
+    expect ask("MACHINE atm1") == ["atm1 handful=w1,w10,w2,w9 status=ok"]
+    restart("--handful 2")
+    expect ask("MACHINE atm1") == ["atm1 handful=w1,w10 status=ok"]
+  })
+}
+
 test "a worker that becomes the test worker leaves every handful, and the others stay" {
   with_relay(numbered(1, 3), () => {
     write_file(
