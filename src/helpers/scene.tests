@@ -227,6 +227,13 @@ pub fn read_bytes(socket: net.Conn, count: Size) -> Text {
   bytes.utf8_lossy()
 }
 
+// Returns all that arrives until the relay hangs up.
+pub fn read_to_end(socket: net.Conn) -> Text {
+  var bytes = List<u8>()
+  while Net.read(socket, edit bytes, 1 << 20) is :ok(_) {}
+  bytes.utf8_lossy()
+}
+
 // What a machine may have sent on a connection that it never reads.
 pub type Noise = message | carriage_return | start_of_line | overlong_line | line_end
 

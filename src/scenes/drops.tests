@@ -6,7 +6,8 @@ import ../helpers/crowd { answer_to, echoes, no_deliveries, Reached, with_worker
 import ../helpers/relay { defaults, drops_since, pairs, reload_with, stop_within, with_relay }
 import ../helpers/scene {
   dial, dial_as, dial_for_jobs, dial_socket, hear, hold_one, jobs_after, jobs_at, keep_working,
-  numbered, quarantine, say, SeenJob, tell, TenthsOfSecond, workers_up_to,
+  machines_up_to, numbered, quarantine, read_to_end, say, SeenJob, tell, TenthsOfSecond,
+  workers_up_to,
 }
 
 with scenarios, Reached = no_deliveries()
@@ -84,6 +85,39 @@ test "a machine that waits for its answer has lost nothing, even if that's FAILE
     expect answer_to("m1", "status") == "FAILED no-worker"
     wait(1m)
     expect drops_since(since) == 0
+  })
+}
+
+// Has atm1 send this in one write, and close only its sending side.
+fn send_and_half_close(text: Str) -> net.Conn {
+  socket = dial_socket("atm1")
+  socket.add(text)
+  Net.shutdown(socket)
+  socket
+}
+
+test "a machine that closes only its sending side gets its replies, and has lost nothing" {
+  with_relay("atm1 w1 w2 w3", defaults, () => {
+    since = checkpoint()
+    dial("w1")
+    socket = send_and_half_close("a\nb\nc\n")
+    var jobs = jobs_at(["w1"])
+    while jobs.pop() is some(job) {
+      wait(200ms)
+      jobs = jobs_after("w1", "DONE {job.id} {job.message}")
+    }
+
+    expect read_to_end(socket) == "REPLY a\nREPLY b\nREPLY c\n"
+    expect not since.was_logged("dropped messages")
+  })
+}
+
+test "a machine that closes only its sending side is told of each failure, and is logged once" {
+  with_relay("atm1 w1 w2 w3", "--patience 1s", () => {
+    since = checkpoint()
+    expect read_to_end(send_and_half_close("a\nb\n")) == "FAILED no-worker\n".repeat(2)
+    wait(1m)
+    expect drops_since(since, "atm1") == 1
   })
 }
 
@@ -240,6 +274,32 @@ test "a message that runs out of patience just as its connection ends is either 
     wait(1s)
     is_told = hear("m1").starts_with("FAILED no-worker")
     expect drops_since(since) == if is_told { 0 } else { 1 }
+  })
+}
+
+test "each of a crowd whose patience runs out as the relay exits is either answered or logged" {
+  with_relay(numbered(400, 20), "--patience 4s", () => {
+    machines = machines_up_to(400)
+    sockets = machines.map(machine => dial_socket(machine))
+    since = checkpoint()
+    (received, _) = tasks.all(
+      () => tasks.map_index(400, i => {
+        _ = tasks.sleep(300ms * i / 400)
+        sockets[i].add("status\n")
+        read_to_end(sockets[i])
+      }),
+      () => {
+        _ = tasks.sleep(750ms)
+        stop_within(5s)
+      },
+    )
+
+    for i, machine in machines {
+      ending = (received[i], drops_since(since, machine))
+      expect ending == ("FAILED no-worker\n", 0) or ending == ("", 1)
+    }
+
+    expect received.has("FAILED no-worker\n") and received.has("")  // The exit came in between.
   })
 }
 

@@ -4,9 +4,9 @@ import server/scenarios { checkpoint, close, wait, write_bytes }
 import ../helpers/crowd { Echo, echoes, expect_replies, no_deliveries, Reached, with_workers }
 import ../helpers/relay { defaults, with_relay }
 import ../helpers/scene {
-  ask, crash_one_of, dial, dial_all, dial_socket, field, handful_of, hear, jobs_at, machines_up_to,
-  numbered, only_job_at, read_bytes, say, stand_by, status_of, tell, TenthsOfSecond, token_of,
-  workers_up_to,
+  ask, crash_one_of, dial, dial_all, dial_for_jobs, dial_socket, failed_workers, field, handful_of,
+  hear, jobs_at, machines_up_to, numbered, only_job_at, read_bytes, read_to_end, say, stand_by,
+  status_of, tell, TenthsOfSecond, token_of, workers_up_to,
 }
 
 with scenarios, Reached = no_deliveries()
@@ -114,10 +114,7 @@ test "a worker that's dropped partway through a job isn't sent a line that could
     tell("m1", "x".repeat(65_536))
     worker = dial_socket("w1")
     wait(11s)
-
-    var received = List<u8>()
-    while Net.read(worker, edit received, 1 << 20) is :ok(_) {}
-    expect "JOB 3 m1 {"x".repeat(65_536)}".starts_with(received.utf8_lossy())
+    expect "JOB 3 m1 {"x".repeat(65_536)}".starts_with(read_to_end(worker))
   })
 }
 
@@ -211,6 +208,35 @@ test "a suspect waits half of its patience for a worker that hasn't failed under
     wait(600ms)
     only_job_at(["w1"]).finish("noted")
     expect hear("m1") == "REPLY noted"
+  })
+}
+
+test "a culprit crashes the same worker while its others are frozen, and is caught once one wakes" {
+  with_relay("atm1 w1 w2 w3", "--timeout 1h --patience 4s", () => {
+    dial_all(["w1", "lab", "atm1"])
+    tell("atm1", "garble")
+    expect only_job_at(["w1"]).message == "garble"
+    dial_all(["w2", "w3"])
+
+    close("w1")
+    first_crash_at = Clock.monotonic()
+    for due in [2s, 4s] {
+      var jobs = dial_for_jobs("w1")
+      while jobs.is_empty() and Clock.monotonic() - first_crash_at < 5s { jobs = jobs_at(["w1"]) }
+      expect jobs.map(job => job.message) == ["garble"]
+      expect due <= Clock.monotonic() - first_crash_at < due + 500ms
+      close("w1")
+    }
+
+    dial("w1")
+    expect hear("atm1") == "FAILED crashed" and status_of("atm1") == "suspect"
+    expect hear("w2") == "PING" and hear("w3") == "PING"
+
+    tell("w2", "PONG")
+    tell("atm1", "garble")
+    expect crash_one_of(["w1", "w2"]) == "w2"
+    expect status_of("atm1") == "quarantined"
+    expect failed_workers(ask("QUARANTINED")[0]) == ["w1", "w2"]
   })
 }
 
