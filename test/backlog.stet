@@ -5,7 +5,8 @@ import net
 import settings
 import tasks
 import server/listener
-import ./client { ask, hear, sign_in, with_relay, write_roster }
+import ./client { handfuls, hear, sign_in, with_relay, write_roster }
+import ./pool { run_workers, Worker }
 
 const machine_count = 10_000
 const worker_count = 100
@@ -20,39 +21,21 @@ fn Count.add(edit self) { @total += 1 }
 fn Count.get(self) -> Int { @total }
 
 // A worker's reply is its own name.
-fn work(port: net.Port, name: Str) {
-  socket = net.connect("127.0.0.1", port)
-  var connection = sign_in(socket, name)
-  loop {
-    match hear(edit connection).words().list() {
-      ["PING"] => connection.send("PONG\n")
-      ["JOB", id, _, _] => {
-        Jobs.add()
-        _ = tasks.sleep(100ms)
-        connection.send("DONE {id} {name}\n")
-      }
-      else => panic("a worker got a line that it didn't expect")
-    }
+fn run_late_workers(port: net.Port) {
+  workers = List.filled_by(worker_count, i => {
+    Worker { name: "w{i}", job_time: 100ms, dials_after: 500ms + 10ms * i }
+  })
 
-    connection.flush()
-  }
-}
-
-fn run_workers(port: net.Port) {
-  _ = tasks.map_index(worker_count, i => {
-    _ = tasks.sleep(500ms + 10ms * i)
-    work(port, "w{i}") catch _ {
-      if not tasks.is_canceled() { panic("a worker was cut off") }
-    }
+  run_workers(port, workers, (worker, _) => {
+    Jobs.add()
+    :reply(worker)
   })
 }
 
 // Has every machine whose handful `is_sender` picks send one message.
 fn check_backlog(port: net.Port, limit: Duration, is_sender: fn([Text]) -> Bool) {
   var senders = List<(Text, List<Text>)>()
-  for line in ask(port, "MACHINES") {
-    [machine, workers, _] = line.words().list() else panic("that isn't a machine")
-    handful = workers.trim_prefix("handful=").split(',').map(worker => Text(worker))
+  for machine, handful in handfuls(port) {
     if is_sender(handful) { senders.push((machine, handful)) }
   }
 
@@ -72,7 +55,7 @@ fn check_backlog(port: net.Port, limit: Duration, is_sender: fn([Text]) -> Bool)
         answer = hear(edit connection)
         if not handful.any(worker => answer == "REPLY {worker}") { panic("a machine got {answer}") }
       },
-      () => run_workers(port),
+      () => run_late_workers(port),
     )
 
     if Jobs.get() != senders.size { panic("a message reached two workers") }

@@ -40,6 +40,14 @@ pub fn ask(port: net.Port, command: Str) -> List<Text> {
   lines
 }
 
+// Returns each machine's handful, and panics if any is a suspect or in quarantine.
+pub fn handfuls(port: net.Port) -> Map<Text, List<Text>> {
+  Map.of(ask(port, "MACHINES"), line => {
+    [machine, handful, "status=ok"] = line.words().list() else panic("a machine was blamed")
+    (Text(machine), handful.trim_prefix("handful=").split(',').map(worker => Text(worker)))
+  })
+}
+
 pub fn start_relay(
   port: net.Port,
   options: Str,

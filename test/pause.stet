@@ -4,7 +4,8 @@ import exec
 import net
 import settings
 import tasks
-import ./client { ask, hear, say, sign_in, start_relay, stop_relay, write_roster }
+import ./client { ask, say, sign_in, start_relay, stop_relay, write_roster }
+import ./pool { numbered_workers, Reaction, run_workers }
 
 const machine_count = 600
 const worker_count = 100
@@ -21,27 +22,8 @@ fn Switches.end(edit self) { @is_over = true }
 
 fn Switches.is_over(self) -> Bool { @is_over }
 
-fn work(port: net.Port, name: Str) {
-  socket = net.connect("127.0.0.1", port)
-  var connection = sign_in(socket, name)
-  loop {
-    match hear(edit connection).words().list() {
-      ["PING"] => connection.send("PONG\n")
-      ["JOB", _, _, _] if name == "w0" and Stage.is_frozen() => break
-      ["JOB", id, _, message] => connection.send("DONE {id} {message}\n")
-      else => panic("the relay dropped a healthy worker")
-    }
-  }
-
-  _ = tasks.sleep(forever)
-}
-
-fn run_workers(port: net.Port) {
-  _ = tasks.map_index(worker_count, i => {
-    work(port, "w{i}") catch _ {
-      if not tasks.is_canceled() { panic("a worker was cut off") }
-    }
-  })
+fn react(worker: Str, message: Str) -> Reaction {
+  if worker == "w0" and Stage.is_frozen() { :freeze } else { :reply(message) }
 }
 
 fn talk(port: net.Port, name: Str) {
@@ -92,7 +74,7 @@ fn main() {
           () => tasks.map_index(machine_count, i => talk(port, "m{i}")),
         )
       },
-      () => run_workers(port),
+      () => run_workers(port, numbered_workers(worker_count), react),
     )
   }
 

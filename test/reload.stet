@@ -4,7 +4,8 @@
 import net
 import settings
 import tasks
-import ./client { ask, hear, say, sign_in, with_relay, write_roster }
+import ./client { ask, handfuls, say, sign_in, with_relay, write_roster }
+import ./pool { run_workers, Worker }
 
 const machine_count = 9_900
 const added_count = 100
@@ -13,49 +14,28 @@ const replaced_count = 5
 const talker_count = 300
 const options = "--handful 4 --overlap 2 --timeout 1s"
 
-// Echoes each message, until the task is canceled or the relay says BYE to a worker that's
-// replaced.
-fn work(port: net.Port, number: Int) {
-  socket = net.connect("127.0.0.1", port)
-  var connection = sign_in(socket, "w{number}")
-  loop {
-    match hear(edit connection).words().list() {
-      ["PING"] => connection.send("PONG\n")
-      ["JOB", id, _, message] => connection.send("DONE {id} {message}\n")
-      ["BYE"] if number < replaced_count => return
-      else => panic("a worker got a line that it didn't expect")
-    }
-  }
-}
-
 fn talk(port: net.Port, number: Int) {
   socket = net.connect("127.0.0.1", port)
   var connection = sign_in(socket, "m{number}")
-  var pause = 1s * number / talker_count
-  while tasks.sleep(pause) is :woke {
+  var delay = 1s * number / talker_count
+  while tasks.sleep(delay) is :woke {
     sent_at = Clock.monotonic()
     if say(edit connection, "m{number}") != "REPLY m{number}" { panic("a machine lost a message") }
     time = Clock.monotonic() - sent_at
     if time > 500ms { panic("a reply took {time}") }
-    pause = 1s - time
+    delay = 1s - time
   }
 }
 
-fn run_callers(port: net.Port) {
-  _ = tasks.map_index(worker_count + talker_count, i => {
-    {
-      if i < worker_count { work(port, i) } else { talk(port, i - worker_count) }
-    } catch _ {
-      if not tasks.is_canceled() { panic("a caller was cut off") }
-    }
+fn run_talkers(port: net.Port) {
+  _ = tasks.map_index(talker_count, i => talk(port, i) catch _ {
+    if not tasks.is_canceled() { panic("a machine was cut off") }
   })
 }
 
-fn handfuls(port: net.Port) -> Map<Text, List<Text>> {
-  Map.of(ask(port, "MACHINES"), line => {
-    [machine, handful, "status=ok"] = line.words().list() else panic("a machine was blamed")
-    (Text(machine), handful.trim_prefix("handful=").split(',').map(worker => Text(worker)))
-  })
+// Sign-ins wait in line, so an early message would be timed while its workers were still in it.
+fn wait_for_workers(port: net.Port) {
+  while ask(port, "WORKERS").count(line => line.contains("state=up")) < worker_count {}
 }
 
 fn check_reload(port: net.Port) {
@@ -86,7 +66,17 @@ fn check_reload(port: net.Port) {
 fn main() {
   port = settings.port("PORT") else panic("PORT isn't set")
   write_roster(machine_count, worker_count)
+  workers = List.filled_by(worker_count, i => {
+    Worker { name: "w{i}", may_be_dismissed: i < replaced_count }
+  })
+
   with_relay(port, options, () => {
-    tasks.cancel_when(() => check_reload(port), () => run_callers(port))
+    tasks.cancel_when(
+      () => {
+        wait_for_workers(port)
+        tasks.cancel_when(() => check_reload(port), () => run_talkers(port))
+      },
+      () => run_workers(port, workers, (_, message) => :reply(message)),
+    )
   })
 }

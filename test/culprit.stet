@@ -5,7 +5,8 @@ import net
 import settings
 import tasks
 import server/listener { Connection }
-import ./client { ask, hear, max_message_size, say, sign_in, with_relay, write_roster }
+import ./client { ask, max_message_size, say, sign_in, with_relay, write_roster }
+import ./pool { numbered_workers, run_workers, Worker }
 
 const machine_count = 10_000
 const worker_count = 60
@@ -13,28 +14,10 @@ const talker_count = 300
 const culprit = "m7"
 const options = "--handful 5 --overlap 3"
 
-// Echoes each message, and returns when one crashes it.
-fn work_until_crash(port: net.Port, name: Str) {
-  socket = net.connect("127.0.0.1", port)
-  var connection = sign_in(socket, name)
-  loop {
-    match hear(edit connection).words().list() {
-      ["PING"] => connection.send("PONG\n")
-      ["JOB", _, _, "garble"] => return
-      ["JOB", id, _, message] => connection.send("DONE {id} {message}\n")
-      else => panic("a worker got a line that it didn't expect")
-    }
-  }
-}
-
-fn run_workers(port: net.Port) {
-  _ = tasks.map_index(worker_count + 1, i => {
-    name: Text = if i == worker_count { "lab" } else { "w{i}" }
-    while not tasks.is_canceled() {
-      work_until_crash(port, name) catch _ {
-        if not tasks.is_canceled() { panic("a worker was cut off") }
-      }
-    }
+fn run_fragile_workers(port: net.Port) {
+  workers = numbered_workers(worker_count) + [Worker { name: "lab" }]
+  run_workers(port, workers, (_, message) => {
+    if message == "garble" { :crash } else { :reply(message) }
   })
 }
 
@@ -86,7 +69,7 @@ fn main() {
         _ = tasks.map_index(talker_count, i => talk(port, "m{i}", is_culprit: "m{i}" == culprit))
         check_listings(port)
       },
-      () => run_workers(port),
+      () => run_fragile_workers(port),
     )
   })
 
@@ -96,6 +79,6 @@ fn main() {
   })
 
   with_relay(port, "{options} --release-after 10", () => {
-    tasks.cancel_when(() => check_earned_releases(port), () => run_workers(port))
+    tasks.cancel_when(() => check_earned_releases(port), () => run_fragile_workers(port))
   })
 }
