@@ -328,10 +328,11 @@ type MachineIndex = Int where 0 <= it < 5
 type WorkerIndex = Int where 0 <= it < 7
 type JobIndex = Int where 0 <= it < 2
 
-table Pause | time: Duration {
-  short     | 300ms
-  long      | 1100ms
-  very_long | 11s
+// Time in which the relay runs.
+table Stretch | time: Duration {
+  short       | 300ms
+  long        | 1100ms
+  very_long   | 11s
 }
 
 type Step =
@@ -345,7 +346,7 @@ type Step =
   | crash_busy_workers
   | bye(WorkerIndex)
   | start(WorkerIndex)
-  | wait(Pause)
+  | wait(Stretch)
   | suspend
   | reload(RosterEdit)
 
@@ -371,7 +372,7 @@ fn World.take_step(edit self, step: Step) {
       @deliver(all_workers[i], is_woken: true)
     }
     :start(i) => @start(all_workers[i])
-    :wait(pause) => @wait(pause.time)
+    :wait(stretch) => @wait(stretch.time)
     :suspend => @suspend()
     :reload(change) => @reload(change)
   }
@@ -783,7 +784,7 @@ type TrialStep =
   | leave_with_lab(MachineIndex)
   | lab_crashes
   | lab_leaves
-  | wait(Pause)
+  | wait(Stretch)
   | other(Step)
 
 fn TrialStep.steps(self) -> List<Step> {
@@ -792,7 +793,7 @@ fn TrialStep.steps(self) -> List<Step> {
     :leave_with_lab(i) => [:send(i), :deliver(lab_index)]
     :lab_crashes => [:crash(lab_index)]
     :lab_leaves => [:bye(lab_index)]
-    :wait(pause) => [:wait(pause)]
+    :wait(stretch) => [:wait(stretch)]
     :other(step) => [step]
   }
 }
@@ -817,7 +818,7 @@ test "whatever happens, the relay releases a machine after N test answers in a r
 test "a culprit never earns a release, however many answers it gets before each crash or hang" (
   harms: List<Harm>,
   release_after: ShortRun,
-  pause: Tenths,
+  gap: Tenths,
 ) {
   world = World(3, Limits { handful_size: 3, overlap_limit: 1 }, release_after)
   var siege = Siege { world, harms }
@@ -828,7 +829,7 @@ test "a culprit never earns a release, however many answers it gets before each 
       siege.make(:answer(0))
     }
 
-    siege.make(:wait(max(pause, 1)))
+    siege.make(:wait(max(gap, 1)))
     expect siege.world.board.quarantine_edits <= 1
   }
 

@@ -12,7 +12,7 @@ import ./plan
 import ./reload { Reloads }
 import ./roster { Roster }
 import ./saved { database }
-import ./talk
+import ./sign_in
 
 // The board starts with the plan that was saved, and with the quarantines that were read back.
 claim before Board.new(first, _, quarantines, _) {
@@ -75,14 +75,14 @@ fn main() {
 
 fn run_listener(options: Options) {
   address = options.listen
-  slot_count = talk.options.effective_max_connections()
+  slot_count = sign_in.options.effective_max_connections()
   has_listened = listener.serve(
     address.host,
     address.port,
-    talk.options,
+    sign_in.options,
     port => Console.line("listening on {address.line_with_port(port)}"),
-    connection => talk.handle_connection(edit connection, slot_count),
-    talk.send_goodbye,
+    connection => sign_in.handle_connection(edit connection, slot_count),
+    sign_in.send_goodbye,
     background: () => {
       _ = tasks.all(
         board.keep_time,

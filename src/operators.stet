@@ -6,21 +6,11 @@ import ./board { Board, Live, roster_news }
 import ./inquiry { Failures }
 import ./plan { Plan }
 import ./reload
+import ./refusal { Refusal }
 import ./roster { Caller, Name, Withdrawn }
 import ./saved
 
 const max_line_size = 1_024
-
-pub table Refusal | word: Str {
-  bad_command     | "bad-command"
-  unknown_machine | "unknown-machine"
-  not_quarantined | "not-quarantined"
-  not_saved       | "not-saved"
-  bad_roster      | "bad-roster"
-  needs_restart   | "needs-restart"
-  cannot_save     | "cannot-save"
-  full            | "full"
-}
 
 pub fn serve(edit connection: listener.Connection, operator: Caller) {
   connection.idle_timeout = 1h

@@ -5,8 +5,8 @@ import shared_state { SharedState, Table, Visitor }
 import tasks
 import ./board { Live }
 import ./lineup { Lineup }
-import ./operators { Refusal }
 import ./plan { Limits }
+import ./refusal { Refusal }
 import ./roster { Caller, Withdrawn }
 import ./saved
 
@@ -27,7 +27,7 @@ pub fn no_requests() -> SharedState<Requests> {
   shared_state.new(Requests {}, Requests.visit_tables)
 }
 
-unique type Ticket { id: Int } cleanup forget(id)
+unique type OpenRequest { id: Int } cleanup forget(id)
 
 fn forget(id: Int) {
   shared_state.change(Reloads, (requests, _) => requests.by_id.remove(id))
@@ -35,7 +35,7 @@ fn forget(id: Int) {
 
 // Returns none if the wait for the answer was canceled.
 pub fn ask(operator: Caller, redeal: Bool) -> Answer? {
-  ticket = Ticket {
+  request = OpenRequest {
     id: shared_state.change(Reloads, (requests, tx) => {
       requests.last_id += 1
       requests.by_id.put(requests.last_id, Request { operator, redeal })
@@ -44,12 +44,12 @@ pub fn ask(operator: Caller, redeal: Bool) -> Answer? {
     }),
   }
 
-  _ = news.wait_until(forever, () => answer_to(ticket) is not none)
-  answer_to(ticket)
+  _ = news.wait_until(forever, () => answer_to(request) is not none)
+  answer_to(request)
 }
 
-fn answer_to(ticket: Ticket) -> Answer? {
-  shared_state.read(Reloads, requests => requests.by_id.at(ticket.id).answer)
+fn answer_to(request: OpenRequest) -> Answer? {
+  shared_state.read(Reloads, requests => requests.by_id.at(request.id).answer)
 }
 
 // Answers requests until the task is canceled.

@@ -100,7 +100,7 @@ fn Board.choose_worker(self, machine: Name) -> Name? {
     .filter(worker => not call.place.lines().has(worker))
     .filter(worker => bond is none or bond?.worker == worker)
     .filter(worker => @links.get(worker) is some(link) and not link.is_leaving)
-    .filter(worker => @links.at(worker).admits(tie, @stopwatch.now))
+    .filter(worker => @links.at(worker).is_open_to(tie, @stopwatch.now))
     .min_by(worker => (failures.has(worker), @links.at(worker).load()))
 }
 

@@ -17,7 +17,7 @@ fn Board.turn_needed(self, machine: Name) -> Tie? {
 }
 
 // A turn is open for a second at most, or a trickle of latecomers could keep other ties waiting.
-fn Link.admits(self, tie: Tie?, now: MonotonicTime) -> Bool {
+fn Link.is_open_to(self, tie: Tie?, now: MonotonicTime) -> Bool {
   turn = @turn else return true
   tie is none or (tie == turn.tie and turn.size < turn.tie.group_size and now - turn.began_at < 1s)
 }

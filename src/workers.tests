@@ -7,7 +7,7 @@ import ./roster { Withdrawn }
 import ./helpers/scene {
   caller_with, hear, lineup_of, numbered, roster_of, say, tell, token_of, write_roster,
 }
-import ./talk
+import ./sign_in
 
 with scenarios
 
@@ -15,7 +15,7 @@ with scenarios
 // caller's first line is its name, and an operator is told how many failures are held against m1.
 fn cramped_relay() -> u8 {
   first = lineup_of(roster_of(numbered(1, 2)), Limits { handful_size: 2, overlap_limit: 1 })
-  options = listener.Options { ..talk.options, limits: tasks.Limits { memory: 100_000 } }
+  options = listener.Options { ..sign_in.options, limits: tasks.Limits { memory: 100_000 } }
   with Live = Board(first, Timeouts { answer: 1h, patience: 1h }, Map()).share() {
     _ = listener.serve(
       "127.0.0.1",
@@ -23,7 +23,7 @@ fn cramped_relay() -> u8 {
       options,
       _ => {},
       connection => greet(edit connection) catch Withdrawn(_) { panic("no token is withdrawn") },
-      talk.send_goodbye,
+      sign_in.send_goodbye,
     )
   }
 

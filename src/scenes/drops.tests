@@ -44,7 +44,7 @@ type MessageCount = Int where 0 <= it <= 3
 // One connection of a machine that never reads. It may stop partway through a line. If it doesn't
 // hang up, it writes twice, and the next one replaces it. After a hang-up, the network's reset may
 // wipe out a second write before the relay has read it.
-data Visit { counts: [MessageCount; 2], has_half_line: Bool, hangs_up: Bool, pause: TenthsOfSecond }
+data Visit { counts: [MessageCount; 2], has_half_line: Bool, hangs_up: Bool, gap: TenthsOfSecond }
 
 type Visits = List<Visit> where it.size <= 6
 
@@ -68,7 +68,7 @@ test "the log has one line for each connection that sent a whole message that no
 
         if visit.has_half_line { socket.add("hal") }
         if visit.hangs_up { _ = take socket } else { open.push(socket) }
-        _ = tasks.sleep(100ms * visit.pause + 10ms)
+        _ = tasks.sleep(100ms * visit.gap + 10ms)
       }
 
       send_and_hang_up("")

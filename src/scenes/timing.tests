@@ -62,9 +62,9 @@ test "a worker that's only slow isn't dropped" {
   })
 }
 
-// Has a worker read one job at a time, and spend `pause` on each. All the jobs are waiting when it
-// dials in, and each machine has to get its reply as soon as the worker has given it.
-fn expect_steady_worker_is_heard(timeout: Str, pause: Duration, sizes: [Size]) {
+// Has a worker read one job at a time, and spend `job_time` on each. All the jobs are waiting when
+// it dials in, and each machine has to get its reply as soon as the worker has given it.
+fn expect_steady_worker_is_heard(timeout: Str, job_time: Duration, sizes: [Size]) {
   with_relay(numbered(sizes.size, 3), "--timeout {timeout}", () => {
     for i, size in sizes {
       dial("m{i + 1}")
@@ -76,7 +76,7 @@ fn expect_steady_worker_is_heard(timeout: Str, pause: Duration, sizes: [Size]) {
       id = sizes.size + 2 + i  // The connections have taken the earlier ids.
       job = "JOB {id} m{i + 1} {"x".repeat(size)}\n"
       expect read_bytes(worker, job.size) == job
-      wait(pause, jumps: 1)
+      wait(job_time, jumps: 1)
       worker.add("DONE {id} noted\n")
       expect hear("m{i + 1}") == "REPLY noted"
     }
@@ -178,7 +178,7 @@ test "messages don't wait for a slow worker while the others are idle" {
 }
 
 test "a message doesn't wait for a frozen worker while the others are idle" {
-  (options, pause, timeout) = each(("--patience 3s", 6s, 10s), ("--timeout 120s", 61s, 120s))
+  (options, idle_time, timeout) = each(("--patience 3s", 6s, 10s), ("--timeout 120s", 61s, 120s))
   with_relay(numbered(1, 3), options, () => {
     dial_all(workers_up_to(3) + ["m1"])
     tell("m1", "status")
@@ -188,7 +188,7 @@ test "a message doesn't wait for a frozen worker while the others are idle" {
     stand_by(workers_up_to(3), 2s)
 
     awake = workers_up_to(3).filter(worker => worker != first.worker)
-    stand_by(awake, pause)
+    stand_by(awake, idle_time)
     tell("m1", "next")
     wait(500ms)
     only_job_at(awake).finish("again")
@@ -320,14 +320,14 @@ test "a pause of the relay fails neither its workers nor the messages that are w
   })
 }
 
-table Stop  | time: Duration {
+table Pause | time: Duration {
   brief     | 300ms
   long      | 1100ms
   very_long | 6s
 }
 
 // The relay runs for a while, and is then paused.
-data Spell { running: TenthsOfSecond, stop: Stop }
+data Spell { running: TenthsOfSecond, pause: Pause }
 
 type Spells = List<Spell> where it.size <= 6
 
@@ -341,7 +341,7 @@ test "however the relay is paused, a worker that answers in time serves every me
         () => expect_replies(machines_up_to(20), 1m),
         () => for spell in spells {
           _ = tasks.sleep(100ms * spell.running + 10ms)
-          pause_relay(spell.stop.time)
+          pause_relay(spell.pause.time)
         },
       )
     })
@@ -359,7 +359,7 @@ test "however the relay is paused, a worker that has hung fails once the relay h
     for spell in spells {
       _ = tasks.sleep(100ms * spell.running + 10ms)
       running += 100ms * spell.running
-      pause_relay(spell.stop.time)
+      pause_relay(spell.pause.time)
       if running < 1500ms { expect not since.was_logged("failed") }
     }
 
@@ -375,7 +375,7 @@ test "a pause doesn't count as time for which a worker has survived its answer" 
     [first, second] = jobs_at(["w1"]) else panic("a job is missing")
     first.finish("noted")
     _ = tasks.all(
-      () => pause_relay(each(Stop.all).time),
+      () => pause_relay(each(Pause.all).time),
       () => {
         second.finish("noted")
         close("w1")
