@@ -354,7 +354,7 @@ fn Board.tick(edit self, edit tx: Tx) {
   @release_earned(edit tx, now)
   @doubt_silent_workers(edit tx, now)
   @spread_calls(edit tx, now)
-  @place_unplaced(edit tx)  // A tied suspect's turn may have come.
+  @line_up_unplaced(edit tx)  // A tied suspect's turn may have come.
 }
 
 // Whether all the evidence that's new is of workers that are gone, against machines that were with

@@ -12,9 +12,11 @@ data Call {
   session: Int,
   token_hash: TokenHash,  // that of the connection that sent it
   payload: Payload,
-  waiting_since: MonotonicTime,  // when this try began
+  // When its patience began to run. That's when it came to wait for this try, or else the last tick
+  // at which its machine was still talking to its last worker.
+  waiting_since: MonotonicTime,
   place: Place = :unplaced,
-  failed_tries: Size = 0,
+  tries: Size = 0,             // how many times it has been handed to a worker
   is_withdrawn: Bool = false,  // This lasts even if its token is put back.
 }
 
@@ -194,7 +196,7 @@ pub fn Board.submit(edit self, edit tx: Tx, session: Session, take payload: Payl
   token_hash = @seats.at(session.name).token_hash
   waiting_since = @stopwatch.read()
   @calls.put(session.name, Call { session: session.id, token_hash, payload, waiting_since })
-  @place(edit tx, session.name)
+  @join_line(edit tx, session.name)
 }
 
 // Returns none if the connection has lost its seat.

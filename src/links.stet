@@ -77,7 +77,7 @@ pub fn Board.connect_worker(edit self, edit tx: Tx, caller: Caller) -> Session {
     checked_after: @inquiry.failure_count,
   })
 
-  @place_unplaced(edit tx)
+  @line_up_unplaced(edit tx)
   Session { name: worker, id }
 }
 
@@ -266,6 +266,7 @@ fn Board.hand_over(edit self, worker: Name, ticket: Ticket) -> Job {
   link.held.push(ticket)
   edit call = @calls.at_to_edit(ticket.machine)
   call.place = :held(worker, ticket.job)
+  call.tries += 1
   Job { id: ticket.job, machine: ticket.machine, payload: call.payload }
 }
 
@@ -348,8 +349,8 @@ pub fn Board.begin_leaving(edit self, edit tx: Tx, session: Session) {
   edit link = @links.at_to_edit(session.name)
   link.hear(@stopwatch.read())
   link.is_leaving = true
-  @empty_line(session.name)
-  @place_unplaced(edit tx)
+  @stop_waiting_for(session.name)
+  @line_up_unplaced(edit tx)
 }
 
 // The verdict comes before any retry, so that a culprit's message doesn't crash one more.
@@ -494,9 +495,9 @@ fn Board.drop_worker(edit self, edit tx: Tx, worker: Name, is_cut_by_stop: Bool)
     @retry(edit tx, ticket.machine, worker, is_cut_by_stop)
   }
 
-  @empty_line(worker)
+  @stop_waiting_for(worker)
   prove @has_settled(old self, none)
-  @place_unplaced(edit tx)  // Some may have been waiting for it to go.
+  @line_up_unplaced(edit tx)  // Some may have been waiting for it to go.
 }
 
 // Forgets a worker, and returns the tickets for the messages that it had.

@@ -44,7 +44,7 @@ spec fn Board.adds_to_no_run(self, before: Board) -> Bool {
 fn Board.quarantine(edit self, edit tx: Tx, verdict: Verdict) {
   claim @run_length(verdict.machine) == 0
 
-  @leave_line(verdict.machine)  // Dropping the failed worker then finds it a new place.
+  @leave_all_lines(verdict.machine)  // Dropping the failed worker then finds it a new place.
   @quarantines.put(verdict.machine, verdict.quarantine)
   @trials.put(verdict.machine, Trial {})
   @note_quarantine_edit(edit tx)
@@ -64,14 +64,14 @@ pub fn Board.release(edit self, edit tx: Tx, machine: Name) -> Bool {
   }
 
   if not @quarantines.has(machine) { return false }
-  @leave_line(machine)
+  @leave_all_lines(machine)
   @quarantines.remove(machine)
   @trials.remove(machine)
   @note_quarantine_edit(edit tx)
 
   if @calls.get(machine) is some(call) and call.place is :unplaced {
-    if call.failed_tries < @plan.handfuls[machine].size {
-      @place(edit tx, machine)
+    if @tries_left(machine) > 0 {
+      @join_line(edit tx, machine)
     } else {
       @finish(edit tx, machine, :crashed)  // It had only its try on the test worker left.
     }

@@ -123,7 +123,7 @@ spec fn Board.has_same_calls(self, before: Board) -> Bool {
 }
 
 // Puts a call in line for one more worker, if the machine has one that's up.
-fn Board.place(edit self, edit tx: Tx, machine: Name) {
+fn Board.join_line(edit self, edit tx: Tx, machine: Name) {
   proved require not @is_held(machine)
   claim @has_same_calls(old self)
   claim every other: Name {
@@ -156,7 +156,7 @@ fn Board.place(edit self, edit tx: Tx, machine: Name) {
 }
 
 // Call this before a machine's route changes. Its tickets stay in the lines, and will be skipped.
-fn Board.leave_line(edit self, machine: Name) {
+fn Board.leave_all_lines(edit self, machine: Name) {
   claim @calls.get(machine)?.place is not some(:queued(_, _))
   claim every other: Name {
     other == machine or identical(@calls.get(other), (old @calls).get(other))
@@ -169,18 +169,18 @@ fn Board.leave_line(edit self, machine: Name) {
   }
 }
 
-// Those that have waited longest go first.
-fn Board.place_all(edit self, edit tx: Tx, machines: [Name]) {
+// Each of these calls joins one more line, and those that have waited longest go first.
+fn Board.line_up(edit self, edit tx: Tx, machines: [Name]) {
   proved require every machine in machines { not @is_held(machine) }
   claim @has_same_calls(old self)
   claim @has_only_moved_calls(old self)
 
   for machine in machines.sorted_by(machine => (@calls.at(machine).waiting_since, machine)) {
-    @place(edit tx, machine)
+    @join_line(edit tx, machine)
   }
 }
 
-fn Board.place_unplaced(edit self, edit tx: Tx) {
+fn Board.line_up_unplaced(edit self, edit tx: Tx) {
   claim @has_same_calls(old self)
   claim @has_only_moved_calls(old self)
 
@@ -188,7 +188,7 @@ fn Board.place_unplaced(edit self, edit tx: Tx) {
     call.place is :unplaced and @choose_worker(machine) is not none
   })
 
-  @place_all(edit tx, ready)
+  @line_up(edit tx, ready)
 }
 
 // The worker that looked best may be slow or frozen, and a better one may have come since. So a
@@ -203,7 +203,7 @@ fn Board.spread_calls(edit self, edit tx: Tx, now: MonotonicTime) {
       and now - call.waiting_since >= @wait_before_spreading(machine, worker)
   })
 
-  @place_all(edit tx, kept_waiting)
+  @line_up(edit tx, kept_waiting)
 }
 
 // A culprit that went straight back to the one worker that it has crashed would never be caught.
@@ -212,8 +212,9 @@ fn Board.wait_before_spreading(self, machine: Name, worker: Name) -> Duration {
   if is_repeat { @timeouts.patience / 2 } else { tick_interval }
 }
 
-// Takes every call out of a worker's line. Each keeps its place in any others.
-fn Board.empty_line(edit self, worker: Name) {
+// No call waits for this worker any more, though each keeps its place in any other lines. The
+// tickets stay in the worker's line, and will be skipped.
+fn Board.stop_waiting_for(edit self, worker: Name) {
   claim @has_same_calls(old self)
   claim @has_only_moved_calls(old self)
 
@@ -223,20 +224,29 @@ fn Board.empty_line(edit self, worker: Name) {
   }
 }
 
-// A message gets a try for each worker in its machine's handful, and one on the test worker.
+// How many more times a message may be handed out. It gets a try for each worker in its machine's
+// handful, and one on the test worker, which is its last.
+fn Board.tries_left(self, machine: Name) -> Int {
+  call = @calls.at(machine)
+  if call.is_withdrawn { return 0 }
+  if @quarantines.has(machine) { 1 } else { @plan.handfuls[machine].size - call.tries }
+}
+
+// Whether a message ends if the worker that holds it doesn't answer.
+fn Board.is_on_last_try(self, machine: Name, holder: Name) -> Bool {
+  @tries_left(machine) <= 0 or holder == @test_worker
+}
+
 fn Board.retry(edit self, edit tx: Tx, machine: Name, failed_worker: Name, is_cut_by_stop: Bool) {
   proved require not @is_held(machine)
   claim @has_only_moved_calls(old self)
 
-  edit call = @calls.at_to_edit(machine)
-  call.failed_tries += 1
-  call.waiting_since = @stopwatch.read()
-  has_tries_left = not call.is_withdrawn
-    and (@quarantines.has(machine) or call.failed_tries < @plan.handfuls[machine].size)
-  if has_tries_left and failed_worker != @test_worker {
-    @place(edit tx, machine)
-  } else {
+  now = @stopwatch.read()
+  if @is_on_last_try(machine, failed_worker) {
     if is_cut_by_stop { @log_drop(edit tx, @sender(machine)) }  // It's too late to tell anyone.
     @finish(edit tx, machine, :crashed)
+  } else {
+    @calls.at_to_edit(machine).waiting_since = now
+    @join_line(edit tx, machine)
   }
 }

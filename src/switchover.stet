@@ -34,7 +34,7 @@ pub fn Board.switch_to(edit self, edit tx: Tx, next: Lineup) {
   @leave_stale_lines(next.plan)
   @roster = next.roster
   @plan = next.plan
-  @place_unplaced(edit tx)
+  @line_up_unplaced(edit tx)
   tx.wake_all(roster_news)
 }
 

@@ -2,6 +2,10 @@
 // tie.
 part of board
 
+// How long a turn takes in suspects. Without a limit, a trickle of latecomers could keep other ties
+// waiting.
+const turn_open_time = 1s
+
 // `size` is how many have joined. It lasts until none of them is waiting for the worker or talking
 // to it.
 data Turn { tie: Tie, began_at: MonotonicTime, size: Int = 1 }
@@ -12,14 +16,16 @@ fn Board.turn_needed(self, machine: Name) -> Tie? {
   if @bond(machine) is not none { return none }  // It's having its turn.
 
   // A message goes alone on its last try, which a culprit in its group would take from it.
-  is_last_try = @calls.at(machine).failed_tries + 1 >= @route(machine).size
-  if is_last_try { Tie { ..tie, group_size: 1 } } else { tie }
+  if @tries_left(machine) <= 1 { Tie { ..tie, group_size: 1 } } else { tie }
 }
 
-// A turn is open for a second at most, or a trickle of latecomers could keep other ties waiting.
+// Whether a message that needs this kind of turn, or none, may join the worker's line.
 fn Link.is_open_to(self, tie: Tie?, now: MonotonicTime) -> Bool {
   turn = @turn else return true
-  tie is none or (tie == turn.tie and turn.size < turn.tie.group_size and now - turn.began_at < 1s)
+  tie is none
+    or (tie == turn.tie
+      and turn.size < turn.tie.group_size
+      and now - turn.began_at < turn_open_time)
 }
 
 fn Link.join_turn(edit self, tie: Tie, now: MonotonicTime) {
