@@ -1,6 +1,6 @@
 // The switchboard: who is connected, and where each message is. Nothing here waits. The connections
 // report what happens, and are woken when there's something for them to send.
-part calls, links, quarantine, routing, switchover, turns
+part calls, exposure, links, quarantine, routing, switchover, talking, turns
 
 import shared_state { Queue, SharedState, Table, Tx, Visitor }
 import tasks
@@ -456,37 +456,6 @@ spec fn Board.has_no_idle_worker(self, machine: Name) -> Bool {
       link.is_leaving or link.held.size > 0 or link.ping is not none
     }
   }
-}
-
-fn Board.expire_contacts(edit self) {
-  claim identical(@links, old @links)
-
-  // An answer is remembered until its worker has been heard from a second later.
-  claim every machine: Name {
-    identical(@contacts.get(machine), (old @contacts).get(machine))
-      or (not @contacts.has(machine)
-        and (old @contacts).get(machine) is some(contact)
-        and @has_outlived(contact))
-  }
-
-  expired = @contacts.keys_where((_, contact) => is_survived(contact, @links))
-  prove every machine in expired {
-    @contacts.get(machine) is some(contact) and @has_outlived(contact)
-  }
-
-  for machine in expired {
-    invariant every other: Name {
-      identical(@contacts.get(other), (old @contacts).get(other))
-        or (not @contacts.has(other) and expired.has(other))
-    }
-
-    @contacts.remove(machine)
-  }
-}
-
-// Call this before a worker goes, too, since what was heard from it goes with it.
-fn Board.clear_harmless(edit self) {
-  @inquiry.clear_harmless(contact => is_survived(contact, @links))
 }
 
 // A worker that hasn't been heard from a second after an answer is pinged, even if it's busy.

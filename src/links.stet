@@ -41,11 +41,6 @@ fn Link.hear(edit self, now: MonotonicTime) {
   @is_in_doubt = false
 }
 
-// Whether a worker has been heard from a second or more after this answer of its.
-fn is_survived(contact: Contact, links: Table<Name, Link>) -> Bool {
-  links.get(contact.worker) is some(link) and link.heard_at - contact.answered_at >= aftermath
-}
-
 // Call this before sending anything that needs an answer.
 fn Link.expect_answer(edit self, now: MonotonicTime) {
   if not @owes_answer() { @timer_start = now }
@@ -417,58 +412,6 @@ spec fn Board.adds_only_failure_of(self, worker: Name, before: Board) -> Bool {
       failed == worker and before.is_with(machine, worker)
     }
   }
-}
-
-spec fn Board.holds(self, worker: Name, machine: Name) -> Bool {
-  @links.get(worker) is some(link) and any ticket in link.held { ticket.machine == machine }
-}
-
-spec fn Board.is_talking(self, machine: Name, worker: Name) -> Bool {
-  @holds(worker, machine)
-    or (@contacts.get(machine) is some(contact)
-      and contact.worker == worker
-      and not @has_outlived(contact))
-}
-
-spec fn Board.has_outlived(self, contact: Contact) -> Bool {
-  @links.get(contact.worker) is some(link) and link.heard_at - contact.answered_at >= 1s
-}
-
-// The same as talking, except that it lasts until the next tick.
-spec fn Board.is_with(self, machine: Name, worker: Name) -> Bool {
-  @holds(worker, machine) or @contacts.get(machine)?.worker == worker
-}
-
-// Whether each worker that's still connected is with all the machines that it was with.
-spec fn Board.keeps_company(self, before: Board) -> Bool {
-  every machine: Name, worker: Name {
-    if before.is_with(machine, worker) and worker != @test_worker and @links.has(worker) {
-      @is_with(machine, worker)
-    }
-  }
-}
-
-// The machines whose jobs a worker holds, or has answered without being heard from a second later.
-fn Board.talkers(self, worker: Name) -> Set<Name> {
-  claim every machine: Name { result.has(machine) == @is_talking(machine, worker) }
-
-  just_answered = @contacts.keys_where((_, contact) => {
-    contact.worker == worker and not is_survived(contact, @links)
-  })
-
-  held = @links.at(worker).held.map(ticket => ticket.machine)
-  prove every machine in just_answered { @is_talking(machine, worker) }
-  prove every machine in held { @holds(worker, machine) }
-  prove every ticket in @links.at(worker).held { held.has(ticket.machine) }
-  prove every machine: Name {
-    if @contacts.get(machine) is some(contact)
-        and contact.worker == worker
-        and not @has_outlived(contact) {
-      just_answered.has(machine)
-    }
-  }
-
-  Set.of(held + just_answered)
 }
 
 fn Board.drop_worker(edit self, edit tx: Tx, worker: Name, is_cut_by_stop: Bool) {
