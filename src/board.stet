@@ -4,7 +4,7 @@ part calls, exposure, links, quarantine, routing, switchover, talking, turns
 
 import shared_state { Queue, SharedState, Table, Tx, Visitor }
 import tasks
-import ./inquiry { aftermath, Contact, Inquiry, Quarantine, Tie, Verdict }
+import ./inquiry { aftermath, WorkerAnswer, Inquiry, Quarantine, Tie, Verdict }
 import ./lineup { Lineup }
 import ./plan { Plan }
 import ./roster { Caller, Name, Roster, TokenHash }
@@ -35,7 +35,8 @@ pub type Board {
   calls: Table<Name, Call> = Table(),  // A machine has one at a time, which keeps them in order.
   links: Table<Name, Link> = Table(),  // the workers that are connected
   logged_drops: Table<Name, Int> = Table(),  // each machine's session that `log_drop` must skip
-  contacts: Table<Name, Contact> = Table(),  // the answers that a worker has yet to survive
+  // the answers that a worker has yet to survive
+  last_answers: Table<Name, WorkerAnswer> = Table(),
   pub readonly inquiry: Inquiry = Inquiry(),
   pub readonly quarantines: Table<Name, Quarantine> = Table(),
   pub readonly trials: Table<Name, Trial> = Table(),  // for each machine in quarantine
@@ -155,21 +156,23 @@ pub type Board {
       }
     }
   }
-  // A machine is only ever with a worker that was sent its message.
+  // A machine only ever talks to a worker that was sent its message.
   claim every method except [next_order, hand_over] {
     every machine: Name, worker: Name {
-      if @is_with(machine, worker) { (old self).is_with(machine, worker) }
+      if @may_be_talking(machine, worker) { (old self).may_be_talking(machine, worker) }
     }
   }
-  // It stays with it until the worker has gone, or is heard from a second after its answer.
-  claim every method except [connect_worker, tick, expire_contacts] { @keeps_company(old self) }
+  // The talk lasts until the worker has gone, or is heard from a second after its answer.
+  claim every method except [connect_worker, tick, forget_survived_answers] {
+    @ends_no_talk(old self)
+  }
   // Meanwhile it's sent to no other.
   claim every machine: Name, worker: Name {
-    if @contacts.get(machine) is some(contact)
-        and contact.worker != @test_worker
+    if @last_answers.get(machine) is some(answer)
+        and answer.worker != @test_worker
         and (@is_in_line(machine, worker)
           or (@calls.get(machine)?.place is some(:held(holder, _)) and holder == worker)) {
-      worker == contact.worker
+      worker == answer.worker
     }
   }
   // A worker's connection keeps the token that it came with, and once it's leaving it stays so.
@@ -238,7 +241,7 @@ fn Board.visit_tables(edit self, edit visitor: Visitor) {
   @calls.visit(edit visitor)
   @links.visit_with_rows(edit visitor, Link.visit_tables)
   @logged_drops.visit(edit visitor)
-  @contacts.visit(edit visitor)
+  @last_answers.visit(edit visitor)
   @inquiry.visit_tables(edit visitor)
   @quarantines.visit(edit visitor)
   @trials.visit(edit visitor)
@@ -348,7 +351,7 @@ fn Board.tick(edit self, edit tx: Tx) {
   @time_workers(edit tx, now)
   @note_room(now)
   @expire_calls(edit tx, now)
-  @expire_contacts()
+  @forget_survived_answers()
   @clear_harmless()
   @end_turns()
   @release_earned(edit tx, now)
@@ -357,12 +360,12 @@ fn Board.tick(edit self, edit tx: Tx) {
   @line_up_unplaced(edit tx)  // A tied suspect's turn may have come.
 }
 
-// Whether all the evidence that's new is of workers that are gone, against machines that were with
-// them.
+// Whether all the evidence that's new is of workers that are gone, against machines that may have
+// been talking to them.
 spec fn Board.adds_only_dropped_workers(self, before: Board) -> Bool {
   every machine: Name, failed: Name {
     if @has_evidence(machine, failed) and not before.has_evidence(machine, failed) {
-      before.is_with(machine, failed) and not @links.has(failed)
+      before.may_be_talking(machine, failed) and not @links.has(failed)
     }
   }
 }
@@ -378,13 +381,13 @@ fn Board.time_workers(edit self, edit tx: Tx, now: MonotonicTime) {
   }
 
   for worker in @links.keys().sorted() {
-    invariant @adds_only_dropped_workers(old self) and @keeps_company(old self)
+    invariant @adds_only_dropped_workers(old self) and @ends_no_talk(old self)
     invariant every other: Name {
       if @links.has(other) { (old @links).has(other) }
     }
 
     invariant every machine: Name, other: Name {
-      if @is_with(machine, other) { (old self).is_with(machine, other) }
+      if @may_be_talking(machine, other) { (old self).may_be_talking(machine, other) }
     }
 
     link = @links.at(worker)
@@ -425,12 +428,12 @@ fn Board.expire_calls(edit self, edit tx: Tx, now: MonotonicTime) {
     if (old @calls).has(machine) and not @calls.has(machine) { @has_no_idle_worker(machine) }
   }
 
-  // Waiting for a bond to end doesn't use up the machine's patience.
-  bound = @calls.keys_where((machine, call) => {
-    call.place is not :held(_, _) and @bond(machine) is not none
+  // Waiting for its last worker doesn't use up the machine's patience.
+  still_talking = @calls.keys_where((machine, call) => {
+    call.place is not :held(_, _) and @still_talking_to(machine) is not none
   })
 
-  for machine in bound { @calls.at_to_edit(machine).waiting_since = now }
+  for machine in still_talking { @calls.at_to_edit(machine).waiting_since = now }
 
   expired = @calls.keys_where((machine, call) => {
     call.place is not :held(_, _) and @is_out_of_patience(machine, now)
@@ -463,15 +466,15 @@ fn Board.doubt_silent_workers(edit self, edit tx: Tx, now: MonotonicTime) {
   claim @has_only_moved_calls(old self)
 
   var silent = Set<Name>()
-  @contacts.each((_, contact) => if now - contact.answered_at > aftermath {
-    silent.add(contact.worker)
+  @last_answers.each((_, answer) => if now - answer.answered_at > aftermath {
+    silent.add(answer.worker)
   })
 
-  @inquiry.each_answer(contact => if now - contact.answered_at > aftermath {
-    silent.add(contact.worker)
+  @inquiry.each_answer(answer => if now - answer.answered_at > aftermath {
+    silent.add(answer.worker)
   })
 
-  // A release may be waiting on an answer whose contact has given way to the machine's next job.
+  // A release may be waiting on an answer that has given way to the machine's next job.
   @trials.each(
     (_, trial) => if trial.run is some(run)
         and now - run.first_at > aftermath

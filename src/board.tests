@@ -755,7 +755,7 @@ test "a machine's talk with a worker that answers pings at once is over within 1
     world.deliver("w0")
   }
 
-  expect world.board.bond("m0") is none
+  expect world.board.still_talking_to("m0") is none
   world.crash("w0")
   expect world.board.inquiry.failures_of("m0").is_empty()
 }

@@ -18,7 +18,7 @@ const max_groups = 8
 pub data Tie { strikes: Int, group_size: Int }
 
 // A worker's answer to a machine.
-pub data Contact { worker: Name, answered_at: MonotonicTime }
+pub data WorkerAnswer { worker: Name, answered_at: MonotonicTime }
 
 // The workers that failed while a machine was talking to them, each with its latest failure. One
 // worker may just be flaky, so it counts once however often it fails.
@@ -35,10 +35,10 @@ pub data Verdict { machine: Name, quarantine: Quarantine }
 
 data Suspect {
   failures: Failures,
-  strikes: Int,             // how many failures it was at, counting repeats
-  latest: Int,              // the number of its latest failure
-  answer: Contact? = none,  // its first after that
-  peers: Int,               // how many were level at that failure, counting itself
+  strikes: Int,                  // how many failures it was at, counting repeats
+  latest: Int,                   // the number of its latest failure
+  answer: WorkerAnswer? = none,  // its first after that
+  peers: Int,                    // how many were level at that failure, counting itself
 }
 
 pub type Inquiry { suspects: Table<Name, Suspect> = Table(), pub readonly failure_count: Int = 0 }
@@ -201,9 +201,9 @@ fn Inquiry.strike_out(edit self, explained: Failures) {
   }
 }
 
-pub fn Inquiry.record_answer(edit self, machine: Name, contact: Contact) {
+pub fn Inquiry.record_answer(edit self, machine: Name, answer: WorkerAnswer) {
   edit suspect = @suspects.get_to_edit(machine) else return
-  if suspect.answer is none { suspect.answer = contact }
+  if suspect.answer is none { suspect.answer = answer }
 }
 
 pub fn Inquiry.forget_answer(edit self, machine: Name) {
@@ -212,11 +212,11 @@ pub fn Inquiry.forget_answer(edit self, machine: Name) {
 }
 
 // Visits the answers that would clear a suspect, if their workers survived them.
-pub fn Inquiry.each_answer(self, visit: fn(Contact)) {
-  @suspects.each((_, suspect) => if suspect.answer is some(contact) { visit(contact) })
+pub fn Inquiry.each_answer(self, visit: fn(WorkerAnswer)) {
+  @suspects.each((_, suspect) => if suspect.answer is some(answer) { visit(answer) })
 }
 
 // Clears each suspect whose worker has answered it and survived.
-pub fn Inquiry.clear_harmless(edit self, is_survived: fn(Contact) -> Bool) {
-  @suspects.retain((_, suspect) => not (suspect.answer is some(contact) and is_survived(contact)))
+pub fn Inquiry.clear_harmless(edit self, is_survived: fn(WorkerAnswer) -> Bool) {
+  @suspects.retain((_, suspect) => not (suspect.answer is some(answer) and is_survived(answer)))
 }

@@ -1,6 +1,6 @@
 const start = MonotonicTime.distant_past()
 
-fn answer_at(at: MonotonicTime) -> Contact { Contact { worker: "w2", answered_at: at } }
+fn answer_at(at: MonotonicTime) -> WorkerAnswer { WorkerAnswer { worker: "w2", answered_at: at } }
 
 // Returns the machine to quarantine.
 fn Inquiry.crash(edit self, worker: Name, talkers: [Name]) -> Name? {
@@ -77,7 +77,7 @@ test "a suspect is cleared once a worker has answered it and survived" {
   inquiry.clear_harmless(_ => false)
   expect inquiry.failures_of("a").size == 1
 
-  inquiry.clear_harmless(contact => contact == answer_at(start))
+  inquiry.clear_harmless(answer => answer == answer_at(start))
   expect inquiry.failures_of("a").is_empty()
   expect inquiry.failures_of("silent").size == 1
 }

@@ -180,9 +180,9 @@ pub fn Board.next_order(edit self, session: Session) -> Order? {
       and @calls.get(job.machine)?.place == :held(session.name, job.id)
   }
 
-  // That job is the only way for a machine to come to be with a worker.
+  // That job is the only way for a machine to begin talking to a worker.
   claim every machine: Name, worker: Name {
-    if @is_with(machine, worker) and not (old self).is_with(machine, worker) {
+    if @may_be_talking(machine, worker) and not (old self).may_be_talking(machine, worker) {
       worker == session.name and result is some(:job(job)) and job.machine == machine
     }
   }
@@ -250,12 +250,12 @@ fn Board.hand_over(edit self, worker: Name, ticket: Ticket) -> Job {
   claim identical(result.payload, (old @calls).get(ticket.machine)?.payload)
   claim @calls.get(ticket.machine)?.place == :held(worker, ticket.job)
   claim every machine: Name, other: Name {
-    if @is_with(machine, other) and not (old self).is_with(machine, other) {
+    if @may_be_talking(machine, other) and not (old self).may_be_talking(machine, other) {
       machine == ticket.machine and other == worker
     }
   }
 
-  @contacts.remove(ticket.machine)
+  @last_answers.remove(ticket.machine)
   edit link = @links.at_to_edit(worker)
   link.expect_answer(@stopwatch.read())
   link.held.push(ticket)
@@ -289,9 +289,9 @@ pub fn Board.answer(edit self, edit tx: Tx, session: Session, job: Int, take rep
 
   // The second is counted from this answer.
   claim every machine: Name {
-    identical(@contacts.get(machine), (old @contacts).get(machine))
+    identical(@last_answers.get(machine), (old @last_answers).get(machine))
       or any Stopwatch.read(_) returned now {
-        @contacts.get(machine) == Contact { worker: session.name, answered_at: now }
+        @last_answers.get(machine) == WorkerAnswer { worker: session.name, answered_at: now }
       }
   }
 
@@ -318,9 +318,9 @@ pub fn Board.answer(edit self, edit tx: Tx, session: Session, job: Int, take rep
     }
   }
 
-  contact = Contact { worker: session.name, answered_at: now }
-  @contacts.put(ticket.machine, contact)
-  @inquiry.record_answer(ticket.machine, contact)
+  answer = WorkerAnswer { worker: session.name, answered_at: now }
+  @last_answers.put(ticket.machine, answer)
+  @inquiry.record_answer(ticket.machine, answer)
   if edit @trials.get_to_edit(ticket.machine) is some(trial) {
     trial.count_answer(now, @release_after)
   }
@@ -405,11 +405,12 @@ fn Board.fail_worker(edit self, edit tx: Tx, worker: Name) {
   @drop_worker(edit tx, worker, is_cut_by_stop: false)
 }
 
-// Whether all the evidence that's new is this worker's, against machines that were with it.
+// Whether all the evidence that's new is this worker's, against machines that may have been talking
+// to it.
 spec fn Board.adds_only_failure_of(self, worker: Name, before: Board) -> Bool {
   every machine: Name, failed: Name {
     if @has_evidence(machine, failed) and not before.has_evidence(machine, failed) {
-      failed == worker and before.is_with(machine, worker)
+      failed == worker and before.may_be_talking(machine, worker)
     }
   }
 }
@@ -421,8 +422,8 @@ fn Board.drop_worker(edit self, edit tx: Tx, worker: Name, is_cut_by_stop: Bool)
   }
 
   claim every machine: Name {
-    if @contacts.has(machine) {
-      identical(@contacts.get(machine), (old @contacts).get(machine))
+    if @last_answers.has(machine) {
+      identical(@last_answers.get(machine), (old @last_answers).get(machine))
     }
   }
 
@@ -451,8 +452,8 @@ fn Board.unlink(edit self, worker: Name) -> List<Ticket> {
   }
 
   claim every machine: Name {
-    if @contacts.has(machine) {
-      identical(@contacts.get(machine), (old @contacts).get(machine))
+    if @last_answers.has(machine) {
+      identical(@last_answers.get(machine), (old @last_answers).get(machine))
     }
   }
 
@@ -471,15 +472,15 @@ fn Board.unlink(edit self, worker: Name) -> List<Ticket> {
   }
 
   @links.remove(worker)
-  answered = @contacts.keys_where((_, contact) => contact.worker == worker)
-  prove every machine in answered { @contacts.get(machine)?.worker == worker }
+  answered = @last_answers.keys_where((_, answer) => answer.worker == worker)
+  prove every machine in answered { @last_answers.get(machine)?.worker == worker }
   for machine in answered {
     invariant every other: Name {
-      identical(@contacts.get(other), (old @contacts).get(other))
-        or (not @contacts.has(other) and answered.has(other))
+      identical(@last_answers.get(other), (old @last_answers).get(other))
+        or (not @last_answers.has(other) and answered.has(other))
     }
 
-    @contacts.remove(machine)
+    @last_answers.remove(machine)
   }
 
   held

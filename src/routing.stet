@@ -23,8 +23,8 @@ fn Board.route(self, machine: Name) -> List<Name> {
 // Returns the next worker whose line a message should join. A suspect tries a worker that hasn't
 // failed under it, since that's what tells suspects apart.
 fn Board.choose_worker(self, machine: Name) -> Name? {
-  claim if result is some(worker) and @contacts.get(machine) is some(contact) {
-    contact.worker == worker or contact.worker == @test_worker
+  claim if result is some(worker) and @last_answers.get(machine) is some(answer) {
+    answer.worker == worker or answer.worker == @test_worker
   }
 
   claim if result is some(worker) {
@@ -33,23 +33,23 @@ fn Board.choose_worker(self, machine: Name) -> Name? {
 
   call = @calls.at(machine)
   if call.is_withdrawn { return none }
-  bond = @bond(machine)
+  last_worker = @still_talking_to(machine)
   failures = @inquiry.failures_of(machine)
   tie = @turn_needed(machine)
   @route(machine)
     .filter(worker => not call.place.lines().has(worker))
-    .filter(worker => bond is none or bond?.worker == worker)
+    .filter(worker => last_worker is none or last_worker == worker)
     .filter(worker => @links.get(worker) is some(link) and not link.is_leaving)
     .filter(worker => @links.at(worker).is_open_to(tie, @stopwatch.now))
     .min_by(worker => (failures.has(worker), @links.at(worker).load()))
 }
 
-// Whether at most messages have moved: the evidence is the same, and so is who is with which
-// worker.
+// Whether at most messages have moved: the evidence is the same, and so is who is talking to
+// which worker.
 spec fn Board.has_only_moved_calls(self, before: Board) -> Bool {
   identical(@inquiry, before.inquiry)
     and identical(@quarantines, before.quarantines)
-    and identical(@contacts, before.contacts)
+    and identical(@last_answers, before.last_answers)
     and every machine: Name { @is_held(machine) == before.is_held(machine) }
     and every worker: Name {
       identical(@links.get(worker)?.held, before.links.get(worker)?.held)

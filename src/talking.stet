@@ -4,16 +4,16 @@
 part of board
 
 // Whether a worker has been heard from a second or more after this answer of its.
-fn is_survived(contact: Contact, links: Table<Name, Link>) -> Bool {
-  links.get(contact.worker) is some(link) and link.heard_at - contact.answered_at >= aftermath
+fn is_survived(answer: WorkerAnswer, links: Table<Name, Link>) -> Bool {
+  links.get(answer.worker) is some(link) and link.heard_at - answer.answered_at >= aftermath
 }
 
 // The machines whose jobs a worker holds, or has answered without being heard from a second later.
 fn Board.talkers(self, worker: Name) -> Set<Name> {
   claim every machine: Name { result.has(machine) == @is_talking(machine, worker) }
 
-  just_answered = @contacts.keys_where((_, contact) => {
-    contact.worker == worker and not is_survived(contact, @links)
+  just_answered = @last_answers.keys_where((_, answer) => {
+    answer.worker == worker and not is_survived(answer, @links)
   })
 
   held = @links.at(worker).held.map(ticket => ticket.machine)
@@ -21,9 +21,9 @@ fn Board.talkers(self, worker: Name) -> Set<Name> {
   prove every machine in held { @holds(worker, machine) }
   prove every ticket in @links.at(worker).held { held.has(ticket.machine) }
   prove every machine: Name {
-    if @contacts.get(machine) is some(contact)
-        and contact.worker == worker
-        and not @has_outlived(contact) {
+    if @last_answers.get(machine) is some(answer)
+        and answer.worker == worker
+        and not @has_outlived(answer) {
       just_answered.has(machine)
     }
   }
@@ -31,43 +31,43 @@ fn Board.talkers(self, worker: Name) -> Set<Name> {
   Set.of(held + just_answered)
 }
 
-// A machine stays with the worker that last answered it until that's known to have survived, even
-// if it has to wait. So it endangers one worker at a time, and is there to be blamed if that one
-// fails.
-fn Board.bond(self, machine: Name) -> Contact? {
-  contact = try @contacts.get(machine)
-  if contact.worker == @test_worker { none } else { contact }
+// Returns the worker that last answered a machine, until that's known to have survived. Its next
+// message goes to no other, even if it has to wait. So it endangers one worker at a time, and is
+// there to be blamed if that one fails. The test worker doesn't hold a machine back in this way.
+fn Board.still_talking_to(self, machine: Name) -> Name? {
+  answer = try @last_answers.get(machine)
+  if answer.worker == @test_worker { none } else { answer.worker }
 }
 
-fn Board.expire_contacts(edit self) {
+fn Board.forget_survived_answers(edit self) {
   claim identical(@links, old @links)
 
   // An answer is remembered until its worker has been heard from a second later.
   claim every machine: Name {
-    identical(@contacts.get(machine), (old @contacts).get(machine))
-      or (not @contacts.has(machine)
-        and (old @contacts).get(machine) is some(contact)
-        and @has_outlived(contact))
+    identical(@last_answers.get(machine), (old @last_answers).get(machine))
+      or (not @last_answers.has(machine)
+        and (old @last_answers).get(machine) is some(answer)
+        and @has_outlived(answer))
   }
 
-  expired = @contacts.keys_where((_, contact) => is_survived(contact, @links))
-  prove every machine in expired {
-    @contacts.get(machine) is some(contact) and @has_outlived(contact)
+  survived = @last_answers.keys_where((_, answer) => is_survived(answer, @links))
+  prove every machine in survived {
+    @last_answers.get(machine) is some(answer) and @has_outlived(answer)
   }
 
-  for machine in expired {
+  for machine in survived {
     invariant every other: Name {
-      identical(@contacts.get(other), (old @contacts).get(other))
-        or (not @contacts.has(other) and expired.has(other))
+      identical(@last_answers.get(other), (old @last_answers).get(other))
+        or (not @last_answers.has(other) and survived.has(other))
     }
 
-    @contacts.remove(machine)
+    @last_answers.remove(machine)
   }
 }
 
 // Call this before a worker goes, too, since what was heard from it goes with it.
 fn Board.clear_harmless(edit self) {
-  @inquiry.clear_harmless(contact => is_survived(contact, @links))
+  @inquiry.clear_harmless(answer => is_survived(answer, @links))
 }
 
 // ## The same, in the words of the claims
@@ -78,25 +78,25 @@ spec fn Board.holds(self, worker: Name, machine: Name) -> Bool {
 
 spec fn Board.is_talking(self, machine: Name, worker: Name) -> Bool {
   @holds(worker, machine)
-    or (@contacts.get(machine) is some(contact)
-      and contact.worker == worker
-      and not @has_outlived(contact))
+    or (@last_answers.get(machine) is some(answer)
+      and answer.worker == worker
+      and not @has_outlived(answer))
 }
 
-spec fn Board.has_outlived(self, contact: Contact) -> Bool {
-  @links.get(contact.worker) is some(link) and link.heard_at - contact.answered_at >= 1s
+spec fn Board.has_outlived(self, answer: WorkerAnswer) -> Bool {
+  @links.get(answer.worker) is some(link) and link.heard_at - answer.answered_at >= 1s
 }
 
 // The same as talking, except that it lasts until the next tick.
-spec fn Board.is_with(self, machine: Name, worker: Name) -> Bool {
-  @holds(worker, machine) or @contacts.get(machine)?.worker == worker
+spec fn Board.may_be_talking(self, machine: Name, worker: Name) -> Bool {
+  @holds(worker, machine) or @last_answers.get(machine)?.worker == worker
 }
 
-// Whether each worker that's still connected is with all the machines that it was with.
-spec fn Board.keeps_company(self, before: Board) -> Bool {
+// Whether each worker that's still connected has all the talkers that it had.
+spec fn Board.ends_no_talk(self, before: Board) -> Bool {
   every machine: Name, worker: Name {
-    if before.is_with(machine, worker) and worker != @test_worker and @links.has(worker) {
-      @is_with(machine, worker)
+    if before.may_be_talking(machine, worker) and worker != @test_worker and @links.has(worker) {
+      @may_be_talking(machine, worker)
     }
   }
 }

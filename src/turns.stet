@@ -13,7 +13,7 @@ data Turn { tie: Tie, began_at: MonotonicTime, size: Int = 1 }
 // Returns the kind of turn that a machine's message has to wait for, if any.
 fn Board.turn_needed(self, machine: Name) -> Tie? {
   tie = try @inquiry.tie_of(machine)
-  if @bond(machine) is not none { return none }  // It's having its turn.
+  if @still_talking_to(machine) is not none { return none }  // It's having its turn.
 
   // A message goes alone on its last try, which a culprit in its group would take from it.
   if @tries_left(machine) <= 1 { Tie { ..tie, group_size: 1 } } else { tie }
@@ -40,7 +40,7 @@ fn Board.end_turns(edit self) {
 
   var occupied = Set<Name>()
   for machine in @inquiry.tied_suspects() {
-    if @bond(machine) is some(contact) { occupied.add(contact.worker) }
+    if @still_talking_to(machine) is some(worker) { occupied.add(worker) }
     if @calls.get(machine) is some(call) { occupied.extend(call.place.workers()) }
   }
 
