@@ -1,10 +1,21 @@
 // The switchboard: who is connected, and where each message is. Nothing here waits. The connections
 // report what happens, and are woken when there's something for them to send.
-part calls, exposure, links, quarantine, routing, switchover, talking, turns
+part calls
+part exposure
+part links
+part patience
+part pings
+part quarantine
+part routing
+part stopping
+part switchover
+part talking
+part ticks
+part turns
 
 import shared_state { Queue, SharedState, Table, Tx, Visitor }
 import tasks
-import ./inquiry { aftermath, WorkerAnswer, Inquiry, Quarantine, Tie, Verdict }
+import ./inquiry { aftermath, Inquiry, Quarantine, Tie, Verdict, WorkerAnswer }
 import ./lineup { Lineup }
 import ./plan { Plan }
 import ./roster { Caller, Name, Roster, TokenHash }
@@ -35,7 +46,7 @@ pub type Board {
   calls: Table<Name, Call> = Table(),  // A machine has one at a time, which keeps them in order.
   links: Table<Name, Link> = Table(),  // the workers that are connected
   logged_drops: Table<Name, Int> = Table(),  // each machine's session that `log_drop` must skip
-  // the answers that a worker has yet to survive
+  // each machine's last answer, until its worker has survived it
   last_answers: Table<Name, WorkerAnswer> = Table(),
   pub readonly inquiry: Inquiry = Inquiry(),
   pub readonly quarantines: Table<Name, Quarantine> = Table(),
@@ -296,200 +307,3 @@ pub type Session { pub readonly name: Name, id: Int }
 pub fn Session.news(self) -> tasks.Notify { news.derive_from_text(@name) }
 
 fn wake(edit tx: Tx, name: Name) { tx.wake_all(news.derive_from_text(name)) }
-
-// ## Stopping
-
-// Tells the board of a stop as soon as one is asked for.
-pub fn watch_for_stop() {
-  if Signal.wait_for_term() is :stop {
-    shared_state.change(Live, (live, tx) => live.begin_stopping(edit tx))
-  }
-}
-
-fn Board.begin_stopping(edit self, edit tx: Tx) {
-  @is_stopping = true
-  for worker in @links.keys() { @alert(edit tx, worker) }
-}
-
-// Call this once the connections have ended. The messages that are left end with the relay.
-pub fn Board.log_unanswered(edit self, edit tx: Tx) {
-  claim every machine: Name {
-    if (old @calls).get(machine) is some(call) { @is_logged(machine, call.session) }
-  }
-
-  machines = @calls.keys()
-  prove every machine: Name { machines.has(machine) == @calls.has(machine) }
-  for i, machine in machines {
-    invariant every done: Name {
-      if machines[..i].has(done) and @calls.get(done) is some(call) {
-        @is_logged(done, call.session)
-      }
-    }
-
-    @log_drop(edit tx, @sender(machine))
-  }
-}
-
-// ## Time
-
-// Keeps the board's time until the task is canceled.
-pub fn keep_time() {
-  while tasks.sleep(tick_interval) is :woke {
-    tasks.isolated(() => shared_state.change(Live, (live, tx) => live.tick(edit tx))) catch why {
-      Log.line("a tick failed: {why}")
-    }
-  }
-}
-
-fn Board.tick(edit self, edit tx: Tx) {
-  claim @adds_only_dropped_workers(old self)
-
-  // Deadlines go by the stopwatch alone, which leaves out the relay's pauses.
-  claim never uses Clock.monotonic except [Stopwatch.read]
-
-  now = @stopwatch.read()
-  @time_workers(edit tx, now)
-  @note_room(now)
-  @expire_calls(edit tx, now)
-  @forget_survived_answers()
-  @clear_harmless()
-  @end_turns()
-  @release_earned(edit tx, now)
-  @doubt_silent_workers(edit tx, now)
-  @spread_calls(edit tx, now)
-  @line_up_unplaced(edit tx)  // A tied suspect's turn may have come.
-}
-
-// Whether all the evidence that's new is of workers that are gone, against machines that may have
-// been talking to them.
-spec fn Board.adds_only_dropped_workers(self, before: Board) -> Bool {
-  every machine: Name, failed: Name {
-    if @has_evidence(machine, failed) and not before.has_evidence(machine, failed) {
-      before.may_be_talking(machine, failed) and not @links.has(failed)
-    }
-  }
-}
-
-fn Board.time_workers(edit self, edit tx: Tx, now: MonotonicTime) {
-  claim @adds_only_dropped_workers(old self)
-
-  // Time only makes a worker fail if it has owed an answer for the whole timeout.
-  claim before Board.fail_worker(board, _, worker) {
-    board.links.get(worker) is some(link)
-      and (link.ping is not none or link.held.size > 0)
-      and now - link.timer_start >= board.timeouts.answer
-  }
-
-  for worker in @links.keys().sorted() {
-    invariant @adds_only_dropped_workers(old self) and @ends_no_talk(old self)
-    invariant every other: Name {
-      if @links.has(other) { (old @links).has(other) }
-    }
-
-    invariant every machine: Name, other: Name {
-      if @may_be_talking(machine, other) { (old self).may_be_talking(machine, other) }
-    }
-
-    link = @links.at(worker)
-    if link.owes_answer() and now - link.timer_start >= @timeouts.answer {
-      @fail_worker(edit tx, worker)
-    } else if @is_due_a_ping(link) {
-      @alert(edit tx, worker)
-    }
-  }
-}
-
-fn Board.note_room(edit self, now: MonotonicTime) {
-  claim @has_only_moved_calls(old self)
-
-  for worker in @links.keys_where((worker, _) => @has_room(worker)) {
-    edit link = @links.at_to_edit(worker)
-
-    // One that owes an answer may have hung, so its room counts only up to when it came to owe it.
-    link.had_room_at = if link.owes_answer() { link.timer_start } else { now }
-  }
-}
-
-// A message that a worker has room for is only waiting on the relay's own rules.
-fn Board.is_out_of_patience(self, machine: Name, now: MonotonicTime) -> Bool {
-  claim if result { @has_no_idle_worker(machine) }
-
-  now - @calls.at(machine).waiting_since >= @timeouts.patience and @route(machine).all(worker => {
-    link = @links.get(worker) else return true
-    link.is_leaving or (link.owes_answer() and now - link.had_room_at >= @timeouts.patience)
-  })
-}
-
-fn Board.expire_calls(edit self, edit tx: Tx, now: MonotonicTime) {
-  claim @has_only_moved_calls(old self)
-
-  // **Patience.** No message is given up on while a worker that it may use is idle.
-  claim every machine: Name {
-    if (old @calls).has(machine) and not @calls.has(machine) { @has_no_idle_worker(machine) }
-  }
-
-  // Waiting for its last worker doesn't use up the machine's patience.
-  still_talking = @calls.keys_where((machine, call) => {
-    call.place is not :held(_, _) and @still_talking_to(machine) is not none
-  })
-
-  for machine in still_talking { @calls.at_to_edit(machine).waiting_since = now }
-
-  expired = @calls.keys_where((machine, call) => {
-    call.place is not :held(_, _) and @is_out_of_patience(machine, now)
-  })
-
-  prove every machine in expired { not @is_held(machine) }
-  prove every machine in expired { @has_no_idle_worker(machine) }
-  for machine in expired {
-    invariant @has_only_moved_calls(old self) and identical(@links, old @links)
-    invariant every other: Name {
-      if (old @calls).has(other) and not @calls.has(other) { expired.has(other) }
-    }
-
-    sender = @sender(machine)
-    if not @is_seated(sender) { @log_drop(edit tx, sender) }  // Nobody is left to be told.
-    @finish(edit tx, machine, :no_worker)
-  }
-}
-
-spec fn Board.has_no_idle_worker(self, machine: Name) -> Bool {
-  every worker: Name {
-    if @may_use(machine, worker) and @links.get(worker) is some(link) {
-      link.is_leaving or link.held.size > 0 or link.ping is not none
-    }
-  }
-}
-
-// A worker that hasn't been heard from a second after an answer is pinged, even if it's busy.
-fn Board.doubt_silent_workers(edit self, edit tx: Tx, now: MonotonicTime) {
-  claim @has_only_moved_calls(old self)
-
-  var silent = Set<Name>()
-  @last_answers.each((_, answer) => if now - answer.answered_at > aftermath {
-    silent.add(answer.worker)
-  })
-
-  @inquiry.each_answer(answer => if now - answer.answered_at > aftermath {
-    silent.add(answer.worker)
-  })
-
-  // A release may be waiting on an answer that has given way to the machine's next job.
-  @trials.each(
-    (_, trial) => if trial.run is some(run)
-        and now - run.first_at > aftermath
-        and @may_have_hung(run) {
-      silent.add(@test_worker)
-    }
-  )
-
-  for worker in silent.keys().sorted() {
-    @links.at_to_edit(worker).is_in_doubt = true
-    @alert(edit tx, worker)
-  }
-}
-
-// Pinging an idle worker finds out that it's gone before a message is lost on it.
-fn Board.is_due_a_ping(self, link: Link) -> Bool {
-  not link.owes_answer() and @stopwatch.now - link.timer_start >= @timeouts.answer / 2
-}

@@ -3,12 +3,6 @@ part of board
 
 data Ticket { machine: Name, job: Int }
 
-// A ping takes its turn among a worker's jobs, so that it's timed as they are.
-data Ping {
-  jobs_ahead: Size,    // how many of the jobs that the worker holds were sent before it
-  failure_count: Int,  // the inquiry's, when it was sent
-}
-
 data Link {
   session: Int,
   token_hash: TokenHash,
@@ -107,11 +101,6 @@ pub fn Board.is_linked(self, session: Session) -> Bool {
 
 pub fn Board.has_news(self, session: Session) -> Bool {
   not @is_linked(session) or @links.at(session.name).has_news
-}
-
-// Whether the relay is stopping, and has no job of this worker's to wait for.
-pub fn Board.is_done_with(self, session: Session) -> Bool {
-  @is_stopping and @is_linked(session) and @links.at(session.name).held.is_empty()
 }
 
 pub fn Board.connected_workers(self) -> List<Name> { @links.keys() }
@@ -227,23 +216,6 @@ fn Board.is_live(self, worker: Name, ticket: Ticket) -> Bool {
     and workers.has(worker)
 }
 
-// A suspect goes only to a worker that has shown itself alive since the suspect's last failure.
-// Otherwise an outage that took many workers at once would look like a machine crashing them in
-// turn.
-fn Board.is_checked_for(self, worker: Name, machine: Name) -> Bool {
-  failure = @inquiry.latest_failure(machine) else return true
-  @links.at(worker).checked_after >= failure
-}
-
-fn Board.ping(edit self, worker: Name) -> Order {
-  claim result is :ping and @has_only_moved_calls(old self)
-
-  edit link = @links.at_to_edit(worker)
-  link.expect_answer(@stopwatch.read())
-  link.ping = Ping { jobs_ahead: link.held.size, failure_count: @inquiry.failure_count }
-  :ping
-}
-
 fn Board.hand_over(edit self, worker: Name, ticket: Ticket) -> Job {
   proved require @is_live(worker, ticket)
   claim result.id == ticket.job and result.machine == ticket.machine
@@ -326,15 +298,6 @@ pub fn Board.answer(edit self, edit tx: Tx, session: Session, job: Int, take rep
   }
 
   @finish(edit tx, ticket.machine, :reply(reply))
-}
-
-pub fn Board.pong(edit self, session: Session) {
-  if not @is_linked(session) { return }
-  edit link = @links.at_to_edit(session.name)
-  now = @stopwatch.read()
-  link.hear(now)
-  if link.owes_ping_first() { link.timer_start = now }
-  if link.ping.take() is some(ping) { link.checked_after = ping.failure_count }
 }
 
 // The worker still has to answer the jobs that it holds. Otherwise a message that made workers exit
