@@ -1,6 +1,7 @@
 // The switchboard: who is connected, and where each message is. Nothing here waits. The connections
 // report what happens, and are woken when there's something for them to send.
 part calls
+part drops
 part exposure
 part links
 part patience
@@ -157,6 +158,7 @@ pub type Board {
     answer,
     finish,
     switch_to,
+    unseat,
     unseat_withdrawn,
   ] { @has_settled(old self, none) }
   // A connection that has yet to hear that no worker took its message keeps its seat, or is logged.

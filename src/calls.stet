@@ -100,7 +100,7 @@ pub fn Board.connect_machine(edit self, edit tx: Tx, caller: Caller) -> Session 
   claim @has_other_seats_of(old self, caller.name) and identical(@calls, old @calls)
 
   @roster.check(caller)
-  @log_if_untold(edit tx, caller.name)
+  @unseat(edit tx, caller.name)
   id = @new_id()
   @seats.put(caller.name, Seat { session: id, token_hash: caller.token_hash })
   wake(edit tx, caller.name)
@@ -117,56 +117,7 @@ pub fn Board.disconnect_machine(edit self, edit tx: Tx, session: Session) {
 
   claim @has_other_seats_of(old self, session.name) and identical(@calls, old @calls)
 
-  if not @is_seated(session) { return }
-  @log_if_untold(edit tx, session.name)
-  @seats.remove(session.name)
-}
-
-spec fn Board.is_logged(self, machine: Name, session: Int) -> Bool {
-  @logged_drops.get(machine) == session
-}
-
-// Logs that a connection has lost messages, unless that has been said. It can lose some as it ends,
-// and also the one that it has under way.
-pub fn Board.log_drop(edit self, edit tx: Tx, session: Session) {
-  // A connection is marked as logged only along with its line, and gets no second one while it is.
-  claim (Tx.log_after_commit called) == not (old self).is_logged(session.name, session.id)
-  claim every machine: Name, id: Int {
-    if @is_logged(machine, id) and not (old self).is_logged(machine, id) {
-      machine == session.name and id == session.id
-    }
-  }
-
-  if @logged_drops.get(session.name) == session.id { return }
-  if @calls.get(session.name)?.session == session.id or @untold_sender(session.name) == session {
-    @logged_drops.put(session.name, session.id)
-  }
-
-  tx.log_after_commit("dropped messages from {session.name}")
-}
-
-// Call this before a machine's seat goes, since an outcome that it hasn't taken goes with it.
-fn Board.log_if_untold(edit self, edit tx: Tx, machine: Name) {
-  claim if @seats.get(machine) is some(seat) and seat.outcome is some(:no_worker) {
-    @is_logged(machine, seat.session)
-  }
-
-  claim every other: Name {
-    other == machine or @logged_drops.get(other) == (old @logged_drops).get(other)
-  }
-
-  if @untold_sender(machine) is some(sender) { @log_drop(edit tx, sender) }
-}
-
-// The machine's connection, if it has yet to hear that no worker took its message.
-fn Board.untold_sender(self, machine: Name) -> Session? {
-  seat = try @seats.get(machine)
-  if seat.outcome is some(:no_worker) { Session { name: machine, id: seat.session } } else { none }
-}
-
-// The connection that sent this machine's message.
-fn Board.sender(self, machine: Name) -> Session {
-  Session { name: machine, id: @calls.at(machine).session }
+  if @is_seated(session) { @unseat(edit tx, session.name) }
 }
 
 pub fn Board.is_seated(self, session: Session) -> Bool {

@@ -89,7 +89,8 @@ pub fn Board.disconnect_worker(edit self, edit tx: Tx, session: Session, is_cut_
 
     // It didn't stay long enough to show that these are harmless.
     for machine in @talkers(session.name) { @inquiry.forget_answer(machine) }
-    @drop_worker(edit tx, session.name, is_cut_by_stop: is_cut_off and @is_stopping)
+    if is_cut_off and @is_stopping { @log_last_tries(edit tx, session.name) }
+    @drop_worker(edit tx, session.name)
   } else {
     @fail_worker(edit tx, session.name)
   }
@@ -365,7 +366,7 @@ fn Board.fail_worker(edit self, edit tx: Tx, worker: Name) {
     @quarantine(edit tx, verdict)
   }
 
-  @drop_worker(edit tx, worker, is_cut_by_stop: false)
+  @drop_worker(edit tx, worker)
 }
 
 // Whether all the evidence that's new is this worker's, against machines that may have been talking
@@ -378,7 +379,7 @@ spec fn Board.adds_only_failure_of(self, worker: Name, before: Board) -> Bool {
   }
 }
 
-fn Board.drop_worker(edit self, edit tx: Tx, worker: Name, is_cut_by_stop: Bool) {
+fn Board.drop_worker(edit self, edit tx: Tx, worker: Name) {
   claim not @links.has(worker)
   claim every other: Name {
     other == worker or identical(@links.get(other)?.held, (old @links).get(other)?.held)
@@ -399,7 +400,7 @@ fn Board.drop_worker(edit self, edit tx: Tx, worker: Name, is_cut_by_stop: Bool)
       if @calls.get(machine) is some(call) { (old @calls).get(machine)?.session == call.session }
     }
 
-    @retry(edit tx, ticket.machine, worker, is_cut_by_stop)
+    @retry(edit tx, ticket.machine, worker)
   }
 
   @stop_waiting_for(worker)

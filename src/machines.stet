@@ -3,35 +3,69 @@ import shared_state
 import tasks
 import server/config
 import server/listener
-import ./board { Live, Outcome, Session }
+import ./board { Leftovers, Live, Outcome, Payload, Session }
 import ./roster { Caller }
 
 pub const max_message_size = 64 << 10
 
-// `unsettled` counts the messages that it has read, and that neither the board nor an answer has
-// accounted for.
-pub unique type Seated { session: Session, caller: Caller, unsettled: Int = 0 }
-  cleanup leave(session)
+// Why a message gets no reply. `is_drop` is whether it was a good one that no worker took.
+table Failure     | word: Str         | is_drop: Bool {
+  crashed         | "crashed"         | false
+  no_worker       | "no-worker"       | true
+  too_long        | "too-long"        | false
+  carriage_return | "carriage-return" | false
+  bad_reply       | "bad-reply"       | false
+  full            | "full"            | true
+}
+
+data Response { line: List<u8>, is_drop: Bool = false }
+
+fn Failure.response(self) -> Response {
+  Response { line: concat(["FAILED {@word}\n"]), is_drop: @is_drop }
+}
+
+pub unique type Seated {
+  session: Session,
+  pub readonly caller: Caller,
+  leftovers: Leftovers = Leftovers {},
+} cleanup leave(session)
 
 fn leave(session: Session) {
   shared_state.change(Live, (live, tx) => live.disconnect_machine(edit tx, session))
 }
 
-// Call this however the connection ends, since the machine may have hung up unnoticed long before.
-pub fn Seated.log_any_drop(self, edit connection: listener.Connection) {
-  _ = has_hung_up(edit connection, @session)
-  if @unsettled > 0 or connection.buffered().has('\n') {
-    shared_state.change(Live, (live, tx) => live.log_drop(edit tx, @session))
+// Seats a machine for as long as `work` runs, and then reports what its connection has left over.
+pub fn with_seat<E>(
+  edit connection: listener.Connection,
+  machine: Caller,
+  seat_count: Int,
+  work: fn(edit listener.Connection, edit Seated) fails E,
+) {
+  var seated = take_seat(machine, seat_count) else fail listener.EndReason.full
+  failure: E? = {
+    work(edit connection, edit seated)
+    none
+  } catch reason {
+    reason
   }
+
+  // This is for any ending, since the machine may have hung up unnoticed long before.
+  _ = take_in_input(edit connection, seated.session)
+  seated.leftovers.has_unread = connection.buffered().has('\n')
+  board.report_leftovers(seated.session, seated.leftovers)
+  if take failure is some(reason) { fail reason }
 }
 
-// This also takes in any input that has arrived.
-fn has_hung_up(edit connection: listener.Connection, session: Session) -> Bool {
-  (connection.wait_for(session.news(), 0s, () => false) is :peer_closed) catch _ { true }
+type Input = open | ended
+
+// Buffers whatever has arrived, without waiting, and returns whether that was the end of it.
+fn take_in_input(edit connection: listener.Connection, session: Session) -> Input {
+  result = connection.wait_for(session.news(), 0s, () => false) catch _ { return :ended }
+  if result is :peer_closed { :ended } else { :open }
 }
 
 // Returns none if `seat_count` other machines are connected.
-pub fn take_seat(machine: Caller, seat_count: Int) -> Seated? {
+fn take_seat(machine: Caller, seat_count: Int) -> Seated? {
   session = shared_state.change(Live, (live, tx) => {
     if live.has_seat_for(machine.name, seat_count) {
       live.connect_machine(edit tx, machine)
@@ -64,8 +98,16 @@ fn has_lost_seat(session: Session) -> Bool {
 
 fn converse(edit connection: listener.Connection, edit seated: Seated) {
   while not has_lost_seat(seated.session)
-      and answer_next(edit connection, edit seated) is some(answer) {
-    connection.send(answer)
+      and answer_next(edit connection, edit seated) is some(response) {
+    if response.is_drop {
+      // A machine that has hung up may never read this. Once a stop's time is up there's no
+      // telling, so it's logged and isn't sent.
+      has_hung_up = take_in_input(edit connection, seated.session) is :ended
+      if has_hung_up or tasks.is_canceled() { seated.leftovers.has_unheard_failure = true }
+      if tasks.is_canceled() { fail listener.EndReason.draining }
+    }
+
+    connection.send(response.line)
     connection.flush()
   }
 
@@ -75,33 +117,31 @@ fn converse(edit connection: listener.Connection, edit seated: Seated) {
 }
 
 // Returns none if the connection has lost its seat.
-fn answer_next(edit connection: listener.Connection, edit seated: Seated) -> List<u8>? {
+fn answer_next(edit connection: listener.Connection, edit seated: Seated) -> Response? {
   // A message is submitted under its own connection's session, and has no CR in it.
   claim before board.Board.submit(_, _, sender, payload) {
     sender == (old seated).session and not payload.value.has('\r')
   }
 
-  claim if succeeds and result is some(answer) { not answer.has('\r') }
+  claim if succeeds and result is some(response) { not response.line.has('\r') }
 
   session = seated.session
   connection.mark_idle()
   next = read_line(edit connection, session) catch :too_long {
-    return if skip_line(edit connection, session) { failure("too-long") } else { none }
+    return if skip_line(edit connection, session) { Failure.too_long.response() } else { none }
   }
 
   message = try next
 
   // Some workers would take a CR for the end of a line, and what follows for another machine's job.
-  if message.has('\r') { return failure("carriage-return") }
-  if not config.has_memory_for_growth(message.size) {
-    return seated.give_up(edit connection, "full")
-  }
+  if message.has('\r') { return Failure.carriage_return.response() }
+  if not config.has_memory_for_growth(message.size) { return Failure.full.response() }
 
   match try relay(edit seated, Frozen.of(message)) {
-    :reply(reply) if reply.value.has('\r') => failure("bad-reply")
-    :reply(reply) => concat(["REPLY ", reply.value, "\n"])
-    :crashed => failure("crashed")
-    :no_worker => seated.give_up(edit connection, "no-worker")
+    :reply(reply) if reply.value.has('\r') => Failure.bad_reply.response()
+    :reply(reply) => Response { line: concat(["REPLY ", reply.value, "\n"]) }
+    :crashed => Failure.crashed.response()
+    :no_worker => Failure.no_worker.response()
   }
 }
 
@@ -118,23 +158,13 @@ fn skip_line(edit connection: listener.Connection, session: Session) -> Bool {
   }
 }
 
-fn failure(reason: Str) -> List<u8> { concat(["FAILED {reason}\n"]) }
-
-// Returns the answer to a good message that can't be delivered. A machine that has hung up may
-// never read that. Once a stop's time is up there's no telling, so it's logged and isn't answered.
-fn Seated.give_up(edit self, edit connection: listener.Connection, reason: Str) -> List<u8> {
-  if has_hung_up(edit connection, @session) or tasks.is_canceled() { @unsettled += 1 }
-  if tasks.is_canceled() { fail listener.EndReason.draining }
-  failure(reason)
-}
-
-fn relay(edit seated: Seated, message: board.Payload) -> Outcome? {
+fn relay(edit seated: Seated, message: Payload) -> Outcome? {
   session = seated.session
-  seated.unsettled += 1
+  seated.leftovers.has_unsubmitted = true
   wait_until_free(session)
   if has_lost_seat(session) { return none }
   shared_state.change(Live, (live, tx) => live.submit(edit tx, session, message))
-  seated.unsettled -= 1
+  seated.leftovers.has_unsubmitted = false
   wait_until_free(session)
   shared_state.change(Live, (live, _) => live.take_outcome(session))
 }

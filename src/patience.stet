@@ -49,9 +49,7 @@ fn Board.expire_calls(edit self, edit tx: Tx, now: MonotonicTime) {
       if (old @calls).has(other) and not @calls.has(other) { expired.has(other) }
     }
 
-    sender = @sender(machine)
-    if not @is_seated(sender) { @log_drop(edit tx, sender) }  // Nobody is left to be told.
-    @finish(edit tx, machine, :no_worker)
+    @abandon_call(edit tx, machine)
   }
 }
 

@@ -177,13 +177,12 @@ fn Board.is_on_last_try(self, machine: Name, holder: Name) -> Bool {
   @tries_left(machine) <= 0 or holder == @test_worker
 }
 
-fn Board.retry(edit self, edit tx: Tx, machine: Name, failed_worker: Name, is_cut_by_stop: Bool) {
+fn Board.retry(edit self, edit tx: Tx, machine: Name, failed_worker: Name) {
   proved require not @is_held(machine)
   claim @has_only_moved_calls(old self)
 
   now = @stopwatch.read()
   if @is_on_last_try(machine, failed_worker) {
-    if is_cut_by_stop { @log_drop(edit tx, @sender(machine)) }  // It's too late to tell anyone.
     @finish(edit tx, machine, :crashed)
   } else {
     @calls.at_to_edit(machine).waiting_since = now

@@ -4,7 +4,7 @@ import shared_state
 import tasks
 import server/listener
 import ./board { Live }
-import ./machines
+import ./machines { Seated }
 import ./operators
 import ./roster { Caller, Roster, Withdrawn }
 import ./workers
@@ -50,18 +50,7 @@ fn dismiss(edit connection: listener.Connection) {
 
 fn serve(edit connection: listener.Connection, caller: Caller, seat_count: Int) {
   match caller.role {
-    :machine => {
-      var seated = machines.take_seat(caller, seat_count) else fail listener.EndReason.full
-      {
-        greet(edit connection, caller)
-        machines.serve(edit connection, edit seated)
-      } catch reason {
-        seated.log_any_drop(edit connection)
-        fail reason
-      }
-
-      seated.log_any_drop(edit connection)
-    }
+    :machine => machines.with_seat(edit connection, caller, seat_count, serve_machine)
     :worker | :test_worker => {
       greet(edit connection, caller)
       workers.serve(edit connection, caller)
@@ -71,6 +60,11 @@ fn serve(edit connection: listener.Connection, caller: Caller, seat_count: Int) 
       operators.serve(edit connection, caller)
     }
   }
+}
+
+fn serve_machine(edit connection: listener.Connection, edit seated: Seated) {
+  greet(edit connection, seated.caller)
+  machines.serve(edit connection, edit seated)
 }
 
 fn greet(edit connection: listener.Connection, caller: Caller) {

@@ -91,8 +91,7 @@ fn Board.unseat_withdrawn(edit self, edit tx: Tx, next: Roster) {
       }
     }
 
-    @log_if_untold(edit tx, machine)
-    @seats.remove(machine)
+    @unseat(edit tx, machine)
     wake(edit tx, machine)
   }
 }
@@ -112,12 +111,17 @@ fn Board.withdraw_calls(edit self, edit tx: Tx, next: Roster) {
   }
 
   withdrawn = @calls.keys_where((machine, call) => not next.gives(call.token_hash, machine))
+  prove every machine in withdrawn {
+    @calls.get(machine) is some(call) and not next.gives(call.token_hash, machine)
+  }
+
   prove every machine: Name {
     withdrawn.has(machine)
       == (@calls.get(machine) is some(call) and not next.gives(call.token_hash, machine))
   }
 
   for i, machine in withdrawn {
+    invariant every other in withdrawn { @has_no_seated_sender(other) }
     invariant every other: Name {
       if withdrawn[..i].has(other) {
         @calls.get(other)?.is_withdrawn != false
@@ -130,8 +134,13 @@ fn Board.withdraw_calls(edit self, edit tx: Tx, next: Roster) {
   }
 }
 
+spec fn Board.has_no_seated_sender(self, machine: Name) -> Bool {
+  if @calls.get(machine) is some(call) { @seats.get(machine)?.session != call.session }
+}
+
 // A message that a worker holds stays on the board, so that a failure still counts against it.
 fn Board.withdraw_call(edit self, edit tx: Tx, machine: Name) {
+  proved require @has_no_seated_sender(machine)
   claim @has_only_moved_calls(old self) and @calls.get(machine)?.is_withdrawn != false
   claim @has_logged_ended_calls(old self) and @has_logged_only_ended_calls(old self)
   claim every other: Name {
@@ -141,8 +150,7 @@ fn Board.withdraw_call(edit self, edit tx: Tx, machine: Name) {
   if @calls.at(machine).place is :held(_, _) {
     @calls.at_to_edit(machine).is_withdrawn = true
   } else {
-    @log_drop(edit tx, @sender(machine))
-    @finish(edit tx, machine, :no_worker)  // Its connection has no seat, so nobody is told.
+    @abandon_call(edit tx, machine)
   }
 }
 
@@ -195,9 +203,24 @@ fn Board.leave_stale_lines(edit self, next: Plan) {
       }
     }
 
-    place = @calls.at(machine).place.keep_lines(worker => @can_still_take(worker, machine, next))
-    @calls.at_to_edit(machine).place = place
+    @leave_stale_lines_of(machine, next)
   }
+}
+
+fn Board.leave_stale_lines_of(edit self, machine: Name, next: Plan) {
+  claim @has_same_calls(old self) and @has_only_moved_calls(old self)
+  claim every other: Name {
+    other == machine or identical(@calls.get(other), (old @calls).get(other))
+  }
+
+  claim every worker: Name {
+    if @is_in_line(machine, worker) {
+      (old self).is_in_line(machine, worker) and @can_still_take(worker, machine, next)
+    }
+  }
+
+  place = @calls.at(machine).place.keep_lines(worker => @can_still_take(worker, machine, next))
+  @calls.at_to_edit(machine).place = place
 }
 
 fn Board.can_still_take(self, worker: Name, machine: Name, next: Plan) -> Bool {

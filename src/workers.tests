@@ -32,11 +32,12 @@ fn cramped_relay() -> u8 {
 
 fn greet(edit connection: listener.Connection) {
   match connection.read_line(100).utf8_lossy() {
-    "m1" => {
-      var seated =
-        machines.take_seat(caller_with(token_of("m1"), "m1", :machine), 1) else panic("no seat")
-      machines.serve(edit connection, edit seated)
-    }
+    "m1" => machines.with_seat(
+      edit connection,
+      caller_with(token_of("m1"), "m1", :machine),
+      1,
+      machines.serve,
+    )
     "w1" => serve(edit connection, caller_with(token_of("w1"), "w1", :worker))
     else => {
       failures = shared_state.read(Live, live => live.inquiry.failures_of("m1").size)
