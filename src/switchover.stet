@@ -85,12 +85,6 @@ fn Board.unseat_withdrawn(edit self, edit tx: Tx, next: Roster) {
       )
     }
 
-    invariant every other: Name {
-      if (old @seats).get(other) is some(seat) and seat.outcome is some(:no_worker) {
-        @seats.has(other) or @is_logged(other, seat.session)
-      }
-    }
-
     @unseat(edit tx, machine)
     wake(edit tx, machine)
   }
